@@ -12,6 +12,12 @@
 .brand svg { color: var(--primary-text) }
 h1 { font-size: 2.1rem }
 h2 { font-size: 1.3rem }
+
+/* A screen's main column, with a narrower one beside it when there's room. */
+.with-margin { display: grid; grid-template-columns: minmax(0, 1fr); gap: 2rem 3rem; align-items: start }
+@media (min-width: 60rem) {
+  .with-margin { grid-template-columns: minmax(0, 1fr) 20rem }
+}
 .narrow-screen { width: 100%; max-width: 28rem; margin-inline: auto }
 
 .sign-in { width: 100%; max-width: 24rem; margin-inline: auto }

@@ -1,5 +1,5 @@
 // Joining, signing in, and a user's own account.
-import calls
+import calls { Edit }
 import server/backend { Password, Session, User }
 import ../share/joining { anyone_may_join }
 import ./account_mail
@@ -10,17 +10,27 @@ pub type UserName = state.UserName
 
 pub fn name_of(db: State, user_id: Str) -> Text { db.names.get(user_id) else "" }
 
-export query my_name(user: User, db: State) -> Text { name_of(db, user.id) }
-
-// Whoever is looking at the page. A visitor has no name.
-pub data Viewer { name: Text? }
-
-export query viewer(user: User?, db: State) -> Viewer by anyone {
-  Viewer { name: user.map(it => name_of(db, it.id)) }
+export query my_name(user: User, db: State) -> UserName {
+  db.names.get(user.id) else fail calls.not_found()
 }
 
-export query is_staff(user: User) -> Bool { user.role >= Role.staff.rank() }
-export query is_admin(user: User) -> Bool { user.role >= Role.admin.rank() }
+export mutation rename(user: User, edit db: State, name: Edit<UserName>) -> UserName {
+  new_name = name.over(db.names.get(user.id) else fail calls.not_found())
+  db.names.put(user.id, new_name)
+  new_name
+}
+
+// Whoever is looking at the page, and what it should offer them. A visitor has no name.
+pub data Viewer { name: Text? = none, is_on_team: Bool = false, is_chief: Bool = false }
+
+export query viewer(user: User?, db: State) -> Viewer by anyone {
+  member = user else return Viewer {}
+  Viewer {
+    name: name_of(db, member.id),
+    is_on_team: member.role >= Role.writer.rank(),
+    is_chief: member.role >= Role.chief.rank(),
+  }
+}
 
 // The page calls this twice: the first call mails a code, and the second brings it. Without that, a
 // stranger could take someone's address, and be given their records by staff who go by it. The

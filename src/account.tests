@@ -28,7 +28,7 @@ pub fn mailed_code(name: Str, since: Checkpoint) -> Text {
   Text(line.cut('#').1 else line)
 }
 
-// The settings in `play` add an admin, who is `signed_in("admin")`.
+// The settings in `play` add a chief editor, who is `signed_in("chief")`.
 pub fn signed_in(name: Str) -> TestClient {
   signing_in = Server.account.sign_in("{name}@example.com", "a-password")
   as_user(name).with_login(anonymous().post_call(signing_in))
@@ -78,5 +78,17 @@ test "nobody joins without the code that was mailed to their address" with scena
     refusal = if anyone_may_join { "That code is wrong" } else { "You need an invitation" }
     expect post_join("bo", code).contains(refusal)
     expect anonymous().send(Server.account.sign_in("bo@example.com", "a-password")) fails _
+  })
+}
+
+test "someone joins as a reader, and changes their name" with scenarios, test_tabs {
+  play(() => {
+    tab = open_tab("/sign-in")
+    join_by_form(tab, "ann")
+    expect tab.address() == "/" and tab.screen().contains("You've joined as a reader.")
+    tab.visit("/account")
+    tab.type("Your name, as readers see it", "Ann Lee")
+    tab.click("Change name")
+    expect signed_in("ann").send(Server.account.viewer()) == Viewer { name: "Ann Lee" }
   })
 }

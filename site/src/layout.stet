@@ -2,7 +2,9 @@
 import avatar { Avatar }
 import icons { Icon }
 import router
+import widgets/dialog
 import widgets/menus
+import widgets/toasts
 import ../../src/account
 import ./sign_in { SignInAgain }
 
@@ -13,6 +15,8 @@ pub view Layout(children: view()) {
 
   // An invisible screen keeps its typing and its scroll position.
   <div class.signed-out={Server.session_ended}>children()</div>
+  <dialog.ConfirmDialog/>
+  <toasts.ToastList/>
 
   // The last title wins, and the screen's may be private.
   if Server.session_ended { <title>"Sign in again"</title> }
@@ -33,6 +37,11 @@ pub view Shell(children: view()) in Layout {
           <Icon name={icons.blocks}/>
           "Basic words"
         </a>
+        if @viewer.is_chief {
+          <a href="/people" aria-current={if @section == "people" { "page" }}>
+            <Icon name={icons.users}/>"People"
+          </a>
+        }
       </nav>
       <div class="row">
         if @viewer.name is some(name) {
@@ -42,7 +51,14 @@ pub view Shell(children: view()) in Layout {
         }
       </div>
     </header>
-    <main class="flow">children()</main>
+    <main class="flow">
+      if @viewer.name is not none and not @viewer.is_on_team {
+        <p class="alert">
+          "You've joined as a reader. To write entries, ask the chief editor to put you on the team."
+        </p>
+      }
+      children()
+    </main>
   </div>
 }
 
