@@ -44,7 +44,7 @@ fn set_up_users(name: Str) -> Customer {
   Customer {
     people: [copy editor, user],
     staff: [chief],
-    staff_only: ["/_calls/people/*"],
+    staff_only: ["/_calls/people/*", "/_calls/vocabulary/add"],
     refused: [
       (signed_out, "/_calls/account/my_name"),
       (leaver, "/_calls/account/my_name"),

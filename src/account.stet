@@ -3,7 +3,6 @@ import calls { Edit }
 import server/backend { Password, Session, User }
 import ../share/joining { anyone_may_join }
 import ./account_mail
-import ./roles { Role }
 import ./state { database, State }
 
 pub type UserName = state.UserName
@@ -27,8 +26,8 @@ export query viewer(user: User?, db: State) -> Viewer by anyone {
   member = user else return Viewer {}
   Viewer {
     name: name_of(db, member.id),
-    is_on_team: member.role >= Role.writer.rank(),
-    is_chief: member.role >= Role.chief.rank(),
+    is_on_team: state.may(member.role, :see_workshop),
+    is_chief: state.may(member.role, :edit_vocabulary),
   }
 }
 

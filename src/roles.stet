@@ -11,5 +11,7 @@ pub table Role.rank(self) -> Int {
 }
 
 pub fn with_rank(rank: Int) -> Role {
-  Role.all.filter(role => role.rank() <= rank).max_by(role => role.rank()) else :reader
+  if rank >= Role.chief.rank() { return :chief }
+  if rank >= Role.editor.rank() { return :editor }
+  if rank >= Role.writer.rank() { :writer } else { :reader }
 }

@@ -1,5 +1,8 @@
 // What the server saves, and the rules that it follows. Rows are held in memory, and each change is
 // synced to a log on disk before the reply is sent.
+part access
+
+import calls
 import server/members
 import server/saved_state
 import server/store
@@ -9,8 +12,12 @@ import ./roles { Role }
 pub type UserName = Text
   where not it.is_blank() and it.char_count() <= 100, "Enter a name of up to 100 characters."
 
+// A word as it's shown, with its capitals. Rows are found by its `spelling.key`.
+pub type Headword = Text
+  where not it.is_blank() and it.char_count() <= 40, "Enter a word of up to 40 characters."
+
 // A word that definitions may use.
-pub type Term = | basic(headword: Text)
+pub type Term = | basic(headword: Headword)
 
 pub fn Term.headword(self) -> Text {
   match self {
@@ -47,12 +54,18 @@ pub State is saved_state.Stored {
   // nothing is saved. To add a rule, copy one of these, and test it in state.tests.
   fn rules(before: State, after: State, edit tx: saved_state.Tx) {
     // A new table won't compile until it's listed here. Give it a rule, or write `name: _`.
-    State { names, terms: _ } = after
+    State { names, terms } = after
 
     only_own_name = names.all_changes(before.names, (member_id, _, _) => member_id == tx.user_id)
     tx.guard_rule(
       "only the chief editor can set someone else's name",
       only_own_name or tx.role >= Role.chief.rank(),
+    )
+
+    vocabulary_is_kept = terms.all_changes(before.terms, (_, _, _) => false)
+    tx.guard_rule(
+      "only the chief editor changes the basic vocabulary",
+      vocabulary_is_kept or tx.role >= Role.chief.rank(),
     )
   }
 }

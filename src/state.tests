@@ -15,3 +15,9 @@ test "only the chief editor can set someone else's name" {
   expect not is_allowed("bo", current => current.names.put("ann", "Ann"))
   expect is_allowed("bo", Role.chief.rank(), current => current.names.put("ann", "Ann"))
 }
+
+test "only the chief editor changes the basic vocabulary" {
+  role = each(Role.all)
+  expect is_allowed("ann", role.rank(), current => current.terms.put("the", :basic("the")))
+    == (role is :chief)
+}

@@ -1,10 +1,58 @@
-// The basic vocabulary: the words that learners already know.
-import extra/text_order
-import server/backend { User }
-import ./state { State }
+// The basic vocabulary: the words that learners already know, which the chief editor lists.
+import calls
+import server/backend { Tx, User }
+import ./alphabet
+import ./spelling
+import ./state { Headword, State }
 
-export query list(_: User?, db: State) -> List<Text> by anyone {
-  var headwords = db.terms.all().values().map(term => term.headword())
-  text_order.sort_by(edit headwords, headword => headword)
+pub data Letter { key letter: Text, headwords: List<Text> }
+
+pub type WordList = Text where it.char_count() <= 50_000, "Add up to 50,000 characters at a time."
+
+// `skipped` has the words that the team has defined, or is defining.
+pub data Addition { added: Int = 0, already_basic: Int = 0, skipped: List<Text> = [] }
+
+export query list(_: User?, db: State) -> List<Letter> by anyone {
+  basic = db.terms.all().values().map(term => term.headword())
+  var letters = Map<Text, List<Text>>()
+  for headword in alphabet.sorted(basic) {
+    letters.get_or_insert(alphabet.initial(headword), []).push(headword)
+  }
+
+  letters.map((letter, headwords) => Letter { letter, headwords })
+}
+
+// The words may be separated by anything, so a list can be pasted as it is.
+export mutation add(edit db: State, edit tx: Tx, words: WordList) -> Addition {
+  state.permit(tx.role, :edit_vocabulary)
+  var addition = Addition {}
+  for word, headword in read_list(words) {
+    if db.terms.has(word) {
+      addition.already_basic += 1
+    } else {
+      db.terms.insert(word, :basic(headword))
+      addition.added += 1
+    }
+  }
+
+  addition
+}
+
+// Returns each word as it was first written, by its key.
+fn read_list(words: Str) -> Map<Text, Headword> {
+  var headwords = Map<Text, Headword>()
+  for piece in spelling.pieces(words) {
+    if not piece.is_word { continue }
+    headword = Headword.of(piece.text) else fail calls.invalid(
+      "“{piece.text.first_bytes(40)}…” is over 40 characters.",
+      field: "words",
+    )
+    _ = headwords.get_or_insert(spelling.key(headword), headword)
+  }
+
+  if headwords.size == 0 {
+    fail calls.invalid("Enter at least one word.", field: "words")
+  }
+
   headwords
 }

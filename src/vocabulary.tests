@@ -1,9 +1,55 @@
-import test_tabs { open_tab }
-import server/scenarios
+import test_tabs { css, open_tab }
+import server/scenarios { anonymous }
+import ./account { signed_in }
 import ./main { play }
+import ./people { invited }
+import ./roles { Role }
 
-test "a visitor is told that there are no basic words yet" with scenarios, test_tabs {
+with scenarios
+
+test "a visitor is told that there are no basic words yet" with test_tabs {
   play(() => {
     expect open_tab("/").is_visible("The chief editor hasn't listed any basic words yet.")
+  })
+}
+
+test "the chief editor pastes a list, and a visitor reads and searches it" with test_tabs {
+  play(() => {
+    chief = signed_in("chief").open_tab("/")
+    chief.type("Words to add", "the, I\nan;  a THE")
+    chief.click("Add words")
+    expect chief.is_visible("Added 4 words.")
+    chief.type("Words to add", "A tree i")
+    chief.click("Add words")
+    expect chief.is_visible("Added 1 word. 2 were basic already.")
+
+    visitor = open_tab("/")
+    expect visitor.texts(css("dt")) == ["A", "I", "T"]
+    expect visitor.texts(css("dd a")) == ["a", "an", "I", "the", "tree"]
+    expect visitor.is_visible("Every definition leads back to this list of 5 words.")
+    visitor.type("Find a basic word", "E")
+    expect visitor.texts(css("dt")) == ["T"] and visitor.texts(css("dd a")) == ["the", "tree"]
+  })
+}
+
+test "a list with no words, or with one that's too long, adds nothing" {
+  play(() => {
+    chief = signed_in("chief")
+    expect chief.send(Server.vocabulary.add(" , ")) fails e
+      and e.message == "Enter at least one word."
+    expect chief.send(Server.vocabulary.add("a {"z".repeat(41)}")) fails e
+      and e.message.ends_with("is over 40 characters.")
+    expect chief.send(Server.vocabulary.list()).is_empty()
+  })
+}
+
+test "nobody else can add a basic word" with test_tabs {
+  role = each(Role.reader, Role.writer, Role.editor)
+  play(() => {
+    (ann, _) = invited("ann", role)
+    expect not ann.open_tab("/").is_visible("Add words")
+    expect ann.send(Server.vocabulary.add("a")) fails e
+      and e.message == "Only the chief editor can change the basic vocabulary."
+    expect anonymous().send(Server.vocabulary.add("a")) fails e and e.kind is :signed_out
   })
 }

@@ -1,16 +1,97 @@
-// The basic vocabulary, which anyone can read.
-import ../../src/vocabulary
+// The basic vocabulary, which anyone can read and the chief editor can add to.
+import text_search
+import ../../src/account
+import ../../src/vocabulary { Addition, Letter }
 import ./layout { Shell }
 
-view VocabularyScreen() at "/" in Shell {
-  live headwords = await Server.vocabulary.list()
+view VocabularyScreen(edit search: Text = "") at "/" in Shell {
+  live letters = await Server.vocabulary.list()
+  live viewer = await Server.account.viewer()
+  live count = @letters.sum(group => group.headwords.size)
+  live found = matching(@letters, @search.trim())
 
   <title>"Basic words"</title>
-  <h1>"Basic words"</h1>
-  if @headwords.is_empty() {
+  <header>
+    <hgroup>
+      <h1>"Basic words"</h1>
+      <p>"Every definition leads back to this list of {@count.with_noun("word", "words")}."</p>
+    </hgroup>
+    <input
+      type="search"
+      aria-label="Find a basic word"
+      placeholder="Find a basic word"
+      value={edit @search}
+    />
+  </header>
+  if @viewer.is_chief { <AddWordsForm/> }
+  if @count == 0 {
     <p class="empty">"The chief editor hasn't listed any basic words yet."</p>
+  } else if @found.is_empty() {
+    <p class="empty">"No basic word has “{@search.trim()}” in it."</p>
   }
-  <ul>
-    for headword in @headwords { <li>{headword}</li> }
-  </ul>
+  <dl class="letters">
+    for group in @found {
+      <div>
+        <dt>{group.letter}</dt>
+        <dd>
+          for headword in group.headwords { <a href="/words/{headword}">{headword}</a> }
+        </dd>
+      </div>
+    }
+  </dl>
+}
+
+fn matching(letters: [Letter], search: Str) -> List<Letter> {
+  letters
+    .map(group => Letter {
+      ..group,
+      headwords: group.headwords.filter(word => text_search.contains(word, search)),
+    })
+    .filter(group => not group.headwords.is_empty())
+}
+
+view AddWordsForm() {
+  var report = ""
+
+  <form
+    class="card"
+    on.submit={
+      @report = ""
+      addition = await Server.vocabulary.add(form)
+      form.reset()
+      @report = describe(addition)
+    }
+  >
+    <div>
+      <label>
+        "Words to add"
+        <textarea
+          name="words"
+          required
+          autocapitalize="none"
+          placeholder="a, an, the, go, goes, went"
+        ></textarea>
+      </label>
+    </div>
+    <div class="row">
+      <button class="primary">"Add words"</button>
+      <p class="muted">
+        "Spellings must match exactly, so list each form. To withdraw a word, open it below."
+      </p>
+    </div>
+    if not @report.is_empty() { <p role="status" class="alert">{@report}</p> }
+  </form>
+}
+
+fn describe(addition: Addition) -> Text {
+  var report: Text = "Added {addition.added.with_noun("word", "words")}."
+  if addition.already_basic > 0 {
+    report += " {addition.already_basic.with_noun("was", "were")} basic already."
+  }
+
+  if not addition.skipped.is_empty() {
+    report += " Skipped those with an entry or a proposal: {addition.skipped.join(", ")}."
+  }
+
+  report
 }
