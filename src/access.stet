@@ -20,3 +20,65 @@ pub fn may(rank: Int, action: Action) -> Bool {
 pub fn permit(rank: Int, action: Action) {
   if role_refusal(action, roles.with_rank(rank)) is some(reason) { fail calls.forbidden(reason) }
 }
+
+// ## Reading the workshop
+
+// Someone who may see the workshop. Its tables are private, and each function that reads them takes
+// one of these, so a query can't skip the check.
+pub check Teammate { pub readonly id: Text, pub readonly rank: Int }
+
+pub fn teammate(id: Str, rank: Int) -> Teammate {
+  claim succeeds == (rank >= Role.writer.rank())
+
+  permit(rank, :see_workshop)
+  Teammate { id, rank }
+}
+
+pub fn State.proposal(self, _viewer: Teammate, word: Str) -> Proposal? { @proposals.get(word) }
+
+pub fn State.all_proposals(self, _viewer: Teammate) -> Map<Text, Proposal> {
+  @proposals.all().to_map()
+}
+
+// ## Acting on a proposal
+
+// To review is to accept or to return.
+pub type ProposalAction = reword | discard | review
+
+// What someone has had to do with a proposal. The first writer wrote the entry that it revises.
+type Involvement = writer | first_writer | outsider
+
+table proposal_refusal(action: ProposalAction, involvement: Involvement, is_editor: Bool) -> Str? {
+  :reword or :discard | :writer       | _     => none
+  :reword             | _             | _     => "Only its writer can change a proposal's wording."
+  :discard            | _             | true  => none
+  :discard            | _             | false => "Only its writer or an editor can discard a proposal."
+  :review             | _             | false => "Only an editor can accept or return a proposal."
+  :review             | :writer       | true  => "This is your own entry, so another editor has to review it."
+  :review             | :first_writer | true  => "This revises your own entry, so another editor has to review it."
+  :review             | :outsider     | true  => none
+}
+
+// Returns why they may not do `action` to this proposal, or none if they may.
+pub fn Teammate.refusal(self, action: ProposalAction, proposal: Proposal) -> Str? {
+  from constants
+
+  involvement: Involvement = if proposal.writer_id == @id {
+    :writer
+  } else if proposal.first_writer_id == @id {
+    :first_writer
+  } else {
+    :outsider
+  }
+
+  proposal_refusal(action, involvement, is_editor: @rank >= Role.editor.rank())
+}
+
+// Returns the proposal if the caller may do `action` to it, and otherwise tells them why not.
+pub fn State.proposal_to(self, action: ProposalAction, tx: Tx, word: Str) -> Proposal {
+  caller = teammate(tx.user_id, tx.role)
+  proposal = @proposals.get(word)
+    else fail calls.not_found("This proposal has already been accepted or discarded.")
+  if caller.refusal(action, proposal) is some(reason) { fail calls.forbidden(reason) }
+  proposal
+}

@@ -4,16 +4,17 @@ import server/two_worlds
 import ./account { joined, signed_in }
 import ./main { play }
 import ./people { invited }
+import ./team
+import ./vocabulary
 
-// This fails if a user can see or change what's another's, or use what's only for staff. It finds
-// each export by itself, so keep it when you replace the example. If the app is meant to share
-// something, list that here.
-test "each route keeps users apart" with scenarios {
+// The team shares its data, so this tests the roles. It finds each export by itself.
+test "each route refuses the roles that it isn't for" with scenarios {
   set_time_limit(5m)
   access_test.run(play, set_up_users, [
     :shared("/_calls/account/join"),
     :shared("/_calls/reset/*"),
     :shared("/_calls/vocabulary/list"),
+    :shared("/_calls/proposals/*"),
   ])
 }
 
@@ -33,21 +34,32 @@ test "only the chief editor can tell what a member's email address is" with scen
   })
 }
 
+// What a role may use comes after `except`, so that a route that's added later is refused too.
+const not_for_readers = """
+  /_calls/* except /_calls/account/* /_calls/reset/* /_calls/session /_calls/sign_out
+  /_calls/vocabulary/list
+  """
+
 // This is called for each of two users, on one server. If the test can't make an export work, it
 // prints a line to add here, and a release waits for that.
 fn set_up_users(name: Str) -> Customer {
-  (user, signed_out, chief) = (joined(name), joined("old-{name}"), signed_in("chief"))
+  (reader, signed_out, chief) = (joined(name), joined("old-{name}"), signed_in("chief"))
   expect signed_out.post("/_calls/sign_out", "").status() == 204
-  ((editor, _), (leaver, leaver_id)) =
-    (invited("editor-{name}", :editor), invited("left-{name}", :editor))
+  ((editor, _), (writer, _)) =
+    (invited("editor-{name}", :editor), invited("writer-{name}", :writer))
+  (leaver, leaver_id) = invited("left-{name}", :editor)
   chief.send(Server.people.set_disabled(leaver_id, true))
+  _ = chief.send(Server.vocabulary.add("animal small"))
+  team.propose(writer, name, "animal")
+  team.reword(writer, name, "small animal")
   Customer {
-    people: [copy editor, user],
+    people: [copy editor, copy writer, copy reader],
     staff: [chief],
     staff_only: ["/_calls/people/*", "/_calls/vocabulary/add"],
     refused: [
       (signed_out, "/_calls/account/my_name"),
-      (leaver, "/_calls/account/my_name"),
+      (leaver, not_for_readers),
+      (reader, not_for_readers),
       (editor, "/_calls/people/*"),
     ],
   }

@@ -7,8 +7,6 @@ import ./state { database, State }
 
 pub type UserName = state.UserName
 
-pub fn name_of(db: State, user_id: Str) -> Text { db.names.get(user_id) else "" }
-
 export query my_name(user: User, db: State) -> UserName {
   db.names.get(user.id) else fail calls.not_found()
 }
@@ -25,7 +23,7 @@ pub data Viewer { name: Text? = none, is_on_team: Bool = false, is_chief: Bool =
 export query viewer(user: User?, db: State) -> Viewer by anyone {
   member = user else return Viewer {}
   Viewer {
-    name: name_of(db, member.id),
+    name: db.name_of(member.id),
     is_on_team: state.may(member.role, :see_workshop),
     is_chief: state.may(member.role, :edit_vocabulary),
   }

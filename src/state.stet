@@ -1,34 +1,31 @@
-// What the server saves, and the rules that it follows. Rows are held in memory, and each change is
-// synced to a log on disk before the reply is sent.
+// What the server saves. Rows are held in memory, and each change is synced to a log on disk before
+// the reply is sent. Only this module's parts can reach the private tables.
 part access
+part drafting
+part rules
 
-import calls
+import calls { Seen }
 import server/members
-import server/saved_state
+import server/saved_state { Tx }
 import server/store
 import ./roles { Role }
+import ./rows { Event, Happening, Proposal, Term, Wording }
+import ./spelling
 
-// A form shows the message that follows each `where`.
 pub type UserName = Text
   where not it.is_blank() and it.char_count() <= 100, "Enter a name of up to 100 characters."
 
-// A word as it's shown, with its capitals. Rows are found by its `spelling.key`.
-pub type Headword = Text
-  where not it.is_blank() and it.char_count() <= 40, "Enter a word of up to 40 characters."
-
-// A word that definitions may use.
-pub type Term = | basic(headword: Headword)
-
-pub fn Term.headword(self) -> Text {
-  match self {
-    :basic(headword) => headword
-  }
-}
-
+// Wherever a table or a function has a `word`, that's a `spelling.key`.
 pub type State {
   // By user id. Show these to others, and not email addresses.
   pub names: store.Table<Text, UserName> = store.Table(),
-  pub terms: store.Table<Text, Term> = store.Table(),  // by spelling
+
+  // The published dictionary, by word.
+  pub terms: store.Table<Text, Term> = store.Table(),
+
+  // The workshop, which only the team may see.
+  proposals: store.Table<Text, Proposal> = store.Table(),     // by word
+  history: store.Table<(Text, Text), Event> = store.Table(),  // by word, and then oldest first
 }
 
 pub State is store.Tables
@@ -50,22 +47,15 @@ pub State is saved_state.Stored {
   keeps_jobs = true
   staff_role = Role.chief.rank()  // The lowest rank for an export that takes `Staff`.
 
-  // This runs after every change, whichever mutation, job or sign-up made it. If a rule is broken,
-  // nothing is saved. To add a rule, copy one of these, and test it in state.tests.
-  fn rules(before: State, after: State, edit tx: saved_state.Tx) {
-    // A new table won't compile until it's listed here. Give it a rule, or write `name: _`.
-    State { names, terms } = after
+  fn rules(before: State, after: State, edit tx: Tx) {
+    // A new table won't compile until it's listed here, as a reminder to give it rules.
+    State { names: _, terms: _, proposals: _, history: _ } = after
 
-    only_own_name = names.all_changes(before.names, (member_id, _, _) => member_id == tx.user_id)
-    tx.guard_rule(
-      "only the chief editor can set someone else's name",
-      only_own_name or tx.role >= Role.chief.rank(),
-    )
-
-    vocabulary_is_kept = terms.all_changes(before.terms, (_, _, _) => false)
-    tx.guard_rule(
-      "only the chief editor changes the basic vocabulary",
-      vocabulary_is_kept or tx.role >= Role.chief.rank(),
-    )
+    check_names(before, after, edit tx)
+    check_terms(before, after, edit tx)
+    check_proposals(before, after, edit tx)
+    check_history(before, after, edit tx)
   }
 }
+
+pub fn State.name_of(self, user_id: Str) -> Text { @names.get(user_id) else "" }

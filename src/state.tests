@@ -1,23 +1,77 @@
-// These tests break each rule in `State.rules` on purpose. The mutations never do, so nothing else
-// would notice if a rule were weakened or removed. The same works for a rule that you add.
+// These tests break each rule on purpose. The mutations never do, so nothing else would notice if
+// a rule were weakened or removed.
 
-// Returns whether the rules let `user_id` make this edit.
-fn is_allowed(user_id: Str, role: Int = 0, make_edit: fn(edit State)) -> Bool {
-  before = State {}
-  var after = copy before, tx = saved_state.fake_tx(user_id, Moment.epoch(), role)
+fn wording(headword: Str, definition: Str) -> Wording {
+  Wording { headword, definition, example: "Look!" }
+}
+
+fn proposal_by(writer_id: Str, definition: Str = "small animal") -> Proposal {
+  Proposal {
+    wording: wording("cat", definition),
+    writer_id,
+    first_writer_id: writer_id,
+    version: "1",
+    changed: Moment.epoch(),
+  }
+}
+
+fn event_by(person_id: Str) -> Event {
+  Event { happening: :discarded, person_id, at: Moment.epoch() }
+}
+
+// Wren has proposed "cat".
+fn sample() -> State {
+  var db = State {}
+  for word in ["animal", "big", "small", "young"] { db.terms.put(word, :basic(word)) }
+  db.proposals.put("cat", proposal_by("wren"))
+  db.history.put(("cat", "1"), event_by("wren"))
+  db
+}
+
+// Returns the name of the rule that this edit of the sample breaks, or "" if it's allowed.
+fn broken_by(user_id: Str, role: Role, make_edit: fn(edit State)) -> Text {
+  before = sample()
+  var after = copy before, tx = saved_state.fake_tx(user_id, Moment.epoch(), role.rank())
   make_edit(edit after)
   saved_state.run_rules(before, after, edit tx)
-  tx.broken_rule is none  // It's an Error, whose text() is the rule's message, or else its name.
+  if tx.broken_rule is some(rule) { "{rule.text()}" } else { "" }
 }
 
 test "only the chief editor can set someone else's name" {
-  expect is_allowed("ann", current => current.names.put("ann", "Ann"))
-  expect not is_allowed("bo", current => current.names.put("ann", "Ann"))
-  expect is_allowed("bo", Role.chief.rank(), current => current.names.put("ann", "Ann"))
+  expect broken_by("ann", :reader, db => db.names.put("ann", "Ann")) == ""
+  expect broken_by("bo", :editor, db => db.names.put("ann", "Ann")).contains("else's name")
+  expect broken_by("bo", :chief, db => db.names.put("ann", "Ann")) == ""
 }
 
 test "only the chief editor changes the basic vocabulary" {
   role = each(Role.all)
-  expect is_allowed("ann", role.rank(), current => current.terms.put("the", :basic("the")))
-    == (role is :chief)
+  rule = if role is :chief { "" } else { "only the chief editor changes the basic vocabulary" }
+  expect broken_by("ann", role, db => db.terms.put("the", :basic("the"))) == rule
+  expect broken_by("ann", role, db => db.terms.remove("small")) == rule
+}
+
+test "a proposal is in the name of the teammate who worded it" {
+  reworded = proposal_by("wren", "animal")
+  word = each("cat", "fox")
+  expect broken_by("wren", :writer, db => db.proposals.put(word, reworded)) == ""
+  expect broken_by("wren", :reader, db => db.proposals.put(word, reworded))
+    .contains("who worded it")
+  expect broken_by("eve", :chief, db => db.proposals.put(word, reworded)).contains("who worded it")
+}
+
+test "a proposal never changes hands" {
+  expect broken_by("eve", :editor, db => db.proposals.put("cat", proposal_by("eve")))
+    .contains("changes hands")
+}
+
+test "only its writer or an editor touches a proposal" {
+  expect broken_by("eve", :editor, db => db.proposals.remove("cat")) == ""
+  expect broken_by("will", :writer, db => db.proposals.remove("cat")).contains("touches a proposal")
+}
+
+test "history is only added to, and in one's own name" {
+  expect broken_by("eve", :chief, db => db.history.put(("cat", "2"), event_by("eve"))) == ""
+  expect broken_by("eve", :chief, db => db.history.put(("cat", "2"), event_by("wren")))
+    .contains("history")
+  expect broken_by("wren", :chief, db => db.history.remove(("cat", "1"))).contains("history")
 }

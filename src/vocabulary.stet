@@ -2,8 +2,9 @@
 import calls
 import server/backend { Tx, User }
 import ./alphabet
+import ./rows { Headword }
 import ./spelling
-import ./state { Headword, State }
+import ./state { State }
 
 pub data Letter { key letter: Text, headwords: List<Text> }
 

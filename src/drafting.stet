@@ -1,0 +1,81 @@
+// The changes that writers make to the workshop.
+part of state
+
+// Opens a proposal, and returns its word. If that already has an entry, this is a revision of it.
+pub fn State.propose(edit self, edit tx: Tx, wording: Wording) -> Text {
+  writer = teammate(tx.user_id, tx.role)
+  word = spelling.key(wording.headword)
+  if @why_taken(writer, word) is some(reason) { fail calls.invalid(reason, field: "headword") }
+
+  proposal = Proposal {
+    wording,
+    writer_id: writer.id,
+    first_writer_id: writer.id,
+    version: tx.new_id(),
+    changed: tx.now,
+  }
+
+  @proposals.insert(word, proposal)
+  @record(edit tx, word, :proposed(wording))
+  word
+}
+
+// Returns why a word can't be proposed, or none if it can.
+pub fn State.why_taken(self, viewer: Teammate, word: Str) -> Text? {
+  if @terms.get(word) is some(:basic(_)) {
+    return "“{word}” is a basic word, so it needs no entry."
+  }
+
+  open = try @proposal(viewer, word)
+  "{@name_of(open.writer_id)} has already proposed “{word}”."
+}
+
+// This also sends a returned proposal back to the editors.
+pub fn State.reword(edit self, edit tx: Tx, word: Str, wording: Wording) {
+  proposal = @proposal_to(:reword, tx, word)
+  if spelling.key(wording.headword) != word {
+    fail calls.invalid(
+      "Only its capitals can change. To define another word, propose that one.",
+      field: "headword",
+    )
+  }
+
+  if wording == proposal.wording and proposal.return_note is none { return }
+  @proposals.put(word, Proposal {
+    ..proposal,
+    wording,
+    return_note: none,
+    version: tx.new_id(),
+    changed: tx.now,
+  })
+
+  @record(edit tx, word, :reworded(wording))
+}
+
+// A proposal as someone read it. The page sends this back with their decision.
+pub data Reading { word: Text, wording: Wording, version: Text }
+
+pub fn Reading.new(word: Str, proposal: Proposal) -> Reading {
+  Reading { word, wording: proposal.wording, version: proposal.version }
+}
+
+// Returns the proposal that the caller read, unless it has changed since.
+fn State.proposal_as_read(self, action: ProposalAction, tx: Tx, seen: Seen<Reading>) -> Proposal {
+  proposal = @proposal_to(action, tx, seen.value.word)
+  seen.check_unchanged(
+    Reading(seen.value.word, proposal),
+    message: "This proposal has changed since you read it. Please read it again.",
+  )
+
+  proposal
+}
+
+pub fn State.discard(edit self, edit tx: Tx, seen: Seen<Reading>) {
+  _ = @proposal_as_read(:discard, tx, seen)
+  @proposals.remove(seen.value.word)
+  @record(edit tx, seen.value.word, :discarded)
+}
+
+fn State.record(edit self, edit tx: Tx, word: Str, take happening: Happening) {
+  @history.insert((word, tx.new_id()), Event { happening, person_id: tx.user_id, at: tx.now })
+}

@@ -1,0 +1,70 @@
+// What the page calls to read one proposal, and to act on it.
+import calls { Edit, Seen }
+import server/backend { Tx, User }
+import ./rows { Definition, Example, Headword, Note, Wording }
+import ./spelling
+import ./state { Reading, State }
+
+pub data Details {
+  reading: Reading,
+  writer: Text,
+  changed: Moment,
+  return_note: Note?,
+  may_reword: Bool,
+  may_discard: Bool,
+}
+
+// Returns none if the word has no open proposal.
+export query open(user: User, db: State, word: Text) -> Details? {
+  viewer = state.teammate(user.id, user.role)
+  key = spelling.key(word)
+  proposal = try db.proposal(viewer, key)
+  Details {
+    reading: Reading(key, proposal),
+    writer: db.name_of(proposal.writer_id),
+    changed: proposal.changed,
+    return_note: proposal.return_note,
+    may_reword: viewer.refusal(:reword, proposal) is none,
+    may_discard: viewer.refusal(:discard, proposal) is none,
+  }
+}
+
+// Returns the word that the proposal is filed under.
+export mutation propose(edit db: State, edit tx: Tx, wording: Wording) -> Text {
+  state.permit(tx.role, :see_workshop)
+  db.propose(edit tx, tidied(wording))
+}
+
+export mutation reword(edit db: State, edit tx: Tx, word: Text, change: Edit<Wording>) -> Wording {
+  wording = tidied(change.over(db.proposal_to(:reword, tx, word).wording))
+  db.reword(edit tx, word, wording)
+  wording
+}
+
+export mutation discard(edit db: State, edit tx: Tx, seen: Seen<Reading>) {
+  db.discard(edit tx, seen)
+}
+
+fn tidied(typed: Wording) -> Wording {
+  if not spelling.is_one_word(typed.headword) {
+    fail calls.invalid(
+      "Enter a single word. It may have a hyphen or an apostrophe inside it.",
+      field: "headword",
+    )
+  }
+
+  if spelling.words_in(typed.definition).is_empty() {
+    fail calls.invalid("A definition needs at least one word.", field: "definition")
+  }
+
+  if spelling.words_in(typed.example).is_empty() {
+    fail calls.invalid("An example needs at least one word.", field: "example")
+  }
+
+  // Tidying keeps every word and adds nothing, so each text still fits its type.
+  Wording {
+    headword: Headword(spelling.tidy(typed.headword)),
+    definition: Definition(spelling.tidy(typed.definition)),
+    example: Example(spelling.tidy(typed.example)),
+  }
+}

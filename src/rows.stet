@@ -1,0 +1,48 @@
+// The rows that the server saves. A form shows the message that follows each `where`.
+
+// A word as it's shown, with its capitals. Rows are found by its `spelling.key`.
+pub type Headword = Text
+  where not it.is_blank() and it.char_count() <= 40, "Enter a word of up to 40 characters."
+
+pub type Definition = Text
+  where not it.is_blank() and it.char_count() <= 300, "Write a definition of up to 300 characters."
+
+pub type Example = Text
+  where not it.is_blank() and it.char_count() <= 300, "Write an example of up to 300 characters."
+
+pub type Note = Text
+  where not it.is_blank() and it.char_count() <= 1_000, "Write a note of up to 1,000 characters."
+
+pub data Wording { headword: Headword, definition: Definition, example: Example }
+
+// A word that definitions may use.
+pub type Term = | basic(headword: Headword)
+
+pub fn Term.headword(self) -> Text {
+  match self {
+    :basic(headword) => headword
+  }
+}
+
+// Wording that hasn't been accepted. If it revises an entry, `first_writer_id` is that entry's, and
+// otherwise it's the same as `writer_id`.
+pub data Proposal {
+  wording: Wording,
+  writer_id: Text,
+  first_writer_id: Text,
+  return_note: Note? = none,  // An editor's reason, for as long as it's back with its writer.
+  version: Text,  // This is new after every change, even one that puts the old wording back.
+  changed: Moment,
+}
+
+pub type Happening =
+  | proposed(Wording)
+  | reworded(Wording)
+  | commented(Note)
+  | returned(Note)
+  | accepted
+  | discarded
+  | withdrawn
+
+// A line of a word's history.
+pub data Event { happening: Happening, person_id: Text, at: Moment }

@@ -1,0 +1,40 @@
+// The people and the steps that the scenes share.
+import calls { Edit, Seen }
+import server/scenarios { TestClient }
+import ./account { signed_in }
+import ./people { invited }
+import ./proposals { Details }
+import ./rows { Wording }
+import ./state { Reading }
+import ./vocabulary
+
+// Wren is a writer, and Eve is an editor.
+pub data Team { chief: TestClient, eve: TestClient, wren: TestClient }
+
+// Signs the team in, and lists a few basic words.
+pub fn gather() -> Team {
+  chief = signed_in("chief")
+  _ = chief.send(Server.vocabulary.add("a animal big not of small very young"))
+  Team { chief, eve: invited("eve", :editor).0, wren: invited("wren", :writer).0 }
+}
+
+pub fn wording(headword: Str, definition: Str) -> Wording {
+  Wording { headword, definition, example: "Look at the {headword}." }
+}
+
+pub fn propose(writer: TestClient, headword: Str, definition: Str) {
+  _ = writer.send(Server.proposals.propose(wording(headword, definition)))
+}
+
+pub fn details(viewer: TestClient, word: Str) -> Details {
+  viewer.send(Server.proposals.open(word)) else panic("it has no proposal")
+}
+
+pub fn read_now(viewer: TestClient, word: Str) -> Seen<Reading> {
+  Seen.of(details(viewer, word).reading)
+}
+
+pub fn reword(writer: TestClient, word: Str, definition: Str) {
+  was = details(writer, word).reading.wording
+  _ = writer.send(Server.proposals.reword(word, Edit.of(was, Wording { ..was, definition })))
+}
