@@ -42,20 +42,4 @@ pub const store_options: saved_state.Options = saved_state.Options {
   },
 }
 
-pub State is saved_state.Stored {
-  keeps_members = true
-  keeps_jobs = true
-  staff_role = Role.chief.rank()  // The lowest rank for an export that takes `Staff`.
-
-  fn rules(before: State, after: State, edit tx: Tx) {
-    // A new table won't compile until it's listed here, as a reminder to give it rules.
-    State { names: _, terms: _, proposals: _, history: _ } = after
-
-    check_names(before, after, edit tx)
-    check_terms(before, after, edit tx)
-    check_proposals(before, after, edit tx)
-    check_history(before, after, edit tx)
-  }
-}
-
 pub fn State.name_of(self, user_id: Str) -> Text { @names.get(user_id) else "" }
