@@ -12,6 +12,7 @@ pub data Details {
   return_note: Note?,
   may_reword: Bool,
   may_discard: Bool,
+  why_not_review: Text?,  // This is none if the viewer may accept or return it.
 }
 
 // Returns none if the word has no open proposal.
@@ -26,6 +27,7 @@ export query open(user: User, db: State, word: Text) -> Details? {
     return_note: proposal.return_note,
     may_reword: viewer.refusal(:reword, proposal) is none,
     may_discard: viewer.refusal(:discard, proposal) is none,
+    why_not_review: viewer.refusal(:review, proposal).map(reason => Text(reason)),
   }
 }
 
@@ -43,6 +45,14 @@ export mutation reword(edit db: State, edit tx: Tx, word: Text, change: Edit<Wor
 
 export mutation discard(edit db: State, edit tx: Tx, seen: Seen<Reading>) {
   db.discard(edit tx, seen)
+}
+
+export mutation accept(edit db: State, edit tx: Tx, seen: Seen<Reading>) {
+  db.accept(edit tx, seen)
+}
+
+export mutation send_back(edit db: State, edit tx: Tx, seen: Seen<Reading>, note: Note) {
+  db.send_back(edit tx, seen, note)
 }
 
 fn tidied(typed: Wording) -> Wording {

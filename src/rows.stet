@@ -1,4 +1,5 @@
 // The rows that the server saves. A form shows the message that follows each `where`.
+import ./graph { Depth }
 
 // A word as it's shown, with its capitals. Rows are found by its `spelling.key`.
 pub type Headword = Text
@@ -15,13 +16,33 @@ pub type Note = Text
 
 pub data Wording { headword: Headword, definition: Definition, example: Example }
 
-// A word that definitions may use.
-pub type Term = | basic(headword: Headword)
+// Accepted wording. `writer_id` gave it its present form, and `first_writer_id` wrote the original.
+pub data Entry {
+  wording: Wording,
+  writer_id: Text,
+  first_writer_id: Text,
+  editor_id: Text,
+  accepted: Moment,
+  uses: List<Text>,  // The words of its definition.
+  depth: Depth,
+} where not uses.is_empty()
 
-pub fn Term.headword(self) -> Text {
-  match self {
-    :basic(headword) => headword
-  }
+// A word that definitions may use.
+pub type Term = basic(headword: Headword) | accepted(entry: Entry)
+
+pub table Term.headword(self) -> Text {
+  :basic(headword) => headword
+  :accepted(entry) => entry.wording.headword
+}
+
+pub table Term.depth(self) -> Int {
+  :basic(_)        => 0
+  :accepted(entry) => entry.depth
+}
+
+pub table Term.uses(self) -> List<Text> {
+  :basic(_)        => []
+  :accepted(entry) => entry.uses
 }
 
 // Wording that hasn't been accepted. If it revises an entry, `first_writer_id` is that entry's, and

@@ -22,6 +22,12 @@ pub State is saved_state.Stored {
     )
     proved require kept_vocabulary
 
+    kept_review = tx.keeps_rule(
+      "an entry is a proposal, accepted as it stood by an editor who didn't write it",
+      entries_are_reviewed(before, after, tx),
+    )
+    proved require kept_review
+
     kept_wording = tx.keeps_rule(
       "a proposal is in the name of the teammate who worded it",
       wording_is_own(before, after, tx),
@@ -42,6 +48,30 @@ pub State is saved_state.Stored {
       history_only_grows(before, after, tx),
     )
     proved require kept_history
+
+    // The mutations keep the dictionary grounded by themselves, without the guards below.
+    if not tx.skips_proof {
+      proved require if before.is_grounded() { after.is_grounded() }
+    }
+  }
+
+  // A start tests these too, so they also cover rows that another release saved.
+  fn invariants(before: State, after: State, edit checks: saved_state.Checks) {
+    kept_uses = checks.keeps_rule(
+      "an entry lists just the words of its definition",
+      uses_are_right(before, after),
+    )
+    proved require kept_uses
+
+    checks.guard_rule(
+      "an entry uses only terms that are less deep",
+      entries_lead_down(before, after),
+    )
+    checks.guard_rule(
+      "a word stays below the entries that need it",
+      needed_words_stay(before, after),
+    )
+    proved require if before.is_grounded() and checks.have_passed() { after.is_grounded() }
   }
 }
 
@@ -53,7 +83,25 @@ fn names_are_own(before: State, after: State, tx: Tx) -> Bool {
 }
 
 fn chief_keeps_vocabulary(before: State, after: State, tx: Tx) -> Bool {
-  after.terms.all_changes(before.terms, (_, _, _) => tx.role >= Role.chief.rank())
+  after.terms.all_changes(before.terms, (_, old_row, new_row) => {
+    is_basic = old_row is some(:basic(_)) or new_row is some(:basic(_))
+    not is_basic or tx.role >= Role.chief.rank()
+  })
+}
+
+fn entries_are_reviewed(before: State, after: State, tx: Tx) -> Bool {
+  after.terms.all_changes(before.terms, (word, _, new_row) => {
+    if tx.role < Role.editor.rank() { return false }
+    some(:accepted(entry)) = new_row else return true
+    proposal = before.proposals.get(word) else return false
+    proposal.return_note is none
+      and entry.wording == proposal.wording
+      and entry.writer_id == proposal.writer_id
+      and entry.first_writer_id == proposal.first_writer_id
+      and entry.editor_id == tx.user_id
+      and tx.user_id != proposal.writer_id
+      and tx.user_id != proposal.first_writer_id
+  })
 }
 
 fn wording_is_own(before: State, after: State, tx: Tx) -> Bool {

@@ -2,18 +2,41 @@
 // the reply is sent. Only this module's parts can reach the private tables.
 part access
 part drafting
+part grounding
+part reviewing
 part rules
 
 import calls { Seen }
 import server/members
 import server/saved_state { Tx }
 import server/store
+import ./graph { Depth }
 import ./roles { Role }
-import ./rows { Event, Happening, Proposal, Term, Wording }
+import ./rows { Entry, Event, Happening, Note, Proposal, Term, Wording }
 import ./spelling
 
 pub type UserName = Text
   where not it.is_blank() and it.char_count() <= 100, "Enter a name of up to 100 characters."
+
+// This finds the entries whose definitions use a word.
+pub data TermIndexes { needs: store.Index<Text> }
+
+pub TermIndexes is store.Indexes<Text, Term> {
+  fn add_keys(edit self, _word: Text, term: Term) {
+    claim every word: Text {
+      @needs.has(word) == ((old @needs).has(word) or term.uses().has(word))
+    }
+
+    uses = term.uses()
+    for at, used in uses {
+      invariant every word: Text {
+        @needs.has(word) == ((old @needs).has(word) or uses[..at].has(word))
+      }
+
+      @needs.add(used)
+    }
+  }
+}
 
 // Wherever a table or a function has a `word`, that's a `spelling.key`.
 pub type State {
@@ -21,7 +44,7 @@ pub type State {
   pub names: store.Table<Text, UserName> = store.Table(),
 
   // The published dictionary, by word.
-  pub terms: store.Table<Text, Term> = store.Table(),
+  pub terms: store.Table<Text, Term, store.InMemory, TermIndexes> = store.Table(),
 
   // The workshop, which only the team may see.
   proposals: store.Table<Text, Proposal> = store.Table(),     // by word
@@ -43,3 +66,7 @@ pub const store_options: saved_state.Options = saved_state.Options {
 }
 
 pub fn State.name_of(self, user_id: Str) -> Text { @names.get(user_id) else "" }
+
+pub fn State.entry(self, word: Str) -> Entry? {
+  if @terms.get(word) is some(:accepted(entry)) { entry } else { none }
+}

@@ -19,10 +19,24 @@ fn event_by(person_id: Str) -> Event {
   Event { happening: :discarded, person_id, at: Moment.epoch() }
 }
 
-// Wren has proposed "cat".
+fn entry(headword: Str, definition: Str, depth: Depth = 1, editor_id: Str = "eve") -> Term {
+  :accepted(Entry {
+    wording: wording(headword, definition),
+    writer_id: "wren",
+    first_writer_id: "wren",
+    editor_id,
+    accepted: Moment.epoch(),
+    uses: spelling.words_in(definition),
+    depth,
+  })
+}
+
+// "dog" and "puppy" are accepted, and Wren has proposed "cat".
 fn sample() -> State {
   var db = State {}
   for word in ["animal", "big", "small", "young"] { db.terms.put(word, :basic(word)) }
+  db.terms.put("dog", entry("dog", "big animal"))
+  db.terms.put("puppy", entry("puppy", "young dog", depth: 2))
   db.proposals.put("cat", proposal_by("wren"))
   db.history.put(("cat", "1"), event_by("wren"))
   db
@@ -74,4 +88,42 @@ test "history is only added to, and in one's own name" {
   expect broken_by("eve", :chief, db => db.history.put(("cat", "2"), event_by("wren")))
     .contains("history")
   expect broken_by("wren", :chief, db => db.history.remove(("cat", "1"))).contains("history")
+}
+
+test "an entry is a proposal, accepted as it stood by an editor who didn't write it" {
+  cat = entry("cat", "small animal")
+  own = entry("cat", "small animal", editor_id: "wren")
+  rule = "an entry is a proposal"
+  expect broken_by("eve", :editor, db => db.terms.put("cat", cat)) == ""
+  expect broken_by("eve", :writer, db => db.terms.put("cat", cat)).contains(rule)
+  expect broken_by("wren", :chief, db => db.terms.put("cat", each(cat, own))).contains(rule)
+  expect broken_by("eve", :editor, db => db.terms.put("cat", entry("cat", "animal"))).contains(rule)
+  expect broken_by("eve", :editor, db => db.terms.put("fox", cat)).contains(rule)
+}
+
+test "an entry lists just the words of its definition" {
+  :accepted(cat) = entry("cat", "small animal") else never
+  short: Term = :accepted(Entry { ..cat, uses: ["small"] })
+  expect broken_by("eve", :editor, db => db.terms.put("cat", short))
+    .contains("lists just the words")
+}
+
+fn stays_grounded(make_edit: fn(edit State)) -> Bool {
+  before = sample()
+  var after = copy before
+  make_edit(edit after)
+  entries_lead_down(before, after) and needed_words_stay(before, after)
+}
+
+test "an entry can't use an unknown word, or go in a circle at any depth" {
+  depth = each(1, 2, 3)
+  expect stays_grounded(db => db.terms.put("cat", entry("cat", "small animal", depth)))
+  expect not stays_grounded(db => db.terms.put("cat", entry("cat", "furry animal", depth)))
+  expect not stays_grounded(db => db.terms.put("cat", entry("cat", "small cat", depth)))
+  expect not stays_grounded(db => db.terms.put("dog", entry("dog", "big puppy", depth)))
+}
+
+test "a word stays while an entry needs it" {
+  expect broken_by("eve", :chief, db => db.terms.remove("puppy")) == ""
+  expect broken_by("eve", :chief, db => db.terms.remove(each("dog", "young"))).contains("need it")
 }

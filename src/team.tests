@@ -38,3 +38,13 @@ pub fn reword(writer: TestClient, word: Str, definition: Str) {
   was = details(writer, word).reading.wording
   _ = writer.send(Server.proposals.reword(word, Edit.of(was, Wording { ..was, definition })))
 }
+
+pub fn accept(editor: TestClient, word: Str) {
+  editor.send(Server.proposals.accept(read_now(editor, word)))
+}
+
+// Wren writes an entry, and Eve accepts it.
+pub fn Team.publish(self, headword: Str, definition: Str) {
+  propose(@wren, headword, definition)
+  accept(@eve, headword)
+}

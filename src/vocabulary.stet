@@ -14,7 +14,7 @@ pub type WordList = Text where it.char_count() <= 50_000, "Add up to 50,000 char
 pub data Addition { added: Int = 0, already_basic: Int = 0, skipped: List<Text> = [] }
 
 export query list(_: User?, db: State) -> List<Letter> by anyone {
-  basic = db.terms.all().values().map(term => term.headword())
+  basic = db.terms.all().values().filter(term => term is :basic(_)).map(term => term.headword())
   var letters = Map<Text, List<Text>>()
   for headword in alphabet.sorted(basic) {
     letters.get_or_insert(alphabet.initial(headword), []).push(headword)
@@ -26,9 +26,12 @@ export query list(_: User?, db: State) -> List<Letter> by anyone {
 // The words may be separated by anything, so a list can be pasted as it is.
 export mutation add(edit db: State, edit tx: Tx, words: WordList) -> Addition {
   state.permit(tx.role, :edit_vocabulary)
+  chief = state.teammate(tx.user_id, tx.role)
   var addition = Addition {}
   for word, headword in read_list(words) {
-    if db.terms.has(word) {
+    if db.entry(word) is not none or db.proposal(chief, word) is not none {
+      addition.skipped.push(headword)
+    } else if db.terms.has(word) {
       addition.already_basic += 1
     } else {
       db.terms.insert(word, :basic(headword))

@@ -4,6 +4,7 @@ import ./account { signed_in }
 import ./main { play }
 import ./people { invited }
 import ./roles { Role }
+import ./team
 
 with scenarios
 
@@ -51,5 +52,20 @@ test "nobody else can add a basic word" with test_tabs {
     expect ann.send(Server.vocabulary.add("a")) fails e
       and e.message == "Only the chief editor can change the basic vocabulary."
     expect anonymous().send(Server.vocabulary.add("a")) fails e and e.kind is :signed_out
+  })
+}
+
+test "a word that has an entry or a proposal isn't made basic" with test_tabs {
+  play(() => {
+    crew = team.gather()
+    crew.publish("cat", "a small animal")
+    team.propose(crew.wren, "dog", "a big animal")
+    tab = crew.chief.open_tab("/")
+    tab.type("Words to add", "cat dog fox big")
+    tab.click("Add words")
+    expect tab.is_visible(
+      "Added 1 word. 1 was basic already. Skipped those with an entry or a proposal: cat, dog."
+    )
+    expect tab.texts(css("dd a"))[..5] == ["a", "animal", "big", "fox", "not"]
   })
 }

@@ -1,0 +1,94 @@
+import tasks
+import server/scenarios { kill, start }
+import ./main { play }
+import ./proposals
+import ./team { Team, details, gather, read_now }
+
+with scenarios
+
+test "an entry is accepted only once all of its words are" {
+  play(() => {
+    Team { wren, eve, .. } = gather()
+    team.propose(wren, "kitten", "A young cat.")
+    team.propose(wren, "cat", "a small animal")
+    team.propose(wren, "litter", "young cats, kittens")
+    expect team.accept(eve, "kitten") fails e and e.message.ends_with("basic or accepted: cat.")
+    team.accept(eve, "cat")
+    team.accept(eve, "kitten")
+    expect team.accept(eve, "litter") fails e and e.message.ends_with(": cats, kittens.")
+    expect eve.send(Server.proposals.open("kitten")) is none
+  })
+}
+
+test "nobody reviews their own entry, and a writer reviews nobody's" {
+  play(() => {
+    Team { wren, eve, chief } = gather()
+    team.propose(chief, "cat", "a small animal")
+    returning = Server.proposals.send_back(read_now(chief, "cat"), "No.")
+    expect team.accept(chief, "cat") fails e and e.message.contains("your own entry")
+    expect chief.send(returning) fails e and e.message.contains("your own entry")
+    expect team.accept(wren, "cat") fails e and e.message.contains("Only an editor")
+    expect wren.send(returning) fails e and e.message.contains("Only an editor")
+    team.accept(eve, "cat")
+  })
+}
+
+test "wording that changed after it was read isn't accepted or returned, even if it's put back" {
+  play(() => {
+    Team { wren, eve, .. } = gather()
+    team.propose(wren, "cat", "a small animal")
+    seen = read_now(eve, "cat")
+    for definition in ["a big animal", "a small animal"] {
+      team.reword(wren, "cat", definition)
+      expect eve.send(Server.proposals.accept(seen)) fails e
+        and e.message.contains("since you read it")
+      expect eve.send(Server.proposals.send_back(seen, "No.")) fails e
+        and e.code == "changed_elsewhere"
+    }
+  })
+}
+
+test "a returned proposal waits for its writer, who may send it again as it is" {
+  play(() => {
+    Team { wren, eve, chief } = gather()
+    team.propose(wren, "cat", "animal")
+    eve.send(Server.proposals.send_back(read_now(eve, "cat"), "What size?"))
+    expect details(wren, "cat").return_note == "What size?"
+    expect team.accept(chief, "cat") fails e and e.message.contains("has been returned")
+    team.reword(wren, "cat", "animal")
+    team.accept(chief, "cat")
+  })
+}
+
+test "if one editor accepts as another returns and the writer discards, just one succeeds" {
+  play(() => {
+    Team { wren, eve, chief } = gather()
+    team.propose(wren, "cat", "a small animal")
+    seen = read_now(eve, "cat")
+    simulate(only: [], () => {
+      replies = tasks.map_index(3, who => match who {
+        0 => eve.post_call(Server.proposals.accept(seen))
+        1 => chief.post_call(Server.proposals.send_back(seen, "No."))
+        else => wren.post_call(Server.proposals.discard(seen))
+      })
+
+      expect replies.count(reply => reply.status() == 200) == 1
+      expect replies.all(reply => reply.status() < 500)
+    })
+  })
+}
+
+test "an acceptance outlasts a crash, and can be sent again" {
+  play(() => {
+    crew = gather()
+    team.propose(crew.wren, "cat", "a small animal")
+    accepting = Server.proposals.accept(read_now(crew.eve, "cat"))
+    same_call = crew.eve.with_header("idempotency-key", "accept-cat")
+    same_call.send(accepting)
+    kill()
+    start([])
+    same_call.send(accepting)
+    expect crew.chief.send(accepting) fails e and e.message.contains("already been accepted")
+    crew.publish("kitten", "a young cat")
+  })
+}
