@@ -7,10 +7,15 @@ pub fn State.propose(edit self, edit tx: Tx, wording: Wording) -> Text {
   word = spelling.key(wording.headword)
   if @why_taken(writer, word) is some(reason) { fail calls.invalid(reason, field: "headword") }
 
+  published = @entry(word)
+  if published?.wording == wording {
+    fail calls.invalid("That's the published wording, so there's nothing to review.")
+  }
+
   proposal = Proposal {
     wording,
     writer_id: writer.id,
-    first_writer_id: writer.id,
+    first_writer_id: published?.first_writer_id else writer.id,
     version: tx.new_id(),
     changed: tx.now,
   }

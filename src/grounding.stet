@@ -75,8 +75,67 @@ fn needed_words_stay(before: State, after: State) -> Bool {
 
 // ## Keeping it
 
-// Returns how deep a new entry would be, or none if it uses a word that isn't basic or accepted.
-fn State.depth_over(self, uses: [Text]) -> Depth? {
-  if not uses.all(used => @terms.has(used)) { return none }
+// Returns how deep an entry with these words would be, and refuses any that aren't terms.
+fn State.depth_over(self, uses: [Text]) -> Depth {
+  if not uses.all(used => @terms.has(used)) {
+    missing = uses.filter(used => not @terms.has(used)).join(", ")
+    fail calls.invalid("This isn't ready, since these words aren't basic or accepted: {missing}.")
+  }
+
   graph.depth_above(uses.map(used => @terms.get(used)?.depth() else 0))
+}
+
+// No entry uses a new word yet, so only a revision can make a circle, or change others' depths.
+fn State.replace_entry(edit self, word: Str, entry: Entry) {
+  proved require every used in entry.uses { @terms.row(used) is not none }
+  claim if succeeds and old @is_grounded() { @is_grounded() }
+
+  @terms.put(word, :accepted(entry))
+  definitions = @accepted_definitions()
+  depths = graph.depths(definitions)
+  if not definitions.all((defined, _) => depths.has(defined)) {
+    fail circle_refusal(definitions, word)
+  }
+
+  @save_depths(depths)
+}
+
+fn State.accepted_definitions(self) -> Graph {
+  claim every word: Text { result.get(word) == @entry(word)?.uses }
+
+  terms = @terms.all().to_map()
+  var definitions = Graph()
+  for word, term in terms {
+    invariant every done: Text {
+      definitions.get(done) == if _rest.has(done) { none } else { @entry(done)?.uses }
+    }
+
+    if term is :accepted(entry) { definitions[word] = entry.uses }
+  }
+
+  definitions
+}
+
+fn State.save_depths(edit self, depths: Map<Text, Depth>) {
+  for word, depth in depths {
+    invariant every other: Text {
+      @terms.row(other)
+        == if not _rest.has(other)
+            and depths.get(other) is some(new)
+            and (old self).entry(other) is some(was) {
+              some(Term.accepted(Entry { ..was, depth: new }))
+            } else {
+              (old @terms).row(other)
+            }
+    }
+
+    if @entry(word) is some(saved) and saved.depth != depth {
+      @terms.put(word, :accepted(Entry { ..saved, depth }))
+    }
+  }
+}
+
+fn circle_refusal(definitions: Graph, word: Str) -> calls.CallError {
+  spelled = graph.circles(definitions, word).map(circle => circle.words.join(" → "))
+  calls.invalid("This would make a circle: {spelled.join(", and ")}.")
 }

@@ -9,15 +9,10 @@ pub fn State.accept(edit self, edit tx: Tx, seen: Seen<Reading>) {
 
   word = seen.value.word
   proposal = @proposal_to_review(tx, seen)
-  if @terms.has(word) { fail calls.invalid("“{word}” is already in the dictionary.") }
-  uses = spelling.words_in(proposal.wording.definition)
-  depth = @depth_over(uses) else {
-    missing = uses.filter(used => not @terms.has(used))
-    fail calls.invalid(
-      "This isn't ready, since these words aren't basic or accepted: {missing.join(", ")}."
-    )
-  }
+  if @terms.get(word) is some(:basic(_)) { panic("a basic word has no proposal") }
 
+  uses = spelling.words_in(proposal.wording.definition)
+  depth = @depth_over(uses)
   Proposal { wording, writer_id, first_writer_id, .. } = proposal
   entry = Entry {
     wording,
@@ -29,7 +24,7 @@ pub fn State.accept(edit self, edit tx: Tx, seen: Seen<Reading>) {
     depth,
   }
 
-  @terms.put(word, :accepted(entry))
+  if @terms.has(word) { @replace_entry(word, entry) } else { @terms.put(word, :accepted(entry)) }
   @proposals.remove(word)
   @record(edit tx, word, :accepted)
 }

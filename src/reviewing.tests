@@ -92,3 +92,50 @@ test "an acceptance outlasts a crash, and can be sent again" {
     crew.publish("kitten", "a young cat")
   })
 }
+
+// ## Revisions
+
+test "a revision that would make a circle is refused, and the circle is spelled out" {
+  play(() => {
+    crew = gather()
+    crew.publish("cat", "a small animal")
+    crew.publish("kitten", "a young cat")
+    crew.publish("runt", "a very small kitten")
+    expect crew.publish("cat", "a big runt") fails e
+      and e.message == "This would make a circle: cat → runt → kitten → cat."
+    team.reword(crew.wren, "cat", "a Cat")
+    expect team.accept(crew.eve, "cat") fails e and e.message.ends_with(": cat → cat.")
+  })
+}
+
+test "of two revisions that make a circle only together, just one is accepted" {
+  play(() => {
+    crew = gather()
+    crew.publish("huge", "very big")
+    crew.publish("tiny", "very small")
+    team.propose(crew.wren, "huge", "not tiny")
+    team.propose(crew.wren, "tiny", "not huge")
+    (editors, seen) =
+      ([crew.eve, crew.chief], [read_now(crew.eve, "huge"), read_now(crew.chief, "tiny")])
+    simulate(only: [], () => {
+      replies = tasks.map_index(2, i => editors[i].post_call(Server.proposals.accept(seen[i])))
+      expect replies.count(reply => reply.status() == 200) == 1
+      expect replies.count(reply => reply.contains("would make a circle")) == 1
+    })
+  })
+}
+
+test "an editor can't accept someone else's revision of their own entry" {
+  play(() => {
+    Team { wren, eve, chief } = gather()
+    team.propose(eve, "cat", "a small animal")
+    team.accept(chief, "cat")
+    expect team.propose(wren, "cat", "a small animal") fails e
+      and e.message.contains("nothing to review")
+    for definition in ["a very small animal", "not a big animal"] {
+      team.propose(wren, "cat", definition)
+      expect team.accept(eve, "cat") fails e and e.message.contains("revises your own entry")
+      team.accept(chief, "cat")
+    }
+  })
+}

@@ -90,9 +90,15 @@ fn chief_keeps_vocabulary(before: State, after: State, tx: Tx) -> Bool {
 }
 
 fn entries_are_reviewed(before: State, after: State, tx: Tx) -> Bool {
-  after.terms.all_changes(before.terms, (word, _, new_row) => {
+  after.terms.all_changes(before.terms, (word, old_row, new_row) => {
     if tx.role < Role.editor.rank() { return false }
     some(:accepted(entry)) = new_row else return true
+
+    // Revising one entry may change the depth of those that use it.
+    if old_row is some(:accepted(was)) and Entry { ..was, depth: entry.depth } == entry {
+      return true
+    }
+
     proposal = before.proposals.get(word) else return false
     proposal.return_note is none
       and entry.wording == proposal.wording
@@ -112,9 +118,12 @@ fn wording_is_own(before: State, after: State, tx: Tx) -> Bool {
   )
 }
 
+// A revision also keeps the first writer of the entry that it revises.
 fn writers_stay(before: State, after: State) -> Bool {
-  after.proposals.all_changes(before.proposals, (_, old_row, new_row) => {
-    (some(was), some(now)) = (old_row, new_row) else return true
+  after.proposals.all_changes(before.proposals, (word, old_row, new_row) => {
+    now = new_row else return true
+    was = old_row
+      else return now.first_writer_id == (before.entry(word)?.first_writer_id else now.writer_id)
     now.writer_id == was.writer_id and now.first_writer_id == was.first_writer_id
   })
 }

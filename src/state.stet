@@ -10,7 +10,7 @@ import calls { Seen }
 import server/members
 import server/saved_state { Tx }
 import server/store
-import ./graph { Depth }
+import ./graph { Depth, Graph }
 import ./roles { Role }
 import ./rows { Entry, Event, Happening, Note, Proposal, Term, Wording }
 import ./spelling

@@ -74,7 +74,7 @@ test "a proposal is in the name of the teammate who worded it" {
 }
 
 test "a proposal never changes hands" {
-  expect broken_by("eve", :editor, db => db.proposals.put("cat", proposal_by("eve")))
+  expect broken_by("eve", :editor, db => db.proposals.put(each("cat", "dog"), proposal_by("eve")))
     .contains("changes hands")
 }
 
