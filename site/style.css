@@ -27,3 +27,11 @@ h2 { font-size: 1.3rem }
 .sign-in-again > .row { order: -1 }
 .sign-in-again::backdrop { background: var(--background) }
 fieldset[name=code] { display: contents }
+
+/* The parts of an entry. */
+.headword, .definition, .example { font-family: var(--font-heading); overflow-wrap: anywhere }
+.headword { font-weight: 700; color: var(--primary-text); text-decoration: none }
+a.headword:hover { text-decoration: underline }
+.definition { font-size: 1.15rem; line-height: 1.45 }
+.definition a { color: inherit; text-decoration: underline dotted var(--primary-text); text-underline-offset: 0.2em }
+.example { font-size: 1.05rem; font-style: italic; color: var(--muted-foreground) }

@@ -18,5 +18,11 @@ pub fn initial(word: Str) -> Text {
   "#"
 }
 
+pub fn initials(words: [Text]) -> List<Text> {
+  var letters = List<Text>()
+  for letter in Set.of(words.map(word => initial(word))) { letters.push(letter) }
+  sorted(letters)
+}
+
 expect sorted(["elbow", "élan", "Egg", "a"]) == ["a", "Egg", "élan", "elbow"]
 expect ["élan", "Egg", "12"].map(word => initial(word)) == ["E", "E", "#"]

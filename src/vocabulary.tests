@@ -10,13 +10,13 @@ with scenarios
 
 test "a visitor is told that there are no basic words yet" with test_tabs {
   play(() => {
-    expect open_tab("/").is_visible("The chief editor hasn't listed any basic words yet.")
+    expect open_tab("/basic").is_visible("The chief editor hasn't listed any basic words yet.")
   })
 }
 
 test "the chief editor pastes a list, and a visitor reads and searches it" with test_tabs {
   play(() => {
-    chief = signed_in("chief").open_tab("/")
+    chief = signed_in("chief").open_tab("/basic")
     chief.type("Words to add", "the, I\nan;  a THE")
     chief.click("Add words")
     expect chief.is_visible("Added 4 words.")
@@ -24,7 +24,7 @@ test "the chief editor pastes a list, and a visitor reads and searches it" with 
     chief.click("Add words")
     expect chief.is_visible("Added 1 word. 2 were basic already.")
 
-    visitor = open_tab("/")
+    visitor = open_tab("/basic")
     expect visitor.texts(css("dt")) == ["A", "I", "T"]
     expect visitor.texts(css("dd a")) == ["a", "an", "I", "the", "tree"]
     expect visitor.is_visible("Every definition leads back to this list of 5 words.")
@@ -48,7 +48,7 @@ test "nobody else can add a basic word" with test_tabs {
   role = each(Role.reader, Role.writer, Role.editor)
   play(() => {
     (ann, _) = invited("ann", role)
-    expect not ann.open_tab("/").is_visible("Add words")
+    expect not ann.open_tab("/basic").is_visible("Add words")
     expect ann.send(Server.vocabulary.add("a")) fails e
       and e.message == "Only the chief editor can change the basic vocabulary."
     expect anonymous().send(Server.vocabulary.add("a")) fails e and e.kind is :signed_out
@@ -60,7 +60,7 @@ test "a word that has an entry or a proposal isn't made basic" with test_tabs {
     crew = team.gather()
     crew.publish("cat", "a small animal")
     team.propose(crew.wren, "dog", "a big animal")
-    tab = crew.chief.open_tab("/")
+    tab = crew.chief.open_tab("/basic")
     tab.type("Words to add", "cat dog fox big")
     tab.click("Add words")
     expect tab.is_visible(

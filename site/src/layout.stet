@@ -25,7 +25,6 @@ pub view Layout(children: view()) {
 // The bar along the top, which offers each person only the screens that they may see.
 pub view Shell(children: view()) in Layout {
   live viewer = await Server.account.viewer()
-  live section = router.segments().first() else ""
 
   task live { await Server.follow_changes() }
 
@@ -33,14 +32,12 @@ pub view Shell(children: view()) in Layout {
     <header>
       <a class="brand" href="/"><Icon name={icons.book_open_text}/>"Plain Words"</a>
       <nav>
-        <a href="/" aria-current={if @section == "" { "page" }}>
-          <Icon name={icons.blocks}/>
-          "Basic words"
-        </a>
+        <NavLink href="/" sections={["", "words"]}><Icon name={icons.book_a}/>"Dictionary"</NavLink>
+        <NavLink href="/basic" sections={["basic"]}>
+          <Icon name={icons.blocks}/>"Basic words"
+        </NavLink>
         if @viewer.is_chief {
-          <a href="/people" aria-current={if @section == "people" { "page" }}>
-            <Icon name={icons.users}/>"People"
-          </a>
+          <NavLink href="/people" sections={["people"]}><Icon name={icons.users}/>"People"</NavLink>
         }
       </nav>
       <div class="row">
@@ -64,6 +61,15 @@ pub view Shell(children: view()) in Layout {
 
 // For a screen that has just one small form.
 pub view Narrow(children: view()) in Shell { <div class="stack narrow-screen">children()</div> }
+
+// The link is highlighted while the address begins with one of `sections`.
+view NavLink(href: Href, sections: [Text], children: view()) {
+  live is_current = sections.has(router.segments().first() else "")
+
+  <a href={href} aria-current={if @is_current { "page" }}>
+    children()
+  </a>
+}
 
 view AccountMenu(name: Str) {
   <menus.Menu aria-label="Account menu" class="ghost">

@@ -4,7 +4,7 @@ import ../../src/account
 import ../../src/vocabulary { Addition, Letter }
 import ./layout { Shell }
 
-view VocabularyScreen(edit search: Text = "") at "/" in Shell {
+view VocabularyScreen(edit search: Text = "") at "/basic" in Shell {
   live letters = await Server.vocabulary.list()
   live viewer = await Server.account.viewer()
   live count = @letters.sum(group => group.headwords.size)

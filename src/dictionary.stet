@@ -1,0 +1,84 @@
+// The finished entries, which anyone can read.
+import text_search
+import extra/text_order
+import server/backend { User }
+import ./alphabet
+import ./marks { Marked }
+import ./rows { Wording }
+import ./spelling
+import ./state { State }
+
+// An entry as a reader sees it.
+pub data Article { key headword: Text, definition: List<Marked>, example: List<ExamplePiece> }
+
+pub data ExamplePiece { text: Text, is_headword: Bool }
+
+pub fn Article.new(db: State, wording: Wording) -> Article {
+  word = spelling.key(wording.headword)
+  Article {
+    headword: wording.headword,
+    definition: marks.apply(wording.definition, used => marks.public_mark(db, used)),
+    example: spelling.pieces(wording.example).map(piece => ExamplePiece {
+      text: piece.text,
+      is_headword: spelling.key(piece.text) == word,
+    }),
+  }
+}
+
+// One page of the entries that match. `entry_count` and `letters` are for the whole dictionary.
+pub data Listing {
+  articles: List<Article>,
+  page: Size,
+  page_count: Size,
+  entry_count: Int,
+  letters: List<Text>,
+  is_search_basic: Bool,
+}
+
+const page_size = 30
+
+// An empty `search` or `letter` matches every entry.
+export query browse(
+  _: User?,
+  db: State,
+  search: Text,
+  letter: Text,
+  page: Int,
+) -> Listing by anyone {
+  all = db.terms.all()
+    .values()
+    .filter_map(term => if term is :accepted(entry) { some(copy entry.wording) } else { none })
+  sought = spelling.key(search)
+  found = best_first(all, sought)
+    .filter(wording => letter.is_empty() or alphabet.initial(wording.headword) == letter)
+  page_count = max(1, found.size.ceil_div(page_size))
+  shown_page = page.clamp(1, page_count)
+  start = (shown_page - 1) * page_size
+  Listing {
+    articles: found[start..min(start + page_size, found.size)].map(wording => Article(db, wording)),
+    page: shown_page,
+    page_count,
+    entry_count: all.size,
+    letters: alphabet.initials(all.map(wording => Text(wording.headword))),
+    is_search_basic: marks.public_mark(db, sought) is :basic,
+  }
+}
+
+// Returns the entries whose words begin with `sought`, and then those that have it further on. A
+// learner may not know a word's accents, so this ignores them.
+fn best_first(wordings: [Wording], sought: Str) -> List<Wording> {
+  folded = text_search.fold(sought)
+  var starting = List<Wording>(), containing = List<Wording>()
+  for wording in wordings {
+    word = text_search.fold(spelling.key(wording.headword))
+    if word.starts_with(folded) {
+      starting.push(wording)
+    } else if word.contains(folded) {
+      containing.push(wording)
+    }
+  }
+
+  text_order.sort_by(edit starting, wording => wording.headword)
+  text_order.sort_by(edit containing, wording => wording.headword)
+  starting + containing
+}
