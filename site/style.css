@@ -35,3 +35,6 @@ a.headword:hover { text-decoration: underline }
 .definition { font-size: 1.15rem; line-height: 1.45 }
 .definition a { color: inherit; text-decoration: underline dotted var(--primary-text); text-underline-offset: 0.2em }
 .example { font-size: 1.05rem; font-style: italic; color: var(--muted-foreground) }
+h1.headword { font-size: clamp(2.3rem, 6vw, 3.25rem); line-height: 1.1 }
+.full-entry .definition { font-size: 1.55rem }
+.full-entry .example { font-size: 1.2rem }

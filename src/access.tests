@@ -15,6 +15,7 @@ test "each route refuses the roles that it isn't for" with scenarios {
     :shared("/_calls/reset/*"),
     :shared("/_calls/dictionary/browse"),
     :shared("/_calls/vocabulary/list"),
+    :shared("/_calls/words/*"),
     :shared("/_calls/proposals/*"),
   ])
 }
@@ -38,7 +39,7 @@ test "only the chief editor can tell what a member's email address is" with scen
 // What a role may use comes after `except`, so that a route that's added later is refused too.
 const not_for_readers = """
   /_calls/* except /_calls/account/* /_calls/reset/* /_calls/session /_calls/sign_out
-  /_calls/dictionary/browse /_calls/vocabulary/list
+  /_calls/dictionary/browse /_calls/vocabulary/list /_calls/words/look_up
   """
 
 // This is called for each of two users, on one server. If the test can't make an export work, it

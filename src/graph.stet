@@ -3,6 +3,20 @@
 // Each defined word, with the words that its definition uses. Looking up stops at any other word.
 pub type Graph = Map<Text, List<Text>>
 
+// Returns the graph of all that `starts` lead to. `uses_of` gives none for a word with no
+// definition.
+pub fn reachable(starts: [Text], uses_of: fn(Str) -> List<Text>?) -> Graph {
+  var graph = Graph(), waiting: List<Text> = copy starts
+  while waiting.pop() is some(word) {
+    if graph.has(word) { continue }
+    uses = uses_of(word) else continue
+    waiting.extend(uses)
+    graph[word] = uses
+  }
+
+  graph
+}
+
 // The most entries that a reader may have to look up one after another, counting the first.
 pub type Depth = Int where it >= 1
 

@@ -10,6 +10,7 @@ import calls { Seen }
 import server/members
 import server/saved_state { Tx }
 import server/store
+import ./alphabet
 import ./graph { Depth, Graph }
 import ./roles { Role }
 import ./rows { Entry, Event, Happening, Note, Proposal, Term, Wording }
@@ -69,4 +70,9 @@ pub fn State.name_of(self, user_id: Str) -> Text { @names.get(user_id) else "" }
 
 pub fn State.entry(self, word: Str) -> Entry? {
   if @terms.get(word) is some(:accepted(entry)) { entry } else { none }
+}
+
+// The headwords of the entries whose definitions use this word.
+pub fn State.needed_by(self, word: Str) -> List<Text> {
+  alphabet.sorted(@terms.all_with_key(it => it.needs, word).values().map(term => term.headword()))
 }

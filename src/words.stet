@@ -1,0 +1,65 @@
+// One published word: its entry, its way back to the basic vocabulary, and what needs it.
+import server/backend { User }
+import ./alphabet
+import ./dictionary { Article }
+import ./graph
+import ./rows { Entry }
+import ./spelling
+import ./state { State }
+
+// `entry` is none for a basic word.
+pub data PublishedWord { word: Text, headword: Text, entry: PublishedEntry?, needed_by: List<Text> }
+
+pub data PublishedEntry {
+  article: Article,
+  writer: Text,
+  reviser: Text?,  // This is none unless it was someone else.
+  editor: Text,
+  accepted: Moment,
+  ladder: Ladder,
+}
+
+// All that an entry leads to. The first rung has the entry itself, and each uses only those below.
+pub data Ladder { rungs: List<Rung>, basic_words: List<Text> }
+pub data Rung { key depth: Int, articles: List<Article> }
+
+// Returns none unless the word is basic or accepted.
+export query look_up(_: User?, db: State, word: Text) -> PublishedWord? by anyone {
+  key = spelling.key(word)
+  term = try db.terms.get(key)
+  PublishedWord {
+    word: key,
+    headword: term.headword(),
+    entry: db.entry(key).map(entry => published(db, key, entry)),
+    needed_by: db.needed_by(key),
+  }
+}
+
+fn published(db: State, word: Str, entry: Entry) -> PublishedEntry {
+  PublishedEntry {
+    article: Article(db, entry.wording),
+    writer: db.name_of(entry.first_writer_id),
+    reviser: if entry.writer_id == entry.first_writer_id {
+      none
+    } else {
+      db.name_of(entry.writer_id)
+    },
+    editor: db.name_of(entry.editor_id),
+    accepted: entry.accepted,
+    ladder: ladder_from(db, word),
+  }
+}
+
+fn ladder_from(db: State, start: Str) -> Ladder {
+  reached = graph.reachable([start], word => db.terms.get(word)?.uses())
+  var by_depth = Map<Int, List<Article>>(), basic_words = List<Text>()
+  for word in alphabet.sorted(reached.keys()) {
+    match db.terms.get(word) else panic("it was just reached") {
+      :basic(headword) => basic_words.push(headword)
+      :accepted(entry) => by_depth.get_or_insert(entry.depth, []).push(Article(db, entry.wording))
+    }
+  }
+
+  rungs = by_depth.map((depth, articles) => Rung { depth, articles })
+  Ladder { rungs: rungs.sorted_by(rung => -rung.depth), basic_words }
+}
