@@ -21,6 +21,11 @@ pub fn permit(rank: Int, action: Action) {
   if role_refusal(action, roles.with_rank(rank)) is some(reason) { fail calls.forbidden(reason) }
 }
 
+pub table withdrawal_of(term: Term) -> Action {
+  :basic(_)    => :edit_vocabulary
+  :accepted(_) => :withdraw_entry
+}
+
 // ## Reading the workshop
 
 // Someone who may see the workshop. Its tables are private, and each function that reads them takes

@@ -44,3 +44,41 @@ fn State.proposal_to_review(self, tx: Tx, seen: Seen<Reading>) -> Proposal {
 
   proposal
 }
+
+// A term as someone saw it when they chose to withdraw it. A basic word has no wording.
+pub data Sighting { word: Text, wording: Wording? }
+
+pub fn State.sighting(self, word: Str) -> Sighting {
+  Sighting { word, wording: @entry(word)?.wording }
+}
+
+pub fn State.withdraw(edit self, edit tx: Tx, seen: Seen<Sighting>) {
+  // It only succeeds if no entry needed the word.
+  claim if succeeds {
+    every other: Text {
+      if (old @terms).row(other) is some(user) { not user.uses().has(seen.value.word) }
+    }
+  }
+
+  word = seen.value.word
+  term = @terms.get(word) else fail calls.not_found("This word has already been withdrawn.")
+  permit(tx.role, withdrawal_of(term))
+  seen.check_unchanged(@sighting(word))
+  if @terms.count_by(it => it.needs, word) > 0 {
+    fail calls.invalid(
+      "“{word}” can't be withdrawn, since it's needed to define {in_brief(@needed_by(word))}."
+    )
+  }
+
+  @terms.remove(word)
+  @record(edit tx, word, :withdrawn)
+}
+
+// A word such as "a" may be needed by thousands of entries.
+fn in_brief(words: [Text]) -> Text {
+  if words.size <= 5 {
+    words.join(", ")
+  } else {
+    "{words[..5].join(", ")} and {words.size - 5} more"
+  }
+}

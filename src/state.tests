@@ -127,3 +127,5 @@ test "a word stays while an entry needs it" {
   expect broken_by("eve", :chief, db => db.terms.remove("puppy")) == ""
   expect broken_by("eve", :chief, db => db.terms.remove(each("dog", "young"))).contains("need it")
 }
+
+expect in_brief(["a", "b", "c", "d", "e", "f", "g"]) == "a, b, c, d, e and 2 more"

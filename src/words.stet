@@ -1,14 +1,21 @@
 // One published word: its entry, its way back to the basic vocabulary, and what needs it.
-import server/backend { User }
+import calls { Seen }
+import server/backend { Tx, User }
 import ./alphabet
 import ./dictionary { Article }
 import ./graph
 import ./rows { Entry }
 import ./spelling
-import ./state { State }
+import ./state { Sighting, State }
 
 // `entry` is none for a basic word.
-pub data PublishedWord { word: Text, headword: Text, entry: PublishedEntry?, needed_by: List<Text> }
+pub data PublishedWord {
+  sighting: Sighting,
+  headword: Text,
+  entry: PublishedEntry?,
+  needed_by: List<Text>,
+  may_withdraw: Bool,  // Whether the viewer's role allows it, once nothing needs the word.
+}
 
 pub data PublishedEntry {
   article: Article,
@@ -24,15 +31,20 @@ pub data Ladder { rungs: List<Rung>, basic_words: List<Text> }
 pub data Rung { key depth: Int, articles: List<Article> }
 
 // Returns none unless the word is basic or accepted.
-export query look_up(_: User?, db: State, word: Text) -> PublishedWord? by anyone {
+export query look_up(user: User?, db: State, word: Text) -> PublishedWord? by anyone {
   key = spelling.key(word)
   term = try db.terms.get(key)
   PublishedWord {
-    word: key,
+    sighting: db.sighting(key),
     headword: term.headword(),
     entry: db.entry(key).map(entry => published(db, key, entry)),
     needed_by: db.needed_by(key),
+    may_withdraw: user is some(member) and state.may(member.role, state.withdrawal_of(term)),
   }
+}
+
+export mutation withdraw(edit db: State, edit tx: Tx, seen: Seen<Sighting>) {
+  db.withdraw(edit tx, seen)
 }
 
 fn published(db: State, word: Str, entry: Entry) -> PublishedEntry {

@@ -1,6 +1,8 @@
+import tasks
 import test_tabs { css, open_tab }
-import server/scenarios
+import server/scenarios { TestClient, anonymous, kill, start }
 import ./main { play }
+import ./proposals
 import ./team { Team, gather }
 
 with scenarios, test_tabs
@@ -50,5 +52,81 @@ test "to a visitor, a word that's only proposed isn't in the dictionary" {
   play(() => {
     team.propose(gather().wren, "cat", "a small animal")
     expect open_tab("/words/cat").screen().contains("This word isn't in the dictionary.")
+  })
+}
+
+// ## Withdrawing
+
+fn sighting(word: Str) -> Seen<Sighting> {
+  Seen.of((anonymous().send(Server.words.look_up(word)) else panic("it isn't published")).sighting)
+}
+
+fn withdraw_as(person: TestClient, word: Str) { person.send(Server.words.withdraw(sighting(word))) }
+
+test "an editor withdraws an entry, which frees the words that it needed" {
+  play(() => {
+    tab = with_cats().eve.open_tab("/words/kitten")
+    expect not tab.is_visible("Withdraw this word")
+    tab.visit("/words/runt")
+    tab.click("Withdraw this word")
+    tab.click("Withdraw")
+    expect tab.screen().contains("This word isn't in the dictionary.")
+    tab.visit("/words/kitten")
+    expect tab.is_visible("Withdraw this word")
+  })
+}
+
+test "not even the chief editor withdraws a word that's needed, before or after a restart" {
+  play(() => {
+    chief = with_cats().chief
+    for _ in 0..2 {
+      expect withdraw_as(chief, "cat") fails e
+        and e.message == "“cat” can't be withdrawn, since it's needed to define kitten, runt."
+      expect withdraw_as(chief, "young") fails e and e.message.ends_with("needed to define kitten.")
+      kill()
+      start([])
+    }
+  })
+}
+
+test "withdrawing an entry takes an editor, and a basic word takes the chief editor" {
+  play(() => {
+    Team { wren, eve, chief } = with_cats()
+    expect not wren.open_tab("/words/runt").is_visible("Withdraw this word")
+    expect withdraw_as(wren, "runt") fails e
+      and e.message == "Only an editor can withdraw an entry."
+    expect not eve.open_tab("/words/big").is_visible("Withdraw this word")
+    expect withdraw_as(eve, "big") fails e and e.message.starts_with("Only the chief editor")
+    withdraw_as(chief, "big")
+    expect chief.send(Server.words.look_up("big")) is none
+  })
+}
+
+test "an entry that has been revised isn't withdrawn from a stale screen" {
+  play(() => {
+    crew = with_cats()
+    seen = sighting("runt")
+    crew.publish("runt", "a tiny animal")
+    expect crew.chief.send(Server.words.withdraw(seen)) fails e and e.code == "changed_elsewhere"
+    withdraw_as(crew.eve, "kitten")
+  })
+}
+
+test "if a word is withdrawn just as an entry that needs it is accepted, only one succeeds" {
+  play(() => {
+    Team { wren, eve, chief } = gather()
+    team.propose(wren, "huge", "very big")
+    accepting = Server.proposals.accept(team.read_now(eve, "huge"))
+    withdrawing = Server.words.withdraw(sighting("big"))
+    simulate(only: [], () => {
+      replies = tasks.map_index(2, who => if who == 0 {
+        eve.post_call(accepting)
+      } else {
+        chief.post_call(withdrawing)
+      })
+
+      expect replies.count(reply => reply.status() == 200) == 1
+      expect replies.all(reply => reply.status() < 500)
+    })
   })
 }

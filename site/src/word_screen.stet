@@ -1,5 +1,8 @@
 // One published word, which is either basic or has an entry.
+import calls
+import icons { Icon }
 import locale
+import widgets/dialog
 import ../../src/words { Ladder, PublishedEntry, PublishedWord }
 import ./articles
 import ./layout { Shell }
@@ -20,7 +23,10 @@ view WordScreen(word: Text) at "/words/{word}" in Shell {
           </p>
         }
       </div>
-      <aside class="stack"><NeededBy published={published}/></aside>
+      <aside class="stack">
+        <NeededBy published={published}/>
+        if published.may_withdraw { <Withdrawal published={published}/> }
+      </aside>
     </div>
   } else {
     <h1 class="headword">{word}</h1>
@@ -77,6 +83,31 @@ view NeededBy(published: PublishedWord) {
       <WordLinks headwords={published.needed_by}/>
     }
   </div>
+}
+
+view Withdrawal(published: PublishedWord) {
+  live decision = calls.deciding_on(published.sighting)
+
+  if published.needed_by.is_empty() {
+    <button
+      on.click={
+        detail = "Readers will no longer see it, and proposals that use it won't be ready."
+        if await dialog.confirm(
+          "Withdraw “{published.headword}”?",
+          detail: detail,
+          accept: "Withdraw",
+          is_destructive: true,
+        ) {
+          await Server.words.withdraw(@decision.seen)
+        }
+      }
+    >
+      <Icon name={icons.trash}/>
+      "Withdraw this word"
+    </button>
+  } else {
+    <small class="muted">"It can't be withdrawn while an accepted definition needs it."</small>
+  }
 }
 
 view WordLinks(headwords: [Text]) {
