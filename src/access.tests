@@ -1,11 +1,14 @@
+import calls { Seen }
 import server/access_test { Customer }
 import server/scenarios { anonymous }
 import server/two_worlds
 import ./account { joined, signed_in }
 import ./main { play }
 import ./people { invited }
+import ./state { Sighting }
 import ./team
 import ./vocabulary
+import ./words
 
 // The team shares its data, so this tests the roles. It finds each export by itself.
 test "each route refuses the roles that it isn't for" with scenarios {
@@ -17,6 +20,7 @@ test "each route refuses the roles that it isn't for" with scenarios {
     :shared("/_calls/vocabulary/list"),
     :shared("/_calls/words/*"),
     :shared("/_calls/proposals/*"),
+    :shared("/_calls/checking/preview"),
   ])
 }
 
@@ -51,7 +55,10 @@ fn set_up_users(name: Str) -> Customer {
     (invited("editor-{name}", :editor), invited("writer-{name}", :writer))
   (leaver, leaver_id) = invited("left-{name}", :editor)
   chief.send(Server.people.set_disabled(leaver_id, true))
-  _ = chief.send(Server.vocabulary.add("animal small"))
+  _ = chief.send(Server.vocabulary.add("animal small spare"))
+  chief.send(Server.words.withdraw(Seen.of(Sighting { word: "spare", wording: none })))
+  team.propose(writer, "old{name}", "animal")
+  team.accept(editor, "old{name}")
   team.propose(writer, name, "animal")
   team.reword(writer, name, "small animal")
   Customer {

@@ -31,6 +31,12 @@ export query open(user: User, db: State, word: Text) -> Details? {
   }
 }
 
+// The wording that a new proposal for this word starts from, if it has an entry.
+export query starting_point(user: User, db: State, word: Text) -> Wording? {
+  state.permit(user.role, :see_workshop)
+  db.entry(spelling.key(word))?.wording
+}
+
 // Returns the word that the proposal is filed under.
 export mutation propose(edit db: State, edit tx: Tx, wording: Wording) -> Text {
   state.permit(tx.role, :see_workshop)

@@ -1,0 +1,97 @@
+// Writing an entry, with its words marked as they're typed.
+import calls
+import editing { Draft }
+import router
+import ../../src/checking { Preview }
+import ../../src/proposals
+import ../../src/rows { Headword, Wording }
+import ./checks { Findings, Legend, MarkedText }
+import ./layout { Field, Shell }
+
+// If `word` has an entry, the form starts from its wording.
+view ProposeScreen(word: Text = "") at "/propose" in Shell {
+  live published = await Server.proposals.starting_point(word)
+  live heading: Text = if @published is none { "Propose a word" } else { "Propose a revision" }
+
+  <title>{@heading}</title>
+  <h1>{@heading}</h1>
+  <NewProposalForm key={word} word={word} published={@published}/>
+}
+
+view NewProposalForm(word: Str, published: Wording?) {
+  var draft = Draft<Wording>.blank().preset((edit new) => {
+    if published is some(wording) {
+      new.set(wording)
+    } else if Headword.of(word) is some(headword) {
+      new.headword.set(headword)
+    }
+  })
+
+  <form
+    edits={edit @draft}
+    key={word}
+    on.submit={
+      filed_under = await Server.proposals.propose(form)
+      form.reset()
+      router.push("/workshop/{filed_under}")
+    }
+  >
+    <WordingFields draft={edit @draft} is_new={true}>
+      <button class="primary">"Send to the editors"</button>
+    </WordingFields>
+  </form>
+}
+
+// `children` are the form's buttons.
+pub view WordingFields(edit draft: Draft<Wording>, is_new: Bool, children: view()) {
+  live latest =
+    Server.checking.preview(@draft.headword.text(), @draft.definition.text(), @draft.example.text())
+  live preview = calls.keep_previous(@latest)
+
+  <div class="desk">
+    <div class="stack">
+      <Field
+        label="Word"
+        value={edit @draft.headword}
+        required
+        autocapitalize="none"
+        autocomplete="off"
+      />
+      if is_new and @preview.value is some(checked) { <Availability preview={checked}/> }
+      <div>
+        <label>
+          "Definition"
+          <textarea value={edit @draft.definition} required autocapitalize="none"></textarea>
+        </label>
+      </div>
+      <div><label>"Example" <textarea value={edit @draft.example} required></textarea></label></div>
+      if @preview.value?.example_lacks_word == true {
+        <small class="muted">"The example doesn't have the word itself yet."</small>
+      }
+      <div class="row">children()</div>
+    </div>
+    <div class="card stack">
+      <h2>"Word check"</h2>
+      if @preview.value is some(checked)
+          and checked.check.pieces.any(piece => piece.mark is not none) {
+        <MarkedText pieces={checked.check.pieces}/>
+        <Findings check={checked.check}/>
+      } else {
+        <p class="muted">
+          "As you write the definition, each word is marked here. Spellings have to match exactly, so “dogs” isn't “dog”."
+        </p>
+      }
+      <Legend/>
+    </div>
+  </div>
+}
+
+view Availability(preview: Preview) {
+  if preview.why_taken is some(reason) {
+    <p class="alert warning">{reason}</p>
+  } else if preview.is_revision {
+    <p class="alert">
+      "This word has an entry, which stays published until your revision is accepted."
+    </p>
+  }
+}
