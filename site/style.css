@@ -38,3 +38,4 @@ a.headword:hover { text-decoration: underline }
 h1.headword { font-size: clamp(2.3rem, 6vw, 3.25rem); line-height: 1.1 }
 .full-entry .definition { font-size: 1.55rem }
 .full-entry .example { font-size: 1.2rem }
+form.wording { max-width: none }

@@ -1,12 +1,15 @@
 // What the page calls to read one proposal, and to act on it.
 import calls { Edit, Seen }
 import server/backend { Tx, User }
+import ./checking { Check }
 import ./rows { Definition, Example, Headword, Note, Wording }
 import ./spelling
 import ./state { Reading, State }
 
 pub data Details {
   reading: Reading,
+  check: Check,
+  published: Wording?,  // What it would replace, if it's a revision.
   writer: Text,
   changed: Moment,
   return_note: Note?,
@@ -22,6 +25,8 @@ export query open(user: User, db: State, word: Text) -> Details? {
   proposal = try db.proposal(viewer, key)
   Details {
     reading: Reading(key, proposal),
+    check: checking.check_definition(db, viewer, key, proposal.wording.definition),
+    published: db.entry(key)?.wording,
     writer: db.name_of(proposal.writer_id),
     changed: proposal.changed,
     return_note: proposal.return_note,

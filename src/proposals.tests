@@ -1,4 +1,5 @@
-import server/scenarios { anonymous }
+import test_tabs { css }
+import server/scenarios { anonymous, becomes_true, wait }
 import ./account { joined }
 import ./main { play }
 import ./team { Team, details, gather, read_now, wording }
@@ -70,5 +71,97 @@ test "a reader or a visitor can't see or make a proposal" {
     expect details(reader, "cat") fails e and e.kind is :forbidden
     expect team.propose(reader, "dog", "animal") fails e and e.kind is :forbidden
     expect details(anonymous(), "cat") fails e and e.kind is :signed_out
+  })
+}
+
+// ## Through the page
+
+test "an entry is proposed, returned, edited and accepted" with test_tabs {
+  play(() => {
+    crew = gather()
+    wren = crew.wren.open_tab("/workshop/cat")
+    wren.click("Propose an entry")
+    wren.type("Definition", "animal")
+    wren.type("Example", "My cat sleeps.")
+    wren.click("Send to the editors")
+    expect wren.address() == "/workshop/cat" and wren.texts(css(".badge")) == ["Ready"]
+    expect not wren.is_visible("Accept")
+
+    eve = crew.eve.open_tab("/workshop/cat")
+    expect eve.screen().contains("A new entry by wren") and not eve.is_visible("Edit")
+    eve.click("Return")
+    eve.type("What should change?", "What size?")
+    eve.click("Return it")
+    expect eve.texts(css(".badge")) == ["Returned"] and not eve.is_visible("Accept")
+
+    wait(2s)
+    expect wren.is_visible("Returned with this note: “What size?”")
+    wren.click("Edit")
+    wren.type("Definition", "a small animal")
+    wren.click("Send to the editors")
+
+    wait(2s)
+    eve.reload()
+    eve.click("Accept")
+    expect eve.screen().contains("“cat” is published.")
+    eve.click("Read its entry")
+    expect eve.texts(css(".full-entry p")) == ["a small animal", "My cat sleeps."]
+  })
+}
+
+test "Accept is stopped once if the wording changes on the editor's screen" with test_tabs {
+  play(() => {
+    Team { wren, eve, .. } = gather()
+    team.propose(wren, "cat", "a small animal")
+    tab = eve.open_tab("/workshop/cat")
+    team.reword(wren, "cat", "a big animal")
+    wait(2s)
+    expect tab.texts(css(".marked")) == ["a big animal"]
+    tab.click("Accept")
+    expect tab.screen().contains("has changed since")
+      and eve.send(Server.proposals.open("cat")) is not none
+    tab.click("Accept")
+    expect tab.is_visible("This word is in the dictionary.")
+  })
+}
+
+test "Accept is refused if the wording changes while it's on its way" with test_tabs {
+  play(() => {
+    Team { wren, eve, .. } = gather()
+    team.propose(wren, "cat", "a small animal")
+    tab = eve.open_tab("/workshop/cat")
+    tab.set_network(:late_request(2s))
+    tab.click("Accept")
+    team.reword(wren, "cat", "a big animal")
+    expect becomes_true(20s, () => tab.screen().contains("has changed since you read it"))
+    expect eve.send(Server.proposals.open("cat")) is not none
+  })
+}
+
+test "a word is proposed once, whatever the network does" with test_tabs {
+  play(() => {
+    tab = gather().wren.open_tab("/propose?word=o'clock")
+    tab.type("Definition", "of a clock")
+    tab.type("Example", "It's six o'clock.")
+    tab.set_network(each(:lost_request(1), :lost_reply(1), :repeat(5s)))
+    tab.click("Send to the editors")
+    wait(45s)
+    expect tab.texts(css("h1")) == ["o'clock"] and not tab.screen().contains("already proposed")
+  })
+}
+
+test "a revision shows what it changes, and can't be accepted until it's ready" with test_tabs {
+  play(() => {
+    crew = gather()
+    crew.publish("cat", "a small animal")
+    team.propose(crew.chief, "cat", "a tiny animal")
+    tab = crew.eve.open_tab("/workshop/cat")
+    expect tab.has_text(css(".changes del"), "small") and tab.has_text(css(".changes ins"), "tiny")
+    expect tab.texts(css(".badge")) == ["Unknown words"] and tab.is_disabled("Accept")
+    expect crew.chief.open_tab("/workshop/cat").screen().contains("This is your own entry")
+
+    tab.click("Discard")
+    tab.click("Discard it")
+    expect tab.is_visible("This word is in the dictionary.")
   })
 }

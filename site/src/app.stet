@@ -6,6 +6,7 @@ import ./layout { Layout }
 import ./account_screen
 import ./dictionary_screen
 import ./people_screen
+import ./proposal_screen
 import ./propose_screen
 import ./reset_screens
 import ./sign_in { SignInForm }

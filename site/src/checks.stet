@@ -1,8 +1,27 @@
 // How the check of a definition is shown to the team.
 import icons { Icon }
-import ../../src/checking { Check }
+import ../../src/checking { Check, Standing }
 import ../../src/graph { Circle }
 import ../../src/marks { Mark, Marked }
+
+pub table label_of(standing: Standing) -> Str {
+  :ready => "Ready"
+  :waiting => "Pending words"
+  :unknown_words => "Unknown words"
+  :circular => "Circular"
+  :returned => "Returned"
+}
+
+table tone_of(standing: Standing) -> Literal {
+  :ready => "success"
+  :waiting => "warning"
+  :unknown_words or :circular => "danger"
+  :returned => "primary"
+}
+
+pub view StandingBadge(standing: Standing) {
+  <span class="badge {tone_of(standing)}">{label_of(standing)}</span>
+}
 
 pub view MarkedText(pieces: [Marked]) {
   <p class="definition marked">

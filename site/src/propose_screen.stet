@@ -28,6 +28,7 @@ view NewProposalForm(word: Str, published: Wording?) {
   })
 
   <form
+    class="wording"
     edits={edit @draft}
     key={word}
     on.submit={

@@ -1,0 +1,128 @@
+// A word's place in the workshop, with its open proposal if it has one.
+import calls
+import editing { Draft }
+import icons { Icon }
+import extra/diff_view
+import extra/prose_diff
+import widgets/dialog
+import widgets/relative_time { RelativeTime }
+import ../../src/proposals { Details }
+import ../../src/rows { Wording }
+import ../../src/state { Reading }
+import ../../src/words
+import ./checks { Findings, Legend, MarkedText, StandingBadge }
+import ./layout { Shell }
+import ./propose_screen { WordingFields }
+import ./review { ReviewButtons }
+
+view ProposalScreen(word: Text) at "/workshop/{word}" in Shell {
+  live open = await Server.proposals.open(word)
+  live published = await Server.words.look_up(word)
+
+  <title>"{word} · Workshop"</title>
+  if @open is some(details) {
+    <OpenProposal details={details}/>
+  } else {
+    <h1 class="headword">{@published?.headword else word}</h1>
+    <div class="row">
+      match @published {
+        none => {
+          <p>"This word has no entry and no open proposal."</p>
+          <a class="button primary" href="/propose?word={word}">"Propose an entry"</a>
+        }
+        some(term) if term.entry is none => <p>"This is a basic word, so it needs no entry."</p>
+        some(_) => {
+          <p>"This word is in the dictionary."</p>
+          <a class="button" href="/words/{word}">"Read its entry"</a>
+          <a class="button" href="/propose?word={word}">"Propose a revision"</a>
+        }
+      }
+    </div>
+  }
+}
+
+view OpenProposal(details: Details) {
+  live wording = details.reading.wording
+  var is_editing = false
+
+  <header>
+    <hgroup>
+      <h1 class="headword">{@wording.headword}</h1>
+      <p>
+        if details.published is none { "A new entry" } else { "A revision" }
+        " by {details.writer}, updated "
+        <RelativeTime at={details.changed} is_past={true}/>
+      </p>
+    </hgroup>
+    <StandingBadge standing={if details.return_note is none { details.check.standing } else { :returned }}/>
+  </header>
+  if details.return_note is some(note) {
+    <p class="alert warning">"Returned with this note: “{note}”"</p>
+  }
+  if @is_editing {
+    <RewordForm reading={details.reading} on.close={@is_editing = false}/>
+  } else {
+    <article class="card stack full-entry">
+      <MarkedText pieces={details.check.pieces}/>
+      <p class="example">{@wording.example}</p>
+      <Legend/>
+      if details.published is some(published) { <Changes before={published} after={@wording}/> }
+      <hr/>
+      <Findings check={details.check}/>
+    </article>
+    <div class="row">
+      <ReviewButtons details={details}/>
+      <span class="end"></span>
+      if details.may_reword {
+        <button on.click={@is_editing = true}><Icon name={icons.pencil}/>"Edit"</button>
+      }
+      if details.may_discard { <DiscardButton reading={details.reading}/> }
+    </div>
+  }
+}
+
+view Changes(before: Wording, after: Wording) {
+  <hr/>
+  <h3>"Changes from the published entry"</h3>
+  <diff_view.Prose class="changes" before={paragraphs(before)} after={paragraphs(after)} whole_text={true}/>
+}
+
+fn paragraphs(wording: Wording) -> List<prose_diff.Paragraph> {
+  prose_diff.from_text("{wording.headword}: {wording.definition}\n{wording.example}")
+}
+
+view RewordForm(reading: Reading, on.close) {
+  var draft = Draft.of(reading.wording)
+
+  <form
+    class="wording"
+    edits={edit @draft}
+    key={reading.word}
+    on.submit={
+      await Server.proposals.reword(reading.word, form)
+      on.close()
+    }
+  >
+    <WordingFields draft={edit @draft} is_new={false}>
+      <button class="primary">"Send to the editors"</button>
+      <button type="button" on.click={on.close()}>"Cancel"</button>
+    </WordingFields>
+  </form>
+}
+
+view DiscardButton(reading: Reading) {
+  live decision = calls.deciding_on(reading)
+
+  <button
+    class="ghost"
+    on.click={
+      question: Text = "Discard the proposal for “{reading.word}”?"
+      if await dialog.confirm(question, accept: "Discard it", is_destructive: true) {
+        await Server.proposals.discard(@decision.seen)
+      }
+    }
+  >
+    <Icon name={icons.trash}/>
+    "Discard"
+  </button>
+}
