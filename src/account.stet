@@ -18,13 +18,19 @@ export mutation rename(user: User, edit db: State, name: Edit<UserName>) -> User
 }
 
 // Whoever is looking at the page, and what it should offer them. A visitor has no name.
-pub data Viewer { name: Text? = none, is_on_team: Bool = false, is_chief: Bool = false }
+pub data Viewer {
+  name: Text? = none,
+  is_on_team: Bool = false,
+  is_editor: Bool = false,
+  is_chief: Bool = false,
+}
 
 export query viewer(user: User?, db: State) -> Viewer by anyone {
   member = user else return Viewer {}
   Viewer {
     name: db.name_of(member.id),
     is_on_team: state.may(member.role, :see_workshop),
+    is_editor: state.may(member.role, :withdraw_entry),
     is_chief: state.may(member.role, :edit_vocabulary),
   }
 }

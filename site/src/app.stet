@@ -12,6 +12,7 @@ import ./reset_screens
 import ./sign_in { SignInForm }
 import ./vocabulary_screen
 import ./word_screen
+import ./workshop_screen
 
 // The page's settings, which an ordinary app leaves as they are.
 const config = site.Config {}

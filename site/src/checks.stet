@@ -5,18 +5,18 @@ import ../../src/graph { Circle }
 import ../../src/marks { Mark, Marked }
 
 pub table label_of(standing: Standing) -> Str {
-  :ready => "Ready"
-  :waiting => "Pending words"
+  :ready         => "Ready"
+  :waiting       => "Pending words"
   :unknown_words => "Unknown words"
-  :circular => "Circular"
-  :returned => "Returned"
+  :circular      => "Circular"
+  :returned      => "Returned"
 }
 
 table tone_of(standing: Standing) -> Literal {
-  :ready => "success"
-  :waiting => "warning"
+  :ready                      => "success"
+  :waiting                    => "warning"
   :unknown_words or :circular => "danger"
-  :returned => "primary"
+  :returned                   => "primary"
 }
 
 pub view StandingBadge(standing: Standing) {

@@ -38,6 +38,11 @@ pub view Shell(children: view()) in Layout {
         <NavLink href="/basic" sections={["basic"]}>
           <Icon name={icons.blocks}/>"Basic words"
         </NavLink>
+        if @viewer.is_on_team {
+          <NavLink href="/workshop" sections={["workshop", "propose"]}>
+            <Icon name={icons.pen_line}/>"Workshop"
+          </NavLink>
+        }
         if @viewer.is_chief {
           <NavLink href="/people" sections={["people"]}><Icon name={icons.users}/>"People"</NavLink>
         }

@@ -54,7 +54,9 @@ view OpenProposal(details: Details) {
         <RelativeTime at={details.changed} is_past={true}/>
       </p>
     </hgroup>
-    <StandingBadge standing={if details.return_note is none { details.check.standing } else { :returned }}/>
+    <StandingBadge
+      standing={if details.return_note is none { details.check.standing } else { :returned }}
+    />
   </header>
   if details.return_note is some(note) {
     <p class="alert warning">"Returned with this note: “{note}”"</p>
@@ -84,7 +86,12 @@ view OpenProposal(details: Details) {
 view Changes(before: Wording, after: Wording) {
   <hr/>
   <h3>"Changes from the published entry"</h3>
-  <diff_view.Prose class="changes" before={paragraphs(before)} after={paragraphs(after)} whole_text={true}/>
+  <diff_view.Prose
+    class="changes"
+    before={paragraphs(before)}
+    after={paragraphs(after)}
+    whole_text={true}
+  />
 }
 
 fn paragraphs(wording: Wording) -> List<prose_diff.Paragraph> {

@@ -37,7 +37,9 @@ pub view ReviewButtons(details: Details) {
         }
       >
         <h2>"Return “{details.reading.wording.headword}” to {details.writer}"</h2>
-        <div><label>"What should change?" <textarea name="note" required autofocus></textarea></label></div>
+        <div>
+          <label>"What should change?" <textarea name="note" required autofocus></textarea></label>
+        </div>
         <footer>
           <button type="button" on.click={@is_returning = false}>"Cancel"</button>
           <button class="primary">"Return it"</button>

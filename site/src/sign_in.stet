@@ -8,8 +8,11 @@ import ./layout { Field, Shell }
 // A visitor's query is refused, so they get the sign-in form in place of this screen.
 view SignedIn() at "/sign-in" in Shell {
   live name = await Server.account.my_name()
+  live viewer = await Server.account.viewer()
 
-  task go_on { router.replace("/") }
+  task go_on {
+    router.replace(if @viewer.is_on_team { "/workshop" } else { "/" })
+  }
 
   <title>"Signed in"</title>
   <p>"Welcome, {@name}."</p>

@@ -1,0 +1,131 @@
+// The team's list of open proposals.
+import icons { Icon }
+import extra/data_table { FilterOption }
+import widgets/tabs
+import ../../src/account
+import ../../src/checking { Standing }
+import ../../src/marks { Marked }
+import ../../src/workshop { Summary, Wanted }
+import ./checks { Legend, MarkedText, StandingBadge, WorkshopLinks }
+import ./layout { Shell }
+
+table Pile | label: Str          | when_empty: Str {
+  everyone | "All"               | "There are no open proposals."
+  review   | "For you to review" | "Nothing is ready for you to review."
+  mine     | "Yours"             | "You have no open proposals."
+}
+
+table is_in(pile: Pile, summary: Summary) -> Bool {
+  :everyone | _ => true
+  :review   | _ => summary.may_accept
+  :mine     | _ => summary.is_mine
+}
+
+view WorkshopScreen(edit pile: Pile = :everyone) at "/workshop" in Shell {
+  live overview = await Server.workshop.overview()
+  live viewer = await Server.account.viewer()
+  live piles = Pile.all.filter(it => @viewer.is_editor or it is not :review)
+
+  <title>"Workshop"</title>
+  <header>
+    <hgroup>
+      <h1>"Workshop"</h1><p>"An entry is ready when each of its words is basic or accepted."</p>
+    </hgroup>
+    <a class="button primary" href="/propose"><Icon name={icons.plus}/>"Propose a word"</a>
+  </header>
+  if not @overview.has_vocabulary {
+    <p class="alert warning">
+      <span>
+        "Nothing can be accepted until the chief editor has listed some "
+        <a href="/basic">"basic words"</a> "."
+      </span>
+    </p>
+  }
+  <dl class="stats wide-only">
+    for standing in Standing.all key standing {
+      <div>
+        <dt>{checks.label_of(standing)}</dt>
+        <dd>{@overview.summaries.count(it => it.standing == standing)}</dd>
+      </div>
+    }
+  </dl>
+  <div class="stack">
+    <tabs.Tabs
+      id="piles"
+      aria-label="Proposals"
+      items={@piles}
+      selected={@pile}
+      on.select={@pile = value}
+    >
+      view label(tab) {
+        "{tab.label} ({@overview.summaries.count(it => is_in(tab, it))})"
+      }
+    </tabs.Tabs>
+    <tabs.Panel id="piles" class="stack">
+      <ProposalTable
+        summaries={@overview.summaries.filter(it => is_in(@pile, it))}
+        definitions={@overview.definitions}
+        empty={@pile.when_empty}
+      />
+    </tabs.Panel>
+  </div>
+  if not @overview.wanted.is_empty() { <WantedWords wanted={@overview.wanted}/> }
+}
+
+view ProposalTable(summaries: List<Summary>, definitions: Map<Text, List<Marked>>, empty: Str) {
+  live standings =
+    Standing.all.map(it => FilterOption { value: it.name, label: checks.label_of(it) })
+  live columns = [
+    data_table.column("headword", "Word"),
+    data_table.column("definition", "Definition", sortable: false, cell_class: "wrap"),
+    data_table.column("writer", "Writer"),
+    data_table.column("standing", "Status", options: @standings, cell_class: "card-top"),
+  ]
+  live table =
+    data_table.table(summaries, it => it.word, @columns, default_sort: "standing,headword")
+
+  <div class="row">
+    <data_table.Search table={@table} label="Search proposals"/>
+    <data_table.Filter table={@table} field="standing"/>
+    <div class="end"><Legend/></div>
+  </div>
+  <data_table.Table table={@table} label="Proposals" empty={empty}>
+    view cell(summary, field) {
+      match field {
+        "headword" => {
+          <a class="row-link headword" href="/workshop/{summary.word}">{summary.headword}</a>
+          if summary.is_revision { <small class="muted">" revision"</small> }
+        }
+        "definition" => <MarkedText pieces={definitions.get(summary.word) else []}/>
+        "standing" => <StandingBadge standing={summary.standing}/>
+        else => "{@table.cell_text(summary, field)}"
+      }
+    }
+  </data_table.Table>
+  <data_table.Footer table={@table}/>
+}
+
+const most_wanted_shown = 12
+
+view WantedWords(wanted: [Wanted]) {
+  <section>
+    <hgroup><h2>"Wanted words"</h2><p>"These unknown words hold up the most proposals."</p></hgroup>
+    <ul class="wanted">
+      for missing in wanted[..min(wanted.size, most_wanted_shown)] {
+        <li class="card">
+          <div>
+            <h3>{missing.word}</h3>
+            <small class="muted">"for " <WorkshopLinks words={missing.wanted_by}/></small>
+          </div>
+          <a
+            class="button small"
+            aria-label="Define {missing.word}"
+            href="/propose?word={missing.word}"
+          >
+            "Define"
+          </a>
+        </li>
+      }
+    </ul>
+  </section>
+}
