@@ -45,6 +45,10 @@ pub fn State.all_proposals(self, _viewer: Teammate) -> Map<Text, Proposal> {
   @proposals.all().to_map()
 }
 
+pub fn State.history_of(self, _viewer: Teammate, word: Str) -> Map<(Text, Text), Event> {
+  @history.all().under(word).reversed().to_map()
+}
+
 // ## Acting on a proposal
 
 // To review is to accept or to return.

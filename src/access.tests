@@ -20,6 +20,7 @@ test "each route refuses the roles that it isn't for" with scenarios {
     :shared("/_calls/vocabulary/list"),
     :shared("/_calls/words/*"),
     :shared("/_calls/workshop/overview"),
+    :shared("/_calls/history/*"),
     :shared("/_calls/proposals/*"),
     :shared("/_calls/checking/preview"),
   ])

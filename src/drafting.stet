@@ -81,6 +81,12 @@ pub fn State.discard(edit self, edit tx: Tx, seen: Seen<Reading>) {
   @record(edit tx, seen.value.word, :discarded)
 }
 
+pub fn State.comment(edit self, edit tx: Tx, word: Str, note: Note) {
+  permit(tx.role, :see_workshop)
+  if @history.count_under(word) == 0 { fail calls.not_found("Nobody has proposed this word yet.") }
+  @record(edit tx, word, :commented(note))
+}
+
 fn State.record(edit self, edit tx: Tx, word: Str, take happening: Happening) {
   @history.insert((word, tx.new_id()), Event { happening, person_id: tx.user_id, at: tx.now })
 }

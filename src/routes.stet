@@ -5,6 +5,7 @@ import ./account
 import ./account_mail
 import ./checking
 import ./dictionary
+import ./history
 import ./people
 import ./proposals
 import ./reset
@@ -25,6 +26,7 @@ pub fn add(edit router: backend.Router) {
   account.add_routes(edit router)
   checking.add_routes(edit router)
   dictionary.add_routes(edit router)
+  history.add_routes(edit router)
   people.add_routes(edit router)
   proposals.add_routes(edit router)
   reset.add_routes(edit router)

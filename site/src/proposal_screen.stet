@@ -6,11 +6,14 @@ import extra/diff_view
 import extra/prose_diff
 import widgets/dialog
 import widgets/relative_time { RelativeTime }
+import ../../src/history
 import ../../src/proposals { Details }
 import ../../src/rows { Wording }
 import ../../src/state { Reading }
-import ../../src/words
+import ../../src/words { PublishedWord }
+import ./articles
 import ./checks { Findings, Legend, MarkedText, StandingBadge }
+import ./history_panel { HistoryPanel }
 import ./layout { Shell }
 import ./propose_screen { WordingFields }
 import ./review { ReviewButtons }
@@ -18,25 +21,42 @@ import ./review { ReviewButtons }
 view ProposalScreen(word: Text) at "/workshop/{word}" in Shell {
   live open = await Server.proposals.open(word)
   live published = await Server.words.look_up(word)
+  live lines = await Server.history.of_word(word)
 
   <title>"{word} · Workshop"</title>
-  if @open is some(details) {
-    <OpenProposal details={details}/>
-  } else {
-    <h1 class="headword">{@published?.headword else word}</h1>
-    <div class="row">
-      match @published {
-        none => {
-          <p>"This word has no entry and no open proposal."</p>
-          <a class="button primary" href="/propose?word={word}">"Propose an entry"</a>
-        }
-        some(term) if term.entry is none => <p>"This is a basic word, so it needs no entry."</p>
-        some(_) => {
-          <p>"This word is in the dictionary."</p>
-          <a class="button" href="/words/{word}">"Read its entry"</a>
-          <a class="button" href="/propose?word={word}">"Propose a revision"</a>
-        }
+  <div class="with-margin">
+    <div class="flow">
+      if @open is some(details) {
+        <OpenProposal details={details}/>
+      } else {
+        <NoProposal word={word} published={@published}/>
       }
+      <p><a href="/workshop">"← All proposals"</a></p>
+    </div>
+    if not @lines.is_empty() {
+      <aside class="stack"><HistoryPanel word={word} lines={@lines}/></aside>
+    }
+  </div>
+}
+
+view NoProposal(word: Str, published: PublishedWord?) {
+  <h1 class="headword">{published?.headword else word}</h1>
+  if published?.entry is some(entry) {
+    <article class="card stack full-entry">
+      <articles.Definition article={entry.article}/>
+      <articles.Example article={entry.article}/>
+    </article>
+    <div class="row">
+      <p>"This word is in the dictionary."</p>
+      <a class="button end" href="/words/{word}">"Read its entry"</a>
+      <a class="button" href="/propose?word={word}">"Propose a revision"</a>
+    </div>
+  } else if published is not none {
+    <p>"This is a basic word, so it needs no entry."</p>
+  } else {
+    <div class="row">
+      <p>"This word has no entry and no open proposal."</p>
+      <a class="button primary" href="/propose?word={word}">"Propose an entry"</a>
     </div>
   }
 }

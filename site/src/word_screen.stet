@@ -3,12 +3,14 @@ import calls
 import icons { Icon }
 import locale
 import widgets/dialog
+import ../../src/account
 import ../../src/words { Ladder, PublishedEntry, PublishedWord }
 import ./articles
 import ./layout { Shell }
 
 view WordScreen(word: Text) at "/words/{word}" in Shell {
   live found = await Server.words.look_up(word)
+  live viewer = await Server.account.viewer()
 
   <title>"{word} · Plain Words"</title>
   if @found is some(published) {
@@ -25,6 +27,7 @@ view WordScreen(word: Text) at "/words/{word}" in Shell {
       </div>
       <aside class="stack">
         <NeededBy published={published}/>
+        if @viewer.is_on_team and published.entry is not none { <WorkshopButton word={word}/> }
         if published.may_withdraw { <Withdrawal published={published}/> }
       </aside>
     </div>
@@ -33,7 +36,12 @@ view WordScreen(word: Text) at "/words/{word}" in Shell {
     <p class="muted">
       "This word isn't in the dictionary. " <a href="/?search={word}">"Search for similar words"</a>
     </p>
+    if @viewer.is_on_team { <p><WorkshopButton word={word}/></p> }
   }
+}
+
+view WorkshopButton(word: Str) {
+  <a class="button" href="/workshop/{word}"><Icon name={icons.pen_line}/>"Open in the workshop"</a>
 }
 
 view FullEntry(entry: PublishedEntry) {
