@@ -9,9 +9,8 @@
 }
 
 .brand { font-family: var(--font-heading); font-size: 1.3rem }
-.brand svg { color: var(--primary-text) }
 h1 { font-size: 2.1rem }
-h2 { font-size: 1.3rem }
+h2 { font-family: var(--font-heading); font-size: 1.4rem }
 
 /* A screen's main column, with a narrower one beside it when there's room. */
 .with-margin { display: grid; grid-template-columns: minmax(0, 1fr); gap: 2rem 3rem; align-items: start }
@@ -29,13 +28,15 @@ h2 { font-size: 1.3rem }
 fieldset[name=code] { display: contents }
 
 /* The parts of an entry. */
-.headword, .definition, .example { font-family: var(--font-heading); overflow-wrap: anywhere }
+.headword, .definition, .example { margin: 0; font-family: var(--font-heading); overflow-wrap: anywhere }
 .headword { font-weight: 700; color: var(--primary-text); text-decoration: none }
 a.headword:hover { text-decoration: underline }
 .definition { font-size: 1.15rem; line-height: 1.45 }
 .definition a { color: inherit; text-decoration: underline dotted var(--primary-text); text-underline-offset: 0.2em }
 .example { font-size: 1.05rem; font-style: italic; color: var(--muted-foreground) }
 h1.headword { font-size: clamp(2.3rem, 6vw, 3.25rem); line-height: 1.1 }
+.full-entry { --gap: 0.9rem }
+.full-entry > * { margin-block: 0 }
 .full-entry .definition { font-size: 1.55rem }
 .full-entry .example { font-size: 1.2rem }
-form.wording { max-width: none }
+form.wording, p.alert { max-width: none }

@@ -1,11 +1,11 @@
 /* Each mark has its own underline as well as its own color, for those who can't tell the colors apart. */
 .marked { line-height: 1.85 }
 .mark { padding: 0.08em 0.18em; border-radius: 3px 3px 0 0; border-bottom: 2px solid var(--mark); background: color-mix(in srgb, var(--mark) 15%, transparent) }
-.mark-basic { --mark: var(--border); background: none }
+.mark-basic { --mark: var(--border); padding-inline: 0; background: none }
 .mark-accepted { --mark: light-dark(#1d8049, #5ccb8b); border-bottom: 3px double var(--mark) }
 .mark-pending { --mark: light-dark(#b87a00, #f0b93f); border-bottom-style: dashed }
 .mark-unknown { --mark: light-dark(#c8322b, #ff8078); border-bottom-style: dotted }
-.legend { display: flex; flex-wrap: wrap; gap: 0.75rem; font-size: 0.8rem; color: var(--muted-foreground) }
+.legend { display: flex; flex-wrap: wrap; gap: 0.75rem; font-size: 0.8rem }
 
 .findings { display: grid; gap: 0.75rem; padding: 0; list-style: none }
 .findings li { display: grid; grid-template-columns: auto minmax(0, 1fr); gap: 0.6rem; margin: 0 }

@@ -25,13 +25,13 @@ view ProposalScreen(word: Text) at "/workshop/{word}" in Shell {
 
   <title>"{word} · Workshop"</title>
   <div class="with-margin">
-    <div class="flow">
+    <div class="stack">
+      <p><a href="/workshop">"← All proposals"</a></p>
       if @open is some(details) {
         <OpenProposal details={details}/>
       } else {
         <NoProposal word={word} published={@published}/>
       }
-      <p><a href="/workshop">"← All proposals"</a></p>
     </div>
     if not @lines.is_empty() {
       <aside class="stack"><HistoryPanel word={word} lines={@lines}/></aside>
@@ -65,7 +65,7 @@ view OpenProposal(details: Details) {
   live wording = details.reading.wording
   var is_editing = false
 
-  <header>
+  <header class="row">
     <hgroup>
       <h1 class="headword">{@wording.headword}</h1>
       <p>
@@ -74,6 +74,7 @@ view OpenProposal(details: Details) {
         <RelativeTime at={details.changed} is_past={true}/>
       </p>
     </hgroup>
+    <span class="end"></span>
     <StandingBadge
       standing={if details.return_note is none { details.check.standing } else { :returned }}
     />

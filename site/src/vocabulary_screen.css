@@ -1,4 +1,4 @@
-input[type=search] { width: 16rem }
+input[type=search] { flex: 0 1 16rem; max-width: 16rem }
 form { max-width: none }
 .letters > div { display: grid; grid-template-columns: 3rem minmax(0, 1fr); align-items: baseline; padding-block: 0.7rem; border-top: 1px solid var(--border) }
 .letters dt { font: 600 1.5rem var(--font-heading); color: var(--primary-text) }

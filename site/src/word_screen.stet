@@ -15,7 +15,7 @@ view WordScreen(word: Text) at "/words/{word}" in Shell {
   <title>"{word} · Plain Words"</title>
   if @found is some(published) {
     <div class="with-margin">
-      <div class="flow">
+      <div class="stack">
         <h1 class="headword">{published.headword}</h1>
         if published.entry is some(entry) {
           <FullEntry entry={entry}/>

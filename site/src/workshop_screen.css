@@ -1,4 +1,8 @@
 .headword { font-size: 1.15rem }
+
+/* On a phone each row is a card, where the definition needs the whole width. */
+.stack :global(td.wrap) { grid-column: 1 / -1 }
+
 .wanted { display: grid; grid-template-columns: repeat(auto-fill, minmax(15rem, 1fr)); gap: 0.75rem; padding: 0; list-style: none }
 .wanted li { display: flex; align-items: center; justify-content: space-between; gap: 0.75rem; margin: 0; padding: 0.75rem 1rem }
-.wanted h3 { font-size: 1.15rem; overflow-wrap: anywhere }
+.wanted h3 { margin: 0; font: 700 1.2rem var(--font-heading); overflow-wrap: anywhere }

@@ -78,7 +78,7 @@ view ProposalTable(summaries: List<Summary>, definitions: Map<Text, List<Marked>
   live columns = [
     data_table.column("headword", "Word"),
     data_table.column("definition", "Definition", sortable: false, cell_class: "wrap"),
-    data_table.column("writer", "Writer"),
+    data_table.column("writer", "Writer", cell_class: "wide-only"),
     data_table.column("standing", "Status", options: @standings, cell_class: "card-top"),
   ]
   live table =
