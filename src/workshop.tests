@@ -65,3 +65,15 @@ test "a new workshop says what to do first, and a reader is kept out" {
     expect reader.send(Server.workshop.overview()) fails e and e.kind is :forbidden
   })
 }
+
+test "the chief editor makes a wanted word basic, which readies its proposal" {
+  play(() => {
+    crew = gather()
+    propose(crew.wren, "fox", "a wild animal")
+    expect not crew.eve.open_tab("/workshop").is_visible("Make wild basic")
+    tab = crew.chief.open_tab("/workshop")
+    tab.click("Make wild basic")
+    tab.click("Make it basic")
+    expect tab.texts(css("td .badge")) == ["Ready"] and not tab.is_visible("Wanted words")
+  })
+}

@@ -1,10 +1,12 @@
 // The team's list of open proposals.
 import icons { Icon }
 import extra/data_table { FilterOption }
+import widgets/dialog
 import widgets/tabs
 import ../../src/account
 import ../../src/checking { Standing }
 import ../../src/marks { Marked }
+import ../../src/vocabulary { WordList }
 import ../../src/workshop { Summary, Wanted }
 import ./checks { Legend, MarkedText, StandingBadge, WorkshopLinks }
 import ./layout { Shell }
@@ -69,7 +71,7 @@ view WorkshopScreen(edit pile: Pile = :everyone) at "/workshop" in Shell {
       />
     </tabs.Panel>
   </div>
-  if not @overview.wanted.is_empty() { <WantedWords wanted={@overview.wanted}/> }
+  if not @overview.wanted.is_empty() { <WantedWords wanted={@overview.wanted} is_chief={@viewer.is_chief}/> }
 }
 
 view ProposalTable(summaries: List<Summary>, definitions: Map<Text, List<Marked>>, empty: Str) {
@@ -107,7 +109,7 @@ view ProposalTable(summaries: List<Summary>, definitions: Map<Text, List<Marked>
 
 const most_wanted_shown = 12
 
-view WantedWords(wanted: [Wanted]) {
+view WantedWords(wanted: [Wanted], is_chief: Bool) {
   <section>
     <hgroup><h2>"Wanted words"</h2><p>"These unknown words hold up the most proposals."</p></hgroup>
     <ul class="wanted">
@@ -124,8 +126,24 @@ view WantedWords(wanted: [Wanted]) {
           >
             "Define"
           </a>
+          if is_chief { <MakeBasicButton word={missing.word}/> }
         </li>
       }
     </ul>
   </section>
+}
+
+view MakeBasicButton(word: Str) {
+  <button
+    class="small ghost"
+    aria-label="Make {word} basic"
+    on.click={
+      detail = "Once an accepted definition uses it, it can't be withdrawn."
+      if await dialog.confirm("Do learners already know “{word}”?", detail: detail, accept: "Make it basic") {
+        _ = await Server.vocabulary.add(WordList(word))
+      }
+    }
+  >
+    "Make basic"
+  </button>
 }
