@@ -83,3 +83,18 @@ test "a reader can't use the form, and a visitor is asked to sign in" {
     expect open_tab("/propose").is_visible("Sign in")
   })
 }
+
+test "a draft is still there after its writer has gone to define one of its words" {
+  play(() => {
+    tab = typing(gather(), "kitten", "a young cat")
+    tab.click(css(".findings a"))
+    tab.click("Propose an entry")
+    expect tab.value("Word") == "cat" and tab.value("Definition") == ""
+    tab.type("Definition", "a small animal")
+    tab.type("Example", "My cat sleeps.")
+    tab.click("Send to the editors")
+    tab.visit("/propose?word=kitten")
+    expect tab.value("Definition") == "a young cat"
+    expect tab.texts(css(".marked .mark-pending")) == ["cat"]
+  })
+}

@@ -1,5 +1,6 @@
 // A word's place in the workshop, with its open proposal if it has one.
 import calls
+import drafts
 import editing { Draft }
 import icons { Icon }
 import extra/diff_view
@@ -133,8 +134,17 @@ view RewordForm(reading: Reading, on.close) {
   >
     <WordingFields draft={edit @draft} is_new={false}>
       <button class="primary">"Send to the editors"</button>
-      <button type="button" on.click={on.close()}>"Cancel"</button>
+      <button
+        type="button"
+        on.click={
+          form.reset()
+          on.close()
+        }
+      >
+        "Cancel"
+      </button>
     </WordingFields>
+    <drafts.Autosave name="rewording"/>
   </form>
 }
 

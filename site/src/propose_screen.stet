@@ -1,5 +1,6 @@
 // Writing an entry, with its words marked as they're typed.
 import calls
+import drafts
 import editing { Draft }
 import router
 import ../../src/checking { Preview }
@@ -40,6 +41,7 @@ view NewProposalForm(word: Str, published: Wording?) {
     <WordingFields draft={edit @draft} is_new={true}>
       <button class="primary">"Send to the editors"</button>
     </WordingFields>
+    <drafts.Autosave name="proposal {word}"/>
   </form>
 }
 

@@ -22,7 +22,9 @@ pub view SignInForm() {
   var is_joining = false
 
   <div class="card stack sign-in">
-    <hgroup><h1>"Team sign-in"</h1><p>"You only need an account to write or edit entries."</p></hgroup>
+    <hgroup>
+      <h1>"Team sign-in"</h1><p>"You only need an account to write or edit entries."</p>
+    </hgroup>
     if @is_joining {
       <JoinForm/>
     } else {

@@ -71,7 +71,9 @@ view WorkshopScreen(edit pile: Pile = :everyone) at "/workshop" in Shell {
       />
     </tabs.Panel>
   </div>
-  if not @overview.wanted.is_empty() { <WantedWords wanted={@overview.wanted} is_chief={@viewer.is_chief}/> }
+  if not @overview.wanted.is_empty() {
+    <WantedWords wanted={@overview.wanted} is_chief={@viewer.is_chief}/>
+  }
 }
 
 view ProposalTable(summaries: List<Summary>, definitions: Map<Text, List<Marked>>, empty: Str) {
@@ -139,7 +141,11 @@ view MakeBasicButton(word: Str) {
     aria-label="Make {word} basic"
     on.click={
       detail = "Once an accepted definition uses it, it can't be withdrawn."
-      if await dialog.confirm("Do learners already know “{word}”?", detail: detail, accept: "Make it basic") {
+      if await dialog.confirm(
+        "Do learners already know “{word}”?",
+        detail: detail,
+        accept: "Make it basic",
+      ) {
         _ = await Server.vocabulary.add(WordList(word))
       }
     }
