@@ -165,3 +165,19 @@ test "a revision shows what it changes, and can't be accepted until it's ready" 
     expect tab.is_visible("This word is in the dictionary.")
   })
 }
+
+test "Accept is stopped once if another proposal has taken the place of the one that was read"
+    with test_tabs {
+  play(() => {
+    Team { wren, eve, .. } = gather()
+    team.propose(wren, "cat", "a small animal")
+    tab = eve.open_tab("/workshop/cat")
+    wren.send(Server.proposals.discard(read_now(wren, "cat")))
+    wait(2s)
+    team.propose(wren, "cat", "a big animal")
+    wait(2s)
+    tab.click("Accept")
+    expect eve.send(Server.proposals.open("cat")) is not none
+    expect tab.screen().contains("has changed since")
+  })
+}

@@ -1,5 +1,5 @@
 // A word's place in the workshop, with its open proposal if it has one.
-import calls
+import calls { Seen }
 import drafts
 import editing { Draft }
 import icons { Icon }
@@ -23,16 +23,16 @@ view ProposalScreen(word: Text) at "/workshop/{word}" in Shell {
   live open = await Server.proposals.open(word)
   live published = await Server.words.look_up(word)
   live lines = await Server.history.of_word(word)
+  live last_open = calls.keep_previous(@open)
 
   <title>"{word} · Workshop"</title>
   <div class="with-margin">
     <div class="stack">
       <p><a href="/workshop">"← All proposals"</a></p>
-      if @open is some(details) {
-        <OpenProposal details={details}/>
-      } else {
-        <NoProposal word={word} published={@published}/>
+      if @last_open.value is some(details) {
+        <LatestProposal details={details} is_open={@open is not none}/>
       }
+      if @open is none { <NoProposal word={word} published={@published}/> }
     </div>
     if not @lines.is_empty() {
       <aside class="stack"><HistoryPanel word={word} lines={@lines}/></aside>
@@ -62,7 +62,15 @@ view NoProposal(word: Str, published: PublishedWord?) {
   }
 }
 
-view OpenProposal(details: Details) {
+// This view stays after a proposal has gone. So if another takes its place while an editor looks
+// away, that counts as a change, and their next press is stopped.
+view LatestProposal(details: Details, is_open: Bool) {
+  live decision = calls.deciding_on(details.reading)
+
+  if is_open { <OpenProposal details={details} seen={@decision.seen}/> }
+}
+
+view OpenProposal(details: Details, seen: Seen<Reading>) {
   live wording = details.reading.wording
   var is_editing = false
 
@@ -95,12 +103,12 @@ view OpenProposal(details: Details) {
       <Findings check={details.check}/>
     </article>
     <div class="row">
-      <ReviewButtons details={details}/>
+      <ReviewButtons details={details} seen={seen}/>
       <span class="end"></span>
       if details.may_reword {
         <button on.click={@is_editing = true}><Icon name={icons.pencil}/>"Edit"</button>
       }
-      if details.may_discard { <DiscardButton reading={details.reading}/> }
+      if details.may_discard { <DiscardButton seen={seen}/> }
     </div>
   }
 }
@@ -148,15 +156,13 @@ view RewordForm(reading: Reading, on.close) {
   </form>
 }
 
-view DiscardButton(reading: Reading) {
-  live decision = calls.deciding_on(reading)
-
+view DiscardButton(seen: Seen<Reading>) {
   <button
     class="ghost"
     on.click={
-      question: Text = "Discard the proposal for “{reading.word}”?"
+      question: Text = "Discard the proposal for “{seen.value.word}”?"
       if await dialog.confirm(question, accept: "Discard it", is_destructive: true) {
-        await Server.proposals.discard(@decision.seen)
+        await Server.proposals.discard(seen)
       }
     }
   >

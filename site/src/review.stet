@@ -1,13 +1,13 @@
 // An editor's buttons. Each sends the proposal as they read it, so if it has changed since, nothing
 // is saved and they're told.
-import calls
+import calls { Seen }
 import icons { Icon }
 import widgets/dialog
 import widgets/toasts
 import ../../src/proposals { Details }
+import ../../src/state { Reading }
 
-pub view ReviewButtons(details: Details) {
-  live decision = calls.deciding_on(details.reading)
+pub view ReviewButtons(details: Details, seen: Seen<Reading>) {
   var is_returning = false
 
   if details.return_note is not none {
@@ -19,7 +19,7 @@ pub view ReviewButtons(details: Details) {
       class="primary"
       disabled={details.check.standing is not :ready}
       on.click={
-        await Server.proposals.accept(@decision.seen)
+        await Server.proposals.accept(seen)
         toasts.show("“{details.reading.wording.headword}” is published.", kind: :success)
       }
     >
@@ -32,7 +32,7 @@ pub view ReviewButtons(details: Details) {
     <dialog.AlertDialog aria-label="Return this proposal" on.close={@is_returning = false}>
       <form
         on.submit={
-          await Server.proposals.send_back(@decision.seen, form)
+          await Server.proposals.send_back(seen, form)
           @is_returning = false
         }
       >
