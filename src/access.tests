@@ -3,12 +3,15 @@ import server/access_test { Customer }
 import server/scenarios { anonymous }
 import server/two_worlds
 import ./account { joined, signed_in }
+import ./checking
+import ./history
 import ./main { play }
 import ./people { invited }
 import ./state { Sighting }
 import ./team
 import ./vocabulary
 import ./words
+import ./proposals
 
 // The team shares its data, so this tests the roles. It finds each export by itself.
 test "each route refuses the roles that it isn't for" with scenarios {
@@ -26,9 +29,8 @@ test "each route refuses the roles that it isn't for" with scenarios {
   ])
 }
 
-// The test above lets a `:shared` route send anything. This one plays a scene twice, changing only
-// a secret, and fails if any route then sends an outsider something different. Copy it for each
-// thing that your app hides, such as a private title or a bid.
+// The test above lets a `:shared` route send anything. The next two play a scene twice, changing
+// only a secret, and fail if any route then sends an outsider something different.
 test "only the chief editor can tell what a member's email address is" with scenarios {
   set_time_limit(5m)
   two_worlds.run(play, worlds => {
@@ -39,6 +41,22 @@ test "only the chief editor can tell what a member's email address is" with scen
       () => chief.post_call(Server.people.invite("Ann", "ann@example.com", :reader)),
       () => chief.post_call(Server.people.invite("Ann", "amy@example.com", :reader)),
     )
+  })
+}
+
+test "nobody outside the team can tell what has been proposed or said" with scenarios {
+  set_time_limit(5m)
+  two_worlds.run(play, worlds => {
+    (crew, reader) = (team.gather(), joined("rae"))
+    crew.publish("cat", "animal")
+    _ = worlds.secretly(owner: crew.wren, outsiders: [copy reader, anonymous()], () => {
+      team.propose(crew.wren, "cat", "a small animal")
+      crew.wren.send(Server.history.comment("cat", "Too short."))
+      crew.wren.post_call(Server.proposals.propose(team.wording("kitten", "a young cat")))
+    })
+
+    expect reader.send(Server.checking.preview("litter", "kitten", "")) fails e
+      and e.kind is :forbidden
   })
 }
 

@@ -1,0 +1,67 @@
+// Random work on a few words, compared with a plain model that knows nothing of depths.
+import ./checking
+
+type Word = a | b | c | d
+type Step = define(word: Word, first: Word?, second: Word?) | accept(Word) | withdraw(Word)
+type Model = Map<Text, List<Text>>
+
+fn model_leads_to_basic(model: Model, word: Str, steps_left: Int) -> Bool {
+  if word == "the" { return true }
+  uses = model.get(word) else return false
+  steps_left > 0 and uses.all(used => model_leads_to_basic(model, used, steps_left - 1))
+}
+
+fn model_is_sound(model: Model) -> Bool {
+  model.all((word, _) => model_leads_to_basic(model, word, model.size))
+}
+
+// A fake transaction makes its ids from its time, so each needs a different one.
+fn tx_of(id: Str, time: Duration) -> Tx {
+  saved_state.fake_tx(id, Moment.epoch() + time, Role.editor.rank())
+}
+
+type Trial { db: State = State {}, model: Model = Map() }
+
+fn Trial.reading(self, word: Str) -> Seen<Reading>? {
+  Seen.of(Reading(word, try @db.proposals.get(word)))
+}
+
+fn Trial.accept(edit self, edit tx: Tx, word: Str) {
+  seen = @reading(word) else return
+  definition = seen.value.wording.definition
+  var wanted = copy @model, changed = copy @db
+  wanted[word] = definition.words().list().map(used => Text(used))
+  is_allowed = model_is_sound(wanted)
+
+  shown = checking.check_definition(@db, teammate(tx.user_id, tx.role), word, definition)
+  expect (shown.standing is :ready) == is_allowed
+  expect (changed.accept(edit tx, seen) fails _) != is_allowed
+  if is_allowed { (@db, @model) = (changed, wanted) }
+}
+
+fn Trial.withdraw(edit self, edit tx: Tx, word: Str) {
+  var wanted = copy @model, changed = copy @db
+  is_allowed = wanted.swap_remove(word) is not none and model_is_sound(wanted)
+  expect (changed.withdraw(edit tx, Seen.of(@db.sighting(word))) fails _) != is_allowed
+  if is_allowed { (@db, @model) = (changed, wanted) }
+}
+
+test "a change is shown as ready, and allowed, just when the dictionary stays sound" (
+  steps: List<Step>,
+) {
+  var trial = Trial {}, writer = tx_of("wren", 1h), editor = tx_of("eve", 2h)
+  trial.db.terms.put("the", :basic("the"))
+  for step in steps {
+    match step {
+      :define(word, first, second) => {
+        if trial.reading(word.name) is some(seen) { trial.db.discard(edit writer, seen) }
+        definition: Text = "{first?.name else "the"} {second?.name else "the"}"
+        example: Text = "Example {trial.db.history.size()}"
+        _ = trial.db.propose(edit writer, Wording { headword: word.name, definition, example })
+        trial.accept(edit editor, word.name)
+      }
+      :accept(word) => trial.accept(edit editor, word.name)
+      :withdraw(word) => trial.withdraw(edit editor, word.name)
+    }
+  }
+}
