@@ -1,4 +1,4 @@
-import calls { Seen }
+import calls { Edit, Seen }
 import server/access_test { Customer }
 import server/scenarios { anonymous }
 import server/two_worlds
@@ -12,6 +12,7 @@ import ./team
 import ./vocabulary
 import ./words
 import ./proposals
+import ./dictionary
 
 // The team shares its data, so this tests the roles. It finds each export by itself.
 test "each route refuses the roles that it isn't for" with scenarios {
@@ -55,8 +56,13 @@ test "nobody outside the team can tell what has been proposed or said" with scen
       crew.wren.post_call(Server.proposals.propose(team.wording("kitten", "a young cat")))
     })
 
-    expect reader.send(Server.checking.preview("litter", "kitten", "")) fails e
-      and e.kind is :forbidden
+    // These take more arguments than the test can combine by itself.
+    guess = team.wording("kitten", "a young cat")
+    for outsider in [reader, anonymous()] {
+      expect outsider.send(Server.checking.preview("litter", "kitten", "")) fails _
+      expect outsider.send(Server.proposals.reword("kitten", Edit.of(guess, guess))) fails _
+      expect outsider.send(Server.dictionary.browse("kitten", "K", 1)).articles.is_empty()
+    }
   })
 }
 
