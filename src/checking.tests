@@ -41,6 +41,8 @@ test "circles are spelled out before anything is saved" {
     tab = typing(crew, "glad", "happy, hot, glad")
     expect tab.texts(css(".circle"))
       == ["glad → happy → glad", "glad → hot → cold → hot", "glad → glad"]
+    expect tab.texts(css(".marked .mark-pending")) == ["happy", "hot", "glad"]
+    expect tab.has_text(css(".findings"), "Pending: happy, hot.")
   })
 }
 
@@ -52,6 +54,7 @@ test "a revision starts from the published wording, and shows a circle through a
     tab = typing(crew, "cat", "a big kitten")
     expect tab.is_visible("Propose a revision") and tab.value("Example") == "Look at the cat."
     expect tab.texts(css(".circle")) == ["cat → kitten → cat"]
+    expect tab.screen().contains("stays published until your revision is accepted")
   })
 }
 

@@ -101,6 +101,21 @@ test "an entry is a proposal, accepted as it stood by an editor who didn't write
   expect broken_by("eve", :editor, db => db.terms.put("fox", cat)).contains(rule)
 }
 
+test "a proposal isn't accepted while it's returned, or by either of its writers" {
+  (writer_id, first_writer_id) = (each("wren", "eve"), each("will", "eve"))
+  is_returned = each(false, true)
+  var proposal = Proposal { ..proposal_by(writer_id), first_writer_id }, before = sample()
+  if is_returned { proposal.return_note = "No." }
+  before.proposals.put("cat", proposal)
+
+  :accepted(cat) = entry("cat", "small animal") else never
+  var after = copy before
+  after.terms.put("cat", :accepted(Entry { ..cat, writer_id, first_writer_id }))
+  eve = saved_state.fake_tx("eve", Moment.epoch(), Role.editor.rank())
+  expect entries_are_reviewed(before, after, eve)
+    == ((writer_id, first_writer_id, is_returned) == ("wren", "will", false))
+}
+
 test "an entry lists just the words of its definition" {
   :accepted(cat) = entry("cat", "small animal") else never
   short: Term = :accepted(Entry { ..cat, uses: ["small"] })

@@ -112,6 +112,17 @@ test "an entry that has been revised isn't withdrawn from a stale screen" {
   })
 }
 
+test "a withdrawn word turns unknown in proposals, and a revision of it stays open" {
+  play(() => {
+    crew = with_cats()
+    team.propose(crew.wren, "runt", "not big")
+    withdraw_as(crew.chief, "runt")
+    withdraw_as(crew.chief, "big")
+    left = team.details(crew.wren, "runt")
+    expect left.published is none and left.check.unknown == ["big"]
+  })
+}
+
 test "if a word is withdrawn just as an entry that needs it is accepted, only one succeeds" {
   play(() => {
     Team { wren, eve, chief } = gather()
