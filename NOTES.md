@@ -19,7 +19,7 @@
 | Who | May see | May do |
 |-|-|-|
 | A visitor | The accepted entries, who wrote and accepted them, and the basic vocabulary | Join, which makes them a reader |
-| A reader | | Change their password |
+| A reader | | Change their name and password |
 | A writer | Every proposal, and each word's history | Propose an entry or a revision, comment, and edit or discard their own proposals |
 | An editor | | Accept or return other people's proposals, discard any proposal, and withdraw entries |
 | The chief editor | Everyone's email address | List and withdraw basic words, invite and disable people, and give roles |
