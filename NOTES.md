@@ -2,6 +2,7 @@
 
 ## Open questions
 - **Are capitals part of an "exact spelling"?** We say no, so that a definition can begin with "A". That makes "May" and "may" one word. Endings and accents do count: "dogs" isn't "dog", and "café" isn't "cafe".
+- **Is a picture or a sign a word?** We say no, so "🐕", "+" and "°" go unchecked, as punctuation does, and it's for the editor to return a definition that leans on one. Symbols that are letters or digits, such as "ⓑ", "²" and "™", are checked.
 - **Can an accepted entry be corrected?** The brief doesn't say, but an entry that others need can't be withdrawn, so a mistake in it would stay for good. We let anyone on the team propose a revision, which is reviewed as a new entry is.
 - **Whose is a revised entry?** We count it as both its first writer's and its latest reviser's, so neither of them may accept the revision.
 - **May an editor return a proposal that isn't ready?** We say yes, since that's when its writer most needs advice.
@@ -25,7 +26,7 @@
 | The chief editor | Everyone's email address | List and withdraw basic words, invite and disable people, and give roles |
 
 ## Other rules
-- A word is a run of letters or digits. An apostrophe or a hyphen inside it is part of it, so "don't", "dog's" and "well-known" are each one word, and "12" has to be listed or defined like any other. Curly and straight apostrophes are the same, and invisible characters are ignored.
+- A word is a run of letters or digits, however they're drawn: "ⓑⓘⓖ" is a word, and isn't "big". A character that Unicode doesn't define counts as a letter. An apostrophe or a hyphen inside it is part of it, so "don't", "dog's" and "well-known" are each one word, and "12" has to be listed or defined like any other. Curly and straight apostrophes are the same, and invisible characters are ignored.
 - An entry is for one word, and not for a phrase. It's shown with the capitals that its writer gave it.
 - A word has up to 40 characters, a definition or an example up to 300, and a note or a comment up to 1,000.
 - A word is basic or has an entry, never both. Adding basic words skips those that have an entry or a proposal, and says so.

@@ -32,6 +32,16 @@ test "each word is marked as it's typed, by its exact spelling" {
   })
 }
 
+test "a word in fancy letters is unknown, and keeps its definition from being accepted" {
+  play(() => {
+    crew = gather()
+    tab = typing(crew, "hound", "a ⓑⓘⓖ 🅳🅾🅶")
+    expect tab.texts(css(".marked .mark-unknown")) == ["ⓑⓘⓖ", "🅳🅾🅶"]
+    expect crew.publish("hound", "a ⓑⓘⓖ 🅳🅾🅶") fails e and e.message.ends_with(": ⓑⓘⓖ, 🅳🅾🅶.")
+    expect team.details(crew.eve, "hound").check.standing is :unknown_words
+  })
+}
+
 test "circles are spelled out before anything is saved" {
   play(() => {
     crew = gather()

@@ -10,7 +10,7 @@ pub fn pieces(text: Str) -> List<Piece> {
   for char in tidy(text).chars { chars.push(char) }
 
   for at, char in chars {
-    is_word = unicode.is_word_char(char) or joins_letters(chars, at)
+    is_word = is_letter_or_digit(char) or joins_letters(chars, at)
     if found.last()?.is_word != is_word { found.push(Piece { text: "", is_word }) }
     found[found.size - 1].text.push_char(char)
   }
@@ -56,11 +56,33 @@ fn visible_part(text: Str) -> Text {
   visible
 }
 
+// A word's letters may be drawn in any way, as in "ⓑⓘⓖ" or "m²". A character that Unicode doesn't
+// define counts too, since a reader's font may show it as a letter.
+fn is_letter_or_digit(char: Char) -> Bool {
+  unicode.is_word_char(char)
+    or unicode.category(char) is :other_number | :private_use | :unassigned
+    or is_lettered_symbol(char)
+}
+
+// Unicode files these as symbols, but people read them as letters.
+table is_lettered_symbol(char: Char) -> Bool {
+  '©' or '®' or '₨' or '\u{fdfc}' => true
+  '\u{2100}'..='\u{214f}'         => true  // Letterlike, such as ™ and ℘
+  '\u{218a}'..='\u{218b}'         => true  // Turned digits
+  '\u{2460}'..='\u{24ff}'         => true  // In circles or brackets
+  '\u{2801}'..='\u{28ff}'         => true  // Braille
+  '\u{2e80}'..='\u{2fdf}'         => true  // Chinese radicals
+  '\u{3190}'..='\u{33ff}'         => true  // East Asian strokes, and words in circles or squares
+  '\u{1ccd6}'..='\u{1ccef}'       => true  // Outlined
+  '\u{1f100}'..='\u{1f2ff}'       => true  // In squares, and the letters that flags are made of
+  else                            => false
+}
+
 fn joins_letters(chars: [Char], at: Size) -> Bool {
   0 < at < chars.size - 1
     and straightened(chars[at]) is '\'' | '-'
-    and unicode.is_word_char(chars[at - 1])
-    and unicode.is_word_char(chars[at + 1])
+    and is_letter_or_digit(chars[at - 1])
+    and is_letter_or_digit(chars[at + 1])
 }
 
 fn straightened(char: Char) -> Char {

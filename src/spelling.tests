@@ -1,3 +1,5 @@
+import sim
+
 test "words are found without their punctuation, and each is listed once" {
   expect words_in("A dog, (a big) dog!") == ["a", "dog", "big"]
   expect words_in("hot/cold—warm") == ["hot", "cold", "warm"]
@@ -36,4 +38,84 @@ test "a text's pieces make up all of it, and words alternate with gaps" (text: T
 
 test "a word's key is its own key, so it can be used in an address" (text: Text) {
   for word in words_in(text) { expect key(word) == word }
+}
+
+// ## No letter gets past the check
+
+test "letters and digits count however they're drawn" {
+  expect words_in("a ⓑⓘⓖ 🅳🅾🅶") == ["a", "ⓑⓘⓖ", "🅳🅾🅶"]
+  disguised =
+    each("⒟⒪⒢", "🅓🅞🅖", "🇩🇴🇬", "⠙⠕⠛", "©at", "cat™", "℘et", "⅁O", "m²", "½", "①", "🆗", "⺝")
+  expect words_in("a {disguised}.") == ["a", key(disguised)]
+  expect is_one_word(each("ⓓⓞⓝ'ⓣ", "do\u{e000}g", "do\u{50000}g"))
+}
+
+test "a sign or a picture is a gap between words, as punctuation is" {
+  expect words_in("a{each("+", "|", "$", "€", "°", "→", "•", "★", "🐕")}b") == ["a", "b"]
+}
+
+// Unicode's own account of a character, which doesn't depend on the blocks that the code lists.
+fn stands_for_letter_or_digit(char: Char) -> Bool {
+  for plain in unicode.nfkc("{char}").chars {
+    label = unicode.category(plain).label
+    if label.starts_with("L") or label.starts_with("N") { return true }
+  }
+
+  unicode.is_upper(char) or unicode.is_lower(char)
+}
+
+// Every character that Unicode has assigned, and that can be seen.
+fn visible_chars() -> List<Char> {
+  var chars = List<Char>()
+  for code in 0..0x34000 {
+    char = Char.of(u32(code)) else continue
+    if unicode.is_printable(char) and not unicode.is_default_ignorable(char) { chars.push(char) }
+  }
+
+  chars
+}
+
+test "each letter and digit in Unicode is a word, which is found again by its key" {
+  set_time_limit(120s)
+  for char in visible_chars() {
+    if not stands_for_letter_or_digit(char) { continue }
+    word = key("{char}")
+    expect words_in("({char})") == [word] and key(word) == word
+  }
+}
+
+const letters = [
+  "a", "B", "é", "7", "ß", "İ", "Σ", "я", "字", "ⓑ", "Ⓖ", "🅳", "🇬", "⠙", "²", "𝐝", "ǅ",
+]
+
+const inside_words = ["", "", "'", "’", "-", "\u{2011}", "\u{301}"]
+const invisibles = ["", "", "\u{200b}", "\u{ad}", "\u{fe0f}", "\u{202e}"]
+const gaps = [" ", ", ", "\n", "\u{a0}", "--", " '", "- ", "/", "—", "…", "_", "+", "🐕"]
+
+test "every letter and digit of a drawn text lands in the word that it was drawn for" (
+  lengths: List<u8>,
+) {
+  var text = "", wanted = List<Text>()
+  for length in lengths {
+    var word = Text(sim.one_of(letters))
+    text.add(word)
+    for _ in 0..length % 5 {
+      more: Text = "{sim.one_of(inside_words)}{sim.one_of(letters)}"
+      word.add(more)
+      text.add("{sim.one_of(invisibles)}{more}")
+    }
+
+    text.add(sim.one_of(gaps))
+    wanted.push(word)
+  }
+
+  expect pieces(text).filter(piece => piece.is_word).map(piece => copy piece.text) == wanted
+  expect Set.of(words_in(text)) == Set.of(wanted.map(word => key(word)))
+}
+
+test "no gap in any text has a letter or a digit" (text: Text) {
+  for piece in pieces(text) {
+    if piece.is_word { continue }
+    for char in piece.text.chars { expect not stands_for_letter_or_digit(char) }
+  }
 }
