@@ -6,10 +6,22 @@ pub data Piece { text: Text, is_word: Bool }
 
 // Tidies a text, and cuts it into its words and the gaps between them.
 pub fn pieces(text: Str) -> List<Piece> {
+  // Nothing is dropped, and no letter or digit is left in a gap.
+  claim result.flat_map(piece => piece.text.bytes) == tidy(text).bytes
+  claim every piece in result {
+    piece.is_word or every char in piece.text.chars { not is_letter_or_digit(char) }
+  }
+
   var chars = List<Char>(), found = List<Piece>()
-  for char in tidy(text).chars { chars.push(char) }
+  for char in tidy(text).chars {
+    invariant chars.flat_map(c => "{c}".bytes) + _rest.bytes == tidy(text).bytes
+
+    chars.push(char)
+  }
 
   for at, char in chars {
+    invariant found.flat_map(piece => piece.text.bytes) == chars[..at].flat_map(c => "{c}".bytes)
+
     is_word = is_letter_or_digit(char) or joins_letters(chars, at)
     if found.last()?.is_word != is_word { found.push(Piece { text: "", is_word }) }
     found[found.size - 1].text.push_char(char)
@@ -28,6 +40,11 @@ pub fn key(word: Str) -> Text {
 
 // The keys of a text's words, each once, in the order that they first appear.
 pub fn words_in(text: Str) -> List<Text> {
+  // It lists all of the words, and no others.
+  claim every word: Text {
+    result.has(word) == any piece in pieces(text) { piece.is_word and key(piece.text) == word }
+  }
+
   var words = List<Text>()
   for piece in pieces(text) {
     if not piece.is_word { continue }
