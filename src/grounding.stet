@@ -16,48 +16,57 @@ spec fn State.is_held_up(self, term: Term) -> Bool {
   }
 }
 
-pub proof fn new_state_is_grounded() { claim State {}.is_grounded() }
-
 // ## What that means for a reader
 
-// Whether a reader could look up these words in turn, finding each in the entry before it.
-spec fn State.is_trail(self, trail: [Text]) -> Bool {
-  every at in 1..trail.size {
-    @terms.row(trail[at - 1]) is some(term) and term.uses().has(trail[at])
+spec fn State.publishes(self, term: Term) -> Bool {
+  any word: Text { @terms.row(word) == term }
+}
+
+// Whether this word is in the text of that term's definition.
+spec fn mentions(term: Term, word: Text) -> Bool {
+  term is :accepted(entry)
+    and spelling.words_in(entry.wording.definition) returns _
+    and spelling.words_in(entry.wording.definition).has(word)
+}
+
+spec fn leads_to(term: Term, next: Term) -> Bool {
+  any word: Text {
+    mentions(term, word) and spelling.spells(next.headword(), word)
   }
 }
 
-pub proof fn every_trail_leads_down(db: State, trail: [Text]) {
-  require db.is_grounded() and db.is_trail(trail) and trail.size >= 2
+// Whether a reader could look these terms up in turn, finding each headword in the definition
+// before.
+spec fn State.is_trail(self, trail: [Term]) -> Bool {
+  (every term in trail { @publishes(term) })
+    and every at in 1..trail.size { leads_to(trail[at - 1], trail[at]) }
+}
 
-  // The reader never comes back to where they began.
-  claim trail[trail.size - 1] != trail[0]
+pub proof fn every_word_has_one_meaning(db: State, term: Term, word: Text) {
+  require db.is_sound() and db.publishes(term) and mentions(term, word)
 
-  // They never meet a word that's missing, and each step takes them nearer to depth 0.
-  claim db.terms.row(trail[0]) is some(first)
-    and db.terms.row(trail[trail.size - 1]) is some(last)
-    and 0 <= last.depth() <= first.depth() - (trail.size - 1)
+  // Each word of a definition is the headword of something that's published, and of nothing else.
+  claim db.terms.row(word) is some(meaning) and spelling.spells(meaning.headword(), word)
+  claim every other: Term {
+    if db.publishes(other) and spelling.spells(other.headword(), word) {
+      db.terms.row(word) == other
+    }
+  }
+}
+
+pub proof fn every_trail_leads_down(db: State, trail: [Term]) {
+  require db.is_sound() and db.is_trail(trail) and trail.size >= 2
+
+  // The reader never comes back to the headword where they began.
+  claim trail[trail.size - 1].headword() != trail[0].headword()
+
+  // Each step takes them nearer to depth 0, where there are only basic words.
+  claim 0 <= trail[trail.size - 1].depth() <= trail[0].depth() - (trail.size - 1)
 
   if trail.size > 2 { every_trail_leads_down(db, trail[..trail.size - 1]) }
 }
 
 // ## Checking it after each change
-
-fn uses_are_right(before: State, after: State) -> Bool {
-  after.terms.all_new_values(
-    before.terms,
-    term => if term is :accepted(entry) {
-      some((entry.wording.definition, entry.uses))
-    } else {
-      none
-    },
-    listed => if listed is some((definition, uses)) {
-      uses == spelling.words_in(definition)
-    } else {
-      true
-    },
-  )
-}
 
 fn entries_lead_down(before: State, after: State) -> Bool {
   after.terms.all_changes(before.terms, (_, _, new_row) => {

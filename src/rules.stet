@@ -2,6 +2,12 @@
 // is saved. Each `proved require` also has `stet prove` show that no mutation can break its rule.
 part of state
 
+// What's true of the saved rows between changes. `invariants` tests it, even at a start, so the
+// proof of a rule may rest on it.
+spec fn State.is_sound(self) -> Bool { @is_grounded() and @is_filed_as_shown() }
+
+pub proof fn new_state_is_sound() { claim State {}.is_sound() }
+
 pub State is saved_state.Stored {
   keeps_members = true
   keeps_jobs = true
@@ -49,9 +55,10 @@ pub State is saved_state.Stored {
     )
     proved require kept_history
 
-    // The mutations keep the dictionary grounded by themselves, without the guards below.
+    // The mutations keep the rows sound by themselves, without the guards below.
     if not tx.skips_proof {
       proved require if before.is_grounded() { after.is_grounded() }
+      proved require if before.is_filed_as_shown() { after.is_filed_as_shown() }
     }
   }
 
@@ -72,6 +79,14 @@ pub State is saved_state.Stored {
       needed_words_stay(before, after),
     )
     proved require if before.is_grounded() and checks.have_passed() { after.is_grounded() }
+
+    checks.guard_rule(
+      "a word is filed under its own headword",
+      words_are_filed_right(before, after),
+    )
+    proved require if before.is_filed_as_shown() and checks.have_passed() {
+      after.is_filed_as_shown()
+    }
   }
 }
 

@@ -55,6 +55,15 @@ pub fn words_in(text: Str) -> List<Text> {
   words
 }
 
+// These two say what `key` and `words_in` give, for claims that can't suppose that a call returns.
+pub spec fn spells(headword: Str, word: Str) -> Bool {
+  key(headword) returns _ and key(headword) == word
+}
+
+pub spec fn has_words(text: Str, words: [Text]) -> Bool {
+  words_in(text) returns _ and words_in(text) == words
+}
+
 pub fn is_one_word(text: Str) -> Bool { pieces(text) is [only] and only.is_word }
 
 // Leaves one space between words, and removes invisible characters. One of those inside "carpet"

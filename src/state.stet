@@ -2,6 +2,7 @@
 // the reply is sent. Only this module's parts can reach the private tables.
 part access
 part drafting
+part filing
 part grounding
 part reviewing
 part rules

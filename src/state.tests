@@ -5,9 +5,9 @@ fn wording(headword: Str, definition: Str) -> Wording {
   Wording { headword, definition, example: "Look!" }
 }
 
-fn proposal_by(writer_id: Str, definition: Str = "small animal") -> Proposal {
+fn proposal_by(writer_id: Str, definition: Str = "small animal", word: Str = "cat") -> Proposal {
   Proposal {
-    wording: wording("cat", definition),
+    wording: wording(word, definition),
     writer_id,
     first_writer_id: writer_id,
     version: "1",
@@ -65,8 +65,8 @@ test "only the chief editor changes the basic vocabulary" {
 }
 
 test "a proposal is in the name of the teammate who worded it" {
-  reworded = proposal_by("wren", "animal")
   word = each("cat", "fox")
+  reworded = proposal_by("wren", "animal", word)
   expect broken_by("wren", :writer, db => db.proposals.put(word, reworded)) == ""
   expect broken_by("wren", :reader, db => db.proposals.put(word, reworded))
     .contains("who worded it")
@@ -121,6 +121,20 @@ test "an entry lists just the words of its definition" {
   short: Term = :accepted(Entry { ..cat, uses: ["small"] })
   expect broken_by("eve", :editor, db => db.terms.put("cat", short))
     .contains("lists just the words")
+}
+
+test "a word is filed under its own headword" {
+  rule = "a word is filed under its own headword"
+  expect broken_by("ann", :chief, db => db.terms.put("the", :basic("The"))) == ""
+  expect broken_by("ann", :chief, db => db.terms.put(each("The", "a", "small"), :basic("The")))
+    == rule
+  expect broken_by("wren", :writer, db => db.proposals.put("fox", proposal_by("wren"))) == rule
+
+  // The keys go in no circle here, but a reader would find "dog" defined as "young dog".
+  var misfiled = sample()
+  misfiled.terms.put("puppy", entry("dog", "young dog", depth: 2))
+  expect not words_are_filed_right(each(sample(), State {}), misfiled)
+  expect words_are_filed_right(State {}, sample())
 }
 
 fn stays_grounded(make_edit: fn(edit State)) -> Bool {

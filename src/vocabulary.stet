@@ -44,6 +44,10 @@ export mutation add(edit db: State, edit tx: Tx, words: WordList) -> Addition {
 
 // Returns each word as it was first written, by its key.
 fn read_list(words: Str) -> Map<Text, Headword> {
+  claim if succeeds {
+    every word, headword in result { spelling.spells(headword, word) }
+  }
+
   var headwords = Map<Text, Headword>()
   for piece in spelling.pieces(words) {
     if not piece.is_word { continue }

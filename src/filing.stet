@@ -1,0 +1,63 @@
+// The tables link words by their keys, but a reader goes by headwords and definitions. This keeps
+// the two in step, so that what's proved of the keys is true of what's shown.
+part of state
+
+spec fn State.is_filed_as_shown(self) -> Bool {
+  every word: Text { @files_as_shown(word) }
+}
+
+spec fn State.files_as_shown(self, word: Text) -> Bool {
+  (if @terms.row(word) is some(term) { spelling.spells(term.headword(), word) })
+    and (if @terms.row(word) is some(:accepted(entry)) {
+      spelling.has_words(entry.wording.definition, entry.uses)
+    })
+    and (if @proposals.row(word) is some(proposal) {
+      spelling.spells(proposal.wording.headword, word)
+    })
+}
+
+fn uses_are_right(before: State, after: State) -> Bool {
+  after.terms.all_new_values(
+    before.terms,
+    term => if term is :accepted(entry) {
+      some((entry.wording.definition, entry.uses))
+    } else {
+      none
+    },
+    listed => if listed is some((definition, uses)) {
+      uses == spelling.words_in(definition)
+    } else {
+      true
+    },
+  )
+}
+
+fn words_are_filed_right(before: State, after: State) -> Bool {
+  // At a start every row is new, and its proof can only follow a plain walk through them.
+  if before.terms.size() == 0 and before.proposals.size() == 0 { return after.is_all_filed_right() }
+
+  after.terms.all_changes(before.terms, (word, _, _) => after.is_filed_right(word))
+    and after.proposals.all_changes(before.proposals, (word, _, _) => after.is_filed_right(word))
+}
+
+fn State.is_all_filed_right(self) -> Bool {
+  claim if result { @is_filed_as_shown() }
+
+  words = @terms.all().keys() + @proposals.all().keys()
+  for at, word in words {
+    invariant every done in words[..at] { @files_as_shown(done) }
+
+    if not @is_filed_right(word) { return false }
+    if @entry(word) is some(entry) and entry.uses != spelling.words_in(entry.wording.definition) {
+      return false
+    }
+  }
+
+  true
+}
+
+fn State.is_filed_right(self, word: Str) -> Bool {
+  if @terms.get(word) is some(term) and spelling.key(term.headword()) != word { return false }
+  proposal = @proposals.get(word) else return true
+  spelling.key(proposal.wording.headword) == word
+}
