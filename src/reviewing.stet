@@ -9,8 +9,6 @@ pub fn State.accept(edit self, edit tx: Tx, seen: Seen<Reading>) {
 
   word = seen.value.word
   proposal = @proposal_to_review(tx, seen)
-  if @terms.get(word) is some(:basic(_)) { panic("a basic word has no proposal") }
-
   uses = spelling.words_in(proposal.wording.definition)
   depth = @depth_over(uses)
   Proposal { wording, writer_id, first_writer_id, .. } = proposal

@@ -4,7 +4,13 @@ part of state
 
 // What's true of the saved rows between changes. `invariants` tests it, even at a start, so the
 // proof of a rule may rest on it.
-spec fn State.is_sound(self) -> Bool { @is_grounded() and @is_filed_as_shown() }
+spec fn State.is_sound(self) -> Bool {
+  @is_grounded() and @is_filed_as_shown() and @all_proposals_fit()
+}
+
+spec fn State.all_proposals_fit(self) -> Bool {
+  every word: Text { fits(@proposals.row(word), @terms.row(word)) }
+}
 
 pub proof fn new_state_is_sound() { claim State {}.is_sound() }
 
@@ -22,11 +28,11 @@ pub State is saved_state.Stored {
       names_are_own(before, after, tx),
     )
 
-    kept_vocabulary = tx.keeps_rule(
-      "only the chief editor changes the basic vocabulary",
-      chief_keeps_vocabulary(before, after, tx),
-    )
-    proved require kept_vocabulary
+    is_chiefs = chief_keeps_vocabulary(before, after, tx)
+    tx.guard_rule("only the chief editor changes the basic vocabulary", is_chiefs)
+    if not tx.skips_proof {
+      proved require if before.all_proposals_fit() { is_chiefs }
+    }
 
     kept_review = tx.keeps_rule(
       "an entry is a proposal, accepted as it stood by an editor who didn't write it",
@@ -59,6 +65,7 @@ pub State is saved_state.Stored {
     if not tx.skips_proof {
       proved require if before.is_grounded() { after.is_grounded() }
       proved require if before.is_filed_as_shown() { after.is_filed_as_shown() }
+      proved require if before.all_proposals_fit() { after.all_proposals_fit() }
     }
   }
 
@@ -79,6 +86,14 @@ pub State is saved_state.Stored {
       needed_words_stay(before, after),
     )
     proved require if before.is_grounded() and checks.have_passed() { after.is_grounded() }
+
+    checks.guard_rule(
+      "a basic word has no proposal, and a revision keeps its entry's first writer",
+      proposals_fit(before, after),
+    )
+    proved require if before.all_proposals_fit() and checks.have_passed() {
+      after.all_proposals_fit()
+    }
 
     checks.guard_rule(
       "a word is filed under its own headword",
@@ -123,6 +138,28 @@ fn entries_are_reviewed(before: State, after: State, tx: Tx) -> Bool {
       and tx.user_id != proposal.writer_id
       and tx.user_id != proposal.first_writer_id
   })
+}
+
+// Either table can break this, by gaining a proposal or a term.
+fn proposals_fit(before: State, after: State) -> Bool {
+  after.proposals.all_changes(
+    before.proposals,
+    (word, _, proposal) => fits(proposal, after.terms.get(word)),
+  )
+    and after.terms.all_changes(
+      before.terms,
+      (word, _, term) => fits(after.proposals.get(word), term),
+    )
+}
+
+// Whether one word may have both of these.
+fn fits(proposal: Proposal?, term: Term?) -> Bool {
+  open = proposal else return true
+  match term {
+    none => true
+    some(:basic(_)) => false
+    some(:accepted(entry)) => open.first_writer_id == entry.first_writer_id
+  }
 }
 
 fn wording_is_own(before: State, after: State, tx: Tx) -> Bool {

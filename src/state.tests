@@ -137,6 +137,20 @@ test "a word is filed under its own headword" {
   expect words_are_filed_right(State {}, sample())
 }
 
+test "a basic word has no proposal, whichever of the two comes second" {
+  rule = "a basic word has no proposal"
+  expect broken_by("ann", :chief, db => db.terms.put("cat", :basic("cat"))).contains(rule)
+  expect broken_by("wren", :writer, db => db.proposals.put("big", proposal_by("wren", word: "big")))
+    .contains(rule)
+}
+
+test "a revision keeps its entry's first writer, even in rows that another release saved" {
+  first_writer_id = each("wren", "eve")
+  var saved = sample()
+  saved.proposals.put("dog", Proposal { ..proposal_by("eve", word: "dog"), first_writer_id })
+  expect proposals_fit(State {}, saved) == (first_writer_id == "wren")
+}
+
 fn stays_grounded(make_edit: fn(edit State)) -> Bool {
   before = sample()
   var after = copy before

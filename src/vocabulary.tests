@@ -1,3 +1,4 @@
+import tasks
 import test_tabs { css, open_tab }
 import server/scenarios { anonymous }
 import ./account { signed_in }
@@ -5,6 +6,8 @@ import ./main { play }
 import ./people { invited }
 import ./roles { Role }
 import ./team
+import ./proposals
+import ./words
 
 with scenarios
 
@@ -67,5 +70,22 @@ test "a word that has an entry or a proposal isn't made basic" with test_tabs {
       "Added 1 word. 1 was basic already. Skipped those with an entry or a proposal: cat, dog."
     )
     expect tab.texts(css("dd a"))[..5] == ["a", "animal", "big", "fox", "not"]
+  })
+}
+
+test "if a word is made basic just as it's proposed, only one of the two happens" {
+  play(() => {
+    crew = team.gather()
+    simulate(only: [], () => {
+      replies = tasks.map_index(2, who => if who == 0 {
+        crew.chief.post_call(Server.vocabulary.add("Cat"))
+      } else {
+        crew.wren.post_call(Server.proposals.propose(team.wording("cat", "animal")))
+      })
+
+      is_basic = crew.eve.send(Server.words.look_up("cat")) is not none
+      expect (crew.eve.send(Server.proposals.open("cat")) is none) == is_basic
+      expect replies[0].status() == 200 and replies[1].contains("is a basic word") == is_basic
+    })
   })
 }
