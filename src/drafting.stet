@@ -12,16 +12,16 @@ pub fn State.propose(edit self, edit tx: Tx, wording: Wording) -> Text {
     fail calls.invalid("That's the published wording, so there's nothing to review.")
   }
 
+  version = @record(edit tx, word, :proposed(wording))
   proposal = Proposal {
     wording,
     writer_id: writer.id,
     first_writer_id: published?.first_writer_id else writer.id,
-    version: tx.new_id(),
+    version,
     changed: tx.now,
   }
 
   @proposals.insert(word, proposal)
-  @record(edit tx, word, :proposed(wording))
   word
 }
 
@@ -46,15 +46,14 @@ pub fn State.reword(edit self, edit tx: Tx, word: Str, wording: Wording) {
   }
 
   if wording == proposal.wording and proposal.return_note is none { return }
+  version = @record(edit tx, word, :reworded(wording))
   @proposals.put(word, Proposal {
     ..proposal,
     wording,
     return_note: none,
-    version: tx.new_id(),
+    version,
     changed: tx.now,
   })
-
-  @record(edit tx, word, :reworded(wording))
 }
 
 // A proposal as someone read it. The page sends this back with their decision.
@@ -78,15 +77,18 @@ fn State.proposal_as_read(self, action: ProposalAction, tx: Tx, seen: Seen<Readi
 pub fn State.discard(edit self, edit tx: Tx, seen: Seen<Reading>) {
   _ = @proposal_as_read(:discard, tx, seen)
   @proposals.remove(seen.value.word)
-  @record(edit tx, seen.value.word, :discarded)
+  _ = @record(edit tx, seen.value.word, :discarded)
 }
 
 pub fn State.comment(edit self, edit tx: Tx, word: Str, note: Note) {
   permit(tx.role, :see_workshop)
   if @history.count_under(word) == 0 { fail calls.not_found("Nobody has proposed this word yet.") }
-  @record(edit tx, word, :commented(note))
+  _ = @record(edit tx, word, :commented(note))
 }
 
-fn State.record(edit self, edit tx: Tx, word: Str, take happening: Happening) {
-  @history.insert((word, tx.new_id()), Event { happening, person_id: tx.user_id, at: tx.now })
+// Adds a line to a word's history, and returns its id.
+fn State.record(edit self, edit tx: Tx, word: Str, take happening: Happening) -> Text {
+  id = tx.new_id()
+  @history.insert((word, id), Event { happening, person_id: tx.user_id, at: tx.now })
+  id
 }

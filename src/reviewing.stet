@@ -2,7 +2,11 @@
 part of state
 
 pub fn State.accept(edit self, edit tx: Tx, seen: Seen<Reading>) {
-  // What's published is the wording that the editor read.
+  // The proposal hasn't changed since the editor read it, and what's published is its wording.
+  claim if succeeds {
+    (old @proposals).row(seen.value.word)?.version == seen.value.version
+  }
+
   claim if succeeds {
     @terms.row(seen.value.word) is some(:accepted(entry)) and entry.wording == seen.value.wording
   }
@@ -24,14 +28,14 @@ pub fn State.accept(edit self, edit tx: Tx, seen: Seen<Reading>) {
 
   if @terms.has(word) { @replace_entry(word, entry) } else { @terms.put(word, :accepted(entry)) }
   @proposals.remove(word)
-  @record(edit tx, word, :accepted)
+  _ = @record(edit tx, word, :accepted)
 }
 
 pub fn State.send_back(edit self, edit tx: Tx, seen: Seen<Reading>, note: Note) {
   proposal = @proposal_to_review(tx, seen)
-  returned = Proposal { ..proposal, return_note: note, version: tx.new_id(), changed: tx.now }
+  version = @record(edit tx, seen.value.word, :returned(note))
+  returned = Proposal { ..proposal, return_note: note, version, changed: tx.now }
   @proposals.put(seen.value.word, returned)
-  @record(edit tx, seen.value.word, :returned(note))
 }
 
 fn State.proposal_to_review(self, tx: Tx, seen: Seen<Reading>) -> Proposal {
@@ -69,7 +73,7 @@ pub fn State.withdraw(edit self, edit tx: Tx, seen: Seen<Sighting>) {
   }
 
   @terms.remove(word)
-  @record(edit tx, word, :withdrawn)
+  _ = @record(edit tx, word, :withdrawn)
 }
 
 // A word such as "a" may be needed by thousands of entries.

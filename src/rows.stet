@@ -52,7 +52,7 @@ pub data Proposal {
   writer_id: Text,
   first_writer_id: Text,
   return_note: Note? = none,  // An editor's reason, for as long as it's back with its writer.
-  version: Text,  // This is new after every change, even one that puts the old wording back.
+  version: Text,              // The id of its last change in the history, which is new each time.
   changed: Moment,
 }
 

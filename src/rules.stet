@@ -55,6 +55,24 @@ pub State is saved_state.Stored {
     )
     proved require kept_proposals
 
+    kept_returns = tx.keeps_rule(
+      "only another editor returns a proposal, and only its writer sends it again",
+      returns_take_turns(before, after, tx),
+    )
+    proved require kept_returns
+
+    kept_versions = tx.keeps_rule(
+      "whenever a proposal changes, its version is the id of a new line of its history",
+      versions_are_new_lines(before, after),
+    )
+    proved require kept_versions
+
+    // That implies this, except for a proposal that was saved before versions were lines' ids.
+    tx.guard_rule(
+      "a proposal doesn't keep its version through a change",
+      versions_differ(before, after),
+    )
+
     kept_history = tx.keeps_rule(
       "history is only added to, and in one's own name",
       history_only_grows(before, after, tx),
@@ -183,7 +201,37 @@ fn writers_stay(before: State, after: State) -> Bool {
 fn proposals_are_left_alone(before: State, after: State, tx: Tx) -> Bool {
   after.proposals.all_old_rows(
     before.proposals,
-    proposal => proposal.writer_id == tx.user_id or tx.role >= Role.editor.rank(),
+    proposal => tx.role >= Role.editor.rank()
+      or (proposal.writer_id == tx.user_id and tx.role >= Role.writer.rank()),
+  )
+}
+
+fn returns_take_turns(before: State, after: State, tx: Tx) -> Bool {
+  after.proposals.all_changes(before.proposals, (_, old_row, new_row) => {
+    now = new_row else return true
+    is_writer = tx.user_id == now.writer_id
+    match (old_row?.return_note, now.return_note) {
+      (none, none) => true
+      (none, some(_)) =>
+        tx.role >= Role.editor.rank() and not is_writer and tx.user_id != now.first_writer_id
+      (some(_), none) => is_writer
+      (some(old_note), some(note)) => note == old_note
+    }
+  })
+}
+
+// No line is ever removed, so a word never gets the same version twice, even in another proposal.
+fn versions_are_new_lines(before: State, after: State) -> Bool {
+  after.proposals.all_changes(before.proposals, (word, _, new_row) => {
+    now = new_row else return true
+    after.history.has((word, now.version)) and not before.history.has((word, now.version))
+  })
+}
+
+fn versions_differ(before: State, after: State) -> Bool {
+  after.proposals.all_changes(
+    before.proposals,
+    (_, old_row, new_row) => old_row?.version != new_row?.version,
   )
 }
 

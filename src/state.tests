@@ -42,9 +42,28 @@ fn sample() -> State {
   db
 }
 
+fn State.add_line(edit self, word: Str, person_id: Str, happening: Happening, id: Str = "2") {
+  @history.put((word, id), Event { happening, person_id, at: Moment.epoch() })
+}
+
+// Saves a proposal with a new version, and with the line of history that goes with it.
+fn State.file(edit self, word: Str, person_id: Str, proposal: Proposal, version: Str = "2") {
+  happening: Happening = match (@proposals.has(word), proposal.return_note) {
+    (false, _) => :proposed(proposal.wording)
+    (true, none) => :reworded(proposal.wording)
+    (true, some(note)) => :returned(note)
+  }
+
+  @proposals.put(word, Proposal { ..proposal, version })
+  @add_line(word, person_id, happening, version)
+}
+
 // Returns the name of the rule that this edit of the sample breaks, or "" if it's allowed.
 fn broken_by(user_id: Str, role: Role, make_edit: fn(edit State)) -> Text {
-  before = sample()
+  broken_in(sample(), user_id, role, make_edit)
+}
+
+fn broken_in(before: State, user_id: Str, role: Role, make_edit: fn(edit State)) -> Text {
   var after = copy before, tx = saved_state.fake_tx(user_id, Moment.epoch(), role.rank())
   make_edit(edit after)
   saved_state.run_rules(before, after, edit tx)
@@ -67,7 +86,7 @@ test "only the chief editor changes the basic vocabulary" {
 test "a proposal is in the name of the teammate who worded it" {
   word = each("cat", "fox")
   reworded = proposal_by("wren", "animal", word)
-  expect broken_by("wren", :writer, db => db.proposals.put(word, reworded)) == ""
+  expect broken_by("wren", :writer, db => db.file(word, "wren", reworded)) == ""
   expect broken_by("wren", :reader, db => db.proposals.put(word, reworded))
     .contains("who worded it")
   expect broken_by("eve", :chief, db => db.proposals.put(word, reworded)).contains("who worded it")
@@ -81,6 +100,53 @@ test "a proposal never changes hands" {
 test "only its writer or an editor touches a proposal" {
   expect broken_by("eve", :editor, db => db.proposals.remove("cat")) == ""
   expect broken_by("will", :writer, db => db.proposals.remove("cat")).contains("touches a proposal")
+  expect broken_by("wren", :reader, db => db.proposals.remove("cat")).contains("touches a proposal")
+}
+
+const turns_rule = "only another editor returns a proposal, and only its writer sends it again"
+
+test "only another editor returns a proposal" {
+  var before = sample()
+  revision = Proposal { ..proposal_by("will", word: "dog"), first_writer_id: "wren" }
+  before.proposals.put("dog", revision)
+  returned = Proposal { ..revision, return_note: "No." }
+  expect broken_in(before, "eve", :editor, db => db.file("dog", "eve", returned)) == ""
+  (person, role) = each(("will", Role.writer), ("will", Role.chief), ("wren", Role.chief))
+  expect broken_in(before, person, role, db => db.file("dog", person, returned)) == turns_rule
+}
+
+test "only its writer sends a returned proposal again, and nobody changes the note" {
+  var before = sample()
+  cat = proposal_by("wren")
+  before.proposals.put("cat", Proposal { ..cat, return_note: "No." })
+  expect broken_in(before, "wren", :writer, db => db.file("cat", "wren", cat)) == ""
+  expect broken_in(before, "eve", :chief, db => db.file("cat", "eve", cat)) == turns_rule
+  person = each("wren", "eve")
+  softened = Proposal { ..cat, return_note: "Nearly." }
+  expect broken_in(before, person, :chief, db => db.file("cat", person, softened)) == turns_rule
+}
+
+test "a proposal that changes gets a version that its word has never had" {
+  var before = sample()
+  before.add_line("cat", "wren", :discarded, id: "0")
+  before.add_line("fox", "wren", :discarded, id: "0")
+  word = each("cat", "fox")
+  reworded = Proposal { ..proposal_by("wren", "animal", word), version: each("0", "1", "3") }
+  broken = broken_in(before, "wren", :writer, db => {
+    db.file(word, "wren", reworded)
+    db.proposals.put(word, reworded)
+  })
+
+  expect broken.contains("its version is the id of a new line")
+}
+
+test "a proposal from before versions were lines' ids doesn't keep its version either" {
+  var before = sample()
+  before.proposals.put("cat", Proposal { ..proposal_by("wren"), version: "old" })
+  reworded = proposal_by("wren", "animal")
+  expect broken_in(before, "wren", :writer, db => db.file("cat", "wren", reworded)) == ""
+  expect broken_in(before, "wren", :writer, db => db.file("cat", "wren", reworded, "old"))
+    .contains("doesn't keep its version")
 }
 
 test "history is only added to, and in one's own name" {
@@ -128,7 +194,7 @@ test "a word is filed under its own headword" {
   expect broken_by("ann", :chief, db => db.terms.put("the", :basic("The"))) == ""
   expect broken_by("ann", :chief, db => db.terms.put(each("The", "a", "small"), :basic("The")))
     == rule
-  expect broken_by("wren", :writer, db => db.proposals.put("fox", proposal_by("wren"))) == rule
+  expect broken_by("wren", :writer, db => db.file("fox", "wren", proposal_by("wren"))) == rule
 
   // The keys go in no circle here, but a reader would find "dog" defined as "young dog".
   var misfiled = sample()
@@ -140,7 +206,7 @@ test "a word is filed under its own headword" {
 test "a basic word has no proposal, whichever of the two comes second" {
   rule = "a basic word has no proposal"
   expect broken_by("ann", :chief, db => db.terms.put("cat", :basic("cat"))).contains(rule)
-  expect broken_by("wren", :writer, db => db.proposals.put("big", proposal_by("wren", word: "big")))
+  expect broken_by("wren", :writer, db => db.file("big", "wren", proposal_by("wren", word: "big")))
     .contains(rule)
 }
 
