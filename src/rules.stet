@@ -79,6 +79,16 @@ pub State is saved_state.Stored {
     )
     proved require kept_history
 
+    kept_record = tx.keeps_rule(
+      "whatever is done to a proposal or an entry is put in its word's history",
+      changes_are_recorded(before, after),
+    )
+    proved require kept_record
+
+    kept_truth =
+      tx.keeps_rule("a line of history says what really happened", lines_are_true(before, after))
+    proved require kept_truth
+
     // The mutations keep the rows sound by themselves, without the guards below.
     if not tx.skips_proof {
       proved require if before.is_grounded() { after.is_grounded() }
@@ -143,9 +153,7 @@ fn entries_are_reviewed(before: State, after: State, tx: Tx) -> Bool {
     some(:accepted(entry)) = new_row else return true
 
     // Revising one entry may change the depth of those that use it.
-    if old_row is some(:accepted(was)) and Entry { ..was, depth: entry.depth } == entry {
-      return true
-    }
+    if is_same_but_for_depth(old_row, new_row) { return true }
 
     proposal = before.proposals.get(word) else return false
     proposal.return_note is none
@@ -153,9 +161,18 @@ fn entries_are_reviewed(before: State, after: State, tx: Tx) -> Bool {
       and entry.writer_id == proposal.writer_id
       and entry.first_writer_id == proposal.first_writer_id
       and entry.editor_id == tx.user_id
+      and entry.accepted == tx.now
       and tx.user_id != proposal.writer_id
       and tx.user_id != proposal.first_writer_id
   })
+}
+
+fn is_same_but_for_depth(old_row: Term?, new_row: Term?) -> Bool {
+  if old_row is some(:accepted(was)) and new_row is some(:accepted(now)) {
+    return Entry { ..was, depth: now.depth } == now
+  }
+
+  old_row == new_row
 }
 
 // Either table can break this, by gaining a proposal or a term.
@@ -233,13 +250,4 @@ fn versions_differ(before: State, after: State) -> Bool {
     before.proposals,
     (_, old_row, new_row) => old_row?.version != new_row?.version,
   )
-}
-
-fn history_only_grows(before: State, after: State, tx: Tx) -> Bool {
-  after.history.all_old_rows(before.history, _ => false)
-    and after.history.all_new_values(
-      before.history,
-      event => event.person_id,
-      id => id == tx.user_id,
-    )
 }

@@ -4,6 +4,7 @@ part access
 part drafting
 part filing
 part grounding
+part recording
 part reviewing
 part rules
 

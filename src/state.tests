@@ -16,7 +16,7 @@ fn proposal_by(writer_id: Str, definition: Str = "small animal", word: Str = "ca
 }
 
 fn event_by(person_id: Str) -> Event {
-  Event { happening: :discarded, person_id, at: Moment.epoch() }
+  Event { happening: :commented("Hm."), person_id, at: Moment.epoch() }
 }
 
 fn entry(headword: Str, definition: Str, depth: Depth = 1, editor_id: Str = "eve") -> Term {
@@ -58,6 +58,22 @@ fn State.file(edit self, word: Str, person_id: Str, proposal: Proposal, version:
   @add_line(word, person_id, happening, version)
 }
 
+fn State.publish(edit self, word: Str, term: Term) {
+  @terms.put(word, term)
+  @proposals.remove(word)
+  @add_line(word, "eve", :accepted)
+}
+
+fn State.take_down(edit self, word: Str, person_id: Str) {
+  @terms.remove(word)
+  @add_line(word, person_id, :withdrawn)
+}
+
+fn State.throw_out(edit self, word: Str, person_id: Str) {
+  @proposals.remove(word)
+  @add_line(word, person_id, :discarded)
+}
+
 // Returns the name of the rule that this edit of the sample breaks, or "" if it's allowed.
 fn broken_by(user_id: Str, role: Role, make_edit: fn(edit State)) -> Text {
   broken_in(sample(), user_id, role, make_edit)
@@ -80,7 +96,7 @@ test "only the chief editor changes the basic vocabulary" {
   role = each(Role.all)
   rule = if role is :chief { "" } else { "only the chief editor changes the basic vocabulary" }
   expect broken_by("ann", role, db => db.terms.put("the", :basic("the"))) == rule
-  expect broken_by("ann", role, db => db.terms.remove("small")) == rule
+  expect broken_by("ann", role, db => db.take_down("small", "ann")) == rule
 }
 
 test "a proposal is in the name of the teammate who worded it" {
@@ -98,7 +114,7 @@ test "a proposal never changes hands" {
 }
 
 test "only its writer or an editor touches a proposal" {
-  expect broken_by("eve", :editor, db => db.proposals.remove("cat")) == ""
+  expect broken_by("eve", :editor, db => db.throw_out("cat", "eve")) == ""
   expect broken_by("will", :writer, db => db.proposals.remove("cat")).contains("touches a proposal")
   expect broken_by("wren", :reader, db => db.proposals.remove("cat")).contains("touches a proposal")
 }
@@ -156,15 +172,93 @@ test "history is only added to, and in one's own name" {
   expect broken_by("wren", :chief, db => db.history.remove(("cat", "1"))).contains("history")
 }
 
+test "a line of history is by a teammate, and isn't backdated" {
+  early = Event { ..event_by("eve"), at: Moment.epoch() - 1h }
+  expect broken_by("eve", :chief, db => db.history.put(("cat", "2"), early)).contains("own name")
+  expect broken_by("eve", :reader, db => db.history.put(("cat", "2"), event_by("eve")))
+    .contains("own name")
+}
+
+type Deed = propose | reword | send_back | accept | discard | withdraw | comment
+
+// Does a deed to a copy of the sample, but leaves it out of the history. Returns its word.
+fn State.do_quietly(edit self, deed: Deed) -> Text {
+  match deed {
+    :propose => {
+      @proposals.put("fox", proposal_by("wren", word: "fox"))
+      return "fox"
+    }
+    :reword => @proposals.put("cat", proposal_by("wren", "animal"))
+    :send_back => @proposals.put("cat", Proposal { ..proposal_by("wren"), return_note: "No." })
+    :accept => {
+      @proposals.remove("cat")
+      @terms.put("cat", entry("cat", "small animal"))
+    }
+    :discard => @proposals.remove("cat")
+    :withdraw => {
+      @terms.remove("puppy")
+      return "puppy"
+    }
+    :comment => {}
+  }
+
+  "cat"
+}
+
+table line_for(deed: Deed) -> Happening {
+  :propose   => :proposed(wording("fox", "small animal"))
+  :reword    => :reworded(wording("cat", "animal"))
+  :send_back => :returned("No.")
+  :accept    => :accepted
+  :discard   => :discarded
+  :withdraw  => :withdrawn
+  :comment   => :commented("Hm.")
+}
+
+test "each deed needs one line of history, under its own word" {
+  deed = each(Deed.all)
+  before = sample()
+  var after = copy before
+  word = after.do_quietly(deed)
+  after.add_line("dog", "eve", line_for(deed))
+  expect changes_are_recorded(before, after) == (deed is :comment)
+  after.add_line(word, "eve", line_for(deed))
+  expect changes_are_recorded(before, after)
+}
+
+test "a line of history can't name another deed, wording or note" {
+  (deed, told) = (each(Deed.all), each(Deed.all))
+  before = sample()
+  var after = copy before
+  word = after.do_quietly(deed)
+  after.add_line(word, "eve", line_for(told))
+  expect lines_are_true(before, after) == (told == deed)
+
+  other = wording(word, "big")
+  after.add_line(word, "eve", each(Happening.proposed(other), :reworded(other), :returned("Yes.")))
+  expect not lines_are_true(before, after)
+}
+
+test "a change is refused if its line of history is missing or false" {
+  expect broken_by("eve", :editor, db => db.proposals.remove("cat"))
+    .contains("is put in its word's history")
+  expect broken_by("eve", :editor, db => db.add_line("cat", "eve", :accepted))
+    .contains("really happened")
+}
+
 test "an entry is a proposal, accepted as it stood by an editor who didn't write it" {
   cat = entry("cat", "small animal")
   own = entry("cat", "small animal", editor_id: "wren")
   rule = "an entry is a proposal"
-  expect broken_by("eve", :editor, db => db.terms.put("cat", cat)) == ""
+  expect broken_by("eve", :editor, db => db.publish("cat", cat)) == ""
   expect broken_by("eve", :writer, db => db.terms.put("cat", cat)).contains(rule)
   expect broken_by("wren", :chief, db => db.terms.put("cat", each(cat, own))).contains(rule)
   expect broken_by("eve", :editor, db => db.terms.put("cat", entry("cat", "animal"))).contains(rule)
   expect broken_by("eve", :editor, db => db.terms.put("fox", cat)).contains(rule)
+
+  :accepted(today) = cat else never
+  backdated: Term = :accepted(Entry { ..today, accepted: Moment.epoch() - 1h })
+  expect broken_by("eve", :editor, db => db.publish("cat", backdated)).contains(rule)
 }
 
 test "a proposal isn't accepted while it's returned, or by either of its writers" {
@@ -185,15 +279,13 @@ test "a proposal isn't accepted while it's returned, or by either of its writers
 test "an entry lists just the words of its definition" {
   :accepted(cat) = entry("cat", "small animal") else never
   short: Term = :accepted(Entry { ..cat, uses: ["small"] })
-  expect broken_by("eve", :editor, db => db.terms.put("cat", short))
-    .contains("lists just the words")
+  expect broken_by("eve", :editor, db => db.publish("cat", short)).contains("lists just the words")
 }
 
 test "a word is filed under its own headword" {
   rule = "a word is filed under its own headword"
   expect broken_by("ann", :chief, db => db.terms.put("the", :basic("The"))) == ""
-  expect broken_by("ann", :chief, db => db.terms.put(each("The", "a", "small"), :basic("The")))
-    == rule
+  expect broken_by("ann", :chief, db => db.terms.put(each("The", "a"), :basic("The"))) == rule
   expect broken_by("wren", :writer, db => db.file("fox", "wren", proposal_by("wren"))) == rule
 
   // The keys go in no circle here, but a reader would find "dog" defined as "young dog".
@@ -201,6 +293,10 @@ test "a word is filed under its own headword" {
   misfiled.terms.put("puppy", entry("dog", "young dog", depth: 2))
   expect not words_are_filed_right(each(sample(), State {}), misfiled)
   expect words_are_filed_right(State {}, sample())
+
+  var renamed = sample()
+  renamed.terms.put("small", :basic("The"))
+  expect not words_are_filed_right(sample(), renamed)
 }
 
 test "a basic word has no proposal, whichever of the two comes second" {
@@ -233,8 +329,9 @@ test "an entry can't use an unknown word, or go in a circle at any depth" {
 }
 
 test "a word stays while an entry needs it" {
-  expect broken_by("eve", :chief, db => db.terms.remove("puppy")) == ""
-  expect broken_by("eve", :chief, db => db.terms.remove(each("dog", "young"))).contains("need it")
+  expect broken_by("eve", :chief, db => db.take_down("puppy", "eve")) == ""
+  expect broken_by("eve", :chief, db => db.take_down(each("dog", "young"), "eve"))
+    .contains("need it")
 }
 
 expect in_brief(["a", "b", "c", "d", "e", "f", "g"]) == "a, b, c, d, e and 2 more"

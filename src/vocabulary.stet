@@ -29,6 +29,12 @@ export mutation add(edit db: State, edit tx: Tx, words: WordList) -> Addition {
   chief = state.teammate(tx.user_id, tx.role)
   var addition = Addition {}
   for word, headword in read_list(words) {
+    // No term is replaced, and only basic words are added.
+    invariant every other: Text {
+      db.terms.row(other) == (old db).terms.row(other)
+        or ((old db).terms.row(other) is none and db.terms.row(other) is some(:basic(_)))
+    }
+
     if db.entry(word) is not none or db.proposal(chief, word) is not none {
       addition.skipped.push(headword)
     } else if db.terms.has(word) {
