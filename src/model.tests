@@ -1,0 +1,151 @@
+// A slow, plain model of the whole workshop, written from NOTES.md. It saves no depths or versions,
+// and calls none of the server's code. walk.tests compares the server with it.
+import ./checking { Standing }
+import ./roles { Role }
+import ./rows { Happening, Note, Wording }
+
+pub type Word = ant | bee | cow | doe | elk | fox
+pub type Person = chief | eve | will | wren
+
+// A wording, with the words that its definition was built from.
+pub data Written { wording: Wording, uses: List<Word> }
+
+pub data Published { written: Written, writer: Person, first_writer: Person, editor: Person }
+pub data Open { written: Written, writer: Person, first_writer: Person, note: Note? = none }
+
+pub type Deed =
+  | list_as_basic
+  | withdraw
+  | propose(Written)
+  | reword(Written)
+  | accept
+  | send_back(Note)
+  | discard
+  | comment(Note)
+
+// What a person's screen showed of a word. `changes` is how often its proposals had changed by then.
+pub data Sight { entry: Wording?, proposal: Wording?, changes: Int }
+
+pub data Model {
+  roles: Map<Person, Role>,
+  basic: Set<Word> = Set(),
+  entries: Map<Word, Published> = Map(),
+  proposals: Map<Word, Open> = Map(),
+  history: List<(Word, Person, Happening)> = [],
+}
+
+pub fn Model.sight(self, word: Word) -> Sight {
+  Sight {
+    entry: @entries.get(word)?.written.wording,
+    proposal: @proposals.get(word)?.written.wording,
+    changes: @history.count(((about, _, happening)) => {
+      about == word and happening is not (:commented(_) | :withdrawn)
+    }),
+  }
+}
+
+// Does a deed and returns true, or leaves the model alone if the rules refuse it.
+pub fn Model.attempt(edit self, person: Person, word: Word, deed: Deed, seen: Sight) -> Bool {
+  if not @permits(person, word, deed, seen) { return false }
+  var changed = copy self
+  if changed.carry_out(person, word, deed) is some(happening) {
+    changed.history.push((word, person, happening))
+  }
+
+  if not changed.entries.all((defined, _) => changed.depth(defined) is not none) { return false }
+  self = changed
+  true
+}
+
+pub fn Model.permits(self, person: Person, word: Word, deed: Deed, seen: Sight) -> Bool {
+  role = @roles[person]
+  if role is :reader { return false }
+  (now, open) = (@sight(word), @proposals.get(word))
+  is_editor = role is :editor | :chief
+  is_as_read = open is not none and seen.changes == now.changes
+  match deed {
+    :list_as_basic => role is :chief
+    :withdraw => seen.entry == now.entry
+      and if @basic.has(word) { role is :chief } else { is_editor and @entries.has(word) }
+    :propose(written) => not @basic.has(word) and open is none and now.entry != written.wording
+    :reword(_) => open?.writer == person and seen.proposal == now.proposal
+    :accept | :send_back(_) => is_as_read and @may_review(person, word)
+    :discard => is_as_read and (is_editor or open?.writer == person)
+    :comment(_) => @history.any(line => line.0 == word)
+  }
+}
+
+pub fn Model.may_review(self, person: Person, word: Word) -> Bool {
+  open = @proposals.get(word) else return false
+  @roles[person] is :editor | :chief
+    and open.note is none
+    and person != open.writer
+    and person != open.first_writer
+}
+
+// Returns the line for the history, if the deed has one.
+fn Model.carry_out(edit self, person: Person, word: Word, deed: Deed) -> Happening? {
+  match deed {
+    :list_as_basic => {
+      if not @entries.has(word) and not @proposals.has(word) { @basic.add(word) }
+      none
+    }
+    :withdraw => {
+      _ = @basic.swap_remove(word)
+      _ = @entries.swap_remove(word)
+      Happening.withdrawn
+    }
+    :propose(written) => {
+      first_writer = @entries.get(word)?.first_writer else person
+      @proposals[word] = Open { written, writer: person, first_writer }
+      Happening.proposed(written.wording)
+    }
+    :reword(written) => {
+      reworded = Open { ..@proposals[word], written, note: none }
+      if reworded == @proposals[word] { return none }
+      @proposals[word] = reworded
+      Happening.reworded(written.wording)
+    }
+    :accept => {
+      Open { written, writer, first_writer, .. } = @proposals.swap_remove(word) else never
+      @entries[word] = Published { written, writer, first_writer, editor: person }
+      Happening.accepted
+    }
+    :send_back(note) => {
+      @proposals[word].note = note
+      Happening.returned(note)
+    }
+    :discard => {
+      _ = @proposals.swap_remove(word)
+      Happening.discarded
+    }
+    :comment(note) => Happening.commented(note)
+  }
+}
+
+// The longest run of look-ups from a word, or none if one meets a missing word or a circle.
+pub fn Model.depth(self, word: Word, trail: [Word] = []) -> Int? {
+  if @basic.has(word) { return 0 }
+  if trail.has(word) { return none }
+  var deepest = 0
+  for used in (try @entries.get(word)).written.uses {
+    deepest = max(deepest, try @depth(used, trail + [word]))
+  }
+
+  deepest + 1
+}
+
+pub fn Model.standing(self, word: Word) -> Standing {
+  open = @proposals[word]
+  missing = open.written.uses.filter(used => not @basic.has(used) and not @entries.has(used))
+  if open.note is not none { return :returned }
+  if open.written.uses.any(used => @circles_back(used, [word])) { return :circular }
+  if missing.any(used => not @proposals.has(used)) { return :unknown_words }
+  if missing.is_empty() { :ready } else { :waiting }
+}
+
+fn Model.circles_back(self, word: Word, trail: [Word]) -> Bool {
+  if trail.has(word) { return true }
+  written = @entries.get(word)?.written else @proposals.get(word)?.written else return false
+  written.uses.any(used => @circles_back(used, trail + [word]))
+}

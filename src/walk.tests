@@ -1,0 +1,242 @@
+// Four people work on six words at random, on the real server and on the plain model. Their roles
+// change, their screens go out of date, and the server crashes. The two have to agree at each step.
+import calls { Edit, Seen }
+import random { Rng }
+import server/scenarios { TestClient, anonymous, kill, start }
+import ./account { signed_in }
+import ./history
+import ./main { play }
+import ./model { Deed, Model, Person, Sight, Word, Written }
+import ./people { invited }
+import ./proposals
+import ./roles { Role }
+import ./rows { Wording }
+import ./state { Reading, Sighting }
+import ./team
+import ./vocabulary
+import ./words
+import ./workshop
+import ./checking { Standing }
+
+with scenarios
+
+// A word as it was last fetched, from the server and from the model.
+data Screen { reading: Reading, sighting: Sighting, sight: Sight }
+
+type Walk {
+  rng: Rng,
+  model: Model,
+  clients: Map<Person, TestClient> = Map(),
+  ids: Map<Person, Text> = Map(),
+  screens: Map<Word, Screen> = Map(),
+  outcomes: Set<Text> = Set(),  // The kinds of step that it has reached.
+}
+
+fn Walk.new(seed: u32) -> Walk {
+  var walk = Walk { rng: random.new(seed), model: Model { roles: Map() } }
+  walk.clients[:chief] = signed_in("chief")
+  walk.model.roles[:chief] = :chief
+  for (person, role) in [(Person.eve, Role.editor), (:will, :editor), (:wren, :writer)] {
+    (walk.clients[person], walk.ids[person]) = invited(person.name, role)
+    walk.model.roles[person] = role
+  }
+
+  walk
+}
+
+fn name_of(person: Person) -> Text {
+  if person is :chief { "Chief editor" } else { person.name }
+}
+
+// ## Drawing a step
+
+fn Walk.pick<T: Copy>(edit self, choices: [T]) -> T { @rng.choice(choices) else never }
+
+// This favors published words, so that chains of entries grow.
+fn Walk.draw_wording(edit self, word: Word) -> Written {
+  published = Word.all.filter(other => @model.depth(other) is not none)
+  choices: [Word] = if published.is_empty() or @rng.chance(0.4) { Word.all } else { published }
+  var uses: List<Word> = [@pick(choices)]
+  if @rng.chance(0.4) { uses.push(@pick(choices)) }
+  headword = if @rng.chance(0.2) { word.name.upper_ascii() } else { word.name }
+  Written { wording: team.wording(headword, uses.map(used => used.name).join(", ")), uses }
+}
+
+// This favors the deeds that suit the word, since most others are refused.
+fn Walk.draw_deed(edit self, word: Word) -> Deed {
+  written = @draw_wording(word)
+  any_deed: List<Deed> = [
+    :list_as_basic,
+    :withdraw,
+    :propose(written),
+    :accept,
+    :discard,
+    :comment("Hm."),
+  ]
+  if @model.basic.has(word) or @rng.chance(0.2) { return @pick(any_deed) }
+  if @model.basic.is_empty() {
+    return if @model.proposals.has(word) { :discard } else { :list_as_basic }
+  }
+
+  if @model.entries.has(word) and @rng.chance(0.3) { return :withdraw }
+  open = @model.proposals.get(word) else return :propose(written)
+  match @model.standing(word) {
+    :ready => @pick([Deed.accept, :accept, :accept, :reword(written), :send_back("No.")])
+    :returned => @pick([Deed.accept, :reword(written), :reword(open.written)])
+    else => @pick([Deed.accept, :reword(written), :discard])
+  }
+}
+
+// This favors those who could do the deed from a fresh screen.
+fn Walk.draw_person(edit self, word: Word, deed: Deed) -> Person {
+  able = Person.all.filter(person => @model.permits(person, word, deed, @model.sight(word)))
+  if able.is_empty() or @rng.chance(0.3) { @pick(Person.all) } else { @pick(able) }
+}
+
+fn Walk.step(edit self) {
+  if @rng.chance(0.02) {
+    kill()
+    start([])
+  }
+
+  if @rng.chance(0.04) {
+    person = @pick([Person.eve, :will, :wren])
+    role = @pick([Role.reader, :writer, :editor, :editor, :chief])
+    @clients[:chief].send(Server.people.set_role(@ids[person], role))
+    @model.roles[person] = role
+  }
+
+  word = @pick(Word.all)
+  deed = @draw_deed(word)
+  person = @draw_person(word, deed)
+  if not @screens.has(word) or @rng.chance(0.8) { @screens[word] = @fetch(word) }
+  screen = copy @screens[word]
+  is_stale = screen.sight != @model.sight(word)
+
+  is_allowed = @model.attempt(person, word, deed, screen.sight)
+  status = send(@clients[person], word, deed, screen)
+  expect (person, word, deed, status == 200) == (person, word, deed, is_allowed) and status < 500
+  @outcomes.add(outcome(deed, is_allowed, is_stale))
+  @compare_dictionary()
+  @compare_workshop(person, word)
+}
+
+// ## Taking it on the server
+
+fn Walk.fetch(self, word: Word) -> Screen {
+  made_up = Reading { word: word.name, wording: team.wording(word.name, "made up"), version: "" }
+  Screen {
+    reading: @clients[:chief].send(Server.proposals.open(word.name))?.reading else made_up,
+    sighting: anonymous().send(Server.words.look_up(word.name))?.sighting
+      else Sighting { word: word.name, wording: none },
+    sight: @model.sight(word),
+  }
+}
+
+fn send(client: TestClient, word: Word, deed: Deed, screen: Screen) -> Int {
+  seen = Seen.of(screen.reading)
+  reply = match deed {
+    :list_as_basic => client.post_call(Server.vocabulary.add(word.name))
+    :withdraw => client.post_call(Server.words.withdraw(Seen.of(screen.sighting)))
+    :propose(written) => client.post_call(Server.proposals.propose(written.wording))
+    :reword(written) => client.post_call(
+      Server.proposals.reword(word.name, Edit.of(seen.value.wording, written.wording))
+    )
+    :accept => client.post_call(Server.proposals.accept(seen))
+    :send_back(note) => client.post_call(Server.proposals.send_back(seen, note))
+    :discard => client.post_call(Server.proposals.discard(seen))
+    :comment(note) => client.post_call(Server.history.comment(word.name, note))
+  }
+
+  reply.status()
+}
+
+// ## Comparing the two
+
+fn Walk.compare_dictionary(self) {
+  for word in Word.all {
+    shown = anonymous().send(Server.words.look_up(word.name))
+    expect (shown is not none) == (@model.depth(word) is not none)
+    page = shown else continue
+    users = Word.all.filter(other => @model.entries.get(other)?.written.uses.has(word) == true)
+    expect page.needed_by.map(user => user.lower_ascii()) == users.map(user => Text(user.name))
+    expect page.sighting.wording == @model.sight(word).entry
+
+    (some(entry), some(wanted)) = (page.entry, @model.entries.get(word)) else continue
+    expect entry.ladder.rungs[0].depth == @model.depth(word)
+    expect (entry.writer, entry.reviser else entry.writer, entry.editor)
+      == (name_of(wanted.first_writer), name_of(wanted.writer), name_of(wanted.editor))
+  }
+}
+
+fn Walk.compare_workshop(edit self, person: Person, word: Word) {
+  client = copy @clients[person]
+  if @model.roles[person] is :reader {
+    expect client.send(Server.workshop.overview()) fails e and e.kind is :forbidden
+    return
+  }
+
+  summaries = client.send(Server.workshop.overview()).summaries
+  open_words = Word.all.filter(other => @model.proposals.has(other))
+  expect summaries.map(it => copy it.word) == open_words.map(other => Text(other.name))
+  for at, other in open_words {
+    standing = @model.standing(other)
+    expect summaries[at].standing == standing
+    expect summaries[at].may_accept == (standing is :ready and @model.may_review(person, other))
+    @outcomes.add(standing.name)
+  }
+
+  (shown, wanted) = (client.send(Server.proposals.open(word.name)), @model.proposals.get(word))
+  expect (shown?.reading.wording, shown?.return_note) == (wanted?.written.wording, wanted?.note)
+  if shown is some(details) and details.return_note is none {
+    expect details.check.standing == @model.standing(word)
+  }
+
+  lines = client.send(Server.history.of_word(word.name)).reversed()
+  expect lines.map(line => (copy line.person, copy line.happening))
+    == @model.history.filter(line => line.0 == word).map(line => (name_of(line.1), copy line.2))
+}
+
+fn outcome(deed: Deed, is_allowed: Bool, is_stale: Bool) -> Text {
+  name = match deed {
+    :list_as_basic => "list"
+    :withdraw => "withdraw"
+    :propose(_) => "propose"
+    :reword(_) => "reword"
+    :accept => "accept"
+    :send_back(_) => "return"
+    :discard => "discard"
+    :comment(_) => "comment"
+  }
+
+  if is_allowed { name } else if is_stale { "stale {name}" } else { "refused {name}" }
+}
+
+fn walk_from(seed: u32, steps: Int) -> Walk {
+  var walk = Walk(seed)
+  for _ in 0..steps { walk.step() }
+  walk
+}
+
+test "the server agrees with the model on a drawn walk" (seed: u32) {
+  set_time_limit(120s)
+  play(() => { _ = walk_from(seed, 100) })
+}
+
+test "the server agrees with the model on a walk that's long enough to reach every outcome" {
+  set_time_limit(120s)
+  play(() => {
+    reached = walk_from(1, 600).outcomes
+    for deed in [
+      "list", "withdraw", "propose", "reword", "accept", "return", "discard", "comment",
+    ] {
+      expect reached.has(deed) and reached.has("refused {deed}")
+    }
+
+    for deed in ["withdraw", "reword", "accept", "return", "discard"] {
+      expect reached.has("stale {deed}")
+    }
+
+    for standing in Standing.all { expect reached.has(standing.name) }
+  })
+}
