@@ -23,7 +23,8 @@ pub type Deed =
   | discard
   | comment(Note)
 
-// What a person's screen showed of a word. `changes` is how often its proposals had changed by then.
+// What a person's screen showed of a word. `changes` is how often its proposals had changed by
+// then.
 pub data Sight { entry: Wording?, proposal: Wording?, changes: Int }
 
 pub data Model {

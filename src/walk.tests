@@ -10,7 +10,6 @@ import ./model { Deed, Model, Person, Sight, Word, Written }
 import ./people { invited }
 import ./proposals
 import ./roles { Role }
-import ./rows { Wording }
 import ./state { Reading, Sighting }
 import ./team
 import ./vocabulary
