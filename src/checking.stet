@@ -19,6 +19,11 @@ pub data Check {
 
 // Checks `definition` as if it took the place of any that `word` has now.
 pub fn check_definition(db: State, viewer: Teammate, word: Str, definition: Str) -> Check {
+  // It's never shown as ready while one of its words is neither basic nor accepted.
+  claim if result.standing is :ready {
+    every used in spelling.words_in(definition) { db.terms.row(used) is not none }
+  }
+
   uses = spelling.words_in(definition)
   definitions = graph.reachable([word], other => if other == word {
     some(copy uses)

@@ -11,6 +11,9 @@ pub fn State.accept(edit self, edit tx: Tx, seen: Seen<Reading>) {
     @terms.row(seen.value.word) is some(:accepted(entry)) and entry.wording == seen.value.wording
   }
 
+  // A new entry that's ready isn't refused.
+  claim if (old self).is_ready_for(old tx, seen.value) { succeeds }
+
   word = seen.value.word
   proposal = @proposal_to_review(tx, seen)
   uses = spelling.words_in(proposal.wording.definition)
@@ -29,6 +32,19 @@ pub fn State.accept(edit self, edit tx: Tx, seen: Seen<Reading>) {
   if @terms.has(word) { @replace_entry(word, entry) } else { @terms.put(word, :accepted(entry)) }
   @proposals.remove(word)
   _ = @record(edit tx, word, :accepted)
+}
+
+spec fn State.is_ready_for(self, editor: Tx, read: Reading) -> Bool {
+  @proposals.row(read.word) is some(proposal)
+    and @terms.row(read.word) is none
+    and (proposal.version, proposal.wording) == (read.version, read.wording)
+    and proposal.return_note is none
+    and editor.role >= Role.editor.rank()
+    and editor.user_id != proposal.writer_id
+    and editor.user_id != proposal.first_writer_id
+    and every used in spelling.words_in(proposal.wording.definition) {
+      @terms.row(used) is not none
+    }
 }
 
 pub fn State.send_back(edit self, edit tx: Tx, seen: Seen<Reading>, note: Note) {
@@ -55,12 +71,19 @@ pub fn State.sighting(self, word: Str) -> Sighting {
 }
 
 pub fn State.withdraw(edit self, edit tx: Tx, seen: Seen<Sighting>) {
-  // It only succeeds if no entry needed the word.
-  claim if succeeds {
-    every other: Text {
-      if (old @terms).row(other) is some(user) { not user.uses().has(seen.value.word) }
-    }
+  spec is_needed = any other: Text {
+    (old @terms).row(other) is some(user) and user.uses().has(seen.value.word)
   }
+
+  spec may_withdraw = match (old @terms).row(seen.value.word) {
+    none => false
+    some(:basic(_)) => old tx.role >= Role.chief.rank() and seen.value.wording is none
+    some(:accepted(entry)) =>
+      old tx.role >= Role.editor.rank() and seen.value.wording == entry.wording
+  }
+
+  // It succeeds just when the caller may withdraw the word as they saw it, and no entry needs it.
+  claim succeeds == (may_withdraw and not is_needed)
 
   word = seen.value.word
   term = @terms.get(word) else fail calls.not_found("This word has already been withdrawn.")

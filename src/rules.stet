@@ -23,10 +23,11 @@ pub State is saved_state.Stored {
     // A new table won't compile until it's listed here, as a reminder to give it rules.
     State { names: _, terms: _, proposals: _, history: _ } = after
 
-    tx.guard_rule(
+    kept_names = tx.keeps_rule(
       "only the chief editor can set someone else's name",
       names_are_own(before, after, tx),
     )
+    proved require kept_names
 
     is_chiefs = chief_keeps_vocabulary(before, after, tx)
     tx.guard_rule("only the chief editor changes the basic vocabulary", is_chiefs)
