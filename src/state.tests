@@ -224,6 +224,29 @@ test "each deed needs one line of history, under its own word" {
   expect changes_are_recorded(before, after) == (deed is :comment)
   after.add_line(word, "eve", line_for(deed))
   expect changes_are_recorded(before, after)
+  after.add_line(word, "eve", line_for(deed), id: "3")
+  expect changes_are_recorded(before, after) == (deed is :comment)
+}
+
+test "one line of history can't cover two deeds" {
+  deed = each(Deed.propose, :reword, :send_back, :discard, :comment)
+  var before = sample()
+  for word in ["cat", "fox"] { before.terms.put(word, entry(word, "young animal")) }
+  var after = copy before
+  word = after.do_quietly(deed)
+  after.terms.remove(word)
+  told = each(deed, Deed.withdraw)
+  after.add_line(word, "eve", line_for(told))
+  expect lines_are_true(before, after) == ((deed, told) == (:comment, :withdraw))
+}
+
+test "an entry isn't said to be accepted while its proposal is open, or reworded while it's the same" {
+  var after = sample()
+  after.add_line("cat", "wren", :reworded(wording("cat", "small animal")))
+  expect not lines_are_true(sample(), after)
+  after.terms.put("cat", entry("cat", "small animal"))
+  after.add_line("cat", "eve", :accepted)
+  expect not lines_are_true(sample(), after)
 }
 
 test "a line of history can't name another deed, wording or note" {
@@ -297,6 +320,10 @@ test "a word is filed under its own headword" {
   var renamed = sample()
   renamed.terms.put("small", :basic("The"))
   expect not words_are_filed_right(sample(), renamed)
+
+  var moved = sample()
+  moved.proposals.put("fox", proposal_by("wren"))
+  expect not words_are_filed_right(State {}, moved)
 }
 
 test "a basic word has no proposal, whichever of the two comes second" {
