@@ -4,18 +4,19 @@
 - **Are capitals part of an "exact spelling"?** We say no, so that a definition can begin with "A". That makes "May" and "may" one word. Endings and accents do count: "dogs" isn't "dog", and "café" isn't "cafe".
 - **Is a picture or a sign a word?** We say no, so "🐕", "+" and "°" go unchecked, as punctuation does, and it's for the editor to return a definition that leans on one. Symbols that are letters or digits, such as "ⓑ", "²" and "™", are checked.
 - **Can an accepted entry be corrected?** The brief doesn't say, but an entry that others need can't be withdrawn, so a mistake in it would stay for good. We let anyone on the team propose a revision, which is reviewed as a new entry is.
-- **Whose is a revised entry?** We count it as both its first writer's and its latest reviser's, so neither of them may accept the revision.
+- **Whose is a revised entry?** We count it as both its first writer's and its latest reviser's, so neither of them may accept the revision. Someone who only made an earlier revision may accept a later one, even if much of their wording is still in it.
 - **May an editor return a proposal that isn't ready?** We say yes, since that's when its writer most needs advice.
 
 ## Rules that always hold
-1. Every word of an accepted definition is basic or has an accepted entry.
+1. Every word of an accepted definition is basic or has an accepted entry, under that very headword. No letter or digit of it goes unchecked.
 2. Looking up the words of an accepted definition, and then theirs, always ends at the basic vocabulary. It never goes in a circle.
 3. No word, basic or accepted, is withdrawn while an accepted definition needs it.
 4. Nobody accepts their own entry, not even the chief editor.
-5. Nobody accepts wording that changed after they read it. What's published is just what was proposed.
-6. Only its writer changes a proposal's wording, and nobody proposes in someone else's name.
-7. A word's history is only ever added to.
-8. Each person may see and do only what's in their row below, and in the rows above it.
+5. Nobody accepts wording that changed after they read it. What's published is just what was proposed, and any change to a proposal makes it a new version.
+6. Only its writer changes a proposal's wording or sends it again after a return, and nobody proposes in someone else's name.
+7. A word's history is only ever added to. Each proposal, rewording, return, acceptance, discard and withdrawal is put in it, and nothing that didn't happen. Listing a basic word isn't put in it.
+8. A basic word has no entry and no proposal.
+9. Each person may see and do only what's in their row below, and in the rows above it.
 
 | Who | May see | May do |
 |-|-|-|
@@ -29,7 +30,7 @@
 - A word is a run of letters or digits, however they're drawn: "ⓑⓘⓖ" is a word, and isn't "big". A character that Unicode doesn't define counts as a letter. An apostrophe or a hyphen inside it is part of it, so "don't", "dog's" and "well-known" are each one word, and "12" has to be listed or defined like any other. Curly and straight apostrophes are the same, and invisible characters are ignored.
 - An entry is for one word, and not for a phrase. It's shown with the capitals that its writer gave it.
 - A word has up to 40 characters, a definition or an example up to 300, and a note or a comment up to 1,000.
-- A word is basic or has an entry, never both. Adding basic words skips those that have an entry or a proposal, and says so.
+- Adding basic words skips those that have an entry or a proposal, and says so.
 - A word has one open proposal at most. A word with no entry is pending while it has one, even one that has been returned.
 - A proposal is ready when all the words of its definition are basic or accepted, and it makes no circle. A returned one can't be accepted until its writer sends it again.
 - Only the definition is checked. An example may use any words. If it lacks the word itself, that's pointed out but allowed.

@@ -9,26 +9,38 @@ A workshop for writing a learner's dictionary. The chief editor lists the basic 
 That needs Node 22.15 or later. Open http://127.0.0.1:8081 and sign in, as the chief editor. Paste a list under Basic words, and invite someone under People, since nobody can accept their own entry. Their invitation is printed in the terminal. With no settings the server still starts, but has no chief editor.
 
 ## What's proved
-`stet prove` shows these for every mutation, taking Stet's store and accounts on trust. The server also checks them at each save.
-- Looking up the words of an accepted definition, and then theirs, never meets a missing word and never goes in a circle. So no word is withdrawn while an accepted definition needs it.
+`stet prove` shows these for every mutation, taking Stet's store and accounts on trust. The server also checks them at each save, and no mutation may use `skip_proof`.
+- Looking up the words of an accepted definition by their headwords, and then theirs, never meets a missing word and never goes in a circle. So no word is withdrawn while an accepted definition needs it.
+- Each entry, proposal and basic word is filed under its own headword, and a basic word has no proposal.
 - An entry is a proposal that hadn't been returned, accepted as it stood by an editor who wrote neither it nor the first version of the entry that it revises.
-- Only the chief editor changes the basic words, only an editor withdraws an entry, and only its writer rewords a proposal.
-- History is only added to, and in one's own name.
+- Only the chief editor changes the basic words or someone else's name, only an editor withdraws an entry, and only its writer or an editor discards a proposal.
+- Only an editor who could accept a proposal returns it, and only its writer rewords it or sends it again.
+- Each change to a proposal gives it a version that isn't yet the id of any line in its word's history, and adds the line with that id. So no such version is given twice.
+- Each proposal, rewording, return, acceptance, discard and withdrawal adds one line to its word's history, which says truly what was done, by whom and when. No line is changed or removed.
 
-It's also proved that Accept publishes only the wording that the editor's page says they read.
+These are proved of single functions.
+- Accept publishes only the version and the wording that the editor's page says they read.
+- Accept doesn't refuse a new entry that's ready, from an editor who may accept it. Withdraw succeeds just when the caller may withdraw the word as they saw it, and no entry needs it.
+- The word check never says that a definition is ready while one of its words is neither basic nor accepted.
+- Once a text is tidied, each of its letters and digits is in a word, and each of its words is looked up.
+- What a visitor or a reader gets from a query about words doesn't depend on the proposals or the history, and a reader's attempts to change words are refused in a way that doesn't either. That covers the exports that src/privacy.stet lists, and trusts the server to say who is calling. It says nothing of timing.
+
+## What's checked at run time
+- The rows that another release saved are tested at a start, against the first two points above. If they fail, the server names a row and doesn't start. The other points are about changes, so they say nothing of what was done earlier.
+- Early releases gave versions that aren't in the history. That such a proposal's version differs after a change is checked at each save.
 
 ## What's only tested
-- Finding the words in a text and matching their spellings, which the proofs rely on.
-- That a proposal is shown as ready, and a word can be withdrawn, whenever the rules allow it. That's compared with a plain model, and so are the circles that are spelled out.
-- That the page stops Accept once if the wording has changed on the editor's screen.
-- That only the team can learn of proposals and comments, and only the chief editor of email addresses.
-- What each screen shows, people acting at once, lost replies and restarts.
+- Which characters are letters or digits, where one word ends, tidying, and when two spellings are the same. The proofs rely on all of these. The tests try drawn text, and each character that Unicode calls a letter or a number, or reduces to one.
+- That a revision is accepted whenever it makes no circle, that the other valid requests succeed and save what was sent, and the standing, steps and order of history that are shown. Those are compared with a plain model, as four people work on the real server with changing roles, stale screens and crashes. The circles that are spelled out have a model of their own.
+- That the page sends the version that it showed, and stops Accept once if the wording has changed on the editor's screen.
+- That only the chief editor can manage people or learn email addresses, and that the exports that aren't about words give away no proposal.
+- What each screen shows, people acting at once, and lost replies.
 - A dictionary of 2,000 basic words, 3,000 entries and 500 open proposals, on the built server.
 
 To run it all, use `stet prove --thorough` and `stet test --thorough --scripts`. After changing a saved type, run `stet accept`.
 
 ## Reading the code
-The server is in src/. Start with rows.stet and state.stet for the data, rules.stet for what every change has to keep, grounding.stet for why there are no circles, and access.stet for who may do what. The page starts in site/src/app.stet.
+The server is in src/. Start with rows.stet and state.stet for the data, rules.stet for what every change has to keep, grounding.stet and filing.stet for why there are no circles, recording.stet for the history's rules, and access.stet for who may do what. The page starts in site/src/app.stet.
 
 The page uses Stet's look, data table, diff view, dialogs, toasts, tabs, menus and tooltips. It leaves out tree_view, since a tree would repeat each word that's reached in two ways, and the combobox, since a search already shows whole entries as one types, and basic words are pasted by the hundred.
 
@@ -41,3 +53,5 @@ For a hosting service, run `stet release --verify --target x86_64-linux-gnu` and
 - DATA is the folder that it saves in, which has to be on a disk that lasts. After the first start, set DATA_THERE=1, so that it won't start empty if that disk is missing. Back it up with `out/backup --from FOLDER --to NEW_FOLDER`, and never with cp.
 - ADMIN_EMAIL and ADMIN_PASSWORD add a chief editor. Use an address that's yours, since its mail can reset the password. If none can sign in, a new address adds another. Chief editors can demote or disable each other.
 - SMTP is the mail relay's HOST:PORT, and SMTP_LOGIN is user:password@HOST if it needs a login. MAIL_FROM is the sender's address, and SITE_URL is where a mail's links lead.
+
+Early releases didn't check characters such as "ⓑ", "²" and "™". If an accepted definition has one, this release names its entry in the log and doesn't start. Nothing is changed, so start the earlier release, revise or withdraw that entry there, and upgrade again.
