@@ -98,7 +98,8 @@ pub State is saved_state.Stored {
     }
   }
 
-  // A start tests these too, so they also cover rows that another release saved.
+  // A start tests these too, so they also cover rows that another release saved. Keep the filing
+  // rule last, since the proofs of the others at a start can't get past its loop.
   fn invariants(before: State, after: State, edit checks: saved_state.Checks) {
     kept_uses = checks.keeps_rule(
       "an entry lists just the words of its definition",
