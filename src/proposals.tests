@@ -1,4 +1,4 @@
-import test_tabs { css }
+import test_tabs { BrowserTab, css }
 import server/scenarios { anonymous, becomes_true, wait }
 import ./account { joined }
 import ./main { play }
@@ -179,5 +179,56 @@ test "Accept is stopped once if another proposal has taken the place of the one 
     tab.click("Accept")
     expect eve.send(Server.proposals.open("cat")) is not none
     expect tab.screen().contains("has changed since")
+  })
+}
+
+// Eve's press of Accept, if her screen offers it, publishes nothing, and she's told why.
+fn expect_stopped(crew: Team, tab: BrowserTab) {
+  wait(5s)
+  if tab.is_visible("Accept") { tab.click("Accept") }
+  wait(5s)
+  expect crew.eve.send(Server.proposals.open("cat")) is not none
+  expect tab.screen().contains("has changed since")
+}
+
+test "wording isn't accepted that changed while the editor's comment was on its way"
+    with test_tabs {
+  play(() => {
+    crew = gather()
+    team.propose(crew.wren, "cat", "a small animal")
+    tab = crew.eve.open_tab("/workshop/cat")
+    tab.type("Your comment", "That's good.")
+    tab.set_network(:late_request(2s))
+    tab.click("Comment")
+    team.reword(crew.wren, "cat", "a big animal")
+    tab.set_network(:ok)
+    expect_stopped(crew, tab)
+  })
+}
+
+test "wording isn't accepted that changed while the editor accepted one of its words"
+    with test_tabs {
+  play(() => {
+    crew = gather()
+    team.propose(crew.wren, "cat", "a tiny animal")
+    team.propose(crew.wren, "tiny", "very small")
+    tab = crew.eve.open_tab("/workshop/cat")
+    tab.click(css(".findings a"))
+    team.reword(crew.wren, "cat", "not a tiny animal")
+    tab.click("Accept")
+    tab.back()
+    expect_stopped(crew, tab)
+  })
+}
+
+test "wording isn't accepted that changed after the editor read it as a returned proposal"
+    with test_tabs {
+  play(() => {
+    crew = gather()
+    team.propose(crew.wren, "cat", "a small animal")
+    crew.chief.send(Server.proposals.send_back(read_now(crew.chief, "cat"), "No."))
+    tab = crew.eve.open_tab("/workshop/cat")
+    team.reword(crew.wren, "cat", "a big animal")
+    expect_stopped(crew, tab)
   })
 }
