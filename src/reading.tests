@@ -1,0 +1,100 @@
+// The server publishes only what an editor's page says they read. This tests that the page says so
+// truly. Eve reads a proposal when she first opens it, and again only when she's told to.
+import test_tabs { BrowserTab, css }
+import server/scenarios { anonymous, wait }
+import ./main { play }
+import ./proposals
+import ./team { Team, gather, read_now }
+import ./words
+
+with scenarios, test_tabs
+
+type Size = big | small | young
+
+// What others do, which may not have reached Eve's screen by her next step.
+type Deed = nothing | reword(Size) | replace(Size) | send_back
+
+// What Eve does at the same time.
+type Move = idle | comment | leave_and_come_back | press_accept
+
+type Sitting { crew: Team, tab: BrowserTab, last_read: List<Text> }
+
+fn Team.act(self, deed: Deed) {
+  match deed {
+    :nothing => {}
+    :reword(size) => team.reword(@wren, "cat", "a {size.name} animal")
+    :replace(size) => {
+      @wren.send(Server.proposals.discard(read_now(@wren, "cat")))
+      wait(2s)
+      team.propose(@wren, "cat", "a {size.name} animal")
+    }
+    :send_back => if team.details(@chief, "cat").return_note is none {
+      @chief.send(Server.proposals.send_back(read_now(@chief, "cat"), "No."))
+    }
+  }
+}
+
+fn Sitting.step(edit self, move: Move, deed: Deed) {
+  match move {
+    :idle => @crew.act(deed)
+    :comment => {
+      @tab.type("Your comment", "Hm.")
+      @click_slowly("Comment")
+      @crew.act(deed)
+    }
+    :leave_and_come_back => {
+      @tab.click("← All proposals")
+      @crew.act(deed)
+      @tab.back()
+    }
+    :press_accept => @press_accept(deed)
+  }
+
+  wait(10s)
+}
+
+fn Sitting.click_slowly(self, button: Str) {
+  @tab.set_network(:late_request(5s), optional: true)
+  @tab.click(button)
+  @tab.set_network(:ok)
+}
+
+fn Sitting.press_accept(edit self, deed: Deed) {
+  if not @tab.is_visible("Accept") { return }
+  @click_slowly("Accept")
+  @crew.act(deed)
+  wait(10s)
+  if @tab.screen().contains("has changed since") and published() is none {
+    @last_read = @tab.texts(css(".marked"))
+  }
+}
+
+fn published() -> Text? {
+  (try anonymous().send(Server.words.look_up("cat"))?.sighting.wording).definition
+}
+
+test "whatever happens meanwhile, an editor can accept just the wording that they last read" (
+  first: Deed,
+  steps: [(Move, Deed); 3],
+) {
+  set_time_limit(120s)
+  play(() => {
+    crew = gather()
+    team.propose(crew.wren, "cat", "a small animal")
+    crew.act(first)
+    tab = crew.eve.open_tab("/workshop/cat")
+    var eve = Sitting { crew, tab, last_read: tab.texts(css(".marked")) }
+    for (move, deed) in steps {
+      if published() is none { eve.step(move, deed) }
+    }
+
+    // Once the others stop, and Wren has sent it again, it takes her two tries at most.
+    if published() is none {
+      team.reword(crew.wren, "cat", team.details(crew.wren, "cat").reading.wording.definition)
+      wait(10s)
+    }
+
+    for _ in 0..2 { eve.press_accept(:nothing) }
+    expect published() is some(definition) and eve.last_read == [definition]
+  })
+}
