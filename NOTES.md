@@ -38,3 +38,4 @@
 - A proposal doesn't keep a word from being withdrawn. The word just becomes unknown in it.
 - If an entry is withdrawn while a revision of it is open, the revision stays, as a proposal for a new entry.
 - Returning a proposal takes a note that says why.
+- If a proposal's wording changes after an editor has opened it, they have to press “Read it again” before they can accept, return or discard it. A tab remembers what was read until it's reloaded.

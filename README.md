@@ -32,7 +32,7 @@ These are proved of single functions.
 ## What's only tested
 - Which characters are letters or digits, where one word ends, tidying, and when two spellings are the same. The proofs rely on all of these. The tests try drawn text, and each character that Unicode calls a letter or a number, or reduces to one.
 - That a revision is accepted whenever it makes no circle, that the other valid requests succeed and save what was sent, and the standing, steps and order of history that are shown. Those are compared with a plain model, as four people work on the real server with changing roles, stale screens and crashes. The circles that are spelled out have a model of their own.
-- That the page sends the version that it showed, and stops Accept once if the wording has changed on the editor's screen.
+- That the page sends the version that it showed, and never offers Accept for wording that has changed since the editor read it in that tab. The tests draw comments, returns, rewordings and trips to other screens.
 - That only the chief editor can manage people or learn email addresses, and that the exports that aren't about words give away no proposal.
 - What each screen shows, people acting at once, and lost replies.
 - A dictionary of 2,000 basic words, 3,000 entries and 500 open proposals, on the built server.

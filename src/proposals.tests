@@ -109,19 +109,24 @@ test "an entry is proposed, returned, edited and accepted" with test_tabs {
   })
 }
 
-test "Accept is stopped once if the wording changes on the editor's screen" with test_tabs {
+// The editor can decide nothing until they've asked for the new wording, and can then accept it.
+fn expect_rereading(tab: BrowserTab, definition: Str) {
+  wait(5s)
+  expect tab.is_visible("This proposal has changed since you read it.")
+  for button in ["Accept", "Return", "Discard"] { expect not tab.is_visible(button) }
+  tab.click("Read it again")
+  expect tab.texts(css(".marked")) == [definition]
+  tab.click("Accept")
+  expect tab.is_visible("This word is in the dictionary.")
+}
+
+test "wording isn't accepted that changed while it was on the editor's screen" with test_tabs {
   play(() => {
     Team { wren, eve, .. } = gather()
     team.propose(wren, "cat", "a small animal")
     tab = eve.open_tab("/workshop/cat")
     team.reword(wren, "cat", "a big animal")
-    wait(2s)
-    expect tab.texts(css(".marked")) == ["a big animal"]
-    tab.click("Accept")
-    expect tab.screen().contains("has changed since")
-      and eve.send(Server.proposals.open("cat")) is not none
-    tab.click("Accept")
-    expect tab.is_visible("This word is in the dictionary.")
+    expect_rereading(tab, "a big animal")
   })
 }
 
@@ -166,8 +171,7 @@ test "a revision shows what it changes, and can't be accepted until it's ready" 
   })
 }
 
-test "Accept is stopped once if another proposal has taken the place of the one that was read"
-    with test_tabs {
+test "a proposal isn't accepted that has taken the place of the one that was read" with test_tabs {
   play(() => {
     Team { wren, eve, .. } = gather()
     team.propose(wren, "cat", "a small animal")
@@ -175,20 +179,8 @@ test "Accept is stopped once if another proposal has taken the place of the one 
     wren.send(Server.proposals.discard(read_now(wren, "cat")))
     wait(2s)
     team.propose(wren, "cat", "a big animal")
-    wait(2s)
-    tab.click("Accept")
-    expect eve.send(Server.proposals.open("cat")) is not none
-    expect tab.screen().contains("has changed since")
+    expect_rereading(tab, "a big animal")
   })
-}
-
-// Eve's press of Accept, if her screen offers it, publishes nothing, and she's told why.
-fn expect_stopped(crew: Team, tab: BrowserTab) {
-  wait(5s)
-  if tab.is_visible("Accept") { tab.click("Accept") }
-  wait(5s)
-  expect crew.eve.send(Server.proposals.open("cat")) is not none
-  expect tab.screen().contains("has changed since")
 }
 
 test "wording isn't accepted that changed while the editor's comment was on its way"
@@ -202,7 +194,7 @@ test "wording isn't accepted that changed while the editor's comment was on its 
     tab.click("Comment")
     team.reword(crew.wren, "cat", "a big animal")
     tab.set_network(:ok)
-    expect_stopped(crew, tab)
+    expect_rereading(tab, "a big animal")
   })
 }
 
@@ -217,7 +209,7 @@ test "wording isn't accepted that changed while the editor accepted one of its w
     team.reword(crew.wren, "cat", "not a tiny animal")
     tab.click("Accept")
     tab.back()
-    expect_stopped(crew, tab)
+    expect_rereading(tab, "not a tiny animal")
   })
 }
 
@@ -229,6 +221,19 @@ test "wording isn't accepted that changed after the editor read it as a returned
     crew.chief.send(Server.proposals.send_back(read_now(crew.chief, "cat"), "No."))
     tab = crew.eve.open_tab("/workshop/cat")
     team.reword(crew.wren, "cat", "a big animal")
-    expect_stopped(crew, tab)
+    expect_rereading(tab, "a big animal")
+  })
+}
+
+test "an editor's unsent note can still be read if the wording changes under it" with test_tabs {
+  play(() => {
+    crew = gather()
+    team.propose(crew.wren, "cat", "a small animal")
+    tab = crew.eve.open_tab("/workshop/cat")
+    tab.click("Return")
+    tab.type("What should change?", "A mouse is small too.")
+    team.reword(crew.wren, "cat", "a big animal")
+    wait(5s)
+    expect tab.is_visible("Read it again") and tab.screen().contains("A mouse is small too.")
   })
 }

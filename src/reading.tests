@@ -60,13 +60,16 @@ fn Sitting.click_slowly(self, button: Str) {
 }
 
 fn Sitting.press_accept(edit self, deed: Deed) {
-  if not @tab.is_visible("Accept") { return }
-  @click_slowly("Accept")
-  @crew.act(deed)
-  wait(10s)
-  if @tab.screen().contains("has changed since") and published() is none {
+  if @tab.is_visible("Read it again") {
+    @tab.click("Read it again")
     @last_read = @tab.texts(css(".marked"))
+    @crew.act(deed)
+  } else if @tab.is_visible("Accept") {
+    @click_slowly("Accept")
+    @crew.act(deed)
   }
+
+  wait(10s)
 }
 
 fn published() -> Text? {
