@@ -139,3 +139,14 @@ test "an editor can't accept someone else's revision of their own entry" {
     }
   })
 }
+
+test "a revision can't be reworded into the published wording" {
+  play(() => {
+    crew = gather()
+    crew.publish("cat", "a small animal")
+    team.propose(crew.chief, "cat", "a big animal")
+    expect team.reword(crew.chief, "cat", "a small animal") fails e
+      and e.message.contains("nothing to review")
+    expect details(crew.eve, "cat").reading.wording.definition == "a big animal"
+  })
+}
