@@ -69,7 +69,8 @@ pub fn Model.permits(self, person: Person, word: Word, deed: Deed, seen: Sight) 
     :withdraw => seen.entry == now.entry
       and if @basic.has(word) { role is :chief } else { is_editor and @entries.has(word) }
     :propose(written) => not @basic.has(word) and open is none and now.entry != written.wording
-    :reword(_) => open?.writer == person and seen.proposal == now.proposal
+    :reword(written) =>
+      open?.writer == person and seen.proposal == now.proposal and now.entry != written.wording
     :accept | :send_back(_) => is_as_read and @may_review(person, word)
     :discard => is_as_read and (is_editor or open?.writer == person)
     :comment(_) => @history.any(line => line.0 == word)

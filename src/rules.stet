@@ -47,6 +47,12 @@ pub State is saved_state.Stored {
     )
     proved require kept_wording
 
+    kept_revisions = tx.keeps_rule(
+      "a revision differs from the published wording",
+      revisions_differ(before, after),
+    )
+    proved require kept_revisions
+
     kept_writers = tx.keeps_rule("a proposal never changes hands", writers_stay(before, after))
     proved require kept_writers
 
@@ -205,6 +211,14 @@ fn wording_is_own(before: State, after: State, tx: Tx) -> Bool {
     proposal => (proposal.writer_id, proposal.wording),
     ((writer_id, _)) => writer_id == tx.user_id and tx.role >= Role.writer.rank(),
   )
+}
+
+// Otherwise accepting it would only change who gets the credit.
+fn revisions_differ(before: State, after: State) -> Bool {
+  after.proposals.all_changes(before.proposals, (word, old_row, new_row) => {
+    now = new_row else return true
+    old_row?.wording == now.wording or after.entry(word)?.wording != now.wording
+  })
 }
 
 // A revision also keeps the first writer of the entry that it revises.

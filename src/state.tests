@@ -108,6 +108,18 @@ test "a proposal is in the name of the teammate who worded it" {
   expect broken_by("eve", :chief, db => db.proposals.put(word, reworded)).contains("who worded it")
 }
 
+test "a revision differs from the published wording, whether it's new or reworded" {
+  var before = sample()
+  if each(false, true) {
+    before.proposals.put("dog", proposal_by("wren", "animal", "dog"))
+  }
+
+  (same, other) = (proposal_by("wren", "big animal", "dog"), proposal_by("wren", "big", "dog"))
+  expect broken_in(before, "wren", :writer, db => db.file("dog", "wren", other)) == ""
+  expect broken_in(before, "wren", :writer, db => db.file("dog", "wren", same))
+    == "a revision differs from the published wording"
+}
+
 test "a proposal never changes hands" {
   expect broken_by("eve", :editor, db => db.proposals.put(each("cat", "dog"), proposal_by("eve")))
     .contains("changes hands")
