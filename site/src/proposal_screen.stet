@@ -85,6 +85,7 @@ view ProposalAsRead(details: Details) {
     <p class="alert warning" role="alert">"This proposal has changed since you read it."</p>
     <p><button on.click={note_as_read()}>"Read it again"</button></p>
   } else {
+    // allow(unchecked-edit): An editor only gets here with the wording that they've read.
     <OpenProposal details={details} seen={Seen.of(details.reading)}/>
   }
 }
