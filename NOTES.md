@@ -34,6 +34,7 @@
 - A word has one open proposal at most. A word with no entry is pending while it has one, even one that has been returned.
 - A proposal is ready when all the words of its definition are basic or accepted, and it makes no circle. A returned one can't be accepted until its writer sends it again.
 - Only the definition is checked. An example may use any words. If it lacks the word itself, that's pointed out but allowed.
+- A revision has to differ from the published wording.
 - An entry stays published as it is while a revision waits, and other definitions are checked against the published wording. If two revisions make a circle only together, the second shows it as soon as the first is accepted.
 - A proposal doesn't keep a word from being withdrawn. The word just becomes unknown in it.
 - If an entry is withdrawn while a revision of it is open, the revision stays, as a proposal for a new entry.

@@ -7,11 +7,8 @@ pub fn State.propose(edit self, edit tx: Tx, wording: Wording) -> Text {
   word = spelling.key(wording.headword)
   if @why_taken(writer, word) is some(reason) { fail calls.invalid(reason, field: "headword") }
 
+  @refuse_if_published(word, wording)
   published = @entry(word)
-  if published?.wording == wording {
-    fail calls.invalid("That's the published wording, so there's nothing to review.")
-  }
-
   version = @record(edit tx, word, :proposed(wording))
   proposal = Proposal {
     wording,
@@ -23,6 +20,12 @@ pub fn State.propose(edit self, edit tx: Tx, wording: Wording) -> Text {
 
   @proposals.insert(word, proposal)
   word
+}
+
+fn State.refuse_if_published(self, word: Str, wording: Wording) {
+  if @entry(word)?.wording == wording {
+    fail calls.invalid("That's the published wording, so there's nothing to review.")
+  }
 }
 
 // Returns why a word can't be proposed, or none if it can.
@@ -45,6 +48,7 @@ pub fn State.reword(edit self, edit tx: Tx, word: Str, wording: Wording) {
     )
   }
 
+  @refuse_if_published(word, wording)
   if wording == proposal.wording and proposal.return_note is none { return }
   version = @record(edit tx, word, :reworded(wording))
   @proposals.put(word, Proposal {
