@@ -140,6 +140,21 @@ test "an editor can't accept someone else's revision of their own entry" {
   })
 }
 
+test "an editor can't review someone else's revision of an entry that they last revised" {
+  play(() => {
+    crew = gather()
+    crew.publish("cat", "animal")
+    team.propose(crew.eve, "cat", "a very small animal")
+    team.accept(crew.chief, "cat")
+    team.propose(crew.wren, "cat", "a very small animal.")
+    expect team.accept(crew.eve, "cat") fails e and e.message.contains("revises your own entry")
+    expect crew.eve.send(Server.proposals.send_back(read_now(crew.eve, "cat"), "No.")) fails e
+      and e.message.contains("revises your own entry")
+    expect details(crew.eve, "cat").why_not_review is not none
+    team.accept(crew.chief, "cat")
+  })
+}
+
 test "a revision can't be reworded into the published wording" {
   play(() => {
     crew = gather()
