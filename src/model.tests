@@ -83,6 +83,7 @@ pub fn Model.may_review(self, person: Person, word: Word) -> Bool {
     and open.note is none
     and person != open.writer
     and person != open.first_writer
+    and @entries.get(word)?.writer != person
 }
 
 // Returns the line for the history, if the deed has one.

@@ -68,6 +68,12 @@ pub State is saved_state.Stored {
     )
     proved require kept_returns
 
+    kept_distance = tx.keeps_rule(
+      "nobody accepts or returns a revision of an entry that names them as its writer or reviser",
+      reviewers_are_not_credited(before, after, tx),
+    )
+    proved require kept_distance
+
     kept_versions = tx.keeps_rule(
       "whenever a proposal changes, its version is the id of a new line of its history",
       versions_are_new_lines(before, after),
@@ -173,6 +179,24 @@ fn entries_are_reviewed(before: State, after: State, tx: Tx) -> Bool {
       and tx.user_id != proposal.writer_id
       and tx.user_id != proposal.first_writer_id
   })
+}
+
+// This goes by the published entry's credits, and not by the names that the proposal carries.
+fn reviewers_are_not_credited(before: State, after: State, tx: Tx) -> Bool {
+  for_acceptances = after.terms.all_changes(before.terms, (_, old_row, new_row) => {
+    new_row is none or is_same_but_for_depth(old_row, new_row) or not credits(old_row, tx.user_id)
+  })
+
+  for_returns = after.proposals.all_changes(before.proposals, (word, _, new_row) => {
+    new_row?.return_note is none or not credits(before.terms.get(word), tx.user_id)
+  })
+
+  for_acceptances and for_returns
+}
+
+fn credits(term: Term?, user_id: Str) -> Bool {
+  term is some(:accepted(entry))
+    and (entry.writer_id == user_id or entry.first_writer_id == user_id)
 }
 
 fn is_same_but_for_depth(old_row: Term?, new_row: Term?) -> Bool {

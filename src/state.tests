@@ -311,6 +311,23 @@ test "a proposal isn't accepted while it's returned, or by either of its writers
     == ((writer_id, first_writer_id, is_returned) == ("wren", "will", false))
 }
 
+test "nobody accepts or returns a revision of an entry that names them" {
+  :accepted(dog) = entry("dog", "big animal") else never
+  writer_id = each("eve", "will")
+  revision = proposal_by("wren", "animal", "dog")
+  var before = sample()
+  before.terms.put("dog", :accepted(Entry { ..dog, writer_id }))
+  before.proposals.put("dog", revision)
+  broken = if each(false, true) {
+    broken_in(before, "eve", :editor, db => db.publish("dog", entry("dog", "animal")))
+  } else {
+    returned = Proposal { ..revision, return_note: "No." }
+    broken_in(before, "eve", :editor, db => db.file("dog", "eve", returned))
+  }
+
+  expect if writer_id == "eve" { broken.contains("entry that names them") } else { broken == "" }
+}
+
 test "an entry lists just the words of its definition" {
   :accepted(cat) = entry("cat", "small animal") else never
   short: Term = :accepted(Entry { ..cat, uses: ["small"] })
