@@ -4,14 +4,14 @@
 - **Are capitals part of an "exact spelling"?** We say no, so that a definition can begin with "A". That makes "May" and "may" one word. Endings and accents do count: "dogs" isn't "dog", and "café" isn't "cafe".
 - **Is a picture or a sign a word?** We say no, so "🐕", "+" and "°" go unchecked, as punctuation does, and it's for the editor to return a definition that leans on one. Symbols that are letters or digits, such as "ⓑ", "²" and "™", are checked.
 - **Can an accepted entry be corrected?** The brief doesn't say, but an entry that others need can't be withdrawn, so a mistake in it would stay for good. We let anyone on the team propose a revision, which is reviewed as a new entry is.
-- **Whose is a revised entry?** We count it as both its first writer's and its latest reviser's, so neither of them may accept the revision. Someone who only made an earlier revision may accept a later one, even if much of their wording is still in it.
+- **Is wording still someone's own once the entry no longer names them?** We say no. A revision can't be reviewed by its writer, by the entry's first writer, or by the reviser whom the published entry names. But an editor may accept their own words if someone else's revision has come between, if the entry that they revised has been withdrawn, or if a writer has copied them from a discarded proposal. Barring everyone who ever worded the entry would close that, but once each editor had, nobody could correct it.
 - **May an editor return a proposal that isn't ready?** We say yes, since that's when its writer most needs advice.
 
 ## Rules that always hold
 1. Every word of an accepted definition is basic or has an accepted entry, under that very headword. No letter or digit of it goes unchecked.
 2. Looking up the words of an accepted definition, and then theirs, always ends at the basic vocabulary. It never goes in a circle.
 3. No word, basic or accepted, is withdrawn while an accepted definition needs it.
-4. Nobody accepts their own entry, not even the chief editor.
+4. Nobody accepts their own entry, or a revision of an entry that names them, not even the chief editor.
 5. Nobody accepts wording that changed after they read it. What's published is just what was proposed, and any change to a proposal makes it a new version.
 6. Only its writer changes a proposal's wording or sends it again after a return, and nobody proposes in someone else's name.
 7. A word's history is only ever added to. Each proposal, rewording, return, acceptance, discard and withdrawal is put in it, and nothing that didn't happen. Listing a basic word isn't put in it.

@@ -14,6 +14,7 @@ That needs Node 22.15 or later. Open http://127.0.0.1:8081 and sign in, as the c
 - Each entry, proposal and basic word is filed under its own headword, and a basic word has no proposal.
 - An entry is a proposal that hadn't been returned, accepted as it stood by an editor who wrote neither it nor the first version of the entry that it revises.
 - Only the chief editor changes the basic words or someone else's name, only an editor withdraws an entry, and only its writer or an editor discards a proposal.
+- Nobody accepts or returns a revision while the published entry names them as its writer or its reviser.
 - No revision is proposed with its entry's published wording, or reworded into it.
 - Only an editor who is neither of its writers returns a proposal, and only its writer rewords it or sends it again.
 - Each change to a proposal gives it a version that isn't yet the id of any line in its word's history, and adds the line with that id. So no such version is given twice.

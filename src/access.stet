@@ -54,28 +54,30 @@ pub fn State.history_of(self, _viewer: Teammate, word: Str) -> Map<(Text, Text),
 // To review is to accept or to return.
 pub type ProposalAction = reword | discard | review
 
-// What someone has had to do with a proposal. The first writer wrote the entry that it revises.
-type Involvement = writer | first_writer | outsider
+// What someone has had to do with a proposal. An earlier writer wrote the entry that it revises, or
+// last revised that.
+type Involvement = writer | earlier_writer | outsider
 
 table proposal_refusal(action: ProposalAction, involvement: Involvement, is_editor: Bool) -> Str? {
-  :reword or :discard | :writer       | _     => none
-  :reword             | _             | _     => "Only its writer can change a proposal's wording."
-  :discard            | _             | true  => none
-  :discard            | _             | false => "Only its writer or an editor can discard a proposal."
-  :review             | _             | false => "Only an editor can accept or return a proposal."
-  :review             | :writer       | true  => "This is your own entry, so another editor has to review it."
-  :review             | :first_writer | true  => "This revises your own entry, so another editor has to review it."
-  :review             | :outsider     | true  => none
+  :reword or :discard | :writer         | _     => none
+  :reword             | _               | _     => "Only its writer can change a proposal's wording."
+  :discard            | _               | true  => none
+  :discard            | _               | false => "Only its writer or an editor can discard a proposal."
+  :review             | _               | false => "Only an editor can accept or return a proposal."
+  :review             | :writer         | true  => "This is your own entry, so another editor has to review it."
+  :review             | :earlier_writer | true  => "This revises your own entry, so another editor has to review it."
+  :review             | :outsider       | true  => none
 }
 
-// Returns why they may not do `action` to this proposal, or none if they may.
-pub fn Teammate.refusal(self, action: ProposalAction, proposal: Proposal) -> Str? {
+// Returns why they may not do `action` to this proposal, or none if they may. `revised` is the
+// word's published entry.
+pub fn Teammate.refusal(self, action: ProposalAction, proposal: Proposal, revised: Entry?) -> Str? {
   from constants
 
   involvement: Involvement = if proposal.writer_id == @id {
     :writer
-  } else if proposal.first_writer_id == @id {
-    :first_writer
+  } else if proposal.first_writer_id == @id or revised?.writer_id == @id {
+    :earlier_writer
   } else {
     :outsider
   }
@@ -88,6 +90,6 @@ pub fn State.proposal_to(self, action: ProposalAction, tx: Tx, word: Str) -> Pro
   caller = teammate(tx.user_id, tx.role)
   proposal = @proposals.get(word)
     else fail calls.not_found("This proposal has already been accepted or discarded.")
-  if caller.refusal(action, proposal) is some(reason) { fail calls.forbidden(reason) }
+  if caller.refusal(action, proposal, @entry(word)) is some(reason) { fail calls.forbidden(reason) }
   proposal
 }

@@ -23,16 +23,17 @@ export query open(user: User, db: State, word: Text) -> Details? {
   viewer = state.teammate(user.id, user.role)
   key = spelling.key(word)
   proposal = try db.proposal(viewer, key)
+  revised = db.entry(key)
   Details {
     reading: Reading(key, proposal),
     check: checking.check_definition(db, viewer, key, proposal.wording.definition),
-    published: db.entry(key)?.wording,
+    published: revised?.wording,
     writer: db.name_of(proposal.writer_id),
     changed: proposal.changed,
     return_note: proposal.return_note,
-    may_reword: viewer.refusal(:reword, proposal) is none,
-    may_discard: viewer.refusal(:discard, proposal) is none,
-    why_not_review: viewer.refusal(:review, proposal).map(reason => Text(reason)),
+    may_reword: viewer.refusal(:reword, proposal, revised) is none,
+    may_discard: viewer.refusal(:discard, proposal, revised) is none,
+    why_not_review: viewer.refusal(:review, proposal, revised).map(reason => Text(reason)),
   }
 }
 

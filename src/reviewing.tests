@@ -3,6 +3,7 @@ import server/scenarios { kill, start }
 import ./main { play }
 import ./proposals
 import ./team { Team, details, gather, read_now }
+import ./workshop
 
 with scenarios
 
@@ -151,6 +152,7 @@ test "an editor can't review someone else's revision of an entry that they last 
     expect crew.eve.send(Server.proposals.send_back(read_now(crew.eve, "cat"), "No.")) fails e
       and e.message.contains("revises your own entry")
     expect details(crew.eve, "cat").why_not_review is not none
+    expect not crew.eve.send(Server.workshop.overview()).summaries[0].may_accept
     team.accept(crew.chief, "cat")
   })
 }

@@ -68,11 +68,14 @@ pub State is saved_state.Stored {
     )
     proved require kept_returns
 
-    kept_distance = tx.keeps_rule(
+    is_impartial = reviewers_are_not_credited(before, after, tx)
+    tx.guard_rule(
       "nobody accepts or returns a revision of an entry that names them as its writer or reviser",
-      reviewers_are_not_credited(before, after, tx),
+      is_impartial,
     )
-    proved require kept_distance
+    if not tx.skips_proof {
+      proved require if before.all_proposals_fit() { is_impartial }
+    }
 
     kept_versions = tx.keeps_rule(
       "whenever a proposal changes, its version is the id of a new line of its history",

@@ -59,7 +59,7 @@ export query overview(user: User, db: State) -> Overview {
       standing,
       is_revision: db.terms.has(word),
       is_mine: proposal.writer_id == viewer.id,
-      may_accept: standing is :ready and viewer.refusal(:review, proposal) is none,
+      may_accept: standing is :ready and viewer.refusal(:review, proposal, db.entry(word)) is none,
     })
   }
 
