@@ -3,6 +3,7 @@ import server/scenarios
 import ./account { joined }
 import ./main { play }
 import ./team { Team, gather }
+import ./vocabulary
 
 with scenarios, test_tabs
 
@@ -39,6 +40,15 @@ test "a word in fancy letters is unknown, and keeps its definition from being ac
     expect tab.texts(css(".marked .mark-unknown")) == ["ⓑⓘⓖ", "🅳🅾🅶"]
     expect crew.publish("hound", "a ⓑⓘⓖ 🅳🅾🅶") fails e and e.message.ends_with(": ⓑⓘⓖ, 🅳🅾🅶.")
     expect team.details(crew.eve, "hound").check.standing is :unknown_words
+  })
+}
+
+test "an unknown word can't pass as two basic ones, with a placeholder that takes no room" {
+  play(() => {
+    crew = gather()
+    _ = crew.chief.send(Server.vocabulary.add("car pet"))
+    expect crew.publish("rug", "a small car\u{fffc}pet") fails e
+      and e.message.ends_with(": carpet.")
   })
 }
 
