@@ -119,3 +119,22 @@ test "no gap in any text has a letter or a digit" (text: Text) {
     for char in piece.text.chars { expect not stands_for_letter_or_digit(char) }
   }
 }
+
+// Unicode files U+FFFC as a symbol, though browsers give it no room. The only format characters
+// that can be seen are some Arabic, Syriac and Kaithi signs.
+fn shows_as_gap(char: Char) -> Bool {
+  tidy("a{char}b") == "a b"
+    or (unicode.is_punctuation_or_symbol(char) and char != '\u{fffc}')
+    or char is '\u{600}'..='\u{8ff}' | '\u{110bd}' | '\u{110cd}'
+}
+
+test "a word is only cut in two by a character that a reader can see" {
+  set_time_limit(120s)
+  var hidden_cuts = List<Text>()
+  for code in 0..0x110000 {
+    char = Char.of(u32(code)) else continue
+    if not shows_as_gap(char) and not is_one_word("car{char}pet") { hidden_cuts.push(code.hex(4)) }
+  }
+
+  expect hidden_cuts == []
+}
