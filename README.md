@@ -32,7 +32,7 @@ These are proved of single functions.
 - Early releases gave versions that aren't in the history. That such a proposal's version differs after a change is checked at each save.
 
 ## What's only tested
-- Which characters are letters or digits, where one word ends, tidying, and when two spellings are the same. The proofs rely on all of these. The tests try drawn text, and each character that Unicode calls a letter or a number, or reduces to one.
+- Which characters are letters or digits, where one word ends, tidying, and when two spellings are the same. The proofs rely on all of these. The tests try drawn text, each character that Unicode calls a letter or a number, or reduces to one, and each character that cuts a word in two.
 - That a revision is accepted whenever it makes no circle, that the other valid requests succeed and save what was sent, and the standing, steps and order of history that are shown. Those are compared with a plain model, as four people work on the real server with changing roles, stale screens and crashes. The circles that are spelled out have a model of their own.
 - That the page sends the version that it showed, and never offers Accept for wording that has changed since the editor read it in that tab. The tests draw comments, returns, rewordings and trips to other screens.
 - That only the chief editor can manage people or learn email addresses, and that the exports that aren't about words give away no proposal.
@@ -56,4 +56,4 @@ For a hosting service, run `stet release --verify --target x86_64-linux-gnu` and
 - ADMIN_EMAIL and ADMIN_PASSWORD add a chief editor. Use an address that's yours, since its mail can reset the password. If none can sign in, a new address adds another. Chief editors can demote or disable each other.
 - SMTP is the mail relay's HOST:PORT, and SMTP_LOGIN is user:password@HOST if it needs a login. MAIL_FROM is the sender's address, and SITE_URL is where a mail's links lead.
 
-Early releases didn't check characters such as "ⓑ", "²" and "™". If an accepted definition has one, this release names its entry in the log and doesn't start. Nothing is changed, so start the earlier release, revise or withdraw that entry there, and upgrade again.
+Earlier releases didn't check characters such as "ⓑ", "²" and "™", and let an invisible one such as U+FFFC cut a word in two. If an accepted definition has such a word, this release names its entry in the log and doesn't start. Nothing is changed, so start the earlier release, revise or withdraw that entry there, and upgrade again.

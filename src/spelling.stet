@@ -75,11 +75,17 @@ pub fn tidy(text: Str) -> Text {
 fn visible_part(text: Str) -> Text {
   var visible = ""
   for char in text.chars {
-    if unicode.is_default_ignorable(char) or unicode.category(char) is :control { continue }
-    visible.push_char(char)
+    if not is_invisible(char) { visible.push_char(char) }
   }
 
   visible
+}
+
+fn is_invisible(char: Char) -> Bool {
+  unicode.is_default_ignorable(char)
+    or unicode.category(char) is :control
+    or char is '\u{fff9}'..='\u{fffc}'    // Placeholders for a note or a picture
+    or char is '\u{13430}'..='\u{1343f}'  // Controls that arrange hieroglyphs
 }
 
 // A word's letters may be drawn in any way, as in "ⓑⓘⓖ" or "m²". A character that Unicode doesn't
