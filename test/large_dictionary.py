@@ -102,6 +102,25 @@ def use(chief, wren):
         chief.timed("proposals/accept", seen=chief.reading(word))
 
 
+def seconds_per_proposal(person):
+    times = []
+    for _ in range(3):
+        start = time.monotonic()
+        count = len(person.call("workshop/overview")["summaries"])
+        times.append((time.monotonic() - start) / count)
+    return min(times)
+
+
+def revise_everything(wren):
+    """Each change reloads every open workshop, so its time mustn't grow faster than its list."""
+    before = seconds_per_proposal(wren)
+    deepest = [f"entry{n}" for n in range(ENTRIES - 25, ENTRIES)]
+    for number in range(ENTRIES - REVISIONS):
+        wren.propose(f"entry{number}", deepest)
+    growth = seconds_per_proposal(wren) / before
+    assert growth < 4, f"each proposal now takes {growth:.0f} times as long to list"
+
+
 settings = {**os.environ, "ADMIN_EMAIL": "chief@example.com", "ADMIN_PASSWORD": PASSWORD, "SMTP": "log"}
 with open("server.log", "w") as log:
     server = subprocess.Popen([os.environ["PROGRAM"]], env=settings, stdout=log, stderr=log)
@@ -109,6 +128,7 @@ with open("server.log", "w") as log:
         team = gather()
         fill(*team)
         use(*team)
+        revise_everything(team[1])
     finally:
         server.terminate()
         server.wait()
