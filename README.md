@@ -37,7 +37,7 @@ These are proved of single functions.
 - That the page sends the version that it showed, and never offers Accept for wording that has changed since the editor read it in that tab. The tests draw comments, returns, rewordings and trips to other screens.
 - That only the chief editor can manage people or learn email addresses, and that the exports that aren't about words give away no proposal.
 - What each screen shows, people acting at once, and lost replies.
-- A dictionary of 2,000 basic words, 3,000 entries and 500 open proposals, on the built server.
+- A dictionary of 2,000 basic words, 3,000 entries and 500 open proposals, on the built server, and that the workshop's list keeps up when every entry has a revision open.
 
 To run it all, use `stet prove --thorough` and `stet test --thorough --scripts`. After changing a saved type, run `stet accept`.
 

@@ -69,6 +69,23 @@ pub fn depth_above(lower: [Int]) -> Depth {
   max(lower.max() else 0, 0) + 1
 }
 
+// Whether looking up `starts` leads to `goal`. `depths` are the graph's, and have to include the
+// goal's, and that of each start that's defined.
+pub fn leads_to(graph: Graph, depths: Map<Text, Depth>, starts: [Text], goal: Str) -> Bool {
+  goal_depth = depths[goal]
+  var visited = Set<Str>(), waiting = starts.map(word => word[..])
+  while waiting.pop() is some(word) {
+    if word == goal { return true }
+
+    // Looking up only goes downward, so a word that isn't deeper than the goal can't lead there.
+    if Int(depths.get(word) else 0) <= goal_depth or visited.has(word) { continue }
+    visited.add(word)
+    for used in graph[word] { waiting.push(used) }
+  }
+
+  false
+}
+
 // A chain of words, each used in the definition of the one before. It stops at the first word that
 // comes up for a second time, as in glad, happy, pleased, happy.
 pub data Circle { words: List<Text> }

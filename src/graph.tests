@@ -62,3 +62,18 @@ test "depths and circles agree with looking every word up" (links: List<(Node, N
     }
   }
 }
+
+test "one word leads to another just when looking every word up finds it" (
+  links: List<(Node, Node)>,
+) {
+  var graph = Graph()
+  for (from, to) in links[..min(links.size, 10)] { graph.get_or_insert("{from}", []).push("{to}") }
+
+  clear = depths(graph)
+  for word, _ in clear {
+    found = reachable(graph[word], other => graph.get(other).map(uses => copy uses))
+    for goal, _ in clear {
+      expect leads_to(graph, clear, graph[word], goal) == found.has(goal)
+    }
+  }
+}

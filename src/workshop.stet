@@ -2,7 +2,7 @@
 import fields
 import server/backend { User }
 import ./checking { Standing }
-import ./graph
+import ./graph { Graph }
 import ./marks { Marked }
 import ./rows { Proposal }
 import ./spelling
@@ -66,19 +66,21 @@ export query overview(user: User, db: State) -> Overview {
   found
 }
 
-// Returns the words whose proposals lead into a circle. One search does for all the new entries,
-// but a revision needs its own, since the others lead to its published wording.
+// Returns the words whose proposals lead into a circle. The graph has an entry's published wording,
+// so a revision of it also makes a circle if it leads back to that.
 fn find_circular(db: State, viewer: Teammate, proposals: Map<Text, Proposal>) -> Set<Text> {
-  clear =
-    graph.depths(graph.reachable(proposals.keys(), word => checking.uses_of(db, viewer, word)))
-  var circular = Set<Text>()
+  var proposed = Graph(), starts = proposals.keys()
   for word, proposal in proposals {
-    is_circular = if db.terms.has(word) {
-      checking.check_definition(db, viewer, word, proposal.wording.definition).standing is :circular
-    } else {
-      not clear.has(word)
-    }
+    proposed[word] = spelling.words_in(proposal.wording.definition)
+    starts.extend(proposed[word])
+  }
 
+  definitions = graph.reachable(starts, word => checking.uses_of(db, viewer, word))
+  clear = graph.depths(definitions)
+  var circular = Set<Text>()
+  for word, uses in proposed {
+    is_circular = uses.any(used => definitions.has(used) and not clear.has(used))
+      or (db.terms.has(word) and graph.leads_to(definitions, clear, uses, word))
     if is_circular { circular.add(word) }
   }
 
