@@ -2,10 +2,12 @@
 
 ## Open questions
 - **Are capitals part of an "exact spelling"?** We say no, so that a definition can begin with "A". That makes "May" and "may" one word. Endings and accents do count: "dogs" isn't "dog", and "café" isn't "cafe".
-- **Is a picture or a sign a word?** We say no, so "🐕", "+" and "°" go unchecked, as punctuation does, and it's for the editor to return a definition that leans on one. Symbols that are letters or digits, such as "ⓑ", "²" and "™", are checked.
+- **Is a picture or a sign a word?** We say no, so "🐕", "+" and "°" go unchecked, as punctuation does, and it's for the editor to return a definition that leans on one. So "dog: a 🐕" is shown as ready, and so is "car·pet" if "car" and "pet" are basic. The alternative is to allow only a short list of punctuation. Symbols that are letters or digits, such as "ⓑ", "²" and "™", are checked.
 - **Can an accepted entry be corrected?** The brief doesn't say, but an entry that others need can't be withdrawn, so a mistake in it would stay for good. We let anyone on the team propose a revision, which is reviewed as a new entry is.
 - **Is wording still someone's own once the entry no longer names them?** We say no. A revision can't be reviewed by its writer, by the entry's first writer, or by the reviser whom the published entry names. But an editor may accept their own words if someone else's revision has come between, if the entry that they revised has been withdrawn, or if a writer has copied them from a discarded proposal. Barring everyone who ever worded the entry would close that, but once each editor had, nobody could correct it.
 - **May an editor return a proposal that isn't ready?** We say yes, since that's when its writer most needs advice.
+- **May two people have the same name?** We say yes. But anyone can change theirs, so a writer can take an editor's, and the credits and the history then show the two alike. The rules go by accounts, so it gives them no rights.
+- **Should a writer have to see a return before sending the proposal again?** We say no. If their edit crosses with a return, it clears the return, and the editor's note is only in the history.
 
 ## Rules that always hold
 1. Every word of an accepted definition is basic or has an accepted entry, under that very headword. No letter or digit of it goes unchecked.

@@ -21,7 +21,7 @@ That needs Node 22.15 or later. Open http://127.0.0.1:8081 and sign in, as the c
 - Each proposal, rewording, return, acceptance, discard and withdrawal adds one line to its word's history, which says truly what was done, by whom and when. No line is changed or removed.
 
 These are proved of single functions.
-- Accept publishes only the version and the wording that the editor's page says they read.
+- Accept publishes only the version and the wording that the editor's page says they read. The rules above can't see what was read, so they wouldn't hold another mutation to that.
 - Accept doesn't refuse a new entry that's ready, from an editor who may accept it. Withdraw succeeds just when the caller may withdraw the word as they saw it, and no entry needs it.
 - The word check never says that a definition is ready while one of its words is neither basic nor accepted.
 - Once a text is tidied, each of its letters and digits is in a word, and each of its words is looked up.
