@@ -237,3 +237,57 @@ test "an editor's unsent note can still be read if the wording changes under it"
     expect tab.is_visible("Read it again") and tab.screen().contains("A mouse is small too.")
   })
 }
+
+test "a writer's Discard is stopped once if their proposal has changed on their screen"
+    with test_tabs {
+  is_replaced = each(false, true)
+  play(() => {
+    wren = gather().wren
+    team.propose(wren, "cat", "a small animal")
+    (first, second) = (wren.open_tab("/workshop/cat"), wren.open_tab("/workshop/cat"))
+    if is_replaced {
+      second.click("Discard")
+      second.click("Discard it")
+      wait(5s)
+      team.propose(wren, "cat", "a big animal")
+    } else {
+      second.click("Edit")
+      second.type("Definition", "a big animal")
+      second.click("Send to the editors")
+    }
+
+    wait(5s)
+    first.click("Discard")
+    first.click("Discard it")
+    expect first.has_text(css("#notices"), "changed")
+    expect details(wren, "cat").reading.wording.definition == "a big animal"
+    first.click("Discard")
+    first.click("Discard it")
+    expect wren.send(Server.proposals.open("cat")) is none
+  })
+}
+
+test "a writer's Discard isn't stopped by their own edit in that tab" with test_tabs {
+  play(() => {
+    wren = gather().wren
+    team.propose(wren, "cat", "a small animal")
+    tab = wren.open_tab("/workshop/cat")
+    tab.click("Edit")
+    tab.type("Definition", "a big animal")
+    tab.click("Send to the editors")
+    tab.click("Discard")
+    tab.click("Discard it")
+    expect wren.send(Server.proposals.open("cat")) is none
+  })
+}
+
+test "an editor has to read a proposal that has taken the place of their own" with test_tabs {
+  play(() => {
+    Team { wren, eve, chief } = gather()
+    team.propose(eve, "cat", "a small animal")
+    tab = eve.open_tab("/workshop/cat")
+    chief.send(Server.proposals.discard(read_now(chief, "cat")))
+    team.propose(wren, "cat", "a big animal")
+    expect_rereading(tab, "a big animal")
+  })
+}

@@ -23,16 +23,16 @@ view ProposalScreen(word: Text) at "/workshop/{word}" in Shell {
   live open = await Server.proposals.open(word)
   live published = await Server.words.look_up(word)
   live lines = await Server.history.of_word(word)
+  live last_open = calls.keep_previous(@open)
 
   <title>"{word} · Workshop"</title>
   <div class="with-margin">
     <div class="stack">
       <p><a href="/workshop">"← All proposals"</a></p>
-      if @open is some(details) {
-        <ProposalAsRead details={details}/>
-      } else {
-        <NoProposal word={word} published={@published}/>
+      if @last_open.value is some(details) {
+        <LatestProposal details={details} is_open={@open is not none}/>
       }
+      if @open is none { <NoProposal word={word} published={@published}/> }
     </div>
     if not @lines.is_empty() {
       <aside class="stack"><HistoryPanel word={word} lines={@lines}/></aside>
@@ -62,14 +62,21 @@ view NoProposal(word: Str, published: PublishedWord?) {
   }
 }
 
+// A writer's own proposal follows changes, so their Discard is stopped once after one. This view
+// stays after a proposal has gone, so that another that takes its place counts as a change too.
+view LatestProposal(details: Details, is_open: Bool) {
+  live decision = calls.deciding_on(details.reading)
+
+  if is_open { <ProposalAsRead details={details} seen_by_writer={@decision.seen}/> }
+}
+
 // The wording that has been read in this tab, by word. It outlasts the screen, since an editor may
 // go to accept a pending word and come back.
 var wordings_read = Map<Text, Wording>()
 
 // An editor is only shown new wording when they ask for it, so their buttons always send what
 // they've read. `calls.deciding_on` won't do, as it lets through a change that comes with a save.
-view ProposalAsRead(details: Details) {
-  live is_deciding = details.may_discard and not details.may_reword
+view ProposalAsRead(details: Details, seen_by_writer: Seen<Reading>) {
   live last_read = @wordings_read.get(details.reading.word) else details.reading.wording
 
   fn note_as_read() {
@@ -80,7 +87,9 @@ view ProposalAsRead(details: Details) {
     if not @wordings_read.has(details.reading.word) { note_as_read() }
   }
 
-  if @is_deciding and @last_read != details.reading.wording {
+  if details.may_reword {
+    <OpenProposal details={details} seen={seen_by_writer}/>
+  } else if details.may_discard and @last_read != details.reading.wording {
     <h1 class="headword">{@last_read.headword}</h1>
     <p class="alert warning" role="alert">"This proposal has changed since you read it."</p>
     <p><button on.click={note_as_read()}>"Read it again"</button></p>
