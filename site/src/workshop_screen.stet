@@ -23,6 +23,13 @@ table is_in(pile: Pile, summary: Summary) -> Bool {
   :mine     | _ => summary.is_mine
 }
 
+// A badge's label is about one proposal's words, which would mislead beside a count of proposals.
+table count_label(standing: Standing) -> Str {
+  :waiting       => "Proposals with pending words"
+  :unknown_words => "Proposals with unknown words"
+  else           => checks.label_of(standing)
+}
+
 view WorkshopScreen(edit pile: Pile = :everyone) at "/workshop" in Shell {
   live overview = await Server.workshop.overview()
   live viewer = await Server.account.viewer()
@@ -46,7 +53,7 @@ view WorkshopScreen(edit pile: Pile = :everyone) at "/workshop" in Shell {
   <dl class="stats wide-only">
     for standing in Standing.all key standing {
       <div>
-        <dt>{checks.label_of(standing)}</dt>
+        <dt>{count_label(standing)}</dt>
         <dd>{@overview.summaries.count(it => it.standing == standing)}</dd>
       </div>
     }
@@ -78,7 +85,7 @@ view WorkshopScreen(edit pile: Pile = :everyone) at "/workshop" in Shell {
 
 view ProposalTable(summaries: List<Summary>, definitions: Map<Text, List<Marked>>, empty: Str) {
   live standings =
-    Standing.all.map(it => FilterOption { value: it.name, label: checks.label_of(it) })
+    Standing.all.map(it => FilterOption { value: it.name, label: count_label(it) })
   live columns = [
     data_table.column("headword", "Word"),
     data_table.column("definition", "Definition", sortable: false, cell_class: "wrap"),
