@@ -44,7 +44,7 @@ To run it all, use `stet prove --thorough` and `stet test --thorough --scripts`.
 ## Reading the code
 The server is in src/. Start with rows.stet and state.stet for the data, rules.stet for what every change has to keep, grounding.stet and filing.stet for why there are no circles, recording.stet for the history's rules, and access.stet for who may do what. The page starts in site/src/app.stet.
 
-The page uses Stet's look, data table, diff view, dialogs, toasts, tabs, menus and tooltips. It leaves out tree_view, since a tree would repeat each word that's reached in two ways, and the combobox, since a search already shows whole entries as one types, and basic words are pasted by the hundred.
+The page uses Stet's look, data table, prose diff, dialogs, toasts, tabs, menus and tooltips. It leaves out diff_view, which speaks of paragraphs and has no setting for that, tree_view, since a tree would repeat each word that's reached in two ways, and the combobox, since a search already shows whole entries as one types, and basic words are pasted by the hundred.
 
 ## Putting it online
 Stet's pages are experimental, and `stet doc KNOWN.pages` lists their known bugs.

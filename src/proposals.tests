@@ -162,6 +162,8 @@ test "a revision shows what it changes, and can't be accepted until it's ready" 
     team.propose(crew.chief, "cat", "a tiny animal")
     tab = crew.eve.open_tab("/workshop/cat")
     expect tab.has_text(css(".changes del"), "small") and tab.has_text(css(".changes ins"), "tiny")
+    expect tab.texts(css(".changes dt")) == ["Definition"]
+    expect not tab.screen().contains("paragraph")
     expect tab.texts(css(".badge")) == ["Unknown words"] and tab.is_disabled("Accept")
     expect crew.chief.open_tab("/workshop/cat").screen().contains("This is your own entry")
 

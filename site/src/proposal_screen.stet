@@ -3,8 +3,6 @@ import calls { Seen }
 import drafts
 import editing { Draft }
 import icons { Icon }
-import extra/diff_view
-import extra/prose_diff
 import widgets/dialog
 import widgets/relative_time { RelativeTime }
 import ../../src/history
@@ -13,6 +11,7 @@ import ../../src/rows { Wording }
 import ../../src/state { Reading }
 import ../../src/words { PublishedWord }
 import ./articles
+import ./changes { Changes }
 import ./checks { Findings, Legend, MarkedText, StandingBadge }
 import ./history_panel { HistoryPanel }
 import ./layout { Shell }
@@ -67,7 +66,9 @@ view NoProposal(word: Str, published: PublishedWord?) {
 view LatestProposal(details: Details, is_open: Bool) {
   live decision = calls.deciding_on(details.reading)
 
-  if is_open { <ProposalAsRead details={details} seen_by_writer={@decision.seen}/> }
+  if is_open {
+    <ProposalAsRead details={details} seen_by_writer={@decision.seen}/>
+  }
 }
 
 // The wording that has been read in this tab, by word. It outlasts the screen, since an editor may
@@ -140,21 +141,6 @@ view OpenProposal(details: Details, seen: Seen<Reading>) {
       if details.may_discard { <DiscardButton seen={seen}/> }
     </div>
   }
-}
-
-view Changes(before: Wording, after: Wording) {
-  <hr/>
-  <h3>"Changes from the published entry"</h3>
-  <diff_view.Prose
-    class="changes"
-    before={paragraphs(before)}
-    after={paragraphs(after)}
-    whole_text={true}
-  />
-}
-
-fn paragraphs(wording: Wording) -> List<prose_diff.Paragraph> {
-  prose_diff.from_text("{wording.headword}: {wording.definition}\n{wording.example}")
 }
 
 view RewordForm(reading: Reading, on.close) {

@@ -84,8 +84,7 @@ view WorkshopScreen(edit pile: Pile = :everyone) at "/workshop" in Shell {
 }
 
 view ProposalTable(summaries: List<Summary>, definitions: Map<Text, List<Marked>>, empty: Str) {
-  live standings =
-    Standing.all.map(it => FilterOption { value: it.name, label: count_label(it) })
+  live standings = Standing.all.map(it => FilterOption { value: it.name, label: count_label(it) })
   live columns = [
     data_table.column("headword", "Word"),
     data_table.column("definition", "Definition", sortable: false, cell_class: "wrap"),
