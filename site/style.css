@@ -31,6 +31,7 @@ fieldset[name=code] { display: contents }
 .headword, .definition, .example { margin: 0; font-family: var(--font-heading); overflow-wrap: anywhere }
 .headword { font-weight: 700; color: var(--primary-text); text-decoration: none }
 a.headword:hover { text-decoration: underline }
+.forms { margin: 0; color: var(--muted-foreground); overflow-wrap: anywhere }
 .definition { font-size: 1.15rem; line-height: 1.45 }
 .definition a { color: inherit; text-decoration: underline dotted var(--primary-text); text-underline-offset: 0.2em }
 .example { font-size: 1.05rem; font-style: italic; color: var(--muted-foreground) }

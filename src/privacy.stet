@@ -5,9 +5,9 @@ import server/backend { Tx, User }
 import ./checking
 import ./dictionary
 import ./history
-import ./proposals
+import ./proposals { Typed }
 import ./roles { Role }
-import ./rows { Note, Wording }
+import ./rows { Note }
 import ./state { Reading, Sighting, State }
 import ./vocabulary { WordList }
 import ./words
@@ -70,8 +70,8 @@ fn agree<T, E>(one: State, other: State, ask: fn(State) -> T fails E) -> ProofOn
 pub type Mutation =
   | add_basic(WordList)
   | withdraw(Seen<Sighting>)
-  | propose(Wording)
-  | reword(word: Text, change: Edit<Wording>)
+  | propose(Typed)
+  | reword(word: Text, change: Edit<Typed>)
   | accept(Seen<Reading>)
   | send_back(Seen<Reading>, Note)
   | discard(Seen<Reading>)

@@ -2,12 +2,22 @@
 import calls { Edit, Seen }
 import server/backend { Tx, User }
 import ./checking { Check }
+import ./forms
 import ./rows { Definition, Example, Headword, Note, Wording }
 import ./spelling
 import ./state { Reading, State }
 
+// A wording as it's typed, with commas between its forms.
+pub data Typed { headword: Headword, definition: Definition, example: Example, forms: Text = "" }
+
+pub fn Typed.new(wording: Wording) -> Typed {
+  Wording { headword, definition, example, forms: listed } = wording
+  Typed { headword, definition, example, forms: listed.map(form => form.text[..]).join(", ") }
+}
+
 pub data Details {
   reading: Reading,
+  typed: Typed,
   check: Check,
   published: Wording?,  // What it would replace, if it's a revision.
   writer: Text,
@@ -26,6 +36,7 @@ export query open(user: User, db: State, word: Text) -> Details? {
   revised = db.entry(key)
   Details {
     reading: Reading(key, proposal),
+    typed: Typed(proposal.wording),
     check: checking.check_definition(db, viewer, key, proposal.wording.definition),
     published: revised?.wording,
     writer: db.name_of(proposal.writer_id),
@@ -38,21 +49,21 @@ export query open(user: User, db: State, word: Text) -> Details? {
 }
 
 // The wording that a new proposal for this word starts from, if it has an entry.
-export query starting_point(user: User, db: State, word: Text) -> Wording? {
+export query starting_point(user: User, db: State, word: Text) -> Typed? {
   state.permit(user.role, :see_workshop)
-  db.entry(spelling.key(word))?.wording
+  Typed((try db.entry(spelling.key(word))).wording)
 }
 
 // Returns the word that the proposal is filed under.
-export mutation propose(edit db: State, edit tx: Tx, wording: Wording) -> Text {
+export mutation propose(edit db: State, edit tx: Tx, wording: Typed) -> Text {
   state.permit(tx.role, :see_workshop)
   db.propose(edit tx, tidied(wording))
 }
 
-export mutation reword(edit db: State, edit tx: Tx, word: Text, change: Edit<Wording>) -> Wording {
-  wording = tidied(change.over(db.proposal_to(:reword, tx, word).wording))
+export mutation reword(edit db: State, edit tx: Tx, word: Text, change: Edit<Typed>) -> Typed {
+  wording = tidied(change.over(Typed(db.proposal_to(:reword, tx, word).wording)))
   db.reword(edit tx, word, wording)
-  wording
+  Typed(wording)
 }
 
 export mutation discard(edit db: State, edit tx: Tx, seen: Seen<Reading>) {
@@ -67,7 +78,7 @@ export mutation send_back(edit db: State, edit tx: Tx, seen: Seen<Reading>, note
   db.send_back(edit tx, seen, note)
 }
 
-fn tidied(typed: Wording) -> Wording {
+fn tidied(typed: Typed) -> Wording {
   if not spelling.is_one_word(typed.headword) {
     fail calls.invalid(
       "Enter a single word. It may have a hyphen or an apostrophe inside it.",
@@ -84,9 +95,12 @@ fn tidied(typed: Wording) -> Wording {
   }
 
   // Tidying keeps every word and adds nothing, so each text still fits its type.
+  headword = Headword(spelling.tidy(typed.headword))
+  word = spelling.key(headword)
   Wording {
-    headword: Headword(spelling.tidy(typed.headword)),
+    headword,
     definition: Definition(spelling.tidy(typed.definition)),
     example: Example(spelling.tidy(typed.example)),
+    forms: forms.within_limit(forms.read_typed(typed.forms, word, "forms"), word, "forms"),
   }
 }

@@ -24,7 +24,7 @@ test "a writer is told why a word can't be proposed" {
     expect team.propose(wren, "Big", "a") fails e and e.message.contains("is a basic word")
     expect team.propose(wren, "ice cream", "a") fails e and e.message.contains("a single word")
     expect team.propose(wren, "dog", "…") fails e and e.field == "definition"
-    no_example = Wording { ..wording("dog", "a"), example: "\u{1}?" }
+    no_example = Typed { ..wording("dog", "a"), example: "\u{1}?" }
     expect wren.send(Server.proposals.propose(no_example)) fails e and e.field == "example"
   })
 }

@@ -10,12 +10,15 @@ import ./words
 with scenarios, test_tabs
 
 type Size = big | small | young
+type Plural = cats | kitties
 
 // What others do, which may not have reached Eve's screen by her next step.
-type Deed = nothing | reword(Size) | replace(Size) | send_back
+type Deed = nothing | reword(Size) | set_forms(Plural) | replace(Size) | send_back
 
 // What Eve does at the same time.
 type Move = idle | comment | leave_and_come_back | press_accept
+
+const wording_shown = ".full-entry .forms, .marked"
 
 type Sitting { crew: Team, tab: BrowserTab, last_read: List<Text> }
 
@@ -23,6 +26,7 @@ fn Team.act(self, deed: Deed) {
   match deed {
     :nothing => {}
     :reword(size) => team.reword(@wren, "cat", "a {size.name} animal")
+    :set_forms(plural) => team.set_forms(@wren, "cat", plural.name)
     :replace(size) => {
       @wren.send(Server.proposals.discard(read_now(@wren, "cat")))
       wait(2s)
@@ -62,7 +66,7 @@ fn Sitting.click_slowly(self, button: Str) {
 fn Sitting.press_accept(edit self, deed: Deed) {
   if @tab.is_visible("Read it again") {
     @tab.click("Read it again")
-    @last_read = @tab.texts(css(".marked"))
+    @last_read = @tab.texts(css(wording_shown))
     @crew.act(deed)
   } else if @tab.is_visible("Accept") {
     @click_slowly("Accept")
@@ -72,8 +76,10 @@ fn Sitting.press_accept(edit self, deed: Deed) {
   wait(10s)
 }
 
-fn published() -> Text? {
-  (try anonymous().send(Server.words.look_up("cat"))?.sighting.wording).definition
+// The published forms and definition, as a proposal's screen would show them.
+fn published() -> List<Text>? {
+  wording = try anonymous().send(Server.words.look_up("cat"))?.sighting.wording
+  wording.forms.map(form => Text("Forms: {form.text}")) + [Text(wording.definition)]
 }
 
 test "whatever happens meanwhile, an editor can accept just the wording that they last read" (
@@ -86,7 +92,7 @@ test "whatever happens meanwhile, an editor can accept just the wording that the
     team.propose(crew.wren, "cat", "a small animal")
     crew.act(first)
     tab = crew.eve.open_tab("/workshop/cat")
-    var eve = Sitting { crew, tab, last_read: tab.texts(css(".marked")) }
+    var eve = Sitting { crew, tab, last_read: tab.texts(css(wording_shown)) }
     for (move, deed) in steps {
       if published() is none { eve.step(move, deed) }
     }
@@ -98,6 +104,6 @@ test "whatever happens meanwhile, an editor can accept just the wording that the
     }
 
     for _ in 0..2 { eve.press_accept(:nothing) }
-    expect published() is some(definition) and eve.last_read == [definition]
+    expect published() is some(wording) and eve.last_read == wording
   })
 }

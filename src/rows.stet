@@ -14,7 +14,12 @@ pub type Example = Text
 pub type Note = Text
   where not it.is_blank() and it.char_count() <= 1_000, "Write a note of up to 1,000 characters."
 
-pub data Wording { headword: Headword, definition: Definition, example: Example }
+// Another spelling of a word, as it's shown and by its `spelling.key`.
+pub data Form { text: Headword, spelled: Text }
+
+pub type Forms = List<Form> where it.size <= 12
+
+pub data Wording { headword: Headword, definition: Definition, example: Example, forms: Forms = [] }
 
 // Accepted wording. `writer_id` gave it its present form, and `first_writer_id` wrote the original.
 pub data Entry {

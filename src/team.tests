@@ -3,8 +3,7 @@ import calls { Edit, Seen }
 import server/scenarios { TestClient }
 import ./account { signed_in }
 import ./people { invited }
-import ./proposals { Details }
-import ./rows { Wording }
+import ./proposals { Details, Typed }
 import ./state { Reading }
 import ./vocabulary
 
@@ -18,12 +17,12 @@ pub fn gather() -> Team {
   Team { chief, eve: invited("eve", :editor).0, wren: invited("wren", :writer).0 }
 }
 
-pub fn wording(headword: Str, definition: Str) -> Wording {
-  Wording { headword, definition, example: "Look at the {headword}." }
+pub fn wording(headword: Str, definition: Str, forms: Str = "") -> Typed {
+  Typed { headword, definition, example: "Look at the {headword}.", forms }
 }
 
-pub fn propose(writer: TestClient, headword: Str, definition: Str) {
-  _ = writer.send(Server.proposals.propose(wording(headword, definition)))
+pub fn propose(writer: TestClient, headword: Str, definition: Str, forms: Str = "") {
+  _ = writer.send(Server.proposals.propose(wording(headword, definition, forms)))
 }
 
 pub fn details(viewer: TestClient, word: Str) -> Details {
@@ -35,8 +34,13 @@ pub fn read_now(viewer: TestClient, word: Str) -> Seen<Reading> {
 }
 
 pub fn reword(writer: TestClient, word: Str, definition: Str) {
-  was = details(writer, word).reading.wording
-  _ = writer.send(Server.proposals.reword(word, Edit.of(was, Wording { ..was, definition })))
+  was = details(writer, word).typed
+  _ = writer.send(Server.proposals.reword(word, Edit.of(was, Typed { ..was, definition })))
+}
+
+pub fn set_forms(writer: TestClient, word: Str, forms: Str) {
+  was = details(writer, word).typed
+  _ = writer.send(Server.proposals.reword(word, Edit.of(was, Typed { ..was, forms })))
 }
 
 pub fn accept(editor: TestClient, word: Str) {
@@ -44,7 +48,7 @@ pub fn accept(editor: TestClient, word: Str) {
 }
 
 // Wren writes an entry, and Eve accepts it.
-pub fn Team.publish(self, headword: Str, definition: Str) {
-  propose(@wren, headword, definition)
+pub fn Team.publish(self, headword: Str, definition: Str, forms: Str = "") {
+  propose(@wren, headword, definition, forms)
   accept(@eve, headword)
 }

@@ -2,6 +2,7 @@
 import calls
 import server/backend { Tx, User }
 import ./alphabet
+import ./forms
 import ./rows { Headword }
 import ./spelling
 import ./state { State }
@@ -57,10 +58,7 @@ fn read_list(words: Str) -> Map<Text, Headword> {
   var headwords = Map<Text, Headword>()
   for piece in spelling.pieces(words) {
     if not piece.is_word { continue }
-    headword = Headword.of(piece.text) else fail calls.invalid(
-      "“{piece.text.first_bytes(40)}…” is over 40 characters.",
-      field: "words",
-    )
+    headword = forms.headword_of(piece.text, "words")
     _ = headwords.get_or_insert(spelling.key(headword), headword)
   }
 

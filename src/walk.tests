@@ -8,10 +8,10 @@ import ./history
 import ./main { play }
 import ./model { Deed, Model, Person, Sight, Word, Written }
 import ./people { invited }
-import ./proposals
+import ./proposals { Typed }
 import ./roles { Role }
+import ./rows { Wording }
 import ./state { Reading, Sighting }
-import ./team
 import ./vocabulary
 import ./words
 import ./workshop
@@ -47,6 +47,10 @@ fn name_of(person: Person) -> Text {
   if person is :chief { "Chief editor" } else { person.name }
 }
 
+fn wording_of(headword: Str, definition: Str) -> Wording {
+  Wording { headword, definition, example: "Look at the {headword}." }
+}
+
 // ## Drawing a step
 
 fn Walk.pick<T: Copy>(edit self, choices: [T]) -> T { @rng.choice(choices) else never }
@@ -58,7 +62,7 @@ fn Walk.draw_wording(edit self, word: Word) -> Written {
   var uses: List<Word> = [@pick(choices)]
   if @rng.chance(0.4) { uses.push(@pick(choices)) }
   headword = if @rng.chance(0.2) { word.name.upper_ascii() } else { word.name }
-  Written { wording: team.wording(headword, uses.map(used => used.name).join(", ")), uses }
+  Written { wording: wording_of(headword, uses.map(used => used.name).join(", ")), uses }
 }
 
 // This favors the deeds that suit the word, since most others are refused.
@@ -123,7 +127,7 @@ fn Walk.step(edit self) {
 // ## Taking it on the server
 
 fn Walk.fetch(self, word: Word) -> Screen {
-  made_up = Reading { word: word.name, wording: team.wording(word.name, "made up"), version: "" }
+  made_up = Reading { word: word.name, wording: wording_of(word.name, "made up"), version: "" }
   Screen {
     reading: @clients[:chief].send(Server.proposals.open(word.name))?.reading else made_up,
     sighting: anonymous().send(Server.words.look_up(word.name))?.sighting
@@ -137,9 +141,9 @@ fn send(client: TestClient, word: Word, deed: Deed, screen: Screen) -> Int {
   reply = match deed {
     :list_as_basic => client.post_call(Server.vocabulary.add(word.name))
     :withdraw => client.post_call(Server.words.withdraw(Seen.of(screen.sighting)))
-    :propose(written) => client.post_call(Server.proposals.propose(written.wording))
+    :propose(written) => client.post_call(Server.proposals.propose(Typed(written.wording)))
     :reword(written) => client.post_call(
-      Server.proposals.reword(word.name, Edit.of(seen.value.wording, written.wording))
+      Server.proposals.reword(word.name, Edit.of(Typed(seen.value.wording), Typed(written.wording)))
     )
     :accept => client.post_call(Server.proposals.accept(seen))
     :send_back(note) => client.post_call(Server.proposals.send_back(seen, note))

@@ -1,5 +1,12 @@
 // How a finished entry is set, wherever it's shown.
 import ../../src/dictionary { Article }
+import ../../src/rows { Form }
+
+pub fn listed(forms: [Form]) -> Text { forms.map(form => form.text[..]).join(", ") }
+
+pub view Forms(forms: [Form]) {
+  if not forms.is_empty() { <p class="forms">"Forms: {listed(forms)}"</p> }
+}
 
 // A reader already knows the basic words, so only the others are links.
 pub view Definition(article: Article) {

@@ -1,12 +1,14 @@
 // What a revision changes in the published entry, part by part.
 import extra/prose_diff
 import ../../src/rows { Wording }
+import ./articles { listed }
 
 pub view Changes(before: Wording, after: Wording) {
   <hr/>
   <h3>"Changes from the published entry"</h3>
   <dl class="changes">
     <ChangedPart label="Word" before={before.headword} after={after.headword}/>
+    <ChangedPart label="Forms" before={listed(before.forms)} after={listed(after.forms)}/>
     <ChangedPart label="Definition" before={before.definition} after={after.definition}/>
     <ChangedPart label="Example" before={before.example} after={after.example}/>
   </dl>

@@ -2,6 +2,7 @@
 import widgets/relative_time { RelativeTime }
 import ../../src/history { Line }
 import ../../src/rows { Happening }
+import ./articles
 
 table verb_for(happening: Happening) -> Str {
   :proposed(_)  => "proposed"
@@ -38,6 +39,7 @@ pub view HistoryPanel(word: Str, lines: [Line]) {
         match line.happening {
           :proposed(wording) | :reworded(wording) => <blockquote>
             {wording.definition} " " <i>{wording.example}</i>
+            <articles.Forms forms={wording.forms}/>
           </blockquote>
           :commented(note) | :returned(note) => <blockquote>{note}</blockquote>
           else => {}

@@ -6,7 +6,7 @@ import icons { Icon }
 import widgets/dialog
 import widgets/relative_time { RelativeTime }
 import ../../src/history
-import ../../src/proposals { Details }
+import ../../src/proposals { Details, Typed }
 import ../../src/rows { Wording }
 import ../../src/state { Reading }
 import ../../src/words { PublishedWord }
@@ -122,9 +122,10 @@ view OpenProposal(details: Details, seen: Seen<Reading>) {
     <p class="alert warning">"Returned with this note: “{note}”"</p>
   }
   if @is_editing {
-    <RewordForm reading={details.reading} on.close={@is_editing = false}/>
+    <RewordForm word={details.reading.word} typed={details.typed} on.close={@is_editing = false}/>
   } else {
     <article class="card stack full-entry">
+      <articles.Forms forms={@wording.forms}/>
       <MarkedText pieces={details.check.pieces}/>
       <p class="example">{@wording.example}</p>
       <Legend/>
@@ -143,15 +144,15 @@ view OpenProposal(details: Details, seen: Seen<Reading>) {
   }
 }
 
-view RewordForm(reading: Reading, on.close) {
-  var draft = Draft.of(reading.wording)
+view RewordForm(word: Str, typed: Typed, on.close) {
+  var draft = Draft.of(typed)
 
   <form
     class="wording"
     edits={edit @draft}
-    key={reading.word}
+    key={word}
     on.submit={
-      await Server.proposals.reword(reading.word, form)
+      await Server.proposals.reword(word, form)
       on.close()
     }
   >

@@ -4,8 +4,8 @@ import drafts
 import editing { Draft }
 import router
 import ../../src/checking { Preview }
-import ../../src/proposals
-import ../../src/rows { Headword, Wording }
+import ../../src/proposals { Typed }
+import ../../src/rows { Headword }
 import ./checks { Findings, Legend, MarkedText }
 import ./layout { Field, Shell }
 
@@ -19,8 +19,8 @@ view ProposeScreen(word: Text = "") at "/propose" in Shell {
   <NewProposalForm key={word} word={word} published={@published}/>
 }
 
-view NewProposalForm(word: Str, published: Wording?) {
-  var draft = Draft<Wording>.blank().preset((edit new) => {
+view NewProposalForm(word: Str, published: Typed?) {
+  var draft = Draft<Typed>.blank().preset((edit new) => {
     if published is some(wording) {
       new.set(wording)
     } else if Headword.of(word) is some(headword) {
@@ -46,7 +46,7 @@ view NewProposalForm(word: Str, published: Wording?) {
 }
 
 // `children` are the form's buttons.
-pub view WordingFields(edit draft: Draft<Wording>, is_new: Bool, children: view()) {
+pub view WordingFields(edit draft: Draft<Typed>, is_new: Bool, children: view()) {
   live latest =
     Server.checking.preview(@draft.headword.text(), @draft.definition.text(), @draft.example.text())
   live preview = calls.keep_previous(@latest)
@@ -61,6 +61,13 @@ pub view WordingFields(edit draft: Draft<Wording>, is_new: Bool, children: view(
         autocomplete="off"
       />
       if is_new and @preview.value is some(checked) { <Availability preview={checked}/> }
+      <Field
+        label="Forms"
+        value={edit @draft.forms}
+        placeholder="Up to 12, with commas between them"
+        autocapitalize="none"
+        autocomplete="off"
+      />
       <div>
         <label>
           "Definition"

@@ -1,0 +1,43 @@
+// Reading the forms that someone has typed for a word.
+import calls
+import ./rows { Form, Forms, Headword }
+import ./spelling
+
+// Reads a list that's separated by commas, and drops blanks, repeats and `word` itself. A refusal
+// is shown at `field`.
+pub fn read_typed(typed: Str, word: Str, field: Str) -> List<Form> {
+  var found = List<Form>(), seen = Set<Text>()
+  seen.add(word)
+  for part in typed.split(',') {
+    text = spelling.tidy(part)
+    if text.is_empty() { continue }
+    shown = headword_of(text, field)
+    if not spelling.is_one_word(shown) {
+      fail calls.invalid("“{shown}” isn't a single word. Put commas between forms.", field: field)
+    }
+
+    spelled = spelling.key(shown)
+    if seen.has(spelled) { continue }
+    seen.add(spelled)
+    found.push(Form { text: shown, spelled })
+  }
+
+  found
+}
+
+pub fn headword_of(text: Str, field: Str) -> Headword {
+  Headword.of(text)
+    else fail calls.invalid("“{text.first_bytes(40)}…” is over 40 characters.", field: field)
+}
+
+pub fn within_limit(forms: [Form], word: Str, field: Str) -> Forms {
+  Forms.of(forms) else fail calls.invalid(
+    "A word can have up to 12 forms, and “{word}” would have {forms.size}.",
+    field: field,
+  )
+}
+
+expect read_typed(" dogs, dog’s,, Dogs, dog's, DOG, ", "dog", "")
+  == [Form { text: "dogs", spelled: "dogs" }, Form { text: "dog’s", spelled: "dog's" }]
+
+expect read_typed(each("big dogs", "dogs.", "-", "z".repeat(41)), "dog", "") fails _
