@@ -7,6 +7,7 @@ pub fn State.propose(edit self, edit tx: Tx, wording: Wording) -> Text {
   word = spelling.key(wording.headword)
   if @why_taken(writer, word) is some(reason) { fail calls.invalid(reason, field: "headword") }
 
+  @refuse_taken_forms(writer, word, wording.forms)
   @refuse_if_published(word, wording)
   published = @entry(word)
   version = @record(edit tx, word, :proposed(wording))
@@ -34,7 +35,7 @@ pub fn State.why_taken(self, viewer: Teammate, word: Str) -> Text? {
     return "“{word}” is a basic word, so it needs no entry."
   }
 
-  open = try @proposal(viewer, word)
+  open = @proposal(viewer, word) else return @why_not_for(viewer, word, word)
   "{@name_of(open.writer_id)} has already proposed “{word}”."
 }
 
@@ -48,6 +49,7 @@ pub fn State.reword(edit self, edit tx: Tx, word: Str, wording: Wording) {
     )
   }
 
+  @refuse_taken_forms(teammate(tx.user_id, tx.role), word, wording.forms)
   @refuse_if_published(word, wording)
   if wording == proposal.wording and proposal.return_note is none { return }
   version = @record(edit tx, word, :reworded(wording))

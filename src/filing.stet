@@ -7,13 +7,19 @@ spec fn State.is_filed_as_shown(self) -> Bool {
 }
 
 spec fn State.files_as_shown(self, word: Text) -> Bool {
-  (if @terms.row(word) is some(term) { spelling.spells(term.headword(), word) })
+  (if @terms.row(word) is some(term) {
+    spelling.spells(term.headword(), word) and are_as_shown(term.forms())
+  })
     and (if @terms.row(word) is some(:accepted(entry)) {
       spelling.has_words(entry.wording.definition, entry.uses)
     })
     and (if @proposals.row(word) is some(proposal) {
-      spelling.spells(proposal.wording.headword, word)
+      spelling.spells(proposal.wording.headword, word) and are_as_shown(proposal.wording.forms)
     })
+}
+
+spec fn are_as_shown(forms: [Form]) -> Bool {
+  every form in forms { spelling.spells(form.text, form.spelled) }
 }
 
 fn uses_are_right(before: State, after: State) -> Bool {
@@ -57,7 +63,14 @@ fn State.is_all_filed_right(self) -> Bool {
 }
 
 fn State.is_filed_right(self, word: Str) -> Bool {
-  if @terms.get(word) is some(term) and spelling.key(term.headword()) != word { return false }
+  if @terms.get(word) is some(term) and not keys_match(word, term.headword(), term.forms()) {
+    return false
+  }
+
   proposal = @proposals.get(word) else return true
-  spelling.key(proposal.wording.headword) == word
+  keys_match(word, proposal.wording.headword, proposal.wording.forms)
+}
+
+fn keys_match(word: Str, headword: Str, forms: [Form]) -> Bool {
+  spelling.key(headword) == word and forms.all(form => spelling.key(form.text) == form.spelled)
 }

@@ -1,4 +1,5 @@
 // A word's forms, from the proposal that lists them to the dictionary that shows them.
+import tasks
 import test_tabs { css }
 import server/scenarios { wait }
 import ./account { signed_in }
@@ -81,5 +82,62 @@ test "forms aren't accepted that changed after they were read, and the history h
     expect tab.texts(css(".history .forms")) == ["Forms: mice, rats", "Forms: mice"]
     tab.click("Read it again")
     expect tab.texts(css(".full-entry .forms")) == ["Forms: mice, rats"]
+  })
+}
+
+// ## One word to a spelling
+
+test "another word's spelling is refused as a headword or a form, naming that word" {
+  play(() => {
+    crew = gather()
+    crew.publish("dog", "a big animal", "dogs, dog's")
+    propose(crew.wren, "cat", "a small animal")
+    of_dog = "“dogs” is already a form of “dog”."
+    expect propose(crew.wren, "Dogs", "animal") fails e
+      and (e.message, e.field) == (of_dog, some("headword"))
+    expect propose(crew.wren, "hound", "animal", "hounds, dogs") fails e
+      and (e.message, e.field) == (of_dog, some("forms"))
+    expect set_forms(crew.wren, "cat", "Dogs") fails e and e.message == of_dog
+    for word in ["big", "dog", "cat"] {
+      expect propose(crew.wren, "hound", "animal", word) fails e
+        and e.message == "“{word}” is a word of its own, so it can't be a form."
+    }
+
+    // A revision that drops a form doesn't free it until it's accepted.
+    propose(crew.wren, "dog", "a big animal", "dog's")
+    expect set_forms(crew.wren, "cat", "dogs") fails e and e.message == of_dog
+    accept(crew.eve, "dog")
+    set_forms(crew.wren, "cat", "dogs")
+  })
+}
+
+test "a proposal holds its forms until it's discarded" {
+  play(() => {
+    Team { wren, chief, .. } = gather()
+    propose(wren, "leaf", "a small one", "leaves")
+    expect propose(wren, "leave", "one", "leaves") fails e and e.message.ends_with("of “leaf”.")
+    tab = chief.open_tab("/basic")
+    tab.type("Words to add", "Leaves tree")
+    tab.click("Add words")
+    expect tab.is_visible("Added 1 word. Skipped those that belong to another word: leaves (leaf).")
+    wren.send(Server.proposals.discard(read_now(wren, "leaf")))
+    propose(wren, "leave", "one", "leaves")
+  })
+}
+
+test "if three people want one spelling at once, just one word gets it" {
+  play(() => {
+    Team { wren, eve, chief } = gather()
+    simulate(only: [], () => {
+      replies = tasks.map_index(3, who => match who {
+        0 => wren.post_call(Server.proposals.propose(team.wording("leaf", "one", "leaves")))
+        1 => eve.post_call(Server.proposals.propose(team.wording("leave", "one", "leaves")))
+        else => chief.post_call(Server.vocabulary.add("leaves"))
+      })
+
+      is_listed = replies[2].contains(`"added":1`)
+      expect replies[..2].count(reply => reply.status() == 200) == if is_listed { 0 } else { 1 }
+      expect replies.all(reply => reply.status() < 500)
+    })
   })
 }

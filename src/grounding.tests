@@ -50,7 +50,7 @@ test "a change is shown as ready, and allowed, just when the dictionary stays so
   steps: List<Step>,
 ) {
   var trial = Trial {}, writer = tx_of("wren", 1h), editor = tx_of("eve", 2h)
-  trial.db.terms.put("the", :basic("the"))
+  trial.db.terms.put("the", :basic(rows.BasicWord { headword: "the" }))
   for step in steps {
     match step {
       :define(word, first, second) => {

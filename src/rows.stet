@@ -1,4 +1,5 @@
 // The rows that the server saves. A form shows the message that follows each `where`.
+import server/store
 import ./graph { Depth }
 
 // A word as it's shown, with its capitals. Rows are found by its `spelling.key`.
@@ -19,6 +20,8 @@ pub data Form { text: Headword, spelled: Text }
 
 pub type Forms = List<Form> where it.size <= 12
 
+pub fn lists(forms: [Form], spelled: Str) -> Bool { forms.any(form => form.spelled == spelled) }
+
 pub data Wording { headword: Headword, definition: Definition, example: Example, forms: Forms = [] }
 
 // Accepted wording. `writer_id` gave it its present form, and `first_writer_id` wrote the original.
@@ -32,12 +35,25 @@ pub data Entry {
   depth: Depth,
 } where not uses.is_empty()
 
+pub data BasicWord { headword: Headword, forms: Forms = [] }
+
+// Before words had forms, a basic word was saved as just its headword.
+pub BasicWord is store.Row {
+  version = 2
+  fn upgrade(take old: Headword) -> BasicWord { BasicWord { headword: old } }
+}
+
 // A word that definitions may use.
-pub type Term = basic(headword: Headword) | accepted(entry: Entry)
+pub type Term = basic(listed: BasicWord) | accepted(entry: Entry)
 
 pub table Term.headword(self) -> Text {
-  :basic(headword) => headword
+  :basic(listed)   => listed.headword
   :accepted(entry) => entry.wording.headword
+}
+
+pub table Term.forms(self) -> List<Form> {
+  :basic(listed)   => listed.forms
+  :accepted(entry) => entry.wording.forms
 }
 
 pub table Term.depth(self) -> Int {

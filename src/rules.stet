@@ -5,7 +5,7 @@ part of state
 // What's true of the saved rows between changes. `invariants` tests it, even at a start, so the
 // proof of a rule may rest on it.
 spec fn State.is_sound(self) -> Bool {
-  @is_grounded() and @is_filed_as_shown() and @all_proposals_fit()
+  @is_grounded() and @is_filed_as_shown() and @all_proposals_fit() and @has_one_word_to_a_spelling()
 }
 
 spec fn State.all_proposals_fit(self) -> Bool {
@@ -110,6 +110,7 @@ pub State is saved_state.Stored {
       proved require if before.is_grounded() { after.is_grounded() }
       proved require if before.is_filed_as_shown() { after.is_filed_as_shown() }
       proved require if before.all_proposals_fit() { after.all_proposals_fit() }
+      proved require if before.has_one_word_to_a_spelling() { after.has_one_word_to_a_spelling() }
     }
   }
 
@@ -138,6 +139,11 @@ pub State is saved_state.Stored {
     )
     proved require if before.all_proposals_fit() and checks.have_passed() {
       after.all_proposals_fit()
+    }
+
+    checks.guard_rule("no spelling belongs to two words", spellings_have_one_word(before, after))
+    proved require if before.has_one_word_to_a_spelling() and checks.have_passed() {
+      after.has_one_word_to_a_spelling()
     }
 
     checks.guard_rule(

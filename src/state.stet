@@ -4,6 +4,7 @@ part access
 part drafting
 part filing
 part grounding
+part owning
 part recording
 part reviewing
 part rules
@@ -15,19 +16,23 @@ import server/store
 import ./alphabet
 import ./graph { Depth, Graph }
 import ./roles { Role }
-import ./rows { Entry, Event, Happening, Note, Proposal, Term, Wording }
+import ./rows { Entry, Event, Form, Happening, Note, Proposal, Term, Wording, lists }
 import ./spelling
 
 pub type UserName = Text
   where not it.is_blank() and it.char_count() <= 100, "Enter a name of up to 100 characters."
 
-// This finds the entries whose definitions use a word.
-pub data TermIndexes { needs: store.Index<Text> }
+// These find the entries whose definitions use a spelling, and the word that lists one as a form.
+pub data TermIndexes { needs: store.Index<Text>, forms: store.Index<Text> }
 
 pub TermIndexes is store.Indexes<Text, Term> {
   fn add_keys(edit self, _word: Text, term: Term) {
     claim every word: Text {
       @needs.has(word) == ((old @needs).has(word) or term.uses().has(word))
+    }
+
+    claim every spelled: Text {
+      @forms.has(spelled) == ((old @forms).has(spelled) or lists(term.forms(), spelled))
     }
 
     uses = term.uses()
@@ -38,10 +43,35 @@ pub TermIndexes is store.Indexes<Text, Term> {
 
       @needs.add(used)
     }
+
+    index_forms(edit @forms, term.forms())
   }
 }
 
-// Wherever a table or a function has a `word`, that's a `spelling.key`.
+pub data ProposalIndexes { forms: store.Index<Text> }
+
+pub ProposalIndexes is store.Indexes<Text, Proposal> {
+  fn add_keys(edit self, _word: Text, proposal: Proposal) {
+    claim every spelled: Text {
+      @forms.has(spelled) == ((old @forms).has(spelled) or lists(proposal.wording.forms, spelled))
+    }
+
+    index_forms(edit @forms, proposal.wording.forms)
+  }
+}
+
+fn index_forms(edit index: store.Index<Text>, forms: [Form]) {
+  for at, form in forms {
+    invariant every spelled: Text {
+      index.has(spelled) == ((old index).has(spelled) or lists(forms[..at], spelled))
+    }
+
+    index.add(form.spelled)
+  }
+}
+
+// Wherever a table or a function has a `word`, that's the `spelling.key` of a headword. What's
+// `spelled` or `used` is the key of a headword or of a form.
 pub type State {
   // By user id. Show these to others, and not email addresses.
   pub names: store.Table<Text, UserName> = store.Table(),
@@ -50,7 +80,8 @@ pub type State {
   pub terms: store.Table<Text, Term, store.InMemory, TermIndexes> = store.Table(),
 
   // The workshop, which only the team may see.
-  proposals: store.Table<Text, Proposal> = store.Table(),     // by word
+  // by word
+  proposals: store.Table<Text, Proposal, store.InMemory, ProposalIndexes> = store.Table(),
   history: store.Table<(Text, Text), Event> = store.Table(),  // by word, and then oldest first
 }
 

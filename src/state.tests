@@ -19,6 +19,8 @@ fn event_by(person_id: Str) -> Event {
   Event { happening: :commented("Hm."), person_id, at: Moment.epoch() }
 }
 
+fn basic(headword: Str) -> Term { :basic(rows.BasicWord { headword }) }
+
 fn entry(headword: Str, definition: Str, depth: Depth = 1, editor_id: Str = "eve") -> Term {
   :accepted(Entry {
     wording: wording(headword, definition),
@@ -34,7 +36,7 @@ fn entry(headword: Str, definition: Str, depth: Depth = 1, editor_id: Str = "eve
 // "dog" and "puppy" are accepted, and Wren has proposed "cat".
 fn sample() -> State {
   var db = State {}
-  for word in ["animal", "big", "small", "young"] { db.terms.put(word, :basic(word)) }
+  for word in ["animal", "big", "small", "young"] { db.terms.put(word, basic(word)) }
   db.terms.put("dog", entry("dog", "big animal"))
   db.terms.put("puppy", entry("puppy", "young dog", depth: 2))
   db.proposals.put("cat", proposal_by("wren"))
@@ -95,7 +97,7 @@ test "only the chief editor can set someone else's name" {
 test "only the chief editor changes the basic vocabulary" {
   role = each(Role.all)
   rule = if role is :chief { "" } else { "only the chief editor changes the basic vocabulary" }
-  expect broken_by("ann", role, db => db.terms.put("the", :basic("the"))) == rule
+  expect broken_by("ann", role, db => db.terms.put("the", basic("the"))) == rule
   expect broken_by("ann", role, db => db.take_down("small", "ann")) == rule
 }
 
@@ -336,8 +338,8 @@ test "an entry lists just the words of its definition" {
 
 test "a word is filed under its own headword" {
   rule = "a word is filed under its own headword"
-  expect broken_by("ann", :chief, db => db.terms.put("the", :basic("The"))) == ""
-  expect broken_by("ann", :chief, db => db.terms.put(each("The", "a"), :basic("The"))) == rule
+  expect broken_by("ann", :chief, db => db.terms.put("the", basic("The"))) == ""
+  expect broken_by("ann", :chief, db => db.terms.put(each("The", "a"), basic("The"))) == rule
   expect broken_by("wren", :writer, db => db.file("fox", "wren", proposal_by("wren"))) == rule
 
   // The keys go in no circle here, but a reader would find "dog" defined as "young dog".
@@ -347,7 +349,7 @@ test "a word is filed under its own headword" {
   expect words_are_filed_right(State {}, sample())
 
   var renamed = sample()
-  renamed.terms.put("small", :basic("The"))
+  renamed.terms.put("small", basic("The"))
   expect not words_are_filed_right(sample(), renamed)
 
   var moved = sample()
@@ -355,9 +357,54 @@ test "a word is filed under its own headword" {
   expect not words_are_filed_right(State {}, moved)
 }
 
+fn forms_of(texts: [Text]) -> rows.Forms {
+  rows.Forms(texts.map(text => Form { text: rows.Headword(text), spelled: text.lower_ascii() }))
+}
+
+fn State.give_forms(edit self, word: Str, texts: [Text]) {
+  forms = forms_of(texts)
+  if @proposals.update(word, open => { open.wording.forms = forms }) { return }
+  @terms.put(word, match @terms.get(word) else never {
+    :basic(was) => :basic(rows.BasicWord { ..was, forms })
+    :accepted(was) => :accepted(Entry { ..was, wording: Wording { ..was.wording, forms } })
+  })
+}
+
+test "no spelling belongs to two words, whether they're basic, accepted or proposed" {
+  (one, other) = (each("big", "dog", "cat"), each("big", "dog", "cat", "puppy", "small"))
+  var before = sample()
+  before.give_forms(one, ["shared"])
+  var after = copy before
+  after.give_forms(other, [each("Shared", one)])
+  expect spellings_have_one_word(each(copy before, State {}), after) == (one == other)
+
+  var with_headword = copy before
+  if each(false, true) {
+    with_headword.terms.put("shared", basic("shared"))
+  } else {
+    with_headword.proposals.put("shared", proposal_by("wren", word: "shared"))
+  }
+
+  expect not spellings_have_one_word(before, with_headword)
+  expect broken_in(before, "ann", :chief, db => db.terms.put("shared", basic("shared")))
+    == "no spelling belongs to two words"
+}
+
+test "a form is filed under its own spelling" {
+  misfiled: rows.Forms = [Form { text: "dogs", spelled: "cats" }]
+  var after = sample()
+  if each(false, true) {
+    after.terms.put("big", :basic(rows.BasicWord { headword: "big", forms: misfiled }))
+  } else {
+    _ = after.proposals.update("cat", open => { open.wording.forms = misfiled })
+  }
+
+  expect not words_are_filed_right(each(sample(), State {}), after)
+}
+
 test "a basic word has no proposal, whichever of the two comes second" {
   rule = "a basic word has no proposal"
-  expect broken_by("ann", :chief, db => db.terms.put("cat", :basic("cat"))).contains(rule)
+  expect broken_by("ann", :chief, db => db.terms.put("cat", basic("cat"))).contains(rule)
   expect broken_by("wren", :writer, db => db.file("big", "wren", proposal_by("wren", word: "big")))
     .contains(rule)
 }

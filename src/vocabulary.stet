@@ -1,9 +1,10 @@
 // The basic vocabulary: the words that learners already know, which the chief editor lists.
 import calls
 import server/backend { Tx, User }
+import ../share/usage { Usage }
 import ./alphabet
 import ./forms
-import ./rows { Headword }
+import ./rows { BasicWord, Headword }
 import ./spelling
 import ./state { State }
 
@@ -11,8 +12,14 @@ pub data Letter { key letter: Text, headwords: List<Text> }
 
 pub type WordList = Text where it.char_count() <= 50_000, "Add up to 50,000 characters at a time."
 
-// `skipped` has the words that the team has defined, or is defining.
-pub data Addition { added: Int = 0, already_basic: Int = 0, skipped: List<Text> = [] }
+// `skipped` has the words that the team has defined, or is defining, and `taken` has the
+// spellings that were skipped because they're another word's.
+pub data Addition {
+  added: Int = 0,
+  already_basic: Int = 0,
+  skipped: List<Text> = [],
+  taken: List<Usage> = [],
+}
 
 export query list(_: User?, db: State) -> List<Letter> by anyone {
   basic = db.terms.all().values().filter(term => term is :basic(_)).map(term => term.headword())
@@ -40,8 +47,10 @@ export mutation add(edit db: State, edit tx: Tx, words: WordList) -> Addition {
       addition.skipped.push(headword)
     } else if db.terms.has(word) {
       addition.already_basic += 1
+    } else if db.owner(chief, word) is some(owner) {
+      addition.taken.push(Usage { spelled: word, word: owner })
     } else {
-      db.terms.insert(word, :basic(headword))
+      db.terms.insert(word, :basic(BasicWord { headword }))
       addition.added += 1
     }
   }

@@ -67,7 +67,7 @@ fn ladder_from(db: State, start: Str) -> Ladder {
   var by_depth = Map<Int, List<Article>>(), basic_words = List<Text>()
   for word in alphabet.sorted(reached.keys()) {
     match db.terms.get(word) else panic("it was just reached") {
-      :basic(headword) => basic_words.push(headword)
+      :basic(listed) => basic_words.push(listed.headword)
       :accepted(entry) => by_depth.get_or_insert(entry.depth, []).push(Article(db, entry.wording))
     }
   }

@@ -1,5 +1,6 @@
 // The basic vocabulary, which anyone can read and the chief editor can add to.
 import text_search
+import ../../share/usage
 import ../../src/account
 import ../../src/vocabulary { Addition, Letter }
 import ./layout { Shell }
@@ -91,6 +92,10 @@ fn describe(addition: Addition) -> Text {
 
   if not addition.skipped.is_empty() {
     report += " Skipped those with an entry or a proposal: {addition.skipped.join(", ")}."
+  }
+
+  if not addition.taken.is_empty() {
+    report += " Skipped those that belong to another word: {usage.labels(addition.taken)}."
   }
 
   report

@@ -1,0 +1,97 @@
+// One word to a spelling. A spelling belongs to the word that has it as its headword or as a form,
+// whether that's published or only proposed.
+part of state
+
+spec fn State.defines(self, word: Text, spelled: Text) -> Bool {
+  @terms.row(word) is some(term) and (spelled == word or lists(term.forms(), spelled))
+}
+
+spec fn State.proposes(self, word: Text, spelled: Text) -> Bool {
+  @proposals.row(word) is some(open) and (spelled == word or lists(open.wording.forms, spelled))
+}
+
+spec fn State.owns(self, word: Text, spelled: Text) -> Bool {
+  @defines(word, spelled) or @proposes(word, spelled)
+}
+
+spec fn State.has_one_word_to_a_spelling(self) -> Bool {
+  every spelled: Text {
+    every one: Text {
+      every other: Text {
+        if @owns(one, spelled) and @owns(other, spelled) { one == other }
+      }
+    }
+  }
+}
+
+// The basic or accepted word that has this spelling. Anyone may know that.
+pub fn State.published_word(self, spelled: Str) -> Text? {
+  claim if result is some(word) {
+    @defines(word, spelled)
+  } else {
+    every word: Text { not @defines(word, spelled) }
+  }
+
+  if @terms.has(spelled) { return spelled }
+  @terms.all_with_key(it => it.forms, spelled).keys().first()
+}
+
+// The word that has this spelling, even if only a proposal gives it that.
+pub fn State.owner(self, _viewer: Teammate, spelled: Str) -> Text? {
+  claim if result is some(word) {
+    @owns(word, spelled)
+  } else {
+    every word: Text { not @owns(word, spelled) }
+  }
+
+  if @published_word(spelled) is some(word) { return word }
+  if @proposals.has(spelled) { return spelled }
+  @proposals.all_with_key(it => it.forms, spelled).keys().first()
+}
+
+// Returns a word other than `word` that this spelling belongs to.
+fn State.rival(self, word: Str, spelled: Str) -> Text? {
+  claim if result is none {
+    every other: Text { other == word or not @owns(other, spelled) }
+  }
+
+  if spelled != word and (@terms.has(spelled) or @proposals.has(spelled)) { return spelled }
+  listers = @terms.all_with_key(it => it.forms, spelled).keys()
+    + @proposals.all_with_key(it => it.forms, spelled).keys()
+  listers.first_where(other => other != word)
+}
+
+// Returns why `word` can't have this spelling, or none if it can.
+pub fn State.why_not_for(self, _viewer: Teammate, word: Str, spelled: Str) -> Text? {
+  other = try @rival(word, spelled)
+  if other == spelled {
+    "“{spelled}” is a word of its own, so it can't be a form."
+  } else {
+    "“{spelled}” is already a form of “{other}”."
+  }
+}
+
+fn State.refuse_taken_forms(self, writer: Teammate, word: Str, forms: [Form]) {
+  for form in forms {
+    if @why_not_for(writer, word, form.spelled) is some(reason) {
+      fail calls.invalid(reason, field: "forms")
+    }
+  }
+}
+
+// ## Checking it after each change
+
+fn spellings_have_one_word(before: State, after: State) -> Bool {
+  after.terms.all_changes(before.terms, (word, _, new_row) => {
+    term = new_row else return true
+    after.has_no_rival(word, term.forms())
+  })
+    and after.proposals.all_changes(before.proposals, (word, _, new_row) => {
+      proposal = new_row else return true
+      after.has_no_rival(word, proposal.wording.forms)
+    })
+}
+
+fn State.has_no_rival(self, word: Str, forms: [Form]) -> Bool {
+  @rival(word, word) is none and forms.all(form => @rival(word, form.spelled) is none)
+}
