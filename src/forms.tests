@@ -1,13 +1,16 @@
 // A word's forms, from the proposal that lists them to the dictionary that shows them.
+import calls { Seen }
 import tasks
-import test_tabs { css }
-import server/scenarios { wait }
+import test_tabs { css, open_tab }
+import server/scenarios { TestClient, wait }
 import ./account { signed_in }
 import ./main { play }
 import ./people { invited }
 import ./proposals
 import ./team { Team, accept, details, propose, read_now, set_forms }
+import ./state { Sighting }
 import ./vocabulary
+import ./words
 
 with scenarios, test_tabs
 
@@ -137,6 +140,77 @@ test "if three people want one spelling at once, just one word gets it" {
 
       is_listed = replies[2].contains(`"added":1`)
       expect replies[..2].count(reply => reply.status() == 200) == if is_listed { 0 } else { 1 }
+      expect replies.all(reply => reply.status() < 500)
+    })
+  })
+}
+
+// ## Needing a form
+
+fn with_dogs() -> Team {
+  crew = gather()
+  crew.publish("dog", "a big animal", "dogs, dog's")
+  crew.publish("puppy", "one of the young dogs")
+  crew
+}
+
+fn sighting(viewer: TestClient, word: Str) -> Seen<Sighting> {
+  Seen.of((viewer.send(Server.words.look_up(word)) else panic("it isn't published")).sighting)
+}
+
+fn withdraw(person: TestClient, word: Str) {
+  person.send(Server.words.withdraw(sighting(person, word)))
+}
+
+test "a definition that uses a form needs its word, and leads back through it" {
+  play(() => {
+    crew = with_dogs()
+    crew.publish("pack", "dogs, dog's, dog")
+    expect withdraw(crew.chief, "dog") fails e and e.message.ends_with("to define pack, puppy.")
+    expect open_tab("/words/dog").texts(css("aside li")) == ["pack", "puppy"]
+    tab = open_tab("/words/puppy")
+    expect tab.texts(css(".ladder h3")) == ["2 steps away", "1 step away", "Basic words"]
+    expect tab.texts(css(".ladder .headword")) == ["puppy", "dog"]
+    expect tab.texts(css(".ground a")) == ["a", "animal", "big", "of", "one", "the", "young"]
+  })
+}
+
+test "withdrawing a word takes its published forms, and leaves those of its revision" {
+  play(() => {
+    crew = with_dogs()
+    propose(crew.wren, "dog", "a big animal", "dogs")
+    withdraw(crew.eve, "puppy")
+    withdraw(crew.eve, "dog")
+    expect crew.publish("pack", "dogs") fails e and e.message.ends_with("or accepted: dogs.")
+    expect propose(crew.wren, "hound", "animal", "dogs") fails e and e.field == "forms"
+    propose(crew.wren, "hound", "animal", "dog's")
+  })
+}
+
+test "a revision isn't accepted that drops a needed form, or makes a circle through one" {
+  play(() => {
+    crew = with_dogs()
+    expect crew.publish("dog", "a big animal", "dog's") fails e
+      and e.message == "“dogs” has to stay, since it's needed to define puppy."
+    set_forms(crew.wren, "dog", "dogs")
+    team.reword(crew.wren, "dog", "a big puppy")
+    expect accept(crew.eve, "dog") fails e and e.message.ends_with(": dog → puppy → dogs (dog).")
+
+    // It can't lean on the form that it drops, either.
+    team.reword(crew.wren, "dog", "a dog's animal")
+    expect accept(crew.eve, "dog") fails e and e.message.ends_with(": dog → dog's (dog).")
+  })
+}
+
+test "if a form is dropped just as an entry that needs it is accepted, only one succeeds" {
+  play(() => {
+    Team { wren, eve, chief } = with_dogs()
+    propose(wren, "dog", "a big animal", "dogs")
+    propose(wren, "bark", "a dog's one")
+    (editors, seen) = ([eve, chief], [read_now(wren, "dog"), read_now(wren, "bark")])
+    simulate(only: [], () => {
+      replies = tasks.map_index(2, i => editors[i].post_call(Server.proposals.accept(seen[i])))
+      expect replies.count(reply => reply.status() == 200) == 1
       expect replies.all(reply => reply.status() < 500)
     })
   })

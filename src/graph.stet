@@ -1,4 +1,5 @@
 // Which words lead to which, and where that goes in a circle.
+import ../share/usage { Usage }
 
 // Each defined word, with the words that its definition uses. Looking up stops at any other word.
 pub type Graph = Map<Text, List<Text>>
@@ -95,7 +96,22 @@ pub data Circle { words: List<Text> }
 pub fn circles(graph: Graph, start: Str) -> List<Circle> {
   uses = graph.get(start) else return []
   onward = steps_into_circles(graph, start)
-  uses.filter(used => onward.has(used)).map(used => follow(onward, start, used))
+  var found = List<Circle>()
+  for used in Set.of(uses) {
+    if onward.has(used) { found.push(follow(onward, start, used)) }
+  }
+
+  found
+}
+
+// Gives each word of a circle as the definition before it spells it, which `link` says.
+pub fn Circle.as_used(self, link: fn(Str, Str) -> Usage?) -> List<Usage> {
+  var steps: List<Usage> = [Usage { spelled: @words[0], word: @words[0] }]
+  for at in 1..@words.size {
+    steps.push(link(@words[at - 1], @words[at]) else panic("each word is used by the one before"))
+  }
+
+  steps
 }
 
 // For each word that leads into a circle, returns the word to look up next.

@@ -1,7 +1,8 @@
 // The dictionary's promise: every accepted definition leads back to the basic vocabulary.
 //
 // Each term has a depth, which is 0 for a basic word. An entry may only use terms that are less
-// deep than itself, so looking words up always goes downward, and has to stop at a basic word.
+// deep than itself, so looking words up always goes downward, and has to stop at a basic word. A
+// form stands for its word, and has no depth of its own.
 part of state
 
 spec fn State.is_grounded(self) -> Bool {
@@ -12,8 +13,12 @@ spec fn State.is_grounded(self) -> Bool {
 
 spec fn State.is_held_up(self, term: Term) -> Bool {
   every used in term.uses() {
-    @terms.row(used) is some(lower) and lower.depth() < term.depth()
+    any word: Text { @defines(word, used) and @is_below(word, term.depth()) }
   }
+}
+
+spec fn State.is_below(self, word: Text, depth: Int) -> Bool {
+  @terms.row(word) is some(lower) and lower.depth() < depth
 }
 
 // ## What that means for a reader
@@ -29,14 +34,18 @@ spec fn mentions(term: Term, word: Text) -> Bool {
     and spelling.words_in(entry.wording.definition).has(word)
 }
 
-spec fn leads_to(term: Term, next: Term) -> Bool {
-  any word: Text {
-    mentions(term, word) and spelling.spells(next.headword(), word)
-  }
+// Whether the term's page shows this spelling, as its headword or as a form.
+spec fn shows(term: Term, word: Text) -> Bool {
+  spelling.spells(term.headword(), word)
+    or any form in term.forms() { spelling.spells(form.text, word) }
 }
 
-// Whether a reader could look these terms up in turn, finding each headword in the definition
-// before.
+spec fn leads_to(term: Term, next: Term) -> Bool {
+  any word: Text { mentions(term, word) and shows(next, word) }
+}
+
+// Whether a reader could look these terms up in turn, finding the headword or a form of each in
+// the definition before.
 spec fn State.is_trail(self, trail: [Term]) -> Bool {
   (every term in trail { @publishes(term) })
     and every at in 1..trail.size { leads_to(trail[at - 1], trail[at]) }
@@ -45,11 +54,14 @@ spec fn State.is_trail(self, trail: [Term]) -> Bool {
 pub proof fn every_word_has_one_meaning(db: State, term: Term, word: Text) {
   require db.is_sound() and db.publishes(term) and mentions(term, word)
 
-  // Each word of a definition is the headword of something that's published, and of nothing else.
-  claim db.terms.row(word) is some(meaning) and spelling.spells(meaning.headword(), word)
-  claim every other: Term {
-    if db.publishes(other) and spelling.spells(other.headword(), word) {
-      db.terms.row(word) == other
+  // Each word of a definition is the headword or a form of something that's published, and of
+  // nothing else.
+  claim any meaning: Term { db.publishes(meaning) and shows(meaning, word) }
+  claim every one: Term {
+    every other: Term {
+      if db.publishes(one) and db.publishes(other) and shows(one, word) and shows(other, word) {
+        one == other
+      }
     }
   }
 }
@@ -71,58 +83,109 @@ pub proof fn every_trail_leads_down(db: State, trail: [Term]) {
 fn entries_lead_down(before: State, after: State) -> Bool {
   after.terms.all_changes(before.terms, (_, _, new_row) => {
     term = new_row else return true
-    term.uses().all(used => after.terms.get(used) is some(lower) and lower.depth() < term.depth())
+    term.uses().all(used => after.term_for(used) is some(lower) and lower.depth() < term.depth())
   })
 }
 
 fn needed_words_stay(before: State, after: State) -> Bool {
-  after.terms.all_changes(before.terms, (word, _, new_row) => {
-    users = after.terms.all_with_key(it => it.needs, word).values()
-    users.all(user => new_row is some(term) and term.depth() < user.depth())
+  after.terms.all_changes(before.terms, (word, old_row, _) => {
+    spellings(word, old_row?.forms() else []).all(spelled => after.stays_below_its_users(spelled))
   })
+}
+
+fn State.stays_below_its_users(self, spelled: Str) -> Bool {
+  meaning = @term_for(spelled)
+  users = @terms.all_with_key(it => it.needs, spelled).values()
+  users.all(user => meaning is some(term) and term.depth() < user.depth())
 }
 
 // ## Keeping it
 
 // Returns how deep an entry with these words would be, and refuses any that aren't terms.
 fn State.depth_over(self, uses: [Text]) -> Depth {
-  if not uses.all(used => @terms.has(used)) {
-    missing = uses.filter(used => not @terms.has(used)).join(", ")
+  if not uses.all(used => @published_word(used) is not none) {
+    missing = uses.filter(used => @published_word(used) is none).join(", ")
     fail calls.invalid("This isn't ready, since these words aren't basic or accepted: {missing}.")
   }
 
-  graph.depth_above(uses.map(used => @terms.get(used)?.depth() else 0))
+  graph.depth_above(uses.map(used => @term_for(used)?.depth() else 0))
+}
+
+// The published forms of `word` that an entry needs, and that aren't among those `kept`.
+pub fn State.needed_forms_dropped(self, word: Str, kept: [Form]) -> List<Text> {
+  claim if result.is_empty() { @keeps_needed_forms(word, kept) }
+
+  (@terms.get(word)?.forms() else [])
+    .filter(form => not lists(kept, form.spelled) and @is_needed(form.spelled))
+    .map(form => copy form.spelled)
+}
+
+pub spec fn State.keeps_needed_forms(self, word: Text, kept: [Form]) -> Bool {
+  every spelled: Text {
+    if @terms.row(word) is some(term) and lists(term.forms(), spelled) and @is_used(spelled) {
+      lists(kept, spelled)
+    }
+  }
+}
+
+spec fn State.is_used(self, spelled: Text) -> Bool {
+  any word: Text { @terms.row(word) is some(user) and user.uses().has(spelled) }
+}
+
+fn State.refuse_to_drop_needed_forms(self, word: Str, kept: [Form]) {
+  dropped = @needed_forms_dropped(word, kept)
+  if dropped.is_empty() { return }
+  reasons = dropped.map(form => {
+    Text("“{form}” has to stay, since it's needed to define {in_brief(@entries_using([form]))}.")
+  })
+
+  fail calls.invalid(reasons.join(" "))
 }
 
 // No entry uses a new word yet, so only a revision can make a circle, or change others' depths.
 fn State.replace_entry(edit self, word: Str, entry: Entry) {
-  proved require every used in entry.uses { @terms.row(used) is not none }
+  proved require every used in entry.uses { @is_defined(used) }
   claim if succeeds and old @is_grounded() { @is_grounded() }
 
-  @terms.put(word, :accepted(entry))
-  definitions = @accepted_definitions()
+  @refuse_to_drop_needed_forms(word, entry.wording.forms)
+  var definitions = @accepted_definitions()
+  definitions[word] = @published_words(entry.uses)
   depths = graph.depths(definitions)
   if not definitions.all((defined, _) => depths.has(defined)) {
-    fail circle_refusal(definitions, word)
+    fail @circle_refusal(definitions, word, entry.uses)
   }
 
+  @terms.put(word, :accepted(entry))
   @save_depths(depths)
 }
 
 fn State.accepted_definitions(self) -> Graph {
-  claim every word: Text { result.get(word) == @entry(word)?.uses }
+  claim every word: Text { @is_drawn(word, result.get(word)) }
 
   terms = @terms.all().to_map()
   var definitions = Graph()
   for word, term in terms {
     invariant every done: Text {
-      definitions.get(done) == if _rest.has(done) { none } else { @entry(done)?.uses }
+      if _rest.has(done) {
+        not definitions.has(done)
+      } else {
+        @is_drawn(done, definitions.get(done))
+      }
     }
 
-    if term is :accepted(entry) { definitions[word] = entry.uses }
+    if term is :accepted(entry) { definitions[word] = @published_words(entry.uses) }
   }
 
   definitions
+}
+
+// Whether a graph's `links` for a word have all that its entry leads to.
+spec fn State.is_drawn(self, word: Text, links: List<Text>?) -> Bool {
+  if @entry(word) is some(entry) {
+    links is some(words) and @covers(words, entry.uses)
+  } else {
+    links is none
+  }
 }
 
 fn State.save_depths(edit self, depths: Map<Text, Depth>) {
@@ -144,7 +207,16 @@ fn State.save_depths(edit self, depths: Map<Text, Depth>) {
   }
 }
 
-fn circle_refusal(definitions: Graph, word: Str) -> calls.CallError {
-  spelled = graph.circles(definitions, word).map(circle => circle.words.join(" → "))
+// `uses` are the words of the revision of `word`.
+fn State.circle_refusal(self, definitions: Graph, word: Str, uses: [Text]) -> calls.CallError {
+  spelled = graph.circles(definitions, word).map(circle => {
+    steps = circle.as_used((from, to) => {
+      its_uses: List<Text> = if from == word { copy uses } else { (try @entry(from)).uses }
+      Usage { spelled: try its_uses.first_where(used => @published_word(used) == to), word: to }
+    })
+
+    usage.labels(steps, separator: " → ")
+  })
+
   calls.invalid("This would make a circle: {spelled.join(", and ")}.")
 }

@@ -6,6 +6,10 @@ spec fn State.defines(self, word: Text, spelled: Text) -> Bool {
   @terms.row(word) is some(term) and (spelled == word or lists(term.forms(), spelled))
 }
 
+pub spec fn State.is_defined(self, spelled: Text) -> Bool {
+  any word: Text { @defines(word, spelled) }
+}
+
 spec fn State.proposes(self, word: Text, spelled: Text) -> Bool {
   @proposals.row(word) is some(open) and (spelled == word or lists(open.wording.forms, spelled))
 }
@@ -34,6 +38,21 @@ pub fn State.published_word(self, spelled: Str) -> Text? {
 
   if @terms.has(spelled) { return spelled }
   @terms.all_with_key(it => it.forms, spelled).keys().first()
+}
+
+// The words that a definition's spellings lead to, leaving out any that aren't published.
+pub fn State.published_words(self, uses: [Text]) -> List<Text> {
+  claim @covers(result, uses)
+
+  uses.filter_map(used => @published_word(used))
+}
+
+spec fn State.covers(self, words: [Text], uses: [Text]) -> Bool {
+  every used in uses {
+    if @is_defined(used) {
+      any word in words { @defines(word, used) }
+    }
+  }
 }
 
 // The word that has this spelling, even if only a proposal gives it that.
@@ -93,5 +112,5 @@ fn spellings_have_one_word(before: State, after: State) -> Bool {
 }
 
 fn State.has_no_rival(self, word: Str, forms: [Form]) -> Bool {
-  @rival(word, word) is none and forms.all(form => @rival(word, form.spelled) is none)
+  spellings(word, forms).all(spelled => @rival(word, spelled) is none)
 }

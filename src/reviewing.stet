@@ -42,9 +42,7 @@ spec fn State.is_ready_for(self, editor: Tx, read: Reading) -> Bool {
     and editor.role >= Role.editor.rank()
     and editor.user_id != proposal.writer_id
     and editor.user_id != proposal.first_writer_id
-    and every used in spelling.words_in(proposal.wording.definition) {
-      @terms.row(used) is not none
-    }
+    and every used in spelling.words_in(proposal.wording.definition) { @is_defined(used) }
 }
 
 pub fn State.send_back(edit self, edit tx: Tx, seen: Seen<Reading>, note: Note) {
@@ -71,8 +69,8 @@ pub fn State.sighting(self, word: Str) -> Sighting {
 }
 
 pub fn State.withdraw(edit self, edit tx: Tx, seen: Seen<Sighting>) {
-  spec is_needed = any other: Text {
-    (old @terms).row(other) is some(user) and user.uses().has(seen.value.word)
+  spec is_needed = any spelled: Text {
+    (old self).defines(seen.value.word, spelled) and (old self).is_used(spelled)
   }
 
   spec may_withdraw = match (old @terms).row(seen.value.word) {
@@ -82,14 +80,15 @@ pub fn State.withdraw(edit self, edit tx: Tx, seen: Seen<Sighting>) {
       old tx.role >= Role.editor.rank() and seen.value.wording == entry.wording
   }
 
-  // It succeeds just when the caller may withdraw the word as they saw it, and no entry needs it.
+  // It succeeds just when the caller may withdraw the word as they saw it, and no entry needs it
+  // or one of its forms.
   claim succeeds == (may_withdraw and not is_needed)
 
   word = seen.value.word
   term = @terms.get(word) else fail calls.not_found("This word has already been withdrawn.")
   permit(tx.role, withdrawal_of(term))
   seen.check_unchanged(@sighting(word))
-  if @terms.count_by(it => it.needs, word) > 0 {
+  if spellings(word, term.forms()).any(spelled => @is_needed(spelled)) {
     fail calls.invalid(
       "“{word}” can't be withdrawn, since it's needed to define {in_brief(@needed_by(word))}."
     )

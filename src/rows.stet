@@ -22,6 +22,14 @@ pub type Forms = List<Form> where it.size <= 12
 
 pub fn lists(forms: [Form], spelled: Str) -> Bool { forms.any(form => form.spelled == spelled) }
 
+pub fn spellings(word: Str, forms: [Form]) -> List<Text> {
+  claim every spelled: Text {
+    result.has(spelled) == (spelled == word or lists(forms, spelled))
+  }
+
+  [Text(word)] + forms.map(form => copy form.spelled)
+}
+
 pub data Wording { headword: Headword, definition: Definition, example: Example, forms: Forms = [] }
 
 // Accepted wording. `writer_id` gave it its present form, and `first_writer_id` wrote the original.

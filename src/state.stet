@@ -13,10 +13,11 @@ import calls { Seen }
 import server/members
 import server/saved_state { Tx }
 import server/store
+import ../share/usage { Usage }
 import ./alphabet
 import ./graph { Depth, Graph }
 import ./roles { Role }
-import ./rows { Entry, Event, Form, Happening, Note, Proposal, Term, Wording, lists }
+import ./rows { Entry, Event, Form, Happening, Note, Proposal, Term, Wording, lists, spellings }
 import ./spelling
 
 pub type UserName = Text
@@ -105,7 +106,23 @@ pub fn State.entry(self, word: Str) -> Entry? {
   if @terms.get(word) is some(:accepted(entry)) { entry } else { none }
 }
 
-// The headwords of the entries whose definitions use this word.
+// The basic or accepted word's row, by its headword or one of its forms.
+pub fn State.term_for(self, spelled: Str) -> Term? { @terms.get(try @published_word(spelled)) }
+
+fn State.is_needed(self, spelled: Str) -> Bool { @terms.count_by(it => it.needs, spelled) > 0 }
+
+// The headwords of the entries whose definitions use this word, or one of its forms.
 pub fn State.needed_by(self, word: Str) -> List<Text> {
-  alphabet.sorted(@terms.all_with_key(it => it.needs, word).values().map(term => term.headword()))
+  @entries_using(spellings(word, @terms.get(word)?.forms() else []))
+}
+
+pub fn State.entries_using(self, sought: [Text]) -> List<Text> {
+  var headwords = Map<Text, Text>()
+  for spelled in sought {
+    for row in @terms.all_with_key(it => it.needs, spelled) {
+      headwords[row.key()] = row.value().headword()
+    }
+  }
+
+  alphabet.sorted(headwords.values())
 }

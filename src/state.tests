@@ -437,4 +437,23 @@ test "a word stays while an entry needs it" {
     .contains("need it")
 }
 
+test "a form stays while an entry needs it, and a circle can't pass through one" {
+  var before = sample()
+  before.give_forms("dog", ["dogs", "doggy"])
+  before.terms.put("puppy", entry("puppy", "young dogs", depth: 2))
+  expect entries_lead_down(State {}, before)
+
+  kept = each("dogs", "doggy")
+  var after = copy before
+  after.give_forms("dog", [kept])
+  expect needed_words_stay(before, after) == (kept == "dogs")
+  after.terms.remove("dog")
+  expect not needed_words_stay(before, after)
+
+  var circular = copy before
+  circular.terms.put("dog", entry("dog", each("big puppy", "big dogs"), depth: each(1, 2, 3)))
+  circular.give_forms("dog", ["dogs"])
+  expect not (entries_lead_down(before, circular) and needed_words_stay(before, circular))
+}
+
 expect in_brief(["a", "b", "c", "d", "e", "f", "g"]) == "a, b, c, d, e and 2 more"

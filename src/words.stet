@@ -63,7 +63,7 @@ fn published(db: State, word: Str, entry: Entry) -> PublishedEntry {
 }
 
 fn ladder_from(db: State, start: Str) -> Ladder {
-  reached = graph.reachable([start], word => db.terms.get(word)?.uses())
+  reached = graph.reachable([start], word => db.published_words((try db.terms.get(word)).uses()))
   var by_depth = Map<Int, List<Article>>(), basic_words = List<Text>()
   for word in alphabet.sorted(reached.keys()) {
     match db.terms.get(word) else panic("it was just reached") {
