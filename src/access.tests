@@ -51,7 +51,7 @@ test "nobody outside the team can tell what has been proposed or said" with scen
     (crew, reader) = (team.gather(), joined("rae"))
     crew.publish("cat", "animal")
     _ = worlds.secretly(owner: crew.wren, outsiders: [copy reader, anonymous()], () => {
-      team.propose(crew.wren, "cat", "a small animal")
+      team.propose(crew.wren, "cat", "a small animal", "cats")
       crew.wren.send(Server.history.comment("cat", "Too short."))
       crew.wren.post_call(Server.proposals.propose(team.wording("kitten", "a young cat")))
     })
@@ -59,7 +59,7 @@ test "nobody outside the team can tell what has been proposed or said" with scen
     // These take more arguments than the test can combine by itself.
     guess = team.wording("kitten", "a young cat")
     for outsider in [reader, anonymous()] {
-      expect outsider.send(Server.checking.preview("litter", "kitten", "")) fails _
+      expect outsider.send(Server.checking.preview("litter", "", "kitten", "")) fails _
       expect outsider.send(Server.proposals.reword("kitten", Edit.of(guess, guess))) fails _
       expect outsider.send(Server.dictionary.browse("kitten", "K", 1)).articles.is_empty()
     }

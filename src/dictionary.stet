@@ -17,7 +17,7 @@ pub fn Article.new(db: State, wording: Wording) -> Article {
   word = spelling.key(wording.headword)
   Article {
     headword: wording.headword,
-    definition: marks.apply(wording.definition, used => marks.public_mark(db, used)),
+    definition: marks.apply(wording.definition, used => marks.public_sense(db, used)),
     example: spelling.pieces(wording.example).map(piece => ExamplePiece {
       text: piece.text,
       is_headword: spelling.key(piece.text) == word,
@@ -60,7 +60,7 @@ export query browse(
     page_count,
     entry_count: all.size,
     letters: alphabet.initials(all.map(wording => Text(wording.headword))),
-    is_search_basic: marks.public_mark(db, sought) is :basic,
+    is_search_basic: marks.public_sense(db, sought).mark is :basic,
   }
 }
 

@@ -35,7 +35,7 @@ pub fn State.why_taken(self, viewer: Teammate, word: Str) -> Text? {
     return "“{word}” is a basic word, so it needs no entry."
   }
 
-  open = @proposal(viewer, word) else return @why_not_for(viewer, word, word)
+  open = @proposal(viewer, word) else return @why_not_for(word, word)
   "{@name_of(open.writer_id)} has already proposed “{word}”."
 }
 

@@ -25,6 +25,11 @@ pub fn read_typed(typed: Str, word: Str, field: Str) -> List<Form> {
   found
 }
 
+// Reads a list that's still being typed, passing over whatever isn't a form yet.
+pub fn read_unfinished(typed: Str, word: Str) -> List<Form> {
+  typed.split(',').list().flat_map(part => read_typed(part, word, "") catch _ { [] })
+}
+
 pub fn headword_of(text: Str, field: Str) -> Headword {
   Headword.of(text)
     else fail calls.invalid("“{text.first_bytes(40)}…” is over 40 characters.", field: field)

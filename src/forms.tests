@@ -11,6 +11,7 @@ import ./team { Team, accept, details, propose, read_now, set_forms }
 import ./state { Sighting }
 import ./vocabulary
 import ./words
+import ./workshop
 
 with scenarios, test_tabs
 
@@ -213,5 +214,107 @@ test "if a form is dropped just as an entry that needs it is accepted, only one 
       expect replies.count(reply => reply.status() == 200) == 1
       expect replies.all(reply => reply.status() < 500)
     })
+  })
+}
+
+// ## Checking
+
+fn standings(viewer: TestClient) -> Text {
+  viewer.send(Server.workshop.overview()).summaries
+    .map(it => Text("{it.word} {it.standing.name}"))
+    .join(", ")
+}
+
+fn circles(viewer: TestClient, word: Str) -> List<Text> {
+  viewer.open_tab("/workshop/{word}").texts(css(".circle"))
+}
+
+test "a form is marked as its word is, and the check says whose it is" {
+  play(() => {
+    Team { wren, eve, .. } = gather()
+    propose(wren, "dog", "a big animal", "dogs, dog's, Dogs, dog")
+    propose(wren, "puppy", "one of the young dogs")
+    tab = eve.open_tab("/workshop/puppy")
+    expect tab.texts(css(".marked .mark-pending")) == ["dogs"] and tab.is_disabled("Accept")
+    expect tab.has_text(css(".findings"), "Pending: dogs (dog).")
+    expect standings(eve) == "dog ready, puppy waiting"
+      and not eve.open_tab("/workshop").is_visible("Wanted words")
+    expect accept(eve, "puppy") fails e and e.message.ends_with("or accepted: dogs.")
+
+    tab.click("dogs (dog)")
+    tab.click("Accept")
+    tab.back()
+    expect tab.attribute(css(".marked .mark-accepted"), "data-tip") == "accepted, a form of dog"
+    expect tab.has_text(css(".findings"), "“dogs” is a form of dog.")
+    tab.click("Accept")
+    expect tab.is_visible("This word is in the dictionary.")
+    propose(wren, "firm", "dogged")
+    expect details(wren, "firm").check.unknown == ["dogged"]
+  })
+}
+
+test "a revision that drops a needed form isn't ready, and names the entries that need it" {
+  play(() => {
+    Team { wren, eve, .. } = with_dogs()
+    propose(wren, "dog", "a big animal", "dog's")
+    tab = eve.open_tab("/workshop/dog")
+    expect tab.texts(css(".badge")) == ["Drops a needed form"] and tab.is_disabled("Accept")
+    expect tab.texts(css(".findings li")) == ["It drops “dogs”, which is needed to define puppy."]
+    expect standings(eve) == "dog drops_form"
+
+    propose(wren, "bark", "a dog's one")
+    set_forms(wren, "dog", "dogs")
+    expect standings(eve) == "bark ready, dog ready"
+    accept(eve, "dog")
+    expect details(wren, "bark").check.unknown == ["dog's"]
+  })
+}
+
+test "circles pass through forms, and are spelled out with both" {
+  play(() => {
+    Team { wren, eve, .. } = gather()
+    propose(wren, "cat", "one of the cats", "cats")
+    propose(wren, "hen", "a big chick", "hens")
+    propose(wren, "chick", "one of the young hens")
+    expect circles(eve, "cat") == ["cat → cats (cat)"]
+    expect circles(eve, "hen") == ["hen → chick → hens (hen)"]
+    expect circles(eve, "chick") == ["chick → hens (hen) → chick"]
+    expect standings(eve) == "cat circular, chick circular, hen circular"
+    for word in ["cat", "hen", "chick"] { expect accept(eve, word) fails e and e.kind is :invalid }
+
+    propose(wren, "coop", "hens, hen")
+    expect circles(eve, "coop") == ["coop → hens (hen) → chick → hens (hen)"]
+  })
+}
+
+test "a form that only a revision lists is pending, and leads to the revision's definition" {
+  play(() => {
+    Team { wren, eve, .. } = with_dogs()
+    propose(wren, "dog", "a big pup", "dogs, doggy")
+    propose(wren, "pup", "a small doggy")
+    propose(wren, "pack", "big dogs")
+    expect circles(eve, "pup") == ["pup → doggy (dog) → pup"]
+    expect circles(eve, "dog") == ["dog → pup → doggy (dog)"]
+    expect standings(eve) == "dog circular, pack ready, pup circular"
+
+    team.reword(wren, "dog", "a big animal")
+    expect standings(eve) == "dog ready, pack ready, pup waiting"
+    tab = eve.open_tab("/workshop/Doggy")
+    expect tab.is_visible("This is a form of dog.") and not tab.is_visible("Propose an entry")
+  })
+}
+
+test "the check follows the forms as they're typed, and an example may use one" {
+  play(() => {
+    wren = with_dogs().wren
+    propose(wren, "mouse", "one of the mice", "mice")
+    tab = wren.open_tab("/workshop/mouse")
+    tab.click("Edit")
+    tab.type("Example", "Two mice ran.")
+    lacking = "The example doesn't have the word itself yet."
+    expect tab.texts(css(".circle")) == ["mouse → mice (mouse)"] and not tab.is_visible(lacking)
+    tab.type("Forms", "mouse', dogs")
+    expect tab.texts(css(".marked .mark-unknown")) == ["mice"] and tab.count(css(".circle")) == 0
+    expect tab.is_visible(lacking) and tab.is_visible("“dogs” is already a form of “dog”.")
   })
 }

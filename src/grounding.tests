@@ -33,7 +33,8 @@ fn Trial.accept(edit self, edit tx: Tx, word: Str) {
   wanted[word] = definition.words().list().map(used => Text(used))
   is_allowed = model_is_sound(wanted)
 
-  shown = checking.check_definition(@db, teammate(tx.user_id, tx.role), word, definition)
+  subject = checking.Subject { word, forms: seen.value.wording.forms }
+  shown = checking.check_definition(@db, teammate(tx.user_id, tx.role), subject, definition)
   expect (shown.standing is :ready) == is_allowed
   expect (changed.accept(edit tx, seen) fails _) != is_allowed
   if is_allowed { (@db, @model) = (changed, wanted) }

@@ -4,22 +4,24 @@ import ./state { State }
 
 pub type Mark = basic | accepted | pending | unknown
 
-// A piece of a definition. A gap between two words has no mark, and its `word` is empty.
-pub data Marked { text: Text, word: Text = "", mark: Mark? = none }
+// Where a spelling stands, and the word that it's the headword or a form of. An unknown spelling is
+// its own `word`.
+pub data Sense { mark: Mark, word: Text }
 
-// This is all that someone outside the team may know of a word, so it's never `pending`.
-pub fn public_mark(db: State, word: Str) -> Mark {
-  match db.terms.get(word) {
-    some(:basic(_)) => :basic
-    some(:accepted(_)) => :accepted
-    none => :unknown
-  }
+// A piece of a definition. A gap between two words has no mark, and its `word` is empty.
+pub data Marked { text: Text, word: Text = "", mark: Mark? = none, is_form: Bool = false }
+
+// This is all that someone outside the team may know of a spelling, so it's never `pending`.
+pub fn public_sense(db: State, spelled: Str) -> Sense {
+  word = db.published_word(spelled) else return Sense { mark: :unknown, word: spelled }
+  Sense { mark: if db.terms.get(word) is some(:basic(_)) { :basic } else { :accepted }, word }
 }
 
-pub fn apply(definition: Str, mark_of: fn(Str) -> Mark) -> List<Marked> {
+pub fn apply(definition: Str, sense_of: fn(Str) -> Sense) -> List<Marked> {
   spelling.pieces(definition).map(piece => {
     if not piece.is_word { return Marked { text: piece.text } }
-    word = spelling.key(piece.text)
-    Marked { text: piece.text, word, mark: mark_of(word) }
+    spelled = spelling.key(piece.text)
+    Sense { mark, word } = sense_of(spelled)
+    Marked { text: piece.text, is_form: word != spelled, word, mark }
   })
 }

@@ -81,7 +81,7 @@ fn State.rival(self, word: Str, spelled: Str) -> Text? {
 }
 
 // Returns why `word` can't have this spelling, or none if it can.
-pub fn State.why_not_for(self, _viewer: Teammate, word: Str, spelled: Str) -> Text? {
+fn State.why_not_for(self, word: Str, spelled: Str) -> Text? {
   other = try @rival(word, spelled)
   if other == spelled {
     "“{spelled}” is a word of its own, so it can't be a form."
@@ -90,11 +90,17 @@ pub fn State.why_not_for(self, _viewer: Teammate, word: Str, spelled: Str) -> Te
   }
 }
 
-fn State.refuse_taken_forms(self, writer: Teammate, word: Str, forms: [Form]) {
+pub fn State.why_forms_taken(self, _viewer: Teammate, word: Str, forms: [Form]) -> Text? {
   for form in forms {
-    if @why_not_for(writer, word, form.spelled) is some(reason) {
-      fail calls.invalid(reason, field: "forms")
-    }
+    if @why_not_for(word, form.spelled) is some(reason) { return reason }
+  }
+
+  none
+}
+
+fn State.refuse_taken_forms(self, writer: Teammate, word: Str, forms: [Form]) {
+  if @why_forms_taken(writer, word, forms) is some(reason) {
+    fail calls.invalid(reason, field: "forms")
   }
 }
 

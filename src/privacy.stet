@@ -31,8 +31,9 @@ pub type Query =
   | list_basic
   | look_up(word: Text)
   | open(word: Text)
+  | form_of(word: Text)
   | starting_point(word: Text)
-  | preview(headword: Text, definition: Text, example: Text)
+  | preview(headword: Text, forms: Text, definition: Text, example: Text)
   | overview
   | history(word: Text)
 
@@ -52,9 +53,10 @@ pub fn queries_hide_the_workshop(
     :list_basic => agree(one, other, db => vocabulary.list(visitor, db))
     :look_up(word) => agree(one, other, db => words.look_up(visitor, db, word))
     :open(word) => agree(one, other, db => proposals.open(reader, db, word))
+    :form_of(word) => agree(one, other, db => proposals.form_of(reader, db, word))
     :starting_point(word) => agree(one, other, db => proposals.starting_point(reader, db, word))
-    :preview(headword, definition, example) =>
-      agree(one, other, db => checking.preview(reader, db, headword, definition, example))
+    :preview(headword, forms, definition, example) =>
+      agree(one, other, db => checking.preview(reader, db, headword, forms, definition, example))
     :overview => agree(one, other, db => workshop.overview(reader, db))
     :history(word) => agree(one, other, db => history.of_word(reader, db, word))
   }

@@ -1,7 +1,7 @@
 // What the page calls to read one proposal, and to act on it.
 import calls { Edit, Seen }
 import server/backend { Tx, User }
-import ./checking { Check }
+import ./checking { Check, Subject }
 import ./forms
 import ./rows { Definition, Example, Headword, Note, Wording }
 import ./spelling
@@ -34,10 +34,11 @@ export query open(user: User, db: State, word: Text) -> Details? {
   key = spelling.key(word)
   proposal = try db.proposal(viewer, key)
   revised = db.entry(key)
+  subject = Subject { word: key, forms: proposal.wording.forms }
   Details {
     reading: Reading(key, proposal),
     typed: Typed(proposal.wording),
-    check: checking.check_definition(db, viewer, key, proposal.wording.definition),
+    check: checking.check_definition(db, viewer, subject, proposal.wording.definition),
     published: revised?.wording,
     writer: db.name_of(proposal.writer_id),
     changed: proposal.changed,
@@ -46,6 +47,13 @@ export query open(user: User, db: State, word: Text) -> Details? {
     may_discard: viewer.refusal(:discard, proposal, revised) is none,
     why_not_review: viewer.refusal(:review, proposal, revised).map(reason => Text(reason)),
   }
+}
+
+// Returns the word that this is a form of, even if only a proposal lists it.
+export query form_of(user: User, db: State, word: Text) -> Text? {
+  spelled = spelling.key(word)
+  owner = try db.owner(state.teammate(user.id, user.role), spelled)
+  if owner == spelled { none } else { owner }
 }
 
 // The wording that a new proposal for this word starts from, if it has an entry.

@@ -1,7 +1,7 @@
 // All the open proposals, and the words that they're missing.
 import fields
 import server/backend { User }
-import ./checking { Standing }
+import ./checking { Standing, Subject }
 import ./graph { Graph }
 import ./marks { Marked }
 import ./rows { Proposal }
@@ -42,10 +42,15 @@ export query overview(user: User, db: State) -> Overview {
   }
 
   for word, proposal in proposals {
+    subject = Subject { word, forms: proposal.wording.forms }
     pieces =
-      marks.apply(proposal.wording.definition, used => checking.mark_in(db, viewer, word, used))
+      marks.apply(proposal.wording.definition, used => checking.sense_in(db, viewer, subject, used))
     standing = if proposal.return_note is none {
-      checking.standing_of(pieces.filter_map(piece => piece.mark), circular.has(word))
+      checking.standing_of(
+        pieces.filter_map(piece => piece.mark),
+        is_circular: circular.has(word),
+        drops_form: not db.needed_forms_dropped(word, subject.forms).is_empty(),
+      )
     } else {
       Standing.returned
     }
@@ -71,11 +76,14 @@ export query overview(user: User, db: State) -> Overview {
 fn find_circular(db: State, viewer: Teammate, proposals: Map<Text, Proposal>) -> Set<Text> {
   var proposed = Graph(), starts = proposals.keys()
   for word, proposal in proposals {
-    proposed[word] = spelling.words_in(proposal.wording.definition)
+    proposed[word] = destinations(db, viewer, spelling.words_in(proposal.wording.definition))
     starts.extend(proposed[word])
   }
 
-  definitions = graph.reachable(starts, word => checking.uses_of(db, viewer, word))
+  definitions = graph.reachable(
+    starts,
+    place => destinations(db, viewer, try checking.uses_at(db, viewer, place)),
+  )
   clear = graph.depths(definitions)
   var circular = Set<Text>()
   for word, uses in proposed {
@@ -87,14 +95,16 @@ fn find_circular(db: State, viewer: Teammate, proposals: Map<Text, Proposal>) ->
   circular
 }
 
+fn destinations(db: State, viewer: Teammate, uses: [Text]) -> List<Text> {
+  uses.filter_map(used => checking.destination(db, viewer, used))
+}
+
 // The words that hold up the most proposals come first.
 fn most_wanted(db: State, viewer: Teammate, proposals: Map<Text, Proposal>) -> List<Wanted> {
   var users = Map<Text, List<Text>>()
   for word, proposal in proposals {
     for used in spelling.words_in(proposal.wording.definition) {
-      if checking.mark_in(db, viewer, word, used) is :unknown {
-        users.get_or_insert(used, []).push(word)
-      }
+      if db.owner(viewer, used) is none { users.get_or_insert(used, []).push(word) }
     }
   }
 

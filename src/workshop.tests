@@ -35,8 +35,8 @@ test "each proposal is listed with where it stands, the ready ones first" {
     expect tab.texts(css("td.wide-only")).join(" ") == "wren eve wren wren wren eve wren wren wren"
     expect tab.texts(css("td small")) == ["revision"]
     expect tab.texts(css(".stats dt")).join(", ")
-      == "Ready, Proposals with pending words, Proposals with unknown words, Circular, Returned"
-    expect tab.texts(css(".stats dd")) == ["2", "1", "1", "4", "1"]
+      == "Ready, Proposals with pending words, Proposals with unknown words, Circular, Drops a needed form, Returned"
+    expect tab.texts(css(".stats dd")) == ["2", "1", "1", "4", "0", "1"]
     expect tab.texts(css("td .mark-pending")) == ["lion", "tiny", "hot", "cold", "cold"]
     expect tab.texts(css(".wanted h3")) == ["wild", "red"]
     expect tab.texts(css(".wanted small")) == ["for fox, icy", "for fox"]

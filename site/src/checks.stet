@@ -1,7 +1,7 @@
 // How the check of a definition is shown to the team.
 import icons { Icon }
+import ../../share/usage { Usage }
 import ../../src/checking { Check, Standing }
-import ../../src/graph { Circle }
 import ../../src/marks { Mark, Marked }
 
 pub table label_of(standing: Standing) -> Str {
@@ -9,14 +9,15 @@ pub table label_of(standing: Standing) -> Str {
   :waiting       => "Pending words"
   :unknown_words => "Unknown words"
   :circular      => "Circular"
+  :drops_form    => "Drops a needed form"
   :returned      => "Returned"
 }
 
 table tone_of(standing: Standing) -> Literal {
-  :ready                      => "success"
-  :waiting                    => "warning"
-  :unknown_words or :circular => "danger"
-  :returned                   => "primary"
+  :ready                                     => "success"
+  :waiting                                   => "warning"
+  :unknown_words or :circular or :drops_form => "danger"
+  :returned                                  => "primary"
 }
 
 pub view StandingBadge(standing: Standing) {
@@ -27,7 +28,8 @@ pub view MarkedText(pieces: [Marked]) {
   <p class="definition marked">
     for at, piece in pieces key at {
       if piece.mark is some(mark) {
-        <span class="mark mark-{mark.name}" data-tip={mark.name}>{piece.text}</span>
+        tip: Text = if piece.is_form { "{mark.name}, a form of {piece.word}" } else { mark.name }
+        <span class="mark mark-{mark.name}" data-tip={tip}>{piece.text}</span>
       } else {
         {piece.text}
       }
@@ -44,6 +46,15 @@ pub view Legend() {
 // Says in words what the marks show, and what to do about it.
 pub view Findings(check: Check) {
   <ul class="findings">
+    for dropped in check.dropped {
+      <li>
+        <Icon name={icons.unlink} class="danger"/>
+        <p>
+          <strong>"It drops “{dropped.form}”, "</strong> "which is needed to define "
+          <WorkshopLinks words={dropped.needed_by}/> "."
+        </p>
+      </li>
+    }
     if not check.circles.is_empty() {
       <li>
         <Icon name={icons.refresh_cw} class="danger"/>
@@ -66,8 +77,23 @@ pub view Findings(check: Check) {
       <li>
         <Icon name={icons.hourglass} class="warning"/>
         <p>
-          <strong>"Pending: "</strong> <WorkshopLinks words={check.pending}/>
+          <strong>"Pending: "</strong>
+          for at, used in check.pending key at {
+            if at > 0 { ", " }
+            <a href="/workshop/{used.word}">{used.label()}</a>
+          }
           ". This entry has to wait for theirs."
+        </p>
+      </li>
+    }
+    if not check.forms.is_empty() {
+      <li>
+        <Icon name={icons.link} class="muted"/>
+        <p>
+          for at, used in check.forms key at {
+            if at > 0 { " " }
+            "“{used.spelled}” is a form of " <a href="/workshop/{used.word}">{used.word}</a> "."
+          }
         </p>
       </li>
     }
@@ -80,11 +106,13 @@ pub view Findings(check: Check) {
   </ul>
 }
 
-view CircleTrail(circle: Circle) {
+view CircleTrail(circle: [Usage]) {
   <p class="circle">
-    for at, word in circle.words key at {
+    for at, used in circle key at {
       if at > 0 { " → " }
-      <a href="/workshop/{word}" class.repeated={circle.words.last() == word}>{word}</a>
+      <a href="/workshop/{used.word}" class.repeated={circle.last()?.word == used.word}>
+        {used.label()}
+      </a>
     }
   </p>
 }

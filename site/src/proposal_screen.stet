@@ -21,6 +21,7 @@ import ./review { ReviewButtons }
 view ProposalScreen(word: Text) at "/workshop/{word}" in Shell {
   live open = await Server.proposals.open(word)
   live published = await Server.words.look_up(word)
+  live form_of = await Server.proposals.form_of(word)
   live lines = await Server.history.of_word(word)
   live last_open = calls.keep_previous(@open)
 
@@ -31,12 +32,21 @@ view ProposalScreen(word: Text) at "/workshop/{word}" in Shell {
       if @last_open.value is some(details) {
         <LatestProposal details={details} is_open={@open is not none}/>
       }
-      if @open is none { <NoProposal word={word} published={@published}/> }
+      if @form_of is some(owner) {
+        <FormOf form={word} owner={owner}/>
+      } else if @open is none {
+        <NoProposal word={word} published={@published}/>
+      }
     </div>
     if not @lines.is_empty() {
       <aside class="stack"><HistoryPanel word={word} lines={@lines}/></aside>
     }
   </div>
+}
+
+view FormOf(form: Str, owner: Str) {
+  <h1 class="headword">{form}</h1>
+  <p>"This is a form of " <a href="/workshop/{owner}">{owner}</a> "."</p>
 }
 
 view NoProposal(word: Str, published: PublishedWord?) {

@@ -47,8 +47,12 @@ view NewProposalForm(word: Str, published: Typed?) {
 
 // `children` are the form's buttons.
 pub view WordingFields(edit draft: Draft<Typed>, is_new: Bool, children: view()) {
-  live latest =
-    Server.checking.preview(@draft.headword.text(), @draft.definition.text(), @draft.example.text())
+  live latest = Server.checking.preview(
+    @draft.headword.text(),
+    @draft.forms.text(),
+    @draft.definition.text(),
+    @draft.example.text(),
+  )
   live preview = calls.keep_previous(@latest)
 
   <div class="desk">
@@ -68,6 +72,7 @@ pub view WordingFields(edit draft: Draft<Typed>, is_new: Bool, children: view())
         autocapitalize="none"
         autocomplete="off"
       />
+      if @preview.value?.why_form_taken is some(reason) { <p class="alert warning">{reason}</p> }
       <div>
         <label>
           "Definition"
@@ -88,7 +93,7 @@ pub view WordingFields(edit draft: Draft<Typed>, is_new: Bool, children: view())
         <Findings check={checked.check}/>
       } else {
         <p class="muted">
-          "As you write the definition, each word is marked here. Spellings have to match exactly, so “dogs” isn't “dog”."
+          "As you write the definition, each word is marked here. Spellings have to match exactly, so “dogs” only counts if “dog” lists it as a form."
         </p>
       }
       <Legend/>
