@@ -36,10 +36,7 @@ pub fn headword_of(text: Str, field: Str) -> Headword {
 }
 
 pub fn within_limit(forms: [Form], word: Str, field: Str) -> Forms {
-  Forms.of(forms) else fail calls.invalid(
-    "A word can have up to 12 forms, and “{word}” would have {forms.size}.",
-    field: field,
-  )
+  Forms.of(forms) else fail calls.invalid("“{word}” can't have more than 12 forms.", field: field)
 }
 
 expect read_typed(" dogs, dog’s,, Dogs, dog's, DOG, ", "dog", "")

@@ -52,7 +52,7 @@ test "a word has up to 12 different forms, each of one word" {
     wren = gather().wren
     expect propose(wren, "hound", "animal", "big dogs") fails e and e.field == "forms"
     expect propose(wren, "hound", "animal", numbered("h", 13)) fails e
-      and e.message == "A word can have up to 12 forms, and “hound” would have 13."
+      and e.message == "“hound” can't have more than 12 forms."
     propose(wren, "hound", "animal", "{numbered("h", 12)}, H0, hound")
     expect details(wren, "hound").typed.forms == numbered("h", 12)
   })
@@ -316,5 +316,110 @@ test "the check follows the forms as they're typed, and an example may use one" 
     tab.type("Forms", "mouse', dogs")
     expect tab.texts(css(".marked .mark-unknown")) == ["mice"] and tab.count(css(".circle")) == 0
     expect tab.is_visible(lacking) and tab.is_visible("“dogs” is already a form of “dog”.")
+  })
+}
+
+// ## Basic words' forms
+
+fn paste(chief: TestClient, lines: Str) -> Text {
+  tab = chief.open_tab("/basic")
+  tab.type("Words to add", lines)
+  tab.click("Add words")
+  tab.texts(css("form .alert, form .field-error")).join(" ")
+}
+
+fn forms_of(viewer: TestClient, word: Str) -> Text? {
+  (try viewer.send(Server.words.look_up(word))).forms.map(form => form.text[..]).join(" ")
+}
+
+test "a paste gives a basic word forms, which stay while an entry needs them" {
+  play(() => {
+    crew = with_dogs()
+    _ = paste(crew.chief, "is")
+    crew.publish("kitten", "one is young")
+    expect paste(crew.chief, "be = am, is, are, dogs")
+      == "Added 1 word and 3 forms. No longer words of their own: is (be). "
+        + "Skipped those that belong to another word: dogs (dog)."
+    expect open_tab("/words/kitten").texts(css(".ground a")) == ["be", "one", "young"]
+    expect not open_tab("/basic").texts(css("dd a")).has("is")
+    propose(crew.wren, "cub", "one am young")
+    expect details(crew.wren, "cub").check.standing is :ready
+
+    tab = crew.chief.open_tab("/words/be")
+    expect tab.is_visible("Forms: am, is, are") and tab.texts(css("aside li")) == ["kitten"]
+    for form in ["am", "is"] {
+      tab.click("Remove {form}")
+      tab.click("Remove it")
+    }
+
+    expect tab.has_text(css("#notices"), "“is” has to stay, since it's needed to define kitten.")
+    expect tab.is_visible("Forms: is, are") and details(crew.wren, "cub").check.unknown == ["am"]
+    expect withdraw(crew.chief, "be") fails e and e.message.ends_with("needed to define kitten.")
+  })
+}
+
+test "a bad line refuses the whole paste" {
+  (line, reason) = each(
+    ("= was", "just one word before"),
+    ("to be = was", "just one word before"),
+    ("be, = was", "just one word before"),
+    ("be = was = were", "isn't a single word"),
+    ("be = has been", "isn't a single word"),
+    ("be = {"z".repeat(41)}", "over 40 characters"),
+    ("be = {numbered("b", 13)}", "more than 12 forms"),
+    ("go = {numbered("g", 11)}", "more than 12 forms"),
+  )
+
+  play(() => {
+    chief = gather().chief
+    before = chief.send(Server.vocabulary.list())
+    expect paste(chief, "tree\ngo = goes, one\n{line}").contains(reason)
+    expect chief.send(Server.vocabulary.list()) == before
+  })
+}
+
+test "a paste adds to a word's forms line by line, and says what it skips" {
+  play(() => {
+    Team { wren, chief, .. } = with_dogs()
+    propose(wren, "leaf", "a small one", "leaves")
+    expect paste(chief, "I=I'm\ngo = goes\ntree; bush\nGo = Goes, went, go,\nbig =")
+      == "Added 4 words and 3 forms. 1 was basic already."
+    expect (forms_of(chief, "i"), forms_of(chief, "go")) == (some("I'm"), some("goes went"))
+
+    expect paste(chief, "be = go, went, dog, leaf, leaves, was\ngoes")
+      == "Added 1 word and 1 form. Skipped those that belong to another word: "
+        + "go, went (go), dog, leaf, leaves (leaf), goes (go)."
+    expect paste(chief, "dog = doggy\nleaf = leafy\nleaves = x\nwent = tree")
+      == "Added 0 words. Skipped the whole line for those that are an entry, a proposal or a form: "
+        + "dog, leaf, leaves (leaf), went (go)."
+    expect forms_of(chief, "tree") == "" and forms_of(chief, "dog") == "dogs dog's"
+
+    // What's skipped or already there doesn't count toward the 12.
+    _ = paste(chief, "go = goes, dogs, {numbered("g", 10)}")
+    expect forms_of(chief, "go")?.ends_with("g9") == true
+  })
+}
+
+test "only the chief editor removes a form, and only from a basic word" {
+  play(() => {
+    Team { eve, chief, .. } = with_dogs()
+    _ = paste(chief, "go = goes")
+    expect not eve.open_tab("/words/go").is_visible("Remove goes")
+    expect eve.send(Server.vocabulary.remove_form("go", "goes")) fails e and e.kind is :forbidden
+    expect not chief.open_tab("/words/dog").is_visible("Remove dog's")
+    for (word, form) in [("dog", "dog's"), ("big", "goes"), ("go", "go")] {
+      expect chief.send(Server.vocabulary.remove_form(word, form)) fails e and e.kind is :not_found
+    }
+  })
+}
+
+test "a basic word is withdrawn with its forms, but not if they've changed since they were seen" {
+  play(() => {
+    Team { wren, chief, .. } = gather()
+    seen = sighting(chief, "big")
+    _ = paste(chief, "big = bigger")
+    expect chief.send(Server.words.withdraw(seen)) fails e and e.code == "changed_elsewhere"
+    withdraw(chief, "big")
+    propose(wren, "bigger", "not small")
   })
 }

@@ -71,6 +71,7 @@ fn agree<T, E>(one: State, other: State, ask: fn(State) -> T fails E) -> ProofOn
 
 pub type Mutation =
   | add_basic(WordList)
+  | remove_form(word: Text, form: Text)
   | withdraw(Seen<Sighting>)
   | propose(Typed)
   | reword(word: Text, change: Edit<Typed>)
@@ -97,6 +98,7 @@ pub fn mutations_hide_the_workshop(
 fn send(edit db: State, edit tx: Tx, mutation: Mutation) {
   match mutation {
     :add_basic(list) => _ = vocabulary.add(edit db, edit tx, list)
+    :remove_form(word, form) => vocabulary.remove_form(edit db, edit tx, word, form)
     :withdraw(seen) => words.withdraw(edit db, edit tx, seen)
     :propose(wording) => _ = proposals.propose(edit db, edit tx, wording)
     :reword(word, change) => _ = proposals.reword(edit db, edit tx, word, change)

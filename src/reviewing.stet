@@ -61,10 +61,15 @@ fn State.proposal_to_review(self, tx: Tx, seen: Seen<Reading>) -> Proposal {
   proposal
 }
 
-// A term as someone saw it when they chose to withdraw it. A basic word has no wording.
-pub data Sighting { word: Text, wording: Wording? }
+// A term as someone saw it when they chose to withdraw it. A basic word has no wording, and an
+// entry's forms are in its own.
+pub data Sighting { word: Text, wording: Wording?, basic_forms: List<Form> = [] }
 
 pub fn State.sighting(self, word: Str) -> Sighting {
+  if @terms.get(word) is some(:basic(listed)) {
+    return Sighting { word, wording: none, basic_forms: listed.forms }
+  }
+
   Sighting { word, wording: @entry(word)?.wording }
 }
 
@@ -75,9 +80,12 @@ pub fn State.withdraw(edit self, edit tx: Tx, seen: Seen<Sighting>) {
 
   spec may_withdraw = match (old @terms).row(seen.value.word) {
     none => false
-    some(:basic(_)) => old tx.role >= Role.chief.rank() and seen.value.wording is none
-    some(:accepted(entry)) =>
-      old tx.role >= Role.editor.rank() and seen.value.wording == entry.wording
+    some(:basic(listed)) => old tx.role >= Role.chief.rank()
+      and seen.value.wording is none
+      and seen.value.basic_forms == listed.forms
+    some(:accepted(entry)) => old tx.role >= Role.editor.rank()
+      and seen.value.wording == entry.wording
+      and seen.value.basic_forms.is_empty()
   }
 
   // It succeeds just when the caller may withdraw the word as they saw it, and no entry needs it

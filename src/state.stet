@@ -4,6 +4,7 @@ part access
 part drafting
 part filing
 part grounding
+part listing
 part owning
 part recording
 part reviewing
@@ -15,9 +16,13 @@ import server/saved_state { Tx }
 import server/store
 import ../share/usage { Usage }
 import ./alphabet
+import ./forms as typed_forms
 import ./graph { Depth, Graph }
 import ./roles { Role }
-import ./rows { Entry, Event, Form, Happening, Note, Proposal, Term, Wording, lists, spellings }
+import ./rows {
+  BasicWord, Entry, Event, Form, Forms, Happening, Headword, Note, Proposal, Term, Wording, lists,
+  spellings,
+}
 import ./spelling
 
 pub type UserName = Text

@@ -98,6 +98,7 @@ test "only the chief editor changes the basic vocabulary" {
   role = each(Role.all)
   rule = if role is :chief { "" } else { "only the chief editor changes the basic vocabulary" }
   expect broken_by("ann", role, db => db.terms.put("the", basic("the"))) == rule
+  expect broken_by("ann", role, db => db.give_forms("big", ["bigger"])) == rule
   expect broken_by("ann", role, db => db.take_down("small", "ann")) == rule
 }
 
@@ -240,6 +241,22 @@ test "each deed needs one line of history, under its own word" {
   expect changes_are_recorded(before, after)
   after.add_line(word, "eve", line_for(deed), id: "3")
   expect changes_are_recorded(before, after) == (deed is :comment)
+}
+
+test "a basic word goes without a line of history only by becoming a basic word's form" {
+  owner = each("big", "dog", "cat")
+  var after = sample()
+  after.terms.remove("small")
+  after.give_forms(owner, ["small"])
+  if owner != "big" { after.add_line(owner, "eve", :accepted) }
+  expect changes_are_recorded(sample(), after) == (owner == "big")
+}
+
+test "an entry can't become a basic word's form without a line of history" {
+  var after = sample()
+  after.terms.remove("puppy")
+  after.give_forms("big", ["puppy"])
+  expect not changes_are_recorded(sample(), after)
 }
 
 test "one line of history can't cover two deeds" {

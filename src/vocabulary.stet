@@ -1,25 +1,14 @@
 // The basic vocabulary: the words that learners already know, which the chief editor lists.
 import calls
 import server/backend { Tx, User }
-import ../share/usage { Usage }
 import ./alphabet
 import ./forms
-import ./rows { BasicWord, Headword }
 import ./spelling
-import ./state { State }
+import ./state { Addition, Pasted, State }
 
 pub data Letter { key letter: Text, headwords: List<Text> }
 
 pub type WordList = Text where it.char_count() <= 50_000, "Add up to 50,000 characters at a time."
-
-// `skipped` has the words that the team has defined, or is defining, and `taken` has the
-// spellings that were skipped because they're another word's.
-pub data Addition {
-  added: Int = 0,
-  already_basic: Int = 0,
-  skipped: List<Text> = [],
-  taken: List<Usage> = [],
-}
 
 export query list(_: User?, db: State) -> List<Letter> by anyone {
   basic = db.terms.all().values().filter(term => term is :basic(_)).map(term => term.headword())
@@ -31,49 +20,51 @@ export query list(_: User?, db: State) -> List<Letter> by anyone {
   letters.map((letter, headwords) => Letter { letter, headwords })
 }
 
-// The words may be separated by anything, so a list can be pasted as it is.
+// The words may be separated by anything, so a list can be pasted as it is. A line such as
+// "be = am, is, are" gives a word forms.
 export mutation add(edit db: State, edit tx: Tx, words: WordList) -> Addition {
   state.permit(tx.role, :edit_vocabulary)
-  chief = state.teammate(tx.user_id, tx.role)
-  var addition = Addition {}
-  for word, headword in read_list(words) {
-    // No term is replaced, and only basic words are added.
-    invariant every other: Text {
-      db.terms.row(other) == (old db).terms.row(other)
-        or ((old db).terms.row(other) is none and db.terms.row(other) is some(:basic(_)))
-    }
-
-    if db.entry(word) is not none or db.proposal(chief, word) is not none {
-      addition.skipped.push(headword)
-    } else if db.terms.has(word) {
-      addition.already_basic += 1
-    } else if db.owner(chief, word) is some(owner) {
-      addition.taken.push(Usage { spelled: word, word: owner })
-    } else {
-      db.terms.insert(word, :basic(BasicWord { headword }))
-      addition.added += 1
-    }
-  }
-
-  addition
+  db.add_basic(tx, read_list(words))
 }
 
-// Returns each word as it was first written, by its key.
-fn read_list(words: Str) -> Map<Text, Headword> {
+export mutation remove_form(edit db: State, edit tx: Tx, word: Text, form: Text) {
+  db.remove_basic_form(tx, spelling.key(word), spelling.key(form))
+}
+
+fn read_list(words: Str) -> List<Pasted> {
   claim if succeeds {
-    every word, headword in result { spelling.spells(headword, word) }
+    every pasted in result { pasted.is_as_shown() }
   }
 
-  var headwords = Map<Text, Headword>()
-  for piece in spelling.pieces(words) {
-    if not piece.is_word { continue }
-    headword = forms.headword_of(piece.text, "words")
-    _ = headwords.get_or_insert(spelling.key(headword), headword)
+  var found = List<Pasted>()
+  for line in words.lines() {
+    (before, after) = line.cut('=')
+    if after is some(typed_forms) {
+      found.push(read_line(before, typed_forms))
+      continue
+    }
+
+    for piece in spelling.pieces(line) {
+      if not piece.is_word { continue }
+      headword = forms.headword_of(piece.text, "words")
+      found.push(Pasted { word: spelling.key(headword), headword, forms: none })
+    }
   }
 
-  if headwords.size == 0 {
+  if found.is_empty() {
     fail calls.invalid("Enter at least one word.", field: "words")
   }
 
-  headwords
+  found
+}
+
+fn read_line(before: Str, typed_forms: Str) -> Pasted {
+  if not spelling.is_one_word(before) {
+    shown = spelling.tidy("{before}={typed_forms}").first_bytes(80)
+    fail calls.invalid("Put just one word before “=”, in the line “{shown}”.", field: "words")
+  }
+
+  headword = forms.headword_of(spelling.tidy(before), "words")
+  word = spelling.key(headword)
+  Pasted { word, headword, forms: forms.read_typed(typed_forms, word, "words") }
 }

@@ -89,3 +89,6 @@ test "if a word is made basic just as it's proposed, only one of the two happens
     })
   })
 }
+
+expect read_list("be = am\r\na, an\r\n").map(pasted => (copy pasted.word, pasted.forms?.size))
+  == [("be", some(1)), ("a", none), ("an", none)]

@@ -4,7 +4,7 @@ import server/backend { Tx, User }
 import ./alphabet
 import ./dictionary { Article }
 import ./graph
-import ./rows { Entry }
+import ./rows { Entry, Form }
 import ./spelling
 import ./state { Sighting, State }
 
@@ -12,9 +12,11 @@ import ./state { Sighting, State }
 pub data PublishedWord {
   sighting: Sighting,
   headword: Text,
+  forms: List<Form>,
   entry: PublishedEntry?,
   needed_by: List<Text>,
   may_withdraw: Bool,  // Whether the viewer's role allows it, once nothing needs the word.
+  may_remove_forms: Bool,
 }
 
 pub data PublishedEntry {
@@ -37,9 +39,13 @@ export query look_up(user: User?, db: State, word: Text) -> PublishedWord? by an
   PublishedWord {
     sighting: db.sighting(key),
     headword: term.headword(),
+    forms: term.forms(),
     entry: db.entry(key).map(entry => published(db, key, entry)),
     needed_by: db.needed_by(key),
     may_withdraw: user is some(member) and state.may(member.role, state.withdrawal_of(term)),
+    may_remove_forms: term is :basic(_)
+      and user is some(chief)
+      and state.may(chief.role, :edit_vocabulary),
   }
 }
 

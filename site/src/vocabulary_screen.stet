@@ -2,7 +2,8 @@
 import text_search
 import ../../share/usage
 import ../../src/account
-import ../../src/vocabulary { Addition, Letter }
+import ../../src/state { Addition }
+import ../../src/vocabulary { Letter }
 import ./layout { Shell }
 
 view VocabularyScreen(edit search: Text = "") at "/basic" in Shell {
@@ -70,14 +71,14 @@ view AddWordsForm() {
           name="words"
           required
           autocapitalize="none"
-          placeholder="a, an, the, go, goes, went"
+          placeholder="a, an, the\nbe = am, is, are"
         ></textarea>
       </label>
     </div>
     <div class="row">
       <button class="primary">"Add words"</button>
       <p class="muted">
-        "Spellings must match exactly, so list each form. To withdraw a word, open it below."
+        "Spellings must match exactly, so give a word its forms on a line of its own, as in “go = goes, went”. To withdraw a word or remove a form, open the word below."
       </p>
     </div>
     if not @report.is_empty() { <p role="status" class="alert">{@report}</p> }
@@ -85,9 +86,18 @@ view AddWordsForm() {
 }
 
 fn describe(addition: Addition) -> Text {
-  var report: Text = "Added {addition.added.with_noun("word", "words")}."
+  var report: Text = "Added {addition.added.with_noun("word", "words")}"
+  if addition.forms_added > 0 {
+    report += " and {addition.forms_added.with_noun("form", "forms")}"
+  }
+
+  report += "."
   if addition.already_basic > 0 {
     report += " {addition.already_basic.with_noun("was", "were")} basic already."
+  }
+
+  if not addition.made_forms.is_empty() {
+    report += " No longer words of their own: {usage.labels(addition.made_forms)}."
   }
 
   if not addition.skipped.is_empty() {
@@ -96,6 +106,11 @@ fn describe(addition: Addition) -> Text {
 
   if not addition.taken.is_empty() {
     report += " Skipped those that belong to another word: {usage.labels(addition.taken)}."
+  }
+
+  if not addition.skipped_lines.is_empty() {
+    lines = usage.labels(addition.skipped_lines)
+    report += " Skipped the whole line for those that are an entry, a proposal or a form: {lines}."
   }
 
   report

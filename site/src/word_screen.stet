@@ -4,6 +4,7 @@ import icons { Icon }
 import locale
 import widgets/dialog
 import ../../src/account
+import ../../src/vocabulary
 import ../../src/words { Ladder, PublishedEntry, PublishedWord }
 import ./articles
 import ./layout { Shell }
@@ -17,6 +18,7 @@ view WordScreen(word: Text) at "/words/{word}" in Shell {
     <div class="with-margin">
       <div class="stack">
         <h1 class="headword">{published.headword}</h1>
+        <articles.Forms forms={published.forms}/>
         if published.entry is some(entry) {
           <FullEntry entry={entry}/>
         } else {
@@ -28,6 +30,9 @@ view WordScreen(word: Text) at "/words/{word}" in Shell {
       <aside class="stack">
         <NeededBy published={published}/>
         if @viewer.is_on_team and published.entry is not none { <WorkshopButton word={word}/> }
+        if published.may_remove_forms and not published.forms.is_empty() {
+          <FormRemoval published={published}/>
+        }
         if published.may_withdraw { <Withdrawal published={published}/> }
       </aside>
     </div>
@@ -89,6 +94,33 @@ view NeededBy(published: PublishedWord) {
       <p class="muted">"No entry uses this word yet."</p>
     } else {
       <WordLinks headwords={published.needed_by}/>
+    }
+  </div>
+}
+
+view FormRemoval(published: PublishedWord) {
+  <div class="card stack">
+    <h2>"Forms"</h2>
+    for listed in published.forms key listed.spelled {
+      <div class="row">
+        {listed.text}
+        <button
+          class="small ghost end"
+          aria-label="Remove {listed.text}"
+          on.click={
+            if await dialog.confirm(
+              "Remove the form “{listed.text}”?",
+              detail: "Proposals that use it won't be ready.",
+              accept: "Remove it",
+              is_destructive: true,
+            ) {
+              await Server.vocabulary.remove_form(published.sighting.word, listed.spelled)
+            }
+          }
+        >
+          "Remove"
+        </button>
+      </div>
     }
   </div>
 }

@@ -1,0 +1,96 @@
+// The changes that the chief editor makes to the basic vocabulary, apart from withdrawing a word.
+part of state
+
+// A word from a paste. `forms` is none unless it came before an "=".
+pub data Pasted { word: Text, headword: Headword, forms: List<Form>? }
+
+pub spec fn Pasted.is_as_shown(self) -> Bool {
+  spelling.spells(@headword, @word) and if @forms is some(listed) { are_as_shown(listed) }
+}
+
+pub data Addition {
+  added: Int = 0,
+  already_basic: Int = 0,
+  forms_added: Int = 0,
+  made_forms: List<Usage> = [],     // Basic words that are now forms.
+  skipped: List<Text> = [],         // Words that the team has defined, or is defining.
+  taken: List<Usage> = [],          // Spellings that were skipped because they're another word's.
+  skipped_lines: List<Usage> = [],  // What came before the "=" of each line that was skipped.
+}
+
+pub fn State.add_basic(edit self, tx: Tx, paste: [Pasted]) -> Addition {
+  proved require every pasted in paste { pasted.is_as_shown() }
+
+  permit(tx.role, :edit_vocabulary)
+  chief = teammate(tx.user_id, tx.role)
+  var addition = Addition {}, seen = Set<Text>()
+  for Pasted { word, headword, forms: listed } in paste {
+    is_repeat = seen.has(word)
+    seen.add(word)
+    if is_repeat and listed is none { continue }
+
+    if @terms.get(word) is some(:basic(_)) {
+      if not is_repeat { addition.already_basic += 1 }
+    } else if @owner(chief, word) is some(owner) {
+      if listed is not none {
+        addition.skipped_lines.push(Usage { spelled: word, word: owner })
+      } else if owner == word {
+        addition.skipped.push(headword)
+      } else {
+        addition.taken.push(Usage { spelled: word, word: owner })
+      }
+
+      continue
+    } else {
+      @terms.insert(word, :basic(BasicWord { headword }))
+      addition.added += 1
+    }
+
+    for form in listed else [] { @add_basic_form(chief, word, form, edit addition) }
+  }
+
+  addition
+}
+
+fn State.add_basic_form(
+  edit self,
+  chief: Teammate,
+  word: Str,
+  form: Form,
+  edit addition: Addition,
+) {
+  some(:basic(listed)) = @terms.get(word) else panic("its line has just listed it")
+  if @owner(chief, form.spelled) is some(owner) {
+    if owner == word { return }
+    is_bare_basic_word = @terms.get(form.spelled) is some(:basic(other)) and other.forms.is_empty()
+    if not is_bare_basic_word {
+      addition.taken.push(Usage { spelled: form.spelled, word: owner })
+      return
+    }
+
+    // The entries that used it as a word now use it as a form, which is just as basic.
+    @terms.remove(form.spelled)
+    addition.made_forms.push(Usage { spelled: form.spelled, word })
+  }
+
+  more = typed_forms.within_limit(listed.forms + [form], word, "words")
+  @terms.put(word, :basic(BasicWord { ..listed, forms: more }))
+  addition.forms_added += 1
+}
+
+pub fn State.remove_basic_form(edit self, tx: Tx, word: Str, spelled: Str) {
+  spec may_remove = tx.role >= Role.chief.rank()
+    and (old @terms).row(word) is some(:basic(was))
+    and lists(was.forms, spelled)
+
+  // It succeeds just when the chief editor names a basic word's form, and no entry needs that.
+  claim succeeds == (may_remove and not (old self).is_used(spelled))
+
+  permit(tx.role, :edit_vocabulary)
+  gone = calls.not_found("That's no longer a form of this basic word.")
+  some(:basic(listed)) = @terms.get(word) else fail gone
+  if not lists(listed.forms, spelled) { fail gone }
+  kept = Forms(listed.forms.filter(form => form.spelled != spelled))
+  @refuse_to_drop_needed_forms(word, kept)
+  @terms.put(word, :basic(BasicWord { ..listed, forms: kept }))
+}
