@@ -62,6 +62,8 @@ test "nobody outside the team can tell what has been proposed or said" with scen
       expect outsider.send(Server.checking.preview("litter", "", "kitten", "")) fails _
       expect outsider.send(Server.proposals.reword("kitten", Edit.of(guess, guess))) fails _
       expect outsider.send(Server.dictionary.browse("kitten", "K", 1)).articles.is_empty()
+      expect outsider.send(Server.dictionary.browse("cats", "", 1)).articles.is_empty()
+      expect outsider.send(Server.words.look_up("cats")) is none
     }
   })
 }

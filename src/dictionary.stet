@@ -2,25 +2,35 @@
 import text_search
 import extra/text_order
 import server/backend { User }
+import ../share/usage { Usage }
 import ./alphabet
 import ./marks { Marked }
-import ./rows { Wording }
+import ./rows { Form, Wording, lists }
 import ./spelling
 import ./state { State }
 
 // An entry as a reader sees it.
-pub data Article { key headword: Text, definition: List<Marked>, example: List<ExamplePiece> }
+pub data Article {
+  key headword: Text,
+  forms: List<Form>,
+  definition: List<Marked>,
+  example: List<ExamplePiece>,
+}
 
-pub data ExamplePiece { text: Text, is_headword: Bool }
+pub data ExamplePiece { text: Text, is_the_word: Bool }
 
 pub fn Article.new(db: State, wording: Wording) -> Article {
   word = spelling.key(wording.headword)
   Article {
     headword: wording.headword,
+    forms: wording.forms,
     definition: marks.apply(wording.definition, used => marks.public_sense(db, used)),
-    example: spelling.pieces(wording.example).map(piece => ExamplePiece {
-      text: piece.text,
-      is_headword: spelling.key(piece.text) == word,
+    example: spelling.pieces(wording.example).map(piece => {
+      spelled = spelling.key(piece.text)
+      ExamplePiece {
+        text: piece.text,
+        is_the_word: spelled == word or lists(wording.forms, spelled),
+      }
     }),
   }
 }
@@ -32,7 +42,7 @@ pub data Listing {
   page_count: Size,
   entry_count: Int,
   letters: List<Text>,
-  is_search_basic: Bool,
+  basic_match: Usage?,  // The basic word that has what was sought as its headword or a form.
 }
 
 const page_size = 30
@@ -54,31 +64,40 @@ export query browse(
   page_count = max(1, found.size.ceil_div(page_size))
   shown_page = page.clamp(1, page_count)
   start = (shown_page - 1) * page_size
+  sense = marks.public_sense(db, sought)
   Listing {
     articles: found[start..min(start + page_size, found.size)].map(wording => Article(db, wording)),
     page: shown_page,
     page_count,
     entry_count: all.size,
     letters: alphabet.initials(all.map(wording => Text(wording.headword))),
-    is_search_basic: marks.public_sense(db, sought).mark is :basic,
+    basic_match: if sense.mark is :basic {
+      Usage { spelled: sought, word: sense.word }
+    } else {
+      none
+    },
   }
 }
 
-// Returns the entries whose words begin with `sought`, and then those that have it further on. A
-// learner may not know a word's accents, so this ignores them.
+// Returns the entry that has `sought` as a form, then those whose words begin with it, and then
+// those that have it further on or in a form. A learner may not know a word's accents, so this
+// ignores them.
 fn best_first(wordings: [Wording], sought: Str) -> List<Wording> {
   folded = text_search.fold(sought)
-  var starting = List<Wording>(), containing = List<Wording>()
+  var listing = List<Wording>(), starting = List<Wording>(), containing = List<Wording>()
   for wording in wordings {
     word = text_search.fold(spelling.key(wording.headword))
-    if word.starts_with(folded) {
+    if lists(wording.forms, sought) {
+      listing.push(wording)
+    } else if word.starts_with(folded) {
       starting.push(wording)
-    } else if word.contains(folded) {
+    } else if word.contains(folded)
+        or wording.forms.any(form => text_search.fold(form.spelled).contains(folded)) {
       containing.push(wording)
     }
   }
 
   text_order.sort_by(edit starting, wording => wording.headword)
   text_order.sort_by(edit containing, wording => wording.headword)
-  starting + containing
+  listing + starting + containing
 }

@@ -6,7 +6,7 @@ import server/scenarios { TestClient, wait }
 import ./account { signed_in }
 import ./main { play }
 import ./people { invited }
-import ./proposals
+import ./proposals { Typed }
 import ./team { Team, accept, details, propose, read_now, set_forms }
 import ./state { Sighting }
 import ./vocabulary
@@ -421,5 +421,66 @@ test "a basic word is withdrawn with its forms, but not if they've changed since
     expect chief.send(Server.words.withdraw(seen)) fails e and e.code == "changed_elsewhere"
     withdraw(chief, "big")
     propose(wren, "bigger", "not small")
+  })
+}
+
+// ## Visitors
+
+test "a visitor finds a word by its form once that's accepted, and learns nothing of it before" {
+  is_revision = each(false, true)
+  play(() => {
+    crew = gather()
+    if is_revision { crew.publish("mouse", "animal") }
+    addresses = ["/?search=mice", "/words/mice", "/words/mouse", "/basic?search=mice", "/"]
+    before = addresses.map(address => open_tab(address).screen())
+    mouse = Typed { ..team.wording("mouse", "a small animal", "mice"), example: "Two mice ran." }
+    _ = crew.wren.send(Server.proposals.propose(mouse))
+    expect addresses.map(address => open_tab(address).screen()) == before
+
+    accept(crew.eve, "mouse")
+    expect open_tab("/?search=mice").texts(css("article > *"))
+      == ["mouse", "Forms: mice", "a small animal", "Two mice ran."]
+    tab = open_tab("/words/Mice")
+    expect tab.texts(css("h1")) == ["mouse"] and tab.is_visible("Forms: mice")
+    expect tab.texts(css(".full-entry p")) == ["a small animal", "Two mice ran."]
+    expect tab.texts(css(".example b")) == ["mice"]
+  })
+}
+
+test "following a form in a definition leads to its word" {
+  play(() => {
+    tab = with_dogs().wren.open_tab("/words/puppy")
+    tab.click(css(".full-entry .definition a", text: "dogs"))
+    expect tab.address() == "/words/dog" and tab.is_visible("Forms: dogs, dog's")
+    tab.visit("/words/dogs")
+    tab.click("Open in the workshop")
+    expect tab.address() == "/workshop/dog" and tab.is_visible("Propose a revision")
+  })
+}
+
+test "a search puts the word whose form was typed first, and finds part of a form" {
+  play(() => {
+    crew = gather()
+    for (word, forms) in [("mend", ""), ("woman", "women"), ("amen", ""), ("man", "men")] {
+      crew.publish(word, "one", forms)
+    }
+
+    expect open_tab("/?search=Men").texts(css(".headword")) == ["man", "mend", "amen", "woman"]
+  })
+}
+
+test "the basic list shows forms, and both searches find a basic word by one" {
+  play(() => {
+    _ = paste(gather().chief, "be = am, is, are")
+    tab = open_tab("/basic")
+    expect tab.is_visible("Every definition leads back to this list of 9 words.")
+    tab.type("Find a basic word", "IS")
+    expect tab.texts(css("dd a")) == ["be"] and tab.texts(css("dd .forms")) == ["am, is, are"]
+
+    tab.visit("/?search=is")
+    expect tab.texts(css(".alert")) == ["“is” is a form of the basic word be."]
+    tab.click("be")
+    expect tab.is_visible("Forms: am, is, are")
+    expect open_tab("/words/is").texts(css("h1")) == ["be"]
   })
 }

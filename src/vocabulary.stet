@@ -1,23 +1,32 @@
 // The basic vocabulary: the words that learners already know, which the chief editor lists.
 import calls
+import extra/text_order
 import server/backend { Tx, User }
 import ./alphabet
 import ./forms
+import ./rows { Form }
 import ./spelling
 import ./state { Addition, Pasted, State }
 
-pub data Letter { key letter: Text, headwords: List<Text> }
+pub data Listed { key headword: Text, forms: List<Form> }
+pub data Letter { key letter: Text, words: List<Listed> }
 
 pub type WordList = Text where it.char_count() <= 50_000, "Add up to 50,000 characters at a time."
 
 export query list(_: User?, db: State) -> List<Letter> by anyone {
-  basic = db.terms.all().values().filter(term => term is :basic(_)).map(term => term.headword())
-  var letters = Map<Text, List<Text>>()
-  for headword in alphabet.sorted(basic) {
-    letters.get_or_insert(alphabet.initial(headword), []).push(headword)
+  var basic = db.terms.all().values().filter_map(term => if term is :basic(word) {
+    some(Listed { headword: word.headword, forms: word.forms })
+  } else {
+    none
+  })
+
+  text_order.sort_by(edit basic, word => word.headword)
+  var letters = Map<Text, List<Listed>>()
+  for word in basic {
+    letters.get_or_insert(alphabet.initial(word.headword), []).push(word)
   }
 
-  letters.map((letter, headwords) => Letter { letter, headwords })
+  letters.map((letter, words) => Letter { letter, words })
 }
 
 // The words may be separated by anything, so a list can be pasted as it is. A line such as

@@ -32,9 +32,9 @@ pub data PublishedEntry {
 pub data Ladder { rungs: List<Rung>, basic_words: List<Text> }
 pub data Rung { key depth: Int, articles: List<Article> }
 
-// Returns none unless the word is basic or accepted.
+// A form leads to its word. Returns none unless that's basic or accepted.
 export query look_up(user: User?, db: State, word: Text) -> PublishedWord? by anyone {
-  key = spelling.key(word)
+  key = try db.published_word(spelling.key(word))
   term = try db.terms.get(key)
   PublishedWord {
     sighting: db.sighting(key),

@@ -24,7 +24,7 @@ pub view Definition(article: Article) {
 pub view Example(article: Article) {
   <p class="example">
     for at, piece in article.example key at {
-      if piece.is_headword { <b>{piece.text}</b> } else { {piece.text} }
+      if piece.is_the_word { <b>{piece.text}</b> } else { {piece.text} }
     }
   </p>
 }

@@ -38,8 +38,17 @@ view DictionaryScreen(
       />
     }
   </div>
-  if @listing.is_search_basic {
-    <p class="alert">"“{@search.trim()}” is a basic word, so it has no entry."</p>
+  if @listing.basic_match is some(basic) {
+    <p class="alert">
+      if basic.spelled == basic.word {
+        "“{@search.trim()}” is a basic word, so it has no entry."
+      } else {
+        <span>
+          "“{@search.trim()}” is a form of the basic word "
+          <a href="/words/{basic.word}">{basic.word}</a> "."
+        </span>
+      }
+    </p>
   } else if @listing.entry_count == 0 {
     <p class="empty">"Entries will appear here as the editors accept them."</p>
   } else if @listing.articles.is_empty() {
@@ -49,6 +58,7 @@ view DictionaryScreen(
     for article in @listing.articles {
       <article>
         <h2><a class="headword" href="/words/{article.headword}">{article.headword}</a></h2>
+        <articles.Forms forms={article.forms}/>
         <articles.Definition article={article}/>
         <articles.Example article={article}/>
       </article>

@@ -53,6 +53,7 @@ view NoProposal(word: Str, published: PublishedWord?) {
   <h1 class="headword">{published?.headword else word}</h1>
   if published?.entry is some(entry) {
     <article class="card stack full-entry">
+      <articles.Forms forms={entry.article.forms}/>
       <articles.Definition article={entry.article}/>
       <articles.Example article={entry.article}/>
     </article>

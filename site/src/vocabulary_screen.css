@@ -5,3 +5,4 @@ form { max-width: none }
 .letters dd { display: grid; grid-template-columns: repeat(auto-fill, minmax(6rem, 1fr)); gap: 0.3rem 0.5rem; margin: 0 }
 .letters a { font: 1.1rem/1.5 var(--font-heading); color: inherit; text-decoration: none; overflow-wrap: anywhere }
 .letters a:hover { text-decoration: underline }
+.letters small { display: block }

@@ -4,12 +4,13 @@ import ../../share/usage
 import ../../src/account
 import ../../src/state { Addition }
 import ../../src/vocabulary { Letter }
+import ./articles
 import ./layout { Shell }
 
 view VocabularyScreen(edit search: Text = "") at "/basic" in Shell {
   live letters = await Server.vocabulary.list()
   live viewer = await Server.account.viewer()
-  live count = @letters.sum(group => group.headwords.size)
+  live count = @letters.sum(group => group.words.size)
   live found = matching(@letters, @search.trim())
 
   <title>"Basic words"</title>
@@ -36,7 +37,14 @@ view VocabularyScreen(edit search: Text = "") at "/basic" in Shell {
       <div>
         <dt>{group.letter}</dt>
         <dd>
-          for headword in group.headwords { <a href="/words/{headword}">{headword}</a> }
+          for word in group.words {
+            <div>
+              <a href="/words/{word.headword}">{word.headword}</a>
+              if not word.forms.is_empty() {
+                <small class="forms">{articles.listed(word.forms)}</small>
+              }
+            </div>
+          }
         </dd>
       </div>
     }
@@ -47,9 +55,12 @@ fn matching(letters: [Letter], search: Str) -> List<Letter> {
   letters
     .map(group => Letter {
       ..group,
-      headwords: group.headwords.filter(word => text_search.contains(word, search)),
+      words: group.words.filter(
+        word => text_search.contains(word.headword, search)
+          or word.forms.any(listed => text_search.contains(listed.text, search))
+      ),
     })
-    .filter(group => not group.headwords.is_empty())
+    .filter(group => not group.words.is_empty())
 }
 
 view AddWordsForm() {

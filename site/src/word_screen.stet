@@ -13,7 +13,7 @@ view WordScreen(word: Text) at "/words/{word}" in Shell {
   live found = await Server.words.look_up(word)
   live viewer = await Server.account.viewer()
 
-  <title>"{word} · Plain Words"</title>
+  <title>"{@found?.headword else word} · Plain Words"</title>
   if @found is some(published) {
     <div class="with-margin">
       <div class="stack">
@@ -29,7 +29,9 @@ view WordScreen(word: Text) at "/words/{word}" in Shell {
       </div>
       <aside class="stack">
         <NeededBy published={published}/>
-        if @viewer.is_on_team and published.entry is not none { <WorkshopButton word={word}/> }
+        if @viewer.is_on_team and published.entry is not none {
+          <WorkshopButton word={published.sighting.word}/>
+        }
         if published.may_remove_forms and not published.forms.is_empty() {
           <FormRemoval published={published}/>
         }
