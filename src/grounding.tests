@@ -2,13 +2,27 @@
 import ./checking
 
 type Word = a | b | c | d
-type Step = define(word: Word, first: Word?, second: Word?) | accept(Word) | withdraw(Word)
-type Model = Map<Text, List<Text>>
+type Use = the | headword(Word) | plural(Word)
+
+type Step =
+  | define(word: Word, has_plural: Bool, first: Use, second: Use)
+  | accept(Word)
+  | withdraw(Word)
+
+table spelled(used: Use) -> Text {
+  :the            => "the"
+  :headword(word) => word.name
+  :plural(word)   => "{word.name}s"
+}
+
+data Meaning { uses: List<Text>, has_plural: Bool }
+type Model = Map<Text, Meaning>
 
 fn model_leads_to_basic(model: Model, word: Str, steps_left: Int) -> Bool {
   if word == "the" { return true }
-  uses = model.get(word) else return false
-  steps_left > 0 and uses.all(used => model_leads_to_basic(model, used, steps_left - 1))
+  meaning = model.get(word.strip_suffix("s") else word) else return false
+  if word.ends_with("s") and not meaning.has_plural { return false }
+  steps_left > 0 and meaning.uses.all(used => model_leads_to_basic(model, used, steps_left - 1))
 }
 
 fn model_is_sound(model: Model) -> Bool {
@@ -30,7 +44,11 @@ fn Trial.accept(edit self, edit tx: Tx, word: Str) {
   seen = @reading(word) else return
   definition = seen.value.wording.definition
   var wanted = copy @model, changed = copy @db
-  wanted[word] = definition.words().list().map(used => Text(used))
+  wanted[word] = Meaning {
+    uses: definition.words().list().map(used => Text(used)),
+    has_plural: not seen.value.wording.forms.is_empty(),
+  }
+
   is_allowed = model_is_sound(wanted)
 
   subject = checking.Subject { word, forms: seen.value.wording.forms }
@@ -54,11 +72,19 @@ test "a change is shown as ready, and allowed, just when the dictionary stays so
   trial.db.terms.put("the", :basic(rows.BasicWord { headword: "the" }))
   for step in steps {
     match step {
-      :define(word, first, second) => {
+      :define(word, has_plural, first, second) => {
         if trial.reading(word.name) is some(seen) { trial.db.discard(edit writer, seen) }
-        definition: Text = "{first?.name else "the"} {second?.name else "the"}"
+        definition: Text = "{spelled(first)} {spelled(second)}"
         example: Text = "Example {trial.db.history.size()}"
-        _ = trial.db.propose(edit writer, Wording { headword: word.name, definition, example })
+        plural = spelled(:plural(word))
+        forms: Forms = if has_plural { [Form { text: plural, spelled: plural }] } else { [] }
+        _ = trial.db.propose(edit writer, Wording {
+          headword: word.name,
+          definition,
+          example,
+          forms,
+        })
+
         trial.accept(edit editor, word.name)
       }
       :accept(word) => trial.accept(edit editor, word.name)

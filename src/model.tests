@@ -4,17 +4,19 @@ import ./checking { Standing }
 import ./roles { Role }
 import ./rows { Happening, Note, Wording }
 
-pub type Word = ant | bee | cow | doe | elk | fox
+// Any of these may be a headword or a form.
+pub type Word = ant | ants | bee | bees | cow | cows | doe | elk | fox
 pub type Person = chief | eve | will | wren
 
-// A wording, with the words that its definition was built from.
-pub data Written { wording: Wording, uses: List<Word> }
+// A wording, with the words that its definition and its forms were built from.
+pub data Written { wording: Wording, uses: List<Word>, forms: List<Word> }
 
 pub data Published { written: Written, writer: Person, first_writer: Person, editor: Person }
 pub data Open { written: Written, writer: Person, first_writer: Person, note: Note? = none }
 
 pub type Deed =
-  | list_as_basic
+  | list_as_basic(forms: List<Word>)
+  | remove_form(Word)
   | withdraw
   | propose(Written)
   | reword(Written)
@@ -25,19 +27,37 @@ pub type Deed =
 
 // What a person's screen showed of a word. `changes` is how often its proposals had changed by
 // then.
-pub data Sight { entry: Wording?, proposal: Wording?, changes: Int }
+pub data Sight { entry: Wording?, basic_forms: List<Word>, proposal: Wording?, changes: Int }
 
 pub data Model {
   roles: Map<Person, Role>,
-  basic: Set<Word> = Set(),
+  basic: Map<Word, List<Word>> = Map(),  // with their forms
   entries: Map<Word, Published> = Map(),
   proposals: Map<Word, Open> = Map(),
   history: List<(Word, Person, Happening)> = [],
 }
 
+pub fn Model.published_forms(self, word: Word) -> List<Word>? {
+  if @basic.get(word) is some(forms) { forms } else { @entries.get(word)?.written.forms }
+}
+
+pub fn Model.published_as(self, spelled: Word) -> Word? {
+  Word.all.first_where(word => @published_forms(word) is some(forms) and (word == spelled or forms.has(spelled)))
+}
+
+pub fn Model.is_form(self, spelled: Word) -> Bool {
+  @published_as(spelled) is some(word) and word != spelled
+}
+
+pub fn Model.owners(self, spelled: Word) -> List<Word> {
+  Word.all.filter(word => @published_forms(word) is some(forms) and (word == spelled or forms.has(spelled))
+    or @proposals.get(word) is some(open) and (word == spelled or open.written.forms.has(spelled)))
+}
+
 pub fn Model.sight(self, word: Word) -> Sight {
   Sight {
     entry: @entries.get(word)?.written.wording,
+    basic_forms: @basic.get(word) else [],
     proposal: @proposals.get(word)?.written.wording,
     changes: @history.count(((about, _, happening)) => {
       about == word and happening is not (:commented(_) | :withdrawn)
@@ -54,6 +74,7 @@ pub fn Model.attempt(edit self, person: Person, word: Word, deed: Deed, seen: Si
   }
 
   if not changed.entries.all((defined, _) => changed.depth(defined) is not none) { return false }
+  if Word.all.any(spelled => changed.owners(spelled).size > 1) { return false }
   self = changed
   true
 }
@@ -65,8 +86,9 @@ pub fn Model.permits(self, person: Person, word: Word, deed: Deed, seen: Sight) 
   is_editor = role is :editor | :chief
   is_as_read = open is not none and seen.changes == now.changes
   match deed {
-    :list_as_basic => role is :chief
-    :withdraw => seen.entry == now.entry
+    :list_as_basic(_) => role is :chief
+    :remove_form(form) => role is :chief and now.basic_forms.has(form)
+    :withdraw => (seen.entry, seen.basic_forms) == (now.entry, now.basic_forms)
       and if @basic.has(word) { role is :chief } else { is_editor and @entries.has(word) }
     :propose(written) => not @basic.has(word) and open is none and now.entry != written.wording
     :reword(written) =>
@@ -89,8 +111,18 @@ pub fn Model.may_review(self, person: Person, word: Word) -> Bool {
 // Returns the line for the history, if the deed has one.
 fn Model.carry_out(edit self, person: Person, word: Word, deed: Deed) -> Happening? {
   match deed {
-    :list_as_basic => {
-      if not @entries.has(word) and not @proposals.has(word) { @basic.add(word) }
+    :list_as_basic(forms) => {
+      if @owners(word).is_empty() { @basic[word] = [] }
+      if not @basic.has(word) { return none }
+      for form in forms {
+        if form != word and @basic.get(form)?.is_empty() == true { _ = @basic.swap_remove(form) }
+        if @owners(form).is_empty() { @basic[word].push(form) }
+      }
+
+      none
+    }
+    :remove_form(form) => {
+      @basic[word].retain(other => other != form)
       none
     }
     :withdraw => {
@@ -126,8 +158,9 @@ fn Model.carry_out(edit self, person: Person, word: Word, deed: Deed) -> Happeni
   }
 }
 
-// The longest run of look-ups from a word, or none if one meets a missing word or a circle.
-pub fn Model.depth(self, word: Word, trail: [Word] = []) -> Int? {
+// The longest run of look-ups from a spelling, or none if one meets a missing word or a circle.
+pub fn Model.depth(self, spelled: Word, trail: [Word] = []) -> Int? {
+  word = try @published_as(spelled)
   if @basic.has(word) { return 0 }
   if trail.has(word) { return none }
   var deepest = 0
@@ -140,15 +173,23 @@ pub fn Model.depth(self, word: Word, trail: [Word] = []) -> Int? {
 
 pub fn Model.standing(self, word: Word) -> Standing {
   open = @proposals[word]
-  missing = open.written.uses.filter(used => not @basic.has(used) and not @entries.has(used))
+  missing = open.written.uses.filter(used => @published_as(used) is none)
+  dropped = (@published_forms(word) else []).filter(form => not open.written.forms.has(form))
   if open.note is not none { return :returned }
-  if open.written.uses.any(used => @circles_back(used, [word])) { return :circular }
-  if missing.any(used => not @proposals.has(used)) { return :unknown_words }
+  if @entries.any((_, entry) => entry.written.uses.any(used => dropped.has(used))) {
+    return :drops_form
+  }
+
+  if open.written.uses.any(used => @circles_back(used, word, [])) { return :circular }
+  if missing.any(used => @owners(used).is_empty()) { return :unknown_words }
   if missing.is_empty() { :ready } else { :waiting }
 }
 
-fn Model.circles_back(self, word: Word, trail: [Word]) -> Bool {
-  if trail.has(word) { return true }
-  written = @entries.get(word)?.written else @proposals.get(word)?.written else return false
-  written.uses.any(used => @circles_back(used, trail + [word]))
+fn Model.circles_back(self, spelled: Word, start: Word, trail: [Word]) -> Bool {
+  word = @owners(spelled).first() else return false
+  if word == start or trail.has(spelled) { return true }
+  if @basic.has(word) { return false }
+  is_published = @published_as(spelled) is not none
+  written = if is_published { @entries[word].written } else { @proposals[word].written }
+  written.uses.any(used => @circles_back(used, start, trail + [spelled]))
 }

@@ -1,5 +1,6 @@
-// Four people work on six words at random, on the real server and on the plain model. Their roles
-// change, their screens go out of date, and the server crashes. The two have to agree at each step.
+// Four people work on nine spellings at random, on the real server and on the plain model. Their
+// roles change, their screens go out of date, and the server crashes. The two have to agree at each
+// step.
 import calls { Edit, Seen }
 import random { Rng }
 import server/scenarios { TestClient, anonymous, kill, start }
@@ -10,7 +11,7 @@ import ./model { Deed, Model, Person, Sight, Word, Written }
 import ./people { invited }
 import ./proposals { Typed }
 import ./roles { Role }
-import ./rows { Wording }
+import ./rows { Form, Forms, Wording }
 import ./state { Reading, Sighting }
 import ./vocabulary
 import ./words
@@ -47,13 +48,34 @@ fn name_of(person: Person) -> Text {
   if person is :chief { "Chief editor" } else { person.name }
 }
 
-fn wording_of(headword: Str, definition: Str) -> Wording {
-  Wording { headword, definition, example: "Look at the {headword}." }
+fn wording_of(headword: Str, definition: Str, forms: [Word] = []) -> Wording {
+  listed = Forms(forms.map(form => Form { text: form.name, spelled: form.name }))
+  Wording { headword, definition, example: "Look at the {headword}.", forms: listed }
 }
+
+fn names(words: [Word]) -> Text { words.map(word => word.name).join(", ") }
 
 // ## Drawing a step
 
 fn Walk.pick<T: Copy>(edit self, choices: [T]) -> T { @rng.choice(choices) else never }
+
+const plurals: List<Word> = [:ants, :bees, :cows]
+
+// This favors the plurals as forms, and the others as headwords.
+fn Walk.draw_spelling(edit self, is_form: Bool) -> Word {
+  if @rng.chance(0.2) { return @pick(Word.all) }
+  @pick(Word.all.filter(word => plurals.has(word) == is_form))
+}
+
+fn Walk.draw_forms(edit self, word: Word) -> List<Word> {
+  var forms = List<Word>()
+  while forms.size < 2 and @rng.chance(0.4) {
+    form = @draw_spelling(is_form: true)
+    if form != word and not forms.has(form) { forms.push(form) }
+  }
+
+  forms
+}
 
 // This favors published words, so that chains of entries grow.
 fn Walk.draw_wording(edit self, word: Word) -> Written {
@@ -62,14 +84,19 @@ fn Walk.draw_wording(edit self, word: Word) -> Written {
   var uses: List<Word> = [@pick(choices)]
   if @rng.chance(0.4) { uses.push(@pick(choices)) }
   headword = if @rng.chance(0.2) { word.name.upper_ascii() } else { word.name }
-  Written { wording: wording_of(headword, uses.map(used => used.name).join(", ")), uses }
+  forms = @draw_forms(word)
+  Written { wording: wording_of(headword, names(uses), forms), uses, forms }
 }
 
 // This favors the deeds that suit the word, since most others are refused.
 fn Walk.draw_deed(edit self, word: Word) -> Deed {
   written = @draw_wording(word)
+  basic_forms = copy @model.sight(word).basic_forms
+  listing =
+    Deed.list_as_basic(@draw_forms(word) + @model.basic.keys().filter(_ => @rng.chance(0.3)))
   any_deed: List<Deed> = [
-    :list_as_basic,
+    copy listing,
+    :remove_form(@pick(if basic_forms.is_empty() { plurals } else { basic_forms })),
     :withdraw,
     :propose(written),
     :accept,
@@ -78,7 +105,11 @@ fn Walk.draw_deed(edit self, word: Word) -> Deed {
   ]
   if @model.basic.has(word) or @rng.chance(0.2) { return @pick(any_deed) }
   if @model.basic.is_empty() {
-    return if @model.proposals.has(word) { :discard } else { :list_as_basic }
+    return if @model.proposals.has(word) { :discard } else { listing }
+  }
+
+  if @model.basic.size < 3 and @model.owners(word).is_empty() and @rng.chance(0.3) {
+    return listing
   }
 
   if @model.entries.has(word) and @rng.chance(0.3) { return :withdraw }
@@ -109,17 +140,23 @@ fn Walk.step(edit self) {
     @model.roles[person] = role
   }
 
-  word = @pick(Word.all)
+  word = @draw_spelling(is_form: false)
   deed = @draw_deed(word)
   person = @draw_person(word, deed)
   if not @screens.has(word) or @rng.chance(0.8) { @screens[word] = @fetch(word) }
   screen = copy @screens[word]
   is_stale = screen.sight != @model.sight(word)
 
+  were_basic = @model.basic.keys()
   is_allowed = @model.attempt(person, word, deed, screen.sight)
   status = send(@clients[person], word, deed, screen)
   expect (person, word, deed, status == 200) == (person, word, deed, is_allowed) and status < 500
   @outcomes.add(outcome(deed, is_allowed, is_stale))
+  if were_basic.any(other => @model.is_form(other)) { @outcomes.add("basic word made a form") }
+  if @model.entries.any((_, entry) => entry.written.uses.any(used => @model.is_form(used))) {
+    @outcomes.add("form needed")
+  }
+
   @compare_dictionary()
   @compare_workshop(person, word)
 }
@@ -128,10 +165,14 @@ fn Walk.step(edit self) {
 
 fn Walk.fetch(self, word: Word) -> Screen {
   made_up = Reading { word: word.name, wording: wording_of(word.name, "made up"), version: "" }
+  sighting = anonymous().send(Server.words.look_up(word.name))?.sighting
   Screen {
     reading: @clients[:chief].send(Server.proposals.open(word.name))?.reading else made_up,
-    sighting: anonymous().send(Server.words.look_up(word.name))?.sighting
-      else Sighting { word: word.name, wording: none },
+    sighting: if sighting is some(own) and own.word == word.name {
+      own
+    } else {
+      Sighting { word: word.name, wording: none }
+    },
     sight: @model.sight(word),
   }
 }
@@ -139,7 +180,9 @@ fn Walk.fetch(self, word: Word) -> Screen {
 fn send(client: TestClient, word: Word, deed: Deed, screen: Screen) -> Int {
   seen = Seen.of(screen.reading)
   reply = match deed {
-    :list_as_basic => client.post_call(Server.vocabulary.add(word.name))
+    :list_as_basic([]) => client.post_call(Server.vocabulary.add(word.name))
+    :list_as_basic(forms) => client.post_call(Server.vocabulary.add("{word.name} = {names(forms)}"))
+    :remove_form(form) => client.post_call(Server.vocabulary.remove_form(word.name, form.name))
     :withdraw => client.post_call(Server.words.withdraw(Seen.of(screen.sighting)))
     :propose(written) => client.post_call(Server.proposals.propose(Typed(written.wording)))
     :reword(written) => client.post_call(
@@ -157,11 +200,17 @@ fn send(client: TestClient, word: Word, deed: Deed, screen: Screen) -> Int {
 // ## Comparing the two
 
 fn Walk.compare_dictionary(self) {
-  for word in Word.all {
-    shown = anonymous().send(Server.words.look_up(word.name))
-    expect (shown is not none) == (@model.depth(word) is not none)
-    page = shown else continue
-    users = Word.all.filter(other => @model.entries.get(other)?.written.uses.has(word) == true)
+  for spelled in Word.all {
+    shown = anonymous().send(Server.words.look_up(spelled.name))
+    expect (shown is not none) == (@model.depth(spelled) is not none)
+    (some(page), some(word)) = (shown, @model.published_as(spelled)) else continue
+    expect page.headword.lower_ascii() == word.name
+    expect page.forms.map(form => form.text[..]).join(", ")
+      == names(@model.published_forms(word) else never)
+    users = Word.all.filter(
+      other => @model.entries.get(other) is some(entry)
+        and entry.written.uses.any(used => @model.published_as(used) == word)
+    )
     expect page.needed_by.map(user => user.lower_ascii()) == users.map(user => Text(user.name))
     expect page.sighting.wording == @model.sight(word).entry
 
@@ -202,7 +251,8 @@ fn Walk.compare_workshop(edit self, person: Person, word: Word) {
 
 fn outcome(deed: Deed, is_allowed: Bool, is_stale: Bool) -> Text {
   name = match deed {
-    :list_as_basic => "list"
+    :list_as_basic(_) => "list"
+    :remove_form(_) => "remove form"
     :withdraw => "withdraw"
     :propose(_) => "propose"
     :reword(_) => "reword"
@@ -229,9 +279,10 @@ test "the server agrees with the model on a drawn walk" (seed: u32) {
 test "the server agrees with the model on a walk that's long enough to reach every outcome" {
   set_time_limit(120s)
   play(() => {
-    reached = walk_from(1, 600).outcomes
+    reached = walk_from(1, 1_200).outcomes
     for deed in [
-      "list", "withdraw", "propose", "reword", "accept", "return", "discard", "comment",
+      "list", "remove form", "withdraw", "propose", "reword", "accept", "return", "discard",
+      "comment",
     ] {
       expect reached.has(deed) and reached.has("refused {deed}")
     }
@@ -240,6 +291,7 @@ test "the server agrees with the model on a walk that's long enough to reach eve
       expect reached.has("stale {deed}")
     }
 
-    for standing in Standing.all { expect reached.has(standing.name) or standing is :drops_form }
+    expect reached.has("basic word made a form") and reached.has("form needed")
+    for standing in Standing.all { expect reached.has(standing.name) }
   })
 }
