@@ -2,7 +2,7 @@
 import server/backend { User }
 import ../share/usage { Usage }
 import ./forms
-import ./graph
+import ./graph { Graph }
 import ./marks { Mark, Marked, Sense }
 import ./rows { Form, lists }
 import ./spelling
@@ -39,23 +39,23 @@ pub fn check_definition(db: State, viewer: Teammate, subject: Subject, definitio
   claim if result.standing is :ready { db.keeps_needed_forms(subject.word, subject.forms) }
 
   uses = spelling.words_in(definition)
-  mark_of = uses.map(used => sense_in(db, viewer, subject, used).mark)
-  usages = uses.map(used => Usage { spelled: used, word: sense_in(db, viewer, subject, used).word })
   circles = circles_from(db, viewer, subject, uses)
   dropped = db.needed_forms_dropped(subject.word, subject.forms)
-  var pending = List<Usage>(), unknown = List<Text>()
-  for at, used in usages {
-    if mark_of[at] is :pending and used.word != subject.word { pending.push(used) }
-    if mark_of[at] is :unknown { unknown.push(used.spelled) }
+  var forms_used = List<Usage>(), pending = List<Usage>(), unknown = List<Text>()
+  for spelled in uses {
+    Sense { mark, word } = sense_in(db, viewer, subject, spelled)
+    if spelled != word { forms_used.push(Usage { spelled, word }) }
+    if mark is :pending and word != subject.word { pending.push(Usage { spelled, word }) }
+    if mark is :unknown { unknown.push(spelled) }
   }
 
   Check {
     pieces: marks.apply(definition, used => sense_in(db, viewer, subject, used)),
-    forms: usages.filter(used => used.spelled != used.word),
+    forms: forms_used,
     pending,
     unknown,
     standing: standing_of(
-      mark_of,
+      uses.map(used => sense_in(db, viewer, subject, used).mark),
       is_circular: not circles.is_empty(),
       drops_form: not dropped.is_empty(),
     ),
@@ -64,16 +64,26 @@ pub fn check_definition(db: State, viewer: Teammate, subject: Subject, definitio
   }
 }
 
-// What `used` means in a definition of the subject.
-pub fn sense_in(db: State, viewer: Teammate, subject: Subject, used: Str) -> Sense {
+// What `used` means to the team, as the proposals are saved.
+pub fn saved_sense(db: State, viewer: Teammate, used: Str) -> Sense {
   published = marks.public_sense(db, used)
-  if published.mark is not :unknown { return published }
-  if db.owner(viewer, used) is some(word) and word != subject.word {
+  if published.mark is :unknown and db.owner(viewer, used) is some(word) {
     return Sense { mark: :pending, word }
   }
 
-  is_own = used == subject.word or lists(subject.forms, used)
-  if is_own { Sense { mark: :pending, word: subject.word } } else { published }
+  published
+}
+
+// What `used` means once the subject has taken the place of its word's proposal.
+fn sense_in(db: State, viewer: Teammate, subject: Subject, used: Str) -> Sense {
+  saved = saved_sense(db, viewer, used)
+  is_free = saved.mark is :unknown or (saved.mark is :pending and saved.word == subject.word)
+  if not is_free { return saved }
+  if used == subject.word or lists(subject.forms, used) {
+    Sense { mark: :pending, word: subject.word }
+  } else {
+    Sense { mark: :unknown, word: used }
+  }
 }
 
 // The worst problem decides.
@@ -89,46 +99,36 @@ pub fn standing_of(word_marks: [Mark], is_circular: Bool, drops_form: Bool) -> S
 // A graph of the workshop calls each definition by its word. A revised word has two, so its word
 // stands for the published one, and a form that only the revision lists stands for the other.
 
-// The definition that looking up a spelling leads to, if the spelling is any word's.
-pub fn destination(db: State, viewer: Teammate, used: Str) -> Text? {
-  if db.published_word(used) is some(word) { return word }
-  word = try db.owner(viewer, used)
-  if db.terms.has(word) { used } else { word }
+// The definition that looking up a spelling leads to, if there is one.
+pub fn destination(db: State, used: Str, take sense: Sense) -> Text? {
+  match sense.mark {
+    :basic | :unknown => none
+    :pending if db.terms.has(sense.word) => used
+    :pending | :accepted => take sense.word
+  }
 }
 
-// The spellings in the definition at a destination. A basic word has none.
+// The spellings in the definition at a destination.
 pub fn uses_at(db: State, viewer: Teammate, place: Str) -> List<Text>? {
   if db.entry(place) is some(entry) { return entry.uses }
   spelling.words_in((try db.proposal(viewer, try db.owner(viewer, place))).wording.definition)
 }
 
-// Like `destination`, but all of the subject's spellings lead back to it.
+// All of the subject's spellings lead back to the definition that's being checked.
 fn destination_in(db: State, viewer: Teammate, subject: Subject, used: Str) -> Text? {
-  if db.published_word(used) is some(word) { return word }
   sense = sense_in(db, viewer, subject, used)
-  if sense.mark is :unknown { return none }
-  if sense.word == subject.word { subject.word } else { destination(db, viewer, used) }
+  if sense.word == subject.word { subject.word } else { destination(db, used, sense) }
 }
 
 fn circles_from(db: State, viewer: Teammate, subject: Subject, uses: [Text]) -> List<List<Usage>> {
+  var written = Graph()
   definitions = graph.reachable([subject.word], place => {
-    its_uses: List<Text> = if place == subject.word {
-      copy uses
-    } else {
-      try uses_at(db, viewer, place)
-    }
-
-    its_uses.filter_map(used => destination_in(db, viewer, subject, used))
+    written[place] = if place == subject.word { copy uses } else { try uses_at(db, viewer, place) }
+    written[place].filter_map(used => destination_in(db, viewer, subject, used))
   })
 
   graph.circles(definitions, subject.word).map(circle => circle.as_used((from, to) => {
-    its_uses: List<Text> = if from == subject.word {
-      copy uses
-    } else {
-      try uses_at(db, viewer, from)
-    }
-
-    spelled = try its_uses.first_where(used => destination_in(db, viewer, subject, used) == to)
+    spelled = try written[from].first_where(used => destination_in(db, viewer, subject, used) == to)
     Usage { spelled, word: sense_in(db, viewer, subject, spelled).word }
   }))
 }

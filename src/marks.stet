@@ -1,4 +1,5 @@
 // Marks each word of a definition by where it stands.
+import ./rows { Term }
 import ./spelling
 import ./state { State }
 
@@ -13,8 +14,14 @@ pub data Marked { text: Text, word: Text = "", mark: Mark? = none, is_form: Bool
 
 // This is all that someone outside the team may know of a spelling, so it's never `pending`.
 pub fn public_sense(db: State, spelled: Str) -> Sense {
+  if db.terms.read(spelled, mark_of) is some(mark) { return Sense { mark, word: spelled } }
   word = db.published_word(spelled) else return Sense { mark: :unknown, word: spelled }
-  Sense { mark: if db.terms.get(word) is some(:basic(_)) { :basic } else { :accepted }, word }
+  Sense { mark: db.terms.read(word, mark_of) else panic("it was just found"), word }
+}
+
+table mark_of(term: Term) -> Mark {
+  :basic(_)    => :basic
+  :accepted(_) => :accepted
 }
 
 pub fn apply(definition: Str, sense_of: fn(Str) -> Sense) -> List<Marked> {

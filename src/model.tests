@@ -42,7 +42,9 @@ pub fn Model.published_forms(self, word: Word) -> List<Word>? {
 }
 
 pub fn Model.published_as(self, spelled: Word) -> Word? {
-  Word.all.first_where(word => @published_forms(word) is some(forms) and (word == spelled or forms.has(spelled)))
+  Word.all.first_where(
+    word => @published_forms(word) is some(forms) and (word == spelled or forms.has(spelled))
+  )
 }
 
 pub fn Model.is_form(self, spelled: Word) -> Bool {
@@ -50,8 +52,10 @@ pub fn Model.is_form(self, spelled: Word) -> Bool {
 }
 
 pub fn Model.owners(self, spelled: Word) -> List<Word> {
-  Word.all.filter(word => @published_forms(word) is some(forms) and (word == spelled or forms.has(spelled))
-    or @proposals.get(word) is some(open) and (word == spelled or open.written.forms.has(spelled)))
+  Word.all.filter(
+    word => @published_forms(word) is some(forms) and (word == spelled or forms.has(spelled))
+      or @proposals.get(word) is some(open) and (word == spelled or open.written.forms.has(spelled))
+  )
 }
 
 pub fn Model.sight(self, word: Word) -> Sight {

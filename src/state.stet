@@ -112,7 +112,9 @@ pub fn State.entry(self, word: Str) -> Entry? {
 }
 
 // The basic or accepted word's row, by its headword or one of its forms.
-pub fn State.term_for(self, spelled: Str) -> Term? { @terms.get(try @published_word(spelled)) }
+pub fn State.term_for(self, spelled: Str) -> Term? {
+  @terms.get(spelled) else @terms.get(try @published_word(spelled))
+}
 
 fn State.is_needed(self, spelled: Str) -> Bool { @terms.count_by(it => it.needs, spelled) > 0 }
 

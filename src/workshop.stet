@@ -1,7 +1,7 @@
 // All the open proposals, and the words that they're missing.
 import fields
 import server/backend { User }
-import ./checking { Standing, Subject }
+import ./checking { Standing }
 import ./graph { Graph }
 import ./marks { Marked }
 import ./rows { Proposal }
@@ -42,14 +42,13 @@ export query overview(user: User, db: State) -> Overview {
   }
 
   for word, proposal in proposals {
-    subject = Subject { word, forms: proposal.wording.forms }
     pieces =
-      marks.apply(proposal.wording.definition, used => checking.sense_in(db, viewer, subject, used))
+      marks.apply(proposal.wording.definition, used => checking.saved_sense(db, viewer, used))
     standing = if proposal.return_note is none {
       checking.standing_of(
         pieces.filter_map(piece => piece.mark),
         is_circular: circular.has(word),
-        drops_form: not db.needed_forms_dropped(word, subject.forms).is_empty(),
+        drops_form: not db.needed_forms_dropped(word, proposal.wording.forms).is_empty(),
       )
     } else {
       Standing.returned
@@ -96,7 +95,7 @@ fn find_circular(db: State, viewer: Teammate, proposals: Map<Text, Proposal>) ->
 }
 
 fn destinations(db: State, viewer: Teammate, uses: [Text]) -> List<Text> {
-  uses.filter_map(used => checking.destination(db, viewer, used))
+  uses.filter_map(used => checking.destination(db, used, checking.saved_sense(db, viewer, used)))
 }
 
 // The words that hold up the most proposals come first.

@@ -90,7 +90,7 @@ def use(chief, wren):
     standings = [row["standing"] for row in chief.timed("workshop/overview")["summaries"]]
     assert (standings.count("circular"), standings.count("ready")) == (PROPOSALS, REVISIONS)
     [circle] = chief.timed("proposals/open", word="new0")["check"]["circles"]
-    assert len(circle["words"]) == PROPOSALS + 1
+    assert len(circle) == PROPOSALS + 1
 
     # Every other entry leads to the first, so it can't use one, and making it deeper moves them all.
     wren.propose("entry0", [last])
