@@ -9,8 +9,13 @@ import subprocess
 import time
 
 BASIC_WORDS, ENTRIES, PROPOSALS, REVISIONS = 2000, 3000, 400, 100
+FORMS = 12  # Every word has as many as it may.
 PORT = int(os.environ["PORT"])
 PASSWORD = "a-password"
+
+
+def forms(word):
+    return [f"{word}{ending}" for ending in "abcdefghijkl"[:FORMS]]
 
 
 class Person:
@@ -33,8 +38,9 @@ class Person:
         print(f"{export}: {(time.monotonic() - start) * 1000:.0f} ms")
         return result
 
-    def propose(self, word, uses):
+    def propose(self, word, uses, listed=None):
         wording = {"headword": word, "definition": " ".join(uses), "example": f"A {word}."}
+        wording["forms"] = ", ".join(forms(word) if listed is None else listed)
         self.call("proposals/propose", wording=wording)
 
     def reading(self, word):
@@ -70,9 +76,13 @@ def fill(chief, wren):
     draw = random.Random(1)
     basic = [f"basic{n}" for n in range(BASIC_WORDS)]
     chief.timed("vocabulary/add", words=" ".join(basic))
+    for start in range(0, BASIC_WORDS, 300):  # That's nearly the most that one paste may have.
+        lines = [f"{word} = {', '.join(forms(word))}" for word in basic[start:start + 300]]
+        assert chief.timed("vocabulary/add", words="\n".join(lines))["forms_added"] == len(lines) * FORMS
 
     def words_below(number):
-        return draw.sample(basic, 10) + [f"entry{n}" for n in draw.sample(range(number), min(number, 3))]
+        words = draw.sample(basic, 10) + [f"entry{n}" for n in draw.sample(range(number), min(number, 3))]
+        return [draw.choice([word, draw.choice(forms(word))]) for word in words]
 
     for number in range(ENTRIES):
         wren.propose(f"entry{number}", words_below(number))
@@ -80,13 +90,15 @@ def fill(chief, wren):
     for number in range(ENTRIES - REVISIONS, ENTRIES):
         wren.propose(f"entry{number}", words_below(number))
     for number in range(PROPOSALS):
-        wren.propose(f"new{number}", words_below(ENTRIES) + [f"new{(number + 1) % PROPOSALS}"])
+        wren.propose(f"new{number}", words_below(ENTRIES) + [f"new{(number + 1) % PROPOSALS}a"])
 
 
 def use(chief, wren):
     last = f"entry{ENTRIES - 1}"
     assert chief.timed("dictionary/browse", search="", letter="", page=1)["entry_count"] == ENTRIES
-    assert chief.timed("words/look_up", word=last)["entry"]["ladder"]["rungs"][-1]["depth"] == 1
+    assert chief.timed("dictionary/browse", search=f"{last}l", letter="", page=1)["articles"][0]["headword"] == last
+    assert sum(len(group["words"]) for group in chief.timed("vocabulary/list")) == BASIC_WORDS
+    assert chief.timed("words/look_up", word=f"{last}a")["entry"]["ladder"]["rungs"][-1]["depth"] == 1
     standings = [row["standing"] for row in chief.timed("workshop/overview")["summaries"]]
     assert (standings.count("circular"), standings.count("ready")) == (PROPOSALS, REVISIONS)
     [circle] = chief.timed("proposals/open", word="new0")["check"]["circles"]
@@ -96,6 +108,9 @@ def use(chief, wren):
     wren.propose("entry0", [last])
     refusal = chief.timed("proposals/accept", is_refused=True, seen=chief.reading("entry0"))
     assert "would make a circle" in refusal["message"]
+    wren.call("proposals/discard", seen=wren.reading("entry0"))
+    wren.propose("entry0", ["basic0"], listed=[])
+    assert chief.timed("proposals/open", word="entry0")["check"]["standing"] == "drops_form"
     wren.call("proposals/discard", seen=wren.reading("entry0"))
     for word, uses in [("root", ["basic0"]), ("entry0", ["root"])]:
         wren.propose(word, uses)
@@ -114,7 +129,7 @@ def seconds_per_proposal(person):
 def revise_everything(wren):
     """Each change reloads every open workshop, so its time mustn't grow faster than its list."""
     before = seconds_per_proposal(wren)
-    deepest = [f"entry{n}" for n in range(ENTRIES - 25, ENTRIES)]
+    deepest = [f"entry{n}a" for n in range(ENTRIES - 25, ENTRIES)]
     for number in range(ENTRIES - REVISIONS):
         wren.propose(f"entry{number}", deepest)
     growth = seconds_per_proposal(wren) / before
