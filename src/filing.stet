@@ -18,10 +18,6 @@ spec fn State.files_as_shown(self, word: Text) -> Bool {
     })
 }
 
-spec fn are_as_shown(forms: [Form]) -> Bool {
-  every form in forms { spelling.spells(form.text, form.spelled) }
-}
-
 fn uses_are_right(before: State, after: State) -> Bool {
   after.terms.all_new_values(
     before.terms,
@@ -39,27 +35,8 @@ fn uses_are_right(before: State, after: State) -> Bool {
 }
 
 fn words_are_filed_right(before: State, after: State) -> Bool {
-  // At a start every row is new, and its proof can only follow a plain walk through them.
-  if before.terms.size() == 0 and before.proposals.size() == 0 { return after.is_all_filed_right() }
-
   after.terms.all_changes(before.terms, (word, _, _) => after.is_filed_right(word))
     and after.proposals.all_changes(before.proposals, (word, _, _) => after.is_filed_right(word))
-}
-
-fn State.is_all_filed_right(self) -> Bool {
-  claim if result { @is_filed_as_shown() }
-
-  words = @terms.all().keys() + @proposals.all().keys()
-  for at, word in words {
-    invariant every done in words[..at] { @files_as_shown(done) }
-
-    if not @is_filed_right(word) { return false }
-    if @entry(word) is some(entry) and entry.uses != spelling.words_in(entry.wording.definition) {
-      return false
-    }
-  }
-
-  true
 }
 
 fn State.is_filed_right(self, word: Str) -> Bool {
@@ -72,5 +49,13 @@ fn State.is_filed_right(self, word: Str) -> Bool {
 }
 
 fn keys_match(word: Str, headword: Str, forms: [Form]) -> Bool {
-  spelling.key(headword) == word and forms.all(form => spelling.key(form.text) == form.spelled)
+  claim if result { spelling.spells(headword, word) and are_as_shown(forms) }
+
+  for at, form in forms {
+    invariant are_as_shown(forms[..at])
+
+    if spelling.key(form.text) != form.spelled { return false }
+  }
+
+  spelling.key(headword) == word
 }

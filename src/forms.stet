@@ -3,12 +3,20 @@ import calls
 import ./rows { Form, Forms, Headword }
 import ./spelling
 
+pub spec fn are_as_shown(forms: [Form]) -> Bool {
+  every form in forms { spelling.spells(form.text, form.spelled) }
+}
+
 // Reads a list that's separated by commas, and drops blanks, repeats and `word` itself. A refusal
 // is shown at `field`.
 pub fn read_typed(typed: Str, word: Str, field: Str) -> List<Form> {
+  claim if succeeds { are_as_shown(result) }
+
   var found = List<Form>(), seen = Set<Text>()
   seen.add(word)
   for part in typed.split(',') {
+    invariant are_as_shown(found)
+
     text = spelling.tidy(part)
     if text.is_empty() { continue }
     shown = headword_of(text, field)

@@ -66,6 +66,11 @@ pub proof fn every_word_has_one_meaning(db: State, term: Term, word: Text) {
   }
 }
 
+proof fn every_step_leads_down(db: State, term: Term, next: Term) {
+  require db.is_sound() and db.publishes(term) and db.publishes(next) and leads_to(term, next)
+  claim 0 <= next.depth() < term.depth()
+}
+
 pub proof fn every_trail_leads_down(db: State, trail: [Term]) {
   require db.is_sound() and db.is_trail(trail) and trail.size >= 2
 
@@ -75,6 +80,7 @@ pub proof fn every_trail_leads_down(db: State, trail: [Term]) {
   // Each step takes them nearer to depth 0, where there are only basic words.
   claim 0 <= trail[trail.size - 1].depth() <= trail[0].depth() - (trail.size - 1)
 
+  every_step_leads_down(db, trail[trail.size - 2], trail[trail.size - 1])
   if trail.size > 2 { every_trail_leads_down(db, trail[..trail.size - 1]) }
 }
 
@@ -83,8 +89,14 @@ pub proof fn every_trail_leads_down(db: State, trail: [Term]) {
 fn entries_lead_down(before: State, after: State) -> Bool {
   after.terms.all_changes(before.terms, (_, _, new_row) => {
     term = new_row else return true
-    term.uses().all(used => after.term_for(used) is some(lower) and lower.depth() < term.depth())
+    after.leads_down(term)
   })
+}
+
+fn State.leads_down(self, term: Term) -> Bool {
+  claim if result { @is_held_up(term) }
+
+  term.uses().all(used => @term_for(used) is some(lower) and lower.depth() < term.depth())
 }
 
 fn needed_words_stay(before: State, after: State) -> Bool {
@@ -114,6 +126,11 @@ fn State.depth_over(self, uses: [Text]) -> Depth {
 // The published forms of `word` that an entry needs, and that aren't among those `kept`.
 pub fn State.needed_forms_dropped(self, word: Str, kept: [Form]) -> List<Text> {
   claim if result.is_empty() { @keeps_needed_forms(word, kept) }
+  claim every spelled in result {
+    @is_used(spelled)
+      and not lists(kept, spelled)
+      and lists(@terms.row(word)?.forms() else [], spelled)
+  }
 
   (@terms.get(word)?.forms() else [])
     .filter(form => not lists(kept, form.spelled) and @is_needed(form.spelled))
@@ -155,7 +172,33 @@ fn State.replace_entry(edit self, word: Str, entry: Entry) {
     fail @circle_refusal(definitions, word, entry.uses)
   }
 
+  // With no circle, the revision uses none of its own spellings.
+  prove every used in entry.uses {
+    any lower in definitions[word] { lower != word and @defines(lower, used) }
+  }
+
   @terms.put(word, :accepted(entry))
+
+  // Each spelling that's used keeps its word, so the graph is still the dictionary's.
+  prove every other: Text {
+    every spelled: Text {
+      if (old self).defines(other, spelled) and (other != word or (old self).is_used(spelled)) {
+        @defines(other, spelled)
+      }
+    }
+  }
+
+  prove if old @is_grounded() {
+    every other: Text {
+      if @entry(other) is some(user) {
+        definitions.get(other) is some(links) and every used in user.uses {
+          any lower in links { @defines(lower, used) }
+        }
+      }
+    }
+  }
+
+  prove if old @is_grounded() { @descends_by(depths) }
   @save_depths(depths)
 }
 
@@ -188,7 +231,23 @@ spec fn State.is_drawn(self, word: Text, links: List<Text>?) -> Bool {
   }
 }
 
+// Whether the dictionary would be grounded if its entries had these depths.
+spec fn State.descends_by(self, depths: Map<Text, Depth>) -> Bool {
+  every word: Text {
+    if @entry(word) is some(entry) {
+      depths.get(word) is some(depth) and every used in entry.uses {
+        any lower: Text {
+          @defines(lower, used)
+            and (@entry(lower) is none or (depths.get(lower) is some(less) and less < depth))
+        }
+      }
+    }
+  }
+}
+
 fn State.save_depths(edit self, depths: Map<Text, Depth>) {
+  claim if old @descends_by(depths) { @is_grounded() }
+
   for word, depth in depths {
     invariant every other: Text {
       @terms.row(other)

@@ -18,13 +18,36 @@ pub data Addition {
   skipped_lines: List<Usage> = [],  // What came before the "=" of each line that was skipped.
 }
 
+spec fn State.is_basic(self, spelled: Text) -> Bool {
+  any word: Text {
+    @terms.row(word) is some(:basic(_)) and @defines(word, spelled)
+  }
+}
+
+// What a paste keeps true at each step. It changes only basic words, and what was basic stays so.
+spec fn State.has_grown_from(self, was: State) -> Bool {
+  identical(self, State { ..was, terms: @terms })
+    and (every word: Text { @entry(word) == was.entry(word) })
+    and (every spelled: Text {
+      if was.is_basic(spelled) { @is_basic(spelled) }
+    })
+    and (if was.all_proposals_fit() { @all_proposals_fit() })
+    and (if was.is_filed_as_shown() { @is_filed_as_shown() })
+    and (if was.all_proposals_fit() and was.has_one_word_to_a_spelling() {
+      @has_one_word_to_a_spelling()
+    })
+}
+
 pub fn State.add_basic(edit self, tx: Tx, paste: [Pasted]) -> Addition {
   proved require every pasted in paste { pasted.is_as_shown() }
+  claim if succeeds { tx.role >= Role.chief.rank() and @has_grown_from(old self) }
 
   permit(tx.role, :edit_vocabulary)
   chief = teammate(tx.user_id, tx.role)
   var addition = Addition {}, seen = Set<Text>()
   for Pasted { word, headword, forms: listed } in paste {
+    invariant @has_grown_from(old self)
+
     is_repeat = seen.has(word)
     seen.add(word)
     if is_repeat and listed is none { continue }
@@ -42,14 +65,25 @@ pub fn State.add_basic(edit self, tx: Tx, paste: [Pasted]) -> Addition {
 
       continue
     } else {
-      @terms.insert(word, :basic(BasicWord { headword }))
+      @add_basic_word(word, headword)
       addition.added += 1
     }
 
-    for form in listed else [] { @add_basic_form(chief, word, form, edit addition) }
+    for form in listed else [] {
+      invariant @has_grown_from(old self)
+
+      @add_basic_form(chief, word, form, edit addition)
+    }
   }
 
   addition
+}
+
+fn State.add_basic_word(edit self, word: Str, headword: Headword) {
+  proved require spelling.spells(headword, word) and every other: Text { not @owns(other, word) }
+  claim @has_grown_from(old self)
+
+  @terms.insert(word, :basic(BasicWord { headword }))
 }
 
 fn State.add_basic_form(
@@ -59,6 +93,9 @@ fn State.add_basic_form(
   form: Form,
   edit addition: Addition,
 ) {
+  proved require spelling.spells(form.text, form.spelled)
+  claim if succeeds { @has_grown_from(old self) }
+
   some(:basic(listed)) = @terms.get(word) else panic("its line has just listed it")
   if @owner(chief, form.spelled) is some(owner) {
     if owner == word { return }
@@ -76,6 +113,17 @@ fn State.add_basic_form(
   more = typed_forms.within_limit(listed.forms + [form], word, "words")
   @terms.put(word, :basic(BasicWord { ..listed, forms: more }))
   addition.forms_added += 1
+
+  // This form is the only spelling that has a new owner, and it has no other.
+  prove every other: Text {
+    every spelled: Text {
+      if @owns(other, spelled) and spelled != form.spelled { (old self).owns(other, spelled) }
+    }
+  }
+
+  prove if (old self).all_proposals_fit() and (old self).has_one_word_to_a_spelling() {
+    @is_free_for(word, form.spelled)
+  }
 }
 
 pub fn State.remove_basic_form(edit self, tx: Tx, word: Str, spelled: Str) {

@@ -68,11 +68,13 @@ pub fn State.owner(self, _viewer: Teammate, spelled: Str) -> Text? {
   @proposals.all_with_key(it => it.forms, spelled).keys().first()
 }
 
+spec fn State.is_free_for(self, word: Text, spelled: Text) -> Bool {
+  every other: Text { other == word or not @owns(other, spelled) }
+}
+
 // Returns a word other than `word` that this spelling belongs to.
 fn State.rival(self, word: Str, spelled: Str) -> Text? {
-  claim if result is none {
-    every other: Text { other == word or not @owns(other, spelled) }
-  }
+  claim (result is none) == @is_free_for(word, spelled)
 
   if spelled != word and (@terms.has(spelled) or @proposals.has(spelled)) { return spelled }
   listers = @terms.all_with_key(it => it.forms, spelled).keys()
@@ -91,7 +93,13 @@ fn State.why_not_for(self, word: Str, spelled: Str) -> Text? {
 }
 
 pub fn State.why_forms_taken(self, _viewer: Teammate, word: Str, forms: [Form]) -> Text? {
-  for form in forms {
+  claim if result is none {
+    every form in forms { @is_free_for(word, form.spelled) }
+  }
+
+  for at, form in forms {
+    invariant every done in forms[..at] { @is_free_for(word, done.spelled) }
+
     if @why_not_for(word, form.spelled) is some(reason) { return reason }
   }
 
@@ -118,5 +126,9 @@ fn spellings_have_one_word(before: State, after: State) -> Bool {
 }
 
 fn State.has_no_rival(self, word: Str, forms: [Form]) -> Bool {
+  claim if result {
+    @is_free_for(word, word) and every form in forms { @is_free_for(word, form.spelled) }
+  }
+
   spellings(word, forms).all(spelled => @rival(word, spelled) is none)
 }

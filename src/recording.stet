@@ -18,14 +18,21 @@ fn changes_are_recorded(before: State, after: State) -> Bool {
   for_terms = after.terms.all_changes(before.terms, (word, old_row, new_row) => {
     // Listing a basic word, changing its forms and making it a form are the deeds that have no
     // line.
-    is_listing = old_row is not some(:accepted(_)) and after.is_basic_spelling(word)
+    is_listing = match (old_row, new_row) {
+      (none | some(:basic(_)), some(:basic(_))) => true
+      (some(:basic(_)), none) => after.is_basic_form(word)
+      else => false
+    }
+
     is_listing or is_same_but_for_depth(old_row, new_row) or has_one_new_line(before, after, word)
   })
 
   for_proposals and for_terms
 }
 
-fn State.is_basic_spelling(self, spelled: Str) -> Bool { @term_for(spelled) is some(:basic(_)) }
+fn State.is_basic_form(self, spelled: Str) -> Bool {
+  @terms.all_with_key(it => it.forms, spelled).values().any(term => term is :basic(_))
+}
 
 fn has_one_new_line(before: State, after: State, word: Str) -> Bool {
   after.history.count_under(word) == before.history.count_under(word) + 1

@@ -110,12 +110,13 @@ pub State is saved_state.Stored {
       proved require if before.is_grounded() { after.is_grounded() }
       proved require if before.is_filed_as_shown() { after.is_filed_as_shown() }
       proved require if before.all_proposals_fit() { after.all_proposals_fit() }
-      proved require if before.has_one_word_to_a_spelling() { after.has_one_word_to_a_spelling() }
+      proved require if before.all_proposals_fit() and before.has_one_word_to_a_spelling() {
+        after.has_one_word_to_a_spelling()
+      }
     }
   }
 
-  // A start tests these too, so they also cover rows that another release saved. Keep the filing
-  // rule last, since the proofs of the others at a start can't get past its loop.
+  // A start tests these too, so they also cover rows that another release saved.
   fn invariants(before: State, after: State, edit checks: saved_state.Checks) {
     kept_uses = checks.keeps_rule(
       "an entry lists just the words of its definition",
@@ -131,29 +132,72 @@ pub State is saved_state.Stored {
       "a word stays below the entries that need it",
       needed_words_stay(before, after),
     )
-    proved require if before.is_grounded() and checks.have_passed() { after.is_grounded() }
-
     checks.guard_rule(
       "a basic word has no proposal, and a revision keeps its entry's first writer",
       proposals_fit(before, after),
     )
-    proved require if before.all_proposals_fit() and checks.have_passed() {
-      after.all_proposals_fit()
-    }
-
     checks.guard_rule("no spelling belongs to two words", spellings_have_one_word(before, after))
-    proved require if before.has_one_word_to_a_spelling() and checks.have_passed() {
-      after.has_one_word_to_a_spelling()
-    }
-
     checks.guard_rule(
       "a word is filed under its own headword",
       words_are_filed_right(before, after),
     )
+
+    // At a start every row is new, and its proof can only follow a plain walk through them. The
+    // guards above come first, since they name the row that's at fault.
+    is_start = before.terms.size() == 0 and before.proposals.size() == 0
+    checks.guard_rule("the saved rows are sound", not is_start or after.has_sound_rows())
+    proved require if before.is_grounded() and checks.have_passed() { after.is_grounded() }
+    proved require if before.all_proposals_fit() and checks.have_passed() {
+      after.all_proposals_fit()
+    }
+
+    proved require if before.is_sound() and checks.have_passed() {
+      after.has_one_word_to_a_spelling()
+    }
+
     proved require if before.is_filed_as_shown() and checks.have_passed() {
       after.is_filed_as_shown()
     }
   }
+}
+
+fn State.has_sound_rows(self) -> Bool {
+  claim if result { @is_sound() }
+
+  words = @terms.all().keys() + @proposals.all().keys()
+  for at, word in words {
+    invariant every done in words[..at] { @is_sound_at(done) }
+
+    if not @has_sound_rows_for(word) { return false }
+  }
+
+  prove every word: Text { @is_sound_at(word) }
+  true
+}
+
+spec fn State.is_sound_at(self, word: Text) -> Bool {
+  (if @terms.row(word) is some(term) { @is_held_up(term) })
+    and @files_as_shown(word)
+    and fits(@proposals.row(word), @terms.row(word))
+    and every spelled: Text {
+      if @owns(word, spelled) { @is_free_for(word, spelled) }
+    }
+}
+
+fn State.has_sound_rows_for(self, word: Str) -> Bool {
+  claim if result { @is_sound_at(word) }
+
+  (term, proposal) = (@terms.get(word), @proposals.get(word))
+  if term is some(saved) and not (@leads_down(saved) and @has_no_rival(word, saved.forms())) {
+    return false
+  }
+
+  if term is some(:accepted(entry)) and entry.uses != spelling.words_in(entry.wording.definition) {
+    return false
+  }
+
+  if proposal is some(open) and not @has_no_rival(word, open.wording.forms) { return false }
+  fits(proposal, term) and @is_filed_right(word)
 }
 
 fn names_are_own(before: State, after: State, tx: Tx) -> Bool {

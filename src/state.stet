@@ -16,7 +16,7 @@ import server/saved_state { Tx }
 import server/store
 import ../share/usage { Usage }
 import ./alphabet
-import ./forms as typed_forms
+import ./forms as typed_forms { are_as_shown }
 import ./graph { Depth, Graph }
 import ./roles { Role }
 import ./rows {
@@ -116,7 +116,11 @@ pub fn State.term_for(self, spelled: Str) -> Term? {
   @terms.get(spelled) else @terms.get(try @published_word(spelled))
 }
 
-fn State.is_needed(self, spelled: Str) -> Bool { @terms.count_by(it => it.needs, spelled) > 0 }
+fn State.is_needed(self, spelled: Str) -> Bool {
+  claim result == @is_used(spelled)
+
+  @terms.count_by(it => it.needs, spelled) > 0
+}
 
 // The headwords of the entries whose definitions use this word, or one of its forms.
 pub fn State.needed_by(self, word: Str) -> List<Text> {

@@ -473,4 +473,22 @@ test "a form stays while an entry needs it, and a circle can't pass through one"
   expect not (entries_lead_down(before, circular) and needed_words_stay(before, circular))
 }
 
+test "a start's walk finds each kind of unsound row" {
+  var db = sample()
+  expect db.has_sound_rows()
+  match each(0..6) {
+    0 => db.terms.put("dog", entry("dog", "big puppy"))
+    1 => db.terms.put("cat", basic("cat"))
+    2 => db.terms.put("the", basic("a"))
+    3 => db.give_forms("cat", ["dog"])
+    4 => db.give_forms("big", ["cat"])
+    else => {
+      :accepted(dog) = entry("dog", "big animal") else never
+      db.terms.put("dog", :accepted(Entry { ..dog, uses: ["big"] }))
+    }
+  }
+
+  expect not db.has_sound_rows()
+}
+
 expect in_brief(["a", "b", "c", "d", "e", "f", "g"]) == "a, b, c, d, e and 2 more"

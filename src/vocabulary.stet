@@ -47,6 +47,8 @@ fn read_list(words: Str) -> List<Pasted> {
 
   var found = List<Pasted>()
   for line in words.lines() {
+    invariant every pasted in found { pasted.is_as_shown() }
+
     (before, after) = line.cut('=')
     if after is some(typed_forms) {
       found.push(read_line(before, typed_forms))
@@ -54,6 +56,8 @@ fn read_list(words: Str) -> List<Pasted> {
     }
 
     for piece in spelling.pieces(line) {
+      invariant every pasted in found { pasted.is_as_shown() }
+
       if not piece.is_word { continue }
       headword = forms.headword_of(piece.text, "words")
       found.push(Pasted { word: spelling.key(headword), headword, forms: none })
@@ -68,6 +72,8 @@ fn read_list(words: Str) -> List<Pasted> {
 }
 
 fn read_line(before: Str, typed_forms: Str) -> Pasted {
+  claim if succeeds { result.is_as_shown() }
+
   if not spelling.is_one_word(before) {
     shown = spelling.tidy("{before}={typed_forms}").first_bytes(80)
     fail calls.invalid("Put just one word before “=”, in the line “{shown}”.", field: "words")
