@@ -74,6 +74,19 @@ test "a revision starts from the published forms, and may change only them" {
   })
 }
 
+test "a revision's changes show a word's first forms, and the loss of its last" {
+  (before, after) = each(("", "dogs, dog's"), ("dogs, dog's", ""))
+  play(() => {
+    crew = gather()
+    crew.publish("dog", "a big animal", before)
+    propose(crew.wren, "dog", "a big animal", after)
+    tab = crew.eve.open_tab("/workshop/dog")
+    expect tab.texts(css(".changes dd")) == ["dogs, dog's"]
+    expect (tab.texts(css(".changes del")).join(""), tab.texts(css(".changes ins")).join(""))
+      == (Text(before), Text(after))
+  })
+}
+
 test "forms aren't accepted that changed after they were read, and the history has both lists" {
   play(() => {
     Team { wren, eve, .. } = gather()

@@ -1,5 +1,8 @@
 .headword { font-size: 1.15rem }
 
+/* The counts stay in line when a label wraps. */
+.stats > div { display: flex; flex-direction: column; justify-content: space-between }
+
 /* On a phone each row is a card, where the definition needs the whole width. */
 .stack :global(td.wrap) { grid-column: 1 / -1 }
 
