@@ -30,7 +30,7 @@
 - A picture or a sign isn't a word, so "🐕", "+" and "°" go unchecked, as punctuation does, and it's for the editor to return a definition that leans on one. So "dog: a 🐕" is ready, and so is "car·pet" if "car" and "pet" are basic. Symbols that are letters or digits, such as "ⓑ", "²" and "™", are checked.
 - An entry is for one word, and not for a phrase. It's shown with the capitals that its writer gave it.
 - A word has up to 40 characters, a definition or an example up to 300, and a note or a comment up to 1,000.
-- Adding basic words skips those that have an entry or a proposal, and says so.
+- Adding basic words skips those that have an entry or a proposal, or are a form, and says so.
 - A word has one open proposal at most. A word with no entry is pending while it has one, even one that has been returned.
 - A proposal is ready when all the words of its definition are basic or accepted, it makes no circle, and it drops no form that an accepted definition needs. A returned one can't be accepted until its writer sends it again.
 - Only the definition is checked. An example may use any words. If it has neither the word nor one of its forms, that's pointed out but allowed.
