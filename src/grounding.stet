@@ -163,6 +163,7 @@ fn State.refuse_to_drop_needed_forms(self, word: Str, kept: [Form]) {
 fn State.replace_entry(edit self, word: Str, entry: Entry) {
   proved require every used in entry.uses { @is_defined(used) }
   claim if succeeds and old @is_grounded() { @is_grounded() }
+  claim if succeeds { @entry(word)?.wording == entry.wording }
 
   @refuse_to_drop_needed_forms(word, entry.wording.forms)
   var definitions = @accepted_definitions()
@@ -173,6 +174,7 @@ fn State.replace_entry(edit self, word: Str, entry: Entry) {
   }
 
   // With no circle, the revision uses none of its own spellings.
+  prove not definitions[word].has(word)
   prove every used in entry.uses {
     any lower in definitions[word] { lower != word and @defines(lower, used) }
   }
@@ -199,6 +201,7 @@ fn State.replace_entry(edit self, word: Str, entry: Entry) {
   }
 
   prove if old @is_grounded() { @descends_by(depths) }
+  prove @entry(word)?.wording == entry.wording
   @save_depths(depths)
 }
 
@@ -247,6 +250,7 @@ spec fn State.descends_by(self, depths: Map<Text, Depth>) -> Bool {
 
 fn State.save_depths(edit self, depths: Map<Text, Depth>) {
   claim if old @descends_by(depths) { @is_grounded() }
+  claim every word: Text { @entry(word)?.wording == (old self).entry(word)?.wording }
 
   for word, depth in depths {
     invariant every other: Text {

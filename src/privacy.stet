@@ -1,5 +1,5 @@
 // Proves that what a visitor or a reader is sent doesn't depend on the proposals or the history.
-// Nothing calls this code. Give each new export about words a case in Query or Mutation.
+// Nothing calls this code. Give each new export about words a case in one of the types below.
 import calls { Edit, Seen }
 import server/backend { Tx, User }
 import ./checking
@@ -26,25 +26,18 @@ fn outcome<T, E>(call: fn() -> T fails E) -> Outcome<T, E> {
 
 // ## Queries
 
-pub type Query =
+pub type PublicQuery =
   | browse(search: Text, letter: Text, page: Int)
   | list_basic
   | look_up(word: Text)
-  | open(word: Text)
-  | form_of(word: Text)
-  | starting_point(word: Text)
-  | preview(headword: Text, forms: Text, definition: Text, example: Text)
-  | overview
-  | history(word: Text)
 
-pub fn queries_hide_the_workshop(
+pub fn public_queries_hide_the_workshop(
   one: State,
   other: State,
   visitor: User?,
-  reader: User,
-  query: Query,
+  query: PublicQuery,
 ) -> ProofOnly<Bool> fails nothing {
-  proved require look_alike(one, other) and reader.role < Role.writer.rank()
+  proved require look_alike(one, other)
   claim result
 
   match query {
@@ -52,6 +45,27 @@ pub fn queries_hide_the_workshop(
       agree(one, other, db => dictionary.browse(visitor, db, search, letter, page))
     :list_basic => agree(one, other, db => vocabulary.list(visitor, db))
     :look_up(word) => agree(one, other, db => words.look_up(visitor, db, word))
+  }
+}
+
+pub type TeamQuery =
+  | open(word: Text)
+  | form_of(word: Text)
+  | starting_point(word: Text)
+  | preview(headword: Text, forms: Text, definition: Text, example: Text)
+  | overview
+  | history(word: Text)
+
+pub fn team_queries_hide_the_workshop(
+  one: State,
+  other: State,
+  reader: User,
+  query: TeamQuery,
+) -> ProofOnly<Bool> fails nothing {
+  proved require look_alike(one, other) and reader.role < Role.writer.rank()
+  claim result
+
+  match query {
     :open(word) => agree(one, other, db => proposals.open(reader, db, word))
     :form_of(word) => agree(one, other, db => proposals.form_of(reader, db, word))
     :starting_point(word) => agree(one, other, db => proposals.starting_point(reader, db, word))
