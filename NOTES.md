@@ -1,8 +1,8 @@
 # Notes
 
 ## Open questions
-- **What separates the forms after "=" in a paste?** We say only commas, as in a proposal. So "go = goes, has gone" refuses the whole paste. Reading it as three forms would turn the basic word "has" into a form of "go".
-- **Do skipped spellings count toward "too many forms"?** We say no. A paste is refused if a word would end up with more than 12, counting those that it had.
+- **What if an undo leaves the word's open proposal the same as the entry?** That happens if someone had already retyped the old wording. We say that the proposal stays open, is marked "Changes nothing", and can't be accepted, since that would only move the credit.
+- **May an editor undo a revision of their own entry, or one that they wrote or accepted?** We say yes. An undo isn't an acceptance, and someone else accepted the wording that comes back. But it does let an editor take a colleague's revision off their own entry.
 
 ## Rules that always hold
 1. Every word of an accepted definition is the headword or a published form of a basic word or an accepted entry. No letter or digit of it goes unchecked.
@@ -11,17 +11,18 @@
 4. Nobody accepts their own entry, or a revision of an entry that names them, not even the chief editor.
 5. Nobody accepts wording that changed after they read it, and its forms are part of it. What's published is just what was proposed, and any change to a proposal makes it a new version.
 6. Only its writer changes a proposal's wording or sends it again after a return, and nobody proposes in someone else's name.
-7. A word's history is only ever added to. Each proposal, rewording, return, acceptance, discard and withdrawal is put in it, and nothing that didn't happen. Listing a basic word, changing its forms and making it a form aren't put in it.
+7. A word's history is only ever added to. Each proposal, rewording, return, acceptance, undo, discard and withdrawal is put in it, and nothing that didn't happen. Listing a basic word, changing its forms and making it a form aren't put in it.
 8. A basic word has no entry and no proposal.
 9. No spelling belongs to two words, as headword or form, across the basic words, the entries and the open proposals.
-10. Each person may see and do only what's in their row below, and in the rows above it.
+10. An undo brings back exactly the wording and the credits that the entry's last revision replaced.
+11. Each person may see and do only what's in their row below, and in the rows above it.
 
 | Who | May see | May do |
 |-|-|-|
 | A visitor | The accepted entries, who wrote and accepted them, the basic vocabulary, and the published forms | Join, which makes them a reader |
 | A reader | | Change their name and password |
 | A writer | Every proposal, and each word's history | Propose an entry or a revision, comment, and edit or discard their own proposals |
-| An editor | | Accept or return other people's proposals, discard any proposal, and withdraw entries |
+| An editor | | Accept or return other people's proposals, discard any proposal, withdraw entries, and undo an entry's last revision |
 | The chief editor | Everyone's email address | List and withdraw basic words, add and remove their forms, invite and disable people, and give roles |
 
 ## Other rules
@@ -32,10 +33,10 @@
 - A word has up to 40 characters, a definition or an example up to 300, and a note or a comment up to 1,000.
 - Adding basic words skips those that have an entry or a proposal, or are a form, and says so.
 - A word has one open proposal at most. A word with no entry is pending while it has one, even one that has been returned.
-- A proposal is ready when all the words of its definition are basic or accepted, it makes no circle, and it drops no form that an accepted definition needs. A returned one can't be accepted until its writer sends it again.
+- A proposal is ready when all the words of its definition are basic or accepted, it makes no circle, it drops no form that an accepted definition needs, and it differs from the published wording. A returned one can't be accepted until its writer sends it again.
 - Only the definition is checked. An example may use any words. If it has neither the word nor one of its forms, that's pointed out but allowed.
 - Anyone on the team may propose a revision of an accepted entry, which is reviewed as a new entry is. It has to differ from the published wording, if only in its forms.
-- A revision can't be reviewed by its writer, by the entry's first writer, or by the reviser whom the published entry names. But wording is no longer someone's own once the entry doesn't name them. So an editor may accept their own words if someone else's revision has come between, if the entry that they revised has been withdrawn, or if a writer has copied them from a discarded proposal.
+- A revision can't be reviewed by its writer, by the entry's first writer, or by the reviser whom the published entry names. But wording is no longer someone's own once the entry doesn't name them. So an editor may accept their own words if someone else's revision has come between, if their revision has been undone or its entry withdrawn, or if a writer has copied them from a discarded proposal.
 - An entry stays published as it is while a revision waits, and other definitions are checked against the published wording. If two revisions make a circle only together, the second shows it as soon as the first is accepted.
 - A proposal doesn't keep a word from being withdrawn. The word just becomes unknown in it.
 - If an entry is withdrawn while a revision of it is open, the revision stays, as a proposal for a new entry.
@@ -49,6 +50,8 @@
 - A word has up to 12 forms, each spelled by a headword's rules, and shown with its capitals. A writer separates them with commas. A blank, a repeat or the headword itself is dropped.
 - Proposing or rewording with another word's spelling is refused, naming that word. A form that a revision drops is still its word's until the revision is accepted.
 - A pasted line such as "be = am, is, are" lists the word if it's new, and adds those forms. A basic word with no forms, listed after "=", becomes a form. Lines are taken in order.
+- After "=", only commas separate forms, so "go = goes, has gone" refuses the whole paste.
+- A paste is refused if a word would end up with more than 12 forms, counting those that it had, but not the spellings that are skipped.
 - A paste skips another word's spelling, or its whole line if it's before "=", and says so. Anything but one word before "=" refuses the whole paste.
 - A form is marked as its word is, and the check says whose it is. Circles are spelled out with both, as in "hen → chick → hens (hen)".
 - A form that only a proposal lists, even a revision, is pending, and leads to that proposal's definition. The revised word's headword and published forms still lead to the published one.
@@ -56,3 +59,11 @@
 - A revision that drops a needed form names the entries that need it, and so does a refusal to remove a basic word's form.
 - Opening or following a form leads to its word, and "Helps to define" and the way back to basic words go through forms. A form isn't a step of its own on that way.
 - A search finds a word by any part of a published form. An entry that has just what was typed as a form comes first.
+
+### Undoing a revision
+- An entry's page offers editors "Undo last revision" if its wording came from a revision. It shows what would come back, and on confirmation publishes that at once, with the credits and the date that it had.
+- It goes back one step, so after an undo there's nothing to undo until another revision is accepted. Withdrawing a word forgets what its last revision replaced. A revision that was accepted before there was an undo can't be undone.
+- Rules 1, 2, 3 and 9 outrank an undo. It's refused, saying why, if the old definition has a word that's no longer basic or accepted, if it would now make a circle, if an accepted definition needs a form that the revision added, or if another word or its proposal has taken a form that the revision dropped. The button is still offered.
+- Being able to undo a revision doesn't keep a word from being withdrawn, or reserve a dropped form.
+- An undo is refused if the entry has been revised, undone or withdrawn since the button was pressed, even if it has come back to the same wording.
+- An undo leaves the word's open proposal as it is, and its changes are then shown against the wording that came back.
