@@ -29,9 +29,11 @@ pub fn State.accept(edit self, edit tx: Tx, seen: Seen<Reading>) {
     depth,
   }
 
+  revised = @entry(word)
   if @terms.has(word) { @replace_entry(word, entry) } else { @terms.put(word, :accepted(entry)) }
   @proposals.remove(word)
-  _ = @record(edit tx, word, :accepted)
+  version = @record(edit tx, word, :accepted)
+  if revised is some(was) { @replaced.put(word, Replaced { entry: was, version }) }
 }
 
 spec fn State.is_ready_for(self, editor: Tx, read: Reading) -> Bool {
@@ -103,6 +105,7 @@ pub fn State.withdraw(edit self, edit tx: Tx, seen: Seen<Sighting>) {
   }
 
   @terms.remove(word)
+  @replaced.remove(word)
   _ = @record(edit tx, word, :withdrawn)
 }
 

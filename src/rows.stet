@@ -43,6 +43,10 @@ pub data Entry {
   depth: Depth,
 } where not uses.is_empty()
 
+// The entry that a word's last revision replaced. `version` is the id of that revision's acceptance
+// in the history, so it tells two revisions apart even if their wording is the same.
+pub data Replaced { entry: Entry, version: Text }
+
 pub data BasicWord { headword: Headword, forms: Forms = [] }
 
 // Before words had forms, a basic word was saved as just its headword.

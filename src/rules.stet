@@ -21,7 +21,7 @@ pub State is saved_state.Stored {
 
   fn rules(before: State, after: State, edit tx: Tx) {
     // A new table won't compile until it's listed here, as a reminder to give it rules.
-    State { names: _, terms: _, proposals: _, history: _ } = after
+    State { names: _, terms: _, proposals: _, history: _, replaced: _ } = after
 
     kept_names = tx.keeps_rule(
       "only the chief editor can set someone else's name",
@@ -104,6 +104,12 @@ pub State is saved_state.Stored {
     kept_truth =
       tx.keeps_rule("a line of history says what really happened", lines_are_true(before, after))
     proved require kept_truth
+
+    kept_replaced = tx.keeps_rule(
+      "just the entry that a word's last revision replaced is kept",
+      replaced_entries_are_kept(before, after),
+    )
+    proved require kept_replaced
 
     // The mutations keep the rows sound by themselves, without the guards below.
     if not tx.skips_proof {

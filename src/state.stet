@@ -9,6 +9,7 @@ part owning
 part recording
 part reviewing
 part rules
+part undoing
 
 import calls { Seen }
 import server/members
@@ -20,8 +21,8 @@ import ./forms as typed_forms { are_as_shown }
 import ./graph { Depth, Graph }
 import ./roles { Role }
 import ./rows {
-  BasicWord, Entry, Event, Form, Forms, Happening, Headword, Note, Proposal, Term, Wording, lists,
-  spellings,
+  BasicWord, Entry, Event, Form, Forms, Happening, Headword, Note, Proposal, Replaced, Term,
+  Wording, lists, spellings,
 }
 import ./spelling
 
@@ -89,6 +90,7 @@ pub type State {
   // by word
   proposals: store.Table<Text, Proposal, store.InMemory, ProposalIndexes> = store.Table(),
   history: store.Table<(Text, Text), Event> = store.Table(),  // by word, and then oldest first
+  replaced: store.Table<Text, Replaced> = store.Table(),      // by word
 }
 
 pub State is store.Tables

@@ -61,6 +61,7 @@ fn State.file(edit self, word: Str, person_id: Str, proposal: Proposal, version:
 }
 
 fn State.publish(edit self, word: Str, term: Term) {
+  if @entry(word) is some(was) { @replaced.put(word, Replaced { entry: was, version: "2" }) }
   @terms.put(word, term)
   @proposals.remove(word)
   @add_line(word, "eve", :accepted)
@@ -68,6 +69,7 @@ fn State.publish(edit self, word: Str, term: Term) {
 
 fn State.take_down(edit self, word: Str, person_id: Str) {
   @terms.remove(word)
+  @replaced.remove(word)
   @add_line(word, person_id, :withdrawn)
 }
 
@@ -345,6 +347,53 @@ test "nobody accepts or returns a revision of an entry that names them" {
   }
 
   expect if writer_id == "eve" { broken.contains("entry that names them") } else { broken == "" }
+}
+
+const keeping_rule = "just the entry that a word's last revision replaced is kept"
+
+// "puppy" has been revised from "young animal".
+fn revised_sample() -> State {
+  var db = sample()
+  :accepted(first) = entry("puppy", "young animal", editor_id: "chief") else never
+  db.replaced.put("puppy", Replaced { entry: first, version: "1" })
+  db.add_line("puppy", "eve", :accepted, id: "1")
+  db
+}
+
+test "a revision keeps the entry that it replaces, under the id of its own line of history" {
+  var before = revised_sample()
+  before.proposals.put("puppy", proposal_by("wren", "small dog", "puppy"))
+  slip = each(0..5)
+  broken = broken_in(before, "eve", :editor, db => {
+    db.publish("puppy", entry("puppy", "small dog", depth: 2))
+    match slip {
+      0 => {}
+      1 => db.replaced.remove("puppy")
+      2 => db.replaced.put("puppy", before.replaced.get("puppy") else never)
+      3 => _ = db.replaced.update("puppy", kept => { kept.entry.editor_id = "will" })
+      else => _ = db.replaced.update("puppy", kept => { kept.version = each("1", "3") })
+    }
+  })
+
+  expect broken == if slip == 0 { "" } else { keeping_rule }
+}
+
+test "a replaced entry isn't made up, edited or lost, and goes when its word is withdrawn" {
+  before = revised_sample()
+  kept = before.replaced.get("puppy") else never
+  expect broken_in(before, "eve", :editor, db => db.take_down("puppy", "eve")) == ""
+  slip = each(0..4)
+  broken = broken_in(before, "eve", :chief, db => match slip {
+    0 => db.replaced.put(each("dog", "big", "cat"), kept)
+    1 => _ = db.replaced.update("puppy", row => { row.entry.wording.example = "See!" })
+    2 => db.replaced.remove("puppy")
+    else => {
+      db.take_down("puppy", "eve")
+      db.replaced.put("puppy", kept)
+    }
+  })
+
+  expect broken == keeping_rule
 }
 
 test "an entry lists just the words of its definition" {
