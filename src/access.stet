@@ -1,7 +1,7 @@
 // Who may see and do what. Queries and mutations ask here, and don't test the caller themselves.
 part of state
 
-pub type Action = see_workshop | withdraw_entry | edit_vocabulary
+pub type Action = see_workshop | withdraw_entry | undo_revision | edit_vocabulary
 
 // Returns why a role may not do something, or none if it may. The first row that matches wins.
 table role_refusal(action: Action, role: Role) -> Str? {
@@ -9,6 +9,8 @@ table role_refusal(action: Action, role: Role) -> Str? {
   :edit_vocabulary | _                  => "Only the chief editor can change the basic vocabulary."
   :withdraw_entry  | :editor            => none
   :withdraw_entry  | _                  => "Only an editor can withdraw an entry."
+  :undo_revision   | :editor            => none
+  :undo_revision   | _                  => "Only an editor can undo a revision."
   :see_workshop    | :writer or :editor => none
   :see_workshop    | _                  => "The workshop is only for the team's writers and editors."
 }
@@ -44,6 +46,8 @@ pub fn State.proposal(self, _viewer: Teammate, word: Str) -> Proposal? { @propos
 pub fn State.all_proposals(self, _viewer: Teammate) -> Map<Text, Proposal> {
   @proposals.all().to_map()
 }
+
+pub fn State.replaced_entry(self, _viewer: Teammate, word: Str) -> Replaced? { @replaced.get(word) }
 
 pub fn State.history_of(self, _viewer: Teammate, word: Str) -> Map<(Text, Text), Event> {
   @history.all().under(word).reversed().to_map()

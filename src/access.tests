@@ -88,6 +88,9 @@ fn set_up_users(name: Str) -> Customer {
   chief.send(Server.words.withdraw(Seen.of(Sighting { word: "spare", wording: none })))
   team.propose(writer, "old{name}", "animal")
   team.accept(editor, "old{name}")
+  team.propose(writer, "old{name}", "small animal")
+  team.accept(editor, "old{name}")
+  team.undo(editor, "old{name}")
   team.propose(writer, name, "animal")
   team.reword(writer, name, "small animal")
   Customer {
@@ -98,6 +101,7 @@ fn set_up_users(name: Str) -> Customer {
       (signed_out, "/_calls/account/my_name"),
       (leaver, not_for_readers),
       (reader, not_for_readers),
+      (writer, "/_calls/words/undo /_calls/words/offered_undo"),
       (editor, "/_calls/people/*"),
     ],
   }

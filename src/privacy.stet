@@ -1,5 +1,6 @@
-// Proves that what a visitor or a reader is sent doesn't depend on the proposals or the history.
-// Nothing calls this code. Give each new export about words a case in one of the types below.
+// Proves that what a visitor or a reader is sent doesn't depend on the proposals, the history or
+// the replaced entries. Nothing calls this code. Give each new export about words a case in one of
+// the types below.
 import calls { Edit, Seen }
 import server/backend { Tx, User }
 import ./checking
@@ -8,7 +9,7 @@ import ./history
 import ./proposals { Typed }
 import ./roles { Role }
 import ./rows { Note }
-import ./state { Reading, Sighting, State }
+import ./state { Reading, Sighting, State, Undo }
 import ./vocabulary { WordList }
 import ./words
 import ./workshop
@@ -55,6 +56,7 @@ pub type TeamQuery =
   | preview(headword: Text, forms: Text, definition: Text, example: Text)
   | overview
   | history(word: Text)
+  | offered_undo(word: Text)
 
 pub fn team_queries_hide_the_workshop(
   one: State,
@@ -73,6 +75,7 @@ pub fn team_queries_hide_the_workshop(
       agree(one, other, db => checking.preview(reader, db, headword, forms, definition, example))
     :overview => agree(one, other, db => workshop.overview(reader, db))
     :history(word) => agree(one, other, db => history.of_word(reader, db, word))
+    :offered_undo(word) => agree(one, other, db => words.offered_undo(reader, db, word))
   }
 }
 
@@ -87,6 +90,7 @@ pub type Mutation =
   | add_basic(WordList)
   | remove_form(word: Text, form: Text)
   | withdraw(Seen<Sighting>)
+  | undo(Seen<Undo>)
   | propose(Typed)
   | reword(word: Text, change: Edit<Typed>)
   | accept(Seen<Reading>)
@@ -114,6 +118,7 @@ fn send(edit db: State, edit tx: Tx, mutation: Mutation) {
     :add_basic(list) => _ = vocabulary.add(edit db, edit tx, list)
     :remove_form(word, form) => vocabulary.remove_form(edit db, edit tx, word, form)
     :withdraw(seen) => words.withdraw(edit db, edit tx, seen)
+    :undo(seen) => words.undo(edit db, edit tx, seen)
     :propose(wording) => _ = proposals.propose(edit db, edit tx, wording)
     :reword(word, change) => _ = proposals.reword(edit db, edit tx, word, change)
     :accept(seen) => proposals.accept(edit db, edit tx, seen)

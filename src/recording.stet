@@ -66,5 +66,6 @@ fn has_happened(before: State, after: State, word: Str, happening: Happening) ->
     :accepted =>
       was is some(proposal) and now is none and after.entry(word)?.wording == proposal.wording
     :withdrawn => was == now and before.terms.has(word) and not after.terms.has(word)
+    :undone => is_undo(before, after, word)
   }
 }

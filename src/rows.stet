@@ -97,6 +97,7 @@ pub type Happening =
   | accepted
   | discarded
   | withdrawn
+  | undone  // The entry's last revision was undone.
 
 // A line of a word's history.
 pub data Event { happening: Happening, person_id: Text, at: Moment }

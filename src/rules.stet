@@ -36,7 +36,7 @@ pub State is saved_state.Stored {
     }
 
     kept_review = tx.keeps_rule(
-      "an entry is a proposal, accepted as it stood by an editor who didn't write it",
+      "an entry is a proposal, accepted as it stood by another editor, or is an editor's undo",
       entries_are_reviewed(before, after, tx),
     )
     proved require kept_review
@@ -226,7 +226,7 @@ fn entries_are_reviewed(before: State, after: State, tx: Tx) -> Bool {
     some(:accepted(entry)) = new_row else return true
 
     // Revising one entry may change the depth of those that use it.
-    if is_same_but_for_depth(old_row, new_row) { return true }
+    if is_same_but_for_depth(old_row, new_row) or is_undo(before, after, word) { return true }
 
     proposal = before.proposals.get(word) else return false
     proposal.return_note is none
@@ -242,8 +242,11 @@ fn entries_are_reviewed(before: State, after: State, tx: Tx) -> Bool {
 
 // This goes by the published entry's credits, and not by the names that the proposal carries.
 fn reviewers_are_not_credited(before: State, after: State, tx: Tx) -> Bool {
-  for_acceptances = after.terms.all_changes(before.terms, (_, old_row, new_row) => {
-    new_row is none or is_same_but_for_depth(old_row, new_row) or not credits(old_row, tx.user_id)
+  for_acceptances = after.terms.all_changes(before.terms, (word, old_row, new_row) => {
+    new_row is none
+      or is_same_but_for_depth(old_row, new_row)
+      or is_undo(before, after, word)
+      or not credits(old_row, tx.user_id)
   })
 
   for_returns = after.proposals.all_changes(before.proposals, (word, _, new_row) => {

@@ -396,6 +396,70 @@ test "a replaced entry isn't made up, edited or lost, and goes when its word is 
   expect broken == keeping_rule
 }
 
+fn State.bring_back(edit self, word: Str, person_id: Str) {
+  @terms.put(word, :accepted((@replaced.get(word) else never).entry))
+  @replaced.remove(word)
+  @add_line(word, person_id, :undone)
+}
+
+test "only an editor undoes a revision, and that may be the entry's writer" {
+  (person, role) = (each("eve", "wren"), each(Role.all))
+  broken = broken_in(revised_sample(), person, role, db => db.bring_back("puppy", person))
+  expect if role is :editor | :chief { broken == "" } else { broken.contains("an editor's undo") }
+}
+
+test "an undo brings back exactly the wording, the credits and the date that were replaced" {
+  var back = (revised_sample().replaced.get("puppy") else never).entry
+  match each(0..8) {
+    0 => back.wording.headword = "Puppy"
+    1 => back.wording.forms = forms_of(["puppies"])
+    2 => back.wording.definition = "Young animal."
+    3 => back.wording.example = "See!"
+    4 => back.writer_id = "eve"
+    5 => back.first_writer_id = "eve"
+    6 => back.editor_id = "eve"
+    else => back.accepted = Moment.epoch() + 1h
+  }
+
+  broken = broken_in(revised_sample(), "eve", :editor, db => {
+    db.bring_back("puppy", "eve")
+    db.terms.put("puppy", :accepted(back))
+  })
+
+  expect broken.contains("an editor's undo")
+}
+
+test "an undo goes back one step, and leaves the open proposal" {
+  var before = revised_sample()
+  before.proposals.put("puppy", proposal_by("wren", "small dog", "puppy"))
+  expect broken_in(before, "eve", :editor, db => db.bring_back("puppy", "eve")) == ""
+  broken = broken_in(before, "eve", :editor, db => {
+    db.bring_back("puppy", "eve")
+    match each(0..3) {
+      0 => db.proposals.remove("puppy")
+      1 => db.replaced.put("puppy", before.replaced.get("puppy") else never)
+      else =>
+        db.replaced.put("puppy", Replaced { entry: before.entry("puppy") else never, version: "2" })
+    }
+  })
+
+  expect broken.contains("an editor's undo")
+}
+
+test "every undo is in the history as an undo, and nothing else is" {
+  before = revised_sample()
+  var after = copy before
+  after.bring_back("puppy", "eve")
+  after.history.remove(("puppy", "2"))
+  expect not changes_are_recorded(before, after)
+  after.add_line("puppy", "eve", line_for(each(Deed.all)))
+  expect not lines_are_true(before, after)
+
+  var other = copy before
+  other.add_line(other.do_quietly(each(Deed.all)), "eve", :undone)
+  expect not lines_are_true(before, other)
+}
+
 test "an entry lists just the words of its definition" {
   :accepted(cat) = entry("cat", "small animal") else never
   short: Term = :accepted(Entry { ..cat, uses: ["small"] })

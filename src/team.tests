@@ -4,8 +4,9 @@ import server/scenarios { TestClient }
 import ./account { signed_in }
 import ./people { invited }
 import ./proposals { Details, Typed }
-import ./state { Reading }
+import ./state { Reading, Undo }
 import ./vocabulary
+import ./words
 
 // Wren is a writer, and Eve is an editor.
 pub data Team { chief: TestClient, eve: TestClient, wren: TestClient }
@@ -45,6 +46,14 @@ pub fn set_forms(writer: TestClient, word: Str, forms: Str) {
 
 pub fn accept(editor: TestClient, word: Str) {
   editor.send(Server.proposals.accept(read_now(editor, word)))
+}
+
+pub fn offered_undo(editor: TestClient, word: Str) -> Seen<Undo> {
+  Seen.of(editor.send(Server.words.offered_undo(word)) else panic("there's nothing to undo"))
+}
+
+pub fn undo(editor: TestClient, word: Str) {
+  editor.send(Server.words.undo(offered_undo(editor, word)))
 }
 
 // Wren writes an entry, and Eve accepts it.

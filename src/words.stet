@@ -6,7 +6,7 @@ import ./dictionary { Article }
 import ./graph
 import ./rows { Entry, Form }
 import ./spelling
-import ./state { Sighting, State }
+import ./state { Sighting, State, Undo }
 
 // `entry` is none for a basic word.
 pub data PublishedWord {
@@ -52,6 +52,15 @@ export query look_up(user: User?, db: State, word: Text) -> PublishedWord? by an
 export mutation withdraw(edit db: State, edit tx: Tx, seen: Seen<Sighting>) {
   db.withdraw(edit tx, seen)
 }
+
+// Returns none unless the entry has a revision that could be undone.
+export query offered_undo(user: User, db: State, word: Text) -> Undo? {
+  state.permit(user.role, :undo_revision)
+  key = spelling.key(word)
+  Undo(key, try db.replaced_entry(state.teammate(user.id, user.role), key))
+}
+
+export mutation undo(edit db: State, edit tx: Tx, seen: Seen<Undo>) { db.undo(edit tx, seen) }
 
 fn published(db: State, word: Str, entry: Entry) -> PublishedEntry {
   PublishedEntry {

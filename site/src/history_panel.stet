@@ -12,6 +12,7 @@ table verb_for(happening: Happening) -> Str {
   :accepted     => "accepted it"
   :discarded    => "discarded the proposal"
   :withdrawn    => "withdrew the word"
+  :undone       => "undid the last revision"
 }
 
 pub view HistoryPanel(word: Str, lines: [Line]) {

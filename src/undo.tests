@@ -1,0 +1,228 @@
+// Undoing an entry's last revision.
+import calls { Seen }
+import tasks
+import server/scenarios { TestClient, anonymous, kill, start, wait }
+import ./account { signed_in }
+import ./history
+import ./main { play }
+import ./people { invited }
+import ./proposals { Typed }
+import ./rows { Happening }
+import ./team { Team, accept, offered_undo, propose, undo }
+import ./vocabulary
+import ./words { PublishedWord }
+
+with scenarios
+
+fn page_of(word: Str) -> PublishedWord {
+  anonymous().send(Server.words.look_up(word)) else panic("it isn't published")
+}
+
+fn definition_of(word: Str) -> Text { page_of(word).sighting.wording?.definition else "" }
+
+fn Team.deeds(self) -> List<Happening> {
+  @eve.send(Server.history.of_word("dog")).map(line => copy line.happening)
+}
+
+// `monday` and `tuesday` are what a visitor saw of "dog" on those days.
+data Week { crew: Team, will: TestClient, monday: PublishedWord, tuesday: PublishedWord }
+
+// Wren's "dog" is accepted on Monday, and Will's revision on Tuesday. It's now Wednesday.
+fn revised_dog() -> Week {
+  chief = signed_in("chief")
+  _ = chief.send(Server.vocabulary.add("a, animal, big, small, very, young"))
+  crew = Team { chief, eve: invited("eve", :editor).0, wren: invited("wren", :writer).0 }
+  will = invited("will", :writer).0
+  first = Typed {
+    headword: "dog",
+    definition: "a big animal",
+    example: "The dog ran.",
+    forms: "dogs",
+  }
+
+  _ = crew.wren.send(Server.proposals.propose(first))
+  accept(chief, "dog")
+  monday = page_of("dog")
+  wait(24h)
+
+  _ = will.send(Server.proposals.propose(revision("a small animal")))
+  accept(crew.eve, "dog")
+  tuesday = page_of("dog")
+  wait(24h)
+  Week { crew, will, monday, tuesday }
+}
+
+fn revision(definition: Str) -> Typed {
+  Typed { headword: "Dog", definition, example: "My dog is old.", forms: "dogs, doggy" }
+}
+
+fn Team.has_nothing_to_undo(self, word: Str) -> Bool {
+  @eve.send(Server.words.offered_undo(word)) is none
+}
+
+// Returns why Eve's undo of "dog" is refused, having seen that it changes nothing.
+fn Team.refusal(self) -> Text {
+  (page, deeds, seen) = (page_of("dog"), @deeds(), offered_undo(@eve, "dog"))
+  @eve.send(Server.words.undo(seen)) catch refusal {
+    expect page_of("dog") == page and @deeds() == deeds
+    expect offered_undo(@eve, "dog").value == seen.value
+    return refusal.message.strip_prefix("The old wording can't come back. ") else ""
+  }
+
+  panic("it was undone")
+}
+
+fn withdraw(person: TestClient, word: Str) {
+  person.send(Server.words.withdraw(Seen.of(page_of(word).sighting)))
+}
+
+// ## How far it goes
+
+test "a revision is undone just once, and the next can be undone after a restart" {
+  play(() => {
+    Week { crew, will, monday, .. } = revised_dog()
+    seen = offered_undo(crew.eve, "dog")
+    crew.eve.send(Server.words.undo(seen))
+    expect page_of("dog") == monday and crew.has_nothing_to_undo("dog")
+    expect crew.eve.send(Server.words.undo(seen)) fails e
+      and e.message.ends_with("There's no longer a revision to undo.")
+
+    propose(will, "dog", "a young animal")
+    accept(crew.eve, "dog")
+    kill()
+    start([])
+    undo(crew.eve, "dog")
+    expect page_of("dog") == monday and definition_of("dog") == "a big animal"
+    expect crew.deeds().count(deed => deed is :undone) == 2
+  })
+}
+
+test "undoing a second revision brings back the first, and goes no further" {
+  play(() => {
+    Week { crew, tuesday, .. } = revised_dog()
+    crew.publish("dog", "a very small animal")
+    undo(crew.eve, "dog")
+    expect page_of("dog") == tuesday and crew.has_nothing_to_undo("dog")
+    expect (tuesday.headword, tuesday.forms.size, tuesday.entry?.reviser, tuesday.entry?.editor)
+      == ("Dog", 2, "will", "eve")
+  })
+}
+
+test "a word that's withdrawn and accepted again starts afresh, even from a revision left open" {
+  play(() => {
+    Week { crew, will, .. } = revised_dog()
+    (seen, is_left_open) = (offered_undo(crew.eve, "dog"), each(false, true))
+    if is_left_open { propose(will, "dog", "a young animal") }
+    withdraw(crew.eve, "dog")
+    expect crew.eve.send(Server.words.undo(seen)) fails e and e.kind is :not_found
+    if not is_left_open { propose(crew.wren, "dog", "a young animal") }
+    accept(crew.eve, "dog")
+    expect crew.has_nothing_to_undo("dog")
+    expect crew.eve.send(Server.words.undo(seen)) fails e and e.kind is :not_found
+    expect definition_of("dog") == "a young animal"
+  })
+}
+
+test "an undo is refused once the entry has changed, even if it has changed back" {
+  play(() => {
+    Week { crew, will, .. } = revised_dog()
+    seen = offered_undo(crew.eve, "dog")
+    undo(crew.chief, "dog")
+    _ = will.send(Server.proposals.propose(revision("a small animal")))
+    accept(crew.eve, "dog")
+    expect crew.eve.send(Server.words.undo(seen)) fails e and e.code == "changed_elsewhere"
+    expect definition_of("dog") == "a small animal"
+  })
+}
+
+// ## When other words have changed meanwhile
+
+test "wording doesn't come back while one of its words is withdrawn" {
+  play(() => {
+    crew = revised_dog().crew
+    withdraw(crew.chief, "big")
+    expect crew.refusal() == "These words are no longer basic or accepted: big."
+    propose(crew.wren, "big", "very young")
+    expect crew.refusal() == "These words are no longer basic or accepted: big."
+    accept(crew.eve, "big")
+    undo(crew.eve, "dog")
+    expect page_of("dog").entry?.ladder.rungs[0].depth == 2
+  })
+}
+
+test "wording doesn't come back if it would now make a circle" {
+  play(() => {
+    crew = revised_dog().crew
+    withdraw(crew.chief, "big")
+    crew.publish("big", "very dogs")
+    expect crew.refusal() == "This would make a circle: dog → big → dogs (dog)."
+  })
+}
+
+test "an undo doesn't drop a form that an entry needs" {
+  play(() => {
+    crew = revised_dog().crew
+    crew.publish("puppy", "a young doggy")
+    expect crew.refusal() == "“doggy” has to stay, since it's needed to define puppy."
+    crew.publish("puppy", "a young dog")
+    undo(crew.eve, "dog")
+    expect team.undo(crew.eve, "puppy") fails e and e.message.ends_with("or accepted: doggy.")
+  })
+}
+
+test "an undo doesn't take a form back from another word, or from its proposal" {
+  play(() => {
+    crew = revised_dog().crew
+    crew.publish("dog", "animal", "dogs")
+    propose(crew.wren, "pup", "a young dog", "doggy")
+    expect crew.refusal() == "“doggy” is already a form of “pup”."
+    team.set_forms(crew.wren, "pup", "")
+    _ = crew.chief.send(Server.vocabulary.add("doggy"))
+    expect crew.refusal() == "“doggy” is a word of its own, so it can't be a form."
+    withdraw(crew.chief, "doggy")
+
+    // The word's own proposal is no rival.
+    propose(crew.wren, "dog", "a very big animal", "doggy")
+    undo(crew.eve, "dog")
+    expect page_of("doggy").headword == "Dog"
+  })
+}
+
+test "an undo moves the entries that depend on the word, and isn't stopped by their moves" {
+  play(() => {
+    crew = revised_dog().crew
+    crew.publish("tiny", "very small")
+    crew.publish("puppy", "a young dog")
+    crew.publish("puppy", "a very young dog")
+    seen = offered_undo(crew.eve, "puppy")
+    crew.publish("dog", "a tiny animal")
+    crew.eve.send(Server.words.undo(seen))
+    expect page_of("puppy").entry?.ladder.rungs[0].depth == 3
+    undo(crew.eve, "dog")
+    expect page_of("puppy").entry?.ladder.rungs[0].depth == 2
+  })
+}
+
+// ## At the same time
+
+test "if two editors undo as an entry that needs the revision's form is accepted, one succeeds" {
+  play(() => {
+    crew = revised_dog().crew
+    propose(crew.wren, "puppy", "a young doggy")
+    accepting = Server.proposals.accept(team.read_now(crew.eve, "puppy"))
+    undoing = Server.words.undo(offered_undo(crew.eve, "dog"))
+    simulate(only: [], () => {
+      replies = tasks.map_index(3, who => match who {
+        0 => crew.eve.post_call(undoing)
+        1 => crew.chief.post_call(undoing)
+        else => crew.eve.post_call(accepting)
+      })
+
+      expect replies.count(reply => reply.status() == 200) == 1
+      expect replies.all(reply => reply.status() < 500)
+      undos = crew.deeds().count(deed => deed is :undone)
+      expect (definition_of("dog"), undos)
+        == if replies[2].status() == 200 { ("a small animal", 0) } else { ("a big animal", 1) }
+    })
+  })
+}
