@@ -1,8 +1,10 @@
 // Undoing an entry's last revision.
 import calls { Seen }
 import tasks
+import test_tabs { BrowserTab, css, open_tab }
 import server/scenarios { TestClient, anonymous, kill, start, wait }
-import ./account { signed_in }
+import ./account { joined, signed_in }
+import ./dictionary
 import ./history
 import ./main { play }
 import ./people { invited }
@@ -12,7 +14,7 @@ import ./team { Team, accept, offered_undo, propose, undo }
 import ./vocabulary
 import ./words { PublishedWord }
 
-with scenarios
+with scenarios, test_tabs
 
 fn page_of(word: Str) -> PublishedWord {
   anonymous().send(Server.words.look_up(word)) else panic("it isn't published")
@@ -74,6 +76,132 @@ fn Team.refusal(self) -> Text {
 
 fn withdraw(person: TestClient, word: Str) {
   person.send(Server.words.withdraw(Seen.of(page_of(word).sighting)))
+}
+
+// ## On the entry's page
+
+const button = "Undo last revision"
+
+fn entry_shown(tab: BrowserTab) -> List<Text> {
+  tab.texts(css("h1, .with-margin .forms, .full-entry .definition, .full-entry .example"))
+}
+
+test "an editor is shown the old wording, may cancel, and brings it back as it was" {
+  play(() => {
+    Week { crew, monday, tuesday, .. } = revised_dog()
+    tab = crew.eve.open_tab("/words/dog")
+    tab.click(button)
+    expect tab.texts(css("dialog article > *"))
+      == ["dog", "Forms: dogs", "a big animal", "The dog ran."]
+    tab.click("Cancel")
+    expect tab.count(css("dialog")) == 0 and page_of("dog") == tuesday
+    expect not crew.deeds().has(:undone)
+
+    tab.click(button)
+    tab.click("Undo it")
+    expect tab.count(css("dialog")) == 0 and not tab.is_visible(button)
+    expect page_of("dog") == monday
+
+    visitor = open_tab("/words/dog")
+    expect entry_shown(visitor) == ["dog", "Forms: dogs", "a big animal", "The dog ran."]
+    expect visitor.has_text(
+      css(".credits"),
+      "Written by wren. Accepted by Chief editor on Mar 1, 2027",
+    )
+    expect entry_shown(tab) == entry_shown(visitor)
+    expect anonymous().send(Server.dictionary.browse("doggy", "", 1)).articles.is_empty()
+
+    tab.click("Open in the workshop")
+    expect tab.texts(css(".deed"))[..3]
+      == ["eve undid the last revision", "eve accepted it", "will proposed"]
+    expect tab.texts(css(".history small"))[..2] == ["now", "1 day ago"]
+    expect tab.texts(css("blockquote"))[0].starts_with("a small animal My dog is old.")
+  })
+}
+
+test "only editors are offered an undo, and only of a revised entry" {
+  play(() => {
+    Week { crew, will, tuesday, .. } = revised_dog()
+    seen = offered_undo(crew.eve, "dog")
+    for person in [will, joined("rae"), anonymous()] {
+      expect not person.open_tab("/words/dog").is_visible(button)
+      expect person.send(Server.words.offered_undo("dog")) fails e
+        and e.kind is :forbidden | :signed_out
+      expect person.send(Server.words.undo(seen)) fails e and e.kind is :forbidden | :signed_out
+    }
+
+    expect page_of("dog") == tuesday
+    crew.publish("cat", "a small animal")
+    for editor in [crew.eve, crew.chief] {
+      for word in ["dog", "big", "cat"] {
+        expect editor.open_tab("/words/{word}").is_visible(button) == (word == "dog")
+      }
+    }
+  })
+}
+
+type Meanwhile = revised | undone | withdrawn
+
+test "an editor who confirms after the entry has changed is told so, however often they try" {
+  play(() => {
+    Week { crew, will, .. } = revised_dog()
+    tab = crew.eve.open_tab("/words/dog")
+    tab.click(button)
+    meanwhile = each(Meanwhile.all)
+    match meanwhile {
+      :revised => {
+        propose(will, "dog", "a young animal")
+        accept(crew.chief, "dog")
+      }
+      :undone => undo(crew.chief, "dog")
+      :withdrawn => withdraw(crew.chief, "dog")
+    }
+
+    deeds = crew.deeds()
+    for _ in 0..2 {
+      wait(each(0s, 10s))
+      tab.click("Undo it")
+      expect tab.has_text(css("dialog"), "This entry has changed since you pressed")
+      expect tab.texts(css("dialog .definition")) == ["a big animal"] and crew.deeds() == deeds
+    }
+
+    if meanwhile is not :revised { return }
+    expect definition_of("dog") == "a young animal" and not deeds.has(:undone)
+    tab.click("Cancel")
+    tab.click(button)
+    expect tab.texts(css("dialog .definition")) == ["a small animal"]
+  })
+}
+
+test "an open proposal stays open, and is then compared with the wording that came back" {
+  play(() => {
+    Week { crew, will, .. } = revised_dog()
+    _ = will.send(Server.proposals.propose(revision("a very big animal")))
+    (tab, reading) = (crew.eve.open_tab("/workshop/dog"), team.details(will, "dog").reading)
+    expect tab.texts(css(".changes dt")) == ["Definition"] and tab.texts(css("del")) == ["small"]
+    undo(crew.eve, "dog")
+    wait(5s)
+    expect team.details(will, "dog").reading == reading
+    expect team.details(will, "dog").published?.definition == "a big animal"
+    expect tab.texts(css(".changes dt")) == ["Word", "Forms", "Definition", "Example"]
+    expect tab.texts(css(".changes dd:nth-of-type(3) :is(ins, del)")) == ["very"]
+    tab.click("Accept")
+    expect definition_of("dog") == "a very big animal"
+  })
+}
+
+test "an undo from a form's address leads to its word, and a lost reply doesn't repeat it" {
+  play(() => {
+    crew = revised_dog().crew
+    tab = crew.eve.open_tab("/words/doggy")
+    tab.click(button)
+    tab.set_network(:lost_reply(1))
+    tab.click("Undo it")
+    wait(10s)
+    expect tab.address() == "/words/dog" and tab.count(css("dialog")) == 0
+    expect entry_shown(tab)[2] == "a big animal"
+    expect crew.deeds().count(deed => deed is :undone) == 1
+  })
 }
 
 // ## How far it goes

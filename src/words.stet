@@ -17,6 +17,7 @@ pub data PublishedWord {
   needed_by: List<Text>,
   may_withdraw: Bool,  // Whether the viewer's role allows it, once nothing needs the word.
   may_remove_forms: Bool,
+  may_undo: Bool,  // Whether the viewer may ask for `offered_undo`.
 }
 
 pub data PublishedEntry {
@@ -46,6 +47,9 @@ export query look_up(user: User?, db: State, word: Text) -> PublishedWord? by an
     may_remove_forms: term is :basic(_)
       and user is some(chief)
       and state.may(chief.role, :edit_vocabulary),
+    may_undo: term is :accepted(_)
+      and user is some(editor)
+      and state.may(editor.role, :undo_revision),
   }
 }
 

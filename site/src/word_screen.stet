@@ -2,16 +2,23 @@
 import calls
 import icons { Icon }
 import locale
+import router
 import widgets/dialog
 import ../../src/account
+import ../../src/state { Undo }
 import ../../src/vocabulary
 import ../../src/words { Ladder, PublishedEntry, PublishedWord }
 import ./articles
 import ./layout { Shell }
+import ./undo { UndoButton, UndoDialog }
 
 view WordScreen(word: Text) at "/words/{word}" in Shell {
   live found = await Server.words.look_up(word)
   live viewer = await Server.account.viewer()
+
+  // The undo as it was when its button was pressed. It's kept here so that it doesn't follow the
+  // entry's changes, and outlasts the button.
+  var confirming: Undo? = none
 
   <title>"{@found?.headword else word} · Plain Words"</title>
   if @found is some(published) {
@@ -35,6 +42,9 @@ view WordScreen(word: Text) at "/words/{word}" in Shell {
         if published.may_remove_forms and not published.forms.is_empty() {
           <FormRemoval published={published}/>
         }
+        if published.may_undo {
+          <UndoButton word={published.sighting.word} on.press={@confirming = value}/>
+        }
         if published.may_withdraw { <Withdrawal published={published}/> }
       </aside>
     </div>
@@ -44,6 +54,18 @@ view WordScreen(word: Text) at "/words/{word}" in Shell {
       "This word isn't in the dictionary. " <a href="/?search={word}">"Search for similar words"</a>
     </p>
     if @viewer.is_on_team { <p><WorkshopButton word={word}/></p> }
+  }
+  if @confirming is some(offer) {
+    <UndoDialog
+      offer={offer}
+      on.cancel={@confirming = none}
+      on.undone={
+        @confirming = none
+
+        // This address may be a form that only the revision had.
+        if word != offer.word { router.replace("/words/{offer.word}") }
+      }
+    />
   }
 }
 
