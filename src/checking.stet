@@ -4,12 +4,12 @@ import ../share/usage { Usage }
 import ./forms
 import ./graph { Graph }
 import ./marks { Mark, Marked, Sense }
-import ./rows { Form, lists }
+import ./rows { Form, Proposal, lists }
 import ./spelling
 import ./state { State, Teammate }
 
 // What stands between a definition and the dictionary.
-pub type Standing = ready | waiting | unknown_words | circular | drops_form | returned
+pub type Standing = ready | waiting | unknown_words | circular | drops_form | unchanged | returned
 
 // `forms`, `pending` and `unknown` have each such spelling once.
 pub data Check {
@@ -92,6 +92,13 @@ pub fn standing_of(word_marks: [Mark], is_circular: Bool, drops_form: Bool) -> S
   if is_circular { return :circular }
   if word_marks.has(:unknown) { return :unknown_words }
   if word_marks.has(:pending) { :waiting } else { :ready }
+}
+
+// What holds a proposal up, however sound its definition is. Only an undo can leave one that's the
+// same as its entry.
+pub fn hold_on(db: State, word: Str, proposal: Proposal) -> Standing? {
+  if proposal.return_note is not none { return Standing.returned }
+  if db.entry(word)?.wording == proposal.wording { Standing.unchanged } else { none }
 }
 
 // ## Following spellings to definitions

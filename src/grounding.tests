@@ -8,6 +8,7 @@ type Step =
   | define(word: Word, has_plural: Bool, first: Use, second: Use)
   | accept(Word)
   | withdraw(Word)
+  | undo(Word)
 
 table spelled(used: Use) -> Text {
   :the            => "the"
@@ -34,7 +35,7 @@ fn tx_of(id: Str, time: Duration) -> Tx {
   saved_state.fake_tx(id, Moment.epoch() + time, Role.editor.rank())
 }
 
-type Trial { db: State = State {}, model: Model = Map() }
+type Trial { db: State = State {}, model: Model = Map(), before_revision: Model = Map() }
 
 fn Trial.reading(self, word: Str) -> Seen<Reading>? {
   Seen.of(Reading(word, try @db.proposals.get(word)))
@@ -55,6 +56,7 @@ fn Trial.accept(edit self, edit tx: Tx, word: Str) {
   shown = checking.check_definition(@db, teammate(tx.user_id, tx.role), subject, definition)
   expect (shown.standing is :ready) == is_allowed
   expect (changed.accept(edit tx, seen) fails _) != is_allowed
+  if is_allowed and @model.get(word) is some(revised) { @before_revision[word] = revised }
   if is_allowed { (@db, @model) = (changed, wanted) }
 }
 
@@ -62,7 +64,21 @@ fn Trial.withdraw(edit self, edit tx: Tx, word: Str) {
   var wanted = copy @model, changed = copy @db
   is_allowed = wanted.swap_remove(word) is not none and model_is_sound(wanted)
   expect (changed.withdraw(edit tx, Seen.of(@db.sighting(word))) fails _) != is_allowed
+  if is_allowed { _ = @before_revision.swap_remove(word) }
   if is_allowed { (@db, @model) = (changed, wanted) }
+}
+
+fn Trial.undo(edit self, edit tx: Tx, word: Str) {
+  expect @db.replaced.has(word) == @before_revision.has(word)
+  replaced = @db.replaced.get(word) else return
+  var wanted = copy @model, changed = copy @db
+  wanted[word] = @before_revision[word]
+  is_allowed = model_is_sound(wanted)
+  expect (changed.undo(edit tx, Seen.of(Undo(word, replaced))) fails _) != is_allowed
+  if not is_allowed { return }
+  expect changed.has_sound_rows()
+  (@db, @model) = (changed, wanted)
+  _ = @before_revision.swap_remove(word)
 }
 
 test "a change is shown as ready, and allowed, just when the dictionary stays sound" (
@@ -89,6 +105,7 @@ test "a change is shown as ready, and allowed, just when the dictionary stays so
       }
       :accept(word) => trial.accept(edit editor, word.name)
       :withdraw(word) => trial.withdraw(edit editor, word.name)
+      :undo(word) => trial.undo(edit editor, word.name)
     }
   }
 }

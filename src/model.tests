@@ -18,6 +18,7 @@ pub type Deed =
   | list_as_basic(forms: List<Word>)
   | remove_form(Word)
   | withdraw
+  | undo
   | propose(Written)
   | reword(Written)
   | accept
@@ -26,13 +27,20 @@ pub type Deed =
   | comment(Note)
 
 // What a person's screen showed of a word. `changes` is how often its proposals had changed by
-// then.
-pub data Sight { entry: Wording?, basic_forms: List<Word>, proposal: Wording?, changes: Int }
+// then, and `editions` is how often its entry had.
+pub data Sight {
+  entry: Wording?,
+  basic_forms: List<Word>,
+  proposal: Wording?,
+  changes: Int,
+  editions: Int,
+}
 
 pub data Model {
   roles: Map<Person, Role>,
   basic: Map<Word, List<Word>> = Map(),  // with their forms
   entries: Map<Word, Published> = Map(),
+  before_revision: Map<Word, Published> = Map(),
   proposals: Map<Word, Open> = Map(),
   history: List<(Word, Person, Happening)> = [],
 }
@@ -64,7 +72,10 @@ pub fn Model.sight(self, word: Word) -> Sight {
     basic_forms: @basic.get(word) else [],
     proposal: @proposals.get(word)?.written.wording,
     changes: @history.count(((about, _, happening)) => {
-      about == word and happening is not (:commented(_) | :withdrawn)
+      about == word and happening is not (:commented(_) | :withdrawn | :undone)
+    }),
+    editions: @history.count(((about, _, happening)) => {
+      about == word and happening is :accepted | :withdrawn | :undone
     }),
   }
 }
@@ -94,10 +105,12 @@ pub fn Model.permits(self, person: Person, word: Word, deed: Deed, seen: Sight) 
     :remove_form(form) => role is :chief and now.basic_forms.has(form)
     :withdraw => (seen.entry, seen.basic_forms) == (now.entry, now.basic_forms)
       and if @basic.has(word) { role is :chief } else { is_editor and @entries.has(word) }
+    :undo => is_editor and @before_revision.has(word) and seen.editions == now.editions
     :propose(written) => not @basic.has(word) and open is none and now.entry != written.wording
     :reword(written) =>
       open?.writer == person and seen.proposal == now.proposal and now.entry != written.wording
-    :accept | :send_back(_) => is_as_read and @may_review(person, word)
+    :accept => is_as_read and @may_review(person, word) and now.proposal != now.entry
+    :send_back(_) => is_as_read and @may_review(person, word)
     :discard => is_as_read and (is_editor or open?.writer == person)
     :comment(_) => @history.any(line => line.0 == word)
   }
@@ -132,7 +145,12 @@ fn Model.carry_out(edit self, person: Person, word: Word, deed: Deed) -> Happeni
     :withdraw => {
       _ = @basic.swap_remove(word)
       _ = @entries.swap_remove(word)
+      _ = @before_revision.swap_remove(word)
       Happening.withdrawn
+    }
+    :undo => {
+      @entries[word] = @before_revision.swap_remove(word) else never
+      Happening.undone
     }
     :propose(written) => {
       first_writer = @entries.get(word)?.first_writer else person
@@ -147,6 +165,7 @@ fn Model.carry_out(edit self, person: Person, word: Word, deed: Deed) -> Happeni
     }
     :accept => {
       Open { written, writer, first_writer, .. } = @proposals.swap_remove(word) else never
+      if @entries.get(word) is some(revised) { @before_revision[word] = revised }
       @entries[word] = Published { written, writer, first_writer, editor: person }
       Happening.accepted
     }
@@ -180,6 +199,7 @@ pub fn Model.standing(self, word: Word) -> Standing {
   missing = open.written.uses.filter(used => @published_as(used) is none)
   dropped = (@published_forms(word) else []).filter(form => not open.written.forms.has(form))
   if open.note is not none { return :returned }
+  if @entries.get(word)?.written.wording == open.written.wording { return :unchanged }
   if @entries.any((_, entry) => entry.written.uses.any(used => dropped.has(used))) {
     return :drops_form
   }

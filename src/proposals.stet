@@ -1,7 +1,7 @@
 // What the page calls to read one proposal, and to act on it.
 import calls { Edit, Seen }
 import server/backend { Tx, User }
-import ./checking { Check, Subject }
+import ./checking { Check, Standing, Subject }
 import ./forms
 import ./rows { Definition, Example, Headword, Note, Wording }
 import ./spelling
@@ -19,6 +19,7 @@ pub data Details {
   reading: Reading,
   typed: Typed,
   check: Check,
+  standing: Standing,
   published: Wording?,  // What it would replace, if it's a revision.
   writer: Text,
   changed: Moment,
@@ -35,10 +36,12 @@ export query open(user: User, db: State, word: Text) -> Details? {
   proposal = try db.proposal(viewer, key)
   revised = db.entry(key)
   subject = Subject { word: key, forms: proposal.wording.forms }
+  check = checking.check_definition(db, viewer, subject, proposal.wording.definition)
   Details {
     reading: Reading(key, proposal),
     typed: Typed(proposal.wording),
-    check: checking.check_definition(db, viewer, subject, proposal.wording.definition),
+    standing: checking.hold_on(db, key, proposal) else check.standing,
+    check,
     published: revised?.wording,
     writer: db.name_of(proposal.writer_id),
     changed: proposal.changed,

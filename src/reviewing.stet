@@ -16,6 +16,7 @@ pub fn State.accept(edit self, edit tx: Tx, seen: Seen<Reading>) {
 
   word = seen.value.word
   proposal = @proposal_to_review(tx, seen)
+  @refuse_if_published(word, proposal.wording)
   uses = spelling.words_in(proposal.wording.definition)
   depth = @depth_over(uses)
   Proposal { wording, writer_id, first_writer_id, .. } = proposal

@@ -231,6 +231,7 @@ fn entries_are_reviewed(before: State, after: State, tx: Tx) -> Bool {
     proposal = before.proposals.get(word) else return false
     proposal.return_note is none
       and entry.wording == proposal.wording
+      and entry.wording != before.entry(word)?.wording
       and entry.writer_id == proposal.writer_id
       and entry.first_writer_id == proposal.first_writer_id
       and entry.editor_id == tx.user_id

@@ -317,6 +317,14 @@ test "an entry is a proposal, accepted as it stood by an editor who didn't write
   expect broken_by("eve", :editor, db => db.publish("cat", backdated)).contains(rule)
 }
 
+test "a proposal that's the same as its entry isn't accepted" {
+  var before = sample()
+  before.proposals.put("dog", proposal_by("wren", "big animal", "dog"))
+  again = entry("dog", "big animal", editor_id: "ed")
+  expect broken_in(before, "ed", :editor, db => db.publish("dog", again))
+    .contains("an entry is a proposal")
+}
+
 test "a proposal isn't accepted while it's returned, or by either of its writers" {
   (writer_id, first_writer_id) = (each("wren", "eve"), each("will", "eve"))
   is_returned = each(false, true)

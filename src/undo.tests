@@ -190,6 +190,28 @@ test "an open proposal stays open, and is then compared with the wording that ca
   })
 }
 
+test "a proposal that an undo makes the same as its entry stays open, but isn't accepted" {
+  play(() => {
+    Week { crew, will, monday, .. } = revised_dog()
+    _ = will.send(Server.proposals.propose(Typed(monday.sighting.wording else never)))
+    seen = team.read_now(crew.eve, "dog")
+    undo(crew.eve, "dog")
+    expect crew.eve.send(Server.proposals.accept(seen)) fails e
+      and e.message == "That's the published wording, so there's nothing to review."
+    expect page_of("dog") == monday
+
+    tab = crew.eve.open_tab("/workshop")
+    expect tab.texts(css("td .badge")) == ["Changes nothing"]
+    expect tab.texts(css(".stats dd")) == ["0", "0", "0", "0", "0", "1", "0"]
+    expect tab.is_visible("For you to review (0)")
+    tab.click("dog")
+    expect tab.texts(css(".badge")) == ["Changes nothing"] and tab.is_disabled("Accept")
+    expect tab.screen().contains("There are none, since a revision has been undone.")
+    team.reword(will, "dog", "a very big animal")
+    accept(crew.eve, "dog")
+  })
+}
+
 test "an undo from a form's address leads to its word, and a lost reply doesn't repeat it" {
   play(() => {
     crew = revised_dog().crew

@@ -12,7 +12,7 @@ import ./people { invited }
 import ./proposals { Typed }
 import ./roles { Role }
 import ./rows { Form, Forms, Wording }
-import ./state { Reading, Sighting }
+import ./state { Reading, Sighting, Undo }
 import ./vocabulary
 import ./words
 import ./workshop
@@ -21,7 +21,7 @@ import ./checking { Standing }
 with scenarios
 
 // A word as it was last fetched, from the server and from the model.
-data Screen { reading: Reading, sighting: Sighting, sight: Sight }
+data Screen { reading: Reading, sighting: Sighting, undo: Undo, sight: Sight }
 
 type Walk {
   rng: Rng,
@@ -77,12 +77,14 @@ fn Walk.draw_forms(edit self, word: Word) -> List<Word> {
   forms
 }
 
-// This favors published words, so that chains of entries grow.
+// This favors published words and entries' forms, so that chains of entries grow.
 fn Walk.draw_wording(edit self, word: Word) -> Written {
   published = Word.all.filter(other => @model.depth(other) is not none)
   choices: [Word] = if published.is_empty() or @rng.chance(0.4) { Word.all } else { published }
   var uses: List<Word> = [@pick(choices)]
   if @rng.chance(0.4) { uses.push(@pick(choices)) }
+  entry_forms = @model.entries.values().flat_map(entry => copy entry.written.forms)
+  if not entry_forms.is_empty() and @rng.chance(0.3) { uses.push(@pick(entry_forms)) }
   headword = if @rng.chance(0.2) { word.name.upper_ascii() } else { word.name }
   forms = @draw_forms(word)
   Written { wording: wording_of(headword, names(uses), forms), uses, forms }
@@ -98,6 +100,7 @@ fn Walk.draw_deed(edit self, word: Word) -> Deed {
     copy listing,
     :remove_form(@pick(if basic_forms.is_empty() { plurals } else { basic_forms })),
     :withdraw,
+    :undo,
     :propose(written),
     :accept,
     :discard,
@@ -127,6 +130,27 @@ fn Walk.draw_person(edit self, word: Word, deed: Deed) -> Person {
   if able.is_empty() or @rng.chance(0.3) { @pick(Person.all) } else { @pick(able) }
 }
 
+// Revisions would be rare otherwise, so this often makes one, undoes one, or gets in an undo's way.
+fn Walk.draw_work(edit self) -> (Word, Deed) {
+  if @model.entries.is_empty() or @rng.chance(0.7) {
+    word = @draw_spelling(is_form: false)
+    return (word, @draw_deed(word))
+  }
+
+  word = @pick(@model.entries.keys())
+  if @model.before_revision.get(word)?.written is some(earlier) and @rng.chance(0.8) {
+    once_used = @pick(earlier.uses)
+    return @pick([
+      (word, Deed.undo),
+      (word, Deed.propose(earlier)),
+      (@model.published_as(once_used) else once_used, Deed.withdraw),
+    ])
+  }
+
+  if not @model.proposals.has(word) { return (word, :propose(@draw_wording(word))) }
+  (word, if @model.standing(word) is :ready { :accept } else { @draw_deed(word) })
+}
+
 fn Walk.step(edit self) {
   if @rng.chance(0.02) {
     kill()
@@ -140,18 +164,19 @@ fn Walk.step(edit self) {
     @model.roles[person] = role
   }
 
-  word = @draw_spelling(is_form: false)
-  deed = @draw_deed(word)
+  (word, deed) = @draw_work()
   person = @draw_person(word, deed)
   if not @screens.has(word) or @rng.chance(0.8) { @screens[word] = @fetch(word) }
   screen = copy @screens[word]
   is_stale = screen.sight != @model.sight(word)
 
   were_basic = @model.basic.keys()
+  is_permitted = @model.permits(person, word, deed, screen.sight)
   is_allowed = @model.attempt(person, word, deed, screen.sight)
   status = send(@clients[person], word, deed, screen)
   expect (person, word, deed, status == 200) == (person, word, deed, is_allowed) and status < 500
   @outcomes.add(outcome(deed, is_allowed, is_stale))
+  if deed is :undo and is_permitted and not is_allowed { @outcomes.add("unsound undo") }
   if were_basic.any(other => @model.is_form(other)) { @outcomes.add("basic word made a form") }
   if @model.entries.any((_, entry) => entry.written.uses.any(used => @model.is_form(used))) {
     @outcomes.add("form needed")
@@ -173,6 +198,8 @@ fn Walk.fetch(self, word: Word) -> Screen {
     } else {
       Sighting { word: word.name, wording: none }
     },
+    undo: @clients[:chief].send(Server.words.offered_undo(word.name))
+      else Undo { word: word.name, wording: made_up.wording, version: "" },
     sight: @model.sight(word),
   }
 }
@@ -184,6 +211,7 @@ fn send(client: TestClient, word: Word, deed: Deed, screen: Screen) -> Int {
     :list_as_basic(forms) => client.post_call(Server.vocabulary.add("{word.name} = {names(forms)}"))
     :remove_form(form) => client.post_call(Server.vocabulary.remove_form(word.name, form.name))
     :withdraw => client.post_call(Server.words.withdraw(Seen.of(screen.sighting)))
+    :undo => client.post_call(Server.words.undo(Seen.of(screen.undo)))
     :propose(written) => client.post_call(Server.proposals.propose(Typed(written.wording)))
     :reword(written) => client.post_call(
       Server.proposals.reword(word.name, Edit.of(Typed(seen.value.wording), Typed(written.wording)))
@@ -215,6 +243,8 @@ fn Walk.compare_dictionary(self) {
     expect page.sighting.wording == @model.sight(word).entry
 
     (some(entry), some(wanted)) = (page.entry, @model.entries.get(word)) else continue
+    expect @clients[:chief].send(Server.words.offered_undo(word.name))?.wording
+      == @model.before_revision.get(word)?.written.wording
     expect entry.ladder.rungs[0].depth == @model.depth(word)
     expect (entry.writer, entry.reviser else entry.writer, entry.editor)
       == (name_of(wanted.first_writer), name_of(wanted.writer), name_of(wanted.editor))
@@ -241,7 +271,9 @@ fn Walk.compare_workshop(edit self, person: Person, word: Word) {
   (shown, wanted) = (client.send(Server.proposals.open(word.name)), @model.proposals.get(word))
   expect (shown?.reading.wording, shown?.return_note) == (wanted?.written.wording, wanted?.note)
   if shown is some(details) and details.return_note is none {
-    expect details.check.standing == @model.standing(word)
+    standing = @model.standing(word)
+    expect details.standing == standing
+    expect details.check.standing == if standing is :unchanged { :ready } else { standing }
   }
 
   lines = client.send(Server.history.of_word(word.name)).reversed()
@@ -254,6 +286,7 @@ fn outcome(deed: Deed, is_allowed: Bool, is_stale: Bool) -> Text {
     :list_as_basic(_) => "list"
     :remove_form(_) => "remove form"
     :withdraw => "withdraw"
+    :undo => "undo"
     :propose(_) => "propose"
     :reword(_) => "reword"
     :accept => "accept"
@@ -282,16 +315,17 @@ test "the server agrees with the model on a walk that's long enough to reach eve
     reached = walk_from(1, 1_200).outcomes
     for deed in [
       "list", "remove form", "withdraw", "propose", "reword", "accept", "return", "discard",
-      "comment",
+      "comment", "undo",
     ] {
       expect reached.has(deed) and reached.has("refused {deed}")
     }
 
-    for deed in ["withdraw", "reword", "accept", "return", "discard"] {
+    for deed in ["withdraw", "reword", "accept", "return", "discard", "undo"] {
       expect reached.has("stale {deed}")
     }
 
     expect reached.has("basic word made a form") and reached.has("form needed")
+    expect reached.has("unsound undo")
     for standing in Standing.all { expect reached.has(standing.name) }
   })
 }

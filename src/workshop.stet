@@ -44,15 +44,11 @@ export query overview(user: User, db: State) -> Overview {
   for word, proposal in proposals {
     pieces =
       marks.apply(proposal.wording.definition, used => checking.saved_sense(db, viewer, used))
-    standing = if proposal.return_note is none {
-      checking.standing_of(
-        pieces.filter_map(piece => piece.mark),
-        is_circular: circular.has(word),
-        drops_form: not db.needed_forms_dropped(word, proposal.wording.forms).is_empty(),
-      )
-    } else {
-      Standing.returned
-    }
+    standing = checking.hold_on(db, word, proposal) else checking.standing_of(
+      pieces.filter_map(piece => piece.mark),
+      is_circular: circular.has(word),
+      drops_form: not db.needed_forms_dropped(word, proposal.wording.forms).is_empty(),
+    )
 
     found.definitions[word] = pieces
     found.summaries.push(Summary {

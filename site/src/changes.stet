@@ -6,6 +6,9 @@ import ./articles { listed }
 pub view Changes(before: Wording, after: Wording) {
   <hr/>
   <h3>"Changes from the published entry"</h3>
+  if before == after {
+    <p>"There are none, since a revision has been undone. So this can't be accepted as it is."</p>
+  }
   <dl class="changes">
     <ChangedPart label="Word" before={before.headword} after={after.headword}/>
     <ChangedPart label="Forms" before={listed(before.forms)} after={listed(after.forms)}/>

@@ -10,12 +10,13 @@ pub table label_of(standing: Standing) -> Str {
   :unknown_words => "Unknown words"
   :circular      => "Circular"
   :drops_form    => "Drops a needed form"
+  :unchanged     => "Changes nothing"
   :returned      => "Returned"
 }
 
 table tone_of(standing: Standing) -> Literal {
   :ready                                     => "success"
-  :waiting                                   => "warning"
+  :waiting or :unchanged                     => "warning"
   :unknown_words or :circular or :drops_form => "danger"
   :returned                                  => "primary"
 }

@@ -125,9 +125,7 @@ view OpenProposal(details: Details, seen: Seen<Reading>) {
       </p>
     </hgroup>
     <span class="end"></span>
-    <StandingBadge
-      standing={if details.return_note is none { details.check.standing } else { :returned }}
-    />
+    <StandingBadge standing={details.standing}/>
   </header>
   if details.return_note is some(note) {
     <p class="alert warning">"Returned with this note: “{note}”"</p>

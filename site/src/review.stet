@@ -17,7 +17,7 @@ pub view ReviewButtons(details: Details, seen: Seen<Reading>) {
   } else {
     <button
       class="primary"
-      disabled={details.check.standing is not :ready}
+      disabled={details.standing is not :ready}
       on.click={
         await Server.proposals.accept(seen)
         toasts.show("“{details.reading.wording.headword}” is published.", kind: :success)

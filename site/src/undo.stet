@@ -11,7 +11,9 @@ pub view UndoButton(word: Str, on.press: Undo) {
   live offered = Server.words.offered_undo(word)
 
   if @offered is some(some(offer)) {
-    <button class="offer" on.click={on.press(offer)}><Icon name={icons.undo_2}/>"Undo last revision"</button>
+    <button class="offer" on.click={on.press(offer)}>
+      <Icon name={icons.undo_2}/>"Undo last revision"
+    </button>
   }
 }
 
@@ -25,7 +27,9 @@ pub view UndoDialog(offer: Undo, on.cancel, on.undone) {
       }
     >
       <h2>"Undo the last revision?"</h2>
-      <p>"This wording will be published again at once, with the credits and the date that it had."</p>
+      <p>
+        "This wording will be published again at once, with the credits and the date that it had."
+      </p>
       <article class="card stack">
         <h3 class="headword">{offer.wording.headword}</h3>
         <articles.Forms forms={offer.wording.forms}/>

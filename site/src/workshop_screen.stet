@@ -52,9 +52,13 @@ view WorkshopScreen(edit pile: Pile = :everyone) at "/workshop" in Shell {
   }
   <dl class="stats wide-only">
     for standing in Standing.all key standing {
+      count = @overview.summaries.count(it => it.standing == standing)
+
+      // This one is too rare to keep a place for.
+      if standing is :unchanged and count == 0 { continue }
       <div>
         <dt>{count_label(standing)}</dt>
-        <dd>{@overview.summaries.count(it => it.standing == standing)}</dd>
+        <dd>{count}</dd>
       </div>
     }
   </dl>
