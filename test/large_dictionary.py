@@ -94,6 +94,9 @@ def fill(chief, wren):
 
 
 def use(chief, wren):
+    def depth_of(word):
+        return chief.call("words/look_up", word=word)["entry"]["ladder"]["rungs"][0]["depth"]
+
     last = f"entry{ENTRIES - 1}"
     assert chief.timed("dictionary/browse", search="", letter="", page=1)["entry_count"] == ENTRIES
     assert chief.timed("dictionary/browse", search=f"{last}l", letter="", page=1)["articles"][0]["headword"] == last
@@ -115,6 +118,11 @@ def use(chief, wren):
     for word, uses in [("root", ["basic0"]), ("entry0", ["root"])]:
         wren.propose(word, uses)
         chief.timed("proposals/accept", seen=chief.reading(word))
+
+    # Undoing that moves them all back.
+    deeper = depth_of(last)
+    chief.timed("words/undo", seen=chief.timed("words/offered_undo", word="entry0"))
+    assert depth_of(last) == deeper - 1
 
 
 def seconds_per_proposal(person):
