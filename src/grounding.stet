@@ -115,6 +115,12 @@ fn State.stays_below_its_users(self, spelled: Str) -> Bool {
 
 // Returns how deep an entry with these words would be, and refuses any that aren't terms.
 fn State.depth_over(self, uses: [Text]) -> Depth {
+  claim if succeeds {
+    every used in uses {
+      any word: Text { @defines(word, used) and @is_below(word, result) }
+    }
+  }
+
   if not uses.all(used => @published_word(used) is not none) {
     missing = uses.filter(used => @published_word(used) is none).join(", ")
     fail calls.invalid("This isn't ready, since these words aren't basic or accepted: {missing}.")
@@ -163,7 +169,15 @@ fn State.refuse_to_drop_needed_forms(self, word: Str, kept: [Form]) {
 fn State.replace_entry(edit self, word: Str, entry: Entry) {
   proved require every used in entry.uses { @is_defined(used) }
   claim if succeeds and old @is_grounded() { @is_grounded() }
-  claim if succeeds { @entry(word)?.wording == entry.wording }
+  claim if succeeds {
+    @entry(word) is some(saved) and saved == Entry { ..entry, depth: saved.depth }
+  }
+
+  claim if succeeds {
+    every other: Text {
+      other == word or is_same_but_for_depth((old @terms).row(other), @terms.row(other))
+    }
+  }
 
   @refuse_to_drop_needed_forms(word, entry.wording.forms)
   var definitions = @accepted_definitions()
@@ -201,7 +215,7 @@ fn State.replace_entry(edit self, word: Str, entry: Entry) {
   }
 
   prove if old @is_grounded() { @descends_by(depths) }
-  prove @entry(word)?.wording == entry.wording
+  prove @entry(word) == entry
   @save_depths(depths)
 }
 
@@ -250,7 +264,9 @@ spec fn State.descends_by(self, depths: Map<Text, Depth>) -> Bool {
 
 fn State.save_depths(edit self, depths: Map<Text, Depth>) {
   claim if old @descends_by(depths) { @is_grounded() }
-  claim every word: Text { @entry(word)?.wording == (old self).entry(word)?.wording }
+  claim every word: Text {
+    is_same_but_for_depth((old @terms).row(word), @terms.row(word))
+  }
 
   for word, depth in depths {
     invariant every other: Text {

@@ -11,6 +11,8 @@ pub fn State.accept(edit self, edit tx: Tx, seen: Seen<Reading>) {
     @terms.row(seen.value.word) is some(:accepted(entry)) and entry.wording == seen.value.wording
   }
 
+  claim if succeeds and old @is_grounded() { @is_grounded() }
+
   // A new entry that's ready isn't refused.
   claim if (old self).is_ready_for(old tx, seen.value) { succeeds }
 

@@ -5,7 +5,11 @@ part of state
 // What's true of the saved rows between changes. `invariants` tests it, even at a start, so the
 // proof of a rule may rest on it.
 spec fn State.is_sound(self) -> Bool {
-  @is_grounded() and @is_filed_as_shown() and @all_proposals_fit() and @has_one_word_to_a_spelling()
+  @is_grounded()
+    and @is_filed_as_shown()
+    and @all_proposals_fit()
+    and @has_one_word_to_a_spelling()
+    and @all_replaced_fit()
 }
 
 spec fn State.all_proposals_fit(self) -> Bool {
@@ -114,8 +118,16 @@ pub State is saved_state.Stored {
     // The mutations keep the rows sound by themselves, without the guards below.
     if not tx.skips_proof {
       proved require if before.is_grounded() { after.is_grounded() }
-      proved require if before.is_filed_as_shown() { after.is_filed_as_shown() }
-      proved require if before.all_proposals_fit() { after.all_proposals_fit() }
+      proved require if before.is_filed_as_shown() and before.all_replaced_fit() {
+        after.is_filed_as_shown()
+      }
+
+      proved require if before.is_sound() { after.all_replaced_fit() }
+
+      proved require if before.all_proposals_fit() and before.all_replaced_fit() {
+        after.all_proposals_fit()
+      }
+
       proved require if before.all_proposals_fit() and before.has_one_word_to_a_spelling() {
         after.has_one_word_to_a_spelling()
       }
@@ -147,30 +159,32 @@ pub State is saved_state.Stored {
       "a word is filed under its own headword",
       words_are_filed_right(before, after),
     )
+    checks.guard_rule(
+      "a replaced entry is an earlier version of its word's entry",
+      replaced_entries_fit(before, after),
+    )
 
     // At a start every row is new, and its proof can only follow a plain walk through them. The
     // guards above come first, since they name the row that's at fault.
     is_start = before.terms.size() == 0 and before.proposals.size() == 0
     checks.guard_rule("the saved rows are sound", not is_start or after.has_sound_rows())
     proved require if before.is_grounded() and checks.have_passed() { after.is_grounded() }
-    proved require if before.all_proposals_fit() and checks.have_passed() {
-      after.all_proposals_fit()
-    }
+    proved require if before.is_sound() and checks.have_passed() { after.all_proposals_fit() }
 
     proved require if before.is_sound() and checks.have_passed() {
       after.has_one_word_to_a_spelling()
     }
 
-    proved require if before.is_filed_as_shown() and checks.have_passed() {
-      after.is_filed_as_shown()
-    }
+    proved require if before.is_sound() and checks.have_passed() { after.is_filed_as_shown() }
+
+    proved require if before.is_sound() and checks.have_passed() { after.all_replaced_fit() }
   }
 }
 
 fn State.has_sound_rows(self) -> Bool {
   claim if result { @is_sound() }
 
-  words = @terms.all().keys() + @proposals.all().keys()
+  words = @terms.all().keys() + @proposals.all().keys() + @replaced.all().keys()
   for at, word in words {
     invariant every done in words[..at] { @is_sound_at(done) }
 
@@ -184,6 +198,7 @@ fn State.has_sound_rows(self) -> Bool {
 spec fn State.is_sound_at(self, word: Text) -> Bool {
   (if @terms.row(word) is some(term) { @is_held_up(term) })
     and @files_as_shown(word)
+    and @replaced_fits(word)
     and fits(@proposals.row(word), @terms.row(word))
     and every spelled: Text {
       if @owns(word, spelled) { @is_free_for(word, spelled) }
@@ -203,7 +218,7 @@ fn State.has_sound_rows_for(self, word: Str) -> Bool {
   }
 
   if proposal is some(open) and not @has_no_rival(word, open.wording.forms) { return false }
-  fits(proposal, term) and @is_filed_right(word)
+  fits(proposal, term) and @is_filed_right(word) and @has_fitting_replaced(word)
 }
 
 fn names_are_own(before: State, after: State, tx: Tx) -> Bool {

@@ -404,6 +404,21 @@ test "a replaced entry isn't made up, edited or lost, and goes when its word is 
   expect broken == keeping_rule
 }
 
+test "a replaced entry is an earlier version of its word's, even in rows that another release saved" {
+  before = revised_sample()
+  expect replaced_entries_fit(State {}, before) and before.has_sound_rows()
+  var after = copy before, kept = before.replaced.get("puppy") else never
+  match each(0..4) {
+    0 => kept.entry.first_writer_id = "will"
+    1 => kept.entry.wording.headword = "dog"
+    2 => kept.entry.wording.forms = [Form { text: "pups", spelled: "dogs" }]
+    else => after.terms.remove("puppy")
+  }
+
+  after.replaced.put("puppy", kept)
+  expect not replaced_entries_fit(each(copy before, State {}), after) and not after.has_sound_rows()
+}
+
 fn State.bring_back(edit self, word: Str, person_id: Str) {
   @terms.put(word, :accepted((@replaced.get(word) else never).entry))
   @replaced.remove(word)

@@ -12,11 +12,18 @@ pub fn Undo.new(word: Str, replaced: Replaced) -> Undo {
 const changed_since = "This entry has changed since you pressed “Undo last revision”."
 
 pub fn State.undo(edit self, edit tx: Tx, seen: Seen<Undo>) {
+  // It undoes the revision that the editor was offered, and publishes the wording that they saw.
+  claim if succeeds {
+    (old @replaced).row(seen.value.word)?.version == seen.value.version
+      and @entry(seen.value.word)?.wording == seen.value.wording
+  }
+
   permit(tx.role, :undo_revision)
   word = seen.value.word
   replaced = @replaced.get(word)
     else fail calls.not_found("{changed_since} There's no longer a revision to undo.")
   seen.check_unchanged(Undo(word, replaced), message: changed_since)
+  if @entry(word) is none { panic("a replaced entry goes when its word is withdrawn") }
 
   // The wording was sound when it was replaced, but other words may have changed since.
   was = replaced.entry
@@ -24,12 +31,13 @@ pub fn State.undo(edit self, edit tx: Tx, seen: Seen<Undo>) {
     fail cant_undo(reason)
   }
 
-  missing = was.uses.filter(used => @published_word(used) is none)
+  uses = spelling.words_in(was.wording.definition)
+  missing = uses.filter(used => @published_word(used) is none)
   if not missing.is_empty() {
     fail cant_undo("These words are no longer basic or accepted: {missing.join(", ")}.")
   }
 
-  @replace_entry(word, was) catch refusal { fail cant_undo(refusal.message) }
+  @replace_entry(word, Entry { ..was, uses }) catch refusal { fail cant_undo(refusal.message) }
   @replaced.remove(word)
   _ = @record(edit tx, word, :undone)
 }
@@ -40,11 +48,41 @@ fn cant_undo(reason: Str) -> calls.CallError {
 
 // ## Checking it after each change
 
+spec fn State.all_replaced_fit(self) -> Bool {
+  every word: Text { @replaced_fits(word) }
+}
+
+// A replaced entry is an earlier version of the published one, and is filed as that is.
+spec fn State.replaced_fits(self, word: Text) -> Bool {
+  if @replaced.row(word) is some(Replaced { entry: was, .. }) {
+    @entry(word)?.first_writer_id == was.first_writer_id
+      and spelling.spells(was.wording.headword, word)
+      and are_as_shown(was.wording.forms)
+  }
+}
+
+fn replaced_entries_fit(before: State, after: State) -> Bool {
+  after.terms.all_changes(before.terms, (word, _, _) => after.has_fitting_replaced(word))
+    and after.replaced.all_changes(
+      before.replaced,
+      (word, _, _) => after.has_fitting_replaced(word),
+    )
+}
+
+fn State.has_fitting_replaced(self, word: Str) -> Bool {
+  claim if result { @replaced_fits(word) }
+
+  was = @replaced.get(word)?.entry else return true
+  @entry(word)?.first_writer_id == was.first_writer_id
+    and keys_match(word, was.wording.headword, was.wording.forms)
+}
+
 // Whether a change brought back the word's replaced entry, used that up, and left any proposal
-// alone.
+// alone. An entry's `uses` and `depth` are worked out afresh, and have rules of their own.
 fn is_undo(before: State, after: State, word: Str) -> Bool {
   before.replaced.get(word) is some(replaced)
-    and is_same_but_for_depth(Term.accepted(replaced.entry), after.terms.get(word))
+    and after.entry(word) is some(now)
+    and now == Entry { ..replaced.entry, uses: now.uses, depth: now.depth }
     and not after.replaced.has(word)
     and after.proposals.get(word) == before.proposals.get(word)
 }
@@ -60,8 +98,8 @@ fn keeps_replaced(before: State, after: State, word: Str) -> Bool {
   kept = after.replaced.get(word)
   (was, now) = (before.terms.get(word), after.terms.get(word))
   some(:accepted(revised)) = was else return kept is none or kept == before.replaced.get(word)
-  if is_same_but_for_depth(was, now) { return kept == before.replaced.get(word) }
   if now is none or is_undo(before, after, word) { return kept is none }
+  if is_same_but_for_depth(was, now) { return kept == before.replaced.get(word) }
   kept is some(Replaced { entry, version })
     and entry == revised
     and after.history.has((word, version))

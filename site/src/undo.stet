@@ -21,6 +21,7 @@ pub view UndoDialog(offer: Undo, on.cancel, on.undone) {
   <dialog.AlertDialog aria-label="Undo the last revision" on.close={on.cancel()}>
     <form
       on.submit={
+        // allow(unchecked-edit): The offer is a copy from when its button was pressed.
         await Server.words.undo(Seen.of(offer))
         toasts.show("The revision of “{offer.wording.headword}” is undone.", kind: :success)
         await on.undone()
