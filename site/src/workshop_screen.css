@@ -1,5 +1,8 @@
 .headword { font-size: 1.15rem }
 
+/* All seven counts fit in one row of a wide screen. */
+.stats { grid-template-columns: repeat(auto-fit, minmax(7.5rem, 1fr)) }
+
 /* The counts stay in line when a label wraps. */
 .stats > div { display: flex; flex-direction: column; justify-content: space-between }
 
