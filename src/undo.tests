@@ -123,11 +123,10 @@ test "only editors are offered an undo, and only of a revised entry" {
   play(() => {
     Week { crew, will, tuesday, .. } = revised_dog()
     seen = offered_undo(crew.eve, "dog")
-    for person in [will, joined("rae"), anonymous()] {
+    for (person, status) in [(will, 403), (joined("rae"), 403), (anonymous(), 401)] {
       expect not person.open_tab("/words/dog").is_visible(button)
-      expect person.send(Server.words.offered_undo("dog")) fails e
-        and e.kind is :forbidden | :signed_out
-      expect person.send(Server.words.undo(seen)) fails e and e.kind is :forbidden | :signed_out
+      expect person.post_call(Server.words.offered_undo("dog")).status() == status
+      expect person.post_call(Server.words.undo(seen)).status() == status
     }
 
     expect page_of("dog") == tuesday
@@ -244,6 +243,20 @@ test "a revision is undone just once, and the next can be undone after a restart
     undo(crew.eve, "dog")
     expect page_of("dog") == monday and definition_of("dog") == "a big animal"
     expect crew.deeds().count(deed => deed is :undone) == 2
+  })
+}
+
+test "an editor may undo a revision that names them, or one of their own entry" {
+  play(() => {
+    crew = revised_dog().crew
+    (first, reviser) = each((copy crew.eve, copy crew.wren), (copy crew.wren, copy crew.eve))
+    propose(first, "cat", "a small animal")
+    accept(crew.chief, "cat")
+    original = page_of("cat")
+    propose(reviser, "cat", "a very small animal")
+    accept(crew.chief, "cat")
+    undo(crew.eve, "cat")
+    expect page_of("cat") == original
   })
 }
 
