@@ -22,7 +22,7 @@
 | A visitor | The accepted entries, who wrote and accepted them, the basic vocabulary, and the published forms | Join, which makes them a reader |
 | A reader | | Change their name and password |
 | A writer | Every proposal, and each word's history | Propose an entry or a revision, comment, and edit or discard their own proposals |
-| An editor | | Accept or return other people's proposals, discard any proposal, withdraw entries, and undo an entry's last revision |
+| An editor | What an undo would bring back | Accept or return other people's proposals, discard any proposal, withdraw entries, and undo an entry's last revision |
 | The chief editor | Everyone's email address | List and withdraw basic words, add and remove their forms, invite and disable people, and give roles |
 
 ## Other rules

@@ -4,6 +4,8 @@ A workshop for writing a learner's dictionary. The chief editor lists the basic 
 
 A word may list up to 12 forms, such as "dogs" and "dog's", which definitions can then use. Nothing is guessed. A writer types them with the proposal, and the chief editor pastes lines such as `be = am, is, are`. **A spelling belongs to just one word,** so "saw" can't be both an entry and a form of "see", and "leaves" can't be a form of both "leaf" and "leave".
 
+If a revision is accepted by mistake, an editor can press "Undo last revision" on the entry's page. That brings back the entry as it was, with its credits, unless other words have changed so that it no longer fits.
+
 ## Starting it
 
     ADMIN_EMAIL=you@example.com ADMIN_PASSWORD=… stet run --watch
@@ -15,31 +17,34 @@ That needs Node 22.15 or later. Open http://127.0.0.1:8081 and sign in, as the c
 - Looking up the words of an accepted definition by their headwords or forms, and then theirs, never meets a missing word and never goes in a circle. So no word is withdrawn, and no form dropped or removed, while an accepted definition needs it.
 - No spelling belongs to two words, as headword or form, across the basic words, the entries and the open proposals.
 - Each entry, proposal and basic word is filed under its own headword, each form under its own spelling, and a basic word has no proposal.
-- An entry is a proposal that hadn't been returned, accepted as it stood, with its forms, by an editor who wrote neither it nor the first version of the entry that it revises.
+- An entry is a proposal that hadn't been returned, accepted as it stood, with its forms, by an editor who wrote neither it nor the first version of the entry that it revises. The only other way to publish one is an undo.
+- Only an editor undoes a revision. That brings back exactly the wording, the credits and the date that the entry's last revision replaced, and leaves its open proposal alone. After an undo or a withdrawal, there's nothing to undo until a revision is accepted.
 - Only the chief editor changes the basic words, their forms or someone else's name, only an editor withdraws an entry, and only its writer or an editor discards a proposal.
 - Nobody accepts or returns a revision while the published entry names them as its writer or its reviser.
-- No revision is proposed with its entry's published wording, or reworded into it.
+- No revision is proposed with its entry's published wording, or reworded into it. If an undo makes the two the same, the revision isn't accepted.
 - Only an editor who is neither of its writers returns a proposal, and only its writer rewords it or sends it again.
 - Each change to a proposal gives it a version that isn't yet the id of any line in its word's history, and adds the line with that id. So no such version is given twice.
-- Each proposal, rewording, return, acceptance, discard and withdrawal adds one line to its word's history, which says truly what was done, by whom and when. No line is changed or removed.
+- Each proposal, rewording, return, acceptance, undo, discard and withdrawal adds one line to its word's history, which says truly what was done, by whom and when. No line is changed or removed.
 
 These are proved of single functions.
 - Accept publishes only the version and the wording, with its forms, that the editor's page says they read. The rules above can't see what was read, so they wouldn't hold another mutation to that.
+- Undo takes back only the revision that the editor's page names, and publishes only the wording that the page says it showed.
 - Accept doesn't refuse a new entry that's ready, from an editor who may accept it. Withdraw succeeds just when the caller may withdraw the word as they saw it, and no entry needs it or one of its forms. Removing a basic word's form succeeds just when the chief editor asks, and no entry needs it.
 - A paste changes no entry or proposal, and each spelling that was basic stays basic.
 - The word check never says that a definition is ready while one of its words is neither basic nor accepted, as a headword or a form, or while it drops a form that an entry needs.
 - Once a text is tidied, each of its letters and digits is in a word, and each of its words is looked up.
-- What a visitor or a reader gets from a query about words doesn't depend on the proposals or the history, and a reader's attempts to change words are refused in a way that doesn't either. That covers the exports that src/privacy.stet lists, and trusts the server to say who is calling. It says nothing of timing.
+- What a visitor or a reader gets from a query about words doesn't depend on the proposals, the history or the wording that an undo would bring back, and a reader's attempts to change words are refused in a way that doesn't either. That covers the exports that src/privacy.stet lists, and trusts the server to say who is calling. It says nothing of timing.
 
 ## What's checked at run time
-- The rows that another release saved are tested at a start, against the first three points above. If they fail, the server names a row and doesn't start. The other points are about changes, so they say nothing of what was done earlier.
+- The rows that another release saved are tested at a start, against the first three points above, and each entry that an undo would bring back has to be its own word's. If they fail, the server names a row and doesn't start. The other points are about changes, so they say nothing of what was done earlier.
 - Early releases gave versions that aren't in the history. That such a proposal's version differs after a change is checked at each save.
 
 ## What's only tested
 - Which characters are letters or digits, where one word ends, tidying, and when two spellings are the same. The proofs rely on all of these. The tests try drawn text, each character that Unicode calls a letter or a number, or reduces to one, and each character that cuts a word in two.
 - How typed forms and pasted lines are read, what a paste adds and skips, and what a search finds.
-- That a revision is accepted whenever it makes no circle and drops no needed form, that the other valid requests succeed and save what was sent, and the standing, steps and order of history that are shown. Those are compared with a plain model, as four people work on the real server with changing roles, stale screens and crashes. The circles that are spelled out have a model of their own, and how they name forms has examples.
+- That a revision is accepted whenever it's ready, that an undo goes through whenever the old wording still fits, that the other valid requests succeed and save what was sent, and the standing, steps and order of history that are shown. Those are compared with a plain model, as four people work on the real server with changing roles, stale screens and crashes. The circles that are spelled out have a model of their own, and how they name forms has examples.
 - That the page sends the version that it showed, and never offers Accept for wording that has changed since the editor read it in that tab. The tests draw comments, returns, rewordings, changes of forms and trips to other screens.
+- That an undo is confirmed for the revision that was there when its button was pressed, and what a refusal says.
 - That only the chief editor can manage people or learn email addresses, and that the exports that aren't about words give away no proposal.
 - What each screen shows, people acting at once, and lost replies.
 - A dictionary of 2,000 basic words, 3,000 entries and 500 open proposals, each with 12 forms, on the built server, and that the workshop's list keeps up when every entry has a revision open.
@@ -47,7 +52,7 @@ These are proved of single functions.
 To run it all, use `stet prove --thorough` and `stet test --thorough --scripts`. After changing a saved type, run `stet accept`.
 
 ## Reading the code
-The server is in src/. Start with rows.stet and state.stet for the data, rules.stet for what every change has to keep, grounding.stet and filing.stet for why there are no circles, owning.stet for one word to a spelling, recording.stet for the history's rules, and access.stet for who may do what. The page starts in site/src/app.stet.
+The server is in src/. Start with rows.stet and state.stet for the data, rules.stet for what every change has to keep, grounding.stet and filing.stet for why there are no circles, owning.stet for one word to a spelling, recording.stet for the history's rules, undoing.stet for the undo, and access.stet for who may do what. The page starts in site/src/app.stet.
 
 The page uses Stet's look, data table, prose diff, dialogs, toasts, tabs, menus and tooltips. It leaves out diff_view, which speaks of paragraphs and has no setting for that, tree_view, since a tree would repeat each word that's reached in two ways, and the combobox, since a search already shows whole entries as one types, and basic words are pasted by the hundred.
 
@@ -61,6 +66,6 @@ For a hosting service, run `stet release --verify --target x86_64-linux-gnu` and
 - ADMIN_EMAIL and ADMIN_PASSWORD add a chief editor. Use an address that's yours, since its mail can reset the password. If none can sign in, a new address adds another. Chief editors can demote or disable each other.
 - SMTP is the mail relay's HOST:PORT, and SMTP_LOGIN is user:password@HOST if it needs a login. MAIL_FROM is the sender's address, and SITE_URL is where a mail's links lead.
 
-A dictionary from before there were forms opens as it is, with none. Back it up before you upgrade, since an earlier release won't start on what this one saves.
+A dictionary from an earlier release opens as it is. If that had no forms or no undo, its words have no forms, and the revisions that it accepted can't be undone. Back it up before you upgrade, since an earlier release won't start on what this one saves.
 
 Earlier releases didn't check characters such as "ⓑ", "²" and "™", and let an invisible one such as U+FFFC cut a word in two. If an accepted definition has such a word, this release names its entry in the log and doesn't start. Nothing is changed, so start the earlier release, revise or withdraw that entry there, and upgrade again.
