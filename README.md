@@ -13,27 +13,27 @@ If a revision is accepted by mistake, an editor can press "Undo last revision" o
 That needs Node 22.15 or later. Open http://127.0.0.1:8081 and sign in, as the chief editor. Paste a list under Basic words, and invite someone under People, since nobody can accept their own entry. Their invitation is printed in the terminal. With no settings the server still starts, but has no chief editor.
 
 ## What's proved
-`stet prove` shows these for every mutation, taking Stet's store and accounts on trust. The server also checks them at each save, and no mutation may use `skip_proof`.
-- Looking up the words of an accepted definition by their headwords or forms, and then theirs, never meets a missing word and never goes in a circle. So no word is withdrawn, and no form dropped or removed, while an accepted definition needs it.
+`stet prove` shows these for every mutation, which is any call that saves a change. It takes Stet's store and accounts on trust. The server also checks them at each save, and no mutation may skip the proof. Here "editor" includes the chief editor.
+- Looking up the words of an accepted definition by their headwords or forms, and then theirs, never meets a missing word and never goes in a circle. So no word is withdrawn, and no form dropped or removed, while an accepted definition needs it. Pictures and signs, such as "🐕", aren't words, so they go unchecked.
 - No spelling belongs to two words, as headword or form, across the basic words, the entries and the open proposals.
-- Each entry, proposal and basic word is filed under its own headword, each form under its own spelling, and a basic word has no proposal.
-- An entry is a proposal that hadn't been returned, accepted as it stood, with its forms, by an editor who wrote neither it nor the first version of the entry that it revises. The only other way to publish one is an undo.
+- Each entry, proposal, basic word and form is saved under the spelling that it shows, and a basic word has no proposal.
+- An entry is published only when an editor accepts a proposal or undoes a revision. An accepted proposal is published just as it stood, with its forms.
+- Only an editor accepts or returns a proposal, and never one that they proposed, or a revision of an entry that names them as its writer or its reviser. This goes by who is named, so it doesn't stop an editor from accepting their own words in someone else's proposal.
+- Only its writer rewords a proposal or sends it again. A returned one isn't accepted until they have.
 - Only an editor undoes a revision. That brings back exactly the wording, the credits and the date that the entry's last revision replaced, and leaves its open proposal alone. After an undo or a withdrawal, there's nothing to undo until a revision is accepted.
 - Only the chief editor changes the basic words, their forms or someone else's name, only an editor withdraws an entry, and only its writer or an editor discards a proposal.
-- Nobody accepts or returns a revision while the published entry names them as its writer or its reviser.
 - No revision is proposed with its entry's published wording, or reworded into it. If an undo makes the two the same, the revision isn't accepted.
-- Only an editor who is neither of its writers returns a proposal, and only its writer rewords it or sends it again.
-- Each change to a proposal gives it a version that isn't yet the id of any line in its word's history, and adds the line with that id. So no such version is given twice.
+- A proposal gets a new version each time that it changes, and a word is never given the same version twice.
 - Each proposal, rewording, return, acceptance, undo, discard and withdrawal adds one line to its word's history, which says truly what was done, by whom and when. No line is changed or removed.
 
-These are proved of single functions.
-- Accept publishes only the version and the wording, with its forms, that the editor's page says they read. The rules above can't see what was read, so they wouldn't hold another mutation to that.
-- Undo takes back only the revision that the editor's page names, and publishes only the wording that the page says it showed.
-- Accept doesn't refuse a new entry that's ready, from an editor who may accept it. Withdraw succeeds just when the caller may withdraw the word as they saw it, and no entry needs it or one of its forms. Removing a basic word's form succeeds just when the chief editor asks, and no entry needs it.
-- A paste changes no entry or proposal, and each spelling that was basic stays basic.
-- The word check never says that a definition is ready while one of its words is neither basic nor accepted, as a headword or a form, or while it drops a form that an entry needs.
-- Once a text is tidied, each of its letters and digits is in a word, and each of its words is looked up.
-- What a visitor or a reader gets from a query about words doesn't depend on the proposals, the history or the wording that an undo would bring back, and a reader's attempts to change words are refused in a way that doesn't either. That covers the exports that src/privacy.stet lists, and trusts the server to say who is calling. It says nothing of timing.
+The rest are proved of single functions, so a mutation that's added later isn't held to them. Where one says that a request is allowed, it's only tested that the change is then saved.
+- Accept publishes only the version and the wording, with its forms, that the editor's page says they read. Undo takes back only the revision that the page names, and publishes only the wording that the page says it showed. That the page says so truly is only tested.
+- An editor is allowed to accept someone else's new entry if it's ready. That leaves out one case, which is a bug in REVIEWS.md: a revision that outlasts its withdrawn entry still counts as the work of that entry's first writer.
+- A withdrawal is allowed just when the caller's role permits it, the word is as they saw it, and no entry needs it or one of its forms. Removing a basic word's form is allowed just when the chief editor asks, and no entry needs it.
+- A paste changes no entry or proposal. Each spelling that was basic stays basic, though it may become another word's form.
+- The word check, on a proposal's screen and as a writer types, never says that a definition is ready while one of its words is neither basic nor accepted, or while it drops a form that an entry needs. That it finds each circle and marks each word rightly is only tested, and so is "Ready" in the workshop's list.
+- Once a text's extra spaces and invisible characters are tidied away, each of its letters and digits is in a word, and each of its words is looked up.
+- Visitors and readers learn nothing of the proposals, the history or the wording that an undo would bring back, whether they ask about words or try to change them. That covers the calls that src/privacy.stet lists, and trusts the server to say who is calling. It says nothing of timing.
 
 ## What's checked at run time
 - The rows that another release saved are tested at a start, against the first three points above, and each entry that an undo would bring back has to be its own word's. If they fail, the server names a row and doesn't start. The other points are about changes, so they say nothing of what was done earlier.
