@@ -22,3 +22,28 @@ Each of these was seen. NOTES.md allows it, or doesn't rule it out.
 - 30,000 entries and 1,000 revisions. The slowest calls were an acceptance and an undo that moved the whole dictionary, at about 1.6 s each.
 - Joining with an invited address, inviting a member, a disabled editor's session, and 1,300 accounts.
 - On the page: Discard, Withdraw and Undo confirmed after a change, Accept while offline and across a restart, a lost reply with a double click, an acceptance during an edit, sending a returned proposal again as it was, paging, searches, the list of changes, and the undo's dialog on a phone.
+
+## 2027-01-09, a second look at the same code (034075d)
+
+### Bug: "Make basic" publishes a word without its capitals
+- **Input.** "not" is basic. Wren proposes Tuesday as "not Monday". Under "Wanted words" in the workshop, the chief editor presses "Make basic" for that word, and confirms. Eve accepts Tuesday.
+- **Right answer.** Visitors see the basic word "Monday", as Wren wrote it, and as they would if it had been pasted. Capitals are ignored in matching, but a learner's dictionary mustn't teach a spelling that's wrong and that nobody typed.
+- **What it did.** The dialog asks about "monday", with no way to change it. Visitors then read "monday" in the basic list, as the heading of its page, and on Tuesday's way back to basic words. "I", "English" and "TV" become "i", "english" and "tv". It can't be mended while an entry needs the word: withdrawing it is refused, and pasting "Monday" or `Monday = Mondays` says that it was basic already, and leaves "monday". Seen in Chromium, on the built server.
+
+### For the owner to decide
+Each of these was seen. NOTES.md allows it, or doesn't rule it out.
+- **A name is published with no review, and only its owner can change it.** Will renames himself "Buy essays at spam.example", and visitors read that in the credits of the entry that he wrote. It stays after he's disabled and after the entry is revised, and the entry can't be withdrawn while another needs it. The People screen can't rename anyone. A writer can also call herself "Chief editor", and her comments then show under that name.
+- **Accept isn't stopped when the entry under a revision is undone or withdrawn.** The chief editor reads Will's revision, which changes only the example. Eve undoes the last revision, so Will's would now put the undone definition back too. The list of changes grows, but there's no "Read it again", and an Accept based on the first reading publishes it. After a withdrawal, such an Accept publishes the word again.
+- **A disabled chief editor's invitations still work.** Dee invites a second address as a chief editor, and is then disabled. The link still makes a chief editor, who can disable the others. The invitation is listed under People, but not who sent it.
+- **An editor can keep revisions off their own entry.** Eve may not accept or return Wren's revision of it, but may discard it, which takes no note. If another editor accepts it first, she may undo that, which NOTES.md already asks about.
+- **An edit that crosses with a return cancels it.** Eve returns an entry as the wrong sense, just as Wren sends a change to its example. It's "Ready" again for any editor, and Eve's note is only in the history.
+- **"This proposal has changed since you read it" goes by the word and the tab.** If Eve accepts cat and later opens Will's new revision of it in that tab, she's told so, though she has never read it. If wording really has changed and she reloads, she's offered Accept with no warning.
+- **An unsent proposal shows under another word's form, without its own word.** Wren begins kid as "a young goat", and goes to define goat. Goat's form says "You typed this earlier", quotes kid's definition, and offers only Discard. The draft does come back on kid's form.
+
+### Tried, with nothing else found
+- Upgrades from three earlier builds (4a2d78d, c2c605f and 5c187ea) after a kill, with open, returned and withdrawn work, and with their pages still open. Also upgrades that are refused for "²", "½", "™" and U+FFFC, and going back to mend the entry as README.md says.
+- A saved file that's cut short, damaged or missing, a second server on the same folder, and a folder reached through a link.
+- Invitations that are cancelled, repeated or disabled, two chief editors demoting each other at once 300 times, and restarts after the first one is demoted or with a member's address as ADMIN_EMAIL.
+- In Chromium: one proposal edited in two tabs, nine tabs at once, a return or a discard during an edit, drafts across a revision and a change of user, Back after signing out, being demoted or disabled on an open screen, changes of only punctuation or capitals, and ten screens on a phone. There, a return note with a very long unbroken link makes the page scroll sideways.
+- Words such as "constructor", "null" and "12", malformed addresses, apostrophes and hyphens in all three searches, and pasted lists that have numbering or abbreviations.
+- 5,000 entries that go 867 steps deep, with 1,000 proposals. The deepest entry's page took 3 s in Chromium, and the word check kept up with typing.
