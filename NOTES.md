@@ -1,8 +1,7 @@
 # Notes
 
 ## Open questions
-- **What if an undo leaves the word's open proposal the same as the entry?** That happens if someone had already retyped the old wording. We say that the proposal stays open, is marked "Changes nothing", and can't be accepted, since that would only move the credit.
-- **May an editor undo a revision of their own entry, or one that they wrote or accepted?** We say yes. An undo isn't an acceptance, and someone else accepted the wording that comes back. But it does let an editor take a colleague's revision off their own entry.
+There are none.
 
 ## Rules that always hold
 1. Every word of an accepted definition is the headword or a published form of a basic word or an accepted entry. No letter or digit of it goes unchecked.
@@ -66,4 +65,5 @@
 - Rules 1, 2, 3 and 9 outrank an undo. It's refused, saying why, if the old definition has a word that's no longer basic or accepted, if it would now make a circle, if an accepted definition needs a form that the revision added, or if another word or its proposal has taken a form that the revision dropped. The button is still offered.
 - Being able to undo a revision doesn't keep a word from being withdrawn, or reserve a dropped form.
 - An undo is refused if the entry has been revised, undone or withdrawn since the button was pressed, even if it has come back to the same wording.
-- An undo leaves the word's open proposal as it is, and its changes are then shown against the wording that came back.
+- An undo leaves the word's open proposal as it is, and its changes are then shown against the wording that came back. If the two are now the same, the proposal is marked "Changes nothing" and can't be accepted, since that would only move the credit.
+- An editor may undo a revision of their own entry, or one that they wrote or accepted. An undo isn't an acceptance, and someone else accepted the wording that comes back.
