@@ -1,8 +1,11 @@
 // The capitals that a basic word is published with.
-import test_tabs { css, open_tab }
+import test_tabs { BrowserTab, css, open_tab }
+import unicode
 import server/scenarios
 import ./main { play }
+import ./spelling
 import ./team { accept, gather, propose }
+import ./vocabulary
 
 with scenarios, test_tabs
 
@@ -25,5 +28,49 @@ test "a wanted word is shown and made basic as it's written, unless its capitals
     accept(crew.eve, "Tuesday")
     expect open_tab("/basic").texts(css("dd a"))[3..5] == ["large", "Monday"]
     expect open_tab("/words/tuesday").texts(css(".ground a")) == ["Monday", "not"]
+  })
+}
+
+// Which letters of "élan" are capitals.
+type Capitals = [Bool; 4]
+
+fn elan(capitals: Capitals) -> Text {
+  var word = ""
+  for at, letter in ["é", "l", "a", "n"] {
+    word.add(if capitals[at] { unicode.upper(letter) } else { letter })
+  }
+
+  word
+}
+
+// Each way that the word is written on the screen.
+fn elans_on(tab: BrowserTab) -> List<Text> {
+  shown = spelling.pieces(tab.texts(css("main")).join(" ")).map(piece => copy piece.text)
+  shown.filter(text => unicode.lower(text) == "élan")
+}
+
+test "however a word becomes basic, learners read it just as someone wrote it" (
+  first: Capitals,
+  later: Capitals,
+  is_pasted: Bool,
+) {
+  set_time_limit(120s)
+  play(() => {
+    (crew, written) = (gather(), elan(first))
+    propose(crew.wren, "zest", "big {elan(later)}")
+    propose(crew.wren, "dash", "{written}, very {elan(later)}")
+    if is_pasted {
+      _ = crew.chief.send(Server.vocabulary.add("{written} {elan(later)}"))
+    } else {
+      tab = crew.chief.open_tab("/workshop")
+      tab.click(css(".wanted button"))
+      tab.click("Make it basic")
+    }
+
+    _ = crew.chief.send(Server.vocabulary.add("{elan(later)} = flair"))
+    crew.publish("verve", "flair")
+    for address in ["/basic", "/words/élan", "/words/flair", "/words/verve", "/?search=flair"] {
+      expect (address, elans_on(open_tab(address))) == (address, [written])
+    }
   })
 }
