@@ -31,6 +31,7 @@ There are none.
 - An entry is for one word, and not for a phrase. It's shown with the capitals that its writer gave it.
 - A word has up to 40 characters, a definition or an example up to 300, and a note or a comment up to 1,000.
 - Adding basic words skips those that have an entry or a proposal, or are a form, and says so.
+- A wanted word is shown, and filled in by "Define" and "Make basic", as it's first written in the first proposal that's listed for it. The chief editor may correct its capitals in the "Make basic" dialog, but any change of spelling is refused.
 - A word has one open proposal at most. A word with no entry is pending while it has one, even one that has been returned.
 - A proposal is ready when all the words of its definition are basic or accepted, it makes no circle, it drops no form that an accepted definition needs, and it differs from the published wording. A returned one can't be accepted until its writer sends it again.
 - Only the definition is checked. An example may use any words. If it has neither the word nor one of its forms, that's pointed out but allowed.

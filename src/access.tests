@@ -84,6 +84,7 @@ fn set_up_users(name: Str) -> Customer {
   (leaver, leaver_id) = invited("left-{name}", :editor)
   chief.send(Server.people.set_disabled(leaver_id, true))
   _ = chief.send(Server.vocabulary.add("animal small spare\nbe = am, is"))
+  chief.send(Server.vocabulary.make_basic("monday", "Monday"))
   chief.send(Server.vocabulary.remove_form("be", "am"))
   chief.send(Server.words.withdraw(Seen.of(Sighting { word: "spare", wording: none })))
   team.propose(writer, "old{name}", "animal")
@@ -96,7 +97,10 @@ fn set_up_users(name: Str) -> Customer {
   Customer {
     people: [copy editor, copy writer, copy reader],
     staff: [chief],
-    staff_only: ["/_calls/people/*", "/_calls/vocabulary/add", "/_calls/vocabulary/remove_form"],
+    staff_only: [
+      "/_calls/people/*", "/_calls/vocabulary/add", "/_calls/vocabulary/make_basic",
+      "/_calls/vocabulary/remove_form",
+    ],
     refused: [
       (signed_out, "/_calls/account/my_name"),
       (leaver, not_for_readers),

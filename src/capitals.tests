@@ -31,6 +31,41 @@ test "a wanted word is shown and made basic as it's written, unless its capitals
   })
 }
 
+test "the dialog refuses a change of spelling, and one that's canceled lists nothing" {
+  play(() => {
+    crew = gather()
+    propose(crew.wren, "Tuesday", "not Monday")
+    tab = crew.chief.open_tab("/workshop")
+    tab.click("Make Monday basic")
+    for (typed, reason) in [
+      ("Mondy", "Only its capitals"),
+      ("Mónday", "Only its capitals"),
+      ("Monday.", "a single word"),
+      ("Monday = Mondays", "a single word"),
+    ] {
+      tab.type("Word", typed)
+      tab.click("Make it basic")
+      expect tab.has_text(css("dialog .field-error"), reason)
+    }
+
+    tab.click("Cancel")
+    expect tab.count(css("dialog")) == 0 and tab.texts(css(".wanted h3")) == ["Monday"]
+    expect open_tab("/basic").count(css("dd a")) == 8
+  })
+}
+
+test "only the chief editor makes a word basic, and not one that has been listed or proposed since" {
+  play(() => {
+    crew = gather()
+    propose(crew.wren, "cat", "animal")
+    expect crew.eve.send(Server.vocabulary.make_basic("fox", "fox")) fails e
+      and e.kind is :forbidden
+    crew.chief.send(Server.vocabulary.make_basic("big", "Big"))
+    crew.chief.send(Server.vocabulary.make_basic("cat", "Cat"))
+    expect open_tab("/basic").texts(css("dd a"))[..4] == ["a", "animal", "big", "not"]
+  })
+}
+
 // Which letters of "élan" are capitals.
 type Capitals = [Bool; 4]
 

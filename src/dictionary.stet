@@ -2,7 +2,6 @@
 import text_search
 import extra/text_order
 import server/backend { User }
-import ../share/usage { Usage }
 import ./alphabet
 import ./marks { Marked }
 import ./rows { Form, Wording, lists }
@@ -42,8 +41,11 @@ pub data Listing {
   page_count: Size,
   entry_count: Int,
   letters: List<Text>,
-  basic_match: Usage?,  // The basic word that has what was sought as its headword or a form.
+  basic_match: BasicMatch?,
 }
+
+// The basic word that has what was sought as its headword or a form.
+pub data BasicMatch { headword: Text, is_form: Bool }
 
 const page_size = 30
 
@@ -64,15 +66,14 @@ export query browse(
   page_count = max(1, found.size.ceil_div(page_size))
   shown_page = page.clamp(1, page_count)
   start = (shown_page - 1) * page_size
-  sense = marks.public_sense(db, sought)
   Listing {
     articles: found[start..min(start + page_size, found.size)].map(wording => Article(db, wording)),
     page: shown_page,
     page_count,
     entry_count: all.size,
     letters: alphabet.initials(all.map(wording => Text(wording.headword))),
-    basic_match: if sense.mark is :basic {
-      Usage { spelled: sought, word: sense.word }
+    basic_match: if db.term_for(sought) is some(:basic(listed)) {
+      BasicMatch { headword: listed.headword, is_form: lists(listed.forms, sought) }
     } else {
       none
     },

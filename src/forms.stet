@@ -1,10 +1,22 @@
-// Reading the forms that someone has typed for a word.
+// Reading the headword and the forms that someone has typed for a word.
 import calls
 import ./rows { Form, Forms, Headword }
 import ./spelling
 
 pub spec fn are_as_shown(forms: [Form]) -> Bool {
   every form in forms { spelling.spells(form.text, form.spelled) }
+}
+
+pub fn read_headword(typed: Headword) -> Headword {
+  if not spelling.is_one_word(typed) {
+    fail calls.invalid(
+      "Enter a single word. It may have a hyphen or an apostrophe inside it.",
+      field: "headword",
+    )
+  }
+
+  // Tidying keeps the word and adds nothing, so it still fits its type.
+  Headword(spelling.tidy(typed))
 }
 
 // Reads a list that's separated by commas, and drops blanks, repeats and `word` itself. A refusal

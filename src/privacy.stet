@@ -8,7 +8,7 @@ import ./dictionary
 import ./history
 import ./proposals { Typed }
 import ./roles { Role }
-import ./rows { Note }
+import ./rows { Headword, Note }
 import ./state { Reading, Sighting, State, Undo }
 import ./vocabulary { WordList }
 import ./words
@@ -88,6 +88,7 @@ fn agree<T, E>(one: State, other: State, ask: fn(State) -> T fails E) -> ProofOn
 
 pub type Mutation =
   | add_basic(WordList)
+  | make_basic(word: Text, headword: Headword)
   | remove_form(word: Text, form: Text)
   | withdraw(Seen<Sighting>)
   | undo(Seen<Undo>)
@@ -116,6 +117,7 @@ pub fn mutations_hide_the_workshop(
 fn send(edit db: State, edit tx: Tx, mutation: Mutation) {
   match mutation {
     :add_basic(list) => _ = vocabulary.add(edit db, edit tx, list)
+    :make_basic(word, headword) => vocabulary.make_basic(edit db, edit tx, word, headword)
     :remove_form(word, form) => vocabulary.remove_form(edit db, edit tx, word, form)
     :withdraw(seen) => words.withdraw(edit db, edit tx, seen)
     :undo(seen) => words.undo(edit db, edit tx, seen)

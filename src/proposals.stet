@@ -90,13 +90,8 @@ export mutation send_back(edit db: State, edit tx: Tx, seen: Seen<Reading>, note
 }
 
 fn tidied(typed: Typed) -> Wording {
-  if not spelling.is_one_word(typed.headword) {
-    fail calls.invalid(
-      "Enter a single word. It may have a hyphen or an apostrophe inside it.",
-      field: "headword",
-    )
-  }
-
+  headword = forms.read_headword(typed.headword)
+  word = spelling.key(headword)
   if spelling.words_in(typed.definition).is_empty() {
     fail calls.invalid("A definition needs at least one word.", field: "definition")
   }
@@ -106,8 +101,6 @@ fn tidied(typed: Typed) -> Wording {
   }
 
   // Tidying keeps every word and adds nothing, so each text still fits its type.
-  headword = Headword(spelling.tidy(typed.headword))
-  word = spelling.key(headword)
   Wording {
     headword,
     definition: Definition(spelling.tidy(typed.definition)),

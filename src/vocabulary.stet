@@ -4,7 +4,7 @@ import extra/text_order
 import server/backend { Tx, User }
 import ./alphabet
 import ./forms
-import ./rows { Form }
+import ./rows { Form, Headword }
 import ./spelling
 import ./state { Addition, Pasted, State }
 
@@ -36,8 +36,26 @@ export mutation add(edit db: State, edit tx: Tx, words: WordList) -> Addition {
   db.add_basic(tx, read_list(words))
 }
 
+// Lists a wanted word, with the capitals that `headword` has.
+export mutation make_basic(edit db: State, edit tx: Tx, word: Text, headword: Headword) {
+  state.permit(tx.role, :edit_vocabulary)
+  key = spelling.key(word)
+  _ = db.add_basic(tx, [Pasted { word: key, headword: read_capitals(headword, key), forms: none }])
+}
+
 export mutation remove_form(edit db: State, edit tx: Tx, word: Text, form: Text) {
   db.remove_basic_form(tx, spelling.key(word), spelling.key(form))
+}
+
+fn read_capitals(typed: Headword, word: Str) -> Headword {
+  claim if succeeds { spelling.spells(result, word) }
+
+  headword = forms.read_headword(typed)
+  if spelling.key(headword) != word {
+    fail calls.invalid("Only its capitals can change, and not its spelling.", field: "headword")
+  }
+
+  headword
 }
 
 fn read_list(words: Str) -> List<Pasted> {

@@ -21,8 +21,8 @@ pub data Summary {
 
 pub Summary is fields.Fields
 
-// An unknown word, and the proposals that use it.
-pub data Wanted { key word: Text, wanted_by: List<Text> }
+// An unknown word, and the proposals that use it. `written` is how the first of them first has it.
+pub data Wanted { key word: Text, written: Text, wanted_by: List<Text> }
 
 // `definitions` has each proposal's marked definition, by word.
 pub data Overview {
@@ -96,13 +96,17 @@ fn destinations(db: State, viewer: Teammate, uses: [Text]) -> List<Text> {
 
 // The words that hold up the most proposals come first.
 fn most_wanted(db: State, viewer: Teammate, proposals: Map<Text, Proposal>) -> List<Wanted> {
-  var users = Map<Text, List<Text>>()
+  var found = Map<Text, Wanted>()
   for word, proposal in proposals {
-    for used in spelling.words_in(proposal.wording.definition) {
-      if db.owner(viewer, used) is none { users.get_or_insert(used, []).push(word) }
+    for piece in spelling.pieces(proposal.wording.definition) {
+      if not piece.is_word { continue }
+      used = spelling.key(piece.text)
+      if db.owner(viewer, used) is not none { continue }
+      edit wanted =
+        found.get_or_insert(used, Wanted { word: used, written: piece.text, wanted_by: [] })
+      if wanted.wanted_by.last() != word { wanted.wanted_by.push(word) }
     }
   }
 
-  wanted = users.map((word, wanted_by) => Wanted { word, wanted_by })
-  wanted.sorted_by(it => (-it.wanted_by.size, it.word[..]))
+  found.values().sorted_by(it => (-it.wanted_by.size, it.word[..]))
 }

@@ -40,12 +40,12 @@ view DictionaryScreen(
   </div>
   if @listing.basic_match is some(basic) {
     <p class="alert">
-      if basic.spelled == basic.word {
+      if not basic.is_form {
         "“{@search.trim()}” is a basic word, so it has no entry."
       } else {
         <span>
           "“{@search.trim()}” is a form of the basic word "
-          <a href="/words/{basic.word}">{basic.word}</a> "."
+          <a href="/words/{basic.headword}">{basic.headword}</a> "."
         </span>
       }
     </p>

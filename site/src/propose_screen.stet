@@ -9,21 +9,22 @@ import ../../src/rows { Headword }
 import ./checks { Findings, Legend, MarkedText }
 import ./layout { Field, Shell }
 
-// If `word` has an entry, the form starts from its wording.
-view ProposeScreen(word: Text = "") at "/propose" in Shell {
+// If `word` has an entry, the form starts from its wording. Otherwise `written` may give it
+// capitals, which aren't in `word` because that names the draft.
+view ProposeScreen(word: Text = "", written: Text? = none) at "/propose" in Shell {
   live published = await Server.proposals.starting_point(word)
   live heading: Text = if @published is none { "Propose a word" } else { "Propose a revision" }
 
   <title>{@heading}</title>
   <h1>{@heading}</h1>
-  <NewProposalForm key={word} word={word} published={@published}/>
+  <NewProposalForm key={word} word={word} written={written else word} published={@published}/>
 }
 
-view NewProposalForm(word: Str, published: Typed?) {
+view NewProposalForm(word: Str, written: Str, published: Typed?) {
   var draft = Draft<Typed>.blank().preset((edit new) => {
     if published is some(wording) {
       new.set(wording)
-    } else if Headword.of(word) is some(headword) {
+    } else if Headword.of(written) is some(headword) {
       new.headword.set(headword)
     }
   })

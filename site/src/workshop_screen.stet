@@ -6,10 +6,10 @@ import widgets/tabs
 import ../../src/account
 import ../../src/checking { Standing }
 import ../../src/marks { Marked }
-import ../../src/vocabulary { WordList }
+import ../../src/vocabulary
 import ../../src/workshop { Summary, Wanted }
 import ./checks { Legend, MarkedText, StandingBadge, WorkshopLinks }
-import ./layout { Shell }
+import ./layout { Field, Shell }
 
 table Pile | label: Str          | when_empty: Str {
   everyone | "All"               | "There are no open proposals."
@@ -122,44 +122,68 @@ view ProposalTable(summaries: List<Summary>, definitions: Map<Text, List<Marked>
 const most_wanted_shown = 12
 
 view WantedWords(wanted: [Wanted], is_chief: Bool) {
+  // It's kept here so that the dialog doesn't follow the list's changes.
+  var making_basic: Wanted? = none
+
   <section>
     <hgroup><h2>"Wanted words"</h2><p>"These unknown words hold up the most proposals."</p></hgroup>
     <ul class="wanted">
       for missing in wanted[..min(wanted.size, most_wanted_shown)] {
         <li class="card">
           <div>
-            <h3>{missing.word}</h3>
+            <h3>{missing.written}</h3>
             <small class="muted">"for " <WorkshopLinks words={missing.wanted_by}/></small>
           </div>
           <a
             class="button small"
-            aria-label="Define {missing.word}"
-            href="/propose?word={missing.word}"
+            aria-label="Define {missing.written}"
+            href="/propose?word={missing.word}&written={missing.written}"
           >
             "Define"
           </a>
-          if is_chief { <MakeBasicButton word={missing.word}/> }
+          if is_chief {
+            <button
+              class="small ghost"
+              aria-label="Make {missing.written} basic"
+              on.click={@making_basic = missing}
+            >
+              "Make basic"
+            </button>
+          }
         </li>
       }
     </ul>
   </section>
+  if @making_basic is some(missing) {
+    <MakeBasicDialog missing={missing} on.close={@making_basic = none}/>
+  }
 }
 
-view MakeBasicButton(word: Str) {
-  <button
-    class="small ghost"
-    aria-label="Make {word} basic"
-    on.click={
-      detail = "Once an accepted definition uses it, it can't be withdrawn."
-      if await dialog.confirm(
-        "Do learners already know “{word}”?",
-        detail: detail,
-        accept: "Make it basic",
-      ) {
-        _ = await Server.vocabulary.add(WordList(word))
+view MakeBasicDialog(missing: Wanted, on.close) {
+  <dialog.AlertDialog aria-label="Make this word basic" on.close={on.close()}>
+    <form
+      on.submit={
+        await Server.vocabulary.make_basic(missing.word, form)
+        await on.close()
       }
-    }
-  >
-    "Make basic"
-  </button>
+    >
+      <h2>"Do learners already know “{missing.written}”?"</h2>
+      <p>"Once an accepted definition uses it, it can't be withdrawn."</p>
+      <Field
+        label="Word"
+        name="headword"
+        value={missing.written}
+        required
+        autocapitalize="none"
+        autocomplete="off"
+      />
+      <small class="muted">
+        "Learners will read it like this. If a capital only starts a sentence, correct it."
+      </small>
+      <footer>
+        <button type="button" on.click={on.close()}>"Cancel"</button>
+        <button class="primary">"Make it basic"</button>
+      </footer>
+    </form>
+  </dialog.AlertDialog>
 }
