@@ -10,7 +10,7 @@ There are none.
 4. Nobody accepts their own entry, or a revision of an entry that names them, not even the chief editor.
 5. Nobody accepts wording that changed after they read it, and its forms are part of it. What's published is just what was proposed, and any change to a proposal makes it a new version.
 6. Only its writer changes a proposal's wording or sends it again after a return, and nobody proposes in someone else's name.
-7. A word's history is only ever added to. Each proposal, rewording, return, acceptance, undo, discard and withdrawal is put in it, and nothing that didn't happen. Listing a basic word, changing its forms and making it a form aren't put in it.
+7. A word's history is only ever added to. Each proposal, rewording, return, acceptance, undo, discard and withdrawal is put in it, and nothing that didn't happen. Listing a basic word, correcting its capitals, changing its forms and making it a form aren't put in it.
 8. A basic word has no entry and no proposal.
 9. No spelling belongs to two words, as headword or form, across the basic words, the entries and the open proposals.
 10. An undo brings back exactly the wording and the credits that the entry's last revision replaced.
@@ -22,7 +22,7 @@ There are none.
 | A reader | | Change their name and password |
 | A writer | Every proposal, and each word's history | Propose an entry or a revision, comment, and edit or discard their own proposals |
 | An editor | What an undo would bring back | Accept or return other people's proposals, discard any proposal, withdraw entries, and undo an entry's last revision |
-| The chief editor | Everyone's email address | List and withdraw basic words, add and remove their forms, invite and disable people, and give roles |
+| The chief editor | Everyone's email address | List and withdraw basic words, correct their capitals, add and remove their forms, invite and disable people, and give roles |
 
 ## Other rules
 - A word is a run of letters or digits, however they're drawn: "ⓑⓘⓖ" is a word, and isn't "big". A character that Unicode doesn't define counts as a letter. An apostrophe or a hyphen inside it is part of it, so "don't", "dog's" and "well-known" are each one word, and "12" has to be listed or defined like any other. Curly and straight apostrophes are the same, and invisible characters are ignored.
@@ -32,6 +32,7 @@ There are none.
 - A word has up to 40 characters, a definition or an example up to 300, and a note or a comment up to 1,000.
 - Adding basic words skips those that have an entry or a proposal, or are a form, and says so.
 - A wanted word is shown, and filled in by "Define" and "Make basic", as it's first written in the first proposal that's listed for it. The chief editor may correct its capitals in the "Make basic" dialog, but any change of spelling is refused.
+- The chief editor can correct a basic word's capitals on its page, even while it's needed. Any change of spelling is refused, its forms stay as they are, and no definition's standing changes. A paste leaves a listed word's capitals alone.
 - A word has one open proposal at most. A word with no entry is pending while it has one, even one that has been returned.
 - A proposal is ready when all the words of its definition are basic or accepted, it makes no circle, it drops no form that an accepted definition needs, and it differs from the published wording. A returned one can't be accepted until its writer sends it again.
 - Only the definition is checked. An example may use any words. If it has neither the word nor one of its forms, that's pointed out but allowed.

@@ -4,7 +4,7 @@ A workshop for writing a learner's dictionary. The chief editor lists the basic 
 
 A word may list up to 12 forms, such as "dogs" and "dog's", which definitions can then use. Nothing is guessed. A writer types them with the proposal, and the chief editor pastes lines such as `be = am, is, are`. **A spelling belongs to just one word,** so "saw" can't be both an entry and a form of "see", and "leaves" can't be a form of both "leaf" and "leave".
 
-The workshop lists the unknown words that proposals want, as their writers wrote them. **The app can't tell a name's capital from one that only starts a sentence,** so "Large animal" wants "Large". The "Make basic" dialog lets the chief editor correct the capitals, but not the spelling.
+The workshop lists the unknown words that proposals want, as their writers wrote them. **The app can't tell a name's capital from one that only starts a sentence,** so "Large animal" wants "Large". The "Make basic" dialog lets the chief editor correct the capitals, but not the spelling, and so does a basic word's page.
 
 If a revision is accepted by mistake, an editor can press "Undo last revision" on the entry's page. That brings back the entry as it was, with its credits, unless other words have changed so that it no longer fits.
 

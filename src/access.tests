@@ -38,10 +38,14 @@ test "only the chief editor can tell what a member's email address is" with scen
     (chief, (bo, _)) = (signed_in("chief"), invited("bo"))
     _ = worlds.secretly_either(
       owner: chief,
-      outsiders: [bo, anonymous()],
+      outsiders: [copy bo, anonymous()],
       () => chief.post_call(Server.people.invite("Ann", "ann@example.com", :reader)),
       () => chief.post_call(Server.people.invite("Ann", "amy@example.com", :reader)),
     )
+
+    // The test can't make this one's arguments by itself.
+    correction = Server.vocabulary.correct_capitals("ann", Edit.of("ann", "Ann"))
+    for outsider in [bo, anonymous()] { expect outsider.send(correction) fails _ }
   })
 }
 
@@ -85,6 +89,7 @@ fn set_up_users(name: Str) -> Customer {
   chief.send(Server.people.set_disabled(leaver_id, true))
   _ = chief.send(Server.vocabulary.add("animal small spare\nbe = am, is"))
   chief.send(Server.vocabulary.make_basic("monday", "Monday"))
+  _ = chief.send(Server.vocabulary.correct_capitals("monday", Edit.of("Monday", "Monday")))
   chief.send(Server.vocabulary.remove_form("be", "am"))
   chief.send(Server.words.withdraw(Seen.of(Sighting { word: "spare", wording: none })))
   team.propose(writer, "old{name}", "animal")
@@ -99,7 +104,7 @@ fn set_up_users(name: Str) -> Customer {
     staff: [chief],
     staff_only: [
       "/_calls/people/*", "/_calls/vocabulary/add", "/_calls/vocabulary/make_basic",
-      "/_calls/vocabulary/remove_form",
+      "/_calls/vocabulary/correct_capitals", "/_calls/vocabulary/remove_form",
     ],
     refused: [
       (signed_out, "/_calls/account/my_name"),

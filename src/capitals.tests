@@ -1,11 +1,16 @@
 // The capitals that a basic word is published with.
+import calls { Edit }
+import tasks
 import test_tabs { BrowserTab, css, open_tab }
 import unicode
-import server/scenarios
+import server/scenarios { anonymous, kill, start }
+import ./history
 import ./main { play }
+import ./rows { Headword }
 import ./spelling
 import ./team { accept, gather, propose }
 import ./vocabulary
+import ./words
 
 with scenarios, test_tabs
 
@@ -63,6 +68,53 @@ test "only the chief editor makes a word basic, and not one that has been listed
     crew.chief.send(Server.vocabulary.make_basic("big", "Big"))
     crew.chief.send(Server.vocabulary.make_basic("cat", "Cat"))
     expect open_tab("/basic").texts(css("dd a"))[..4] == ["a", "animal", "big", "not"]
+  })
+}
+
+test "only the chief editor corrects a basic word's capitals, even while it's needed" {
+  play(() => {
+    crew = gather()
+    _ = crew.chief.send(Server.vocabulary.add("english = englishes"))
+    crew.publish("French", "not English")
+    _ = crew.chief.send(Server.vocabulary.add("English"))
+    tab = crew.chief.open_tab("/words/englishes")
+    expect tab.texts(css("h1")) == ["english"]
+    tab.type("Word", "English")
+    tab.click("Correct its capitals")
+    expect tab.texts(css("h1")) == ["English"]
+    tab.type("Word", "Englsh")
+    tab.click("Correct its capitals")
+    expect tab.screen().contains("Only its capitals can change")
+
+    expect not crew.eve.open_tab("/words/english").is_visible("Correct its capitals")
+    expect not crew.chief.open_tab("/words/french").is_visible("Correct its capitals")
+    shouting = Server.vocabulary.correct_capitals("english", Edit.of("English", "ENGLISH"))
+    expect crew.eve.send(shouting) fails e and e.kind is :forbidden
+
+    kill()
+    start([])
+    visitor = open_tab("/words/english")
+    expect visitor.texts(css("h1")) == ["English"] and visitor.is_visible("Forms: englishes")
+    expect visitor.texts(css("aside li")) == ["French"]
+    expect crew.eve.send(Server.history.of_word("english")).is_empty()
+  })
+}
+
+test "of two corrections at once, just one is saved" {
+  play(() => {
+    (chief, typed) = (gather().chief, ["Big", "BIG"])
+    simulate(only: [], () => {
+      replies = tasks.map_index(2, who => {
+        chief.post_call(
+          Server.vocabulary.correct_capitals("big", Edit.of("big", Headword(typed[who])))
+        )
+      })
+
+      expect replies.count(reply => reply.status() == 200) == 1
+      expect replies.count(reply => reply.contains("changed_elsewhere")) == 1
+      expect anonymous().send(Server.words.look_up("big"))?.headword
+        == typed[if replies[0].status() == 200 { 0 } else { 1 }]
+    })
   })
 }
 

@@ -126,6 +126,37 @@ fn State.add_basic_form(
   }
 }
 
+pub fn State.basic_word(self, word: Str) -> BasicWord {
+  some(:basic(listed)) =
+    @terms.get(word) else fail calls.not_found("That's no longer a basic word.")
+  listed
+}
+
+pub fn State.correct_capitals(edit self, tx: Tx, word: Str, headword: Headword) {
+  proved require spelling.spells(headword, word)
+
+  // It succeeds just when the chief editor names a basic word, even one that's needed.
+  claim succeeds == (tx.role >= Role.chief.rank() and (old @terms).row(word) is some(:basic(_)))
+
+  // Nothing changes but that word's headword, so its forms and the history stay as they were.
+  claim identical(self, State { ..old self, terms: @terms })
+    and @terms.differs_only_at(old @terms, word)
+  claim if succeeds {
+    (old @terms).row(word) is some(:basic(was))
+      and @terms.row(word) == Term.basic(BasicWord { headword, forms: was.forms })
+  }
+
+  // Each spelling still leads to the same word, which is what a definition's standing goes by.
+  claim every other: Text {
+    every spelled: Text {
+      @defines(other, spelled) == (old self).defines(other, spelled)
+    }
+  }
+
+  permit(tx.role, :edit_vocabulary)
+  @terms.put(word, :basic(BasicWord { ..@basic_word(word), headword }))
+}
+
 pub fn State.remove_basic_form(edit self, tx: Tx, word: Str, spelled: Str) {
   spec may_remove = tx.role >= Role.chief.rank()
     and (old @terms).row(word) is some(:basic(was))

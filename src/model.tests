@@ -2,7 +2,7 @@
 // and calls none of the server's code. walk.tests compares the server with it.
 import ./checking { Standing }
 import ./roles { Role }
-import ./rows { Happening, Note, Wording }
+import ./rows { Happening, Headword, Note, Wording }
 
 // Any of these may be a headword or a form.
 pub type Word = ant | ants | bee | bees | cow | cows | doe | elk | fox
@@ -16,6 +16,7 @@ pub data Open { written: Written, writer: Person, first_writer: Person, note: No
 
 pub type Deed =
   | list_as_basic(forms: List<Word>)
+  | correct_capitals(Headword)
   | remove_form(Word)
   | withdraw
   | undo
@@ -39,6 +40,7 @@ pub data Sight {
 pub data Model {
   roles: Map<Person, Role>,
   basic: Map<Word, List<Word>> = Map(),  // with their forms
+  capitals: Map<Word, Headword> = Map(),  // for the basic words
   entries: Map<Word, Published> = Map(),
   before_revision: Map<Word, Published> = Map(),
   proposals: Map<Word, Open> = Map(),
@@ -102,6 +104,8 @@ pub fn Model.permits(self, person: Person, word: Word, deed: Deed, seen: Sight) 
   is_as_read = open is not none and seen.changes == now.changes
   match deed {
     :list_as_basic(_) => role is :chief
+    :correct_capitals(headword) =>
+      role is :chief and @basic.has(word) and headword.lower_ascii() == word.name
     :remove_form(form) => role is :chief and now.basic_forms.has(form)
     :withdraw => (seen.entry, seen.basic_forms) == (now.entry, now.basic_forms)
       and if @basic.has(word) { role is :chief } else { is_editor and @entries.has(word) }
@@ -129,13 +133,21 @@ pub fn Model.may_review(self, person: Person, word: Word) -> Bool {
 fn Model.carry_out(edit self, person: Person, word: Word, deed: Deed) -> Happening? {
   match deed {
     :list_as_basic(forms) => {
-      if @owners(word).is_empty() { @basic[word] = [] }
+      if @owners(word).is_empty() {
+        @basic[word] = []
+        @capitals[word] = word.name
+      }
+
       if not @basic.has(word) { return none }
       for form in forms {
         if form != word and @basic.get(form)?.is_empty() == true { _ = @basic.swap_remove(form) }
         if @owners(form).is_empty() { @basic[word].push(form) }
       }
 
+      none
+    }
+    :correct_capitals(headword) => {
+      @capitals[word] = headword
       none
     }
     :remove_form(form) => {

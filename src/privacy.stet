@@ -89,6 +89,7 @@ fn agree<T, E>(one: State, other: State, ask: fn(State) -> T fails E) -> ProofOn
 pub type Mutation =
   | add_basic(WordList)
   | make_basic(word: Text, headword: Headword)
+  | correct_capitals(word: Text, change: Edit<Headword>)
   | remove_form(word: Text, form: Text)
   | withdraw(Seen<Sighting>)
   | undo(Seen<Undo>)
@@ -118,6 +119,8 @@ fn send(edit db: State, edit tx: Tx, mutation: Mutation) {
   match mutation {
     :add_basic(list) => _ = vocabulary.add(edit db, edit tx, list)
     :make_basic(word, headword) => vocabulary.make_basic(edit db, edit tx, word, headword)
+    :correct_capitals(word, change) =>
+      _ = vocabulary.correct_capitals(edit db, edit tx, word, change)
     :remove_form(word, form) => vocabulary.remove_form(edit db, edit tx, word, form)
     :withdraw(seen) => words.withdraw(edit db, edit tx, seen)
     :undo(seen) => words.undo(edit db, edit tx, seen)

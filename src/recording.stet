@@ -16,8 +16,8 @@ fn changes_are_recorded(before: State, after: State) -> Bool {
   })
 
   for_terms = after.terms.all_changes(before.terms, (word, old_row, new_row) => {
-    // Listing a basic word, changing its forms and making it a form are the deeds that have no
-    // line.
+    // Listing a basic word, changing its capitals or its forms, and making it a form are the deeds
+    // that have no line.
     is_listing = match (old_row, new_row) {
       (none | some(:basic(_)), some(:basic(_))) => true
       (some(:basic(_)), none) => after.is_basic_form(word)

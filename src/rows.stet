@@ -58,7 +58,7 @@ pub BasicWord is store.Row {
 // A word that definitions may use.
 pub type Term = basic(listed: BasicWord) | accepted(entry: Entry)
 
-pub table Term.headword(self) -> Text {
+pub table Term.headword(self) -> Headword {
   :basic(listed)   => listed.headword
   :accepted(entry) => entry.wording.headword
 }

@@ -100,6 +100,7 @@ test "only the chief editor changes the basic vocabulary" {
   role = each(Role.all)
   rule = if role is :chief { "" } else { "only the chief editor changes the basic vocabulary" }
   expect broken_by("ann", role, db => db.terms.put("the", basic("the"))) == rule
+  expect broken_by("ann", role, db => db.terms.put("big", basic("Big"))) == rule
   expect broken_by("ann", role, db => db.give_forms("big", ["bigger"])) == rule
   expect broken_by("ann", role, db => db.take_down("small", "ann")) == rule
 }

@@ -1,5 +1,5 @@
 // The basic vocabulary: the words that learners already know, which the chief editor lists.
-import calls
+import calls { Edit }
 import extra/text_order
 import server/backend { Tx, User }
 import ./alphabet
@@ -41,6 +41,19 @@ export mutation make_basic(edit db: State, edit tx: Tx, word: Text, headword: He
   state.permit(tx.role, :edit_vocabulary)
   key = spelling.key(word)
   _ = db.add_basic(tx, [Pasted { word: key, headword: read_capitals(headword, key), forms: none }])
+}
+
+export mutation correct_capitals(
+  edit db: State,
+  edit tx: Tx,
+  word: Text,
+  change: Edit<Headword>,
+) -> Headword {
+  state.permit(tx.role, :edit_vocabulary)
+  key = spelling.key(word)
+  headword = read_capitals(change.over(db.basic_word(key).headword), key)
+  db.correct_capitals(tx, key, headword)
+  headword
 }
 
 export mutation remove_form(edit db: State, edit tx: Tx, word: Text, form: Text) {

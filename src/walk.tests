@@ -11,7 +11,7 @@ import ./model { Deed, Model, Person, Sight, Word, Written }
 import ./people { invited }
 import ./proposals { Typed }
 import ./roles { Role }
-import ./rows { Form, Forms, Wording }
+import ./rows { Form, Forms, Headword, Wording }
 import ./state { Reading, Sighting, Undo }
 import ./vocabulary
 import ./words
@@ -98,6 +98,7 @@ fn Walk.draw_deed(edit self, word: Word) -> Deed {
     Deed.list_as_basic(@draw_forms(word) + @model.basic.keys().filter(_ => @rng.chance(0.3)))
   any_deed: List<Deed> = [
     copy listing,
+    :correct_capitals(Headword(@pick([word, word, :fox]).name.upper_ascii())),
     :remove_form(@pick(if basic_forms.is_empty() { plurals } else { basic_forms })),
     :withdraw,
     :undo,
@@ -209,6 +210,10 @@ fn send(client: TestClient, word: Word, deed: Deed, screen: Screen) -> Int {
   reply = match deed {
     :list_as_basic([]) => client.post_call(Server.vocabulary.add(word.name))
     :list_as_basic(forms) => client.post_call(Server.vocabulary.add("{word.name} = {names(forms)}"))
+    :correct_capitals(headword) => {
+      shown = anonymous().send(Server.words.look_up(word.name))?.headword else headword
+      client.post_call(Server.vocabulary.correct_capitals(word.name, Edit.of(shown, headword)))
+    }
     :remove_form(form) => client.post_call(Server.vocabulary.remove_form(word.name, form.name))
     :withdraw => client.post_call(Server.words.withdraw(Seen.of(screen.sighting)))
     :undo => client.post_call(Server.words.undo(Seen.of(screen.undo)))
@@ -232,7 +237,8 @@ fn Walk.compare_dictionary(self) {
     shown = anonymous().send(Server.words.look_up(spelled.name))
     expect (shown is not none) == (@model.depth(spelled) is not none)
     (some(page), some(word)) = (shown, @model.published_as(spelled)) else continue
-    expect page.headword.lower_ascii() == word.name
+    expect page.headword
+      == (@model.entries.get(word)?.written.wording.headword else @model.capitals[word])
     expect page.forms.map(form => form.text[..]).join(", ")
       == names(@model.published_forms(word) else never)
     users = Word.all.filter(
@@ -284,6 +290,7 @@ fn Walk.compare_workshop(edit self, person: Person, word: Word) {
 fn outcome(deed: Deed, is_allowed: Bool, is_stale: Bool) -> Text {
   name = match deed {
     :list_as_basic(_) => "list"
+    :correct_capitals(_) => "correct capitals"
     :remove_form(_) => "remove form"
     :withdraw => "withdraw"
     :undo => "undo"
@@ -315,7 +322,7 @@ test "the server agrees with the model on a walk that's long enough to reach eve
     reached = walk_from(1, 1_200).outcomes
     for deed in [
       "list", "remove form", "withdraw", "propose", "reword", "accept", "return", "discard",
-      "comment", "undo",
+      "comment", "undo", "correct capitals",
     ] {
       expect reached.has(deed) and reached.has("refused {deed}")
     }

@@ -4,19 +4,19 @@ import server/backend { Tx, User }
 import ./alphabet
 import ./dictionary { Article }
 import ./graph
-import ./rows { Entry, Form }
+import ./rows { Entry, Form, Headword }
 import ./spelling
 import ./state { Sighting, State, Undo }
 
 // `entry` is none for a basic word.
 pub data PublishedWord {
   sighting: Sighting,
-  headword: Text,
+  headword: Headword,
   forms: List<Form>,
   entry: PublishedEntry?,
   needed_by: List<Text>,
   may_withdraw: Bool,  // Whether the viewer's role allows it, once nothing needs the word.
-  may_remove_forms: Bool,
+  may_edit_basic: Bool,  // Whether the viewer may correct its capitals and remove its forms.
   may_undo: Bool,  // Whether the viewer may ask for `offered_undo`.
 }
 
@@ -44,7 +44,7 @@ export query look_up(user: User?, db: State, word: Text) -> PublishedWord? by an
     entry: db.entry(key).map(entry => published(db, key, entry)),
     needed_by: db.needed_by(key),
     may_withdraw: user is some(member) and state.may(member.role, state.withdrawal_of(term)),
-    may_remove_forms: term is :basic(_)
+    may_edit_basic: term is :basic(_)
       and user is some(chief)
       and state.may(chief.role, :edit_vocabulary),
     may_undo: term is :accepted(_)

@@ -107,6 +107,9 @@ def use(chief, wren):
     [circle] = chief.timed("proposals/open", word="new0")["check"]["circles"]
     assert len(circle) == PROPOSALS + 1
 
+    chief.timed("vocabulary/make_basic", word="monday", headword="Monday")
+    assert chief.timed("vocabulary/correct_capitals", word="basic0", change={"was": "basic0", "now": "Basic0"}) == "Basic0"
+
     # Every other entry leads to the first, so it can't use one, and making it deeper moves them all.
     wren.propose("entry0", [last])
     refusal = chief.timed("proposals/accept", is_refused=True, seen=chief.reading("entry0"))

@@ -1,15 +1,17 @@
 // One published word, which is either basic or has an entry.
 import calls
+import editing { Draft }
 import icons { Icon }
 import locale
 import router
 import widgets/dialog
 import ../../src/account
+import ../../src/rows { Headword }
 import ../../src/state { Undo }
 import ../../src/vocabulary
 import ../../src/words { Ladder, PublishedEntry, PublishedWord }
 import ./articles
-import ./layout { Shell }
+import ./layout { Field, Shell }
 import ./undo { UndoButton, UndoDialog }
 
 view WordScreen(word: Text) at "/words/{word}" in Shell {
@@ -39,8 +41,9 @@ view WordScreen(word: Text) at "/words/{word}" in Shell {
         if @viewer.is_on_team and published.entry is not none {
           <WorkshopButton word={published.sighting.word}/>
         }
-        if published.may_remove_forms and not published.forms.is_empty() {
-          <FormRemoval published={published}/>
+        if published.may_edit_basic {
+          <CapitalsForm word={published.sighting.word} headword={published.headword}/>
+          if not published.forms.is_empty() { <FormRemoval published={published}/> }
         }
         if published.may_undo {
           <UndoButton word={published.sighting.word} on.press={@confirming = value}/>
@@ -120,6 +123,21 @@ view NeededBy(published: PublishedWord) {
       <WordLinks headwords={published.needed_by}/>
     }
   </div>
+}
+
+view CapitalsForm(word: Str, headword: Headword) {
+  var draft = Draft.of(headword)
+
+  <form
+    class="card"
+    edits={edit @draft}
+    key={word}
+    on.submit={await Server.vocabulary.correct_capitals(word, form)}
+  >
+    <h2>"Capitals"</h2>
+    <Field label="Word" value={edit @draft} required autocapitalize="none" autocomplete="off"/>
+    <button>"Correct its capitals"</button>
+  </form>
 }
 
 view FormRemoval(published: PublishedWord) {

@@ -163,6 +163,7 @@ view MakeBasicDialog(missing: Wanted, on.close) {
   <dialog.AlertDialog aria-label="Make this word basic" on.close={on.close()}>
     <form
       on.submit={
+        // allow(unchecked-edit): This adds a word, and leaves alone one that's been listed since.
         await Server.vocabulary.make_basic(missing.word, form)
         await on.close()
       }
