@@ -56,6 +56,11 @@ pub fn undo(editor: TestClient, word: Str) {
   editor.send(Server.words.undo(offered_undo(editor, word)))
 }
 
+pub fn withdraw(editor: TestClient, word: Str) {
+  page = editor.send(Server.words.look_up(word)) else panic("it isn't published")
+  editor.send(Server.words.withdraw(Seen.of(page.sighting)))
+}
+
 // Wren writes an entry, and Eve accepts it.
 pub fn Team.publish(self, headword: Str, definition: Str, forms: Str = "") {
   propose(@wren, headword, definition, forms)

@@ -10,7 +10,7 @@ import ./main { play }
 import ./people { invited }
 import ./proposals { Typed }
 import ./rows { Happening }
-import ./team { Team, accept, offered_undo, propose, undo }
+import ./team { Team, accept, offered_undo, propose, undo, withdraw }
 import ./vocabulary
 import ./words { PublishedWord }
 
@@ -72,10 +72,6 @@ fn Team.refusal(self) -> Text {
   }
 
   panic("it was undone")
-}
-
-fn withdraw(person: TestClient, word: Str) {
-  person.send(Server.words.withdraw(Seen.of(page_of(word).sighting)))
 }
 
 // ## On the entry's page

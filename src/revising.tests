@@ -1,0 +1,101 @@
+// A revision whose entry is undone or withdrawn while it waits.
+import test_tabs { BrowserTab, css }
+import server/scenarios { TestClient, anonymous, wait }
+import ./history
+import ./main { play }
+import ./people { invited }
+import ./proposals { Typed }
+import ./team { Team, details, gather, read_now, undo, withdraw }
+import ./words
+
+with scenarios, test_tabs
+
+// Wren's "dog" has been revised, and Will has proposed a change to its example alone.
+fn with_wills_revision() -> (Team, TestClient) {
+  (crew, will) = (gather(), invited("will", :writer).0)
+  crew.publish("dog", "a big animal")
+  crew.publish("dog", "a small animal")
+  revision = Typed { ..team.wording("dog", "a small animal"), example: "My dog is old." }
+  _ = will.send(Server.proposals.propose(revision))
+  (crew, will)
+}
+
+fn published_dog() -> (Text, Text)? {
+  wording = try anonymous().send(Server.words.look_up("dog"))?.sighting.wording
+  (wording.definition, wording.example)
+}
+
+fn read_again(tab: BrowserTab) {
+  wait(5s)
+  expect tab.screen().contains("entry has changed") and not tab.is_visible("Accept")
+  tab.click("Read it again")
+}
+
+test "a revision isn't accepted over an undo until it has been read again" {
+  play(() => {
+    (crew, _) = with_wills_revision()
+    (tab, seen) = (crew.chief.open_tab("/workshop/dog"), read_now(crew.chief, "dog"))
+    expect tab.texts(css(".changes dt")) == ["Example"]
+    undo(crew.eve, "dog")
+    expect crew.chief.send(Server.proposals.accept(seen)) fails e
+      and e.message.contains("entry has changed")
+    expect published_dog() == ("a big animal", "Look at the dog.")
+    now = details(crew.chief, "dog").reading
+    expect (now.wording, now.version) == (seen.value.wording, seen.value.version)
+
+    read_again(tab)
+    expect tab.texts(css(".changes dt")) == ["Definition", "Example"]
+    tab.click("Accept")
+    expect published_dog() == ("a small animal", "My dog is old.")
+  })
+}
+
+test "a revision isn't accepted over a withdrawal until it has been read again, as a new entry" {
+  play(() => {
+    (crew, _) = with_wills_revision()
+    (tab, seen) = (crew.chief.open_tab("/workshop/dog"), read_now(crew.chief, "dog"))
+    withdraw(crew.eve, "dog")
+    expect crew.chief.send(Server.proposals.accept(seen)) fails e
+      and e.message.contains("entry has changed")
+    expect published_dog() is none
+
+    read_again(tab)
+    expect tab.screen().contains("A new entry by will")
+    tab.click("Accept")
+    expect published_dog() == ("a small animal", "My dog is old.")
+  })
+}
+
+test "a comment doesn't stop Accept, and nor does an undo of a word that the entry uses" {
+  play(() => {
+    crew = gather()
+    crew.publish("tiny", "very small")
+    crew.publish("pup", "a young animal")
+    crew.publish("pup", "a tiny animal")
+    crew.publish("dog", "a pup")
+    team.propose(crew.wren, "dog", "a big pup")
+    tab = crew.chief.open_tab("/workshop/dog")
+    crew.eve.send(Server.history.comment("dog", "Hm."))
+    undo(crew.eve, "pup")
+    wait(5s)
+    tab.click("Accept")
+    expect published_dog() == ("a big pup", "Look at the dog.")
+  })
+}
+
+test "an undo or a withdrawal doesn't stop a return, or its writer's Discard" {
+  play(() => {
+    (crew, will) = with_wills_revision()
+    (tab, seen) = (will.open_tab("/workshop/dog"), read_now(crew.chief, "dog"))
+    if each(false, true) { undo(crew.eve, "dog") } else { withdraw(crew.eve, "dog") }
+    wait(5s)
+    if each(false, true) {
+      crew.chief.send(Server.proposals.send_back(seen, "No."))
+      expect details(will, "dog").return_note == "No."
+    } else {
+      tab.click("Discard")
+      tab.click("Discard it")
+      expect will.send(Server.proposals.open("dog")) is none
+    }
+  })
+}
