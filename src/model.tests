@@ -113,7 +113,10 @@ pub fn Model.permits(self, person: Person, word: Word, deed: Deed, seen: Sight) 
     :propose(written) => not @basic.has(word) and open is none and now.entry != written.wording
     :reword(written) =>
       open?.writer == person and seen.proposal == now.proposal and now.entry != written.wording
-    :accept => is_as_read and @may_review(person, word) and now.proposal != now.entry
+    :accept => is_as_read
+      and seen.editions == now.editions
+      and @may_review(person, word)
+      and now.proposal != now.entry
     :send_back(_) => is_as_read and @may_review(person, word)
     :discard => is_as_read and (is_editor or open?.writer == person)
     :comment(_) => @history.any(line => line.0 == word)

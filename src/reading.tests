@@ -2,6 +2,7 @@
 // truly. Eve reads a proposal when she first opens it, and again only when she's told to.
 import test_tabs { BrowserTab, css }
 import server/scenarios { anonymous, wait }
+import ./history
 import ./main { play }
 import ./proposals
 import ./team { Team, gather, read_now }
@@ -13,14 +14,19 @@ type Size = big | small | young
 type Plural = cats | kitties
 
 // What others do, which may not have reached Eve's screen by her next step.
-type Deed = nothing | reword(Size) | set_forms(Plural) | replace(Size) | send_back
+type Deed = nothing | reword(Size) | set_forms(Plural) | replace(Size) | send_back | undo | withdraw
 
 // What Eve does at the same time.
 type Move = idle | comment | leave_and_come_back | press_accept
 
 const wording_shown = ".full-entry .forms, .marked"
 
-type Sitting { crew: Team, tab: BrowserTab, last_read: List<Text> }
+// `takings_back` is how many undos and withdrawals there had been when she last read it.
+type Sitting { crew: Team, tab: BrowserTab, last_read: List<Text>, takings_back: Int }
+
+fn Team.takings_back(self) -> Int {
+  @chief.send(Server.history.of_word("cat")).count(line => line.happening is :undone | :withdrawn)
+}
 
 fn Team.act(self, deed: Deed) {
   match deed {
@@ -35,6 +41,10 @@ fn Team.act(self, deed: Deed) {
     :send_back => if team.details(@chief, "cat").return_note is none {
       @chief.send(Server.proposals.send_back(read_now(@chief, "cat"), "No."))
     }
+    :undo => if @chief.send(Server.words.offered_undo("cat")) is not none {
+      team.undo(@chief, "cat")
+    }
+    :withdraw => if published() is not none { team.withdraw(@chief, "cat") }
   }
 }
 
@@ -67,6 +77,7 @@ fn Sitting.press_accept(edit self, deed: Deed) {
   if @tab.is_visible("Read it again") {
     @tab.click("Read it again")
     @last_read = @tab.texts(css(wording_shown))
+    @takings_back = @crew.takings_back()
     @crew.act(deed)
   } else if @tab.is_visible("Accept") {
     @click_slowly("Accept")
@@ -82,28 +93,45 @@ fn published() -> List<Text>? {
   wording.forms.map(form => Text("Forms: {form.text}")) + [Text(wording.definition)]
 }
 
+fn Team.is_waiting(self) -> Bool { @chief.send(Server.proposals.open("cat")) is not none }
+
+fn sit(is_revision: Bool, first: Deed, steps: [(Move, Deed)]) {
+  crew = gather()
+  if is_revision {
+    crew.publish("cat", "animal")
+    crew.publish("cat", "a very big animal")
+  }
+
+  team.propose(crew.wren, "cat", "a small animal")
+  crew.act(first)
+  tab = crew.eve.open_tab("/workshop/cat")
+  last_read = tab.texts(css(wording_shown))
+  var eve = Sitting { crew, tab, last_read, takings_back: crew.takings_back() }
+  for (move, deed) in steps {
+    if crew.is_waiting() { eve.step(move, deed) }
+  }
+
+  // Once the others stop, and Wren has sent it again, it takes her two tries at most.
+  if crew.is_waiting() {
+    team.reword(crew.wren, "cat", team.details(crew.wren, "cat").reading.wording.definition)
+    wait(10s)
+  }
+
+  for _ in 0..2 { eve.press_accept(:nothing) }
+  expect not crew.is_waiting() and published() == eve.last_read
+  expect crew.takings_back() == eve.takings_back
+}
+
 test "whatever happens meanwhile, an editor can accept just the wording that they last read" (
+  is_revision: Bool,
   first: Deed,
   steps: [(Move, Deed); 3],
 ) {
   set_time_limit(120s)
-  play(() => {
-    crew = gather()
-    team.propose(crew.wren, "cat", "a small animal")
-    crew.act(first)
-    tab = crew.eve.open_tab("/workshop/cat")
-    var eve = Sitting { crew, tab, last_read: tab.texts(css(wording_shown)) }
-    for (move, deed) in steps {
-      if published() is none { eve.step(move, deed) }
-    }
+  play(() => sit(is_revision, first, steps))
+}
 
-    // Once the others stop, and Wren has sent it again, it takes her two tries at most.
-    if published() is none {
-      team.reword(crew.wren, "cat", team.details(crew.wren, "cat").reading.wording.definition)
-      wait(10s)
-    }
-
-    for _ in 0..2 { eve.press_accept(:nothing) }
-    expect published() is some(wording) and eve.last_read == wording
-  })
+test "whatever an editor is doing, they accept nothing over an unread undo or withdrawal" {
+  set_time_limit(120s)
+  play(() => sit(true, :nothing, [(each(Move.all), each(Deed.undo, Deed.withdraw))]))
 }

@@ -149,7 +149,8 @@ fn Walk.draw_work(edit self) -> (Word, Deed) {
   }
 
   if not @model.proposals.has(word) { return (word, :propose(@draw_wording(word))) }
-  (word, if @model.standing(word) is :ready { :accept } else { @draw_deed(word) })
+  if @model.standing(word) is not :ready { return (word, @draw_deed(word)) }
+  (word, @pick([Deed.accept, :accept, :accept, :undo, :withdraw]))
 }
 
 fn Walk.step(edit self) {
@@ -166,10 +167,22 @@ fn Walk.step(edit self) {
   }
 
   (word, deed) = @draw_work()
-  person = @draw_person(word, deed)
   if not @screens.has(word) or @rng.chance(0.8) { @screens[word] = @fetch(word) }
+  @attempt(word, deed)
+
+  // Someone who had the same screen open often decides on its proposal next.
+  if @model.proposals.has(word) and deed is :undo | :withdraw | :reword(_) and @rng.chance(0.5) {
+    @attempt(word, @pick([Deed.accept, :accept, :send_back("No."), :discard]))
+  }
+}
+
+fn Walk.attempt(edit self, word: Word, deed: Deed) {
+  person = @draw_person(word, deed)
   screen = copy @screens[word]
   is_stale = screen.sight != @model.sight(word)
+  if deed is :accept and @is_stale_only_in_entry(person, word, screen.sight) {
+    @outcomes.add("accept over a changed entry")
+  }
 
   were_basic = @model.basic.keys()
   is_permitted = @model.permits(person, word, deed, screen.sight)
@@ -185,6 +198,14 @@ fn Walk.step(edit self) {
 
   @compare_dictionary()
   @compare_workshop(person, word)
+}
+
+fn Walk.is_stale_only_in_entry(self, person: Person, word: Word, seen: Sight) -> Bool {
+  now = @model.sight(word)
+  seen.changes == now.changes
+    and seen.editions != now.editions
+    and @model.may_review(person, word)
+    and @model.standing(word) is :ready
 }
 
 // ## Taking it on the server
@@ -332,7 +353,7 @@ test "the server agrees with the model on a walk that's long enough to reach eve
     }
 
     expect reached.has("basic word made a form") and reached.has("form needed")
-    expect reached.has("unsound undo")
+    expect reached.has("unsound undo") and reached.has("accept over a changed entry")
     for standing in Standing.all { expect reached.has(standing.name) }
   })
 }
