@@ -8,7 +8,7 @@ There are none.
 2. Looking up the words of an accepted definition, and then theirs, through forms too, always ends at the basic vocabulary. It never goes in a circle.
 3. No word, basic or accepted, is withdrawn while an accepted definition needs it, and no form is dropped or removed while one does. A definition that uses a form needs that form and its word.
 4. Nobody accepts their own entry, or a revision of an entry that names them, not even the chief editor.
-5. Nobody accepts wording that changed after they read it, and its forms are part of it. What's published is just what was proposed, and any change to a proposal makes it a new version.
+5. Nobody accepts wording that changed after they read it, and its forms are part of it. What's published is just what was proposed, and any change to a proposal makes it a new version. Nor does anyone accept a revision whose entry has been undone or withdrawn since they read it.
 6. Only its writer changes a proposal's wording or sends it again after a return, and nobody proposes in someone else's name.
 7. A word's history is only ever added to. Each proposal, rewording, return, acceptance, undo, discard and withdrawal is put in it, and nothing that didn't happen. Listing a basic word, correcting its capitals, changing its forms and making it a form aren't put in it.
 8. A basic word has no entry and no proposal.
@@ -43,7 +43,8 @@ There are none.
 - If an entry is withdrawn while a revision of it is open, the revision stays, as a proposal for a new entry.
 - Returning a proposal takes a note that says why. An editor may return one that isn't ready.
 - A writer needn't have seen a return before sending the proposal again. If their edit crosses with a return, it clears the return, and the editor's note is only in the history.
-- If a proposal's wording changes after an editor has opened it, they have to press “Read it again” before they can accept, return or discard it. A tab remembers what was read until it's reloaded.
+- If a proposal's wording or its word's entry changes after an editor has opened it, they have to press “Read it again” before they can accept, return or discard it. A tab remembers what was read until it's reloaded.
+- An Accept that crosses with an undo or a withdrawal of that word is refused, saying that the entry has changed, and the proposal stays as it is. A return or a discard that crosses with one goes through.
 - If a writer's own proposal changes while it's on their screen, their next Discard is stopped once, and they're told.
 - Two people may have the same name, and anyone can change theirs, so the credits and the history may show two people alike. The rules go by accounts, so a name gives no rights.
 

@@ -62,18 +62,26 @@ pub fn State.reword(edit self, edit tx: Tx, word: Str, wording: Wording) {
   })
 }
 
-// A proposal as someone read it. The page sends this back with their decision.
-pub data Reading { word: Text, wording: Wording, version: Text }
+// A proposal as someone read it. The page sends this back with their decision. `edition` is that
+// of the word's entry, and only stops an acceptance.
+pub data Reading { word: Text, wording: Wording, version: Text, edition: Int }
 
-pub fn Reading.new(word: Str, proposal: Proposal) -> Reading {
-  Reading { word, wording: proposal.wording, version: proposal.version }
+pub fn State.reading(self, _viewer: Teammate, word: Str, proposal: Proposal) -> Reading {
+  Reading { word, wording: proposal.wording, version: proposal.version, edition: @edition(word) }
+}
+
+// How often the word's entry has changed. History only grows, so this never comes back to an
+// earlier value, even if the entry does.
+fn State.edition(self, word: Str) -> Int {
+  lines = @history.all().under(word).values()
+  lines.count(line => line.happening is :accepted | :undone | :withdrawn)
 }
 
 // Returns the proposal that the caller read, unless it has changed since.
 fn State.proposal_as_read(self, action: ProposalAction, tx: Tx, seen: Seen<Reading>) -> Proposal {
   proposal = @proposal_to(action, tx, seen.value.word)
   seen.check_unchanged(
-    Reading(seen.value.word, proposal),
+    Reading { ..seen.value, wording: proposal.wording, version: proposal.version },
     message: "This proposal has changed since you read it. Please read it again.",
   )
 

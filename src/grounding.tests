@@ -38,7 +38,7 @@ fn tx_of(id: Str, time: Duration) -> Tx {
 type Trial { db: State = State {}, model: Model = Map(), before_revision: Model = Map() }
 
 fn Trial.reading(self, word: Str) -> Seen<Reading>? {
-  Seen.of(Reading(word, try @db.proposals.get(word)))
+  Seen.of(@db.reading(teammate("eve", Role.editor.rank()), word, try @db.proposals.get(word)))
 }
 
 fn Trial.accept(edit self, edit tx: Tx, word: Str) {

@@ -39,7 +39,7 @@ pub data Sight {
 
 pub data Model {
   roles: Map<Person, Role>,
-  basic: Map<Word, List<Word>> = Map(),  // with their forms
+  basic: Map<Word, List<Word>> = Map(),   // with their forms
   capitals: Map<Word, Headword> = Map(),  // for the basic words
   entries: Map<Word, Published> = Map(),
   before_revision: Map<Word, Published> = Map(),

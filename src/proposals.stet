@@ -38,7 +38,7 @@ export query open(user: User, db: State, word: Text) -> Details? {
   subject = Subject { word: key, forms: proposal.wording.forms }
   check = checking.check_definition(db, viewer, subject, proposal.wording.definition)
   Details {
-    reading: Reading(key, proposal),
+    reading: db.reading(viewer, key, proposal),
     typed: Typed(proposal.wording),
     standing: checking.hold_on(db, key, proposal) else check.standing,
     check,

@@ -11,6 +11,9 @@ pub fn State.accept(edit self, edit tx: Tx, seen: Seen<Reading>) {
     @terms.row(seen.value.word) is some(:accepted(entry)) and entry.wording == seen.value.wording
   }
 
+  // Nor has its word's entry been undone or withdrawn since.
+  claim if succeeds { (old self).edition(seen.value.word) == seen.value.edition }
+
   claim if succeeds and old @is_grounded() { @is_grounded() }
 
   // A new entry that's ready isn't refused.
@@ -18,6 +21,11 @@ pub fn State.accept(edit self, edit tx: Tx, seen: Seen<Reading>) {
 
   word = seen.value.word
   proposal = @proposal_to_review(tx, seen)
+  seen.check_unchanged(
+    Reading { ..seen.value, edition: @edition(word) },
+    message: "This word's entry has changed since you read the proposal. Please read it again.",
+  )
+
   @refuse_if_published(word, proposal.wording)
   uses = spelling.words_in(proposal.wording.definition)
   depth = @depth_over(uses)
@@ -43,6 +51,7 @@ spec fn State.is_ready_for(self, editor: Tx, read: Reading) -> Bool {
   @proposals.row(read.word) is some(proposal)
     and @terms.row(read.word) is none
     and (proposal.version, proposal.wording) == (read.version, read.wording)
+    and @edition(read.word) == read.edition
     and proposal.return_note is none
     and editor.role >= Role.editor.rank()
     and editor.user_id != proposal.writer_id

@@ -1,4 +1,6 @@
 // A revision whose entry is undone or withdrawn while it waits.
+import calls { Seen }
+import tasks
 import test_tabs { BrowserTab, css }
 import server/scenarios { TestClient, anonymous, wait }
 import ./history
@@ -63,6 +65,41 @@ test "a revision isn't accepted over a withdrawal until it has been read again, 
     expect tab.screen().contains("A new entry by will")
     tab.click("Accept")
     expect published_dog() == ("a small animal", "My dog is old.")
+  })
+}
+
+test "an editor reads it again even if the entry and the proposal have both come back as they were" {
+  play(() => {
+    (crew, will) = with_wills_revision()
+    (tab, revision) = (crew.chief.open_tab("/workshop/dog"), details(will, "dog").typed)
+    tab.click("← All proposals")
+    will.send(Server.proposals.discard(read_now(will, "dog")))
+    undo(crew.eve, "dog")
+    crew.publish("dog", "a small animal")
+    _ = will.send(Server.proposals.propose(revision))
+    tab.back()
+    read_again(tab)
+    expect tab.is_visible("Accept")
+  })
+}
+
+test "if a revision is accepted just as its entry is undone or withdrawn, only one succeeds" {
+  play(() => {
+    (crew, _) = with_wills_revision()
+    accepting = Server.proposals.accept(read_now(crew.chief, "dog"))
+    undoing = Server.words.undo(team.offered_undo(crew.eve, "dog"))
+    page = crew.eve.send(Server.words.look_up("dog")) else never
+    is_undo = each(false, true)
+    simulate(only: [], () => {
+      replies = tasks.map_index(2, who => match who {
+        0 => crew.chief.post_call(accepting)
+        _ if is_undo => crew.eve.post_call(undoing)
+        else => crew.eve.post_call(Server.words.withdraw(Seen.of(page.sighting)))
+      })
+
+      expect replies.count(reply => reply.status() == 200) == 1
+      expect replies.all(reply => reply.status() < 500)
+    })
   })
 }
 

@@ -10,6 +10,7 @@ import ./main { play }
 import ./people { invited }
 import ./proposals { Typed }
 import ./rows { Happening }
+import ./state { Reading }
 import ./team { Team, accept, offered_undo, propose, undo, withdraw }
 import ./vocabulary
 import ./words { PublishedWord }
@@ -176,7 +177,8 @@ test "an open proposal stays open, and is then compared with the wording that ca
     expect tab.texts(css(".changes dt")) == ["Definition"] and tab.texts(css("del")) == ["small"]
     undo(crew.eve, "dog")
     wait(5s)
-    expect team.details(will, "dog").reading == reading
+    expect team.details(will, "dog").reading == Reading { ..reading, edition: reading.edition + 1 }
+    tab.click("Read it again")
     expect team.details(will, "dog").published?.definition == "a big animal"
     expect tab.texts(css(".changes dt")) == ["Word", "Forms", "Definition", "Example"]
     expect tab.texts(css(".changes dd:nth-of-type(3) :is(ins, del)")) == ["very"]
@@ -189,9 +191,8 @@ test "a proposal that an undo makes the same as its entry stays open, but isn't 
   play(() => {
     Week { crew, will, monday, .. } = revised_dog()
     _ = will.send(Server.proposals.propose(Typed(monday.sighting.wording else never)))
-    seen = team.read_now(crew.eve, "dog")
     undo(crew.eve, "dog")
-    expect crew.eve.send(Server.proposals.accept(seen)) fails e
+    expect accept(crew.eve, "dog") fails e
       and e.message == "That's the published wording, so there's nothing to review."
     expect page_of("dog") == monday
 

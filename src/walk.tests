@@ -211,7 +211,13 @@ fn Walk.is_stale_only_in_entry(self, person: Person, word: Word, seen: Sight) ->
 // ## Taking it on the server
 
 fn Walk.fetch(self, word: Word) -> Screen {
-  made_up = Reading { word: word.name, wording: wording_of(word.name, "made up"), version: "" }
+  made_up = Reading {
+    word: word.name,
+    wording: wording_of(word.name, "made up"),
+    version: "",
+    edition: 0,
+  }
+
   sighting = anonymous().send(Server.words.look_up(word.name))?.sighting
   Screen {
     reading: @clients[:chief].send(Server.proposals.open(word.name))?.reading else made_up,
@@ -340,7 +346,7 @@ test "the server agrees with the model on a drawn walk" (seed: u32) {
 test "the server agrees with the model on a walk that's long enough to reach every outcome" {
   set_time_limit(120s)
   play(() => {
-    reached = walk_from(1, 1_200).outcomes
+    reached = walk_from(2, 1_200).outcomes
     for deed in [
       "list", "remove form", "withdraw", "propose", "reword", "accept", "return", "discard",
       "comment", "undo", "correct capitals",

@@ -15,9 +15,9 @@ pub data PublishedWord {
   forms: List<Form>,
   entry: PublishedEntry?,
   needed_by: List<Text>,
-  may_withdraw: Bool,  // Whether the viewer's role allows it, once nothing needs the word.
+  may_withdraw: Bool,    // Whether the viewer's role allows it, once nothing needs the word.
   may_edit_basic: Bool,  // Whether the viewer may correct its capitals and remove its forms.
-  may_undo: Bool,  // Whether the viewer may ask for `offered_undo`.
+  may_undo: Bool,        // Whether the viewer may ask for `offered_undo`.
 }
 
 pub data PublishedEntry {

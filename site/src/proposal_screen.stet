@@ -7,7 +7,6 @@ import widgets/dialog
 import widgets/relative_time { RelativeTime }
 import ../../src/history
 import ../../src/proposals { Details, Typed }
-import ../../src/rows { Wording }
 import ../../src/state { Reading }
 import ../../src/words { PublishedWord }
 import ./articles
@@ -74,36 +73,42 @@ view NoProposal(word: Str, published: PublishedWord?) {
 
 // A writer's own proposal follows changes, so their Discard is stopped once after one. This view
 // stays after a proposal has gone, so that another that takes its place counts as a change too.
+// A change to the word's entry doesn't.
 view LatestProposal(details: Details, is_open: Bool) {
-  live decision = calls.deciding_on(details.reading)
+  live decision = calls.deciding_on(Reading { ..details.reading, edition: 0 })
 
   if is_open {
     <ProposalAsRead details={details} seen_by_writer={@decision.seen}/>
   }
 }
 
-// The wording that has been read in this tab, by word. It outlasts the screen, since an editor may
-// go to accept a pending word and come back.
-var wordings_read = Map<Text, Wording>()
+// What has been read in this tab, by word. It outlasts the screen, since an editor may go to accept
+// a pending word and come back.
+var readings = Map<Text, Reading>()
 
-// An editor is only shown new wording when they ask for it, so their buttons always send what
-// they've read. `calls.deciding_on` won't do, as it lets through a change that comes with a save.
+fn change_since(read: Reading, now: Reading) -> Text? {
+  if read.wording != now.wording { return "This proposal has changed since you read it." }
+  if read.edition == now.edition { return none }
+  "This word's entry has changed since you read the proposal."
+}
+
+// An editor is only shown new wording, or a changed entry, when they ask for it, so their buttons
+// always send what they've read. `calls.deciding_on` won't do, as it lets through a change that
+// comes with a save.
 view ProposalAsRead(details: Details, seen_by_writer: Seen<Reading>) {
-  live last_read = @wordings_read.get(details.reading.word) else details.reading.wording
+  live last_read = @readings.get(details.reading.word) else details.reading
 
-  fn note_as_read() {
-    @wordings_read[details.reading.word] = details.reading.wording
-  }
+  fn note_as_read() { @readings[details.reading.word] = details.reading }
 
   task note_first_sight {
-    if not @wordings_read.has(details.reading.word) { note_as_read() }
+    if not @readings.has(details.reading.word) { note_as_read() }
   }
 
   if details.may_reword {
     <OpenProposal details={details} seen={seen_by_writer}/>
-  } else if details.may_discard and @last_read != details.reading.wording {
-    <h1 class="headword">{@last_read.headword}</h1>
-    <p class="alert warning" role="alert">"This proposal has changed since you read it."</p>
+  } else if details.may_discard and change_since(@last_read, details.reading) is some(change) {
+    <h1 class="headword">{@last_read.wording.headword}</h1>
+    <p class="alert warning" role="alert">{change}</p>
     <p><button on.click={note_as_read()}>"Read it again"</button></p>
   } else {
     // allow(unchecked-edit): An editor only gets here with the wording that they've read.
