@@ -1,8 +1,8 @@
 // A revision whose entry is undone or withdrawn while it waits.
 import calls { Seen }
 import tasks
-import test_tabs { BrowserTab, css }
-import server/scenarios { TestClient, anonymous, wait }
+import test_tabs { BrowserTab, css, open_tab }
+import server/scenarios { TestClient, anonymous, kill, start, wait }
 import ./history
 import ./main { play }
 import ./people { invited }
@@ -134,5 +134,30 @@ test "an undo or a withdrawal doesn't stop a return, or its writer's Discard" {
       tab.click("Discard it")
       expect will.send(Server.proposals.open("dog")) is none
     }
+  })
+}
+
+test "a revision that outlasts its entry is its own writer's, and that entry's writer may review it" {
+  play(() => {
+    Team { wren, eve, chief } = gather()
+    team.propose(eve, "dog", "a big animal")
+    team.accept(chief, "dog")
+    team.propose(wren, "dog", "very young")
+    expect team.accept(eve, "dog") fails e and e.message.contains("revises your own entry")
+    withdraw(eve, "dog")
+    kill()
+    start([])
+
+    tab = eve.open_tab("/workshop/dog")
+    expect tab.screen().contains("A new entry by wren")
+    if each(false, true) {
+      eve.send(Server.proposals.send_back(read_now(eve, "dog"), "Is that all?"))
+      team.reword(wren, "dog", "very young")
+      wait(5s)
+    }
+
+    tab.click("Accept")
+    expect open_tab("/words/dog").has_text(css(".credits"), "Written by wren. Accepted by eve on")
+    expect eve.send(Server.words.offered_undo("dog")) is none
   })
 }
