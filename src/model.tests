@@ -12,7 +12,7 @@ pub type Person = chief | eve | will | wren
 pub data Written { wording: Wording, uses: List<Word>, forms: List<Word> }
 
 pub data Published { written: Written, writer: Person, first_writer: Person, editor: Person }
-pub data Open { written: Written, writer: Person, first_writer: Person, note: Note? = none }
+pub data Open { written: Written, writer: Person, note: Note? = none }
 
 pub type Deed =
   | list_as_basic(forms: List<Word>)
@@ -128,7 +128,7 @@ pub fn Model.may_review(self, person: Person, word: Word) -> Bool {
   @roles[person] is :editor | :chief
     and open.note is none
     and person != open.writer
-    and person != open.first_writer
+    and @entries.get(word)?.first_writer != person
     and @entries.get(word)?.writer != person
 }
 
@@ -168,8 +168,7 @@ fn Model.carry_out(edit self, person: Person, word: Word, deed: Deed) -> Happeni
       Happening.undone
     }
     :propose(written) => {
-      first_writer = @entries.get(word)?.first_writer else person
-      @proposals[word] = Open { written, writer: person, first_writer }
+      @proposals[word] = Open { written, writer: person }
       Happening.proposed(written.wording)
     }
     :reword(written) => {
@@ -179,7 +178,8 @@ fn Model.carry_out(edit self, person: Person, word: Word, deed: Deed) -> Happeni
       Happening.reworded(written.wording)
     }
     :accept => {
-      Open { written, writer, first_writer, .. } = @proposals.swap_remove(word) else never
+      Open { written, writer, .. } = @proposals.swap_remove(word) else never
+      first_writer = @entries.get(word)?.first_writer else writer
       if @entries.get(word) is some(revised) { @before_revision[word] = revised }
       @entries[word] = Published { written, writer, first_writer, editor: person }
       Happening.accepted

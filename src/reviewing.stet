@@ -55,7 +55,6 @@ spec fn State.is_ready_for(self, editor: Tx, read: Reading) -> Bool {
     and proposal.return_note is none
     and editor.role >= Role.editor.rank()
     and editor.user_id != proposal.writer_id
-    and editor.user_id != proposal.first_writer_id
     and every used in spelling.words_in(proposal.wording.definition) { @is_defined(used) }
 }
 

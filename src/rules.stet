@@ -45,6 +45,12 @@ pub State is saved_state.Stored {
     )
     proved require kept_review
 
+    kept_credit = tx.keeps_rule(
+      "a new entry names only its proposal's writer",
+      new_entries_name_their_writer(before, after),
+    )
+    proved require kept_credit
+
     kept_wording = tx.keeps_rule(
       "a proposal is in the name of the teammate who worded it",
       wording_is_own(before, after, tx),
@@ -253,6 +259,15 @@ fn entries_are_reviewed(before: State, after: State, tx: Tx) -> Bool {
       and entry.accepted == tx.now
       and tx.user_id != proposal.writer_id
       and tx.user_id != proposal.first_writer_id
+  })
+}
+
+fn new_entries_name_their_writer(before: State, after: State) -> Bool {
+  after.terms.all_changes(before.terms, (word, _, new_row) => {
+    some(:accepted(entry)) = new_row else return true
+    writer_id = before.proposals.get(word)?.writer_id
+    before.entry(word) is not none
+      or (entry.writer_id == writer_id and entry.first_writer_id == writer_id)
   })
 }
 
