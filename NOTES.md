@@ -14,7 +14,8 @@ There are none.
 8. A basic word has no entry and no proposal.
 9. No spelling belongs to two words, as headword or form, across the basic words, the entries and the open proposals.
 10. An undo brings back exactly the wording and the credits that the entry's last revision replaced.
-11. Each person may see and do only what's in their row below, and in the rows above it.
+11. A word that's accepted when it has no entry names only its proposal's writer as having written it.
+12. Each person may see and do only what's in their row below, and in the rows above it.
 
 | Who | May see | May do |
 |-|-|-|
@@ -40,7 +41,7 @@ There are none.
 - A revision can't be reviewed by its writer, by the entry's first writer, or by the reviser whom the published entry names. But wording is no longer someone's own once the entry doesn't name them. So an editor may accept their own words if someone else's revision has come between, if their revision has been undone or its entry withdrawn, or if a writer has copied them from a discarded proposal.
 - An entry stays published as it is while a revision waits, and other definitions are checked against the published wording. If two revisions make a circle only together, the second shows it as soon as the first is accepted.
 - A proposal doesn't keep a word from being withdrawn. The word just becomes unknown in it.
-- If an entry is withdrawn while a revision of it is open, the revision stays, as a proposal for a new entry.
+- If an entry is withdrawn while a revision of it is open, the revision stays, as a proposal for a new entry. The withdrawn entry's writers may review it, and aren't credited. An entry that's already published keeps the credits that it has.
 - Returning a proposal takes a note that says why. An editor may return one that isn't ready.
 - A writer needn't have seen a return before sending the proposal again. If their edit crosses with a return, it clears the return, and the editor's note is only in the history.
 - If a proposal's wording or its word's entry changes after an editor has opened it, they have to press “Read it again” before they can accept, return or discard it. A tab remembers what was read until it's reloaded.

@@ -80,7 +80,7 @@ pub fn Teammate.refusal(self, action: ProposalAction, proposal: Proposal, revise
 
   involvement: Involvement = if proposal.writer_id == @id {
     :writer
-  } else if proposal.first_writer_id == @id or revised?.writer_id == @id {
+  } else if revised?.first_writer_id == @id or revised?.writer_id == @id {
     :earlier_writer
   } else {
     :outsider

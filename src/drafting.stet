@@ -9,17 +9,8 @@ pub fn State.propose(edit self, edit tx: Tx, wording: Wording) -> Text {
 
   @refuse_taken_forms(writer, word, wording.forms)
   @refuse_if_published(word, wording)
-  published = @entry(word)
   version = @record(edit tx, word, :proposed(wording))
-  proposal = Proposal {
-    wording,
-    writer_id: writer.id,
-    first_writer_id: published?.first_writer_id else writer.id,
-    version,
-    changed: tx.now,
-  }
-
-  @proposals.insert(word, proposal)
+  @proposals.insert(word, Proposal { wording, writer_id: writer.id, version, changed: tx.now })
   word
 }
 

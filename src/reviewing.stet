@@ -29,18 +29,18 @@ pub fn State.accept(edit self, edit tx: Tx, seen: Seen<Reading>) {
   @refuse_if_published(word, proposal.wording)
   uses = spelling.words_in(proposal.wording.definition)
   depth = @depth_over(uses)
-  Proposal { wording, writer_id, first_writer_id, .. } = proposal
+  revised = @entry(word)
+  Proposal { wording, writer_id, .. } = proposal
   entry = Entry {
     wording,
     writer_id,
-    first_writer_id,
+    first_writer_id: revised?.first_writer_id else writer_id,
     editor_id: tx.user_id,
     accepted: tx.now,
     uses,
     depth,
   }
 
-  revised = @entry(word)
   if @terms.has(word) { @replace_entry(word, entry) } else { @terms.put(word, :accepted(entry)) }
   @proposals.remove(word)
   version = @record(edit tx, word, :accepted)

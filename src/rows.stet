@@ -78,16 +78,16 @@ pub table Term.uses(self) -> List<Text> {
   :accepted(entry) => entry.uses
 }
 
-// Wording that hasn't been accepted. If it revises an entry, `first_writer_id` is that entry's, and
-// otherwise it's the same as `writer_id`.
+// Wording that hasn't been accepted. It's a revision for as long as its word has an entry.
 pub data Proposal {
   wording: Wording,
   writer_id: Text,
-  first_writer_id: Text,
   return_note: Note? = none,  // An editor's reason, for as long as it's back with its writer.
   version: Text,              // The id of its last change in the history, which is new each time.
   changed: Moment,
 }
+
+pub Proposal is store.Row { removed = ["first_writer_id"] }
 
 pub type Happening =
   | proposed(Wording)

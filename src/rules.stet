@@ -78,14 +78,11 @@ pub State is saved_state.Stored {
     )
     proved require kept_returns
 
-    is_impartial = reviewers_are_not_credited(before, after, tx)
-    tx.guard_rule(
+    kept_impartial = tx.keeps_rule(
       "nobody accepts or returns a revision of an entry that names them as its writer or reviser",
-      is_impartial,
+      reviewers_are_not_credited(before, after, tx),
     )
-    if not tx.skips_proof {
-      proved require if before.all_proposals_fit() { is_impartial }
-    }
+    proved require kept_impartial
 
     kept_versions = tx.keeps_rule(
       "whenever a proposal changes, its version is the id of a new line of its history",
@@ -156,10 +153,7 @@ pub State is saved_state.Stored {
       "a word stays below the entries that need it",
       needed_words_stay(before, after),
     )
-    checks.guard_rule(
-      "a basic word has no proposal, and a revision keeps its entry's first writer",
-      proposals_fit(before, after),
-    )
+    checks.guard_rule("a basic word has no proposal", proposals_fit(before, after))
     checks.guard_rule("no spelling belongs to two words", spellings_have_one_word(before, after))
     checks.guard_rule(
       "a word is filed under its own headword",
@@ -250,15 +244,15 @@ fn entries_are_reviewed(before: State, after: State, tx: Tx) -> Bool {
     if is_same_but_for_depth(old_row, new_row) or is_undo(before, after, word) { return true }
 
     proposal = before.proposals.get(word) else return false
+    revised = before.entry(word)
     proposal.return_note is none
       and entry.wording == proposal.wording
-      and entry.wording != before.entry(word)?.wording
+      and entry.wording != revised?.wording
       and entry.writer_id == proposal.writer_id
-      and entry.first_writer_id == proposal.first_writer_id
+      and (revised is none or entry.first_writer_id == revised?.first_writer_id)
       and entry.editor_id == tx.user_id
       and entry.accepted == tx.now
       and tx.user_id != proposal.writer_id
-      and tx.user_id != proposal.first_writer_id
   })
 }
 
@@ -271,7 +265,6 @@ fn new_entries_name_their_writer(before: State, after: State) -> Bool {
   })
 }
 
-// This goes by the published entry's credits, and not by the names that the proposal carries.
 fn reviewers_are_not_credited(before: State, after: State, tx: Tx) -> Bool {
   for_acceptances = after.terms.all_changes(before.terms, (word, old_row, new_row) => {
     new_row is none
@@ -314,12 +307,7 @@ fn proposals_fit(before: State, after: State) -> Bool {
 
 // Whether one word may have both of these.
 fn fits(proposal: Proposal?, term: Term?) -> Bool {
-  open = proposal else return true
-  match term {
-    none => true
-    some(:basic(_)) => false
-    some(:accepted(entry)) => open.first_writer_id == entry.first_writer_id
-  }
+  proposal is none or term is not some(:basic(_))
 }
 
 fn wording_is_own(before: State, after: State, tx: Tx) -> Bool {
@@ -338,13 +326,10 @@ fn revisions_differ(before: State, after: State) -> Bool {
   })
 }
 
-// A revision also keeps the first writer of the entry that it revises.
 fn writers_stay(before: State, after: State) -> Bool {
-  after.proposals.all_changes(before.proposals, (word, old_row, new_row) => {
-    now = new_row else return true
-    was = old_row
-      else return now.first_writer_id == (before.entry(word)?.first_writer_id else now.writer_id)
-    now.writer_id == was.writer_id and now.first_writer_id == was.first_writer_id
+  after.proposals.all_changes(before.proposals, (_, old_row, new_row) => {
+    (some(was), some(now)) = (old_row, new_row) else return true
+    now.writer_id == was.writer_id
   })
 }
 
@@ -362,8 +347,7 @@ fn returns_take_turns(before: State, after: State, tx: Tx) -> Bool {
     is_writer = tx.user_id == now.writer_id
     match (old_row?.return_note, now.return_note) {
       (none, none) => true
-      (none, some(_)) =>
-        tx.role >= Role.editor.rank() and not is_writer and tx.user_id != now.first_writer_id
+      (none, some(_)) => tx.role >= Role.editor.rank() and not is_writer
       (some(_), none) => is_writer
       (some(old_note), some(note)) => note == old_note
     }

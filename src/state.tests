@@ -6,13 +6,7 @@ fn wording(headword: Str, definition: Str) -> Wording {
 }
 
 fn proposal_by(writer_id: Str, definition: Str = "small animal", word: Str = "cat") -> Proposal {
-  Proposal {
-    wording: wording(word, definition),
-    writer_id,
-    first_writer_id: writer_id,
-    version: "1",
-    changed: Moment.epoch(),
-  }
+  Proposal { wording: wording(word, definition), writer_id, version: "1", changed: Moment.epoch() }
 }
 
 fn event_by(person_id: Str) -> Event {
@@ -127,7 +121,7 @@ test "a revision differs from the published wording, whether it's new or reworde
 }
 
 test "a proposal never changes hands" {
-  expect broken_by("eve", :editor, db => db.proposals.put(each("cat", "dog"), proposal_by("eve")))
+  expect broken_by("eve", :editor, db => db.proposals.put("cat", proposal_by("eve")))
     .contains("changes hands")
 }
 
@@ -141,12 +135,14 @@ const turns_rule = "only another editor returns a proposal, and only its writer 
 
 test "only another editor returns a proposal" {
   var before = sample()
-  revision = Proposal { ..proposal_by("will", word: "dog"), first_writer_id: "wren" }
+  revision = proposal_by("will", word: "dog")
   before.proposals.put("dog", revision)
   returned = Proposal { ..revision, return_note: "No." }
   expect broken_in(before, "eve", :editor, db => db.file("dog", "eve", returned)) == ""
-  (person, role) = each(("will", Role.writer), ("will", Role.chief), ("wren", Role.chief))
-  expect broken_in(before, person, role, db => db.file("dog", person, returned)) == turns_rule
+  role = each(Role.writer, Role.chief)
+  expect broken_in(before, "will", role, db => db.file("dog", "will", returned)) == turns_rule
+  expect broken_in(before, "wren", :chief, db => db.file("dog", "wren", returned))
+    .contains("entry that names them")
 }
 
 test "only its writer sends a returned proposal again, and nobody changes the note" {
@@ -326,36 +322,51 @@ test "a proposal that's the same as its entry isn't accepted" {
     .contains("an entry is a proposal")
 }
 
-test "a proposal isn't accepted while it's returned, or by either of its writers" {
-  (writer_id, first_writer_id) = (each("wren", "eve"), each("will", "eve"))
-  is_returned = each(false, true)
-  var proposal = Proposal { ..proposal_by(writer_id), first_writer_id }, before = sample()
+test "a proposal isn't accepted while it's returned, or by its writer" {
+  (writer_id, is_returned) = (each("wren", "eve"), each(false, true))
+  var proposal = proposal_by(writer_id), before = sample()
   if is_returned { proposal.return_note = "No." }
   before.proposals.put("cat", proposal)
 
   :accepted(cat) = entry("cat", "small animal") else never
   var after = copy before
-  after.terms.put("cat", :accepted(Entry { ..cat, writer_id, first_writer_id }))
+  after.terms.put("cat", :accepted(Entry { ..cat, writer_id, first_writer_id: writer_id }))
   eve = saved_state.fake_tx("eve", Moment.epoch(), Role.editor.rank())
-  expect entries_are_reviewed(before, after, eve)
-    == ((writer_id, first_writer_id, is_returned) == ("wren", "will", false))
+  expect entries_are_reviewed(before, after, eve) == ((writer_id, is_returned) == ("wren", false))
+}
+
+test "a new entry names only its writer, and a revision keeps its entry's first writer" {
+  var before = sample()
+  (word, first_writer_id) = (each("cat", "dog"), each("wren", "will", "ed"))
+  before.proposals.put(word, proposal_by("will", word: word))
+  :accepted(wrens) = entry(word, "small animal") else never
+  accepted: Term = :accepted(Entry { ..wrens, writer_id: "will", first_writer_id })
+  broken = broken_in(before, "eve", :editor, db => db.publish(word, accepted))
+  expect match (word, first_writer_id) {
+    ("cat", "will") | ("dog", "wren") => broken == ""
+    ("cat", _) => broken == "a new entry names only its proposal's writer"
+    else => broken.contains("an entry is a proposal")
+  }
 }
 
 test "nobody accepts or returns a revision of an entry that names them" {
   :accepted(dog) = entry("dog", "big animal") else never
-  writer_id = each("eve", "will")
+  (writer_id, first_writer_id) = (each("eve", "will"), each("eve", "wren"))
   revision = proposal_by("wren", "animal", "dog")
   var before = sample()
-  before.terms.put("dog", :accepted(Entry { ..dog, writer_id }))
+  before.terms.put("dog", :accepted(Entry { ..dog, writer_id, first_writer_id }))
   before.proposals.put("dog", revision)
   broken = if each(false, true) {
-    broken_in(before, "eve", :editor, db => db.publish("dog", entry("dog", "animal")))
+    :accepted(revised) = entry("dog", "animal") else never
+    accepted: Term = :accepted(Entry { ..revised, first_writer_id })
+    broken_in(before, "eve", :editor, db => db.publish("dog", accepted))
   } else {
     returned = Proposal { ..revision, return_note: "No." }
     broken_in(before, "eve", :editor, db => db.file("dog", "eve", returned))
   }
 
-  expect if writer_id == "eve" { broken.contains("entry that names them") } else { broken == "" }
+  is_named = writer_id == "eve" or first_writer_id == "eve"
+  expect if is_named { broken.contains("entry that names them") } else { broken == "" }
 }
 
 const keeping_rule = "just the entry that a word's last revision replaced is kept"
@@ -561,13 +572,6 @@ test "a basic word has no proposal, whichever of the two comes second" {
   expect broken_by("ann", :chief, db => db.terms.put("cat", basic("cat"))).contains(rule)
   expect broken_by("wren", :writer, db => db.file("big", "wren", proposal_by("wren", word: "big")))
     .contains(rule)
-}
-
-test "a revision keeps its entry's first writer, even in rows that another release saved" {
-  first_writer_id = each("wren", "eve")
-  var saved = sample()
-  saved.proposals.put("dog", Proposal { ..proposal_by("eve", word: "dog"), first_writer_id })
-  expect proposals_fit(State {}, saved) == (first_writer_id == "wren")
 }
 
 fn stays_grounded(make_edit: fn(edit State)) -> Bool {
