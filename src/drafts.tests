@@ -1,5 +1,5 @@
 // A proposal that has been typed but not sent belongs to its own word's form.
-import test_tabs { css }
+import test_tabs { BrowserTab, css }
 import server/scenarios
 import ./main { play }
 import ./team { gather }
@@ -20,5 +20,51 @@ test "a missing word's form shows nothing of the draft that led to it" {
     for _ in 0..3 { tab.back() }
     expect tab.value("Word") == "kid" and tab.value("Definition") == "a young goat"
     expect tab.texts(css(".marked .mark-pending")) == ["goat"]
+  })
+}
+
+// `blank` is the form that "Propose a word" opens, and `cat` has an entry.
+type Form = blank | kid | goat | cat
+type Doing = look | write | discard | reload
+
+fn open_form(tab: BrowserTab, form: Form) {
+  tab.visit(if form is :blank { "/workshop" } else { "/workshop/{form.name}" })
+  tab.click(match form {
+    :blank => "Propose a word"
+    :cat => "Propose a revision"
+    else => "Propose an entry"
+  })
+}
+
+test "whatever is done on other forms, each shows its own draft and no other" (
+  steps: [(Form, Doing); 6],
+) {
+  set_time_limit(120s)
+  play(() => {
+    crew = gather()
+    crew.publish("cat", "a small animal")
+    tab = crew.wren.open_tab("/")
+    var kept = Set<Form>()
+    for (form, doing) in Form.all.map(it => (it, Doing.write))
+        + steps
+        + Form.all.map(it => (it, Doing.look)) {
+      open_form(tab, form)
+      match doing {
+        :look => {}
+        :write => {
+          tab.type("Definition", "a {form.name}-draft")
+          kept.add(form)
+        }
+        :discard => if tab.is_visible("Discard") {
+          tab.click("Discard")
+          kept.swap_remove(form)
+        }
+        :reload => tab.reload()
+      }
+
+      shown = Form.all.filter(other => tab.screen().contains("{other.name}-draft"))
+      expect shown == Form.all.filter(other => other == form and kept.has(form))
+      expect (tab.value("Definition") == "a {form.name}-draft") == kept.has(form)
+    }
   })
 }
