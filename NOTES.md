@@ -34,6 +34,7 @@ There are none.
 - Adding basic words skips those that have an entry or a proposal, or are a form, and says so.
 - A wanted word is shown, and filled in by "Define" and "Make basic", as it's first written in the first proposal that's listed for it. The chief editor may correct its capitals in the "Make basic" dialog, but any change of spelling is refused.
 - The chief editor can correct a basic word's capitals on its page, even while it's needed. Any change of spelling is refused, its forms stay as they are, and no definition's standing changes. A paste leaves a listed word's capitals alone.
+- An unsent proposal is kept on its writer's device, and shown only on the form where it was begun. Nothing that they do on another word's form loses it.
 - A word has one open proposal at most. A word with no entry is pending while it has one, even one that has been returned.
 - A proposal is ready when all the words of its definition are basic or accepted, it makes no circle, it drops no form that an accepted definition needs, and it differs from the published wording. A returned one can't be accepted until its writer sends it again.
 - Only the definition is checked. An example may use any words. If it has neither the word nor one of its forms, that's pointed out but allowed.

@@ -1,7 +1,8 @@
 // A proposal that has been typed but not sent belongs to its own word's form.
 import test_tabs { BrowserTab, css }
-import server/scenarios
+import server/scenarios { wait }
 import ./main { play }
+import ./proposals
 import ./team { gather }
 
 with scenarios, test_tabs
@@ -66,5 +67,37 @@ test "whatever is done on other forms, each shows its own draft and no other" (
       expect shown == Form.all.filter(other => other == form and kept.has(form))
       expect (tab.value("Definition") == "a {form.name}-draft") == kept.has(form)
     }
+  })
+}
+
+test "a draft that's begun from “Define” is found again by a link without its capitals" {
+  play(() => {
+    crew = gather()
+    team.propose(crew.wren, "Tuesday", "not Monday")
+    tab = crew.wren.open_tab("/workshop")
+    tab.click("Define Monday")
+    tab.type("Definition", "a day")
+    tab.visit("/workshop/monday")
+    tab.click("Propose an entry")
+    tab.click("Continue here")
+    expect tab.value("Word") == "Monday" and tab.value("Definition") == "a day"
+  })
+}
+
+test "a writer is led back to a proposal that they sent, but that wasn't saved" {
+  play(() => {
+    wren = gather().wren
+    first = wren.open_tab("/propose/kid")
+    first.type("Definition", "a young goat")
+    first.type("Example", "The kid ate.")
+    first.set_network(:late_request(20s))
+    first.click("Send to the editors")
+    first.close()
+
+    tab = wren.open_tab("/workshop")
+    tab.click("See it")
+    wait(30s)
+    expect wren.send(Server.proposals.open("kid")) is none
+    expect tab.value("Word") == "kid" and tab.value("Definition") == "a young goat"
   })
 }

@@ -59,14 +59,14 @@ view NoProposal(word: Str, published: PublishedWord?) {
     <div class="row">
       <p>"This word is in the dictionary."</p>
       <a class="button end" href="/words/{word}">"Read its entry"</a>
-      <a class="button" href="/propose?word={word}">"Propose a revision"</a>
+      <a class="button" href="/propose/{word}">"Propose a revision"</a>
     </div>
   } else if published is not none {
     <p>"This is a basic word, so it needs no entry."</p>
   } else {
     <div class="row">
       <p>"This word has no entry and no open proposal."</p>
-      <a class="button primary" href="/propose?word={word}">"Propose an entry"</a>
+      <a class="button primary" href="/propose/{word}">"Propose an entry"</a>
     </div>
   }
 }

@@ -9,15 +9,36 @@ import ../../src/rows { Headword }
 import ./checks { Findings, Legend, MarkedText }
 import ./layout { Field, Shell }
 
-// If `word` has an entry, the form starts from its wording. Otherwise `written` may give it
-// capitals, which aren't in `word` because that names the draft.
-view ProposeScreen(word: Text = "", written: Text? = none) at "/propose" in Shell {
+// A draft belongs to its screen's path, so each word needs its own, whatever its capitals. Those
+// may be given in `written`.
+view ProposeScreen(word: Text, written: Text? = none) at "/propose/{word}" in Shell {
   live published = await Server.proposals.starting_point(word)
-  live heading: Text = if @published is none { "Propose a word" } else { "Propose a revision" }
+
+  <NewProposal word={word} written={written else word} published={@published}/>
+}
+
+// Earlier releases had every word's form at "/propose?word=". That now leads to the word's own
+// path, unless one of them left a draft of it here.
+view BlankProposeScreen(word: Text = "") at "/propose" in Shell {
+  live published = await Server.proposals.starting_point(word)
+  var has_moved = not word.is_empty() and not drafts.exists(draft_name(word))
+
+  task forward {
+    if @has_moved { router.replace("/propose/{word}") }
+  }
+
+  if not @has_moved { <NewProposal word={word} written={word} published={@published}/> }
+}
+
+fn draft_name(word: Str) -> Text { "proposal {word}" }
+
+// If `word` has an entry, the form starts from its wording.
+view NewProposal(word: Str, written: Str, published: Typed?) {
+  live heading: Text = if published is none { "Propose a word" } else { "Propose a revision" }
 
   <title>{@heading}</title>
   <h1>{@heading}</h1>
-  <NewProposalForm key={word} word={word} written={written else word} published={@published}/>
+  <NewProposalForm key={word} word={word} written={written} published={published}/>
 }
 
 view NewProposalForm(word: Str, written: Str, published: Typed?) {
@@ -42,7 +63,7 @@ view NewProposalForm(word: Str, written: Str, published: Typed?) {
     <WordingFields draft={edit @draft} is_new={true}>
       <button class="primary">"Send to the editors"</button>
     </WordingFields>
-    <drafts.Autosave name="proposal {word}"/>
+    <drafts.Autosave name={draft_name(word)}/>
   </form>
 }
 

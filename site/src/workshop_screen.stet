@@ -137,7 +137,7 @@ view WantedWords(wanted: [Wanted], is_chief: Bool) {
           <a
             class="button small"
             aria-label="Define {missing.written}"
-            href="/propose?word={missing.word}&written={missing.written}"
+            href="/propose/{missing.word}?written={missing.written}"
           >
             "Define"
           </a>
