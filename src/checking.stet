@@ -35,6 +35,9 @@ pub fn check_definition(db: State, viewer: Teammate, subject: Subject, definitio
     every used in spelling.words_in(definition) { db.is_defined(used) }
   }
 
+  // Nor if it has no words.
+  claim if result.standing is :ready { not spelling.words_in(definition).is_empty() }
+
   // Nor while it drops a form that an entry needs.
   claim if result.standing is :ready { db.keeps_needed_forms(subject.word, subject.forms) }
 

@@ -51,6 +51,13 @@ pub State is saved_state.Stored {
     )
     proved require kept_credit
 
+    // This isn't an invariant, since earlier releases published such spellings.
+    kept_letters = tx.keeps_rule(
+      "a word gains no published spelling that lacks a letter or a digit",
+      new_spellings_have_letters(before, after),
+    )
+    proved require kept_letters
+
     kept_wording = tx.keeps_rule(
       "a proposal is in the name of the teammate who worded it",
       wording_is_own(before, after, tx),
@@ -262,6 +269,15 @@ fn new_entries_name_their_writer(before: State, after: State) -> Bool {
     writer_id = before.proposals.get(word)?.writer_id
     before.entry(word) is not none
       or (entry.writer_id == writer_id and entry.first_writer_id == writer_id)
+  })
+}
+
+fn new_spellings_have_letters(before: State, after: State) -> Bool {
+  after.terms.all_changes(before.terms, (word, old_row, new_row) => {
+    term = new_row else return true
+    (old_row is not none or spelling.has_letter_or_digit(word)) and term.forms().all(form => {
+      lists(old_row?.forms() else [], form.spelled) or spelling.has_letter_or_digit(form.spelled)
+    })
   })
 }
 

@@ -66,6 +66,15 @@ pub spec fn has_words(text: Str, words: [Text]) -> Bool {
 
 pub fn is_one_word(text: Str) -> Bool { pieces(text) is [only] and only.is_word }
 
+// An accent is part of a word, but isn't a letter by itself.
+pub fn has_letter_or_digit(text: Str) -> Bool {
+  for char in text.chars {
+    if is_letter_or_digit(char) and unicode.mark_category(char) is none { return true }
+  }
+
+  false
+}
+
 // Leaves one space between words, and removes invisible characters. One of those inside "carpet"
 // would otherwise let it pass as "car" and "pet".
 pub fn tidy(text: Str) -> Text {

@@ -81,6 +81,7 @@ test "each letter and digit in Unicode is a word, which is found again by its ke
     if not stands_for_letter_or_digit(char) { continue }
     word = key("{char}")
     expect words_in("({char})") == [word] and key(word) == word
+    expect is_one_word("{char}") or unicode.category(char).label.starts_with("M")
   }
 }
 
@@ -137,4 +138,18 @@ test "a word is only cut in two by a character that a reader can see" {
   }
 
   expect hidden_cuts == []
+}
+
+// ## Nothing else passes for a word
+
+test "no accent or other mark in Unicode is a word without a letter or a digit to go on" {
+  set_time_limit(120s)
+  for char in visible_chars() {
+    if not unicode.category(char).label.starts_with("M") { continue }
+    for text in ["{char}", "{char}{char}", "{char}-{char}", "{char}’{char}", "\u{200b}{char}"] {
+      expect not is_one_word(text) and not has_letter_or_digit(key(text))
+    }
+
+    expect is_one_word("a{char}") and is_one_word("7{char}")
+  }
 }

@@ -555,6 +555,20 @@ test "no spelling belongs to two words, whether they're basic, accepted or propo
     == "no spelling belongs to two words"
 }
 
+test "a spelling with no letter or digit isn't published, but one that already is may stay" {
+  (accent, rule) = ("\u{301}", "lacks a letter or a digit")
+  expect broken_by("ann", :chief, db => db.terms.put(accent, basic(accent))).contains(rule)
+  expect broken_by("ann", :chief, db => db.give_forms("big", [accent])).contains(rule)
+
+  var saved = sample()
+  saved.terms.put(accent, basic(accent))
+  saved.give_forms("big", ["\u{302}"])
+  expect saved.has_sound_rows()
+  expect broken_in(saved, "ann", :chief, db => db.give_forms(accent, ["acute"])) == ""
+  expect broken_in(saved, "ann", :chief, db => db.give_forms("big", ["\u{302}", "bigger"])) == ""
+  expect broken_in(saved, "ann", :chief, db => db.take_down(accent, "ann")) == ""
+}
+
 test "a form is filed under its own spelling" {
   misfiled: rows.Forms = [Form { text: "dogs", spelled: "cats" }]
   var after = sample()

@@ -27,7 +27,9 @@ view BlankProposeScreen(word: Text = "") at "/propose" in Shell {
     if @has_moved { router.replace("/propose/{word}") }
   }
 
-  if not @has_moved { <NewProposal word={word} written={word} published={@published}/> }
+  if not @has_moved {
+    <NewProposal word={word} written={word} published={@published}/>
+  }
 }
 
 fn draft_name(word: Str) -> Text { "proposal {word}" }
