@@ -29,6 +29,8 @@ There are none.
 - A word is a run of letters or digits, however they're drawn: "ⓑⓘⓖ" is a word, and isn't "big". A character that Unicode doesn't define counts as a letter. An apostrophe or a hyphen inside it is part of it, so "don't", "dog's" and "well-known" are each one word, and "12" has to be listed or defined like any other. Curly and straight apostrophes are the same, and invisible characters are ignored.
 - Capitals aren't part of a spelling, so "May" and "may" are one word. Endings and accents do count: "café" isn't "cafe", and "dogs" leads to "dog" only if that lists it as a form.
 - A picture or a sign isn't a word, so "🐕", "+" and "°" go unchecked, as punctuation does, and it's for the editor to return a definition that leans on one. So "dog: a 🐕" is ready, and so is "car·pet" if "car" and "pet" are basic. Symbols that are letters or digits, such as "ⓑ", "²" and "™", are checked.
+- A headword, a form, a basic word and an example each need a letter or a digit, and an accent alone is neither. It's refused where "?" is, and passed over in a paste where "?" is. In a definition it's an unknown word.
+- Such a spelling that an earlier release published stays until it's withdrawn, removed or revised away, and can't be typed again in a revision. One that it only saved isn't published: its proposal is marked "A spelling has no letter", and an undo that would bring it back is refused.
 - An entry is for one word, and not for a phrase. It's shown with the capitals that its writer gave it.
 - A word has up to 40 characters, a definition or an example up to 300, and a note or a comment up to 1,000.
 - Adding basic words skips those that have an entry or a proposal, or are a form, and says so.
@@ -36,7 +38,7 @@ There are none.
 - The chief editor can correct a basic word's capitals on its page, even while it's needed. Any change of spelling is refused, its forms stay as they are, and no definition's standing changes. A paste leaves a listed word's capitals alone.
 - An unsent proposal is kept on its writer's device, and shown only on the form where it was begun. Nothing that they do on another word's form loses it.
 - A word has one open proposal at most. A word with no entry is pending while it has one, even one that has been returned.
-- A proposal is ready when all the words of its definition are basic or accepted, it makes no circle, it drops no form that an accepted definition needs, and it differs from the published wording. A returned one can't be accepted until its writer sends it again.
+- A proposal is ready when its definition has words, they're all basic or accepted, it makes no circle, it drops no form that an accepted definition needs, and it differs from the published wording. A returned one can't be accepted until its writer sends it again.
 - Only the definition is checked. An example may use any words. If it has neither the word nor one of its forms, that's pointed out but allowed.
 - Anyone on the team may propose a revision of an accepted entry, which is reviewed as a new entry is. It has to differ from the published wording, if only in its forms.
 - A revision can't be reviewed by its writer, by the entry's first writer, or by the reviser whom the published entry names. But wording is no longer someone's own once the entry doesn't name them. So an editor may accept their own words if someone else's revision has come between, if their revision has been undone or its entry withdrawn, or if a writer has copied them from a discarded proposal.

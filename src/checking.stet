@@ -8,8 +8,17 @@ import ./rows { Form, Proposal, lists }
 import ./spelling
 import ./state { State, Teammate }
 
-// What stands between a definition and the dictionary.
-pub type Standing = ready | waiting | unknown_words | circular | drops_form | unchanged | returned
+// What stands between a definition and the dictionary. It's `letterless` if it has no words, or if
+// its headword or one of its forms has no letter or digit.
+pub type Standing =
+  | ready
+  | waiting
+  | unknown_words
+  | circular
+  | drops_form
+  | unchanged
+  | returned
+  | letterless
 
 // `forms`, `pending` and `unknown` have each such spelling once.
 pub data Check {
@@ -92,15 +101,17 @@ fn sense_in(db: State, viewer: Teammate, subject: Subject, used: Str) -> Sense {
 // The worst problem decides.
 pub fn standing_of(word_marks: [Mark], is_circular: Bool, drops_form: Bool) -> Standing {
   if drops_form { return :drops_form }
+  if word_marks.is_empty() { return :letterless }
   if is_circular { return :circular }
   if word_marks.has(:unknown) { return :unknown_words }
   if word_marks.has(:pending) { :waiting } else { :ready }
 }
 
 // What holds a proposal up, however sound its definition is. Only an undo can leave one that's the
-// same as its entry.
+// same as its entry, and only an earlier release one that's letterless.
 pub fn hold_on(db: State, word: Str, proposal: Proposal) -> Standing? {
   if proposal.return_note is not none { return Standing.returned }
+  if db.why_letterless(word, proposal.wording.forms) is not none { return Standing.letterless }
   if db.entry(word)?.wording == proposal.wording { Standing.unchanged } else { none }
 }
 

@@ -7,8 +7,13 @@ pub spec fn are_as_shown(forms: [Form]) -> Bool {
   every form in forms { spelling.spells(form.text, form.spelled) }
 }
 
+pub spec fn have_letters(forms: [Form]) -> Bool {
+  every form in forms { spelling.has_letter_or_digit(form.spelled) }
+}
+
 pub fn read_headword(typed: Headword) -> Headword {
-  if not spelling.is_one_word(typed) {
+  text = spelling.tidy(typed)
+  if not spelling.is_one_word(text) {
     fail calls.invalid(
       "Enter a single word. It may have a hyphen or an apostrophe inside it.",
       field: "headword",
@@ -16,18 +21,18 @@ pub fn read_headword(typed: Headword) -> Headword {
   }
 
   // Tidying keeps the word and adds nothing, so it still fits its type.
-  Headword(spelling.tidy(typed))
+  Headword(text)
 }
 
 // Reads a list that's separated by commas, and drops blanks, repeats and `word` itself. A refusal
 // is shown at `field`.
 pub fn read_typed(typed: Str, word: Str, field: Str) -> List<Form> {
-  claim if succeeds { are_as_shown(result) }
+  claim if succeeds { are_as_shown(result) and have_letters(result) }
 
   var found = List<Form>(), seen = Set<Text>()
   seen.add(word)
   for part in typed.split(',') {
-    invariant are_as_shown(found)
+    invariant are_as_shown(found) and have_letters(found)
 
     text = spelling.tidy(part)
     if text.is_empty() { continue }

@@ -3,7 +3,8 @@ import test_tabs { css, open_tab }
 import server/scenarios
 import ./checking
 import ./main { play }
-import ./team { details, gather, propose }
+import ./proposals { Typed }
+import ./team { Team, details, gather, propose }
 import ./vocabulary
 
 with scenarios, test_tabs
@@ -29,5 +30,30 @@ test "a lone accent in a definition is an unknown word, and a definition with no
     check = details(wren, "dog").check
     expect check.unknown == [accent] and check.standing is :unknown_words
     expect wren.send(Server.checking.preview("cat", "", "...", "")).check.standing is not :ready
+  })
+}
+
+test "wherever a word is typed, a lone accent fares just as “?” does" {
+  play(() => {
+    Team { wren, chief, .. } = gather()
+    bare = each("?", accent, "{accent}-{accent}", "\u{20e3}", "\u{93e}")
+    expect propose(wren, bare, "animal") fails e and e.message.starts_with("Enter a single word.")
+    expect propose(wren, "cat", "animal", "cats, {bare}") fails e
+      and e.message.contains("isn't a single word")
+    expect wren.send(Server.proposals.propose(Typed {
+      ..team.wording("cat", "a"),
+      example: bare,
+    })) fails e and e.field == "example"
+
+    for (list, reason) in [
+      ("{bare}", "at least one word"),
+      ("{bare} = reds", "one word before"),
+      ("red = {bare}", "isn't a single word"),
+    ] {
+      expect chief.send(Server.vocabulary.add(list)) fails e and e.message.contains(reason)
+    }
+
+    expect chief.send(Server.vocabulary.make_basic(bare, bare)) fails e and e.field == "headword"
+    expect chief.send(Server.vocabulary.add("red, {bare.repeat(50)}\n{bare}")).added == 1
   })
 }

@@ -4,8 +4,10 @@ part of state
 // A word from a paste. `forms` is none unless it came before an "=".
 pub data Pasted { word: Text, headword: Headword, forms: List<Form>? }
 
-pub spec fn Pasted.is_as_shown(self) -> Bool {
-  spelling.spells(@headword, @word) and if @forms is some(listed) { are_as_shown(listed) }
+pub spec fn Pasted.is_listable(self) -> Bool {
+  spelling.spells(@headword, @word)
+    and spelling.has_letter_or_digit(@word)
+    and if @forms is some(listed) { are_as_shown(listed) and typed_forms.have_letters(listed) }
 }
 
 pub data Addition {
@@ -31,6 +33,13 @@ spec fn State.has_grown_from(self, was: State) -> Bool {
     and (every spelled: Text {
       if was.is_basic(spelled) { @is_basic(spelled) }
     })
+    and (every word: Text {
+      every spelled: Text {
+        if @defines(word, spelled) {
+          was.defines(word, spelled) or spelling.has_letter_or_digit(spelled)
+        }
+      }
+    })
     and (if was.all_proposals_fit() { @all_proposals_fit() })
     and (if was.is_filed_as_shown() { @is_filed_as_shown() })
     and (if was.all_proposals_fit() and was.has_one_word_to_a_spelling() {
@@ -39,7 +48,7 @@ spec fn State.has_grown_from(self, was: State) -> Bool {
 }
 
 pub fn State.add_basic(edit self, tx: Tx, paste: [Pasted]) -> Addition {
-  proved require every pasted in paste { pasted.is_as_shown() }
+  proved require every pasted in paste { pasted.is_listable() }
   claim if succeeds { tx.role >= Role.chief.rank() and @has_grown_from(old self) }
 
   permit(tx.role, :edit_vocabulary)
@@ -80,7 +89,8 @@ pub fn State.add_basic(edit self, tx: Tx, paste: [Pasted]) -> Addition {
 }
 
 fn State.add_basic_word(edit self, word: Str, headword: Headword) {
-  proved require spelling.spells(headword, word) and every other: Text { not @owns(other, word) }
+  proved require spelling.spells(headword, word) and spelling.has_letter_or_digit(word)
+  proved require every other: Text { not @owns(other, word) }
   claim @has_grown_from(old self)
 
   @terms.insert(word, :basic(BasicWord { headword }))
@@ -94,6 +104,7 @@ fn State.add_basic_form(
   edit addition: Addition,
 ) {
   proved require spelling.spells(form.text, form.spelled)
+    and spelling.has_letter_or_digit(form.spelled)
   claim if succeeds { @has_grown_from(old self) }
 
   some(:basic(listed)) = @terms.get(word) else panic("its line has just listed it")

@@ -96,7 +96,7 @@ fn tidied(typed: Typed) -> Wording {
     fail calls.invalid("A definition needs at least one word.", field: "definition")
   }
 
-  if spelling.words_in(typed.example).is_empty() {
+  if not spelling.words_in(typed.example).any(used => spelling.has_letter_or_digit(used)) {
     fail calls.invalid("An example needs at least one word.", field: "example")
   }
 

@@ -27,6 +27,7 @@ pub fn State.accept(edit self, edit tx: Tx, seen: Seen<Reading>) {
   )
 
   @refuse_if_published(word, proposal.wording)
+  if @why_letterless(word, proposal.wording.forms) is some(reason) { fail calls.invalid(reason) }
   uses = spelling.words_in(proposal.wording.definition)
   depth = @depth_over(uses)
   revised = @entry(word)
@@ -55,7 +56,23 @@ spec fn State.is_ready_for(self, editor: Tx, read: Reading) -> Bool {
     and proposal.return_note is none
     and editor.role >= Role.editor.rank()
     and editor.user_id != proposal.writer_id
+    and spelling.has_letter_or_digit(read.word)
+    and typed_forms.have_letters(proposal.wording.forms)
     and every used in spelling.words_in(proposal.wording.definition) { @is_defined(used) }
+}
+
+// Wording that an earlier release saved may have a lone accent as its headword or a form. That may
+// stay if the word has it already.
+pub fn State.why_letterless(self, word: Str, forms: [Form]) -> Text? {
+  bare = try spellings(word, forms).first_where(spelled => {
+    not spelling.has_letter_or_digit(spelled) and not @has_spelling(word, spelled)
+  })
+
+  "“{bare}” has no letter or digit, so it isn't a word."
+}
+
+fn State.has_spelling(self, word: Str, spelled: Str) -> Bool {
+  @terms.get(word) is some(term) and spellings(word, term.forms()).has(spelled)
 }
 
 pub fn State.send_back(edit self, edit tx: Tx, seen: Seen<Reading>, note: Note) {

@@ -275,8 +275,9 @@ fn new_entries_name_their_writer(before: State, after: State) -> Bool {
 fn new_spellings_have_letters(before: State, after: State) -> Bool {
   after.terms.all_changes(before.terms, (word, old_row, new_row) => {
     term = new_row else return true
-    (old_row is not none or spelling.has_letter_or_digit(word)) and term.forms().all(form => {
-      lists(old_row?.forms() else [], form.spelled) or spelling.has_letter_or_digit(form.spelled)
+    spellings(word, term.forms()).all(spelled => {
+      (old_row is some(was) and (spelled == word or lists(was.forms(), spelled)))
+        or spelling.has_letter_or_digit(spelled)
     })
   })
 }

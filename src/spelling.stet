@@ -64,7 +64,11 @@ pub spec fn has_words(text: Str, words: [Text]) -> Bool {
   words_in(text) returns _ and words_in(text) == words
 }
 
-pub fn is_one_word(text: Str) -> Bool { pieces(text) is [only] and only.is_word }
+// Whether a text may be a headword or a form. In a definition, a lone accent is looked up as a word
+// is, so that it doesn't go unchecked.
+pub fn is_one_word(text: Str) -> Bool {
+  pieces(text) is [only] and only.is_word and has_letter_or_digit(key(text))
+}
 
 // An accent is part of a word, but isn't a letter by itself.
 pub fn has_letter_or_digit(text: Str) -> Bool {

@@ -1,5 +1,6 @@
 // These tests break each rule on purpose. The mutations never do, so nothing else would notice if
 // a rule were weakened or removed.
+import ./checking
 
 fn wording(headword: Str, definition: Str) -> Wording {
   Wording { headword, definition, example: "Look!" }
@@ -567,6 +568,30 @@ test "a spelling with no letter or digit isn't published, but one that already i
   expect broken_in(saved, "ann", :chief, db => db.give_forms(accent, ["acute"])) == ""
   expect broken_in(saved, "ann", :chief, db => db.give_forms("big", ["\u{302}", "bigger"])) == ""
   expect broken_in(saved, "ann", :chief, db => db.take_down(accent, "ann")) == ""
+}
+
+test "a lone accent that an earlier release saved isn't published by Accept or by an undo" {
+  accent = "\u{301}"
+  var db = revised_sample(), eve = saved_state.fake_tx("eve", Moment.epoch(), Role.editor.rank())
+  db.give_forms("cat", [accent])
+  db.proposals.put("\u{302}", proposal_by("wren", word: "\u{302}"))
+  _ = db.replaced.update("puppy", kept => { kept.entry.wording.forms = forms_of(["\u{303}"]) })
+  expect db.has_sound_rows()
+
+  viewer = teammate("eve", eve.role)
+  for word in ["cat", "\u{302}"] {
+    proposal = db.proposals.get(word) else never
+    expect checking.hold_on(db, word, proposal) is some(:letterless)
+    seen = Seen.of(db.reading(viewer, word, proposal))
+    expect db.accept(edit eve, seen) fails e and e.message.contains("has no letter or digit")
+  }
+
+  undoing = Seen.of(Undo("puppy", db.replaced.get("puppy") else never))
+  expect db.undo(edit eve, undoing) fails e and e.message.contains("has no letter or digit")
+
+  // That's no reason to refuse the undo if the entry still has that form.
+  db.give_forms("puppy", ["\u{303}"])
+  db.undo(edit eve, undoing)
 }
 
 test "a form is filed under its own spelling" {

@@ -31,6 +31,8 @@ pub fn State.undo(edit self, edit tx: Tx, seen: Seen<Undo>) {
     fail cant_undo(reason)
   }
 
+  if @why_letterless(word, was.wording.forms) is some(reason) { fail cant_undo(reason) }
+
   uses = spelling.words_in(was.wording.definition)
   missing = uses.filter(used => @published_word(used) is none)
   if not missing.is_empty() {

@@ -61,7 +61,9 @@ export mutation remove_form(edit db: State, edit tx: Tx, word: Text, form: Text)
 }
 
 fn read_capitals(typed: Headword, word: Str) -> Headword {
-  claim if succeeds { spelling.spells(result, word) }
+  claim if succeeds {
+    spelling.spells(result, word) and spelling.has_letter_or_digit(word)
+  }
 
   headword = forms.read_headword(typed)
   if spelling.key(headword) != word {
@@ -73,12 +75,12 @@ fn read_capitals(typed: Headword, word: Str) -> Headword {
 
 fn read_list(words: Str) -> List<Pasted> {
   claim if succeeds {
-    every pasted in result { pasted.is_as_shown() }
+    every pasted in result { pasted.is_listable() }
   }
 
   var found = List<Pasted>()
   for line in words.lines() {
-    invariant every pasted in found { pasted.is_as_shown() }
+    invariant every pasted in found { pasted.is_listable() }
 
     (before, after) = line.cut('=')
     if after is some(typed_forms) {
@@ -87,9 +89,9 @@ fn read_list(words: Str) -> List<Pasted> {
     }
 
     for piece in spelling.pieces(line) {
-      invariant every pasted in found { pasted.is_as_shown() }
+      invariant every pasted in found { pasted.is_listable() }
 
-      if not piece.is_word { continue }
+      if not spelling.is_one_word(piece.text) { continue }
       headword = forms.headword_of(piece.text, "words")
       found.push(Pasted { word: spelling.key(headword), headword, forms: none })
     }
@@ -103,14 +105,15 @@ fn read_list(words: Str) -> List<Pasted> {
 }
 
 fn read_line(before: Str, typed_forms: Str) -> Pasted {
-  claim if succeeds { result.is_as_shown() }
+  claim if succeeds { result.is_listable() }
 
-  if not spelling.is_one_word(before) {
+  text = spelling.tidy(before)
+  if not spelling.is_one_word(text) {
     shown = spelling.tidy("{before}={typed_forms}").first_bytes(80)
     fail calls.invalid("Put just one word before “=”, in the line “{shown}”.", field: "words")
   }
 
-  headword = forms.headword_of(spelling.tidy(before), "words")
+  headword = forms.headword_of(text, "words")
   word = spelling.key(headword)
   Pasted { word, headword, forms: forms.read_typed(typed_forms, word, "words") }
 }

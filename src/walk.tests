@@ -360,6 +360,10 @@ test "the server agrees with the model on a walk that's long enough to reach eve
 
     expect reached.has("basic word made a form") and reached.has("form needed")
     expect reached.has("unsound undo") and reached.has("accept over a changed entry")
-    for standing in Standing.all { expect reached.has(standing.name) }
+
+    // No proposal that's made today is letterless.
+    for standing in Standing.all {
+      expect reached.has(standing.name) == (standing is not :letterless)
+    }
   })
 }

@@ -12,13 +12,14 @@ pub table label_of(standing: Standing) -> Str {
   :drops_form    => "Drops a needed form"
   :unchanged     => "Changes nothing"
   :returned      => "Returned"
+  :letterless    => "A spelling has no letter"
 }
 
 table tone_of(standing: Standing) -> Literal {
-  :ready                                     => "success"
-  :waiting or :unchanged                     => "warning"
-  :unknown_words or :circular or :drops_form => "danger"
-  :returned                                  => "primary"
+  :ready                 => "success"
+  :waiting or :unchanged => "warning"
+  :unknown_words or :circular or :drops_form or :letterless => "danger"
+  :returned              => "primary"
 }
 
 pub view StandingBadge(standing: Standing) {

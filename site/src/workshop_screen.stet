@@ -54,8 +54,8 @@ view WorkshopScreen(edit pile: Pile = :everyone) at "/workshop" in Shell {
     for standing in Standing.all key standing {
       count = @overview.summaries.count(it => it.standing == standing)
 
-      // This one is too rare to keep a place for.
-      if standing is :unchanged and count == 0 { continue }
+      // These are too rare to keep a place for.
+      if standing is :unchanged | :letterless and count == 0 { continue }
       <div>
         <dt>{count_label(standing)}</dt>
         <dd>{count}</dd>
@@ -88,7 +88,9 @@ view WorkshopScreen(edit pile: Pile = :everyone) at "/workshop" in Shell {
 }
 
 view ProposalTable(summaries: List<Summary>, definitions: Map<Text, List<Marked>>, empty: Str) {
-  live standings = Standing.all.map(it => FilterOption { value: it.name, label: count_label(it) })
+  live standings = Standing.all
+    .filter(it => it is not :letterless or summaries.any(summary => summary.standing == it))
+    .map(it => FilterOption { value: it.name, label: count_label(it) })
   live columns = [
     data_table.column("headword", "Word"),
     data_table.column("definition", "Definition", sortable: false, cell_class: "wrap"),
