@@ -84,7 +84,7 @@ test "only the chief editor corrects a basic word's capitals, even while it's ne
     expect tab.texts(css("h1")) == ["English"]
     tab.type("Word", "Englsh")
     tab.click("Correct its capitals")
-    expect tab.screen().contains("Only its capitals can change")
+    expect tab.is_visible("Only its capitals can change, and not its spelling.")
 
     expect not crew.eve.open_tab("/words/english").is_visible("Correct its capitals")
     expect not crew.chief.open_tab("/words/french").is_visible("Correct its capitals")

@@ -11,12 +11,12 @@ pub spec fn have_letters(forms: [Form]) -> Bool {
   every form in forms { spelling.has_letter_or_digit(form.spelled) }
 }
 
-pub fn read_headword(typed: Headword) -> Headword {
+pub fn read_headword(typed: Headword, field: Str) -> Headword {
   text = spelling.tidy(typed)
   if not spelling.is_one_word(text) {
     fail calls.invalid(
       "Enter a single word. It may have a hyphen or an apostrophe inside it.",
-      field: "headword",
+      field: field,
     )
   }
 

@@ -90,7 +90,7 @@ export mutation send_back(edit db: State, edit tx: Tx, seen: Seen<Reading>, note
 }
 
 fn tidied(typed: Typed) -> Wording {
-  headword = forms.read_headword(typed.headword)
+  headword = forms.read_headword(typed.headword, "headword")
   word = spelling.key(headword)
   if spelling.words_in(typed.definition).is_empty() {
     fail calls.invalid("A definition needs at least one word.", field: "definition")

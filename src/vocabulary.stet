@@ -40,7 +40,8 @@ export mutation add(edit db: State, edit tx: Tx, words: WordList) -> Addition {
 export mutation make_basic(edit db: State, edit tx: Tx, word: Text, headword: Headword) {
   state.permit(tx.role, :edit_vocabulary)
   key = spelling.key(word)
-  _ = db.add_basic(tx, [Pasted { word: key, headword: read_capitals(headword, key), forms: none }])
+  shown = read_capitals(headword, key, "headword")
+  _ = db.add_basic(tx, [Pasted { word: key, headword: shown, forms: none }])
 }
 
 export mutation correct_capitals(
@@ -51,7 +52,7 @@ export mutation correct_capitals(
 ) -> Headword {
   state.permit(tx.role, :edit_vocabulary)
   key = spelling.key(word)
-  headword = read_capitals(change.over(db.basic_word(key).headword), key)
+  headword = read_capitals(change.over(db.basic_word(key).headword), key, "change")
   db.correct_capitals(tx, key, headword)
   headword
 }
@@ -60,14 +61,14 @@ export mutation remove_form(edit db: State, edit tx: Tx, word: Text, form: Text)
   db.remove_basic_form(tx, spelling.key(word), spelling.key(form))
 }
 
-fn read_capitals(typed: Headword, word: Str) -> Headword {
+fn read_capitals(typed: Headword, word: Str, field: Str) -> Headword {
   claim if succeeds {
     spelling.spells(result, word) and spelling.has_letter_or_digit(word)
   }
 
-  headword = forms.read_headword(typed)
+  headword = forms.read_headword(typed, field)
   if spelling.key(headword) != word {
-    fail calls.invalid("Only its capitals can change, and not its spelling.", field: "headword")
+    fail calls.invalid("Only its capitals can change, and not its spelling.", field: field)
   }
 
   headword
