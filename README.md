@@ -20,20 +20,24 @@ That needs Node 22.15 or later. Open http://127.0.0.1:8081 and sign in, as the c
 - No spelling belongs to two words, as headword or form, across the basic words, the entries and the open proposals.
 - Each entry, proposal, basic word and form is saved under the spelling that it shows, and a basic word has no proposal.
 - An entry is published only when an editor accepts a proposal or undoes a revision. An accepted proposal is published just as it stood, with its forms.
+- A word that's accepted when it has no entry names only its proposal's writer as having written it. A revision keeps its entry's first writer.
+- No headword or form is published that has no letter or digit, unless its word has it already.
 - Only an editor accepts or returns a proposal, and never one that they proposed, or a revision of an entry that names them as its writer or its reviser. This goes by who is named, so it doesn't stop an editor from accepting their own words in someone else's proposal.
 - Only its writer rewords a proposal or sends it again. A returned one isn't accepted until they have.
 - Only an editor undoes a revision. That brings back exactly the wording, the credits and the date that the entry's last revision replaced, and leaves its open proposal alone. After an undo or a withdrawal, there's nothing to undo until a revision is accepted.
-- Only the chief editor changes the basic words, their forms or someone else's name, only an editor withdraws an entry, and only its writer or an editor discards a proposal.
+- Only the chief editor changes the basic words, their capitals, their forms or someone else's name, only an editor withdraws an entry, and only its writer or an editor discards a proposal.
 - No revision is proposed with its entry's published wording, or reworded into it. If an undo makes the two the same, the revision isn't accepted.
 - A proposal gets a new version each time that it changes, and a word is never given the same version twice.
 - Each proposal, rewording, return, acceptance, undo, discard and withdrawal adds one line to its word's history, which says truly what was done, by whom and when. No line is changed or removed.
 
 The rest are proved of single functions, so a mutation that's added later isn't held to them. Where one says that a request is allowed, it's only tested that the change is then saved.
 - Accept publishes only the version and the wording, with its forms, that the editor's page says they read. Undo takes back only the revision that the page names, and publishes only the wording that the page says it showed. That the page says so truly is only tested.
-- An editor is allowed to accept someone else's new entry if it's ready. That leaves out one case, which is a bug in REVIEWS.md: a revision that outlasts its withdrawn entry still counts as the work of that entry's first writer.
+- Accept is refused unless the word's entry has changed just as often as it had when the editor's page says they read the proposal. That each undo and withdrawal is counted as a change is only tested.
+- An editor is allowed to accept someone else's new entry if it's ready and is as they read it, even if it began as a revision of their own withdrawn entry.
+- Correcting a basic word's capitals is allowed just when the chief editor asks and the spelling is the same. It changes nothing but that headword, so each spelling leads to the same word as before. That each proposal's standing is then shown as before is only tested.
 - A withdrawal is allowed just when the caller's role permits it, the word is as they saw it, and no entry needs it or one of its forms. Removing a basic word's form is allowed just when the chief editor asks, and no entry needs it.
 - A paste changes no entry or proposal. Each spelling that was basic stays basic, though it may become another word's form.
-- The word check, on a proposal's screen and as a writer types, never says that a definition is ready while one of its words is neither basic nor accepted, or while it drops a form that an entry needs. That it finds each circle and marks each word rightly is only tested, and so is "Ready" in the workshop's list.
+- The word check, on a proposal's screen and as a writer types, never says that a definition is ready if it has no words, while one of its words is neither basic nor accepted, or while it drops a form that an entry needs. That it finds each circle and marks each word rightly is only tested, and so is "Ready" in the workshop's list.
 - Once a text's extra spaces and invisible characters are tidied away, each of its letters and digits is in a word, and each of its words is looked up.
 - Visitors and readers learn nothing of the proposals, the history or the wording that an undo would bring back, whether they ask about words or try to change them. That covers the calls that src/privacy.stet lists, and trusts the server to say who is calling. It says nothing of timing.
 
@@ -42,10 +46,12 @@ The rest are proved of single functions, so a mutation that's added later isn't 
 - Early releases gave versions that aren't in the history. That such a proposal's version differs after a change is checked at each save.
 
 ## What's only tested
-- Which characters are letters or digits, where one word ends, tidying, and when two spellings are the same. The proofs rely on all of these. The tests try drawn text, each character that Unicode calls a letter or a number, or reduces to one, and each character that cuts a word in two.
+- Which characters are letters or digits, which are only accents, where one word ends, tidying, and when two spellings are the same. The proofs rely on all of these. The tests try drawn text, each character that Unicode calls a letter or a number, or reduces to one, each mark, and each character that cuts a word in two.
 - How typed forms and pasted lines are read, what a paste adds and skips, and what a search finds.
 - That a revision is accepted whenever it's ready, that an undo goes through whenever the old wording still fits, that the other valid requests succeed and save what was sent, and the standing, steps and order of history that are shown. Those are compared with a plain model, as four people work on the real server with changing roles, stale screens and crashes. The circles that are spelled out have a model of their own, and how they name forms has examples.
-- That the page sends the version that it showed, and never offers Accept for wording that has changed since the editor read it in that tab. The tests draw comments, returns, rewordings, changes of forms and trips to other screens.
+- That the page sends the version that it showed, and never offers Accept if the wording or the word's entry has changed since the editor read it in that tab. The tests draw comments, returns, rewordings, changes of forms, undos, withdrawals and trips to other screens.
+- That a wanted word is shown as it was written, and that learners read a basic word with the capitals that it was given.
+- That an unsent proposal comes back on its own form, and isn't shown or lost on another.
 - That an undo is confirmed for the revision that was there when its button was pressed, and what a refusal says.
 - That only the chief editor can manage people or learn email addresses, and that the exports that aren't about words give away no proposal.
 - What each screen shows, people acting at once, and lost replies.
@@ -69,5 +75,7 @@ For a hosting service, run `stet release --verify --target x86_64-linux-gnu` and
 - SMTP is the mail relay's HOST:PORT, and SMTP_LOGIN is user:password@HOST if it needs a login. MAIL_FROM is the sender's address, and SITE_URL is where a mail's links lead.
 
 A dictionary from an earlier release opens as it is. If that had no forms or no undo, its words have no forms, and the revisions that it accepted can't be undone. Back it up before you upgrade, since an earlier release won't start on what this one saves.
+
+A proposal that was typed but not sent before the upgrade comes back at its old address, such as /propose?word=kid, and can be copied from the blank form. The app's links now lead to /propose/kid, which doesn't have it.
 
 Earlier releases didn't check characters such as "ⓑ", "²" and "™", and let an invisible one such as U+FFFC cut a word in two. If an accepted definition has such a word, this release names its entry in the log and doesn't start. Nothing is changed, so start the earlier release, revise or withdraw that entry there, and upgrade again.

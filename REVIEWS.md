@@ -1,5 +1,7 @@
 # Reviews
 
+Both bugs below have since been fixed, and so have two of the second review's points for the owner: Accept after an undo or a withdrawal, and a draft under another word's form. The other points stay as they are.
+
 ## 2027-01-09, after the undo (6d94749)
 
 ### Bug: a new entry is credited to the writer of a withdrawn one
