@@ -34,7 +34,7 @@ The rest are proved of single functions, so a mutation that's added later isn't 
 - Accept publishes only the version and the wording, with its forms, that the editor's page says they read. Undo takes back only the revision that the page names, and publishes only the wording that the page says it showed. That the page says so truly is only tested.
 - Accept is refused unless the word's entry has changed just as often as it had when the editor's page says they read the proposal. That each undo and withdrawal is counted as a change is only tested.
 - An editor is allowed to accept someone else's new entry if it's ready and is as they read it, even if it began as a revision of their own withdrawn entry.
-- Correcting a basic word's capitals is allowed just when the chief editor asks and the spelling is the same. It changes nothing but that headword, so each spelling leads to the same word as before. That each proposal's standing is then shown as before is only tested.
+- Only the chief editor corrects a basic word's capitals. That's refused if the spelling differs, and never because the word is needed. It changes nothing but that headword, so each spelling leads to the same word as before. That each proposal's standing is then shown as before is only tested.
 - A withdrawal is allowed just when the caller's role permits it, the word is as they saw it, and no entry needs it or one of its forms. Removing a basic word's form is allowed just when the chief editor asks, and no entry needs it.
 - A paste changes no entry or proposal. Each spelling that was basic stays basic, though it may become another word's form.
 - The word check, on a proposal's screen and as a writer types, never says that a definition is ready if it has no words, while one of its words is neither basic nor accepted, or while it drops a form that an entry needs. That it finds each circle and marks each word rightly is only tested, and so is "Ready" in the workshop's list.

@@ -43,6 +43,7 @@ pub fn State.accept(edit self, edit tx: Tx, seen: Seen<Reading>) {
   }
 
   if @terms.has(word) { @replace_entry(word, entry) } else { @terms.put(word, :accepted(entry)) }
+  prove if old @is_grounded() { @is_grounded() }
   @proposals.remove(word)
   version = @record(edit tx, word, :accepted)
   if revised is some(was) { @replaced.put(word, Replaced { entry: was, version }) }
