@@ -1,25 +1,17 @@
 // A word's forms, from the proposal that lists them to the dictionary that shows them.
-import calls { Seen }
 import tasks
 import test_tabs { css, open_tab }
 import server/scenarios { TestClient, wait }
-import ./account { signed_in }
 import ./main { play }
-import ./people { invited }
 import ./proposals { Typed }
-import ./team { Team, accept, details, propose, read_now, set_forms }
-import ./state { Sighting }
+import ./team { Team, accept, details, gather, propose, read_now, set_forms, sighting, withdraw }
 import ./vocabulary
 import ./words
 import ./workshop
 
 with scenarios, test_tabs
 
-fn gather() -> Team {
-  chief = signed_in("chief")
-  _ = chief.send(Server.vocabulary.add("a, animal, big, of, one, small, the, young"))
-  Team { chief, eve: invited("eve", :editor).0, wren: invited("wren", :writer).0 }
-}
+const basic_words = "a animal big of one small the young"
 
 fn numbered(stem: Str, count: Size) -> Text {
   List.filled_by(count, number => Text("{stem}{number}")).join(", ")
@@ -29,7 +21,7 @@ fn numbered(stem: Str, count: Size) -> Text {
 
 test "a writer types forms, and a repeat or the headword is dropped" {
   play(() => {
-    tab = gather().wren.open_tab("/propose?word=dog")
+    tab = gather(basic_words).wren.open_tab("/propose?word=dog")
     tab.type("Forms", "dogs, dog's, Dogs, dog")
     tab.type("Definition", "a big animal")
     tab.type("Example", "My dog barks.")
@@ -49,7 +41,7 @@ test "a writer types forms, and a repeat or the headword is dropped" {
 
 test "a word has up to 12 different forms, each of one word" {
   play(() => {
-    wren = gather().wren
+    wren = gather(basic_words).wren
     expect propose(wren, "hound", "animal", "big dogs") fails e and e.field == "forms"
     expect propose(wren, "hound", "animal", numbered("h", 13)) fails e
       and e.message == "“hound” can't have more than 12 forms."
@@ -60,7 +52,7 @@ test "a word has up to 12 different forms, each of one word" {
 
 test "a revision starts from the published forms, and may change only them" {
   play(() => {
-    crew = gather()
+    crew = gather(basic_words)
     crew.publish("dog", "a big animal", "dogs, dog's")
     expect propose(crew.wren, "dog", "a big animal", "dogs,dog's") fails e
       and e.message.contains("nothing to review")
@@ -77,7 +69,7 @@ test "a revision starts from the published forms, and may change only them" {
 test "a revision's changes show a word's first forms, and the loss of its last" {
   (before, after) = each(("", "dogs, dog's"), ("dogs, dog's", ""))
   play(() => {
-    crew = gather()
+    crew = gather(basic_words)
     crew.publish("dog", "a big animal", before)
     propose(crew.wren, "dog", "a big animal", after)
     tab = crew.eve.open_tab("/workshop/dog")
@@ -89,7 +81,7 @@ test "a revision's changes show a word's first forms, and the loss of its last" 
 
 test "forms aren't accepted that changed after they were read, and the history has both lists" {
   play(() => {
-    Team { wren, eve, .. } = gather()
+    Team { wren, eve, .. } = gather(basic_words)
     propose(wren, "mouse", "a small animal", "mice")
     (tab, seen) = (eve.open_tab("/workshop/mouse"), read_now(eve, "mouse"))
     set_forms(wren, "mouse", "mice, rats")
@@ -106,7 +98,7 @@ test "forms aren't accepted that changed after they were read, and the history h
 
 test "another word's spelling is refused as a headword or a form, naming that word" {
   play(() => {
-    crew = gather()
+    crew = gather(basic_words)
     crew.publish("dog", "a big animal", "dogs, dog's")
     propose(crew.wren, "cat", "a small animal")
     of_dog = "“dogs” is already a form of “dog”."
@@ -130,7 +122,7 @@ test "another word's spelling is refused as a headword or a form, naming that wo
 
 test "a proposal holds its forms until it's discarded" {
   play(() => {
-    Team { wren, chief, .. } = gather()
+    Team { wren, chief, .. } = gather(basic_words)
     propose(wren, "leaf", "a small one", "leaves")
     expect propose(wren, "leave", "one", "leaves") fails e and e.message.ends_with("of “leaf”.")
     tab = chief.open_tab("/basic")
@@ -144,7 +136,7 @@ test "a proposal holds its forms until it's discarded" {
 
 test "if three people want one spelling at once, just one word gets it" {
   play(() => {
-    Team { wren, eve, chief } = gather()
+    Team { wren, eve, chief } = gather(basic_words)
     simulate(only: [], () => {
       replies = tasks.map_index(3, who => match who {
         0 => wren.post_call(Server.proposals.propose(team.wording("leaf", "one", "leaves")))
@@ -162,18 +154,10 @@ test "if three people want one spelling at once, just one word gets it" {
 // ## Needing a form
 
 fn with_dogs() -> Team {
-  crew = gather()
+  crew = gather(basic_words)
   crew.publish("dog", "a big animal", "dogs, dog's")
   crew.publish("puppy", "one of the young dogs")
   crew
-}
-
-fn sighting(viewer: TestClient, word: Str) -> Seen<Sighting> {
-  Seen.of((viewer.send(Server.words.look_up(word)) else panic("it isn't published")).sighting)
-}
-
-fn withdraw(person: TestClient, word: Str) {
-  person.send(Server.words.withdraw(sighting(person, word)))
 }
 
 test "a definition that uses a form needs its word, and leads back through it" {
@@ -244,7 +228,7 @@ fn circles(viewer: TestClient, word: Str) -> List<Text> {
 
 test "a form is marked as its word is, and the check says whose it is" {
   play(() => {
-    Team { wren, eve, .. } = gather()
+    Team { wren, eve, .. } = gather(basic_words)
     propose(wren, "dog", "a big animal", "dogs, dog's, Dogs, dog")
     propose(wren, "puppy", "one of the young dogs")
     tab = eve.open_tab("/workshop/puppy")
@@ -285,7 +269,7 @@ test "a revision that drops a needed form isn't ready, and names the entries tha
 
 test "circles pass through forms, and are spelled out with both" {
   play(() => {
-    Team { wren, eve, .. } = gather()
+    Team { wren, eve, .. } = gather(basic_words)
     propose(wren, "cat", "one of the cats", "cats")
     propose(wren, "hen", "a big chick", "hens")
     propose(wren, "chick", "one of the young hens")
@@ -384,7 +368,7 @@ test "a bad line refuses the whole paste" {
   )
 
   play(() => {
-    chief = gather().chief
+    chief = gather(basic_words).chief
     before = chief.send(Server.vocabulary.list())
     expect paste(chief, "tree\ngo = goes, one\n{line}").contains(reason)
     expect chief.send(Server.vocabulary.list()) == before
@@ -428,8 +412,8 @@ test "only the chief editor removes a form, and only from a basic word" {
 
 test "a basic word is withdrawn with its forms, but not if they've changed since they were seen" {
   play(() => {
-    Team { wren, chief, .. } = gather()
-    seen = sighting(chief, "big")
+    Team { wren, chief, .. } = gather(basic_words)
+    seen = sighting("big")
     _ = paste(chief, "big = bigger")
     expect chief.send(Server.words.withdraw(seen)) fails e and e.code == "changed_elsewhere"
     withdraw(chief, "big")
@@ -442,7 +426,7 @@ test "a basic word is withdrawn with its forms, but not if they've changed since
 test "a visitor finds a word by its form once that's accepted, and learns nothing of it before" {
   is_revision = each(false, true)
   play(() => {
-    crew = gather()
+    crew = gather(basic_words)
     if is_revision { crew.publish("mouse", "animal") }
     addresses = ["/?search=mice", "/words/mice", "/words/mouse", "/basic?search=mice", "/"]
     before = addresses.map(address => open_tab(address).screen())
@@ -473,7 +457,7 @@ test "following a form in a definition leads to its word" {
 
 test "a search puts the word whose form was typed first, and finds part of a form" {
   play(() => {
-    crew = gather()
+    crew = gather(basic_words)
     for (word, forms) in [("mend", ""), ("woman", "women"), ("amen", ""), ("man", "men")] {
       crew.publish(word, "one", forms)
     }
@@ -484,7 +468,7 @@ test "a search puts the word whose form was typed first, and finds part of a for
 
 test "the basic list shows forms, and both searches find a basic word by one" {
   play(() => {
-    _ = paste(gather().chief, "be = am, is, are")
+    _ = paste(gather(basic_words).chief, "be = am, is, are")
     tab = open_tab("/basic")
     expect tab.is_visible("Every definition leads back to this list of 9 words.")
     tab.type("Find a basic word", "IS")

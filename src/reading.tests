@@ -1,11 +1,12 @@
 // The server publishes only what an editor's page says they read. This tests that the page says so
 // truly. Eve reads a proposal when she first opens it, and again only when she's told to.
 import test_tabs { BrowserTab, css }
-import server/scenarios { anonymous, wait }
+import server/scenarios { wait }
 import ./history
 import ./main { play }
 import ./proposals
-import ./team { Team, gather, read_now }
+import ./rows { Wording }
+import ./team { Team, gather, published, read_now }
 import ./words
 
 with scenarios, test_tabs
@@ -44,7 +45,7 @@ fn Team.act(self, deed: Deed) {
     :undo => if @chief.send(Server.words.offered_undo("cat")) is not none {
       team.undo(@chief, "cat")
     }
-    :withdraw => if published() is not none { team.withdraw(@chief, "cat") }
+    :withdraw => if published("cat") is not none { team.withdraw(@chief, "cat") }
   }
 }
 
@@ -87,9 +88,8 @@ fn Sitting.press_accept(edit self, deed: Deed) {
   wait(10s)
 }
 
-// The published forms and definition, as a proposal's screen would show them.
-fn published() -> List<Text>? {
-  wording = try anonymous().send(Server.words.look_up("cat"))?.sighting.wording
+// The forms and the definition, as a proposal's screen would show them.
+fn as_shown(wording: Wording) -> List<Text> {
   wording.forms.map(form => Text("Forms: {form.text}")) + [Text(wording.definition)]
 }
 
@@ -118,7 +118,7 @@ fn sit(is_revision: Bool, first: Deed, steps: [(Move, Deed)]) {
   }
 
   for _ in 0..2 { eve.press_accept(:nothing) }
-  expect not crew.is_waiting() and published() == eve.last_read
+  expect not crew.is_waiting() and published("cat").map(as_shown) == eve.last_read
   expect crew.takings_back() == eve.takings_back
 }
 

@@ -1,13 +1,13 @@
 // A revision whose entry is undone or withdrawn while it waits.
-import calls { Seen }
 import tasks
 import test_tabs { BrowserTab, css, open_tab }
-import server/scenarios { TestClient, anonymous, kill, start, wait }
+import server/scenarios { TestClient, kill, start, wait }
 import ./history
 import ./main { play }
 import ./people { invited }
 import ./proposals { Typed }
-import ./team { Team, details, gather, read_now, undo, withdraw }
+import ./rows { Wording }
+import ./team { Team, details, gather, published, read_now, undo, withdraw }
 import ./words
 
 with scenarios, test_tabs
@@ -22,9 +22,8 @@ fn with_wills_revision() -> (Team, TestClient) {
   (crew, will)
 }
 
-fn published_dog() -> (Text, Text)? {
-  wording = try anonymous().send(Server.words.look_up("dog"))?.sighting.wording
-  (wording.definition, wording.example)
+fn dog_as(definition: Str, example: Str) -> Wording {
+  Wording { headword: "dog", definition, example }
 }
 
 fn read_again(tab: BrowserTab) {
@@ -41,14 +40,14 @@ test "a revision isn't accepted over an undo until it has been read again" {
     undo(crew.eve, "dog")
     expect crew.chief.send(Server.proposals.accept(seen)) fails e
       and e.message.contains("entry has changed")
-    expect published_dog() == ("a big animal", "Look at the dog.")
+    expect published("dog") == dog_as("a big animal", "Look at the dog.")
     now = details(crew.chief, "dog").reading
     expect (now.wording, now.version) == (seen.value.wording, seen.value.version)
 
     read_again(tab)
     expect tab.texts(css(".changes dt")) == ["Definition", "Example"]
     tab.click("Accept")
-    expect published_dog() == ("a small animal", "My dog is old.")
+    expect published("dog") == dog_as("a small animal", "My dog is old.")
   })
 }
 
@@ -59,12 +58,12 @@ test "a revision isn't accepted over a withdrawal until it has been read again, 
     withdraw(crew.eve, "dog")
     expect crew.chief.send(Server.proposals.accept(seen)) fails e
       and e.message.contains("entry has changed")
-    expect published_dog() is none
+    expect published("dog") is none
 
     read_again(tab)
     expect tab.screen().contains("A new entry by will")
     tab.click("Accept")
-    expect published_dog() == ("a small animal", "My dog is old.")
+    expect published("dog") == dog_as("a small animal", "My dog is old.")
   })
 }
 
@@ -88,13 +87,13 @@ test "if a revision is accepted just as its entry is undone or withdrawn, only o
     (crew, _) = with_wills_revision()
     accepting = Server.proposals.accept(read_now(crew.chief, "dog"))
     undoing = Server.words.undo(team.offered_undo(crew.eve, "dog"))
-    page = crew.eve.send(Server.words.look_up("dog")) else never
+    withdrawing = Server.words.withdraw(team.sighting("dog"))
     is_undo = each(false, true)
     simulate(only: [], () => {
       replies = tasks.map_index(2, who => match who {
         0 => crew.chief.post_call(accepting)
         _ if is_undo => crew.eve.post_call(undoing)
-        else => crew.eve.post_call(Server.words.withdraw(Seen.of(page.sighting)))
+        else => crew.eve.post_call(withdrawing)
       })
 
       expect replies.count(reply => reply.status() == 200) == 1
@@ -116,7 +115,7 @@ test "a comment doesn't stop Accept, and nor does an undo of a word that the ent
     undo(crew.eve, "pup")
     wait(5s)
     tab.click("Accept")
-    expect published_dog() == ("a big pup", "Look at the dog.")
+    expect published("dog") == dog_as("a big pup", "Look at the dog.")
   })
 }
 

@@ -1,20 +1,21 @@
 // The people and the steps that the scenes share.
 import calls { Edit, Seen }
-import server/scenarios { TestClient }
+import server/scenarios { TestClient, anonymous }
 import ./account { signed_in }
 import ./people { invited }
 import ./proposals { Details, Typed }
-import ./state { Reading, Undo }
+import ./rows { Wording }
+import ./state { Reading, Sighting, Undo }
 import ./vocabulary
-import ./words
+import ./words { PublishedWord }
 
 // Wren is a writer, and Eve is an editor.
 pub data Team { chief: TestClient, eve: TestClient, wren: TestClient }
 
 // Signs the team in, and lists a few basic words.
-pub fn gather() -> Team {
+pub fn gather(basic_words: Str = "a animal big not of small very young") -> Team {
   chief = signed_in("chief")
-  _ = chief.send(Server.vocabulary.add("a animal big not of small very young"))
+  _ = chief.send(Server.vocabulary.add(basic_words))
   Team { chief, eve: invited("eve", :editor).0, wren: invited("wren", :writer).0 }
 }
 
@@ -56,9 +57,20 @@ pub fn undo(editor: TestClient, word: Str) {
   editor.send(Server.words.undo(offered_undo(editor, word)))
 }
 
+// What a visitor is sent about a word that's published.
+pub fn page_of(word: Str) -> PublishedWord {
+  anonymous().send(Server.words.look_up(word)) else panic("it isn't published")
+}
+
+// Returns none if the word has no entry.
+pub fn published(word: Str) -> Wording? {
+  anonymous().send(Server.words.look_up(word))?.sighting.wording
+}
+
+pub fn sighting(word: Str) -> Seen<Sighting> { Seen.of(page_of(word).sighting) }
+
 pub fn withdraw(editor: TestClient, word: Str) {
-  page = editor.send(Server.words.look_up(word)) else panic("it isn't published")
-  editor.send(Server.words.withdraw(Seen.of(page.sighting)))
+  editor.send(Server.words.withdraw(sighting(word)))
 }
 
 // Wren writes an entry, and Eve accepts it.

@@ -3,7 +3,7 @@ import calls { Seen }
 import tasks
 import test_tabs { BrowserTab, css, open_tab }
 import server/scenarios { TestClient, anonymous, kill, start, wait }
-import ./account { joined, signed_in }
+import ./account { joined }
 import ./dictionary
 import ./history
 import ./main { play }
@@ -11,17 +11,13 @@ import ./people { invited }
 import ./proposals { Typed }
 import ./rows { Happening }
 import ./state { Reading }
-import ./team { Team, accept, offered_undo, propose, undo, withdraw }
+import ./team { Team, accept, gather, offered_undo, page_of, propose, published, undo, withdraw }
 import ./vocabulary
 import ./words { PublishedWord }
 
 with scenarios, test_tabs
 
-fn page_of(word: Str) -> PublishedWord {
-  anonymous().send(Server.words.look_up(word)) else panic("it isn't published")
-}
-
-fn definition_of(word: Str) -> Text { page_of(word).sighting.wording?.definition else "" }
+fn definition_of(word: Str) -> Text { published(word)?.definition else "" }
 
 fn Team.deeds(self) -> List<Happening> {
   @eve.send(Server.history.of_word("dog")).map(line => copy line.happening)
@@ -32,10 +28,7 @@ data Week { crew: Team, will: TestClient, monday: PublishedWord, tuesday: Publis
 
 // Wren's "dog" is accepted on Monday, and Will's revision on Tuesday. It's now Wednesday.
 fn revised_dog() -> Week {
-  chief = signed_in("chief")
-  _ = chief.send(Server.vocabulary.add("a, animal, big, small, very, young"))
-  crew = Team { chief, eve: invited("eve", :editor).0, wren: invited("wren", :writer).0 }
-  will = invited("will", :writer).0
+  (crew, will) = (gather(), invited("will", :writer).0)
   first = Typed {
     headword: "dog",
     definition: "a big animal",
@@ -44,7 +37,7 @@ fn revised_dog() -> Week {
   }
 
   _ = crew.wren.send(Server.proposals.propose(first))
-  accept(chief, "dog")
+  accept(crew.chief, "dog")
   monday = page_of("dog")
   wait(24h)
 

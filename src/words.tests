@@ -1,9 +1,9 @@
 import tasks
 import test_tabs { css, open_tab }
-import server/scenarios { TestClient, anonymous, kill, start }
+import server/scenarios { kill, start }
 import ./main { play }
 import ./proposals
-import ./team { Team, gather }
+import ./team { Team, gather, sighting, withdraw }
 
 with scenarios, test_tabs
 
@@ -57,12 +57,6 @@ test "to a visitor, a word that's only proposed isn't in the dictionary" {
 
 // ## Withdrawing
 
-fn sighting(word: Str) -> Seen<Sighting> {
-  Seen.of((anonymous().send(Server.words.look_up(word)) else panic("it isn't published")).sighting)
-}
-
-fn withdraw_as(person: TestClient, word: Str) { person.send(Server.words.withdraw(sighting(word))) }
-
 test "an editor withdraws an entry, which frees the words that it needed" {
   play(() => {
     tab = with_cats().eve.open_tab("/words/kitten")
@@ -80,9 +74,9 @@ test "not even the chief editor withdraws a word that's needed, before or after 
   play(() => {
     chief = with_cats().chief
     for _ in 0..2 {
-      expect withdraw_as(chief, "cat") fails e
+      expect withdraw(chief, "cat") fails e
         and e.message == "“cat” can't be withdrawn, since it's needed to define kitten, runt."
-      expect withdraw_as(chief, "young") fails e and e.message.ends_with("needed to define kitten.")
+      expect withdraw(chief, "young") fails e and e.message.ends_with("needed to define kitten.")
       kill()
       start([])
     }
@@ -93,11 +87,10 @@ test "withdrawing an entry takes an editor, and a basic word takes the chief edi
   play(() => {
     Team { wren, eve, chief } = with_cats()
     expect not wren.open_tab("/words/runt").is_visible("Withdraw this word")
-    expect withdraw_as(wren, "runt") fails e
-      and e.message == "Only an editor can withdraw an entry."
+    expect withdraw(wren, "runt") fails e and e.message == "Only an editor can withdraw an entry."
     expect not eve.open_tab("/words/big").is_visible("Withdraw this word")
-    expect withdraw_as(eve, "big") fails e and e.message.starts_with("Only the chief editor")
-    withdraw_as(chief, "big")
+    expect withdraw(eve, "big") fails e and e.message.starts_with("Only the chief editor")
+    withdraw(chief, "big")
     expect chief.send(Server.words.look_up("big")) is none
   })
 }
@@ -108,7 +101,7 @@ test "an entry that has been revised isn't withdrawn from a stale screen" {
     seen = sighting("runt")
     crew.publish("runt", "a tiny animal")
     expect crew.chief.send(Server.words.withdraw(seen)) fails e and e.code == "changed_elsewhere"
-    withdraw_as(crew.eve, "kitten")
+    withdraw(crew.eve, "kitten")
   })
 }
 
@@ -116,8 +109,8 @@ test "a withdrawn word turns unknown in proposals, and a revision of it stays op
   play(() => {
     crew = with_cats()
     team.propose(crew.wren, "runt", "not big")
-    withdraw_as(crew.chief, "runt")
-    withdraw_as(crew.chief, "big")
+    withdraw(crew.chief, "runt")
+    withdraw(crew.chief, "big")
     left = team.details(crew.wren, "runt")
     expect left.published is none and left.check.unknown == ["big"]
   })
