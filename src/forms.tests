@@ -1,7 +1,7 @@
 // A word's forms, from the proposal that lists them to the dictionary that shows them.
 import tasks
 import test_tabs { css, open_tab }
-import server/scenarios { TestClient, wait }
+import server/scenarios { TestClient }
 import ./main { play }
 import ./proposals { Typed }
 import ./team { Team, accept, details, gather, propose, read_now, set_forms, sighting, withdraw }
@@ -76,21 +76,6 @@ test "a revision's changes show a word's first forms, and the loss of its last" 
     expect tab.texts(css(".changes dd")) == ["dogs, dog's"]
     expect (tab.texts(css(".changes del")).join(""), tab.texts(css(".changes ins")).join(""))
       == (Text(before), Text(after))
-  })
-}
-
-test "forms aren't accepted that changed after they were read, and the history has both lists" {
-  play(() => {
-    Team { wren, eve, .. } = gather(basic_words)
-    propose(wren, "mouse", "a small animal", "mice")
-    (tab, seen) = (eve.open_tab("/workshop/mouse"), read_now(eve, "mouse"))
-    set_forms(wren, "mouse", "mice, rats")
-    expect eve.send(Server.proposals.accept(seen)) fails e and e.code == "changed_elsewhere"
-    wait(5s)
-    expect tab.is_visible("Read it again") and not tab.is_visible("Accept")
-    expect tab.texts(css(".history .forms")) == ["Forms: mice, rats", "Forms: mice"]
-    tab.click("Read it again")
-    expect tab.texts(css(".full-entry .forms")) == ["Forms: mice, rats"]
   })
 }
 

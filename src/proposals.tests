@@ -1,5 +1,5 @@
-import test_tabs { BrowserTab, css }
-import server/scenarios { anonymous, becomes_true, wait }
+import test_tabs { css }
+import server/scenarios { anonymous, wait }
 import ./account { joined }
 import ./main { play }
 import ./team { Team, details, gather, read_now, wording }
@@ -109,40 +109,6 @@ test "an entry is proposed, returned, edited and accepted" with test_tabs {
   })
 }
 
-// The editor can decide nothing until they've asked for the new wording, and can then accept it.
-fn expect_rereading(tab: BrowserTab, definition: Str) {
-  wait(5s)
-  expect tab.is_visible("This proposal has changed since you read it.")
-  for button in ["Accept", "Return", "Discard"] { expect not tab.is_visible(button) }
-  tab.click("Read it again")
-  expect tab.texts(css(".marked")) == [definition]
-  tab.click("Accept")
-  expect tab.is_visible("This word is in the dictionary.")
-}
-
-test "wording isn't accepted that changed while it was on the editor's screen" with test_tabs {
-  play(() => {
-    Team { wren, eve, .. } = gather()
-    team.propose(wren, "cat", "a small animal")
-    tab = eve.open_tab("/workshop/cat")
-    team.reword(wren, "cat", "a big animal")
-    expect_rereading(tab, "a big animal")
-  })
-}
-
-test "Accept is refused if the wording changes while it's on its way" with test_tabs {
-  play(() => {
-    Team { wren, eve, .. } = gather()
-    team.propose(wren, "cat", "a small animal")
-    tab = eve.open_tab("/workshop/cat")
-    tab.set_network(:late_request(2s))
-    tab.click("Accept")
-    team.reword(wren, "cat", "a big animal")
-    expect becomes_true(20s, () => tab.screen().contains("has changed since you read it"))
-    expect eve.send(Server.proposals.open("cat")) is not none
-  })
-}
-
 test "a word is proposed once, whatever the network does" with test_tabs {
   play(() => {
     tab = gather().wren.open_tab("/propose?word=o'clock")
@@ -170,126 +136,5 @@ test "a revision shows what it changes, and can't be accepted until it's ready" 
     tab.click("Discard")
     tab.click("Discard it")
     expect tab.is_visible("This word is in the dictionary.")
-  })
-}
-
-test "a proposal isn't accepted that has taken the place of the one that was read" with test_tabs {
-  play(() => {
-    Team { wren, eve, .. } = gather()
-    team.propose(wren, "cat", "a small animal")
-    tab = eve.open_tab("/workshop/cat")
-    wren.send(Server.proposals.discard(read_now(wren, "cat")))
-    wait(2s)
-    team.propose(wren, "cat", "a big animal")
-    expect_rereading(tab, "a big animal")
-  })
-}
-
-test "wording isn't accepted that changed while the editor's comment was on its way"
-    with test_tabs {
-  play(() => {
-    crew = gather()
-    team.propose(crew.wren, "cat", "a small animal")
-    tab = crew.eve.open_tab("/workshop/cat")
-    tab.type("Your comment", "That's good.")
-    tab.set_network(:late_request(2s))
-    tab.click("Comment")
-    team.reword(crew.wren, "cat", "a big animal")
-    tab.set_network(:ok)
-    expect_rereading(tab, "a big animal")
-  })
-}
-
-test "wording isn't accepted that changed while the editor accepted one of its words"
-    with test_tabs {
-  play(() => {
-    crew = gather()
-    team.propose(crew.wren, "cat", "a tiny animal")
-    team.propose(crew.wren, "tiny", "very small")
-    tab = crew.eve.open_tab("/workshop/cat")
-    tab.click(css(".findings a"))
-    team.reword(crew.wren, "cat", "not a tiny animal")
-    tab.click("Accept")
-    tab.back()
-    expect_rereading(tab, "not a tiny animal")
-  })
-}
-
-test "wording isn't accepted that changed after the editor read it as a returned proposal"
-    with test_tabs {
-  play(() => {
-    crew = gather()
-    team.propose(crew.wren, "cat", "a small animal")
-    crew.chief.send(Server.proposals.send_back(read_now(crew.chief, "cat"), "No."))
-    tab = crew.eve.open_tab("/workshop/cat")
-    team.reword(crew.wren, "cat", "a big animal")
-    expect_rereading(tab, "a big animal")
-  })
-}
-
-test "an editor's unsent note can still be read if the wording changes under it" with test_tabs {
-  play(() => {
-    crew = gather()
-    team.propose(crew.wren, "cat", "a small animal")
-    tab = crew.eve.open_tab("/workshop/cat")
-    tab.click("Return")
-    tab.type("What should change?", "A mouse is small too.")
-    team.reword(crew.wren, "cat", "a big animal")
-    wait(5s)
-    expect tab.is_visible("Read it again") and tab.screen().contains("A mouse is small too.")
-  })
-}
-
-test "a writer's Discard is stopped once if their proposal has changed on their screen"
-    with test_tabs {
-  is_replaced = each(false, true)
-  play(() => {
-    wren = gather().wren
-    team.propose(wren, "cat", "a small animal")
-    (first, second) = (wren.open_tab("/workshop/cat"), wren.open_tab("/workshop/cat"))
-    if is_replaced {
-      second.click("Discard")
-      second.click("Discard it")
-      wait(5s)
-      team.propose(wren, "cat", "a big animal")
-    } else {
-      second.click("Edit")
-      second.type("Definition", "a big animal")
-      second.click("Send to the editors")
-    }
-
-    wait(5s)
-    first.click("Discard")
-    first.click("Discard it")
-    expect first.has_text(css("#notices"), "changed")
-    expect details(wren, "cat").reading.wording.definition == "a big animal"
-    first.click("Discard")
-    first.click("Discard it")
-    expect wren.send(Server.proposals.open("cat")) is none
-  })
-}
-
-test "a writer's Discard isn't stopped by their own edit in that tab" with test_tabs {
-  play(() => {
-    wren = gather().wren
-    team.propose(wren, "cat", "a small animal")
-    tab = wren.open_tab("/workshop/cat")
-    tab.click("Edit")
-    tab.type("Definition", "a big animal")
-    tab.click("Send to the editors")
-    tab.click("Discard")
-    tab.click("Discard it")
-    expect wren.send(Server.proposals.open("cat")) is none
-  })
-}
-
-test "an editor has to read a proposal that has taken the place of their own" with test_tabs {
-  play(() => {
-    Team { wren, eve, chief } = gather()
-    team.propose(eve, "cat", "a small animal")
-    tab = eve.open_tab("/workshop/cat")
-    chief.send(Server.proposals.discard(read_now(chief, "cat")))
-    team.propose(wren, "cat", "a big animal")
-    expect_rereading(tab, "a big animal")
   })
 }

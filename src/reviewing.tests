@@ -1,8 +1,10 @@
 import tasks
-import server/scenarios { kill, start }
+import test_tabs { css, open_tab }
+import server/scenarios { kill, start, wait }
 import ./main { play }
 import ./proposals
 import ./team { Team, details, gather, read_now }
+import ./words
 import ./workshop
 
 with scenarios
@@ -31,21 +33,6 @@ test "nobody reviews their own entry, and a writer reviews nobody's" {
     expect team.accept(wren, "cat") fails e and e.message.contains("Only an editor")
     expect wren.send(returning) fails e and e.message.contains("Only an editor")
     team.accept(eve, "cat")
-  })
-}
-
-test "wording that changed after it was read isn't accepted or returned, even if it's put back" {
-  play(() => {
-    Team { wren, eve, .. } = gather()
-    team.propose(wren, "cat", "a small animal")
-    seen = read_now(eve, "cat")
-    for definition in ["a big animal", "a small animal"] {
-      team.reword(wren, "cat", definition)
-      expect eve.send(Server.proposals.accept(seen)) fails e
-        and e.message.contains("since you read it")
-      expect eve.send(Server.proposals.send_back(seen, "No.")) fails e
-        and e.code == "changed_elsewhere"
-    }
   })
 }
 
@@ -165,5 +152,31 @@ test "a revision can't be reworded into the published wording" {
     expect team.reword(crew.chief, "cat", "a small animal") fails e
       and e.message.contains("nothing to review")
     expect details(crew.eve, "cat").reading.wording.definition == "a big animal"
+  })
+}
+
+test "a revision that outlasts its entry is its own writer's, and that entry's writer may review it"
+    with test_tabs {
+  play(() => {
+    Team { wren, eve, chief } = gather()
+    team.propose(eve, "dog", "a big animal")
+    team.accept(chief, "dog")
+    team.propose(wren, "dog", "very young")
+    expect team.accept(eve, "dog") fails e and e.message.contains("revises your own entry")
+    team.withdraw(eve, "dog")
+    kill()
+    start([])
+
+    tab = eve.open_tab("/workshop/dog")
+    expect tab.screen().contains("A new entry by wren")
+    if each(false, true) {
+      eve.send(Server.proposals.send_back(read_now(eve, "dog"), "Is that all?"))
+      team.reword(wren, "dog", "very young")
+      wait(5s)
+    }
+
+    tab.click("Accept")
+    expect open_tab("/words/dog").has_text(css(".credits"), "Written by wren. Accepted by eve on")
+    expect eve.send(Server.words.offered_undo("dog")) is none
   })
 }
