@@ -8,7 +8,7 @@ import ./vocabulary
 with scenarios, test_tabs
 
 fn typing(crew: Team, headword: Str, definition: Str) -> BrowserTab {
-  tab = crew.wren.open_tab("/propose?word={headword}")
+  tab = crew.wren.open_tab("/propose/{headword}")
   tab.type("Definition", definition)
   tab
 }
@@ -104,20 +104,5 @@ test "a reader can't use the form, and a visitor is asked to sign in" {
   play(() => {
     expect joined("rae").open_tab("/propose").screen().contains("only for the team")
     expect open_tab("/propose").is_visible("Sign in")
-  })
-}
-
-test "a draft is still there after its writer has gone to define one of its words" {
-  play(() => {
-    tab = typing(gather(), "kitten", "a young cat")
-    tab.click(css(".findings a"))
-    tab.click("Propose an entry")
-    expect tab.value("Word") == "cat" and tab.value("Definition") == ""
-    tab.type("Definition", "a small animal")
-    tab.type("Example", "My cat sleeps.")
-    tab.click("Send to the editors")
-    tab.visit("/propose?word=kitten")
-    expect tab.value("Definition") == "a young cat"
-    expect tab.texts(css(".marked .mark-pending")) == ["cat"]
   })
 }

@@ -7,18 +7,25 @@ import ./team { gather }
 
 with scenarios, test_tabs
 
-test "a missing word's form shows nothing of the draft that led to it" {
+test "a missing word's form shows nothing of the draft that led to it, which is there afterward" {
   play(() => {
-    tab = gather().wren.open_tab("/propose?word=kid")
+    tab = gather().wren.open_tab("/propose/kid")
     tab.type("Definition", "a young goat")
     tab.click(css(".findings a"))
     tab.click("Propose an entry")
+    expect tab.value("Word") == "goat" and tab.value("Definition") == ""
     expect not tab.screen().contains("a young goat") and not tab.is_visible("Discard")
     tab.type("Definition", "a small animal")
     tab.type("Example", "The goat ate.")
     tab.click("Send to the editors")
 
-    for _ in 0..3 { tab.back() }
+    is_by_address = each(false, true)
+    if is_by_address {
+      tab.visit("/propose/kid")
+    } else {
+      for _ in 0..3 { tab.back() }
+    }
+
     expect tab.value("Word") == "kid" and tab.value("Definition") == "a young goat"
     expect tab.texts(css(".marked .mark-pending")) == ["goat"]
   })
@@ -99,5 +106,21 @@ test "a writer is led back to a proposal that they sent, but that wasn't saved" 
     wait(30s)
     expect wren.send(Server.proposals.open("kid")) is none
     expect tab.value("Word") == "kid" and tab.value("Definition") == "a young goat"
+  })
+}
+
+test "an earlier release's address for a word's form leads to that form, and to its draft" {
+  (word, path) = each(("kid", "kid"), ("o'clock", "o%27clock"), ("cat", "cat"), ("big", "big"))
+  play(() => {
+    crew = gather()
+    crew.publish("cat", "a small animal")
+    tab = crew.wren.open_tab("/propose?word={word}")
+    expect tab.address() == "/propose/{path}" and tab.value("Word") == word
+    expect tab.is_visible("Propose a revision") == (word == "cat")
+
+    tab.type("Definition", "a young goat")
+    tab.click("Workshop")
+    tab.visit("/propose?word={word}")
+    expect tab.value("Definition") == "a young goat"
   })
 }

@@ -21,7 +21,7 @@ fn numbered(stem: Str, count: Size) -> Text {
 
 test "a writer types forms, and a repeat or the headword is dropped" {
   play(() => {
-    tab = gather(basic_words).wren.open_tab("/propose?word=dog")
+    tab = gather(basic_words).wren.open_tab("/propose/dog")
     tab.type("Forms", "dogs, dog's, Dogs, dog")
     tab.type("Definition", "a big animal")
     tab.type("Example", "My dog barks.")
@@ -56,7 +56,7 @@ test "a revision starts from the published forms, and may change only them" {
     crew.publish("dog", "a big animal", "dogs, dog's")
     expect propose(crew.wren, "dog", "a big animal", "dogs,dog's") fails e
       and e.message.contains("nothing to review")
-    tab = crew.wren.open_tab("/propose?word=dog")
+    tab = crew.wren.open_tab("/propose/dog")
     expect tab.value("Forms") == "dogs, dog's"
     tab.type("Forms", "dogs, doggy")
     tab.click("Send to the editors")

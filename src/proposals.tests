@@ -111,7 +111,7 @@ test "an entry is proposed, returned, edited and accepted" with test_tabs {
 
 test "a word is proposed once, whatever the network does" with test_tabs {
   play(() => {
-    tab = gather().wren.open_tab("/propose?word=o'clock")
+    tab = gather().wren.open_tab("/propose/o'clock")
     tab.type("Definition", "of a clock")
     tab.type("Example", "It's six o'clock.")
     tab.set_network(each(:lost_request(1), :lost_reply(1), :repeat(5s)))
