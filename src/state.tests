@@ -381,34 +381,38 @@ fn revised_sample() -> State {
   db
 }
 
+type RevisingSlip = no_slip | keeps_nothing | keeps_older_entry | changes_editor | wrong_version
+
 test "a revision keeps the entry that it replaces, under the id of its own line of history" {
   var before = revised_sample()
   before.proposals.put("puppy", proposal_by("wren", "small dog", "puppy"))
-  slip = each(0..5)
+  slip = each(RevisingSlip.all)
   broken = broken_in(before, "eve", :editor, db => {
     db.publish("puppy", entry("puppy", "small dog", depth: 2))
     match slip {
-      0 => {}
-      1 => db.replaced.remove("puppy")
-      2 => db.replaced.put("puppy", before.replaced.get("puppy") else never)
-      3 => _ = db.replaced.update("puppy", kept => { kept.entry.editor_id = "will" })
-      else => _ = db.replaced.update("puppy", kept => { kept.version = each("1", "3") })
+      :no_slip => {}
+      :keeps_nothing => db.replaced.remove("puppy")
+      :keeps_older_entry => db.replaced.put("puppy", before.replaced.get("puppy") else never)
+      :changes_editor => _ = db.replaced.update("puppy", kept => { kept.entry.editor_id = "will" })
+      :wrong_version => _ = db.replaced.update("puppy", kept => { kept.version = each("1", "3") })
     }
   })
 
-  expect broken == if slip == 0 { "" } else { keeping_rule }
+  expect broken == if slip is :no_slip { "" } else { keeping_rule }
 }
+
+type KeepingSlip = made_up | edited | lost | outlasts_withdrawal
 
 test "a replaced entry isn't made up, edited or lost, and goes when its word is withdrawn" {
   before = revised_sample()
   kept = before.replaced.get("puppy") else never
   expect broken_in(before, "eve", :editor, db => db.take_down("puppy", "eve")) == ""
-  slip = each(0..4)
+  slip = each(KeepingSlip.all)
   broken = broken_in(before, "eve", :chief, db => match slip {
-    0 => db.replaced.put(each("dog", "big", "cat"), kept)
-    1 => _ = db.replaced.update("puppy", row => { row.entry.wording.example = "See!" })
-    2 => db.replaced.remove("puppy")
-    else => {
+    :made_up => db.replaced.put(each("dog", "big", "cat"), kept)
+    :edited => _ = db.replaced.update("puppy", row => { row.entry.wording.example = "See!" })
+    :lost => db.replaced.remove("puppy")
+    :outlasts_withdrawal => {
       db.take_down("puppy", "eve")
       db.replaced.put("puppy", kept)
     }
@@ -417,15 +421,17 @@ test "a replaced entry isn't made up, edited or lost, and goes when its word is 
   expect broken == keeping_rule
 }
 
+type Mismatch = other_first_writer | other_headword | misfiled_form | no_entry
+
 test "a replaced entry is an earlier version of its word's, even in rows that another release saved" {
   before = revised_sample()
   expect replaced_entries_fit(State {}, before) and before.has_sound_rows()
   var after = copy before, kept = before.replaced.get("puppy") else never
-  match each(0..4) {
-    0 => kept.entry.first_writer_id = "will"
-    1 => kept.entry.wording.headword = "dog"
-    2 => kept.entry.wording.forms = [Form { text: "pups", spelled: "dogs" }]
-    else => after.terms.remove("puppy")
+  match each(Mismatch.all) {
+    :other_first_writer => kept.entry.first_writer_id = "will"
+    :other_headword => kept.entry.wording.headword = "dog"
+    :misfiled_form => kept.entry.wording.forms = [Form { text: "pups", spelled: "dogs" }]
+    :no_entry => after.terms.remove("puppy")
   }
 
   after.replaced.put("puppy", kept)
@@ -444,17 +450,19 @@ test "only an editor undoes a revision, and that may be the entry's writer" {
   expect if role is :editor | :chief { broken == "" } else { broken.contains("an editor's undo") }
 }
 
+type EntryPart = headword | forms | definition | example | writer | first_writer | editor | date
+
 test "an undo brings back exactly the wording, the credits and the date that were replaced" {
   var back = (revised_sample().replaced.get("puppy") else never).entry
-  match each(0..8) {
-    0 => back.wording.headword = "Puppy"
-    1 => back.wording.forms = forms_of(["puppies"])
-    2 => back.wording.definition = "Young animal."
-    3 => back.wording.example = "See!"
-    4 => back.writer_id = "eve"
-    5 => back.first_writer_id = "eve"
-    6 => back.editor_id = "eve"
-    else => back.accepted = Moment.epoch() + 1h
+  match each(EntryPart.all) {
+    :headword => back.wording.headword = "Puppy"
+    :forms => back.wording.forms = forms_of(["puppies"])
+    :definition => back.wording.definition = "Young animal."
+    :example => back.wording.example = "See!"
+    :writer => back.writer_id = "eve"
+    :first_writer => back.first_writer_id = "eve"
+    :editor => back.editor_id = "eve"
+    :date => back.accepted = Moment.epoch() + 1h
   }
 
   broken = broken_in(revised_sample(), "eve", :editor, db => {
@@ -465,16 +473,18 @@ test "an undo brings back exactly the wording, the credits and the date that wer
   expect broken.contains("an editor's undo")
 }
 
+type UndoingSlip = discards_proposal | can_be_repeated | can_be_redone
+
 test "an undo goes back one step, and leaves the open proposal" {
   var before = revised_sample()
   before.proposals.put("puppy", proposal_by("wren", "small dog", "puppy"))
   expect broken_in(before, "eve", :editor, db => db.bring_back("puppy", "eve")) == ""
   broken = broken_in(before, "eve", :editor, db => {
     db.bring_back("puppy", "eve")
-    match each(0..3) {
-      0 => db.proposals.remove("puppy")
-      1 => db.replaced.put("puppy", before.replaced.get("puppy") else never)
-      else =>
+    match each(UndoingSlip.all) {
+      :discards_proposal => db.proposals.remove("puppy")
+      :can_be_repeated => db.replaced.put("puppy", before.replaced.get("puppy") else never)
+      :can_be_redone =>
         db.replaced.put("puppy", Replaced { entry: before.entry("puppy") else never, version: "2" })
     }
   })
@@ -653,16 +663,24 @@ test "a form stays while an entry needs it, and a circle can't pass through one"
   expect not (entries_lead_down(before, circular) and needed_words_stay(before, circular))
 }
 
+type Unsoundness =
+  | circle
+  | proposed_basic_word
+  | misfiled_word
+  | proposed_form_taken
+  | basic_form_taken
+  | word_left_out_of_uses
+
 test "a start's walk finds each kind of unsound row" {
   var db = sample()
   expect db.has_sound_rows()
-  match each(0..6) {
-    0 => db.terms.put("dog", entry("dog", "big puppy"))
-    1 => db.terms.put("cat", basic("cat"))
-    2 => db.terms.put("the", basic("a"))
-    3 => db.give_forms("cat", ["dog"])
-    4 => db.give_forms("big", ["cat"])
-    else => {
+  match each(Unsoundness.all) {
+    :circle => db.terms.put("dog", entry("dog", "big puppy"))
+    :proposed_basic_word => db.terms.put("cat", basic("cat"))
+    :misfiled_word => db.terms.put("the", basic("a"))
+    :proposed_form_taken => db.give_forms("cat", ["dog"])
+    :basic_form_taken => db.give_forms("big", ["cat"])
+    :word_left_out_of_uses => {
       :accepted(dog) = entry("dog", "big animal") else never
       db.terms.put("dog", :accepted(Entry { ..dog, uses: ["big"] }))
     }
