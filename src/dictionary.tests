@@ -59,3 +59,19 @@ test "the second page starts where the first one ends" {
     expect crew.wren.send(Server.dictionary.browse("", "", Int.max_value())).page == 2
   })
 }
+
+test "a search ignores accents though a definition doesn't, and a number is listed under “#”" {
+  play(() => {
+    crew = gather()
+    for word in ["café", "cat", "12"] { crew.publish(word, "very small") }
+    tab = open_tab("/")
+    tab.type("Look up a word", "cafe")
+    expect tab.texts(css(".headword")) == ["café"]
+    expect tab.texts(css(".alphabet button")) == ["All", "#", "C"]
+    tab.click("#")
+    expect tab.texts(css(".headword")) == ["12"]
+
+    team.propose(crew.wren, "bar", "a small cafe")
+    expect crew.wren.open_tab("/workshop/bar").texts(css(".marked .mark-unknown")) == ["cafe"]
+  })
+}

@@ -1,7 +1,7 @@
 // A word's forms, from the proposal that lists them to the dictionary that shows them.
 import tasks
 import test_tabs { css, open_tab }
-import server/scenarios { TestClient }
+import server/scenarios { TestClient, becomes_true }
 import ./main { play }
 import ./proposals { Typed }
 import ./team { Team, accept, details, gather, propose, read_now, set_forms, sighting, withdraw }
@@ -403,6 +403,24 @@ test "a basic word is withdrawn with its forms, but not if they've changed since
     expect chief.send(Server.words.withdraw(seen)) fails e and e.code == "changed_elsewhere"
     withdraw(chief, "big")
     propose(wren, "bigger", "not small")
+  })
+}
+
+test "the chief editor's Withdraw is stopped once if the word gains a form on their screen" {
+  play(() => {
+    chief = gather().chief
+    tab = chief.open_tab("/words/big")
+    _ = paste(chief, "big = bigger")
+    expect becomes_true(10s, () => tab.is_visible("Forms: bigger"))
+    tab.click("Withdraw this word")
+    tab.click("Withdraw")
+    expect tab.has_text(css("#notices"), "changed") and forms_of(chief, "big") == "bigger"
+
+    tab.click("Withdraw this word")
+    tab.click("Withdraw")
+    for spelled in ["big", "bigger"] {
+      expect open_tab("/words/{spelled}").screen().contains("This word isn't in the dictionary.")
+    }
   })
 }
 

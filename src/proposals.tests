@@ -29,6 +29,25 @@ test "a writer is told why a word can't be proposed" {
   })
 }
 
+test "a definition or an example has up to 300 characters" with test_tabs {
+  (label, other) = each(("Definition", "Example"), ("Example", "Definition"))
+  play(() => {
+    wren = gather().wren
+    (tab, longest) = (wren.open_tab("/propose/cat"), "é".repeat(300))
+    tab.type(other, "animal")
+    tab.type(label, "{longest}é")
+    tab.click("Send to the editors")
+    expect tab.has_text(css(".field-error"), "{label.lower_ascii()} of up to 300 characters.")
+    expect tab.attribute(label, "aria-invalid") == "true"
+    expect wren.send(Server.proposals.open("cat")) is none
+
+    tab.type(label, longest)
+    tab.click("Send to the editors")
+    saved = details(wren, "cat").typed
+    expect longest == if label == "Definition" { saved.definition[..] } else { saved.example[..] }
+  })
+}
+
 test "only its writer rewords a proposal, and not from a stale screen or into another word" {
   play(() => {
     Team { wren, chief, .. } = gather()
@@ -106,6 +125,21 @@ test "an entry is proposed, returned, edited and accepted" with test_tabs {
     expect eve.screen().contains("“cat” is published.")
     eve.click("Read its entry")
     expect eve.texts(css(".full-entry p")) == ["a small animal", "My cat sleeps."]
+  })
+}
+
+test "an edit that's canceled changes nothing, and isn't there the next time" with test_tabs {
+  play(() => {
+    wren = gather().wren
+    team.propose(wren, "cat", "a small animal")
+    tab = wren.open_tab("/workshop/cat")
+    tab.click("Edit")
+    tab.type("Definition", "a big animal")
+    tab.click("Cancel")
+    expect tab.texts(css(".marked")) == ["a small animal"]
+    tab.click("Edit")
+    expect tab.value("Definition") == "a small animal"
+    expect tab.texts(css(".deed")) == ["wren proposed"]
   })
 }
 

@@ -1,5 +1,5 @@
 import test_tabs { css }
-import server/scenarios { becomes_true }
+import server/scenarios { TestClient, becomes_true, wait }
 import ./account { joined, signed_in }
 import ./main { play }
 import ./proposals
@@ -79,5 +79,71 @@ test "the chief editor makes a wanted word basic, which readies its proposal" {
     tab.click("Make wild basic")
     tab.click("Make it basic")
     expect tab.texts(css("td .badge")) == ["Ready"] and not tab.is_visible("Wanted words")
+  })
+}
+
+test "twelve wanted words are shown, the most wanted first and the rest in alphabetical order" {
+  play(() => {
+    wren = gather().wren
+    propose(wren, "ant", "m l k j i h g f e d c b z")
+    propose(wren, "bee", "z")
+    expect wren.open_tab("/workshop").texts(css(".wanted h3")).join(" ")
+      == "z b c d e f g h i j k l"
+  })
+}
+
+test "a search narrows the list, and leaves the counts above it alone" {
+  play(() => {
+    Team { wren, eve, .. } = gather()
+    propose(wren, "cat", "a small animal")
+    propose(wren, "fox", "a wild animal")
+    propose(wren, "huge", "very big")
+    tab = eve.open_tab("/workshop")
+    tab.type("Search proposals", "animal")
+    wait(1s)
+    expect tab.texts(css("td .headword")) == ["cat", "fox"]
+    expect tab.texts(css(".stats dt"))[..3]
+      == ["Ready", "Proposals with pending words", "Proposals with unknown words"]
+    expect tab.texts(css(".stats dd")) == ["2", "0", "1", "0", "0", "0"]
+  })
+}
+
+test "the filter offers “Changes nothing” even while the counts leave it out" {
+  play(() => {
+    tab = busy_team().eve.open_tab("/workshop")
+    expect not tab.texts(css(".stats dt")).has("Changes nothing")
+    tab.click("Filter by Status")
+    expect tab.texts(css("[popover] label")) == [
+      "Ready 2", "Proposals with pending words 1", "Proposals with unknown words 1", "Circular 4",
+      "Drops a needed form 0", "Changes nothing 0", "Returned 1",
+    ]
+  })
+}
+
+fn expect_dog_marked(viewer: TestClient, label: Str) {
+  tab = viewer.open_tab("/workshop")
+  expect tab.texts(css("tr:has(a[href='/workshop/dog']) .badge")) == [label]
+  tab.visit("/workshop/dog")
+  expect tab.texts(css(".badge")) == [label]
+}
+
+test "the list and a proposal's screen both mark it with its worst problem" {
+  play(() => {
+    crew = gather()
+    Team { wren, eve, .. } = crew
+    crew.publish("dog", "a big animal", "dogs")
+    crew.publish("puppy", "young dogs")
+    propose(wren, "cat", "a small animal")
+
+    propose(wren, "dog", "a wild puppy cat")
+    expect_dog_marked(eve, "Drops a needed form")
+    team.set_forms(wren, "dog", "dogs")
+    expect_dog_marked(eve, "Circular")
+    team.reword(wren, "dog", "a wild cat")
+    expect_dog_marked(eve, "Unknown words")
+    team.reword(wren, "dog", "a cat")
+    expect_dog_marked(eve, "Pending words")
+    eve.send(Server.proposals.send_back(team.read_now(eve, "dog"), "No."))
+    expect_dog_marked(eve, "Returned")
   })
 }
