@@ -1,26 +1,16 @@
 // Checks a definition for the team: marks its words, and spells out its circles.
 import server/backend { User }
+import ../share/faults { Faults }
 import ../share/usage { Usage }
 import ./forms
 import ./graph { Graph }
 import ./marks { Mark, Marked, Sense }
-import ./rows { Form, Proposal, lists }
+import ./rows { Form, lists }
 import ./spelling
 import ./state { State, Teammate }
 
-// What stands between a definition and the dictionary. It's `letterless` if it has no words, or if
-// its headword or one of its forms has no letter or digit.
-pub type Standing =
-  | ready
-  | waiting
-  | unknown_words
-  | circular
-  | drops_form
-  | unchanged
-  | returned
-  | letterless
-
-// `forms`, `pending` and `unknown` have each such spelling once.
+// The check of a definition, which may not be saved yet. It's ready if it has no `faults`. `forms`,
+// `pending` and `unknown` have each such spelling once.
 pub data Check {
   pieces: List<Marked>,
   forms: List<Usage>,
@@ -28,7 +18,7 @@ pub data Check {
   unknown: List<Text>,
   circles: List<List<Usage>>,
   dropped: List<NeededForm>,
-  standing: Standing,
+  faults: Faults,
 }
 
 pub data NeededForm { key form: Text, needed_by: List<Text> }
@@ -40,15 +30,15 @@ pub data Subject { word: Text, forms: List<Form> }
 // Checks `definition` as if it took the place of any that the subject has now.
 pub fn check_definition(db: State, viewer: Teammate, subject: Subject, definition: Str) -> Check {
   // It's never shown as ready while one of its words is neither basic nor accepted.
-  claim if result.standing is :ready {
+  claim if result.faults.is_empty() {
     every used in spelling.words_in(definition) { db.is_defined(used) }
   }
 
   // Nor if it has no words.
-  claim if result.standing is :ready { not spelling.words_in(definition).is_empty() }
+  claim if result.faults.is_empty() { not spelling.words_in(definition).is_empty() }
 
   // Nor while it drops a form that an entry needs.
-  claim if result.standing is :ready { db.keeps_needed_forms(subject.word, subject.forms) }
+  claim if result.faults.is_empty() { db.keeps_needed_forms(subject.word, subject.forms) }
 
   uses = spelling.words_in(definition)
   circles = circles_from(db, viewer, subject, uses)
@@ -66,13 +56,23 @@ pub fn check_definition(db: State, viewer: Teammate, subject: Subject, definitio
     forms: forms_used,
     pending,
     unknown,
-    standing: standing_of(
+    faults: faults_of(
       uses.map(used => sense_in(db, viewer, subject, used).mark),
       is_circular: not circles.is_empty(),
       drops_form: not dropped.is_empty(),
     ),
     circles,
     dropped: dropped.map(form => NeededForm { form, needed_by: db.entries_using([form]) }),
+  }
+}
+
+pub fn faults_of(word_marks: [Mark], is_circular: Bool, drops_form: Bool) -> Faults {
+  Faults {
+    drops_form,
+    has_no_words: word_marks.is_empty(),
+    is_circular,
+    has_unknown_words: word_marks.has(:unknown),
+    has_pending_words: word_marks.has(:pending),
   }
 }
 
@@ -96,23 +96,6 @@ fn sense_in(db: State, viewer: Teammate, subject: Subject, used: Str) -> Sense {
   } else {
     Sense { mark: :unknown, word: used }
   }
-}
-
-// The worst problem decides.
-pub fn standing_of(word_marks: [Mark], is_circular: Bool, drops_form: Bool) -> Standing {
-  if drops_form { return :drops_form }
-  if word_marks.is_empty() { return :letterless }
-  if is_circular { return :circular }
-  if word_marks.has(:unknown) { return :unknown_words }
-  if word_marks.has(:pending) { :waiting } else { :ready }
-}
-
-// What holds a proposal up, however sound its definition is. Only an undo can leave one that's the
-// same as its entry, and only an earlier release one that's letterless.
-pub fn hold_on(db: State, word: Str, proposal: Proposal) -> Standing? {
-  if proposal.return_note is not none { return Standing.returned }
-  if db.why_letterless(word, proposal.wording.forms) is not none { return Standing.letterless }
-  if db.entry(word)?.wording == proposal.wording { Standing.unchanged } else { none }
 }
 
 // ## Following spellings to definitions
@@ -141,6 +124,7 @@ fn destination_in(db: State, viewer: Teammate, subject: Subject, used: Str) -> T
   if sense.word == subject.word { subject.word } else { destination(db, used, sense) }
 }
 
+// Spells out one definition's circles. The workshop's list has `find_circular` in place of this.
 fn circles_from(db: State, viewer: Teammate, subject: Subject, uses: [Text]) -> List<List<Usage>> {
   var written = Graph()
   definitions = graph.reachable([subject.word], place => {

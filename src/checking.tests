@@ -39,7 +39,7 @@ test "a word in fancy letters is unknown, and keeps its definition from being ac
     tab = typing(crew, "hound", "a ⓑⓘⓖ 🅳🅾🅶")
     expect tab.texts(css(".marked .mark-unknown")) == ["ⓑⓘⓖ", "🅳🅾🅶"]
     expect crew.publish("hound", "a ⓑⓘⓖ 🅳🅾🅶") fails e and e.message.ends_with(": ⓑⓘⓖ, 🅳🅾🅶.")
-    expect team.details(crew.eve, "hound").check.standing is :unknown_words
+    expect team.details(crew.eve, "hound").standing is :unknown_words
   })
 }
 

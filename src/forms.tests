@@ -325,7 +325,7 @@ test "a paste gives a basic word forms, which stay while an entry needs them" {
     expect open_tab("/words/kitten").texts(css(".ground a")) == ["be", "one", "young"]
     expect not open_tab("/basic").texts(css("dd a")).has("is")
     propose(crew.wren, "cub", "one am young")
-    expect details(crew.wren, "cub").check.standing is :ready
+    expect details(crew.wren, "cub").standing is :ready
 
     tab = crew.chief.open_tab("/words/be")
     expect tab.is_visible("Forms: am, is, are") and tab.texts(css("aside li")) == ["kitten"]

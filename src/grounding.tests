@@ -54,7 +54,7 @@ fn Trial.accept(edit self, edit tx: Tx, word: Str) {
 
   subject = checking.Subject { word, forms: seen.value.wording.forms }
   shown = checking.check_definition(@db, teammate(tx.user_id, tx.role), subject, definition)
-  expect (shown.standing is :ready) == is_allowed
+  expect shown.faults.is_empty() == is_allowed
   expect (changed.accept(edit tx, seen) fails _) != is_allowed
   if is_allowed and @model.get(word) is some(revised) { @before_revision[word] = revised }
   if is_allowed { (@db, @model) = (changed, wanted) }

@@ -1,6 +1,7 @@
 // A headword, a form or a basic word needs a letter or a digit.
 import test_tabs { css, open_tab }
 import server/scenarios
+import ../share/faults { Faults }
 import ./checking
 import ./main { play }
 import ./proposals { Typed }
@@ -27,9 +28,10 @@ test "a lone accent in a definition is an unknown word, and a definition with no
   play(() => {
     wren = gather().wren
     propose(wren, "dog", "a big {accent}")
-    check = details(wren, "dog").check
-    expect check.unknown == [accent] and check.standing is :unknown_words
-    expect wren.send(Server.checking.preview("cat", "", "...", "")).check.standing is not :ready
+    dog = details(wren, "dog")
+    expect dog.check.unknown == [accent] and dog.standing is :unknown_words
+    expect wren.send(Server.checking.preview("cat", "", "...", "")).check.faults
+      == Faults { has_no_words: true }
   })
 }
 

@@ -1,8 +1,8 @@
 // A slow, plain model of the whole workshop, written from NOTES.md. It saves no depths or versions,
 // and calls none of the server's code. walk.tests compares the server with it.
-import ./checking { Standing }
 import ./roles { Role }
 import ./rows { Happening, Headword, Note, Wording }
+import ./standings { Standing }
 
 // Any of these may be a headword or a form.
 pub type Word = ant | ants | bee | bees | cow | cows | doe | elk | fox

@@ -1,10 +1,11 @@
 // What the page calls to read one proposal, and to act on it.
 import calls { Edit, Seen }
 import server/backend { Tx, User }
-import ./checking { Check, Standing, Subject }
+import ./checking { Check, Subject }
 import ./forms
 import ./rows { Definition, Example, Headword, Note, Wording }
 import ./spelling
+import ./standings { Standing, standing_of }
 import ./state { Reading, State }
 
 // A wording as it's typed, with commas between its forms.
@@ -18,8 +19,8 @@ pub fn Typed.new(wording: Wording) -> Typed {
 pub data Details {
   reading: Reading,
   typed: Typed,
-  check: Check,
-  standing: Standing,
+  check: Check,         // Of its definition, which may be faultless though it's returned.
+  standing: Standing,   // Of the whole proposal. Go by this for whether it can be accepted.
   published: Wording?,  // What it would replace, if it's a revision.
   writer: Text,
   changed: Moment,
@@ -40,7 +41,7 @@ export query open(user: User, db: State, word: Text) -> Details? {
   Details {
     reading: db.reading(viewer, key, proposal),
     typed: Typed(proposal.wording),
-    standing: checking.hold_on(db, key, proposal) else check.standing,
+    standing: standing_of(db, key, proposal, check.faults),
     check,
     published: revised?.wording,
     writer: db.name_of(proposal.writer_id),

@@ -1,6 +1,7 @@
 // These tests break each rule on purpose. The mutations never do, so nothing else would notice if
 // a rule were weakened or removed.
-import ./checking
+import ../share/faults { Faults }
+import ./standings { standing_of }
 
 fn wording(headword: Str, definition: Str) -> Wording {
   Wording { headword, definition, example: "Look!" }
@@ -591,7 +592,7 @@ test "a lone accent that an earlier release saved isn't published by Accept or b
   viewer = teammate("eve", eve.role)
   for word in ["cat", "\u{302}"] {
     proposal = db.proposals.get(word) else never
-    expect checking.hold_on(db, word, proposal) is some(:letterless)
+    expect standing_of(db, word, proposal, Faults {}) is :letterless
     seen = Seen.of(db.reading(viewer, word, proposal))
     expect db.accept(edit eve, seen) fails e and e.message.contains("has no letter or digit")
   }
@@ -602,6 +603,12 @@ test "a lone accent that an earlier release saved isn't published by Accept or b
   // That's no reason to refuse the undo if the entry still has that form.
   db.give_forms("puppy", ["\u{303}"])
   db.undo(edit eve, undoing)
+}
+
+test "a definition with no words has a standing of its own, and a return outranks that" {
+  (sent, faults) = (proposal_by("wren", "..."), Faults { has_no_words: true })
+  expect standing_of(sample(), "cat", sent, faults) is :wordless
+  expect standing_of(sample(), "cat", Proposal { ..sent, return_note: "No." }, faults) is :returned
 }
 
 test "a form is filed under its own spelling" {

@@ -12,11 +12,11 @@ import ./people { invited }
 import ./proposals { Typed }
 import ./roles { Role }
 import ./rows { Form, Forms, Headword, Wording }
+import ./standings { Standing }
 import ./state { Reading, Sighting, Undo }
 import ./vocabulary
 import ./words
 import ./workshop
-import ./checking { Standing }
 
 with scenarios
 
@@ -306,7 +306,7 @@ fn Walk.compare_workshop(edit self, person: Person, word: Word) {
   if shown is some(details) and details.return_note is none {
     standing = @model.standing(word)
     expect details.standing == standing
-    expect details.check.standing == if standing is :unchanged { :ready } else { standing }
+    expect details.check.faults.is_empty() == (standing is :ready | :unchanged)
   }
 
   lines = client.send(Server.history.of_word(word.name)).reversed()
@@ -361,9 +361,9 @@ test "the server agrees with the model on a walk that's long enough to reach eve
     expect reached.has("basic word made a form") and reached.has("form needed")
     expect reached.has("unsound undo") and reached.has("accept over a changed entry")
 
-    // No proposal that's made today is letterless.
+    // No proposal that's made today is letterless or wordless.
     for standing in Standing.all {
-      expect reached.has(standing.name) == (standing is not :letterless)
+      expect reached.has(standing.name) == (standing is not (:letterless | :wordless))
     }
   })
 }

@@ -1,11 +1,12 @@
 // All the open proposals, and the words that they're missing.
 import fields
 import server/backend { User }
-import ./checking { Standing }
+import ./checking
 import ./graph { Graph }
 import ./marks { Marked }
 import ./rows { Proposal }
 import ./spelling
+import ./standings { Standing, standing_of }
 import ./state { State, Teammate }
 
 pub data Summary {
@@ -44,12 +45,13 @@ export query overview(user: User, db: State) -> Overview {
   for word, proposal in proposals {
     pieces =
       marks.apply(proposal.wording.definition, used => checking.saved_sense(db, viewer, used))
-    standing = checking.hold_on(db, word, proposal) else checking.standing_of(
+    faults = checking.faults_of(
       pieces.filter_map(piece => piece.mark),
       is_circular: circular.has(word),
       drops_form: not db.needed_forms_dropped(word, proposal.wording.forms).is_empty(),
     )
 
+    standing = standing_of(db, word, proposal, faults)
     found.definitions[word] = pieces
     found.summaries.push(Summary {
       word,
@@ -66,8 +68,12 @@ export query overview(user: User, db: State) -> Overview {
   found
 }
 
-// Returns the words whose proposals lead into a circle. The graph has an entry's published wording,
-// so a revision of it also makes a circle if it leads back to that.
+// Returns the words whose proposals lead into a circle. `checking.circles_from` would say the same,
+// but it builds a graph for each definition, which takes seconds for a long list. This builds one
+// for them all, and spells nothing out. walk.tests holds both to the same model.
+//
+// The graph has an entry's published wording, so a revision of it also makes a circle if it leads
+// back to that.
 fn find_circular(db: State, viewer: Teammate, proposals: Map<Text, Proposal>) -> Set<Text> {
   var proposed = Graph(), starts = proposals.keys()
   for word, proposal in proposals {

@@ -116,7 +116,7 @@ def use(chief, wren):
     assert "would make a circle" in refusal["message"]
     wren.call("proposals/discard", seen=wren.reading("entry0"))
     wren.propose("entry0", ["basic0"], listed=[])
-    assert chief.timed("proposals/open", word="entry0")["check"]["standing"] == "drops_form"
+    assert chief.timed("proposals/open", word="entry0")["standing"] == "drops_form"
     wren.call("proposals/discard", seen=wren.reading("entry0"))
     for word, uses in [("root", ["basic0"]), ("entry0", ["root"])]:
         wren.propose(word, uses)

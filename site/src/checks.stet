@@ -1,30 +1,8 @@
 // How the check of a definition is shown to the team.
 import icons { Icon }
 import ../../share/usage { Usage }
-import ../../src/checking { Check, Standing }
+import ../../src/checking { Check }
 import ../../src/marks { Mark, Marked }
-
-pub table label_of(standing: Standing) -> Str {
-  :ready         => "Ready"
-  :waiting       => "Pending words"
-  :unknown_words => "Unknown words"
-  :circular      => "Circular"
-  :drops_form    => "Drops a needed form"
-  :unchanged     => "Changes nothing"
-  :returned      => "Returned"
-  :letterless    => "A spelling has no letter"
-}
-
-table tone_of(standing: Standing) -> Literal {
-  :ready                 => "success"
-  :waiting or :unchanged => "warning"
-  :unknown_words or :circular or :drops_form or :letterless => "danger"
-  :returned              => "primary"
-}
-
-pub view StandingBadge(standing: Standing) {
-  <span class="badge {tone_of(standing)}">{label_of(standing)}</span>
-}
 
 pub view MarkedText(pieces: [Marked]) {
   <p class="definition marked">
@@ -99,7 +77,7 @@ pub view Findings(check: Check) {
         </p>
       </li>
     }
-    if check.standing is :ready {
+    if check.faults.is_empty() {
       <li>
         <Icon name={icons.circle_check} class="success"/>
         <p>"Every word leads back to the basic vocabulary."</p>

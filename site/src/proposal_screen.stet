@@ -10,8 +10,9 @@ import ../../src/proposals { Details, Typed }
 import ../../src/state { Reading }
 import ../../src/words { PublishedWord }
 import ./articles
+import ./badges { StandingBadge }
 import ./changes { Changes }
-import ./checks { Findings, Legend, MarkedText, StandingBadge }
+import ./checks { Findings, Legend, MarkedText }
 import ./history_panel { HistoryPanel }
 import ./layout { Shell }
 import ./propose_screen { WordingFields }

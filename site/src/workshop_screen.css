@@ -1,6 +1,6 @@
 .headword { font-size: 1.15rem }
 
-/* All seven counts fit in one row of a wide screen. */
+/* The counts are narrow, so that a wide screen has them in one row. */
 .stats { grid-template-columns: repeat(auto-fit, minmax(7.5rem, 1fr)) }
 
 /* The counts stay in line when a label wraps. */

@@ -4,11 +4,12 @@ import extra/data_table { FilterOption }
 import widgets/dialog
 import widgets/tabs
 import ../../src/account
-import ../../src/checking { Standing }
 import ../../src/marks { Marked }
+import ../../src/standings { Standing }
 import ../../src/vocabulary
 import ../../src/workshop { Summary, Wanted }
-import ./checks { Legend, MarkedText, StandingBadge, WorkshopLinks }
+import ./badges { StandingBadge }
+import ./checks { Legend, MarkedText, WorkshopLinks }
 import ./layout { Field, Shell }
 
 table Pile | label: Str          | when_empty: Str {
@@ -27,7 +28,22 @@ table is_in(pile: Pile, summary: Summary) -> Bool {
 table count_label(standing: Standing) -> Str {
   :waiting       => "Proposals with pending words"
   :unknown_words => "Proposals with unknown words"
-  else           => checks.label_of(standing)
+  else           => badges.label_of(standing)
+}
+
+type Place = counts | filter
+
+// Whether a standing is listed there while no proposal has it. These few are too rare for that.
+table keeps_its_place(standing: Standing, place: Place) -> Bool {
+  :letterless or :wordless | _       => false
+  :unchanged               | :counts => false
+  _                        | _       => true
+}
+
+fn standings_in(place: Place, summaries: [Summary]) -> List<Standing> {
+  Standing.all.filter(
+    standing => keeps_its_place(standing, place) or summaries.any(it => it.standing == standing)
+  )
 }
 
 view WorkshopScreen(edit pile: Pile = :everyone) at "/workshop" in Shell {
@@ -51,14 +67,10 @@ view WorkshopScreen(edit pile: Pile = :everyone) at "/workshop" in Shell {
     </p>
   }
   <dl class="stats wide-only">
-    for standing in Standing.all key standing {
-      count = @overview.summaries.count(it => it.standing == standing)
-
-      // These are too rare to keep a place for.
-      if standing is :unchanged | :letterless and count == 0 { continue }
+    for standing in standings_in(:counts, @overview.summaries) key standing {
       <div>
         <dt>{count_label(standing)}</dt>
-        <dd>{count}</dd>
+        <dd>{@overview.summaries.count(it => it.standing == standing)}</dd>
       </div>
     }
   </dl>
@@ -88,8 +100,7 @@ view WorkshopScreen(edit pile: Pile = :everyone) at "/workshop" in Shell {
 }
 
 view ProposalTable(summaries: List<Summary>, definitions: Map<Text, List<Marked>>, empty: Str) {
-  live standings = Standing.all
-    .filter(it => it is not :letterless or summaries.any(summary => summary.standing == it))
+  live standings = standings_in(:filter, summaries)
     .map(it => FilterOption { value: it.name, label: count_label(it) })
   live columns = [
     data_table.column("headword", "Word"),
