@@ -1,4 +1,4 @@
-// The changes that writers make to the workshop.
+// Opening, rewording and discarding a proposal.
 part of state
 
 // Opens a proposal, and returns its word. If that already has an entry, this is a revision of it.
@@ -53,47 +53,8 @@ pub fn State.reword(edit self, edit tx: Tx, word: Str, wording: Wording) {
   })
 }
 
-// A proposal as someone read it. The page sends this back with their decision. `edition` is that
-// of the word's entry, and only stops an acceptance.
-pub data Reading { word: Text, wording: Wording, version: Text, edition: Int }
-
-pub fn State.reading(self, _viewer: Teammate, word: Str, proposal: Proposal) -> Reading {
-  Reading { word, wording: proposal.wording, version: proposal.version, edition: @edition(word) }
-}
-
-// How often the word's entry has changed. History only grows, so this never comes back to an
-// earlier value, even if the entry does.
-fn State.edition(self, word: Str) -> Int {
-  lines = @history.all().under(word).values()
-  lines.count(line => line.happening is :accepted | :undone | :withdrawn)
-}
-
-// Returns the proposal that the caller read, unless it has changed since.
-fn State.proposal_as_read(self, action: ProposalAction, tx: Tx, seen: Seen<Reading>) -> Proposal {
-  proposal = @proposal_to(action, tx, seen.value.word)
-  seen.check_unchanged(
-    Reading { ..seen.value, wording: proposal.wording, version: proposal.version },
-    message: "This proposal has changed since you read it. Please read it again.",
-  )
-
-  proposal
-}
-
-pub fn State.discard(edit self, edit tx: Tx, seen: Seen<Reading>) {
-  _ = @proposal_as_read(:discard, tx, seen)
+pub fn State.discard(edit self, edit tx: Tx, seen: Seen<ProposalVersion>) {
+  _ = @proposal_as_read(:discard, tx, seen.value)
   @proposals.remove(seen.value.word)
   _ = @record(edit tx, seen.value.word, :discarded)
-}
-
-pub fn State.comment(edit self, edit tx: Tx, word: Str, note: Note) {
-  permit(tx.role, :see_workshop)
-  if @history.count_under(word) == 0 { fail calls.not_found("Nobody has proposed this word yet.") }
-  _ = @record(edit tx, word, :commented(note))
-}
-
-// Adds a line to a word's history, and returns its id.
-fn State.record(edit self, edit tx: Tx, word: Str, take happening: Happening) -> Text {
-  id = tx.new_id()
-  @history.insert((word, id), Event { happening, person_id: tx.user_id, at: tx.now })
-  id
 }

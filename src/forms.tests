@@ -4,7 +4,9 @@ import test_tabs { css, open_tab }
 import server/scenarios { TestClient, becomes_true }
 import ./main { play }
 import ./proposals { Typed }
-import ./team { Team, accept, details, gather, propose, read_now, set_forms, sighting, withdraw }
+import ./team {
+  Team, accept, details, gather, propose, read_now, set_forms, sighting, version_now, withdraw,
+}
 import ./vocabulary
 import ./words
 import ./workshop
@@ -114,7 +116,7 @@ test "a proposal holds its forms until it's discarded" {
     tab.type("Words to add", "Leaves tree")
     tab.click("Add words")
     expect tab.is_visible("Added 1 word. Skipped those that belong to another word: leaves (leaf).")
-    wren.send(Server.proposals.discard(read_now(wren, "leaf")))
+    wren.send(Server.proposals.discard(version_now(wren, "leaf")))
     propose(wren, "leave", "one", "leaves")
   })
 }

@@ -43,16 +43,17 @@ fn Trial.reading(self, word: Str) -> Seen<Reading>? {
 
 fn Trial.accept(edit self, edit tx: Tx, word: Str) {
   seen = @reading(word) else return
-  definition = seen.value.wording.definition
+  wording = seen.value.proposal.wording
+  definition = wording.definition
   var wanted = copy @model, changed = copy @db
   wanted[word] = Meaning {
     uses: definition.words().list().map(used => Text(used)),
-    has_plural: not seen.value.wording.forms.is_empty(),
+    has_plural: not wording.forms.is_empty(),
   }
 
   is_allowed = model_is_sound(wanted)
 
-  subject = checking.Subject { word, forms: seen.value.wording.forms }
+  subject = checking.Subject { word, forms: wording.forms }
   shown = checking.check_definition(@db, teammate(tx.user_id, tx.role), subject, definition)
   expect shown.faults.is_empty() == is_allowed
   expect (changed.accept(edit tx, seen) fails _) != is_allowed
@@ -89,7 +90,10 @@ test "a change is shown as ready, and allowed, just when the dictionary stays so
   for step in steps {
     match step {
       :define(word, has_plural, first, second) => {
-        if trial.reading(word.name) is some(seen) { trial.db.discard(edit writer, seen) }
+        if trial.reading(word.name) is some(seen) {
+          trial.db.discard(edit writer, Seen.of(seen.value.proposal))
+        }
+
         definition: Text = "{spelled(first)} {spelled(second)}"
         example: Text = "Example {trial.db.history.size()}"
         plural = spelled(:plural(word))

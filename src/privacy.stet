@@ -9,7 +9,7 @@ import ./history
 import ./proposals { Typed }
 import ./roles { Role }
 import ./rows { Headword, Note }
-import ./state { Reading, Sighting, State, Undo }
+import ./state { ProposalVersion, Reading, Sighting, State, Undo }
 import ./vocabulary { WordList }
 import ./words
 import ./workshop
@@ -96,8 +96,8 @@ pub type Mutation =
   | propose(Typed)
   | reword(word: Text, change: Edit<Typed>)
   | accept(Seen<Reading>)
-  | send_back(Seen<Reading>, Note)
-  | discard(Seen<Reading>)
+  | send_back(Seen<ProposalVersion>, Note)
+  | discard(Seen<ProposalVersion>)
   | comment(word: Text, note: Note)
 
 // A reader is always refused, and in the same words whatever the workshop holds.

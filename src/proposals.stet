@@ -6,7 +6,7 @@ import ./forms
 import ./rows { Definition, Example, Headword, Note, Wording }
 import ./spelling
 import ./standings { Standing, standing_of }
-import ./state { Reading, State }
+import ./state { ProposalVersion, Reading, State }
 
 // A wording as it's typed, with commas between its forms.
 pub data Typed { headword: Headword, definition: Definition, example: Example, forms: Text = "" }
@@ -78,7 +78,7 @@ export mutation reword(edit db: State, edit tx: Tx, word: Text, change: Edit<Typ
   Typed(wording)
 }
 
-export mutation discard(edit db: State, edit tx: Tx, seen: Seen<Reading>) {
+export mutation discard(edit db: State, edit tx: Tx, seen: Seen<ProposalVersion>) {
   db.discard(edit tx, seen)
 }
 
@@ -86,7 +86,7 @@ export mutation accept(edit db: State, edit tx: Tx, seen: Seen<Reading>) {
   db.accept(edit tx, seen)
 }
 
-export mutation send_back(edit db: State, edit tx: Tx, seen: Seen<Reading>, note: Note) {
+export mutation send_back(edit db: State, edit tx: Tx, seen: Seen<ProposalVersion>, note: Note) {
   db.send_back(edit tx, seen, note)
 }
 

@@ -2,7 +2,7 @@ import test_tabs { css }
 import server/scenarios { anonymous, wait }
 import ./account { joined }
 import ./main { play }
-import ./team { Team, details, gather, read_now, wording }
+import ./team { Team, details, gather, read_now, wording, version_now }
 
 with scenarios
 
@@ -11,8 +11,8 @@ test "a proposal is tidied, and filed under its spelling" {
     Team { wren, eve, .. } = gather()
     expect wren.send(Server.proposals.propose(wording(" Cat ", "a  small\nanimal"))) == "cat"
     shown = details(eve, "CAT")
-    expect shown.reading.wording.headword == "Cat" and shown.writer == "wren"
-    expect shown.reading.wording.definition == "a small animal"
+    expect shown.reading.proposal.wording.headword == "Cat" and shown.writer == "wren"
+    expect shown.reading.proposal.wording.definition == "a small animal"
   })
 }
 
@@ -62,7 +62,7 @@ test "only its writer rewords a proposal, and not from a stale screen or into an
     team.reword(wren, "cat", "a small animal")
     expect wren.send(Server.proposals.reword("cat", Edit.of(first, wording("cat", "big")))) fails e
       and e.code == "changed_elsewhere"
-    expect details(wren, "cat").reading.wording.definition == "a small animal"
+    expect details(wren, "cat").reading.proposal.wording.definition == "a small animal"
   })
 }
 
@@ -71,14 +71,14 @@ test "a proposal is discarded by its writer or an editor, as they last saw it" {
     Team { wren, eve, chief } = gather()
     team.propose(eve, "dog", "animal")
     team.propose(wren, "cat", "animal")
-    dog = read_now(wren, "dog")
+    dog = version_now(wren, "dog")
     expect not details(wren, "dog").may_discard and details(chief, "dog").may_discard
     expect wren.send(Server.proposals.discard(dog)) fails e and e.kind is :forbidden
     team.reword(eve, "dog", "a big animal")
     expect chief.send(Server.proposals.discard(dog)) fails e and e.code == "changed_elsewhere"
 
-    chief.send(Server.proposals.discard(read_now(chief, "dog")))
-    wren.send(Server.proposals.discard(read_now(wren, "cat")))
+    chief.send(Server.proposals.discard(version_now(chief, "dog")))
+    wren.send(Server.proposals.discard(version_now(wren, "cat")))
     for word in ["cat", "dog"] { expect wren.send(Server.proposals.open(word)) is none }
   })
 }

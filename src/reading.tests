@@ -7,7 +7,7 @@ import ./main { play }
 import ./people { invited }
 import ./proposals { Typed }
 import ./rows { Wording }
-import ./team { Team, details, gather, published, read_now, undo, withdraw }
+import ./team { Team, details, gather, published, read_now, undo, version_now, withdraw }
 import ./words
 
 with scenarios, test_tabs
@@ -29,12 +29,12 @@ test "wording that changed after it was read isn't accepted or returned, even if
   play(() => {
     Team { wren, eve, .. } = gather()
     team.propose(wren, "cat", "a small animal")
-    seen = read_now(eve, "cat")
+    (seen, version) = (read_now(eve, "cat"), version_now(eve, "cat"))
     for definition in ["a big animal", "a small animal"] {
       team.reword(wren, "cat", definition)
       expect eve.send(Server.proposals.accept(seen)) fails e
         and e.message.contains("since you read it")
-      expect eve.send(Server.proposals.send_back(seen, "No.")) fails e
+      expect eve.send(Server.proposals.send_back(version, "No.")) fails e
         and e.code == "changed_elsewhere"
     }
   })
@@ -83,7 +83,7 @@ test "a proposal isn't accepted that has taken the place of the one that was rea
     Team { wren, eve, .. } = gather()
     team.propose(wren, "cat", "a small animal")
     tab = eve.open_tab("/workshop/cat")
-    wren.send(Server.proposals.discard(read_now(wren, "cat")))
+    wren.send(Server.proposals.discard(version_now(wren, "cat")))
     wait(2s)
     team.propose(wren, "cat", "a big animal")
     expect_rereading(tab, "a big animal")
@@ -95,7 +95,7 @@ test "an editor has to read a proposal that has taken the place of their own" {
     Team { wren, eve, chief } = gather()
     team.propose(eve, "cat", "a small animal")
     tab = eve.open_tab("/workshop/cat")
-    chief.send(Server.proposals.discard(read_now(chief, "cat")))
+    chief.send(Server.proposals.discard(version_now(chief, "cat")))
     team.propose(wren, "cat", "a big animal")
     expect_rereading(tab, "a big animal")
   })
@@ -133,7 +133,7 @@ test "wording isn't accepted that changed after the editor read it as a returned
   play(() => {
     crew = gather()
     team.propose(crew.wren, "cat", "a small animal")
-    crew.chief.send(Server.proposals.send_back(read_now(crew.chief, "cat"), "No."))
+    crew.chief.send(Server.proposals.send_back(version_now(crew.chief, "cat"), "No."))
     tab = crew.eve.open_tab("/workshop/cat")
     team.reword(crew.wren, "cat", "a big animal")
     expect_rereading(tab, "a big animal")
@@ -174,7 +174,7 @@ test "a writer's Discard is stopped once if their proposal has changed on their 
     first.click("Discard")
     first.click("Discard it")
     expect first.has_text(css("#notices"), "changed")
-    expect details(wren, "cat").reading.wording.definition == "a big animal"
+    expect details(wren, "cat").reading.proposal.wording.definition == "a big animal"
     first.click("Discard")
     first.click("Discard it")
     expect wren.send(Server.proposals.open("cat")) is none
@@ -226,8 +226,7 @@ test "a revision isn't accepted over an undo until it has been read again" {
     expect crew.chief.send(Server.proposals.accept(seen)) fails e
       and e.message.contains("entry has changed")
     expect published("dog") == dog_as("a big animal", "Look at the dog.")
-    now = details(crew.chief, "dog").reading
-    expect (now.wording, now.version) == (seen.value.wording, seen.value.version)
+    expect details(crew.chief, "dog").reading.proposal == seen.value.proposal
 
     read_changed_entry(tab)
     expect tab.texts(css(".changes dt")) == ["Definition", "Example"]
@@ -257,7 +256,7 @@ test "an editor reads it again even if the entry and the proposal have both come
     (crew, will) = with_wills_revision()
     (tab, revision) = (crew.chief.open_tab("/workshop/dog"), details(will, "dog").typed)
     tab.click("← All proposals")
-    will.send(Server.proposals.discard(read_now(will, "dog")))
+    will.send(Server.proposals.discard(version_now(will, "dog")))
     undo(crew.eve, "dog")
     crew.publish("dog", "a small animal")
     _ = will.send(Server.proposals.propose(revision))
@@ -307,7 +306,7 @@ test "a comment doesn't stop Accept, and nor does an undo of a word that the ent
 test "an undo or a withdrawal doesn't stop a return, or its writer's Discard" {
   play(() => {
     (crew, will) = with_wills_revision()
-    (tab, seen) = (will.open_tab("/workshop/dog"), read_now(crew.chief, "dog"))
+    (tab, seen) = (will.open_tab("/workshop/dog"), version_now(crew.chief, "dog"))
     if each(false, true) { undo(crew.eve, "dog") } else { withdraw(crew.eve, "dog") }
     wait(5s)
     if each(false, true) {
@@ -350,12 +349,12 @@ fn Team.act(self, deed: Deed) {
     :reword(size) => team.reword(@wren, "cat", "a {size.name} animal")
     :set_forms(plural) => team.set_forms(@wren, "cat", plural.name)
     :replace(size) => {
-      @wren.send(Server.proposals.discard(read_now(@wren, "cat")))
+      @wren.send(Server.proposals.discard(version_now(@wren, "cat")))
       wait(2s)
       team.propose(@wren, "cat", "a {size.name} animal")
     }
     :send_back => if team.details(@chief, "cat").return_note is none {
-      @chief.send(Server.proposals.send_back(read_now(@chief, "cat"), "No."))
+      @chief.send(Server.proposals.send_back(version_now(@chief, "cat"), "No."))
     }
     :undo => if @chief.send(Server.words.offered_undo("cat")) is not none {
       team.undo(@chief, "cat")
@@ -428,7 +427,11 @@ fn sit(is_revision: Bool, first: Deed, steps: [(Move, Deed)]) {
 
   // Once the others stop, and Wren has sent it again, it takes her two tries at most.
   if crew.is_waiting() {
-    team.reword(crew.wren, "cat", team.details(crew.wren, "cat").reading.wording.definition)
+    team.reword(
+      crew.wren,
+      "cat",
+      team.details(crew.wren, "cat").reading.proposal.wording.definition,
+    )
     wait(10s)
   }
 

@@ -1,5 +1,20 @@
-// The rules that keep each word's history whole and true.
+// Each word's history: adding to it, and the rules that keep it whole and true.
 part of state
+
+// Adds a line to a word's history, and returns its id.
+fn State.record(edit self, edit tx: Tx, word: Str, take happening: Happening) -> Text {
+  id = tx.new_id()
+  @history.insert((word, id), Event { happening, person_id: tx.user_id, at: tx.now })
+  id
+}
+
+pub fn State.comment(edit self, edit tx: Tx, word: Str, note: Note) {
+  permit(tx.role, :see_workshop)
+  if @history.count_under(word) == 0 { fail calls.not_found("Nobody has proposed this word yet.") }
+  _ = @record(edit tx, word, :commented(note))
+}
+
+// ## Checking it after each change
 
 fn history_only_grows(before: State, after: State, tx: Tx) -> Bool {
   after.history.all_old_rows(before.history, _ => false)

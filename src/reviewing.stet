@@ -2,30 +2,25 @@
 part of state
 
 pub fn State.accept(edit self, edit tx: Tx, seen: Seen<Reading>) {
-  // The proposal hasn't changed since the editor read it, and what's published is its wording.
-  claim if succeeds {
-    (old @proposals).row(seen.value.word)?.version == seen.value.version
-  }
+  spec read = seen.value.proposal
 
+  // The proposal hasn't changed since the editor read it, and what's published is its wording.
+  claim if succeeds { (old @proposals).row(read.word)?.version == read.version }
   claim if succeeds {
-    @terms.row(seen.value.word) is some(:accepted(entry)) and entry.wording == seen.value.wording
+    @terms.row(read.word) is some(:accepted(entry)) and entry.wording == read.wording
   }
 
   // Nor has its word's entry been undone or withdrawn since.
-  claim if succeeds { (old self).edition(seen.value.word) == seen.value.edition }
+  claim if succeeds { (old self).edition(read.word) == seen.value.edition }
 
   claim if succeeds and old @is_grounded() { @is_grounded() }
 
   // A new entry that's ready isn't refused.
-  claim if (old self).is_ready_for(old tx, seen.value) { succeeds }
+  claim if (old self).is_ready_for(old tx, read, seen.value.edition) { succeeds }
 
-  word = seen.value.word
-  proposal = @proposal_to_review(tx, seen)
-  seen.check_unchanged(
-    Reading { ..seen.value, edition: @edition(word) },
-    message: "This word's entry has changed since you read the proposal. Please read it again.",
-  )
-
+  word = seen.value.proposal.word
+  proposal = @proposal_to_review(tx, seen.value.proposal)
+  @refuse_if_entry_changed(seen.value)
   @refuse_if_published(word, proposal.wording)
   if @why_letterless(word, proposal.wording.forms) is some(reason) { fail calls.invalid(reason) }
   uses = spelling.words_in(proposal.wording.definition)
@@ -49,11 +44,11 @@ pub fn State.accept(edit self, edit tx: Tx, seen: Seen<Reading>) {
   if revised is some(was) { @replaced.put(word, Replaced { entry: was, version }) }
 }
 
-spec fn State.is_ready_for(self, editor: Tx, read: Reading) -> Bool {
+spec fn State.is_ready_for(self, editor: Tx, read: ProposalVersion, edition: Int) -> Bool {
   @proposals.row(read.word) is some(proposal)
     and @terms.row(read.word) is none
     and (proposal.version, proposal.wording) == (read.version, read.wording)
-    and @edition(read.word) == read.edition
+    and @edition(read.word) == edition
     and proposal.return_note is none
     and editor.role >= Role.editor.rank()
     and editor.user_id != proposal.writer_id
@@ -76,15 +71,15 @@ fn State.has_spelling(self, word: Str, spelled: Str) -> Bool {
   @terms.get(word) is some(term) and spellings(word, term.forms()).has(spelled)
 }
 
-pub fn State.send_back(edit self, edit tx: Tx, seen: Seen<Reading>, note: Note) {
-  proposal = @proposal_to_review(tx, seen)
+pub fn State.send_back(edit self, edit tx: Tx, seen: Seen<ProposalVersion>, note: Note) {
+  proposal = @proposal_to_review(tx, seen.value)
   version = @record(edit tx, seen.value.word, :returned(note))
   returned = Proposal { ..proposal, return_note: note, version, changed: tx.now }
   @proposals.put(seen.value.word, returned)
 }
 
-fn State.proposal_to_review(self, tx: Tx, seen: Seen<Reading>) -> Proposal {
-  proposal = @proposal_as_read(:review, tx, seen)
+fn State.proposal_to_review(self, tx: Tx, read: ProposalVersion) -> Proposal {
+  proposal = @proposal_as_read(:review, tx, read)
   if proposal.return_note is not none {
     fail calls.invalid("This has been returned, so its writer has to send it again first.")
   }

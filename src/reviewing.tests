@@ -3,7 +3,7 @@ import test_tabs { css, open_tab }
 import server/scenarios { kill, start, wait }
 import ./main { play }
 import ./proposals
-import ./team { Team, details, gather, read_now }
+import ./team { Team, details, gather, read_now, version_now }
 import ./words
 import ./workshop
 
@@ -27,7 +27,7 @@ test "nobody reviews their own entry, and a writer reviews nobody's" {
   play(() => {
     Team { wren, eve, chief } = gather()
     team.propose(chief, "cat", "a small animal")
-    returning = Server.proposals.send_back(read_now(chief, "cat"), "No.")
+    returning = Server.proposals.send_back(version_now(chief, "cat"), "No.")
     expect team.accept(chief, "cat") fails e and e.message.contains("your own entry")
     expect chief.send(returning) fails e and e.message.contains("your own entry")
     expect team.accept(wren, "cat") fails e and e.message.contains("Only an editor")
@@ -40,7 +40,7 @@ test "a returned proposal waits for its writer, who may send it again as it is" 
   play(() => {
     Team { wren, eve, chief } = gather()
     team.propose(wren, "cat", "animal")
-    eve.send(Server.proposals.send_back(read_now(eve, "cat"), "What size?"))
+    eve.send(Server.proposals.send_back(version_now(eve, "cat"), "What size?"))
     expect details(wren, "cat").return_note == "What size?"
     expect team.accept(chief, "cat") fails e and e.message.contains("has been returned")
     team.reword(wren, "cat", "animal")
@@ -52,12 +52,12 @@ test "if one editor accepts as another returns and the writer discards, just one
   play(() => {
     Team { wren, eve, chief } = gather()
     team.propose(wren, "cat", "a small animal")
-    seen = read_now(eve, "cat")
+    (seen, version) = (read_now(eve, "cat"), version_now(eve, "cat"))
     simulate(only: [], () => {
       replies = tasks.map_index(3, who => match who {
         0 => eve.post_call(Server.proposals.accept(seen))
-        1 => chief.post_call(Server.proposals.send_back(seen, "No."))
-        else => wren.post_call(Server.proposals.discard(seen))
+        1 => chief.post_call(Server.proposals.send_back(version, "No."))
+        else => wren.post_call(Server.proposals.discard(version))
       })
 
       expect replies.count(reply => reply.status() == 200) == 1
@@ -136,7 +136,7 @@ test "an editor can't review someone else's revision of an entry that they last 
     team.accept(crew.chief, "cat")
     team.propose(crew.wren, "cat", "a very small animal.")
     expect team.accept(crew.eve, "cat") fails e and e.message.contains("revises your own entry")
-    expect crew.eve.send(Server.proposals.send_back(read_now(crew.eve, "cat"), "No.")) fails e
+    expect crew.eve.send(Server.proposals.send_back(version_now(crew.eve, "cat"), "No.")) fails e
       and e.message.contains("revises your own entry")
     expect details(crew.eve, "cat").why_not_review is not none
     expect not crew.eve.send(Server.workshop.overview()).summaries[0].may_accept
@@ -151,7 +151,7 @@ test "a revision can't be reworded into the published wording" {
     team.propose(crew.chief, "cat", "a big animal")
     expect team.reword(crew.chief, "cat", "a small animal") fails e
       and e.message.contains("nothing to review")
-    expect details(crew.eve, "cat").reading.wording.definition == "a big animal"
+    expect details(crew.eve, "cat").reading.proposal.wording.definition == "a big animal"
   })
 }
 
@@ -170,7 +170,7 @@ test "a revision that outlasts its entry is its own writer's, and that entry's w
     tab = eve.open_tab("/workshop/dog")
     expect tab.screen().contains("A new entry by wren")
     if each(false, true) {
-      eve.send(Server.proposals.send_back(read_now(eve, "dog"), "Is that all?"))
+      eve.send(Server.proposals.send_back(version_now(eve, "dog"), "Is that all?"))
       team.reword(wren, "dog", "very young")
       wait(5s)
     }

@@ -1,6 +1,7 @@
 // What the server saves. Rows are held in memory, and each change is synced to a log on disk before
 // the reply is sent. Only this module's parts can reach the private tables.
 part access
+part deciding
 part drafting
 part filing
 part grounding

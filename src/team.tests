@@ -5,7 +5,7 @@ import ./account { signed_in }
 import ./people { invited }
 import ./proposals { Details, Typed }
 import ./rows { Wording }
-import ./state { Reading, Sighting, Undo }
+import ./state { ProposalVersion, Reading, Sighting, Undo }
 import ./vocabulary
 import ./words { PublishedWord }
 
@@ -31,8 +31,14 @@ pub fn details(viewer: TestClient, word: Str) -> Details {
   viewer.send(Server.proposals.open(word)) else panic("it has no proposal")
 }
 
+// What an acceptance sends.
 pub fn read_now(viewer: TestClient, word: Str) -> Seen<Reading> {
   Seen.of(details(viewer, word).reading)
+}
+
+// What a return or a discard sends.
+pub fn version_now(viewer: TestClient, word: Str) -> Seen<ProposalVersion> {
+  Seen.of(details(viewer, word).reading.proposal)
 }
 
 pub fn reword(writer: TestClient, word: Str, definition: Str) {

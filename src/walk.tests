@@ -13,7 +13,7 @@ import ./proposals { Typed }
 import ./roles { Role }
 import ./rows { Form, Forms, Headword, Wording }
 import ./standings { Standing }
-import ./state { Reading, Sighting, Undo }
+import ./state { ProposalVersion, Reading, Sighting, Undo }
 import ./vocabulary
 import ./words
 import ./workshop
@@ -211,16 +211,16 @@ fn Walk.is_stale_only_in_entry(self, person: Person, word: Word, seen: Sight) ->
 // ## Taking it on the server
 
 fn Walk.fetch(self, word: Word) -> Screen {
-  made_up = Reading {
+  made_up = ProposalVersion {
     word: word.name,
     wording: wording_of(word.name, "made up"),
     version: "",
-    edition: 0,
   }
 
   sighting = anonymous().send(Server.words.look_up(word.name))?.sighting
   Screen {
-    reading: @clients[:chief].send(Server.proposals.open(word.name))?.reading else made_up,
+    reading: @clients[:chief].send(Server.proposals.open(word.name))?.reading
+      else Reading { proposal: made_up, edition: 0 },
     sighting: if sighting is some(own) and own.word == word.name {
       own
     } else {
@@ -233,7 +233,7 @@ fn Walk.fetch(self, word: Word) -> Screen {
 }
 
 fn send(client: TestClient, word: Word, deed: Deed, screen: Screen) -> Int {
-  seen = Seen.of(screen.reading)
+  seen = Seen.of(screen.reading.proposal)
   reply = match deed {
     :list_as_basic([]) => client.post_call(Server.vocabulary.add(word.name))
     :list_as_basic(forms) => client.post_call(Server.vocabulary.add("{word.name} = {names(forms)}"))
@@ -248,7 +248,7 @@ fn send(client: TestClient, word: Word, deed: Deed, screen: Screen) -> Int {
     :reword(written) => client.post_call(
       Server.proposals.reword(word.name, Edit.of(Typed(seen.value.wording), Typed(written.wording)))
     )
-    :accept => client.post_call(Server.proposals.accept(seen))
+    :accept => client.post_call(Server.proposals.accept(Seen.of(screen.reading)))
     :send_back(note) => client.post_call(Server.proposals.send_back(seen, note))
     :discard => client.post_call(Server.proposals.discard(seen))
     :comment(note) => client.post_call(Server.history.comment(word.name, note))
@@ -302,7 +302,8 @@ fn Walk.compare_workshop(edit self, person: Person, word: Word) {
   }
 
   (shown, wanted) = (client.send(Server.proposals.open(word.name)), @model.proposals.get(word))
-  expect (shown?.reading.wording, shown?.return_note) == (wanted?.written.wording, wanted?.note)
+  expect (shown?.reading.proposal.wording, shown?.return_note)
+    == (wanted?.written.wording, wanted?.note)
   if shown is some(details) and details.return_note is none {
     standing = @model.standing(word)
     expect details.standing == standing

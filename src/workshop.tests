@@ -20,7 +20,7 @@ fn busy_team() -> Team {
   propose(crew.wren, "icy", "very cold, wild")
   propose(crew.wren, "fox", "a tiny red wild wild animal")
   propose(crew.wren, "dog", "animal")
-  crew.eve.send(Server.proposals.send_back(team.read_now(crew.eve, "dog"), "Say more."))
+  crew.eve.send(Server.proposals.send_back(team.version_now(crew.eve, "dog"), "Say more."))
   crew
 }
 
@@ -143,7 +143,7 @@ test "the list and a proposal's screen both mark it with its worst problem" {
     expect_dog_marked(eve, "Unknown words")
     team.reword(wren, "dog", "a cat")
     expect_dog_marked(eve, "Pending words")
-    eve.send(Server.proposals.send_back(team.read_now(eve, "dog"), "No."))
+    eve.send(Server.proposals.send_back(team.version_now(eve, "dog"), "No."))
     expect_dog_marked(eve, "Returned")
   })
 }

@@ -114,10 +114,10 @@ def use(chief, wren):
     wren.propose("entry0", [last])
     refusal = chief.timed("proposals/accept", is_refused=True, seen=chief.reading("entry0"))
     assert "would make a circle" in refusal["message"]
-    wren.call("proposals/discard", seen=wren.reading("entry0"))
+    wren.call("proposals/discard", seen=wren.reading("entry0")["proposal"])
     wren.propose("entry0", ["basic0"], listed=[])
     assert chief.timed("proposals/open", word="entry0")["standing"] == "drops_form"
-    wren.call("proposals/discard", seen=wren.reading("entry0"))
+    wren.call("proposals/discard", seen=wren.reading("entry0")["proposal"])
     for word, uses in [("root", ["basic0"]), ("entry0", ["root"])]:
         wren.propose(word, uses)
         chief.timed("proposals/accept", seen=chief.reading(word))

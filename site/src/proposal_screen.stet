@@ -7,7 +7,7 @@ import widgets/dialog
 import widgets/relative_time { RelativeTime }
 import ../../src/history
 import ../../src/proposals { Details, Typed }
-import ../../src/state { Reading }
+import ../../src/state { ProposalVersion, Reading }
 import ../../src/words { PublishedWord }
 import ./articles
 import ./badges { StandingBadge }
@@ -74,9 +74,8 @@ view NoProposal(word: Str, published: PublishedWord?) {
 
 // A writer's own proposal follows changes, so their Discard is stopped once after one. This view
 // stays after a proposal has gone, so that another that takes its place counts as a change too.
-// A change to the word's entry doesn't.
 view LatestProposal(details: Details, is_open: Bool) {
-  live decision = calls.deciding_on(Reading { ..details.reading, edition: 0 })
+  live decision = calls.deciding_on(details.reading.proposal)
 
   if is_open {
     <ProposalAsRead details={details} seen_by_writer={@decision.seen}/>
@@ -88,7 +87,10 @@ view LatestProposal(details: Details, is_open: Bool) {
 var readings = Map<Text, Reading>()
 
 fn change_since(read: Reading, now: Reading) -> Text? {
-  if read.wording != now.wording { return "This proposal has changed since you read it." }
+  if read.proposal.wording != now.proposal.wording {
+    return "This proposal has changed since you read it."
+  }
+
   if read.edition == now.edition { return none }
   "This word's entry has changed since you read the proposal."
 }
@@ -96,29 +98,30 @@ fn change_since(read: Reading, now: Reading) -> Text? {
 // An editor is only shown new wording, or a changed entry, when they ask for it, so their buttons
 // always send what they've read. `calls.deciding_on` won't do, as it lets through a change that
 // comes with a save.
-view ProposalAsRead(details: Details, seen_by_writer: Seen<Reading>) {
-  live last_read = @readings.get(details.reading.word) else details.reading
+view ProposalAsRead(details: Details, seen_by_writer: Seen<ProposalVersion>) {
+  live word = details.reading.proposal.word
+  live last_read = @readings.get(@word) else details.reading
 
-  fn note_as_read() { @readings[details.reading.word] = details.reading }
+  fn note_as_read() { @readings[@word] = details.reading }
 
   task note_first_sight {
-    if not @readings.has(details.reading.word) { note_as_read() }
+    if not @readings.has(@word) { note_as_read() }
   }
 
   if details.may_reword {
     <OpenProposal details={details} seen={seen_by_writer}/>
   } else if details.may_discard and change_since(@last_read, details.reading) is some(change) {
-    <h1 class="headword">{@last_read.wording.headword}</h1>
+    <h1 class="headword">{@last_read.proposal.wording.headword}</h1>
     <p class="alert warning" role="alert">{change}</p>
     <p><button on.click={note_as_read()}>"Read it again"</button></p>
   } else {
     // allow(unchecked-edit): An editor only gets here with the wording that they've read.
-    <OpenProposal details={details} seen={Seen.of(details.reading)}/>
+    <OpenProposal details={details} seen={Seen.of(details.reading.proposal)}/>
   }
 }
 
-view OpenProposal(details: Details, seen: Seen<Reading>) {
-  live wording = details.reading.wording
+view OpenProposal(details: Details, seen: Seen<ProposalVersion>) {
+  live wording = details.reading.proposal.wording
   var is_editing = false
 
   <header class="row">
@@ -137,7 +140,11 @@ view OpenProposal(details: Details, seen: Seen<Reading>) {
     <p class="alert warning">"Returned with this note: “{note}”"</p>
   }
   if @is_editing {
-    <RewordForm word={details.reading.word} typed={details.typed} on.close={@is_editing = false}/>
+    <RewordForm
+      word={details.reading.proposal.word}
+      typed={details.typed}
+      on.close={@is_editing = false}
+    />
   } else {
     <article class="card stack full-entry">
       <articles.Forms forms={@wording.forms}/>
@@ -187,7 +194,7 @@ view RewordForm(word: Str, typed: Typed, on.close) {
   </form>
 }
 
-view DiscardButton(seen: Seen<Reading>) {
+view DiscardButton(seen: Seen<ProposalVersion>) {
   <button
     class="ghost"
     on.click={

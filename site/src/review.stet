@@ -5,9 +5,9 @@ import icons { Icon }
 import widgets/dialog
 import widgets/toasts
 import ../../src/proposals { Details }
-import ../../src/state { Reading }
+import ../../src/state { ProposalVersion }
 
-pub view ReviewButtons(details: Details, seen: Seen<Reading>) {
+pub view ReviewButtons(details: Details, seen: Seen<ProposalVersion>) {
   var is_returning = false
 
   if details.return_note is not none {
@@ -19,8 +19,9 @@ pub view ReviewButtons(details: Details, seen: Seen<Reading>) {
       class="primary"
       disabled={details.standing is not :ready}
       on.click={
-        await Server.proposals.accept(seen)
-        toasts.show("“{details.reading.wording.headword}” is published.", kind: :success)
+        // allow(unchecked-edit): `ProposalAsRead` draws this only with the reading that they made.
+        await Server.proposals.accept(Seen.of(details.reading))
+        toasts.show("“{seen.value.wording.headword}” is published.", kind: :success)
       }
     >
       <Icon name={icons.check}/>
@@ -36,7 +37,7 @@ pub view ReviewButtons(details: Details, seen: Seen<Reading>) {
           @is_returning = false
         }
       >
-        <h2>"Return “{details.reading.wording.headword}” to {details.writer}"</h2>
+        <h2>"Return “{seen.value.wording.headword}” to {details.writer}"</h2>
         <div>
           <label>"What should change?" <textarea name="note" required autofocus></textarea></label>
         </div>
