@@ -1,4 +1,5 @@
-// The changes that the chief editor makes to the basic vocabulary, apart from withdrawing a word.
+// Listing basic words, and changing their capitals and forms. They leave by withdrawing.stet, as
+// entries do.
 part of state
 
 // A word from a paste. `forms` is none unless it came before an "=".

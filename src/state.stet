@@ -11,6 +11,7 @@ part recording
 part reviewing
 part rules
 part undoing
+part withdrawing
 
 import calls { Seen }
 import server/members
@@ -139,4 +140,13 @@ pub fn State.entries_using(self, sought: [Text]) -> List<Text> {
   }
 
   alphabet.sorted(headwords.values())
+}
+
+// A word such as "a" may be needed by thousands of entries.
+fn in_brief(words: [Text]) -> Text {
+  if words.size <= 5 {
+    words.join(", ")
+  } else {
+    "{words[..5].join(", ")} and {words.size - 5} more"
+  }
 }
