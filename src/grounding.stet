@@ -113,17 +113,11 @@ fn State.stays_below_its_users(self, spelled: Str) -> Bool {
 
 // ## Keeping it
 
-// Returns how deep an entry with these words would be, and refuses any that aren't terms.
+// Returns how deep an entry with these words would be.
 fn State.depth_over(self, uses: [Text]) -> Depth {
-  claim if succeeds {
-    every used in uses {
-      any word: Text { @defines(word, used) and @is_below(word, result) }
-    }
-  }
-
-  if not uses.all(used => @published_word(used) is not none) {
-    missing = uses.filter(used => @published_word(used) is none).join(", ")
-    fail calls.invalid("This isn't ready, since these words aren't basic or accepted: {missing}.")
+  proved require every used in uses { @is_defined(used) }
+  claim every used in uses {
+    any word: Text { @defines(word, used) and @is_below(word, result) }
   }
 
   graph.depth_above(uses.map(used => @term_for(used)?.depth() else 0))

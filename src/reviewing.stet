@@ -22,22 +22,16 @@ pub fn State.accept(edit self, edit tx: Tx, seen: Seen<Reading>) {
   proposal = @proposal_to_review(tx, seen.value.proposal)
   @refuse_if_entry_changed(seen.value)
   @refuse_if_published(word, proposal.wording)
-  if @why_letterless(word, proposal.wording.forms) is some(reason) { fail calls.invalid(reason) }
-  uses = spelling.words_in(proposal.wording.definition)
-  depth = @depth_over(uses)
   revised = @entry(word)
-  Proposal { wording, writer_id, .. } = proposal
-  entry = Entry {
-    wording,
-    writer_id,
-    first_writer_id: revised?.first_writer_id else writer_id,
+  credits = Credits {
+    writer_id: proposal.writer_id,
+    first_writer_id: revised?.first_writer_id else proposal.writer_id,
     editor_id: tx.user_id,
     accepted: tx.now,
-    uses,
-    depth,
   }
 
-  if @terms.has(word) { @replace_entry(word, entry) } else { @terms.put(word, :accepted(entry)) }
+  not_ready = "This isn't ready, since these words aren't basic or accepted"
+  @publish_entry(word, proposal.wording, credits, if_missing: not_ready)
   prove if old @is_grounded() { @is_grounded() }
   @proposals.remove(word)
   version = @record(edit tx, word, :accepted)
@@ -55,20 +49,6 @@ spec fn State.is_ready_for(self, editor: Tx, read: ProposalVersion, edition: Int
     and spelling.has_letter_or_digit(read.word)
     and typed_forms.have_letters(proposal.wording.forms)
     and every used in spelling.words_in(proposal.wording.definition) { @is_defined(used) }
-}
-
-// Wording that an earlier release saved may have a lone accent as its headword or a form. That may
-// stay if the word has it already.
-pub fn State.why_letterless(self, word: Str, forms: [Form]) -> Text? {
-  bare = try spellings(word, forms).first_where(spelled => {
-    not spelling.has_letter_or_digit(spelled) and not @has_spelling(word, spelled)
-  })
-
-  "“{bare}” has no letter or digit, so it isn't a word."
-}
-
-fn State.has_spelling(self, word: Str, spelled: Str) -> Bool {
-  @terms.get(word) is some(term) and spellings(word, term.forms()).has(spelled)
 }
 
 pub fn State.send_back(edit self, edit tx: Tx, seen: Seen<ProposalVersion>, note: Note) {

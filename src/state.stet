@@ -7,6 +7,7 @@ part filing
 part grounding
 part listing
 part owning
+part publishing
 part recording
 part reviewing
 part rules

@@ -25,21 +25,18 @@ pub fn State.undo(edit self, edit tx: Tx, seen: Seen<Undo>) {
   seen.check_unchanged(Undo(word, replaced), message: changed_since)
   if @entry(word) is none { panic("a replaced entry goes when its word is withdrawn") }
 
-  // The wording was sound when it was replaced, but other words may have changed since.
-  was = replaced.entry
-  if @why_forms_taken(teammate(tx.user_id, tx.role), word, was.wording.forms) is some(reason) {
+  // A proposal holds its forms against other words, but a replaced entry doesn't.
+  Entry { wording, writer_id, first_writer_id, editor_id, accepted, .. } = replaced.entry
+  if @why_forms_taken(teammate(tx.user_id, tx.role), word, wording.forms) is some(reason) {
     fail cant_undo(reason)
   }
 
-  if @why_letterless(word, was.wording.forms) is some(reason) { fail cant_undo(reason) }
-
-  uses = spelling.words_in(was.wording.definition)
-  missing = uses.filter(used => @published_word(used) is none)
-  if not missing.is_empty() {
-    fail cant_undo("These words are no longer basic or accepted: {missing.join(", ")}.")
+  credits = Credits { writer_id, first_writer_id, editor_id, accepted }
+  gone = "These words are no longer basic or accepted"
+  @publish_entry(word, wording, credits, if_missing: gone) catch refusal {
+    fail cant_undo(refusal.message)
   }
 
-  @replace_entry(word, Entry { ..was, uses }) catch refusal { fail cant_undo(refusal.message) }
   @replaced.remove(word)
   _ = @record(edit tx, word, :undone)
 }
