@@ -41,9 +41,9 @@ spec fn State.has_grown_from(self, was: State) -> Bool {
         }
       }
     })
-    and (if was.all_proposals_fit() { @all_proposals_fit() })
+    and (if was.has_no_proposed_basic_word() { @has_no_proposed_basic_word() })
     and (if was.is_filed_as_shown() { @is_filed_as_shown() })
-    and (if was.all_proposals_fit() and was.has_one_word_to_a_spelling() {
+    and (if was.has_no_proposed_basic_word() and was.has_one_word_to_a_spelling() {
       @has_one_word_to_a_spelling()
     })
 }
@@ -133,7 +133,7 @@ fn State.add_basic_form(
     }
   }
 
-  prove if (old self).all_proposals_fit() and (old self).has_one_word_to_a_spelling() {
+  prove if (old self).has_no_proposed_basic_word() and (old self).has_one_word_to_a_spelling() {
     @is_free_for(word, form.spelled)
   }
 }

@@ -1,22 +1,10 @@
 // The rules that every change has to keep, whichever mutation makes it. If one is broken, nothing
 // is saved. Each `proved require` also has `stet prove` show that no mutation can break its rule.
+//
+// That proof only covers what `rules` and `invariants` list themselves, so they aren't split up.
+// The rules are in groups, whose functions follow in the same order unless a heading names another
+// file.
 part of state
-
-// What's true of the saved rows between changes. `invariants` tests it, even at a start, so the
-// proof of a rule may rest on it.
-spec fn State.is_sound(self) -> Bool {
-  @is_grounded()
-    and @is_filed_as_shown()
-    and @all_proposals_fit()
-    and @has_one_word_to_a_spelling()
-    and @all_replaced_fit()
-}
-
-spec fn State.all_proposals_fit(self) -> Bool {
-  every word: Text { fits(@proposals.row(word), @terms.row(word)) }
-}
-
-pub proof fn new_state_is_sound() { claim State {}.is_sound() }
 
 pub State is saved_state.Stored {
   keeps_members = true
@@ -27,16 +15,22 @@ pub State is saved_state.Stored {
     // A new table won't compile until it's listed here, as a reminder to give it rules.
     State { names: _, terms: _, proposals: _, history: _, replaced: _ } = after
 
+    // ## Names
+
     kept_names = tx.keeps_rule(
       "only the chief editor can set someone else's name",
       names_are_own(before, after, tx),
     )
     proved require kept_names
 
+    // ## What's published
+
+    // `keeps_rule` would have this proved from any rows at all. But if a basic word had a proposal,
+    // an editor could accept that in its place. So it's a guard, and is proved from rows with none.
     is_chiefs = chief_keeps_vocabulary(before, after, tx)
     tx.guard_rule("only the chief editor changes the basic vocabulary", is_chiefs)
     if not tx.skips_proof {
-      proved require if before.all_proposals_fit() { is_chiefs }
+      proved require if before.has_no_proposed_basic_word() { is_chiefs }
     }
 
     kept_review = tx.keeps_rule(
@@ -57,6 +51,8 @@ pub State is saved_state.Stored {
       new_spellings_have_letters(before, after),
     )
     proved require kept_letters
+
+    // ## Who may change a proposal, and to what
 
     kept_wording = tx.keeps_rule(
       "a proposal is in the name of the teammate who worded it",
@@ -79,6 +75,8 @@ pub State is saved_state.Stored {
     )
     proved require kept_proposals
 
+    // ## Who may review a proposal
+
     kept_returns = tx.keeps_rule(
       "only another editor returns a proposal, and only its writer sends it again",
       returns_take_turns(before, after, tx),
@@ -91,6 +89,8 @@ pub State is saved_state.Stored {
     )
     proved require kept_impartial
 
+    // ## A proposal's versions
+
     kept_versions = tx.keeps_rule(
       "whenever a proposal changes, its version is the id of a new line of its history",
       versions_are_new_lines(before, after),
@@ -102,6 +102,8 @@ pub State is saved_state.Stored {
       "a proposal doesn't keep its version through a change",
       versions_differ(before, after),
     )
+
+    // ## History, in recording.stet
 
     kept_history = tx.keeps_rule(
       "history is only added to, and in one's own name",
@@ -119,32 +121,39 @@ pub State is saved_state.Stored {
       tx.keeps_rule("a line of history says what really happened", lines_are_true(before, after))
     proved require kept_truth
 
+    // ## What an undo would bring back, in undoing.stet
+
     kept_replaced = tx.keeps_rule(
       "just the entry that a word's last revision replaced is kept",
       replaced_entries_are_kept(before, after),
     )
     proved require kept_replaced
 
+    // ## Sound rows, in soundness.stet
+
     // The mutations keep the rows sound by themselves, without the guards below.
     if not tx.skips_proof {
       proved require if before.is_grounded() { after.is_grounded() }
-      proved require if before.is_filed_as_shown() and before.all_replaced_fit() {
+      proved require if before.is_filed_as_shown() and before.keeps_only_earlier_versions() {
         after.is_filed_as_shown()
       }
 
-      proved require if before.is_sound() { after.all_replaced_fit() }
+      proved require if before.is_sound() { after.keeps_only_earlier_versions() }
 
-      proved require if before.all_proposals_fit() and before.all_replaced_fit() {
-        after.all_proposals_fit()
+      proved require if before.has_no_proposed_basic_word()
+          and before.keeps_only_earlier_versions() {
+        after.has_no_proposed_basic_word()
       }
 
-      proved require if before.all_proposals_fit() and before.has_one_word_to_a_spelling() {
+      proved require if before.has_no_proposed_basic_word()
+          and before.has_one_word_to_a_spelling() {
         after.has_one_word_to_a_spelling()
       }
     }
   }
 
-  // A start tests these too, so they also cover rows that another release saved.
+  // A start tests these too, so they also cover rows that another release saved. Their functions
+  // are in filing.stet, grounding.stet, owning.stet, soundness.stet and undoing.stet.
   fn invariants(before: State, after: State, edit checks: saved_state.Checks) {
     kept_uses = checks.keeps_rule(
       "an entry lists just the words of its definition",
@@ -160,7 +169,7 @@ pub State is saved_state.Stored {
       "a word stays below the entries that need it",
       needed_words_stay(before, after),
     )
-    checks.guard_rule("a basic word has no proposal", proposals_fit(before, after))
+    checks.guard_rule("a basic word has no proposal", basic_words_stay_unproposed(before, after))
     checks.guard_rule("no spelling belongs to two words", spellings_have_one_word(before, after))
     checks.guard_rule(
       "a word is filed under its own headword",
@@ -168,7 +177,7 @@ pub State is saved_state.Stored {
     )
     checks.guard_rule(
       "a replaced entry is an earlier version of its word's entry",
-      replaced_entries_fit(before, after),
+      replaced_are_earlier_versions(before, after),
     )
 
     // At a start every row is new, and its proof can only follow a plain walk through them. The
@@ -176,7 +185,9 @@ pub State is saved_state.Stored {
     is_start = before.terms.size() == 0 and before.proposals.size() == 0
     checks.guard_rule("the saved rows are sound", not is_start or after.has_sound_rows())
     proved require if before.is_grounded() and checks.have_passed() { after.is_grounded() }
-    proved require if before.is_sound() and checks.have_passed() { after.all_proposals_fit() }
+    proved require if before.is_sound() and checks.have_passed() {
+      after.has_no_proposed_basic_word()
+    }
 
     proved require if before.is_sound() and checks.have_passed() {
       after.has_one_word_to_a_spelling()
@@ -184,49 +195,13 @@ pub State is saved_state.Stored {
 
     proved require if before.is_sound() and checks.have_passed() { after.is_filed_as_shown() }
 
-    proved require if before.is_sound() and checks.have_passed() { after.all_replaced_fit() }
-  }
-}
-
-fn State.has_sound_rows(self) -> Bool {
-  claim if result { @is_sound() }
-
-  words = @terms.all().keys() + @proposals.all().keys() + @replaced.all().keys()
-  for at, word in words {
-    invariant every done in words[..at] { @is_sound_at(done) }
-
-    if not @has_sound_rows_for(word) { return false }
-  }
-
-  prove every word: Text { @is_sound_at(word) }
-  true
-}
-
-spec fn State.is_sound_at(self, word: Text) -> Bool {
-  (if @terms.row(word) is some(term) { @is_held_up(term) })
-    and @files_as_shown(word)
-    and @replaced_fits(word)
-    and fits(@proposals.row(word), @terms.row(word))
-    and every spelled: Text {
-      if @owns(word, spelled) { @is_free_for(word, spelled) }
+    proved require if before.is_sound() and checks.have_passed() {
+      after.keeps_only_earlier_versions()
     }
+  }
 }
 
-fn State.has_sound_rows_for(self, word: Str) -> Bool {
-  claim if result { @is_sound_at(word) }
-
-  (term, proposal) = (@terms.get(word), @proposals.get(word))
-  if term is some(saved) and not (@leads_down(saved) and @has_no_rival(word, saved.forms())) {
-    return false
-  }
-
-  if term is some(:accepted(entry)) and entry.uses != spelling.words_in(entry.wording.definition) {
-    return false
-  }
-
-  if proposal is some(open) and not @has_no_rival(word, open.wording.forms) { return false }
-  fits(proposal, term) and @is_filed_right(word) and @has_fitting_replaced(word)
-}
+// ## Names
 
 fn names_are_own(before: State, after: State, tx: Tx) -> Bool {
   after.names.all_changes(
@@ -234,6 +209,8 @@ fn names_are_own(before: State, after: State, tx: Tx) -> Bool {
     (id, _, _) => id == tx.user_id or tx.role >= Role.chief.rank(),
   )
 }
+
+// ## What's published
 
 fn chief_keeps_vocabulary(before: State, after: State, tx: Tx) -> Bool {
   after.terms.all_changes(before.terms, (_, old_row, new_row) => {
@@ -263,6 +240,14 @@ fn entries_are_reviewed(before: State, after: State, tx: Tx) -> Bool {
   })
 }
 
+fn is_same_but_for_depth(old_row: Term?, new_row: Term?) -> Bool {
+  if old_row is some(:accepted(was)) and new_row is some(:accepted(now)) {
+    return Entry { ..was, depth: now.depth } == now
+  }
+
+  old_row == new_row
+}
+
 fn new_entries_name_their_writer(before: State, after: State) -> Bool {
   after.terms.all_changes(before.terms, (word, _, new_row) => {
     some(:accepted(entry)) = new_row else return true
@@ -282,50 +267,7 @@ fn new_spellings_have_letters(before: State, after: State) -> Bool {
   })
 }
 
-fn reviewers_are_not_credited(before: State, after: State, tx: Tx) -> Bool {
-  for_acceptances = after.terms.all_changes(before.terms, (word, old_row, new_row) => {
-    new_row is none
-      or is_same_but_for_depth(old_row, new_row)
-      or is_undo(before, after, word)
-      or not credits(old_row, tx.user_id)
-  })
-
-  for_returns = after.proposals.all_changes(before.proposals, (word, _, new_row) => {
-    new_row?.return_note is none or not credits(before.terms.get(word), tx.user_id)
-  })
-
-  for_acceptances and for_returns
-}
-
-fn credits(term: Term?, user_id: Str) -> Bool {
-  term is some(:accepted(entry))
-    and (entry.writer_id == user_id or entry.first_writer_id == user_id)
-}
-
-fn is_same_but_for_depth(old_row: Term?, new_row: Term?) -> Bool {
-  if old_row is some(:accepted(was)) and new_row is some(:accepted(now)) {
-    return Entry { ..was, depth: now.depth } == now
-  }
-
-  old_row == new_row
-}
-
-// Either table can break this, by gaining a proposal or a term.
-fn proposals_fit(before: State, after: State) -> Bool {
-  after.proposals.all_changes(
-    before.proposals,
-    (word, _, proposal) => fits(proposal, after.terms.get(word)),
-  )
-    and after.terms.all_changes(
-      before.terms,
-      (word, _, term) => fits(after.proposals.get(word), term),
-    )
-}
-
-// Whether one word may have both of these.
-fn fits(proposal: Proposal?, term: Term?) -> Bool {
-  proposal is none or term is not some(:basic(_))
-}
+// ## Who may change a proposal, and to what
 
 fn wording_is_own(before: State, after: State, tx: Tx) -> Bool {
   after.proposals.all_new_values(
@@ -358,6 +300,8 @@ fn proposals_are_left_alone(before: State, after: State, tx: Tx) -> Bool {
   )
 }
 
+// ## Who may review a proposal
+
 fn returns_take_turns(before: State, after: State, tx: Tx) -> Bool {
   after.proposals.all_changes(before.proposals, (_, old_row, new_row) => {
     now = new_row else return true
@@ -370,6 +314,28 @@ fn returns_take_turns(before: State, after: State, tx: Tx) -> Bool {
     }
   })
 }
+
+fn reviewers_are_not_credited(before: State, after: State, tx: Tx) -> Bool {
+  for_acceptances = after.terms.all_changes(before.terms, (word, old_row, new_row) => {
+    new_row is none
+      or is_same_but_for_depth(old_row, new_row)
+      or is_undo(before, after, word)
+      or not credits(old_row, tx.user_id)
+  })
+
+  for_returns = after.proposals.all_changes(before.proposals, (word, _, new_row) => {
+    new_row?.return_note is none or not credits(before.terms.get(word), tx.user_id)
+  })
+
+  for_acceptances and for_returns
+}
+
+fn credits(term: Term?, user_id: Str) -> Bool {
+  term is some(:accepted(entry))
+    and (entry.writer_id == user_id or entry.first_writer_id == user_id)
+}
+
+// ## A proposal's versions
 
 // No line is ever removed, so a word never gets the same version twice, even in another proposal.
 fn versions_are_new_lines(before: State, after: State) -> Bool {

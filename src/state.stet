@@ -11,6 +11,7 @@ part publishing
 part recording
 part reviewing
 part rules
+part soundness
 part undoing
 part withdrawing
 

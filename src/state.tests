@@ -426,7 +426,7 @@ type Mismatch = other_first_writer | other_headword | misfiled_form | no_entry
 
 test "a replaced entry is an earlier version of its word's, even in rows that another release saved" {
   before = revised_sample()
-  expect replaced_entries_fit(State {}, before) and before.has_sound_rows()
+  expect replaced_are_earlier_versions(State {}, before) and before.has_sound_rows()
   var after = copy before, kept = before.replaced.get("puppy") else never
   match each(Mismatch.all) {
     :other_first_writer => kept.entry.first_writer_id = "will"
@@ -436,7 +436,8 @@ test "a replaced entry is an earlier version of its word's, even in rows that an
   }
 
   after.replaced.put("puppy", kept)
-  expect not replaced_entries_fit(each(copy before, State {}), after) and not after.has_sound_rows()
+  expect not replaced_are_earlier_versions(each(copy before, State {}), after)
+    and not after.has_sound_rows()
 }
 
 fn State.bring_back(edit self, word: Str, person_id: Str) {

@@ -47,12 +47,12 @@ fn cant_undo(reason: Str) -> calls.CallError {
 
 // ## Checking it after each change
 
-spec fn State.all_replaced_fit(self) -> Bool {
-  every word: Text { @replaced_fits(word) }
+spec fn State.keeps_only_earlier_versions(self) -> Bool {
+  every word: Text { @keeps_earlier_version_of(word) }
 }
 
 // A replaced entry is an earlier version of the published one, and is filed as that is.
-spec fn State.replaced_fits(self, word: Text) -> Bool {
+spec fn State.keeps_earlier_version_of(self, word: Text) -> Bool {
   if @replaced.row(word) is some(Replaced { entry: was, .. }) {
     @entry(word)?.first_writer_id == was.first_writer_id
       and spelling.spells(was.wording.headword, word)
@@ -60,16 +60,16 @@ spec fn State.replaced_fits(self, word: Text) -> Bool {
   }
 }
 
-fn replaced_entries_fit(before: State, after: State) -> Bool {
-  after.terms.all_changes(before.terms, (word, _, _) => after.has_fitting_replaced(word))
+fn replaced_are_earlier_versions(before: State, after: State) -> Bool {
+  after.terms.all_changes(before.terms, (word, _, _) => after.has_sound_replaced_row(word))
     and after.replaced.all_changes(
       before.replaced,
-      (word, _, _) => after.has_fitting_replaced(word),
+      (word, _, _) => after.has_sound_replaced_row(word),
     )
 }
 
-fn State.has_fitting_replaced(self, word: Str) -> Bool {
-  claim if result { @replaced_fits(word) }
+fn State.has_sound_replaced_row(self, word: Str) -> Bool {
+  claim if result { @keeps_earlier_version_of(word) }
 
   was = @replaced.get(word)?.entry else return true
   @entry(word)?.first_writer_id == was.first_writer_id
