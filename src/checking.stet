@@ -2,12 +2,12 @@
 import server/backend { User }
 import ../share/faults { Faults }
 import ../share/usage { Usage }
-import ./forms
 import ./graph { Graph }
 import ./marks { Mark, Marked, Sense }
 import ./rows { Form, lists }
 import ./spelling
 import ./state { State, Teammate }
+import ./typed_words
 
 // The check of a definition, which may not be saved yet. It's ready if it has no `faults`. `forms`,
 // `pending` and `unknown` have each such spelling once.
@@ -142,8 +142,8 @@ fn circles_from(db: State, viewer: Teammate, subject: Subject, uses: [Text]) -> 
 
 pub data Preview {
   check: Check,
-  why_taken: Text?,
-  why_form_taken: Text?,
+  why_cant_propose: Text?,
+  why_cant_have_forms: Text?,
   is_revision: Bool,
   example_lacks_word: Bool,
 }
@@ -165,15 +165,15 @@ export query preview(
   listed = if word.is_empty() {
     []
   } else {
-    forms.read_unfinished(typed_forms.first_bytes(2 * most_bytes), word)
+    typed_words.read_unfinished_forms(typed_forms.first_bytes(2 * most_bytes), word)
   }
 
   subject = Subject { word, forms: listed }
   example_words = spelling.words_in(example.first_bytes(most_bytes))
   Preview {
     check: check_definition(db, viewer, subject, definition.first_bytes(most_bytes)),
-    why_taken: db.why_taken(viewer, word),
-    why_form_taken: db.why_forms_taken(viewer, word, listed),
+    why_cant_propose: db.why_cant_propose(viewer, word),
+    why_cant_have_forms: db.why_cant_have_forms(viewer, word, listed),
     is_revision: db.entry(word) is not none,
     example_lacks_word: not (word.is_empty()
       or example_words.is_empty()

@@ -5,7 +5,9 @@ part of state
 pub fn State.propose(edit self, edit tx: Tx, wording: Wording) -> Text {
   writer = teammate(tx.user_id, tx.role)
   word = spelling.key(wording.headword)
-  if @why_taken(writer, word) is some(reason) { fail calls.invalid(reason, field: "headword") }
+  if @why_cant_propose(writer, word) is some(reason) {
+    fail calls.invalid(reason, field: "headword")
+  }
 
   @refuse_taken_forms(writer, word, wording.forms)
   @refuse_if_published(word, wording)
@@ -20,13 +22,14 @@ fn State.refuse_if_published(self, word: Str, wording: Wording) {
   }
 }
 
-// Returns why a word can't be proposed, or none if it can.
-pub fn State.why_taken(self, viewer: Teammate, word: Str) -> Text? {
+// Returns why a word can't be given a new proposal: it's basic, it has one already, or it's another
+// word's form. An entry doesn't stop it.
+pub fn State.why_cant_propose(self, viewer: Teammate, word: Str) -> Text? {
   if @terms.get(word) is some(:basic(_)) {
     return "“{word}” is a basic word, so it needs no entry."
   }
 
-  open = @proposal(viewer, word) else return @why_not_for(word, word)
+  open = @proposal(viewer, word) else return @why_cant_have_spelling(word, word)
   "{@name_of(open.writer_id)} has already proposed “{word}”."
 }
 

@@ -27,7 +27,7 @@ pub fn depths(graph: Graph) -> Map<Text, Depth> {
   claim descends(graph, result)
 
   // A word that's left out uses another that is, so looking it up never ends.
-  claim every word, uses in graph { result.has(word) or is_held_up(graph, result, uses) }
+  claim every word, uses in graph { result.has(word) or is_blocked(graph, result, uses) }
 
   var found = Map<Text, Depth>()
   loop {
@@ -38,7 +38,7 @@ pub fn depths(graph: Graph) -> Map<Text, Depth> {
       invariant descends(graph, found)
       invariant if is_finished {
         every other, its_uses in graph {
-          _rest.has(other) or found.has(other) or is_held_up(graph, found, its_uses)
+          _rest.has(other) or found.has(other) or is_blocked(graph, found, its_uses)
         }
       }
 
@@ -59,7 +59,8 @@ spec fn descends(graph: Graph, found: Map<Text, Depth>) -> Bool {
   }
 }
 
-spec fn is_held_up(graph: Graph, found: Map<Text, Depth>, uses: [Text]) -> Bool {
+// Whether one of `uses` is defined, but hasn't been given a depth.
+spec fn is_blocked(graph: Graph, found: Map<Text, Depth>, uses: [Text]) -> Bool {
   any used in uses { graph.has(used) and not found.has(used) }
 }
 
@@ -72,7 +73,7 @@ pub fn depth_above(lower: [Int]) -> Depth {
 
 // Whether looking up `starts` leads to `goal`. `depths` are the graph's, and have to include the
 // goal's, and that of each start that's defined.
-pub fn leads_to(graph: Graph, depths: Map<Text, Depth>, starts: [Text], goal: Str) -> Bool {
+pub fn reaches(graph: Graph, depths: Map<Text, Depth>, starts: [Text], goal: Str) -> Bool {
   goal_depth = depths[goal]
   var visited = Set<Str>(), waiting = starts.map(word => word[..])
   while waiting.pop() is some(word) {

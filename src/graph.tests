@@ -73,7 +73,7 @@ test "one word leads to another just when looking every word up finds it" (
   for word, _ in clear {
     found = reachable(graph[word], other => graph.get(other).map(uses => copy uses))
     for goal, _ in clear {
-      expect leads_to(graph, clear, graph[word], goal) == found.has(goal)
+      expect reaches(graph, clear, graph[word], goal) == found.has(goal)
     }
   }
 }

@@ -7,11 +7,12 @@ part of state
 
 spec fn State.is_grounded(self) -> Bool {
   every word: Text {
-    if @terms.row(word) is some(term) { @is_held_up(term) }
+    if @terms.row(word) is some(term) { @is_supported(term) }
   }
 }
 
-spec fn State.is_held_up(self, term: Term) -> Bool {
+// Whether each word that the term uses is published, and less deep than it.
+spec fn State.is_supported(self, term: Term) -> Bool {
   every used in term.uses() {
     any word: Text { @defines(word, used) and @is_below(word, term.depth()) }
   }
@@ -40,7 +41,7 @@ spec fn shows(term: Term, word: Text) -> Bool {
     or any form in term.forms() { spelling.spells(form.text, word) }
 }
 
-spec fn leads_to(term: Term, next: Term) -> Bool {
+spec fn is_defined_with(term: Term, next: Term) -> Bool {
   any word: Text { mentions(term, word) and shows(next, word) }
 }
 
@@ -48,7 +49,7 @@ spec fn leads_to(term: Term, next: Term) -> Bool {
 // the definition before.
 spec fn State.is_trail(self, trail: [Term]) -> Bool {
   (every term in trail { @publishes(term) })
-    and every at in 1..trail.size { leads_to(trail[at - 1], trail[at]) }
+    and every at in 1..trail.size { is_defined_with(trail[at - 1], trail[at]) }
 }
 
 pub proof fn every_word_has_one_meaning(db: State, term: Term, word: Text) {
@@ -67,7 +68,10 @@ pub proof fn every_word_has_one_meaning(db: State, term: Term, word: Text) {
 }
 
 proof fn every_step_leads_down(db: State, term: Term, next: Term) {
-  require db.is_sound() and db.publishes(term) and db.publishes(next) and leads_to(term, next)
+  require db.is_sound()
+    and db.publishes(term)
+    and db.publishes(next)
+    and is_defined_with(term, next)
   claim 0 <= next.depth() < term.depth()
 }
 
@@ -94,7 +98,7 @@ fn entries_lead_down(before: State, after: State) -> Bool {
 }
 
 fn State.leads_down(self, term: Term) -> Bool {
-  claim if result { @is_held_up(term) }
+  claim if result { @is_supported(term) }
 
   term.uses().all(used => @term_for(used) is some(lower) and lower.depth() < term.depth())
 }

@@ -8,7 +8,7 @@ pub data Pasted { word: Text, headword: Headword, forms: List<Form>? }
 pub spec fn Pasted.is_listable(self) -> Bool {
   spelling.spells(@headword, @word)
     and spelling.has_letter_or_digit(@word)
-    and if @forms is some(listed) { are_as_shown(listed) and typed_forms.have_letters(listed) }
+    and if @forms is some(listed) { are_as_shown(listed) and have_letters(listed) }
 }
 
 pub data Addition {
@@ -122,7 +122,7 @@ fn State.add_basic_form(
     addition.made_forms.push(Usage { spelled: form.spelled, word })
   }
 
-  more = typed_forms.within_limit(listed.forms + [form], word, "words")
+  more = typed_words.limit_forms(listed.forms + [form], word, "words")
   @terms.put(word, :basic(BasicWord { ..listed, forms: more }))
   addition.forms_added += 1
 

@@ -82,8 +82,8 @@ fn State.rival(self, word: Str, spelled: Str) -> Text? {
   listers.first_where(other => other != word)
 }
 
-// Returns why `word` can't have this spelling, or none if it can.
-fn State.why_not_for(self, word: Str, spelled: Str) -> Text? {
+// Returns none unless this spelling belongs to a word other than `word`.
+fn State.why_cant_have_spelling(self, word: Str, spelled: Str) -> Text? {
   other = try @rival(word, spelled)
   if other == spelled {
     "“{spelled}” is a word of its own, so it can't be a form."
@@ -92,7 +92,8 @@ fn State.why_not_for(self, word: Str, spelled: Str) -> Text? {
   }
 }
 
-pub fn State.why_forms_taken(self, _viewer: Teammate, word: Str, forms: [Form]) -> Text? {
+// Returns that reason for the first of `forms` that belongs to another word.
+pub fn State.why_cant_have_forms(self, _viewer: Teammate, word: Str, forms: [Form]) -> Text? {
   claim if result is none {
     every form in forms { @is_free_for(word, form.spelled) }
   }
@@ -100,14 +101,14 @@ pub fn State.why_forms_taken(self, _viewer: Teammate, word: Str, forms: [Form]) 
   for at, form in forms {
     invariant every done in forms[..at] { @is_free_for(word, done.spelled) }
 
-    if @why_not_for(word, form.spelled) is some(reason) { return reason }
+    if @why_cant_have_spelling(word, form.spelled) is some(reason) { return reason }
   }
 
   none
 }
 
 fn State.refuse_taken_forms(self, writer: Teammate, word: Str, forms: [Form]) {
-  if @why_forms_taken(writer, word, forms) is some(reason) {
+  if @why_cant_have_forms(writer, word, forms) is some(reason) {
     fail calls.invalid(reason, field: "forms")
   }
 }

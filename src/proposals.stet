@@ -2,11 +2,11 @@
 import calls { Edit, Seen }
 import server/backend { Tx, User }
 import ./checking { Check, Subject }
-import ./forms
 import ./rows { Definition, Example, Headword, Note, Wording }
 import ./spelling
 import ./standings { Standing, standing_of }
 import ./state { ProposalVersion, Reading, State }
+import ./typed_words
 
 // A wording as it's typed, with commas between its forms.
 pub data Typed { headword: Headword, definition: Definition, example: Example, forms: Text = "" }
@@ -91,7 +91,7 @@ export mutation send_back(edit db: State, edit tx: Tx, seen: Seen<ProposalVersio
 }
 
 fn tidied(typed: Typed) -> Wording {
-  headword = forms.read_headword(typed.headword, "headword")
+  headword = typed_words.read_headword(typed.headword, "headword")
   word = spelling.key(headword)
   if spelling.words_in(typed.definition).is_empty() {
     fail calls.invalid("A definition needs at least one word.", field: "definition")
@@ -106,6 +106,10 @@ fn tidied(typed: Typed) -> Wording {
     headword,
     definition: Definition(spelling.tidy(typed.definition)),
     example: Example(spelling.tidy(typed.example)),
-    forms: forms.within_limit(forms.read_typed(typed.forms, word, "forms"), word, "forms"),
+    forms: typed_words.limit_forms(
+      typed_words.read_forms(typed.forms, word, "forms"),
+      word,
+      "forms",
+    ),
   }
 }

@@ -47,7 +47,7 @@ spec fn State.is_ready_for(self, editor: Tx, read: ProposalVersion, edition: Int
     and editor.role >= Role.editor.rank()
     and editor.user_id != proposal.writer_id
     and spelling.has_letter_or_digit(read.word)
-    and typed_forms.have_letters(proposal.wording.forms)
+    and have_letters(proposal.wording.forms)
     and every used in spelling.words_in(proposal.wording.definition) { @is_defined(used) }
 }
 

@@ -1,6 +1,7 @@
 // The rows that the server saves. A form shows the message that follows each `where`.
 import server/store
 import ./graph { Depth }
+import ./spelling
 
 // A word as it's shown, with its capitals. Rows are found by its `spelling.key`.
 pub type Headword = Text
@@ -21,6 +22,14 @@ pub data Form { text: Headword, spelled: Text }
 pub type Forms = List<Form> where it.size <= 12
 
 pub fn lists(forms: [Form], spelled: Str) -> Bool { forms.any(form => form.spelled == spelled) }
+
+pub spec fn are_as_shown(forms: [Form]) -> Bool {
+  every form in forms { spelling.spells(form.text, form.spelled) }
+}
+
+pub spec fn have_letters(forms: [Form]) -> Bool {
+  every form in forms { spelling.has_letter_or_digit(form.spelled) }
+}
 
 pub fn spellings(word: Str, forms: [Form]) -> List<Text> {
   claim every spelled: Text {

@@ -29,7 +29,7 @@ fn State.has_sound_rows(self) -> Bool {
 }
 
 spec fn State.is_sound_at(self, word: Text) -> Bool {
-  (if @terms.row(word) is some(term) { @is_held_up(term) })
+  (if @terms.row(word) is some(term) { @is_supported(term) })
     and @files_as_shown(word)
     and @keeps_earlier_version_of(word)
     and is_unproposed_if_basic(@proposals.row(word), @terms.row(word))

@@ -21,14 +21,14 @@ import server/saved_state { Tx }
 import server/store
 import ../share/usage { Usage }
 import ./alphabet
-import ./forms as typed_forms { are_as_shown }
 import ./graph { Depth, Graph }
 import ./roles { Role }
 import ./rows {
   BasicWord, Entry, Event, Form, Forms, Happening, Headword, Note, Proposal, Replaced, Term,
-  Wording, lists, spellings,
+  Wording, are_as_shown, have_letters, lists, spellings,
 }
 import ./spelling
+import ./typed_words
 
 pub type UserName = Text
   where not it.is_blank() and it.char_count() <= 100, "Enter a name of up to 100 characters."

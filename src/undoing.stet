@@ -27,7 +27,7 @@ pub fn State.undo(edit self, edit tx: Tx, seen: Seen<Undo>) {
 
   // A proposal holds its forms against other words, but a replaced entry doesn't.
   Entry { wording, writer_id, first_writer_id, editor_id, accepted, .. } = replaced.entry
-  if @why_forms_taken(teammate(tx.user_id, tx.role), word, wording.forms) is some(reason) {
+  if @why_cant_have_forms(teammate(tx.user_id, tx.role), word, wording.forms) is some(reason) {
     fail cant_undo(reason)
   }
 

@@ -3,10 +3,10 @@ import calls { Edit }
 import extra/text_order
 import server/backend { Tx, User }
 import ./alphabet
-import ./forms
 import ./rows { Form, Headword }
 import ./spelling
 import ./state { Addition, Pasted, State }
+import ./typed_words
 
 pub data Listed { key headword: Text, forms: List<Form> }
 pub data Letter { key letter: Text, words: List<Listed> }
@@ -40,7 +40,7 @@ export mutation add(edit db: State, edit tx: Tx, words: WordList) -> Addition {
 export mutation make_basic(edit db: State, edit tx: Tx, word: Text, headword: Headword) {
   state.permit(tx.role, :edit_vocabulary)
   key = spelling.key(word)
-  shown = read_capitals(headword, key, "headword")
+  shown = read_capitals(headword, key, field: "headword")
   _ = db.add_basic(tx, [Pasted { word: key, headword: shown, forms: none }])
 }
 
@@ -52,7 +52,10 @@ export mutation correct_capitals(
 ) -> Headword {
   state.permit(tx.role, :edit_vocabulary)
   key = spelling.key(word)
-  headword = read_capitals(change.over(db.basic_word(key).headword), key, "change")
+
+  // The form edits a single value, so it has no field called "headword", and the page would put
+  // "Headword:" before a refusal that named one. Naming the parameter shows just the message.
+  headword = read_capitals(change.over(db.basic_word(key).headword), key, field: "change")
   db.correct_capitals(tx, key, headword)
   headword
 }
@@ -66,7 +69,7 @@ fn read_capitals(typed: Headword, word: Str, field: Str) -> Headword {
     spelling.spells(result, word) and spelling.has_letter_or_digit(word)
   }
 
-  headword = forms.read_headword(typed, field)
+  headword = typed_words.read_headword(typed, field)
   if spelling.key(headword) != word {
     fail calls.invalid("Only its capitals can change, and not its spelling.", field: field)
   }
@@ -93,7 +96,7 @@ fn read_list(words: Str) -> List<Pasted> {
       invariant every pasted in found { pasted.is_listable() }
 
       if not spelling.is_one_word(piece.text) { continue }
-      headword = forms.headword_of(piece.text, "words")
+      headword = typed_words.headword_of(piece.text, "words")
       found.push(Pasted { word: spelling.key(headword), headword, forms: none })
     }
   }
@@ -114,7 +117,7 @@ fn read_line(before: Str, typed_forms: Str) -> Pasted {
     fail calls.invalid("Put just one word before “=”, in the line “{shown}”.", field: "words")
   }
 
-  headword = forms.headword_of(text, "words")
+  headword = typed_words.headword_of(text, "words")
   word = spelling.key(headword)
-  Pasted { word, headword, forms: forms.read_typed(typed_forms, word, "words") }
+  Pasted { word, headword, forms: typed_words.read_forms(typed_forms, word, "words") }
 }

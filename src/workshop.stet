@@ -89,7 +89,7 @@ fn find_circular(db: State, viewer: Teammate, proposals: Map<Text, Proposal>) ->
   var circular = Set<Text>()
   for word, uses in proposed {
     is_circular = uses.any(used => definitions.has(used) and not clear.has(used))
-      or (db.terms.has(word) and graph.leads_to(definitions, clear, uses, word))
+      or (db.terms.has(word) and graph.reaches(definitions, clear, uses, word))
     if is_circular { circular.add(word) }
   }
 

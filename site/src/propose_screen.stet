@@ -96,7 +96,9 @@ pub view WordingFields(edit draft: Draft<Typed>, is_new: Bool, children: view())
         autocapitalize="none"
         autocomplete="off"
       />
-      if @preview.value?.why_form_taken is some(reason) { <p class="alert warning">{reason}</p> }
+      if @preview.value?.why_cant_have_forms is some(reason) {
+        <p class="alert warning">{reason}</p>
+      }
       <div>
         <label>
           "Definition"
@@ -126,7 +128,7 @@ pub view WordingFields(edit draft: Draft<Typed>, is_new: Bool, children: view())
 }
 
 view Availability(preview: Preview) {
-  if preview.why_taken is some(reason) {
+  if preview.why_cant_propose is some(reason) {
     <p class="alert warning">{reason}</p>
   } else if preview.is_revision {
     <p class="alert">

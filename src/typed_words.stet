@@ -1,15 +1,7 @@
-// Reading the headword and the forms that someone has typed for a word.
+// Reads the headwords and the forms that people type, and refuses any that aren't words.
 import calls
-import ./rows { Form, Forms, Headword }
+import ./rows { Form, Forms, Headword, are_as_shown, have_letters }
 import ./spelling
-
-pub spec fn are_as_shown(forms: [Form]) -> Bool {
-  every form in forms { spelling.spells(form.text, form.spelled) }
-}
-
-pub spec fn have_letters(forms: [Form]) -> Bool {
-  every form in forms { spelling.has_letter_or_digit(form.spelled) }
-}
 
 pub fn read_headword(typed: Headword, field: Str) -> Headword {
   text = spelling.tidy(typed)
@@ -26,7 +18,7 @@ pub fn read_headword(typed: Headword, field: Str) -> Headword {
 
 // Reads a list that's separated by commas, and drops blanks, repeats and `word` itself. A refusal
 // is shown at `field`.
-pub fn read_typed(typed: Str, word: Str, field: Str) -> List<Form> {
+pub fn read_forms(typed: Str, word: Str, field: Str) -> List<Form> {
   claim if succeeds { are_as_shown(result) and have_letters(result) }
 
   var found = List<Form>(), seen = Set<Text>()
@@ -51,8 +43,8 @@ pub fn read_typed(typed: Str, word: Str, field: Str) -> List<Form> {
 }
 
 // Reads a list that's still being typed, passing over whatever isn't a form yet.
-pub fn read_unfinished(typed: Str, word: Str) -> List<Form> {
-  typed.split(',').list().flat_map(part => read_typed(part, word, "") catch _ { [] })
+pub fn read_unfinished_forms(typed: Str, word: Str) -> List<Form> {
+  typed.split(',').list().flat_map(part => read_forms(part, word, "") catch _ { [] })
 }
 
 pub fn headword_of(text: Str, field: Str) -> Headword {
@@ -60,11 +52,11 @@ pub fn headword_of(text: Str, field: Str) -> Headword {
     else fail calls.invalid("“{text.first_bytes(40)}…” is over 40 characters.", field: field)
 }
 
-pub fn within_limit(forms: [Form], word: Str, field: Str) -> Forms {
+pub fn limit_forms(forms: [Form], word: Str, field: Str) -> Forms {
   Forms.of(forms) else fail calls.invalid("“{word}” can't have more than 12 forms.", field: field)
 }
 
-expect read_typed(" dogs, dog’s,, Dogs, dog's, DOG, ", "dog", "")
+expect read_forms(" dogs, dog’s,, Dogs, dog's, DOG, ", "dog", "")
   == [Form { text: "dogs", spelled: "dogs" }, Form { text: "dog’s", spelled: "dog's" }]
 
-expect read_typed(each("big dogs", "dogs.", "-", "z".repeat(41)), "dog", "") fails _
+expect read_forms(each("big dogs", "dogs.", "-", "z".repeat(41)), "dog", "") fails _
