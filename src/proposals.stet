@@ -101,15 +101,13 @@ fn tidied(typed: Typed) -> Wording {
     fail calls.invalid("An example needs at least one word.", field: "example")
   }
 
+  forms = typed_words.read_forms(typed.forms, word, "forms")
+
   // Tidying keeps every word and adds nothing, so each text still fits its type.
   Wording {
     headword,
     definition: Definition(spelling.tidy(typed.definition)),
     example: Example(spelling.tidy(typed.example)),
-    forms: typed_words.limit_forms(
-      typed_words.read_forms(typed.forms, word, "forms"),
-      word,
-      "forms",
-    ),
+    forms: typed_words.limit_forms(forms, word, "forms"),
   }
 }
