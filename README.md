@@ -36,7 +36,7 @@ A proof covers every input, and a test covers those that it tries. The proofs ta
 | Every accepted definition leads through accepted entries to the basic vocabulary, without a circle. | This is **proved** of every change. |
 | No word can be withdrawn while an accepted definition needs it. | This is **proved** of every change, and so is the same for a word's forms. |
 | Nobody accepts their own entry. | This is **proved** of every change, and so is the same for a revision of an entry that names them. |
-| Nobody accepts wording that changed after they read it. | It's **proved** that the server accepts only the wording that the editor's page says they read. It's **only tested** that the page says so truly. |
+| Nobody accepts wording that changed after they read it. | It's **proved** that Accept publishes only the wording, with its forms, that the editor's page says they read. It's **only tested** that the page says so truly. |
 | The chief editor lists the basic words, and editors accept or return entries. | It's **proved** that nobody else does. It's **only tested** that their valid requests are saved. |
 | Each word of a definition is marked as basic, accepted, pending or unknown, by its exact spelling, and any circle is spelled out. | This is **only tested**. |
 | Writers propose entries, and visitors browse the finished ones. | This is **only tested**. |
@@ -52,8 +52,8 @@ These hold for any call that saves a change, even one that's added later. The se
 - **History.** Each proposal, rewording, return, acceptance, undo, discard and withdrawal adds one line to its word's history, which says truly what was done, by whom and when. No line is changed or removed.
 
 ### Also proved of single functions
-A call that's added later isn't held to these.
-- **Accepting.** Accept is refused unless the proposal's version, and the count of its entry's changes, are those that the page says the editor read. An editor is allowed to accept someone else's new entry that's ready and is as they read it, even if it began as a revision of their own withdrawn entry.
+A call that's added later isn't held to these. Here "allowed" means that the function doesn't refuse, and saving the change comes under the tests below.
+- **Accepting.** Accept is refused unless the proposal's wording and version, and the count of its entry's changes, are those that the page says the editor read. An editor is allowed to accept someone else's new entry that's ready and is as they read it, even if it began as a revision of their own withdrawn entry.
 - **Undoing.** An undo takes back only the revision that the page names, and publishes only the wording that the page says it showed.
 - **Withdrawing.** A withdrawal is allowed just when the caller's role permits it, the word is as they saw it, and no entry needs it or one of its forms. Removing a basic word's form is allowed just when the chief editor asks, and no entry needs it.
 - **Basic words.** A paste changes no entry or proposal, and each spelling that was basic stays basic, though it may become another word's form. A correction of capitals is refused if the spelling differs, and never because the word is needed. It changes nothing but that headword, so each spelling leads to the same word as before.
